@@ -1,0 +1,86 @@
+// What a written row says, once it has been read: stitches, and repeats inside repeats.
+import ./stitches { Stitch }
+
+// The page has to answer at each keystroke, so it sets a limit far above any hand-knitted row.
+pub const max_stitches = 2000
+
+pub type Count = Int where 0 <= it <= max_stitches
+
+// A piece of the pattern's text. Lines count from 1, and the offsets are in that line's bytes.
+pub data Span { line: Size, start: Size, end: Size }
+
+pub fn Span.through(self, last: Span) -> Span { Span { ..self, end: last.end } }
+
+pub fn Span.covers(self, other: Span) -> Bool {
+  @line == other.line and @start <= other.start and other.end <= @end
+}
+
+// A number that's the same in every size, or that has a value for each, as in "3 (4, 5)".
+pub data Graded { first: Count, others: List<Count> = [] }
+
+// A size with no number of its own takes the first. The reader refuses a list that stops partway.
+pub fn Graded.at(self, size: Size) -> Count {
+  if 1 <= size <= @others.size { @others[size - 1] } else { @first }
+}
+
+pub fn in_every_size(count: Count) -> Graded { Graded { first: count } }
+
+// A stitch, and the words that asked for it.
+pub data Written { stitch: Stitch, span: Span }
+
+pub type Step = stitch(Written) | repeat(steps: List<Step>, times: Graded)
+
+// "To end" leaves 0 stitches. A repeat that begins with a star is always worked at least once,
+// while "k to last 2 sts" may have nothing to do.
+pub type Extent = times(Graded) | to_last(leaving: Graded, at_least_once: Bool)
+
+// A row is a list of parts. Only a part can run on to the row's last stitches, and a step can't.
+pub data Part { steps: List<Step>, extent: Extent, span: Span }
+
+pub data TooLong {}
+
+pub spec fn repeated(unit: [Written], times: Int) -> [Written] {
+  if times <= 0 { [] } else { repeated(unit, times - 1) + unit }
+}
+
+pub spec fn in_full(step: Step, size: Size) -> [Written] {
+  match step {
+    :stitch(written) => [written]
+    :repeat(steps, times) => repeated(steps.flat_map(inner => in_full(inner, size)), times.at(size))
+  }
+}
+
+pub fn repeat(unit: [Written], times: Count) -> List<Written> {
+  claim result == repeated(unit, times)
+
+  var all = List<Written>()
+  for done in 0..times {
+    invariant all == repeated(unit, done)
+
+    all.extend(unit)
+  }
+
+  all
+}
+
+// Every stitch of these steps in one size, in the order that they're worked.
+pub fn write_out(steps: [Step], size: Size) -> List<Written> fails TooLong {
+  claim if succeeds { result == steps.flat_map(step => in_full(step, size)) }
+  claim if succeeds { result.size <= max_stitches }
+
+  var all = List<Written>()
+  for step in steps {
+    match step {
+      :stitch(written) => all.push(written)
+      :repeat(inner, times) => {
+        unit = write_out(inner, size)
+        if unit.size * times.at(size) > max_stitches { fail TooLong {} }
+        all.append(repeat(unit, times.at(size)))
+      }
+    }
+
+    if all.size > max_stitches { fail TooLong {} }
+  }
+
+  all
+}
