@@ -15,37 +15,40 @@ pub fn Side.label(self) -> Str {
 // A stitch uses loops from the left needle, and makes loops on the right one.
 pub type Loops = Int where 0 <= it <= 16
 
-pub table Basic | short: Str | uses: Loops | makes: Loops | meaning: Str {
-  knit          | "k"        | 1           | 1            | "knit"
-  purl          | "p"        | 1           | 1            | "purl"
-  knit_twisted  | "k tbl"    | 1           | 1            | "knit through the back loop"
-  purl_twisted  | "p tbl"    | 1           | 1            | "purl through the back loop"
-  slip_behind   | "sl wyib"  | 1           | 1            | "slip with the yarn in back"
-  slip_in_front | "sl wyif"  | 1           | 1            | "slip with the yarn in front"
-  bobble        | "MB"       | 1           | 1            | "make a bobble"
-  yarn_over     | "yo"       | 0           | 1            | "yarn over"
-  m1            | "m1"       | 0           | 1            | "make one"
-  m1p           | "m1p"      | 0           | 1            | "make one purlwise"
-  m1r           | "m1R"      | 0           | 1            | "make one, leaning right"
-  m1rp          | "m1Rp"     | 0           | 1            | "make one purlwise, leaning right"
-  m1l           | "m1L"      | 0           | 1            | "make one, leaning left"
-  m1lp          | "m1Lp"     | 0           | 1            | "make one purlwise, leaning left"
-  kfb           | "kfb"      | 1           | 2            | "knit into the front and back"
-  pfb           | "pfb"      | 1           | 2            | "purl into the front and back"
-  kyok          | "kyok"     | 1           | 3            | "knit, yarn over and knit in one stitch"
-  pyop          | "pyop"     | 1           | 3            | "purl, yarn over and purl in one stitch"
-  k2tog         | "k2tog"    | 2           | 1            | "knit two together"
-  p2tog         | "p2tog"    | 2           | 1            | "purl two together"
-  ssk           | "ssk"      | 2           | 1            | "slip, slip, knit"
-  ssp           | "ssp"      | 2           | 1            | "slip, slip, purl"
-  k3tog         | "k3tog"    | 3           | 1            | "knit three together"
-  p3tog         | "p3tog"    | 3           | 1            | "purl three together"
-  sk2p          | "sk2p"     | 3           | 1            | "slip one, knit two together, pass over"
-  sssp          | "sssp"     | 3           | 1            | "slip three, purl them together"
-  s2kp          | "s2kp"     | 3           | 1            | "centered double decrease"
-  s2pp          | "s2pp"     | 3           | 1            | "centered double decrease, purled"
-  cast_on       | "CO"       | 0           | 1            | "cast on"
-  bind_off      | "BO"       | 1           | 0            | "bind off"
+pub table Basic | short: Str  | uses: Loops | makes: Loops | meaning: Str {
+  knit          | "k"         | 1           | 1            | "knit"
+  purl          | "p"         | 1           | 1            | "purl"
+  knit_twisted  | "k tbl"     | 1           | 1            | "knit through the back loop"
+  purl_twisted  | "p tbl"     | 1           | 1            | "purl through the back loop"
+  slip          | "sl"        | 1           | 1            | "slip with the yarn on the wrong side"
+  slip_behind   | "sl wyib"   | 1           | 1            | "slip with the yarn in back"
+  slip_in_front | "sl wyif"   | 1           | 1            | "slip with the yarn in front"
+  bobble        | "MB"        | 1           | 1            | "make a bobble"
+  yarn_over     | "yo"        | 0           | 1            | "yarn over"
+  m1            | "m1"        | 0           | 1            | "make one"
+  m1p           | "m1p"       | 0           | 1            | "make one purlwise"
+  m1r           | "m1R"       | 0           | 1            | "make one, leaning right"
+  m1rp          | "m1Rp"      | 0           | 1            | "make one purlwise, leaning right"
+  m1l           | "m1L"       | 0           | 1            | "make one, leaning left"
+  m1lp          | "m1Lp"      | 0           | 1            | "make one purlwise, leaning left"
+  kfb           | "kfb"       | 1           | 2            | "knit into the front and back"
+  pfb           | "pfb"       | 1           | 2            | "purl into the front and back"
+  kyok          | "kyok"      | 1           | 3            | "knit, yarn over and knit in one stitch"
+  pyop          | "pyop"      | 1           | 3            | "purl, yarn over and purl in one stitch"
+  k2tog         | "k2tog"     | 2           | 1            | "knit two together"
+  p2tog         | "p2tog"     | 2           | 1            | "purl two together"
+  ssk           | "ssk"       | 2           | 1            | "slip, slip, knit"
+  ssp           | "ssp"       | 2           | 1            | "slip, slip, purl"
+  k2tog_twisted | "k2tog tbl" | 2           | 1            | "knit two together through the back loops"
+  p2tog_twisted | "p2tog tbl" | 2           | 1            | "purl two together through the back loops"
+  k3tog         | "k3tog"     | 3           | 1            | "knit three together"
+  p3tog         | "p3tog"     | 3           | 1            | "purl three together"
+  sk2p          | "sk2p"      | 3           | 1            | "slip one, knit two together, pass over"
+  sssp          | "sssp"      | 3           | 1            | "slip three, purl them together"
+  s2kp          | "s2kp"      | 3           | 1            | "centered double decrease"
+  s2pp          | "s2pp"      | 3           | 1            | "centered double decrease, purled"
+  cast_on       | "CO"        | 0           | 1            | "cast on"
+  bind_off      | "BO"        | 1           | 0            | "bind off"
 }
 
 // Each pair is one piece of fabric, seen from its two sides. A stitch that's in no pair has the
@@ -54,6 +57,7 @@ const two_faces: List<(Basic, Basic)> = [
   (:knit, :purl), (:knit_twisted, :purl_twisted), (:slip_behind, :slip_in_front),
   (:m1, :m1p), (:m1r, :m1rp), (:m1l, :m1lp), (:kfb, :pfb), (:kyok, :pyop),
   (:k2tog, :p2tog), (:ssk, :ssp), (:k3tog, :p3tog), (:sk2p, :sssp), (:s2kp, :s2pp),
+  (:k2tog_twisted, :p2tog_twisted),
 ]
 
 fn Basic.other_face(self) -> Basic {

@@ -29,7 +29,7 @@ fn changing_by(change: Int) -> Text {
 
 test "each stitch changes the count as a knitter would expect" {
   expect changing_by(-2) == "k3tog p3tog sk2p sssp s2kp s2pp"
-  expect changing_by(-1) == "k2tog p2tog ssk ssp BO"
+  expect changing_by(-1) == "k2tog p2tog ssk ssp k2tog tbl p2tog tbl BO"
   expect changing_by(1) == "yo m1 m1p m1R m1Rp m1L m1Lp kfb pfb CO"
   expect changing_by(2) == "kyok pyop"
 }

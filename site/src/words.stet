@@ -76,7 +76,7 @@ pub fn Reader.new(text: Str, line: Size, size_count: Size?) -> Reader {
 }
 
 // A word that hasn't been read yet, or "" past the end of the line.
-pub fn Reader.peek(self, ahead: Size = 0) -> Str {
+pub fn Reader.peek(self, ahead: Size = 0) -> Text {
   token = @tokens.get(@position + ahead) else return ""
   token.text
 }
