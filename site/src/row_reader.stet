@@ -1,0 +1,184 @@
+// Reads a row's instructions, such as "k2, *yo, k2tog; rep from * to last st, k1 (23 sts)".
+import ./extents { read_extent }
+import ./instructions { Extent, Graded, Part, Span, Step, Written, in_every_size }
+import ./spellings
+import ./words { Mistake, Reader }
+
+// What the designer says the count is, at the end of a row.
+pub type Tally = in_all | increased | decreased
+pub data Stated { tally: Tally, count: Graded, span: Span }
+
+pub data Row { parts: List<Part>, stated: Stated? = none }
+
+const max_nesting = 12
+const once = Extent.times(in_every_size(1))
+
+pub fn read_row(edit reader: Reader) -> Row fails Mistake {
+  var parts = List<Part>()
+  loop {
+    parts.push(read_part(edit reader, 0))
+    skip_separators(edit reader)
+    if reader.is_at_end() { return Row { parts } }
+    if read_stated(edit reader) is some(stated) { return Row { parts, stated } }
+  }
+}
+
+fn skip_separators(edit reader: Reader) {
+  while reader.eat_any([",", ";", ".", "and", "then"]) {}
+}
+
+// Reads "(23 sts)", "— 23 (33, 43) sts" or "2 sts increased".
+fn read_stated(edit reader: Reader) -> Stated? fails Mistake {
+  before = reader.position
+  while reader.eat_any(["-", ":", "=", "(", "["]) {}
+  from = reader.position
+  if reader.is_at_number() {
+    count = reader.graded()
+    if reader.eat("st") {
+      tally = read_tally(edit reader)
+      span = reader.span_since(from)
+      while reader.eat_any([")", "]", "."]) {}
+      if not reader.is_at_end() { fail reader.expected("the row to end with its stitch count") }
+      return Stated { tally, count, span }
+    }
+  }
+
+  reader.position = before
+  none
+}
+
+fn read_tally(edit reader: Reader) -> Tally {
+  if reader.eat_any(["increased", "inc ' d", "inc ’ d", "inc"]) { return :increased }
+  if reader.eat_any(["decreased", "dec ' d", "dec ’ d", "dec"]) { return :decreased }
+  reader.eat_any(["remain", "remaining", "total"])
+  :in_all
+}
+
+fn read_part(edit reader: Reader, depth: Int) -> Part fails Mistake {
+  if reader.peek().starts_with("*") { return read_starred(edit reader, depth) }
+  if reader.peek() == "repeat" { return read_in_words(edit reader, depth) }
+
+  from = reader.position
+  (part, needs_number) = read_stitch_or_group(edit reader, depth)
+  if read_extent(edit reader) is some(extent) {
+    return extended(part, extent, reader.span_since(from))
+  }
+
+  if not needs_number { return part }
+
+  // "Knit" with nothing after it means all that's left.
+  if not is_finished(reader) { fail reader.expected("how many stitches, or “to end”") }
+  Part { ..part, extent: :to_last(in_every_size(0), false) }
+}
+
+fn is_finished(reader: Reader) -> Bool fails Mistake {
+  var ahead = copy reader
+  skip_separators(edit ahead)
+  ahead.is_at_end() or read_stated(edit ahead) is not none
+}
+
+// The Bool is true for a stitch such as "k" that was written with no number, and can't do without.
+fn read_stitch_or_group(edit reader: Reader, depth: Int) -> (Part, Bool) fails Mistake {
+  from = reader.position
+  if spellings.read_stitch(edit reader) is some(named) {
+    span = reader.span_since(from)
+    step = Step.stitch(Written { stitch: named.stitch, span })
+    extent = Extent.times(named.count else in_every_size(1))
+    is_counted = named.stitch is :basic(:knit | :purl | :bind_off | :cast_on)
+    return (Part { steps: [step], extent, span }, is_counted and named.count is none)
+  }
+
+  close = match reader.peek() {
+    "(" => ")"
+    "[" => "]"
+    "\{" => "}"
+    else => fail reader.expected("a stitch")
+  }
+
+  reader.position += 1
+  steps = read_steps(edit reader, close, depth + 1)
+  if not reader.eat(close) { fail reader.expected("“{close}”") }
+  (Part { steps, extent: once, span: reader.span_since(from) }, false)
+}
+
+// Reads the inside of a repeat, up to its closing mark or to "rep from".
+fn read_steps(edit reader: Reader, close: Str, depth: Int) -> List<Step> fails Mistake {
+  if depth > max_nesting {
+    fail reader.mistake_since(reader.position - 1, "These repeats are nested too deeply.")
+  }
+
+  var steps = List<Step>()
+  loop {
+    steps.append(as_steps(read_part(edit reader, depth)))
+    skip_separators(edit reader)
+    if reader.peek() == close or is_closing(reader) { return steps }
+  }
+}
+
+fn is_closing(reader: Reader) -> Bool {
+  match reader.peek() {
+    "" | ")" | "]" | "}" => true
+    "repeat" => reader.peek(ahead: 1) is "from" | "to" | "across" | "around"
+    else => false
+  }
+}
+
+fn as_steps(part: Part) -> List<Step> fails Mistake {
+  :times(times) = part.extent else fail Mistake {
+    span: part.span,
+    message: "Inside a repeat, this needs a number. Only the outermost repeat can run to the last stitches.",
+  }
+
+  if part.extent == once { part.steps } else { [:repeat(part.steps, times)] }
+}
+
+// In "k2tog 3 times" and "k to end", all of the words are the stitch's instruction.
+fn extended(part: Part, extent: Extent, span: Span) -> Part fails Mistake {
+  if part.extent == once and part.steps is [:stitch(written)] and written.span == part.span {
+    return Part { steps: [:stitch(Written { ..written, span })], extent, span }
+  }
+
+  Part { steps: as_steps(part), extent, span }
+}
+
+// Reads "*k1, p1; rep from * to end" or "*k1, p1* 3 times". A repeat inside it can use "**".
+fn read_starred(edit reader: Reader, depth: Int) -> Part fails Mistake {
+  from = reader.position
+  star = reader.peek()
+  reader.position += 1
+  steps = read_steps(edit reader, star, depth + 1)
+  is_closed = reader.eat(star)
+  if is_closed { reader.eat_any([",", ";"]) }
+
+  says_repeat = reader.eat_any(["repeat from {star} to {star}", "repeat from {star}"])
+    or (reader.peek(ahead: 1) != "from" and reader.eat("repeat"))
+  if not is_closed and not says_repeat { fail reader.expected("“rep from {star}”") }
+
+  extent = read_extent(edit reader, after_once: says_repeat) else :to_last(in_every_size(0), true)
+  Part { steps, extent: at_least_once(extent), span: reader.span_since(from) }
+}
+
+// Reads "repeat yarn over and knit two together to the last stitch".
+fn read_in_words(edit reader: Reader, depth: Int) -> Part fails Mistake {
+  from = reader.position
+  reader.position += 1
+  if reader.eat("from") {
+    fail reader.mistake_since(from, "There's no * to repeat from.")
+  }
+
+  var steps = List<Step>()
+  loop {
+    (part, _) = read_stitch_or_group(edit reader, depth)
+    steps.append(as_steps(part))
+    skip_separators(edit reader)
+    if read_extent(edit reader) is some(extent) {
+      return Part { steps, extent: at_least_once(extent), span: reader.span_since(from) }
+    }
+
+    if reader.is_at_end() { fail reader.expected("“to end” or a number of times") }
+  }
+}
+
+fn at_least_once(extent: Extent) -> Extent {
+  if extent is :to_last(leaving, _) { :to_last(leaving, true) } else { extent }
+}

@@ -1,0 +1,118 @@
+fn read(text: Str) -> Row {
+  var reader = Reader(text, 1, 3)
+  read_row(edit reader)
+}
+
+fn numbers(graded: Graded) -> Text { "{graded.first}" + graded.others.map(n => "/{n}").join("") }
+
+fn outline_of(steps: [Step]) -> Text {
+  steps
+    .map(step => match step {
+      :stitch(written) => written.stitch.short()
+      :repeat(inner, times) => "[{outline_of(inner)}]x{numbers(times)}"
+    })
+    .join(" ")
+}
+
+// A row in one plain notation, in which ">2" runs to the last 2 stitches, and ">>2" at least once.
+fn outline(text: Str) -> Text {
+  read(text).parts
+    .map(part => match part.extent {
+      :times(times) => "[{outline_of(part.steps)}]x{numbers(times)}"
+      :to_last(leaving, false) => "[{outline_of(part.steps)}]>{numbers(leaving)}"
+      :to_last(leaving, true) => "[{outline_of(part.steps)}]>>{numbers(leaving)}"
+    })
+    .join(" ")
+}
+
+// The words at fault, and what's said about them.
+fn mistake_in(text: Str) -> Text {
+  _ = read(text) catch mistake {
+    return "{text[mistake.span.start..mistake.span.end]}: {mistake.message}"
+  }
+
+  "none"
+}
+
+test "a row reads the same in shorthand and in words" {
+  text = each(
+    "k2, *yo, k2tog; rep from * to last st",
+    "K2 *YO K2TOG* repeat until 1 st remains.",
+    "k2, *yo, k2tog, rep to last 1",
+    "knit two, then repeat yarn over and knit two together to the last stitch",
+  )
+  expect outline(text) == "[k]x2 [yo k2tog]>>1"
+}
+
+test "repeats nest" {
+  expect outline("*p1, [k2, (yo, ssk) twice] 2 (3, 4) times; rep from * to last 1 (2, 3) sts")
+    == "[p [[k]x2 [yo ssk]x2]x2/3/4]>>1/2/3"
+  expect outline("*p1, **yo, ssk; rep from ** once more; rep from * across") == "[p [yo ssk]x2]>>0"
+}
+
+test "“rep from *” counts on from the first working" {
+  text = each(
+    "*k1, p1; rep from * 3 times",
+    "*k1, p1; rep from * 3 more times",
+    "*k1, p1*, rep from * to * 3 times more",
+  )
+  expect outline(text) == "[k p]x4"
+}
+
+test "brackets, and “in all”, count every working" {
+  text = each(
+    "[k1, p1] 3 times",
+    "(k1, p1) x3",
+    "*k1, p1* 3 times",
+    "*k1, p1; rep from * 3 times in all",
+  )
+  expect outline(text) == "[k p]x3"
+}
+
+test "a single stitch can be repeated without brackets" {
+  expect outline("yo 3 times, k2tog x2, k2 twice, p to last 2 sts, BO all sts")
+    == "[yo]x3 [k2tog]x2 [[k]x2]x2 [p]>2 [BO]>0"
+}
+
+test "a bare knit or purl runs to the end" {
+  expect outline(each("Purl.", "p", "purl (20 sts)")) == "[p]>0"
+  expect outline("sl1, knit") == "[sl]x1 [k]>0"
+}
+
+test "a row can end with its count" {
+  text = each("k2 (5 (6, 7) sts)", "k2 — 5 (6, 7) sts.", "k2. [5 (6, 7) sts rem]")
+  stated = read(text).stated else panic("no count")
+  expect (stated.tally, numbers(stated.count)) == (:in_all, "5/6/7")
+  expect read("k2tog twice (2 sts dec'd)").stated?.tally == some(:decreased)
+  expect read("BO 5 sts").stated is none
+}
+
+test "each stitch remembers its own words" {
+  text = "k2, *yo twice, 2/2 RC; rep from * to end"
+  stitches = instructions.write_out(read(text).parts.flat_map(part => copy part.steps), 0)
+  expect stitches.map(written => "{text[written.span.start..written.span.end]}")
+    == ["k2", "yo twice", "yo twice", "2/2 RC"]
+}
+
+test "a mistake is put on the words that made it" {
+  expect mistake_in("k2, k2tgo, yo") == "k2tgo: Expected a stitch, but found “k2tgo”."
+  expect mistake_in("[k1, p1") == "p1: Expected “]” after “p1”."
+  expect mistake_in("[k1, p1) twice") == "): Expected “]”, but found “)”."
+  expect mistake_in("*k1, p1") == "p1: Expected “rep from *” after “p1”."
+  expect mistake_in("k1, p1; rep from * to end") == "rep from: There's no * to repeat from."
+  expect mistake_in("k, p1") == ",: Expected how many stitches, or “to end”, but found “,”."
+  expect mistake_in("k to marker") == "marker: Expected “end” or “last … sts”, but found “marker”."
+  expect mistake_in("k2 (4 sts) p2")
+    == "p2: Expected the row to end with its stitch count, but found “p2”."
+  expect mistake_in("[p1, k to end] twice").starts_with("k to end: Inside a repeat")
+  expect mistake_in("[".repeat(5000)) == "[: These repeats are nested too deeply."
+}
+
+const pieces: List<Text> = [
+  "k", "p", "2", "0", "tog", "yo", "*", "**", "[", "]", "(", ")", ",", "rep", "from", "to", "last",
+  "end", "sts", "times", "more", "x", "/", "RC", "c", "f", "-", "é",
+]
+
+test "any jumble of shorthand is either read or refused" (first: u8, others: List<u8>) {
+  _ = mistake_in(([first] + others).map(pick => pieces[pick % pieces.size]).join(" "))
+}
