@@ -114,8 +114,8 @@ pub fn Reader.span_since(self, from: Size) -> Span {
 
 // The rest of the line, as it was typed.
 pub fn Reader.rest(self) -> Str {
-  token = @tokens.get(@position) else return ""
-  @text[token.start..].trim()
+  start = if @position == 0 { 0 } else { @tokens[@position - 1].end }
+  @text[start..].trim()
 }
 
 pub fn Reader.mistake_since(self, from: Size, message: Str) -> Mistake {

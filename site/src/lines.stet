@@ -1,0 +1,141 @@
+// Reads one line of a pattern, without regard to the lines around it.
+import ./extents
+import ./instructions { Count, Graded, Span, in_every_size }
+import ./labels { Label }
+import ./row_reader { Row }
+import ./words { Mistake, Reader }
+
+pub const max_sizes = 12
+
+// A row that can't be read still has its place, so that the rows above it stay on their own sides.
+pub type Body = instructions(Row) | same_as(List<Count>) | unreadable(Mistake)
+
+// "Repeat rows 1-4 twice", where `passes` doesn't count the first working.
+pub data Again { numbers: List<Count>, passes: Graded, span: Span }
+
+pub type Line =
+  | note
+  | title(Text)
+  | heading(Text)
+  | sizes(names: List<Text>, span: Span)
+  | cast_on(count: Graded, span: Span)
+  | rows(Label, Body)
+  | again(Again)
+
+pub fn read_line(text: Str, number: Size, size_count: Size?) -> Line fails Mistake {
+  var reader = Reader(text, number, size_count)
+  if reader.is_at_end()
+      or reader.eat_any(["/ /", "note :", "notes :", "yarn :", "needles :", "gauge :"]) {
+    return :note
+  }
+
+  if reader.eat("title :") { return :title(reader.rest()) }
+  if reader.peek() == "#" {
+    return :heading(reader.rest().trim_start_chars(heading_marks).trim())
+  }
+
+  if reader.eat("size :") { return read_sizes(reader) }
+  if reader.eat_any(["cast on", "co"]) { return read_cast_on(edit reader) }
+  if reader.peek() == "repeat" and reader.peek(ahead: 1) is "row" | "rnd" {
+    return :again(read_again(edit reader))
+  }
+
+  if labels.read_label(edit reader) is some(label) {
+    body = read_body(edit reader, label) catch mistake { :unreadable(mistake) }
+    return :rows(label, body)
+  }
+
+  read_unlabeled(edit reader)
+}
+
+const heading_marks = ascii_set("#")
+const size_separators = ascii_set(",;()[]")
+
+fn read_sizes(reader: Reader) -> Line fails Mistake {
+  names = reader.rest()
+    .split_in(size_separators)
+    .filter(name => not name.is_blank())
+    .map(name => "{name.trim()}")
+  if names.is_empty() { fail reader.expected("names such as S (M, L)") }
+  if names.size > max_sizes {
+    fail reader.mistake_since(0, "A pattern can have up to {max_sizes} sizes.")
+  }
+
+  if Set.of(names).size < names.size {
+    fail reader.mistake_since(0, "Two sizes have the same name.")
+  }
+
+  :sizes(names, reader.span_since(0))
+}
+
+fn read_cast_on(edit reader: Reader) -> Line fails Mistake {
+  reader.eat(":")
+  count = reader.graded()
+  if count.others.size >= max_sizes {
+    fail reader.mistake_since(0, "A pattern can have up to {max_sizes} sizes.")
+  }
+
+  reader.eat("st")
+  span = reader.span_since(0)
+
+  // How to cast on, or to join, makes no difference to the count.
+  reader.eat_any([".", ","])
+  if not reader.eat_any(["and join", "join", "using", "with"]) { expect_end(edit reader) }
+  :cast_on(count, span)
+}
+
+fn read_again(edit reader: Reader) -> Again fails Mistake {
+  reader.position += 2
+  numbers = labels.read_numbers(edit reader)
+  reader.eat(",")
+  from = reader.position
+  times = extents.read_times(edit reader, true) else in_every_size(2)
+  if times.first == 0 or times.others.has(0) {
+    fail reader.mistake_since(from, "These rows have been worked once already.")
+  }
+
+  span = reader.span_since(0)
+  expect_end(edit reader)
+  passes = Graded { first: times.first - 1, others: times.others.map(count => Count(count - 1)) }
+  Again { numbers, passes, span }
+}
+
+fn read_body(edit reader: Reader, label: Label) -> Body fails Mistake {
+  from = reader.position
+  if not (reader.eat_any(["repeat", "same as", "work as", "as"])
+      and reader.eat_any(["row", "rnd"])) {
+    reader.position = from
+    return :instructions(row_reader.read_row(edit reader))
+  }
+
+  numbers = labels.read_numbers(edit reader)
+  times = extents.read_times(edit reader, false)
+  expect_end(edit reader)
+  rows = max(1, label.numbers.size)
+  is_miscounted =
+    times is some(stated) and (stated.first * numbers.size != rows or not stated.others.is_empty())
+  if rows % numbers.size != 0 or is_miscounted {
+    fail reader.mistake_since(from, "This doesn't come to {rows.with_noun("row", "rows")}.")
+  }
+
+  :same_as(numbers)
+}
+
+// Instructions with no label are the next row, as "Bind off" is.
+fn read_unlabeled(edit reader: Reader) -> Line fails Mistake {
+  label = Label { span: reader.span_since(0) }
+  row = row_reader.read_row(edit reader) catch mistake {
+    if reader.position > 0 { return :rows(label, :unreadable(mistake)) }
+    fail Mistake {
+      ..mistake,
+      message: "Begin a row with a label such as “Row 1:”, or a remark with “Note:”.",
+    }
+  }
+
+  :rows(label, :instructions(row))
+}
+
+fn expect_end(edit reader: Reader) fails Mistake {
+  reader.eat(".")
+  if not reader.is_at_end() { fail reader.expected("the end of the line") }
+}

@@ -1,0 +1,61 @@
+fn read(text: Str) -> Line { read_line(text, 1, 3) }
+
+fn label_of(text: Str) -> Label {
+  :rows(label, :instructions(_)) = read(text) else panic("not a row")
+  label
+}
+
+fn mistake_in(text: Str) -> Text {
+  line = read(text) catch mistake { return mistake.message }
+  if line is :rows(_, :unreadable(mistake)) { mistake.message } else { "none" }
+}
+
+test "the lines at the top" {
+  expect read("Title: The Fern Cowl") == :title("The Fern Cowl")
+  expect read("## The yoke") == :heading("The yoke")
+  expect read("Sizes: Baby (2–4 years, Adult)") is :sizes(["Baby", "2–4 years", "Adult"], _)
+  expect read(each("Cast on 8 (9, 10) sts.", "CO 8 [9, 10], join in the round"))
+    is :cast_on(Graded { first: 8, others: [9, 10] }, _)
+  expect read(each("", "  ", "Note: k2tog loosely", "// later")) == :note
+}
+
+test "a label lists its rows" {
+  expect label_of("Row 1 (WS): k2")
+    is Label { numbers: [1], side: some(:back), is_round: false, .. }
+  expect label_of("Rounds 1–3, 5, and 7: k2")
+    is Label { numbers: [1, 2, 3, 5, 7], is_round: true, .. }
+  expect label_of("Set-up row: k2").numbers == [0]
+  expect label_of(each("Next row: k2", "k2", "Bind off.")).numbers.is_empty()
+}
+
+test "a label can stand for every other row" {
+  expect label_of("Row 2 and all WS rows: purl")
+    is Label { numbers: [2], others: some(:on_side(:back)), .. }
+  expect label_of("All odd-numbered rnds: knit") is Label { others: some(:odd), is_round: true, .. }
+}
+
+test "rows are repeated so many more times" {
+  expect read("Repeat rows 1-2 1 (2, 3) more times.")
+    is :again(Again { numbers: [1, 2], passes: Graded { first: 1, others: [2, 3] }, .. })
+  expect read(each("Rep rows 1 and 2, 3 times", "Repeat rows 1 to 2 4 times in all"))
+    is :again(Again { numbers: [1, 2], passes: Graded { first: 3, .. }, .. })
+  expect read("Rep rnd 4") is :again(Again { numbers: [4], passes: Graded { first: 1, .. }, .. })
+}
+
+test "rows can be the same as earlier ones" {
+  expect read(each("Rows 5-8: rep rows 1-2", "Rows 5-8: as rows 1 and 2 twice."))
+    is :rows(_, :same_as([1, 2]))
+  expect mistake_in(each("Rows 5-8: rep rows 1-3", "Rows 5-8: rep rows 1-2 3 times"))
+    == "This doesn't come to 4 rows."
+}
+
+test "nothing that might change the count is passed over" {
+  expect mistake_in("Cast on 20 sts plus 2") == "Expected the end of the line, but found “plus”."
+  expect mistake_in("Repeat rows 1-4 until it measures 10 cm").starts_with("Expected")
+  expect mistake_in("Work even for a while").starts_with("Begin a row with a label")
+  expect mistake_in("Row 1 k2") == "Expected a colon, but found “k2”."
+  expect mistake_in("Row 1:") == "Expected a stitch after “:”."
+  expect mistake_in("Rows 4-1: knit") == "Put the lower row first."
+  expect mistake_in("Sizes: S (S)") == "Two sizes have the same name."
+  expect mistake_in("Rep rows 1-2 0 times in all") == "These rows have been worked once already."
+}
