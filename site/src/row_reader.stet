@@ -10,6 +10,12 @@ pub data Stated { tally: Tally, count: Graded, span: Span }
 
 pub data Row { parts: List<Part>, stated: Stated? = none }
 
+pub fn Row.binds_off_all(self) -> Bool {
+  @parts is [Part { steps: [:stitch(written)], extent: :to_last(leaving, _), .. }]
+    and written.stitch == :basic(:bind_off)
+    and leaving == in_every_size(0)
+}
+
 const max_nesting = 12
 const once = Extent.times(in_every_size(1))
 

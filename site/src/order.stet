@@ -1,0 +1,196 @@
+// Puts the written rows in the order that they're knitted. It fills in "all WS rows", follows
+// "as row 1" and lays out "repeat rows 1-4".
+import ./instructions { Graded, Span }
+import ./labels { Label }
+import ./lines { Again, Body }
+import ./row_reader { Row }
+import ./stitches { Side }
+import ./words { Mistake }
+
+pub const max_rows = 1000
+
+// One turn of "repeat rows 1-4", out of `of`. Some sizes may stop sooner than others.
+pub data Pass { number: Int, of: Graded }
+
+// A row in its turn. It has no `row` if its line is missing or can't be read.
+pub data Planned {
+  section: Text,
+  number: Int,
+  label: Span,
+  is_round: Bool,
+  stated_side: Side? = none,
+  row: Frozen<Row>? = none,
+  pass: Pass? = none,
+}
+
+pub fn Planned.is_in(self, size: Size) -> Bool {
+  if @pass is some(pass) { pass.number <= pass.of.at(size) } else { true }
+}
+
+// As in "Row 3", or "Lace, row 3, repeat 2".
+pub fn Planned.name(self) -> Text {
+  noun = if @is_round { "round" } else { "row" }
+  own = if @number == 0 { "set-up {noun}" } else { "{noun} {@number}" }
+  first = if @section.is_empty() { own[..1].upper_ascii() + own[1..] } else { "{@section}, {own}" }
+  if @pass is some(pass) { "{first}, repeat {pass.number}" } else { first }
+}
+
+data Entry { label: Label, body: Body }
+
+pub type Order {
+  pub rows: List<Planned> = [],
+  pub mistakes: List<Mistake> = [],
+  section: Text = "",
+  // The lines of this section, by the rows that they name. Those not yet in `placed` are waiting.
+  written: Map<Int, Entry> = Map(),
+  fillers: List<Entry> = [],
+  placed: Map<Int, Planned> = Map(),
+  // After a repeat or a heading, a designer may number on from the last row that was written, or
+  // from the last that was knitted.
+  next_written: Int = 1,
+  next_knitted: Int = 1,
+}
+
+pub fn Order.new() -> Order { Order {} }
+
+pub fn Order.begin_section(edit self, name: Str) {
+  @place_waiting_rows()
+  (@section, @written, @fillers, @placed) = (name, Map(), [], Map())
+}
+
+pub fn Order.add_rows(edit self, label: Label, body: Body) {
+  if body is :unreadable(mistake) { @mistakes.push(mistake) }
+  if label.others is not none { @fillers.push(Entry { label, body }) }
+
+  is_next = label.numbers.is_empty() and label.others is none
+  numbers = if is_next { [@next_number()] } else { label.numbers.map(number => Int(number)) }
+  for i, number in numbers {
+    if @written.has(number) or (not @placed.is_empty() and number < @next_written) {
+      return @complain(
+        label.span,
+        "Row {number} is already written. To number from 1 again, add a heading such as “# Body”.",
+      )
+    }
+
+    // In "Rows 1-4 (RS)", the side can only be meant for the odd ones.
+    side = if (number - numbers[0]) % 2 == 0 { label.side } else { none }
+    own_body = if body is :same_as(sources) { :same_as([sources[i % sources.size]]) } else { body }
+    @written[number] = Entry {
+      label: Label { span: label.span, is_round: label.is_round, side },
+      body: own_body,
+    }
+  }
+}
+
+pub fn Order.repeat(edit self, again: Again) {
+  @place_waiting_rows()
+  if again.numbers.first_where(number => not @placed.has(number)) is some(absent) {
+    return @complain(again.span, "There's no row {absent} above this to repeat.")
+  }
+
+  for pass in 1..=max(again.passes.first, again.passes.others.max() else 0) {
+    for number in again.numbers {
+      row = @placed.get(number) else panic("these were just found")
+      if not @push(Planned { ..row, pass: Pass { number: pass, of: again.passes } }, again.span) {
+        return
+      }
+    }
+  }
+}
+
+pub fn Order.place_waiting_rows(edit self) {
+  (first, last) = @waiting_range() else return
+  if first <= 1 { @next_knitted = first }
+
+  var missing = List<Planned>()
+  for number in first..=last {
+    entry = if @written.has(number) { copy @written.get(number) } else { @filler_for(number) }
+    planned = if entry is some(found) { @plan(number, found) } else { @gap(number) }
+    if entry is none { missing.push(planned) }
+    @placed[number] = planned
+    if not @push(planned, planned.label) { break }
+  }
+
+  if missing is [gap, ..] {
+    more = if missing.size > 1 { ", nor are {missing.size - 1} more after it" } else { "" }
+    @complain(gap.label, "Row {gap.number} isn't written{more}.")
+  }
+
+  (@written, @next_written) = (Map(), last + 1)
+}
+
+fn Order.waiting_range(self) -> (Int, Int)? {
+  lowest = @written.keys().min() else {
+    // "RS rows: knit" and "WS rows: purl" make a pair of rows by themselves.
+    return if @placed.is_empty() and not @fillers.is_empty() { (1, 2) } else { none }
+  }
+
+  highest = @written.keys().max() else lowest
+  first = [1, @next_written, @next_knitted].filter(number => number <= lowest).max() else lowest
+  is_bound_off = @written.get(highest)?.body is some(:instructions(row)) and row.binds_off_all()
+  (first, if @filler_for(highest + 1) is none or is_bound_off { highest } else { highest + 1 })
+}
+
+fn Order.next_number(self) -> Int {
+  last = @written.keys().max() else (if @placed.is_empty() { 0 } else { @next_written - 1 })
+  if @filler_for(last + 1) is none { last + 1 } else { last + 2 }
+}
+
+fn Order.filler_for(self, number: Int) -> Entry? {
+  @fillers.last_where(filler => match filler.label.others {
+    some(:odd) => number % 2 == 1
+    some(:even) => number % 2 == 0
+    some(:on_side(side)) => number % 2 == @parity_of(side, filler.label)
+    none => false
+  })
+}
+
+// Whether the rows on this side have even numbers (0) or odd ones (1).
+fn Order.parity_of(self, side: Side, label: Label) -> Int {
+  if label.numbers.first() is some(number) { return number % 2 }
+
+  sides = @placed.map((number, row) => (number, row.stated_side))
+    + @written.map((number, entry) => (number, entry.label.side))
+  (number, known) =
+    sides.first_where(((_, stated)) => stated is not none) else (1, some(Side.front))
+  if known == side { number % 2 } else { (number + 1) % 2 }
+}
+
+fn Order.plan(edit self, number: Int, entry: Entry) -> Planned {
+  Label { span, is_round, side, .. } = entry.label
+  var planned = Planned { section: @section, number, label: span, is_round, stated_side: side }
+  match entry.body {
+    :instructions(row) => planned.row = Frozen.of(row)
+    :same_as(sources) => match @placed.get(sources[0]) {
+      some(source) => planned.row = source.row
+      none => @complain(span, "There's no row {sources[0]} before this one.")
+    }
+    :unreadable(_) => {}
+  }
+
+  planned
+}
+
+// A missing row is reported at the next one that's written.
+fn Order.gap(self, number: Int) -> Planned {
+  later = @written.keys().filter(other => other > number).min()
+  entry = if later is some(other) { @written.get(other) } else { @fillers.last() }
+  label = entry?.label else panic("a gap is only looked for between lines")
+  Planned { section: @section, number, label: label.span, is_round: label.is_round }
+}
+
+fn Order.push(edit self, planned: Planned, cause: Span) -> Bool {
+  if @rows.size >= max_rows {
+    @complain(cause, "A pattern can have up to {max_rows} rows.")
+    return false
+  }
+
+  if planned.is_in(0) { @next_knitted += 1 }
+  @rows.push(planned)
+  true
+}
+
+fn Order.complain(edit self, span: Span, message: Str) {
+  mistake = Mistake { span, message }
+  if not @mistakes.has(mistake) { @mistakes.push(mistake) }
+}

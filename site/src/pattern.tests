@@ -1,0 +1,78 @@
+fn read(rows: [Str]) -> Pattern { read_pattern("Cast on 4 (6) sts\n" + rows.join("\n")) }
+
+// Each row's number, and the line of `rows` that its stitches are on, as in "3@1".
+fn order_of(rows: [Str], size: Size = 0) -> Text {
+  pattern = read(rows)
+  if pattern.mistakes is [mistake, ..] { return mistake.message }
+  pattern.rows
+    .filter(planned => planned.is_in(size))
+    .map(planned => "{planned.number}@{(planned.row?.parts[0].span.line else 0) - 1}")
+    .join(" ")
+}
+
+test "sizes are named, or else counted from the cast-on" {
+  expect read_pattern("Cast on 4 (6)\nSizes: S (M)").sizes == ["S", "M"]
+  expect read_pattern("Cast on 4 (6)").sizes == ["Size 1", "Size 2"]
+  expect read_pattern("") == Pattern { sizes: ["One size"] }
+}
+
+test "rows are knitted by their numbers, and not as they're listed" {
+  expect order_of(["Rows 1 and 4: k", "Row 3: k", "Row 2: p", "Next row: p"])
+    == "1@1 2@3 3@2 4@1 5@4"
+}
+
+test "“all WS rows” fills the gaps, and follows the last row" {
+  expect order_of(["Row 1: k", "Row 2 and all WS rows: p", "Row 3: k", "Row 5: k"])
+    == "1@1 2@2 3@3 4@2 5@4 6@2"
+  expect order_of(["WS rows: p", "Row 2 (RS): k"]) == "1@1 2@2 3@1"
+  expect order_of(["RS rows: k", "WS rows: p", "Rep rows 1-2"]) == "1@1 2@2 1@1 2@2"
+  expect order_of(["Row 1: k", "Even rows: p", "Row 3: k", "Row 4: k"]) == "1@1 2@2 3@3 4@4"
+}
+
+test "nothing follows a bind-off" {
+  expect order_of(["Row 1: k", "WS rows: p", "Bind off."]) == "1@1 2@2 3@3"
+}
+
+test "each size repeats rows its own number of times" {
+  rows = ["Row 1: k", "Row 2: p", "Rep rows 1-2 0 (2) more times", "Row 3: k"]
+  expect order_of(rows, size: 0) == "1@1 2@2 3@4"
+  expect order_of(rows, size: 1) == "1@1 2@2 1@1 2@2 1@1 2@2 3@4"
+}
+
+test "after a repeat, the numbers can go on from the rows that were knitted" {
+  expect order_of(["Row 1: k", "Row 2: p", "Rep rows 1-2 twice", "Row 7: k"])
+    == "1@1 2@2 1@1 2@2 1@1 2@2 7@4"
+  expect order_of(["Row 1: k", "Row 2: p", "Rep rows 1-2 twice", "Row 8: k"])
+    == "Row 7 isn't written."
+}
+
+test "a row can be the same as an earlier one" {
+  expect order_of(["Row 1: k", "Row 2: p", "Rows 3-6: rep rows 1-2"]) == "1@1 2@2 3@1 4@2 5@1 6@2"
+  expect order_of(["Row 1: as row 2", "Row 2: p"]) == "There's no row 2 before this one."
+}
+
+test "a heading starts the numbers again, or lets them go on" {
+  rows = ["# Rib", "Rows 1-2: k", "# Lace", "Row 1: k", "Rep row 1", "# Top", "Rnd 2: k"]
+  expect read(rows).rows.map(planned => planned.name())
+    == ["Rib, row 1", "Rib, row 2", "Lace, row 1", "Lace, row 1, repeat 1", "Top, round 2"]
+  expect read(["Set-up row: p", "Row 1: k"]).rows.map(planned => planned.name())
+    == ["Set-up row", "Row 1"]
+}
+
+test "rows that are missing, doubled or too many are reported" {
+  expect order_of(["Row 2: k"]) == "Row 1 isn't written."
+  expect order_of(["Row 1: k", "Row 5: k"]) == "Row 2 isn't written, nor are 2 more after it."
+  expect order_of(["Row 1: k", "Row 1: p"]).starts_with("Row 1 is already written.")
+  expect order_of(["Row 1: k", "Rep row 1", "Row 1: p"]).starts_with("Row 1 is already written.")
+  expect order_of(["Row 1: k", "Rep rows 1-2"]) == "There's no row 2 above this to repeat."
+  expect order_of(["Rows 1-2: k", "Rep rows 1-2 500 times"])
+    == "A pattern can have up to 1000 rows."
+  expect order_of(["Row 1: k", "Cast on 5"]).starts_with("The stitches are already cast on.")
+  expect read_pattern("Row 1: k").mistakes[0].message.starts_with("Before the rows")
+}
+
+test "a row that can't be read keeps its place" {
+  pattern = read(["Row 1: k", "Row 2: pearl", "Row 3: k"])
+  expect pattern.rows.map(planned => planned.row is none) == [false, true, false]
+  expect pattern.mistakes.map(mistake => mistake.span) == [Span { line: 3, start: 7, end: 12 }]
+}
