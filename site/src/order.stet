@@ -91,7 +91,10 @@ pub fn Order.repeat(edit self, again: Again) {
   for pass in 1..=max(again.passes.first, again.passes.others.max() else 0) {
     for number in again.numbers {
       row = @placed.get(number) else panic("these were just found")
-      if not @push(Planned { ..row, pass: Pass { number: pass, of: again.passes } }, again.span) {
+      if not @push(
+        Planned { ..row, pass: Pass { number: pass, of: copy again.passes } },
+        again.span,
+      ) {
         return
       }
     }
@@ -174,7 +177,7 @@ fn Order.plan(edit self, number: Int, entry: Entry) -> Planned {
 // A missing row is reported at the next one that's written.
 fn Order.gap(self, number: Int) -> Planned {
   later = @written.keys().filter(other => other > number).min()
-  entry = if later is some(other) { @written.get(other) } else { @fillers.last() }
+  entry: read Entry? = if later is some(other) { @written.get(other) } else { @fillers.last() }
   label = entry?.label else panic("a gap is only looked for between lines")
   Planned { section: @section, number, label: label.span, is_round: label.is_round }
 }

@@ -1,0 +1,81 @@
+// Knits a pattern in one size, from the cast-on to the last row, handing each row the stitches that
+// the one before it left.
+import ./instructions { Count }
+import ./order { Planned }
+import ./stitches { Side }
+import ./working { Worked, loops_made, loops_used }
+
+// A row that can't be worked passes its stitches on as they are, and is always a fault.
+pub type Outcome = worked(Worked) | unreadable | too_long
+
+// `turn` is the row's place among the rows of all sizes, by which the sizes are lined up.
+pub data Knitted { turn: Size, planned: Planned, side: Side, before: Count, outcome: Outcome }
+
+pub fn Knitted.after(self) -> Count {
+  if @outcome is :worked(worked) { worked.after } else { @before }
+}
+
+pub fn Knitted.fits(self) -> Bool { @outcome is :worked(worked) and worked.fits() }
+
+pub type Knitting { pub readonly cast_on: Count, pub readonly rows: List<Knitted> }
+  claim every i, row in @rows {
+    row.before == if i == 0 { @cast_on } else { @rows[i - 1].after() }
+  }
+  claim every row in @rows {
+    if row.outcome is :worked(worked) { worked.before == row.before }
+  }
+  // A round is always worked from the front, and flat knitting is turned after every row.
+  claim every row in @rows {
+    if row.planned.is_round { row.side == :front }
+  }
+  claim every i in 1..@rows.size {
+    @rows[i].planned.is_round or @rows[i - 1].planned.is_round or @rows[i].side != @rows[i - 1].side
+  }
+
+spec fn is_as_written(row: Knitted, size: Size) -> Bool {
+  match (row.planned.row, row.outcome) {
+    (some(written), :worked(worked)) => working.is_working_of(worked, written.parts, size)
+    (some(_), :too_long) | (none, :unreadable) => true
+    else => false
+  }
+}
+
+pub fn knit(plan: [Planned], cast_on: Count, size: Size) -> Knitting {
+  claim result.cast_on == cast_on
+  claim result.rows.map(row => row.planned) == plan.filter(planned => planned.is_in(size))
+  claim every row in result.rows { is_as_written(row, size) }
+
+  var rows = List<Knitted>()
+  for turn, planned in plan {
+    if not planned.is_in(size) { continue }
+    before = if rows.last() is some(previous) { previous.after() } else { cast_on }
+    side = side_of(planned, rows.last())
+    rows.push(Knitted { turn, planned, side, before, outcome: outcome_of(planned, size, before) })
+  }
+
+  Knitting { cast_on, rows }
+}
+
+fn side_of(planned: Planned, previous: read Knitted?) -> Side {
+  if planned.is_round { return :front }
+  below = previous else return planned.stated_side else :front
+  if below.planned.is_round { planned.stated_side else :back } else { below.side.turned() }
+}
+
+fn outcome_of(planned: Planned, size: Size, before: Count) -> Outcome {
+  row = planned.row else return :unreadable
+  :worked(working.work(row.parts, size, before)) catch _ { :too_long }
+}
+
+// If every row fits, a knitter who follows the stitches one by one never has any left on the
+// needle, and never reaches for one that isn't there.
+pub proof fn no_stitch_is_dropped_or_missing(knitting: Knitting, i: Size) {
+  require knitting.rows.all(row => row.fits()) and i < knitting.rows.size
+  claim knitting.rows[i].outcome is :worked(worked)
+    and if i == 0 {
+      loops_used(worked.stitches()) == knitting.cast_on
+    } else {
+      knitting.rows[i - 1].outcome is :worked(below)
+        and loops_used(worked.stitches()) == loops_made(below.stitches())
+    }
+}
