@@ -40,10 +40,14 @@ spec fn is_as_written(row: Knitted, size: Size) -> Bool {
   }
 }
 
+// It has each of the size's rows, in order, and each is worked with that size's numbers.
+pub spec fn Knitting.is_of(self, plan: [Planned], size: Size) -> Bool {
+  @rows.map(row => row.planned) == plan.filter(planned => planned.is_in(size))
+    and every row in @rows { is_as_written(row, size) }
+}
+
 pub fn knit(plan: [Planned], cast_on: Count, size: Size) -> Knitting {
-  claim result.cast_on == cast_on
-  claim result.rows.map(row => row.planned) == plan.filter(planned => planned.is_in(size))
-  claim every row in result.rows { is_as_written(row, size) }
+  claim result.cast_on == cast_on and result.is_of(plan, size)
 
   var rows = List<Knitted>()
   for turn, planned in plan {

@@ -1,0 +1,137 @@
+// What's wrong with a row in one size, and how to say so.
+import ./instructions { Span, max_stitches }
+import ./knitting { Knitted }
+import ./row_reader { Stated, Tally }
+import ./stitches { Side }
+import ./working { Misfit, Stretch, Worked, loops_used }
+
+pub type Fault =
+  | unreadable
+  | too_long
+  | repeat(misfit: Misfit, width: Int, span: Span)
+  | left_over(Int)
+  | lacking(Int)
+  | miscounted(tally: Tally, stated: Int, actual: Int, span: Span)
+  | wrong_side(stated: Side)
+
+pub fn faults_of(row: Knitted, size: Size) -> List<Fault> {
+  // No row that doesn't fit goes unreported, and no good row is complained of.
+  claim result.is_empty() == (row.fits() and is_on_stated_side(row) and has_stated_count(row, size))
+
+  // Every repeat that doesn't divide is reported, with its own remainder.
+  claim if row.outcome is :worked(worked) {
+    every stretch in worked.stretches {
+      if stretch.misfit is some(misfit) {
+        result.has(:repeat(misfit, loops_used(stretch.unit), stretch.span))
+      }
+    }
+  }
+
+  var faults: List<Fault> = match row.outcome {
+    :unreadable => [:unreadable]
+    :too_long => [:too_long]
+    :worked(worked) => faults_of_fit(worked)
+  }
+
+  // A count that's stated only means something once the row fits.
+  if faults.is_empty() and row.planned.row?.stated is some(stated) {
+    (said, actual) = (stated.count.at(size), tallied(row, stated.tally))
+    if said != actual {
+      faults.push(:miscounted(stated.tally, said, actual, stated.span))
+    }
+  }
+
+  if row.planned.stated_side is some(side) and side != row.side { faults.push(:wrong_side(side)) }
+  faults
+}
+
+spec fn is_on_stated_side(row: Knitted) -> Bool {
+  row.planned.stated_side is none or row.planned.stated_side == row.side
+}
+
+spec fn has_stated_count(row: Knitted, size: Size) -> Bool {
+  stated = row.planned.row?.stated else return true
+  match stated.tally {
+    :in_all => row.after() == stated.count.at(size)
+    :increased => row.after() == row.before + stated.count.at(size)
+    :decreased => row.after() == row.before - stated.count.at(size)
+  }
+}
+
+// A repeat that doesn't fit explains the row's count, so that isn't reported as well.
+fn faults_of_fit(worked: Worked) -> List<Fault> {
+  misfits = worked.stretches.filter_map(
+    stretch => stretch.misfit.map(
+      misfit => Fault.repeat(misfit, loops_used(stretch.unit), stretch.span)
+    )
+  )
+  if not misfits.is_empty() { return misfits }
+  if worked.left_over() > 0 { return [:left_over(worked.left_over())] }
+  if worked.lacking() > 0 { return [:lacking(worked.lacking())] }
+  []
+}
+
+fn tallied(row: Knitted, tally: Tally) -> Int {
+  match tally {
+    :in_all => row.after()
+    :increased => Int(row.after()) - row.before
+    :decreased => Int(row.before) - row.after()
+  }
+}
+
+// The words that are at fault. If it's the row as a whole, that's its label.
+pub fn Fault.span(self, row: Knitted) -> Span {
+  match self {
+    :repeat(_, _, span) | :miscounted(_, _, _, span) => span
+    else => row.planned.label
+  }
+}
+
+// A few words, to go beside the row.
+pub fn Fault.brief(self) -> Text {
+  match self {
+    :unreadable => "can't be read"
+    :too_long => "too long"
+    :repeat(:uneven(_, remainder), _, _) => "remainder {remainder}"
+    :repeat(:no_room(_), _, _) => "no room to repeat"
+    :repeat(:endless, _, _) => "never ends"
+    :left_over(count) => "{count} left over"
+    :lacking(count) => "{count} short"
+    :miscounted(_, stated, _, _) => "text says {stated}"
+    :wrong_side(stated) => "text says {stated.label()}"
+  }
+}
+
+pub fn sts(count: Int) -> Text { count.with_noun("st", "sts") }
+
+pub fn Fault.explain(self, row: Knitted) -> Text {
+  match self {
+    :unreadable => "This row can't be read."
+    :too_long => "This row comes to more than {max_stitches} stitches."
+    :repeat(:uneven(room, remainder), width, _) => "The {width}-stitch repeat doesn't divide into {sts(room)}: remainder {remainder}.{advice(row, room, width)}"
+    :repeat(:no_room(lacking), _, _) =>
+      "There's no room for this repeat. It needs {sts(lacking)} more."
+    :repeat(:endless, _, _) => "This repeat uses no stitches, so it would never get to the end."
+    :left_over(count) => "The row uses {row.before - count} of the {sts(row.before)} on the needle, with {count} left over."
+    :lacking(count) => "The row needs {sts(row.before + count)}, but the needle has {row.before}, which is {count} short."
+    :miscounted(:in_all, stated, actual, _) =>
+      "The text says {sts(stated)}, but the row leaves {actual}."
+    :miscounted(tally, stated, _, _) => "The text says {sts(stated)} {tally.name}, but the row goes from {row.before} to {row.after()}."
+    :wrong_side(stated) =>
+      "The text says {stated.label()}, but this row falls on the {row.side.label()}."
+  }
+}
+
+// The nearest counts that would fit, if the remainder is all that's wrong with the row.
+fn advice(row: Knitted, room: Int, width: Int) -> Text {
+  :worked(worked) = row.outcome else return ""
+  remainder = room % width
+  if worked.left_over() != remainder
+      or worked.stretches.count(stretch => stretch.misfit is not none) > 1 {
+    return ""
+  }
+
+  fewer = row.before - remainder
+  choices = if room < width { "{fewer + width}" } else { "{fewer} or {fewer + width}" }
+  " The row has {sts(row.before)}, and would fit {choices}."
+}

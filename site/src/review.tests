@@ -1,0 +1,96 @@
+import ./pattern { read_pattern }
+
+fn problems(lines: [Str]) -> List<Text> {
+  pattern = read_pattern(lines.join("\n"))
+  problems_in(pattern, knit_every_size(pattern)).map(problem => {
+    sizes = problem.sizes.map(size => copy pattern.sizes[size]).join(" ")
+    "{problem.place} [{sizes}] {problem.message}"
+  })
+}
+
+fn ticks(lines: [Str]) -> List<Bool> {
+  pattern = read_pattern(lines.join("\n"))
+  knittings = knit_every_size(pattern)
+  List.filled_by(knittings.size, size => adds_up(pattern, knittings[size], size))
+}
+
+test "a repeat is reported with its remainder, in just the sizes where it has one" {
+  lines = ["Sizes: S (M, L)", "CO 11 (13, 2)", "Row 1: k1, *k2, p2; rep from * to last 2 sts, k2"]
+  expect problems(lines) == [
+    "Row 1 [M] The 4-stitch repeat doesn't divide into 10 sts: remainder 2. The row has 13 sts, and would fit 11 or 15.",
+    "Row 1 [L] There's no room for this repeat. It needs 5 sts more.",
+  ]
+  expect ticks(lines) == [true, false, false]
+}
+
+test "a count is only suggested if it would fit" {
+  expect problems(["CO 3", "Row 1: *k2, p2*"])[0]
+    .ends_with("remainder 3. The row has 3 sts, and would fit 4.")
+  expect problems(["CO 7", "Row 1: *k2, p2* to last st"])[0].ends_with("into 6 sts: remainder 2.")
+}
+
+test "sizes with the same fault share a line" {
+  expect problems(["Sizes: S (M, L)", "CO 6 (6, 4)", "Row 1: k5"]) == [
+    "Row 1 [S M] The row uses 5 of the 6 sts on the needle, with 1 left over.",
+    "Row 1 [L] The row needs 5 sts, but the needle has 4, which is 1 short.",
+  ]
+}
+
+test "a slip in a repeated row is listed once, where it first goes wrong" {
+  expect problems(["CO 4", "Row 1: k4", "Row 2: kfb, p to end", "Rep rows 1-2 5 times"])
+    == ["Row 1, repeat 1 [One size] The row uses 4 of the 5 sts on the needle, with 1 left over."]
+}
+
+test "the counts and sides in the text are checked" {
+  expect problems([
+    "Sizes: S (M)",
+    "CO 4 (6)",
+    "Row 1 (RS): k2tog, k to end (3 (4) sts)",
+    "Row 2 (RS): kfb, k to end (1 st inc)",
+    "Row 3: kfb, k to end (1 st decreased)",
+  ])
+    == [
+      "Row 1 [M] The text says 4 sts, but the row leaves 5.",
+      "Row 2 [S M] The text says RS, but this row falls on the WS.",
+      "Row 3 [S] The text says 1 st decreased, but the row goes from 4 to 5.",
+      "Row 3 [M] The text says 1 st decreased, but the row goes from 6 to 7.",
+    ]
+}
+
+test "no size is ticked while a line can't be read" {
+  lines = ["CO 4 (6)", "Row 1: knit", "Now do something clever"]
+  expect ticks(lines) == [false, false]
+  expect problems(lines).size == 1
+}
+
+const fragments: List<Text> = [
+  "CO 6 (7)",
+  "CO 0",
+  "Sizes: A (B)",
+  "# Part",
+  "Row 1: k",
+  "Row 2 (RS): *k2tog, yo*",
+  "Rows 3-5: k3",
+  "Row 9: ?",
+  "WS rows: p",
+  "Odd rnds: *yo*",
+  "Set-up row: kfb to end",
+  "Next row: as row 1",
+  "Rep rows 1-2 0 (2) times",
+  "Rep row 3",
+  "Bind off",
+  "Row 4: k9 (2 sts)",
+  "Row 6: *k999* 3 times",
+]
+
+test "whatever the lines are, a size is ticked just when the list has nothing against it" (
+  picks: List<u8>,
+) {
+  pattern = read_pattern(picks.map(pick => fragments[pick % fragments.size]).join("\n"))
+  knittings = knit_every_size(pattern)
+  found = problems_in(pattern, knittings)
+  for size, knitting in knittings {
+    expect adds_up(pattern, knitting, size)
+      == found.all(problem => not problem.sizes.is_empty() and not problem.sizes.has(size))
+  }
+}
