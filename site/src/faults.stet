@@ -1,6 +1,7 @@
 // What's wrong with a row in one size, and how to say so.
 import ./instructions { Span, max_stitches }
 import ./knitting { Knitted }
+import ./order { Promise }
 import ./row_reader { Stated, Tally }
 import ./stitches { Side }
 import ./working { Misfit, Stretch, Worked, loops_used }
@@ -16,7 +17,8 @@ pub type Fault =
 
 pub fn faults_of(row: Knitted, size: Size) -> List<Fault> {
   // No row that doesn't fit goes unreported, and no good row is complained of.
-  claim result.is_empty() == (row.fits() and is_on_stated_side(row) and has_stated_count(row, size))
+  claim result.is_empty()
+    == (row.fits() and is_on_stated_side(row) and has_stated_counts(row, size))
 
   // Every repeat that doesn't divide is reported, with its own remainder.
   claim if row.outcome is :worked(worked) {
@@ -34,11 +36,8 @@ pub fn faults_of(row: Knitted, size: Size) -> List<Fault> {
   }
 
   // A count that's stated only means something once the row fits.
-  if faults.is_empty() and row.planned.row?.stated is some(stated) {
-    (said, actual) = (stated.count.at(size), tallied(row, stated.tally))
-    if said != actual {
-      faults.push(:miscounted(stated.tally, said, actual, stated.span))
-    }
+  if faults.is_empty() {
+    faults = row.planned.promises.filter_map(promise => miscount(row, promise, size))
   }
 
   if row.planned.stated_side is some(side) and side != row.side { faults.push(:wrong_side(side)) }
@@ -49,8 +48,13 @@ spec fn is_on_stated_side(row: Knitted) -> Bool {
   row.planned.stated_side is none or row.planned.stated_side == row.side
 }
 
-spec fn has_stated_count(row: Knitted, size: Size) -> Bool {
-  stated = row.planned.row?.stated else return true
+spec fn has_stated_counts(row: Knitted, size: Size) -> Bool {
+  every promise in row.planned.promises {
+    if promise.is_for(size) { is_true_of(row, promise.stated, size) }
+  }
+}
+
+spec fn is_true_of(row: Knitted, stated: Stated, size: Size) -> Bool {
   match stated.tally {
     :in_all => row.after() == stated.count.at(size)
     :increased => row.after() == row.before + stated.count.at(size)
@@ -69,6 +73,16 @@ fn faults_of_fit(worked: Worked) -> List<Fault> {
   if worked.left_over() > 0 { return [:left_over(worked.left_over())] }
   if worked.lacking() > 0 { return [:lacking(worked.lacking())] }
   []
+}
+
+fn miscount(row: Knitted, promise: Promise, size: Size) -> Fault? {
+  Stated { tally, count, span } = promise.stated
+  (said, actual) = (count.at(size), tallied(row, tally))
+  if promise.is_for(size) and said != actual {
+    :miscounted(tally, said, actual, span)
+  } else {
+    none
+  }
 }
 
 fn tallied(row: Knitted, tally: Tally) -> Int {

@@ -2,7 +2,7 @@
 import ./extents
 import ./instructions { Count, Graded, Span, in_every_size }
 import ./labels { Label }
-import ./row_reader { Row }
+import ./row_reader { Row, Stated }
 import ./words { Mistake, Reader }
 
 pub const max_sizes = 12
@@ -11,7 +11,7 @@ pub const max_sizes = 12
 pub type Body = instructions(Row) | same_as(List<Count>) | unreadable(Mistake)
 
 // "Repeat rows 1-4 twice", where `passes` doesn't count the first working.
-pub data Again { numbers: List<Count>, passes: Graded, span: Span }
+pub data Again { numbers: List<Count>, passes: Graded, total: Stated?, span: Span }
 
 pub type Line =
   | note
@@ -95,9 +95,18 @@ fn read_again(edit reader: Reader) -> Again fails Mistake {
   }
 
   span = reader.span_since(0)
+  reader.eat_any([".", ","])
+  total = row_reader.read_stated(edit reader)
+  if total is some(stated) and stated.tally != :in_all {
+    fail Mistake {
+      span: stated.span,
+      message: "After a repeat, give the number of stitches in all.",
+    }
+  }
+
   expect_end(edit reader)
   passes = Graded { first: times.first - 1, others: times.others.map(count => Count(count - 1)) }
-  Again { numbers, passes, span }
+  Again { numbers, passes, total, span }
 }
 
 fn read_body(edit reader: Reader, label: Label) -> Body fails Mistake {

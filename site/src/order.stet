@@ -3,7 +3,7 @@
 import ./instructions { Graded, Span }
 import ./labels { Label }
 import ./lines { Again, Body }
-import ./row_reader { Row }
+import ./row_reader { Row, Stated }
 import ./stitches { Side }
 import ./words { Mistake }
 
@@ -11,6 +11,10 @@ pub const max_rows = 1000
 
 // One turn of "repeat rows 1-4", out of `of`. Some sizes may stop sooner than others.
 pub data Pass { number: Int, of: Graded }
+
+// A count that the text gives for the end of a row. If it follows a repeat, it only holds in the
+// sizes for which `ending` is the last pass.
+pub data Promise { stated: Stated, ending: Pass? = none }
 
 // A row in its turn. It has no `row` if its line is missing or can't be read.
 pub data Planned {
@@ -21,10 +25,15 @@ pub data Planned {
   stated_side: Side? = none,
   row: Frozen<Row>? = none,
   pass: Pass? = none,
+  promises: List<Promise> = [],
 }
 
 pub fn Planned.is_in(self, size: Size) -> Bool {
   if @pass is some(pass) { pass.number <= pass.of.at(size) } else { true }
+}
+
+pub fn Promise.is_for(self, size: Size) -> Bool {
+  if @ending is some(pass) { pass.number == pass.of.at(size) } else { true }
 }
 
 // As in "Row 3", or "Lace, row 3, repeat 2".
@@ -35,7 +44,8 @@ pub fn Planned.name(self) -> Text {
   if @pass is some(pass) { "{first}, repeat {pass.number}" } else { first }
 }
 
-data Entry { label: Label, body: Body }
+// The total in "Rows 1-4: … (30 sts)" is for the last of those rows.
+data Entry { label: Label, body: Body, is_last: Bool = true }
 
 pub type Order {
   pub rows: List<Planned> = [],
@@ -78,6 +88,7 @@ pub fn Order.add_rows(edit self, label: Label, body: Body) {
     @written[number] = Entry {
       label: Label { span: label.span, is_round: label.is_round, side },
       body: own_body,
+      is_last: i == numbers.size - 1,
     }
   }
 }
@@ -88,17 +99,28 @@ pub fn Order.repeat(edit self, again: Again) {
     return @complain(again.span, "There's no row {absent} above this to repeat.")
   }
 
-  for pass in 1..=max(again.passes.first, again.passes.others.max() else 0) {
-    for number in again.numbers {
-      row = @placed.get(number) else panic("these were just found")
-      if not @push(
-        Planned { ..row, pass: Pass { number: pass, of: copy again.passes } },
-        again.span,
-      ) {
-        return
-      }
+  for turn in 0..=max(again.passes.first, again.passes.others.max() else 0) {
+    pass = Pass { number: turn, of: copy again.passes }
+    if turn > 0 and not @push_pass(again, pass) { return }
+    if again.total is some(stated) {
+      @rows[@rows.size - 1].promises.push(Promise { stated: copy stated, ending: pass })
     }
   }
+}
+
+fn Order.push_pass(edit self, again: Again, pass: Pass) -> Bool {
+  for number in again.numbers {
+    source = @placed.get(number) else panic("the caller has looked for these")
+    row = Planned { ..source, pass: copy pass, promises: changes_promised_by(source) }
+    if not @push(row, again.span) { return false }
+  }
+
+  true
+}
+
+// "2 sts increased" holds whenever a row is worked, but "30 sts" only holds the first time.
+fn changes_promised_by(planned: Planned) -> List<Promise> {
+  planned.promises.filter(promise => promise.stated.tally != :in_all)
 }
 
 pub fn Order.place_waiting_rows(edit self) {
@@ -163,9 +185,14 @@ fn Order.plan(edit self, number: Int, entry: Entry) -> Planned {
   Label { span, is_round, side, .. } = entry.label
   var planned = Planned { section: @section, number, label: span, is_round, stated_side: side }
   match entry.body {
-    :instructions(row) => planned.row = Frozen.of(row)
+    :instructions(row) => {
+      planned.row = Frozen.of(row)
+      if row.stated is some(stated) and (entry.is_last or stated.tally != :in_all) {
+        planned.promises = [Promise { stated }]
+      }
+    }
     :same_as(sources) => match @placed.get(sources[0]) {
-      some(source) => planned.row = source.row
+      some(source) => (planned.row, planned.promises) = (source.row, changes_promised_by(source))
       none => @complain(span, "There's no row {sources[0]} before this one.")
     }
     :unreadable(_) => {}

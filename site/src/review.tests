@@ -57,6 +57,25 @@ test "the counts and sides in the text are checked" {
     ]
 }
 
+test "a row's total isn't expected again when the row is repeated" {
+  expect problems([
+    "CO 4",
+    "Row 1: kfb, k (5 sts)",
+    "Row 2: as row 1",
+    "Rep rows 1-2",
+    "Rows 3-4: kfb, k (10 sts)",
+  ]) == []
+}
+
+test "the total after a repeat is checked where each size stops" {
+  lines: List<Str> = ["Sizes: S (M, L)", "CO 4", "Row 1: kfb, k"]
+  expect problems(lines + ["Rep row 1 0 (1, 3) more times. 5 (6, 8) sts"]) == []
+  expect problems(lines + ["Rep row 1 0 (1, 3) more times (6 sts)"]) == [
+    "Row 1 [S] The text says 6 sts, but the row leaves 5.",
+    "Row 1, repeat 3 [L] The text says 6 sts, but the row leaves 8.",
+  ]
+}
+
 test "no size is ticked while a line can't be read" {
   lines = ["CO 4 (6)", "Row 1: knit", "Now do something clever"]
   expect ticks(lines) == [false, false]

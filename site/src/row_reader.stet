@@ -34,7 +34,7 @@ fn skip_separators(edit reader: Reader) {
 }
 
 // Reads "(23 sts)", "— 23 (33, 43) sts" or "2 sts increased".
-fn read_stated(edit reader: Reader) -> Stated? fails Mistake {
+pub fn read_stated(edit reader: Reader) -> Stated? fails Mistake {
   before = reader.position
   while reader.eat_any(["-", ":", "=", "(", "["]) {}
   from = reader.position
