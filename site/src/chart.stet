@@ -1,0 +1,123 @@
+// Stacks a size's rows into a chart, and lists the symbols that it needs.
+import ./knitting { Knitted, Knitting }
+import ./squares { Strip }
+import ./stitches { Basic, Side, Stitch }
+
+// A row's squares are only worked out when it's drawn, since most of a long chart is out of sight.
+pub data ChartRow { knitted: Knitted, offset: Int }
+
+// The rows are in knitting order, so the first is drawn at the bottom.
+pub data Chart { rows: List<ChartRow> = [], width: Int = 0 }
+
+pub fn strip_for(row: Knitted) -> Strip {
+  if row.outcome is :worked(worked) {
+    squares.strip_of(worked, row.side)
+  } else {
+    squares.untouched(row.before)
+  }
+}
+
+pub fn chart_of(knitting: Knitting) -> Chart {
+  var rows = List<ChartRow>(), loops = List.filled_by(knitting.cast_on, column => Int(column))
+  var left = 0, right = 0
+  for knitted in knitting.rows {
+    strip = strip_for(knitted)
+    pieces = pieces_of(strip)
+    offset = offset_over(loops, pieces)
+    loops = loops_left_by(pieces, offset)
+    (left, right) = (min(left, offset), max(right, offset + strip.width))
+    rows.push(ChartRow { knitted: copy knitted, offset })
+  }
+
+  for edit row in rows { row.offset -= left }
+  Chart { rows, width: right - left }
+}
+
+// Whatever sits on the row below, which is a stitch that could be worked or a loop that's left
+// over.
+data Piece { first: Int, last: Int, uses: Int, makes: Int }
+
+fn pieces_of(strip: Strip) -> List<Piece> {
+  var pieces = List<Piece>()
+  for cell in strip.cells {
+    if cell.is_lacking { continue }
+    (first, symbol) = (cell.columns.first, cell.square.symbol)
+    pieces.push(Piece {
+      first,
+      last: first + cell.columns.count - 1,
+      uses: symbol.uses(),
+      makes: symbol.makes(),
+    })
+  }
+
+  spare = List.filled_by(strip.left_over.count, i => {
+    column = strip.left_over.first + i
+    Piece { first: column, last: column, uses: 1, makes: 1 }
+  })
+
+  if strip.left_over.first == 0 { spare + pieces } else { pieces + spare }
+}
+
+// The column of each loop that the next row will work into.
+fn loops_left_by(pieces: [Piece], offset: Int) -> List<Int> {
+  var loops = List<Int>()
+  for piece in pieces {
+    for i in 0..piece.makes { loops.push(offset + piece.first + i) }
+  }
+
+  loops
+}
+
+// Slides a row so that most of its stitches are over the loops that they're worked into, which
+// draws shaping on the edge where it happens. A row only slides as far as its width has changed,
+// so lace keeps straight edges.
+fn offset_over(loops: [Int], pieces: [Piece]) -> Int {
+  if loops.is_empty() or pieces.is_empty() { return loops.first() else 0 }
+
+  flush_left = loops[0] - pieces[0].first
+  flush_right = loops[loops.size - 1] - pieces[pieces.size - 1].last
+
+  // These are doubled, since the middle of two columns is between them.
+  var shifts = List<Int>(), next = 0
+  for piece in pieces {
+    if piece.uses > 0 and next + piece.uses <= loops.size {
+      shifts.push(loops[next] + loops[next + piece.uses - 1] - piece.first - piece.last)
+    }
+
+    next += piece.uses
+  }
+
+  if shifts.is_empty() { return flush_left }
+  shifts.sort()
+  median = (shifts[(shifts.size - 1) / 2] + shifts[shifts.size / 2]).floor_div(4)
+  median.clamp(min(flush_left, flush_right), max(flush_left, flush_right))
+}
+
+// `on_back` is what to work for this symbol on a back row, if the chart has it on one.
+pub data KeyEntry { symbol: Stitch, on_back: Stitch? = none }
+
+pub fn key_of(knitting: Knitting) -> List<KeyEntry> {
+  var entries = Map<Stitch, KeyEntry>()
+  for row in knitting.rows {
+    :worked(worked) = row.outcome else continue
+    for stretch in worked.stretches {
+      if stretch.times == 0 { continue }
+      for written in stretch.unit {
+        symbol = written.stitch.seen_from_front(row.side)
+        edit entry = entries.get_or_insert(symbol, KeyEntry { symbol })
+        if row.side == :back { entry.on_back = written.stitch }
+      }
+    }
+  }
+
+  entries.values()
+    .sorted_by(entry => if entry.symbol is :basic(basic) { Int(basic) } else { Basic.all.size })
+}
+
+// What to work for the symbol, with the side if that makes a difference.
+pub fn KeyEntry.lines(self) -> List<(Side?, Stitch)> {
+  match @on_back {
+    some(stitch) if stitch != @symbol => [(:front, @symbol), (:back, stitch)]
+    else => [(none, @symbol)]
+  }
+}

@@ -1,0 +1,80 @@
+import ./knitting { knitted }
+
+fn letter_for(symbol: Stitch) -> Str {
+  match symbol {
+    :basic(:knit) => "v"
+    :basic(:purl) => "-"
+    :basic(:yarn_over) => "o"
+    :basic(:k2tog) => "/"
+    :basic(:ssk) => `\`
+    :basic(:bind_off) => "x"
+    :basic(_) => "m"
+    :cable(_) => "c"
+  }
+}
+
+// The chart from the top down, with "?" for a loop that's left over and "!" for a stitch that's
+// lacking.
+fn drawn(lines: [Str]) -> List<Text> {
+  chart = chart_of(knitted(lines))
+  chart.rows.reversed().map(row => {
+    strip = strip_for(row.knitted)
+    var letters = List.filled(chart.width, Text(" "))
+    for i in 0..strip.left_over.count { letters[row.offset + strip.left_over.first + i] = "?" }
+    for cell in strip.cells {
+      for i in 0..cell.columns.count {
+        letters[row.offset + cell.columns.first + i] = if cell.is_lacking {
+          "!"
+        } else {
+          letter_for(cell.square.symbol)
+        }
+      }
+    }
+
+    letters.join("")
+  })
+}
+
+test "a front row reads from the right, and a back row from the left with its other faces" {
+  expect drawn(["CO 6", "Row 1: k2, yo, k2tog, p2", "Row 2: k2, yo, p2tog, p2"])
+    == ["--o/vv", "--/ovv"]
+}
+
+test "every round reads from the right" {
+  expect drawn(["CO 3", "Rnds 1-2: k2, p1"]) == ["-vv", "-vv"]
+}
+
+test "stitches that are left over are at the end that the knitter didn't reach" {
+  expect drawn(["CO 5", "Row 1: k3", "Row 2: p4", "Row 3: knit"]) == ["vvvvv", "vvvv?", "??vvv"]
+}
+
+test "stitches that are lacking hang over that end" {
+  expect drawn(["CO 3", "Row 1: k5", "Row 2: p4", "Row 3: knit"]) == ["  vvv ", "  vvv!", "!!vvv "]
+}
+
+test "shaping shows on the edge where it's worked" {
+  expect drawn(["CO 9", "Row 1: BO 2, knit", "Row 2: purl", "Row 3: k1, ssk, knit"])
+    == [`vvvv\v   `, "vvvvvvv  ", "vvvvvvvxx"]
+  expect drawn(["CO 3", "Rows 1 and 3: k1, yo, k to last st, yo, k1", "Row 2: purl"])
+    == ["vovvvov", " vvvvv ", " vovov "]
+}
+
+test "lace that leans doesn't drag the edges with it" {
+  expect drawn(["CO 6", "Rnds 1-2: yo, k4, k2tog"]) == ["/vvvvo", "/vvvvo"]
+}
+
+test "a wide stitch has a column for each loop" {
+  expect drawn(["CO 6", "Row 1: kfb, C4F, p1"]) == ["-ccccmm"]
+}
+
+test "the first working of a repeat is framed" {
+  rows = knitted(["CO 9", "Rows 1-2: k1, *k2, p1; rep from * to last 2 sts, k2"]).rows
+  expect rows.map(row => strip_for(row).repeats.map(frame => (frame.first, frame.count)))
+    == [[(5, 3)], [(1, 3)]]
+}
+
+test "the key has the symbols in the chart, and says what to work on the back" {
+  key = key_of(knitted(["CO 4", "Row 1: yo, ssk, k2, C4F 0 times", "Row 2: p2, yo, p2tog"]))
+  expect key.map(entry => entry.lines().map(((_, stitch)) => stitch.short()).join(" "))
+    == ["k p", "yo", "k2tog p2tog", "ssk"]
+}
