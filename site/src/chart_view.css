@@ -1,0 +1,40 @@
+.chart {
+  container-type: inline-size;
+  overflow: auto;
+  flex: 1;
+  min-height: 0;
+}
+
+/* The squares shrink to fit the pane, as far as they can still be read. */
+.sheet {
+  --fitted: clamp(14px, (100cqw - 14rem) / max(var(--columns), 1), 30px);
+  --square: round(down, var(--fitted), 1px);
+  width: max-content;
+  margin-inline: auto;
+  padding-block: 1rem;
+  font-size: 0.75rem;
+  font-variant-numeric: tabular-nums;
+  line-height: 1;
+}
+
+.chart-row { display: flex; height: var(--square) }
+.chart-row[data-side="back"] { --paper: var(--paper-back) }
+.squares { flex: none; width: calc(var(--columns) * var(--square)); height: var(--square); overflow: visible }
+
+/* The margins stay in sight while a wide chart scrolls between them. */
+.left-margin, .right-margin { position: sticky; z-index: 1; display: flex; align-items: center; background: var(--desk) }
+.left-margin { left: 0; width: 2.25rem; justify-content: end; padding-right: 0.4rem; margin-right: 2px }
+.right-margin { right: 0; width: 11.25rem; gap: 0.35rem; padding-left: 0.4rem; margin-left: 2px; white-space: nowrap }
+.row-number { font-weight: 600 }
+.right-margin .row-number { flex: none; width: 1.25rem }
+.count { flex: none; min-width: 2.75rem; text-align: right; color: var(--muted-foreground) }
+.fault, .faulty .count { color: var(--fault); font-weight: 600 }
+
+rect { fill: var(--paper); stroke: var(--grid); stroke-width: 1px; vector-effect: non-scaling-stroke }
+path { pointer-events: none }
+.lines { fill: none; stroke: var(--ink); stroke-width: 1.4; stroke-linecap: round; stroke-linejoin: round }
+.solid { fill: var(--ink) }
+.shade { fill: var(--shade) }
+.frame { fill: var(--frame); fill-opacity: 0.07; stroke: var(--frame); stroke-width: 1.25px; vector-effect: non-scaling-stroke }
+.loop { fill: none; stroke: var(--fault); stroke-width: 1.6 }
+.lacking rect { fill: var(--fault-wash); stroke: var(--fault); stroke-dasharray: 3 2 }

@@ -1,0 +1,19 @@
+// The pattern that's open, and all that follows from its text.
+import ./chart { Chart, chart_of }
+import ./examples
+import ./pattern { read_pattern }
+import ./review
+
+pub var text: Text = examples.text_of(:scarf)
+var chosen_size: Size = 0
+
+pub live pattern = read_pattern(@text)
+pub live knittings = review.knit_every_size(@pattern)
+
+// The choice is kept while the list of sizes is being retyped.
+pub live size: Size = if @chosen_size < @pattern.sizes.size { @chosen_size } else { 0 }
+pub live chart = if @knittings.get(@size) is some(knitting) { chart_of(knitting) } else { Chart {} }
+
+pub fn set_text(new_text: Str) { @text = new_text }
+
+pub fn show_size(index: Size) { @chosen_size = index }
