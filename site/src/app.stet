@@ -1,6 +1,7 @@
 import extra/panes { Pane, Panes }
-import ./chart_view { ChartView }
 import ./editor { Editor }
+import ./preview { Preview }
+import ./problem_list { ProblemList }
 
 const layout = [
   Pane { label: "Written pattern", size: 480, least: 280 },
@@ -14,9 +15,9 @@ view Page() {
       <Panes panes={layout}>
         view pane(index) {
           if index == 0 {
-            <section class="writing"><Editor/></section>
+            <section class="writing"><Editor/><ProblemList/></section>
           } else {
-            <section class="preview"><ChartView/></section>
+            <Preview/>
           }
         }
       </Panes>

@@ -52,3 +52,54 @@ test "stitches that are left over are drawn and counted beside the row" {
     .all(loop_box => loop_box.x < tab.bounding_box(square(0, 0)).x)
   expect tab.count(css(".lacking")) == 1
 }
+
+const uneven_in_medium: List<Str> = [
+  "Sizes: S (M, L)",
+  "Cast on 6 (9, 10)",
+  "Row 1: k2, *k2tog, p2; rep from * to end",
+  "Row 2: purl",
+]
+
+test "each size has its own verdict, chart and counts" {
+  tab = open_with(uneven_in_medium)
+  expect tab.is_visible("S, adds up") and tab.is_visible("L, adds up")
+  expect tab.texts(css(".chart-row .count")) == ["5 sts", "5 sts"]
+  expect tab.count(css(".chart-row .fault")) == 0
+  tab.click("M, has problems")
+  expect tab.texts(css(".chart-row .count")) == ["8 sts", "8 sts"]
+  expect tab.texts(css(".chart-row .fault")) == ["remainder 3"]
+  tab.click("L, adds up")
+  expect symbols_in(tab, 0) == "p p k2tog p p k2tog k k"
+}
+
+test "a problem is listed and underlined until it's mended" {
+  tab = open_with(uneven_in_medium)
+  expect tab.texts(css(".verdict")) == ["1 problem"]
+  expect tab.texts(css(".problems .badge")) == ["M"]
+  expect tab.texts(css(".problems .message")) == [
+    "The 4-stitch repeat doesn't divide into 7 sts: remainder 3. The row has 9 sts, and would fit 6 or 10.",
+  ]
+  expect tab.texts(css(".editor .fault")) == ["*k2tog, p2; rep from * to end"]
+  tab.click(css(".problems button"))
+  expect tab.attribute("M, has problems", "aria-pressed") == "true"
+
+  tab.type("Pattern", tab.value("Pattern").replace("(9,", "(10,"))
+  expect tab.texts(css(".verdict")) == ["Every row adds up in all 3 sizes."]
+  expect tab.count(css(".editor .fault")) == 0
+}
+
+test "taking away the size that's showing falls back to the first" {
+  tab = open_with(uneven_in_medium)
+  tab.click("L, adds up")
+  tab.type("Pattern", "Cast on 3\nRow 1: knit")
+  expect symbols_in(tab, 0) == "k k k"
+}
+
+test "an empty pattern says how to begin, and isn't called correct" {
+  tab = open_with([""])
+  expect tab.is_visible("Your chart will grow here")
+  expect tab.texts(css(".verdict")) == ["There are no rows to check yet."]
+  tab.type("Pattern", "Row 1: k2")
+  expect tab.texts(css(".problems .message"))
+    == ["Before the rows, add a line such as “Cast on 20 sts”."]
+}

@@ -43,3 +43,7 @@ textarea::selection { background: color-mix(in srgb, var(--cursor) 25%, transpar
   white-space: nowrap;
   color: var(--muted-foreground);
 }
+
+.line.faulty::before { color: var(--fault); font-weight: 700 }
+.label { color: var(--frame); font-weight: 700 }
+.fault { text-decoration: underline wavy var(--fault) 1px; text-underline-offset: 0.3em; text-decoration-skip-ink: none }

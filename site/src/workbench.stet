@@ -2,13 +2,15 @@
 import ./chart { Chart, chart_of }
 import ./examples
 import ./pattern { read_pattern }
-import ./review
+import ./review { Problem }
 
 pub var text: Text = examples.text_of(:scarf)
 var chosen_size: Size = 0
 
 pub live pattern = read_pattern(@text)
 pub live knittings = review.knit_every_size(@pattern)
+
+pub live problems = review.problems_in(@pattern, @knittings)
 
 // The choice is kept while the list of sizes is being retyped.
 pub live size: Size = if @chosen_size < @pattern.sizes.size { @chosen_size } else { 0 }
@@ -17,3 +19,7 @@ pub live chart = if @knittings.get(@size) is some(knitting) { chart_of(knitting)
 pub fn set_text(new_text: Str) { @text = new_text }
 
 pub fn show_size(index: Size) { @chosen_size = index }
+
+pub fn go_to(problem: Problem) {
+  if problem.sizes is [first, ..] and not problem.sizes.has(@size) { show_size(first) }
+}

@@ -1,0 +1,40 @@
+// The right-hand pane, with the sizes and the chart of the one that's chosen.
+import icons { Icon }
+import ./chart_view { ChartView }
+import ./review
+import ./workbench
+
+pub view Preview() {
+  <section class="preview" aria-label="Preview">
+    if workbench.chart.rows.is_empty() {
+      <div class="empty">
+        <Icon name={icons.grid_3x3}/>
+        <h2>"Your chart will grow here"</h2>
+        <p>
+          "Begin with “Cast on 20 sts”, and then write a row such as “Row 1: *k2, p2; rep from * to end”."
+        </p>
+      </div>
+    } else {
+      <header><Sizes/></header>
+      <ChartView/>
+    }
+  </section>
+}
+
+view Sizes() {
+  <div class="segmented sizes" role="group" aria-label="Size">
+    for size, knitting in workbench.knittings key size {
+      name = workbench.pattern.sizes.get(size) else continue
+      adds_up = review.adds_up(workbench.pattern, knitting, size)
+      <button
+        aria-label="{name}, {if adds_up { "adds up" } else { "has problems" }}"
+        aria-pressed={size == workbench.size}
+        class.bad={not adds_up}
+        on.click={workbench.show_size(size)}
+      >
+        <Icon name={if adds_up { icons.check } else { icons.triangle_alert }}/>
+        {name}
+      </button>
+    }
+  </div>
+}
