@@ -38,3 +38,12 @@ path { pointer-events: none }
 .frame { fill: var(--frame); fill-opacity: 0.07; stroke: var(--frame); stroke-width: 1.25px; vector-effect: non-scaling-stroke }
 .loop { fill: none; stroke: var(--fault); stroke-width: 1.6 }
 .lacking rect { fill: var(--fault-wash); stroke: var(--fault); stroke-dasharray: 3 2 }
+
+.chart { scroll-padding: 1rem 12rem 1rem 3rem; outline-offset: -2px }
+.square { cursor: pointer }
+.square:hover rect { fill: color-mix(in srgb, var(--highlight) 45%, var(--paper)) }
+.square.selected rect { fill: var(--highlight) }
+.picked { fill: none; stroke: var(--cursor); stroke-width: 2.5px; pointer-events: none }
+.chart-row:has(.picked) .squares { position: relative }
+.current .row-number { color: var(--cursor) }
+.swatch { flex: none; height: var(--swatch); max-width: 10rem; overflow: visible }

@@ -1,6 +1,8 @@
 // The chart, with its first row at the bottom.
 import ./chart { ChartRow, strip_for }
 import ./faults { faults_of, sts }
+import ./pointing { Spot }
+import ./selection
 import ./squares { Cell }
 import ./stitches { Stitch }
 import ./symbols { square_size, symbol_of }
@@ -9,7 +11,20 @@ import ./workbench
 pub view ChartView() {
   live rows = workbench.chart.rows
 
-  <div id="chart" class="chart" style.--columns="{workbench.chart.width}">
+  <div
+    id="chart"
+    class="chart"
+    role="application"
+    aria-label="Chart. The arrow keys pick a square, and Enter edits its instruction."
+    tabindex="0"
+    follow={workbench.size}
+    style.--columns="{workbench.chart.width}"
+    on.keydown.left.prevent={selection.move(:left)}
+    on.keydown.right.prevent={selection.move(:right)}
+    on.keydown.up.prevent={selection.move(:up)}
+    on.keydown.down.prevent={selection.move(:down)}
+    on.keydown.enter.prevent={selection.edit_words()}
+  >
     <div class="sheet">
       for row in reverse @rows key row.knitted.turn row_height 20 { <Row row={row}/> }
     </div>
@@ -20,6 +35,20 @@ view Row(row: ChartRow) {
   live strip = strip_for(row.knitted)
   live faults = faults_of(row.knitted, workbench.size)
 
+  // Only the rows that are selected have to be drawn again when the caret moves.
+  live words = if selection.words is some(span)
+      and pointing.is_written_on(row.knitted.planned, span.line) {
+    some(span)
+  } else {
+    none
+  }
+
+  live picked = if selection.square is some(found) and found.spot().turn == row.knitted.turn {
+    some(found.cell.columns)
+  } else {
+    none
+  }
+
   knitted = row.knitted
 
   <div
@@ -27,6 +56,7 @@ view Row(row: ChartRow) {
     data-turn={knitted.turn}
     data-side={knitted.side.name}
     class.faulty={not @faults.is_empty()}
+    class.current={@words is not none}
   >
     // A row's number is at the edge where the knitter starts it.
     <div class="left-margin">
@@ -38,12 +68,27 @@ view Row(row: ChartRow) {
       aria-hidden="true"
     >
       <g transform="translate({row.offset * square_size})">
-        for i, cell in @strip.cells key i { <SquareView cell={cell}/> }
+        for i, cell in @strip.cells key i {
+          <SquareView
+            cell={cell}
+            turn={knitted.turn}
+            is_selected={@words is some(span) and pointing.touches(span, cell.square.written.span)}
+          />
+        }
         for i in 0..@strip.left_over.count { <Loop column={@strip.left_over.first + i}/> }
         for i, frame in @strip.repeats key i {
           <path
             class="frame"
             d="M{frame.first * square_size} 0v{square_size}h{frame.count * square_size}V0z"
+          />
+        }
+        if @picked is some(columns) {
+          <rect
+            id="picked-square"
+            class="picked"
+            x={columns.first * square_size}
+            width={columns.count * square_size}
+            height={square_size}
           />
         }
       </g>
@@ -58,10 +103,19 @@ view Row(row: ChartRow) {
   </div>
 }
 
-view SquareView(cell: Cell) {
+view SquareView(cell: Cell, turn: Size, is_selected: Bool) {
+  fn pick(is_touch: Bool) {
+    selection.pick(Spot { turn, index: cell.square.index })
+
+    // On a phone, the keyboard would come up and cover the chart.
+    if not is_touch { selection.edit_words() }
+  }
+
   <g
     class="square"
     class.lacking={cell.is_lacking}
+    class.selected={is_selected}
+    on.click={pick(event.touch)}
     data-symbol={cell.square.symbol.short()}
     transform="translate({cell.columns.first * square_size})"
   >
@@ -69,7 +123,18 @@ view SquareView(cell: Cell) {
   </g>
 }
 
-pub view Glyph(stitch: Stitch) {
+// A square by itself.
+pub view Swatch(stitch: Stitch) {
+  <svg
+    class="swatch"
+    viewBox="0 0 {stitch.columns() * square_size} {square_size}"
+    aria-hidden="true"
+  >
+    <Glyph stitch={stitch}/>
+  </svg>
+}
+
+view Glyph(stitch: Stitch) {
   symbol = symbol_of(stitch)
 
   <rect width={stitch.columns() * square_size} height={square_size}/>

@@ -47,3 +47,4 @@ textarea::selection { background: color-mix(in srgb, var(--cursor) 25%, transpar
 .line.faulty::before { color: var(--fault); font-weight: 700 }
 .label { color: var(--frame); font-weight: 700 }
 .fault { text-decoration: underline wavy var(--fault) 1px; text-underline-offset: 0.3em; text-decoration-skip-ink: none }
+.selected { border-radius: 3px; background: var(--highlight); box-shadow: 0 0 0 1px var(--cursor) }

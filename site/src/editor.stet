@@ -1,7 +1,9 @@
 // The field in which the pattern is written. Its text is clear, and lies exactly over a copy that
 // can be colored and marked.
+import browser
 import ./instructions { Span }
 import ./marking
+import ./selection
 import ./workbench
 
 pub view Editor() {
@@ -23,16 +25,37 @@ pub view Editor() {
         autocapitalize="off"
         autocomplete="off"
         value={workbench.text}
-        on.input={workbench.set_text(value)}
+        on.mount={selection.attach(element)}
+        on.focus={selection.follow_caret()}
+        on.input={change(value)}
       ></textarea>
     </div>
   </div>
 }
 
+fn change(text: Str) {
+  workbench.set_text(text)
+  selection.clear()
+  selection.follow_caret()
+}
+
 view Line(number: Int, text: Str, faults: List<Span>) {
-  <div class="line" data-number={number} class.faulty={not faults.is_empty()}>
-    for i, piece in marking.pieces_of(text, faults, none) key i {
-      <span class.label={piece.is_label} class.fault={piece.is_fault}>{piece.text}</span>
+  live selected = if selection.words?.line == number { selection.words } else { none }
+
+  <div
+    class="line"
+    id={if @selected is none { none } else { "selected-words" }}
+    data-number={number}
+    class.faulty={not faults.is_empty()}
+  >
+    for i, piece in marking.pieces_of(text, faults, @selected) key i {
+      <span
+        class.label={piece.is_label}
+        class.fault={piece.is_fault}
+        class.selected={piece.is_selected}
+      >
+        {piece.text}
+      </span>
     }
   </div>
 }

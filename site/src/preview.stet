@@ -1,6 +1,7 @@
 // The right-hand pane, with the sizes and the chart of the one that's chosen.
 import icons { Icon }
 import ./chart_view { ChartView }
+import ./inspector { Inspector }
 import ./review
 import ./workbench
 
@@ -17,6 +18,7 @@ pub view Preview() {
     } else {
       <header><Sizes/></header>
       <ChartView/>
+      <Inspector/>
     }
   </section>
 }

@@ -1,6 +1,7 @@
 // The verdict on the pattern, and the list of what's wrong with it.
 import icons { Icon }
 import ./review { Problem }
+import ./selection
 import ./workbench
 
 pub view ProblemList() {
@@ -28,7 +29,7 @@ pub view ProblemList() {
 view ProblemView(problem: Problem) {
   live names = workbench.pattern.sizes
 
-  <button class="plain" on.click={workbench.go_to(problem)}>
+  <button class="plain" on.click={selection.go_to(problem)}>
     <span class="place">
       <strong>{problem.place}</strong>
       if @names.size > 1 {

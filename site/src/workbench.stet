@@ -2,7 +2,7 @@
 import ./chart { Chart, chart_of }
 import ./examples
 import ./pattern { read_pattern }
-import ./review { Problem }
+import ./review
 
 pub var text: Text = examples.text_of(:scarf)
 var chosen_size: Size = 0
@@ -19,7 +19,3 @@ pub live chart = if @knittings.get(@size) is some(knitting) { chart_of(knitting)
 pub fn set_text(new_text: Str) { @text = new_text }
 
 pub fn show_size(index: Size) { @chosen_size = index }
-
-pub fn go_to(problem: Problem) {
-  if problem.sizes is [first, ..] and not problem.sizes.has(@size) { show_size(first) }
-}
