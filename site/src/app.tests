@@ -103,3 +103,33 @@ test "an empty pattern says how to begin, and isn't called correct" {
   expect tab.texts(css(".problems .message"))
     == ["Before the rows, add a line such as “Cast on 20 sts”."]
 }
+
+test "the key explains the symbols that are in the chart, on both sides" {
+  tab = open_with(["Cast on 4", "Row 1: k2, yo, ssk", "Row 2: p2, yo, p2tog"])
+  expect tab.texts(css(".key li p")) == [
+    "RS: k knit",
+    "WS: p purl",
+    "yo yarn over",
+    "RS: k2tog knit two together",
+    "WS: p2tog purl two together",
+    "ssk slip, slip, knit",
+  ]
+}
+
+test "sections, repeats and columns are labeled" {
+  tab = open_with([
+    "Cast on 11", "# Rib", "Rows 1-2: knit", "Rep rows 1-2 twice", "# Body", "Row 1: knit",
+  ])
+  expect tab.texts(css(".caption")) == ["Body", "repeat 2", "repeat 1", "Rib"]
+  expect tab.texts(css(".ruler span")) == ["1", "5", "10"]
+  (fifth, number) =
+    (tab.bounding_box(square(0, 6)), tab.bounding_box(css(".ruler span", text: "5")))
+  expect fifth.x < number.x < fifth.x + fifth.width
+}
+
+test "the chart zooms" {
+  tab = open_with(["Cast on 4", "Row 1: knit"])
+  fitted = tab.bounding_box(css(row(0))).height
+  tab.click("Zoom in")
+  expect tab.bounding_box(css(row(0))).height == fitted * 1.5
+}

@@ -1,10 +1,11 @@
 // Stacks a size's rows into a chart, and lists the symbols that it needs.
 import ./knitting { Knitted, Knitting }
+import ./order { Planned }
 import ./squares { Strip }
 import ./stitches { Basic, Side, Stitch }
 
 // A row's squares are only worked out when it's drawn, since most of a long chart is out of sight.
-pub data ChartRow { knitted: Knitted, offset: Int }
+pub data ChartRow { knitted: Knitted, offset: Int, caption: Text }
 
 // The rows are in knitting order, so the first is drawn at the bottom.
 pub data Chart { rows: List<ChartRow> = [], width: Int = 0 }
@@ -26,11 +27,26 @@ pub fn chart_of(knitting: Knitting) -> Chart {
     offset = offset_over(loops, pieces)
     loops = loops_left_by(pieces, offset)
     (left, right) = (min(left, offset), max(right, offset + strip.width))
-    rows.push(ChartRow { knitted: copy knitted, offset })
+    caption = caption_for(knitted.planned, rows.last()?.knitted.planned)
+    rows.push(ChartRow { knitted: copy knitted, offset, caption })
   }
 
   for edit row in rows { row.offset -= left }
   Chart { rows, width: right - left }
+}
+
+// A few words beside the first row of each section, and of each pass through repeated rows.
+fn caption_for(planned: Planned, below: read Planned?) -> Text {
+  if planned.pass is some(pass) {
+    return if below?.pass == pass { "" } else { "repeat {pass.number}" }
+  }
+
+  if below?.section == planned.section { "" } else { planned.section }
+}
+
+// The columns are numbered from the right, which is where a front row starts.
+pub fn Chart.numbered_columns(self) -> List<Int> {
+  List.filled_by(@width, i => i + 1).filter(number => number == 1 or number % 5 == 0)
 }
 
 // Whatever sits on the row below, which is a stitch that could be worked or a loop that's left

@@ -1,18 +1,22 @@
+.chart-frame { position: relative; isolation: isolate; flex: 1; min-height: 0 }
+
 .chart {
   container-type: inline-size;
+  isolation: isolate;
+  height: 100%;
   overflow: auto;
-  flex: 1;
-  min-height: 0;
+  scroll-padding: 1rem 12rem 1rem 3rem;
+  outline-offset: -2px;
 }
 
 /* The squares shrink to fit the pane, as far as they can still be read. */
 .sheet {
   --fitted: clamp(14px, (100cqw - 14rem) / max(var(--columns), 1), 30px);
-  --square: round(down, var(--fitted), 1px);
+  --square: round(down, var(--fitted) * var(--zoom), 1px);
   width: max-content;
   margin-inline: auto;
-  padding-block: 1rem;
-  font-size: 0.75rem;
+  padding-block: 0.75rem 2.5rem;
+  font-size: min(0.75rem, var(--square));
   font-variant-numeric: tabular-nums;
   line-height: 1;
 }
@@ -28,7 +32,17 @@
 .row-number { font-weight: 600 }
 .right-margin .row-number { flex: none; width: 1.25rem }
 .count { flex: none; min-width: 2.75rem; text-align: right; color: var(--muted-foreground) }
+.caption { overflow: hidden; padding-block: 0.15em; text-overflow: ellipsis; font-style: italic; color: var(--muted-foreground) }
 .fault, .faulty .count { color: var(--fault); font-weight: 600 }
+
+.ruler { position: relative; width: calc(var(--columns) * var(--square)); height: 1em; margin: 0.4rem 0 0 calc(2.25rem + 2px) }
+
+.ruler span {
+  position: absolute;
+  right: calc((var(--number) - 0.5) * var(--square));
+  translate: 50%;
+  color: var(--muted-foreground);
+}
 
 rect { fill: var(--paper); stroke: var(--grid); stroke-width: 1px; vector-effect: non-scaling-stroke }
 path { pointer-events: none }
@@ -39,7 +53,6 @@ path { pointer-events: none }
 .loop { fill: none; stroke: var(--fault); stroke-width: 1.6 }
 .lacking rect { fill: var(--fault-wash); stroke: var(--fault); stroke-dasharray: 3 2 }
 
-.chart { scroll-padding: 1rem 12rem 1rem 3rem; outline-offset: -2px }
 .square { cursor: pointer }
 .square:hover rect { fill: color-mix(in srgb, var(--highlight) 45%, var(--paper)) }
 .square.selected rect { fill: var(--highlight) }

@@ -1,4 +1,5 @@
 // The chart, with its first row at the bottom.
+import extra/zoomable/buttons
 import ./chart { ChartRow, strip_for }
 import ./faults { faults_of, sts }
 import ./pointing { Spot }
@@ -8,7 +9,32 @@ import ./stitches { Stitch }
 import ./symbols { square_size, symbol_of }
 import ./workbench
 
+const zooms = [0.5, 1.0, 1.5, 2.25]
+const fitted = 1
+
+var zoom: Size = fitted
+
+// The buttons send what they'd multiply the scale by, or 0 to go back to the fitted size.
+fn change_zoom(factor: F64) {
+  @zoom = if factor == 0.0 {
+    fitted
+  } else {
+    (@zoom + if factor > 1.0 { 1 } else { -1 }).clamp(0, zooms.size - 1)
+  }
+}
+
 pub view ChartView() {
+  <div class="chart-frame" style.--zoom="{zooms[@zoom]}">
+    <Sheet/>
+    <buttons.Buttons
+      can_zoom_in={@zoom < zooms.size - 1}
+      can_zoom_out={@zoom > 0}
+      on.zoom={change_zoom(value)}
+    />
+  </div>
+}
+
+view Sheet() {
   live rows = workbench.chart.rows
 
   <div
@@ -27,7 +53,16 @@ pub view ChartView() {
   >
     <div class="sheet">
       for row in reverse @rows key row.knitted.turn row_height 20 { <Row row={row}/> }
+      <Ruler/>
     </div>
+  </div>
+}
+
+view Ruler() {
+  <div class="ruler" aria-hidden="true">
+    for number in workbench.chart.numbered_columns() {
+      <span style.--number="{number}">{number}</span>
+    }
   </div>
 }
 
@@ -79,7 +114,7 @@ view Row(row: ChartRow) {
         for i, frame in @strip.repeats key i {
           <path
             class="frame"
-            d="M{frame.first * square_size} 0v{square_size}h{frame.count * square_size}V0z"
+            d="M{frame.first * square_size} 0.5v{square_size - 1}h{frame.count * square_size}V0.5z"
           />
         }
         if @picked is some(columns) {
@@ -98,7 +133,11 @@ view Row(row: ChartRow) {
         if knitted.side == :front { {knitted.planned.number} }
       </span>
       <span class="count">{sts(knitted.after())}</span>
-      if @faults.first() is some(fault) { <span class="fault">{fault.brief()}</span> }
+      if @faults.first() is some(fault) {
+        <span class="fault">{fault.brief()}</span>
+      } else if not row.caption.is_empty() {
+        <span class="caption">{row.caption}</span>
+      }
     </div>
   </div>
 }
@@ -111,7 +150,9 @@ view SquareView(cell: Cell, turn: Size, is_selected: Bool) {
     if not is_touch { selection.edit_words() }
   }
 
+  // The chart as a whole takes the keys, so its squares aren't controls of their own.
   <g
+    role="presentation"
     class="square"
     class.lacking={cell.is_lacking}
     class.selected={is_selected}

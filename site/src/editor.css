@@ -29,7 +29,7 @@ textarea {
   caret-color: var(--ink);
 }
 
-textarea::selection { background: color-mix(in srgb, var(--cursor) 25%, transparent) }
+textarea::selection { background: color-mix(in srgb, var(--cursor) 20%, transparent); color: transparent }
 .editor:focus-within { box-shadow: inset 2px 0 var(--frame) }
 
 .line { position: relative; min-height: 1lh; color: var(--ink) }

@@ -2,6 +2,7 @@
 import ./chart_view { Swatch }
 import ./pointing { Found }
 import ./selection
+import ./workbench
 
 pub view Inspector() {
   <div class="inspector" role="status">
@@ -27,8 +28,8 @@ view Details(found: Found) {
       if symbol != stitch { " From the front, it looks like {symbol.short()}." }
     </p>
     <p class="where muted">
-      "{knitted.planned.name()} ({knitted.side.label()}) · stitch {found.cell.square.index + 1}"
-      if found.repeat() is some((working, times)) { " · {working} of {times} times" }
+      "{knitted.planned.name()} ({knitted.side.label()}) · column {found.column_in(workbench.chart)}"
+      if found.repeat() is some((working, times)) { " · stitch repeat {working} of {times}" }
       if found.cell.is_lacking { <span class="danger">" · the needle is empty by now"</span> }
     </p>
   </div>

@@ -2,7 +2,7 @@
 import ./chart { Chart, ChartRow, strip_for }
 import ./instructions { Span }
 import ./order { Planned }
-import ./squares { Cell }
+import ./squares { Cell, is_repeat }
 
 // The part of a selection that's on its first line, from offsets in the whole text.
 pub fn span_between(text: Str, start: Size, end: Size) -> Span {
@@ -39,6 +39,11 @@ pub data Spot { turn: Size, index: Size }
 pub data Found { row: ChartRow, cell: Cell }
 
 pub fn Found.spot(self) -> Spot { Spot { turn: @row.knitted.turn, index: @cell.square.index } }
+
+// The number under the square's right-hand column.
+pub fn Found.column_in(self, chart: Chart) -> Int {
+  chart.width - (@row.offset + @cell.columns.first + @cell.columns.count) + 1
+}
 
 pub fn find_spot(chart: Chart, spot: Spot) -> Found? {
   row = try chart.rows.first_where(other => other.knitted.turn == spot.turn)
@@ -97,7 +102,7 @@ pub fn Found.repeat(self) -> (Int, Int)? {
   for stretch in worked.stretches {
     length = stretch.unit.size * stretch.times
     if index < length {
-      return if stretch.times > 1 {
+      return if is_repeat(stretch) {
         (index / stretch.unit.size + 1, Int(stretch.times))
       } else {
         none

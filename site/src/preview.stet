@@ -2,6 +2,7 @@
 import icons { Icon }
 import ./chart_view { ChartView }
 import ./inspector { Inspector }
+import ./key_view { KeyView }
 import ./review
 import ./workbench
 
@@ -19,6 +20,7 @@ pub view Preview() {
       <header><Sizes/></header>
       <ChartView/>
       <Inspector/>
+      <KeyView/>
     }
   </section>
 }

@@ -1,5 +1,6 @@
 // What's selected, which the text and the chart share.
 import browser
+import ./chart { ChartRow }
 import ./instructions { Span }
 import ./pointing { Direction, Found, Spot }
 import ./review { Problem }
@@ -39,7 +40,7 @@ pub fn follow_caret() {
   if @words == span { return }
 
   (@words, @picked) = (span, none)
-  first =
+  first: read ChartRow? =
     workbench.chart.rows.first_where(row => pointing.is_written_on(row.knitted.planned, span.line))
   if first is some(row) { show_row(row.knitted.turn) }
 }

@@ -19,7 +19,7 @@ test "clicking a square selects its instruction, and typing replaces that" {
   expect tab.count(css(".square.selected")) == 2
   expect tab.count(css(".square.selected[data-symbol=k2tog]")) == 2
   expect tab.texts(css(".inspector p"))
-    == ["k2tog knit two together. Uses 2, makes 1.", "Row 1 (RS) · stitch 6 · 2 of 2 times"]
+    == ["k2tog knit two together. Uses 2, makes 1.", "Row 1 (RS) · column 6 · stitch repeat 2 of 2"]
   expect tab.is_focused("Pattern")
 
   for key in ["s", "s", "k"] { tab.press(key) }
@@ -33,7 +33,7 @@ test "a square on a back row selects the stitch that's worked, and not the one t
   expect tab.texts(css(".editor .selected")) == ["p2tog"]
   expect tab.texts(css(".inspector p")) == [
     "p2tog purl two together. Uses 2, makes 1. From the front, it looks like k2tog.",
-    "Row 2 (WS) · stitch 2",
+    "Row 2 (WS) · column 6",
   ]
 }
 
@@ -50,7 +50,7 @@ test "the instruction stays selected in another size" {
   tab.click(square(0, 1))
   tab.click("M, adds up")
   expect tab.count(css(".square.selected[data-symbol=k2tog]")) == 3
-  expect tab.texts(css(".inspector .where")) == ["Row 1 (RS) · stitch 4 · 1 of 3 times"]
+  expect tab.texts(css(".inspector .where")) == ["Row 1 (RS) · column 4 · stitch repeat 1 of 3"]
 }
 
 test "the chart can be walked with the keys" {

@@ -1,5 +1,5 @@
 // The pattern that's open, and all that follows from its text.
-import ./chart { Chart, chart_of }
+import ./chart { Chart, chart_of, key_of }
 import ./examples
 import ./pattern { read_pattern }
 import ./review
@@ -15,6 +15,8 @@ pub live problems = review.problems_in(@pattern, @knittings)
 // The choice is kept while the list of sizes is being retyped.
 pub live size: Size = if @chosen_size < @pattern.sizes.size { @chosen_size } else { 0 }
 pub live chart = if @knittings.get(@size) is some(knitting) { chart_of(knitting) } else { Chart {} }
+
+pub live key = if @knittings.get(@size) is some(knitting) { key_of(knitting) } else { [] }
 
 pub fn set_text(new_text: Str) { @text = new_text }
 
