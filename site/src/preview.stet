@@ -1,10 +1,19 @@
-// The right-hand pane, with the sizes and the chart of the one that's chosen.
+// The right-hand pane, which shows the pattern in one way or another.
 import icons { Icon }
+import widgets/tabs
 import ./chart_view { ChartView }
+import ./counts_view { CountsView }
 import ./inspector { Inspector }
 import ./key_view { KeyView }
 import ./review
 import ./workbench
+
+table Showing | label: Str {
+  chart       | "Chart"
+  counts      | "Counts"
+}
+
+var showing = Showing.chart
 
 pub view Preview() {
   <section class="preview" aria-label="Preview">
@@ -17,10 +26,28 @@ pub view Preview() {
         </p>
       </div>
     } else {
-      <header><Sizes/></header>
-      <ChartView/>
-      <Inspector/>
-      <KeyView/>
+      <header>
+        <tabs.Tabs
+          id="views"
+          aria-label="Views"
+          items={Showing.all}
+          selected={@showing}
+          on.select={@showing = value}
+        >
+          view label(choice) { {choice.label} }
+        </tabs.Tabs>
+        if @showing != :counts and workbench.knittings.size > 1 { <Sizes/> }
+      </header>
+      <tabs.Panel id="views" class="panel">
+        match @showing {
+          :chart => {
+            <ChartView/>
+            <Inspector/>
+            <KeyView/>
+          }
+          :counts => <CountsView on.open={@showing = :chart}/>
+        }
+      </tabs.Panel>
     }
   </section>
 }

@@ -1,0 +1,40 @@
+import test_tabs { BrowserTab, css }
+import ./app { open_with, symbols_in }
+
+with test_tabs
+
+fn open_counts() -> BrowserTab {
+  tab = open_with([
+    "Sizes: S (M)",
+    "Cast on 4 (6)",
+    "Row 1: kfb, k to end",
+    "Rep row 1 0 (1) more times",
+    "Row 2: k1, *k2tog; rep from * to end",
+  ])
+  tab.click("Counts")
+  tab
+}
+
+test "the table has every size's count after every row" {
+  tab = open_counts()
+  expect tab.texts(css(".counts th")) == ["After", "S", "M"]
+  expect tab.texts(css(".counts tbody tr:has(.after) td:first-child"))
+    == ["Cast on", "Row 1", "Row 1, repeat 1", "Row 2"]
+  expect tab.texts(css(".counts .after")) == ["4", "6", "5", "7", "–", "8", "3", "5"]
+  expect tab.texts(css(".counts .change")) == ["+1", "+1", "+1", "−2"]
+  expect tab.texts(css(".counts .badge")) == ["remainder 1"]
+}
+
+test "a count leads to its row in its size's chart" {
+  tab = open_counts()
+  tab.click(css(".counts .bad"))
+  expect tab.attribute("M, has problems", "aria-pressed") == "true"
+  expect symbols_in(tab, 2) == "k2tog k2tog k2tog k"
+  expect tab.texts(css(".current .fault")) == ["remainder 1"]
+}
+
+test "the table follows the text" {
+  tab = open_counts()
+  tab.type("Pattern", "Cast on 9\nRow 1: k3tog to end")
+  expect tab.texts(css(".counts .after")) == ["9", "3"]
+}
