@@ -1,7 +1,9 @@
 import extra/panes { Pane, Panes }
+import widgets/toasts
 import ./editor { Editor }
 import ./preview { Preview }
 import ./problem_list { ProblemList }
+import ./top_bar { TopBar }
 
 const layout = [
   Pane { label: "Written pattern", size: 480, least: 280 },
@@ -10,7 +12,7 @@ const layout = [
 
 view Page() {
   <div class="app">
-    <header><h1>"Knitting Chart Writer"</h1></header>
+    <TopBar/>
     <main>
       <Panes panes={layout}>
         view pane(index) {
@@ -22,5 +24,6 @@ view Page() {
         }
       </Panes>
     </main>
+    <toasts.ToastList/>
   </div>
 }

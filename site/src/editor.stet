@@ -2,6 +2,7 @@
 // can be colored and marked.
 import browser
 import ./instructions { Span }
+import ./library
 import ./marking
 import ./selection
 import ./workbench
@@ -11,7 +12,8 @@ pub view Editor() {
 
   live faults = workbench.problems.map(problem => problem.span)
 
-  <div class="editor">
+  // With a new field for each pattern, the browser's Undo can't bring another's text into this one.
+  <div class="editor" key={library.open.id}>
     <div class="layers">
       <div class="copy" aria-hidden="true">
         for i, line in @lines key i {
@@ -34,9 +36,12 @@ pub view Editor() {
 }
 
 fn change(text: Str) {
-  workbench.set_text(text)
+  library.set_text(text)
   selection.clear()
   selection.follow_caret()
+
+  // The list of problems may have grown over the line that's being typed.
+  Window.scroll_into_view("selected-words")
 }
 
 view Line(number: Int, text: Str, faults: List<Span>) {

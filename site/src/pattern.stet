@@ -6,7 +6,6 @@ import ./order { Order, Planned }
 import ./words { Mistake }
 
 pub data Pattern {
-  title: Text = "",
   sizes: List<Text>,
   cast_on: Graded? = none,
   rows: List<Planned> = [],
@@ -23,8 +22,7 @@ pub fn read_pattern(text: Str) -> Pattern {
     }
 
     match line {
-      :note => {}
-      :title(title) => pattern.title = title
+      :note | :title(_) => {}
       :sizes(names, span) => if names != pattern.sizes {
         pattern.complain(span, "The sizes are already named above.")
       }
@@ -43,6 +41,17 @@ pub fn read_pattern(text: Str) -> Pattern {
   pattern.rows = order.rows
   pattern.mistakes = (pattern.mistakes + order.mistakes).sorted_by(mistake => mistake.span.line)
   pattern
+}
+
+pub fn title_of(text: Str) -> Text {
+  for line in text.lines() {
+    if not line.lower_ascii().contains("title") { continue }
+    if (read_line(line, 1, none) catch _ { continue }) is :title(title) and not title.is_empty() {
+      return title
+    }
+  }
+
+  "Untitled"
 }
 
 // A pattern that doesn't name its sizes has one for each number that it casts on.

@@ -1,12 +1,12 @@
 // The pattern that's open, and all that follows from its text.
 import ./chart { Chart, chart_of, key_of }
-import ./examples
+import ./library
 import ./pattern { read_pattern }
 import ./review
 
-pub var text: Text = examples.text_of(:scarf)
 var chosen_size: Size = 0
 
+pub live text = library.open.text
 pub live pattern = read_pattern(@text)
 pub live knittings = review.knit_every_size(@pattern)
 
@@ -17,7 +17,5 @@ pub live size: Size = if @chosen_size < @pattern.sizes.size { @chosen_size } els
 pub live chart = if @knittings.get(@size) is some(knitting) { chart_of(knitting) } else { Chart {} }
 
 pub live key = if @knittings.get(@size) is some(knitting) { key_of(knitting) } else { [] }
-
-pub fn set_text(new_text: Str) { @text = new_text }
 
 pub fn show_size(index: Size) { @chosen_size = index }

@@ -1,0 +1,77 @@
+import test_tabs { BrowserTab, css, open_tab, role }
+import ./app { open_with }
+
+with test_tabs
+
+fn choose(tab: BrowserTab, menu: Str, item: Str) {
+  tab.click(menu)
+  tab.click(
+    role(
+      if item.contains("pattern") or menu == "Examples" { :menuitem } else { :menuitemradio },
+      item,
+    )
+  )
+}
+
+fn titles(tab: BrowserTab) -> List<Text> {
+  tab.click("Your patterns")
+  listed = tab.texts(role(:menuitemradio))
+  tab.press("escape")
+  listed
+}
+
+test "what's typed is still there after a reload" {
+  tab = open_tab("/")
+  choose(tab, "Your patterns", "Start a new pattern")
+  tab.type("Pattern", "Title: Mine\nCast on 3\nRow 1: k")
+  tab.reload()
+  expect tab.value("Pattern") == "Title: Mine\nCast on 3\nRow 1: k"
+  expect titles(tab) == ["Horseshoe Lace Scarf", "Mine"]
+}
+
+test "an example opens beside your own work, and only once" {
+  tab = open_with(["Title: Mine"])
+  for _ in 0..2 { choose(tab, "Examples", "Spot the Slips") }
+  expect tab.texts(css(".problems .place strong")) == ["Row 3", "Row 4", "Row 7"]
+  expect titles(tab) == ["Mine", "Spot the Slips"]
+  choose(tab, "Your patterns", "Mine")
+  expect tab.value("Pattern") == "Title: Mine"
+}
+
+test "deleting can be undone, even for the only pattern" {
+  tab = open_with(["Title: Mine"])
+  choose(tab, "Your patterns", "Delete this pattern")
+  expect titles(tab) == ["New pattern"]
+  expect tab.texts(css(".verdict")) == ["Every row adds up in all 3 sizes."]
+  tab.click("Undo")
+  expect tab.value("Pattern") == "Title: Mine"
+}
+
+test "two tabs can work on two patterns" {
+  first = open_with(["Title: One"])
+  second = open_tab("/")
+  choose(second, "Your patterns", "Start a new pattern")
+  second.type("Pattern", "Title: Two")
+  first.type("Pattern", "Title: One more")
+  expect second.value("Pattern") == "Title: Two"
+  expect titles(first) == ["One more", "Two"] and titles(second) == ["One more", "Two"]
+}
+
+test "the chart keeps up even if the browser won't save" {
+  tab = open_tab("/")
+  tab.set_storage_full(true)
+  tab.type("Pattern", "Cast on 3\nRow 1: k")
+  expect tab.value("Pattern") == "Cast on 3\nRow 1: k"
+  expect tab.texts(css(".chart-row .count")) == ["3 sts"]
+}
+
+test "a text file opens as a pattern, and anything else is refused" {
+  tab = open_tab("/")
+  tab.add_file("cowl.txt", "text/plain", "Cast on 3\r\nRow 1: k\r\n".bytes)
+  tab.add_file("photo.txt", "text/plain", [255, 216, 255])
+  tab.type(css("input[type=file]"), "cowl.txt")
+  expect tab.texts(css(".chart-row .count")) == ["3 sts"]
+  tab.type(css("input[type=file]"), "photo.txt")
+  expect tab.is_visible("“photo.txt” isn't a pattern in plain text.")
+  expect titles(tab) == ["Horseshoe Lace Scarf", "Untitled"]
+}

@@ -1,0 +1,57 @@
+// The bar along the top, from which patterns are opened and sent elsewhere.
+import icons { Icon }
+import uploads
+import widgets/menus
+import ./examples { Example }
+import ./library
+import ./pattern { title_of }
+
+pub view TopBar() {
+  <header>
+    <h1><Icon name={icons.volleyball}/><span class="wide-only">"Knitting Chart Writer"</span></h1>
+    <PatternMenu/>
+    <ExampleMenu/>
+    <uploads.FileButton
+      class="ghost"
+      aria-label="Open a text file"
+      accept=".txt,text/plain"
+      on.files={for file in value { library.open_file(file) }}
+    >
+      <Icon name={icons.folder_open}/><span class="wide-only">"Open"</span>
+    </uploads.FileButton>
+  </header>
+}
+
+view PatternMenu() {
+  <menus.Menu aria-label="Your patterns" class="current">
+    view label() {
+      <span class="title">{title_of(library.open.text)}</span><Icon name={icons.chevron_down}/>
+    }
+    for kept in library.patterns {
+      <menus.RadioItem checked={kept.id == library.open.id} on.click={library.switch_to(kept.id)}>
+        {title_of(kept.text)}
+      </menus.RadioItem>
+    }
+    <hr/>
+    <menus.MenuItem on.click={library.add_blank()}>
+      <Icon name={icons.plus}/>"Start a new pattern"
+    </menus.MenuItem>
+    <menus.MenuItem on.click={library.delete_open()}>
+      <Icon name={icons.trash}/>"Delete this pattern"
+    </menus.MenuItem>
+  </menus.Menu>
+}
+
+view ExampleMenu() {
+  <menus.Menu aria-label="Examples" class="ghost end">
+    view label() {
+      <Icon name={icons.sparkles}/><span class="wide-only">"Examples"</span>
+    }
+    for example in Example.all {
+      title = title_of(examples.text_of(example))
+      <menus.MenuItem aria-label={title} on.click={library.add(examples.text_of(example))}>
+        <span class="example">{title}<small>{example.about}</small></span>
+      </menus.MenuItem>
+    }
+  </menus.Menu>
+}
