@@ -6,7 +6,7 @@ import ./pointing { Spot }
 import ./selection
 import ./squares { Cell }
 import ./stitches { Stitch }
-import ./symbols { square_size, symbol_of }
+import ./symbols { frame_round, spare_loop, square_size, symbol_of }
 import ./workbench
 
 const zooms = [0.5, 1.0, 1.5, 2.25]
@@ -112,10 +112,7 @@ view Row(row: ChartRow) {
         }
         for i in 0..@strip.left_over.count { <Loop column={@strip.left_over.first + i}/> }
         for i, frame in @strip.repeats key i {
-          <path
-            class="frame"
-            d="M{frame.first * square_size} 0.5v{square_size - 1}h{frame.count * square_size}V0.5z"
-          />
+          <path class="frame" d={frame_round(frame.first, frame.count)}/>
         }
         if @picked is some(columns) {
           <rect
@@ -184,11 +181,6 @@ view Glyph(stitch: Stitch) {
   if not symbol.solid.is_empty() { <path class="solid" d={symbol.solid}/> }
 }
 
-// A stitch that's still on the needle.
 view Loop(column: Int) {
-  <path
-    class="loop"
-    transform="translate({column * square_size})"
-    d="M0 8H20M7 18C2 9 5 3 10 3S18 9 13 18"
-  />
+  <path class="loop" transform="translate({column * square_size})" d={spare_loop}/>
 }

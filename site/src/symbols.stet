@@ -6,6 +6,14 @@ pub const square_size = 20
 // `lines` is stroked, `solid` is filled with ink, and `shade` is filled with gray.
 pub data Symbol { lines: Text = "", solid: Text = "", shade: Text = "" }
 
+// A stitch that's still on the needle.
+pub const spare_loop = "M0 8H20M7 18C2 9 5 3 10 3S18 9 13 18"
+
+// It's a little inside its row, so that the next row doesn't cover it.
+pub fn frame_round(first_column: Int, columns: Int) -> Text {
+  "M{first_column * square_size} 0.5v{square_size - 1}h{columns * square_size}V0.5z"
+}
+
 fn circle(x: F64, y: F64, radius: F64) -> Text {
   "M{x - radius} {y}a{radius} {radius} 0 1 0 {2.0 * radius} 0a{radius} {radius} 0 1 0 {-2.0 * radius} 0"
 }

@@ -5,6 +5,8 @@ import widgets/menus
 import ./examples { Example }
 import ./library
 import ./pattern { title_of }
+import ./sharing
+import ./workbench
 
 pub view TopBar() {
   <header>
@@ -19,6 +21,7 @@ pub view TopBar() {
     >
       <Icon name={icons.folder_open}/><span class="wide-only">"Open"</span>
     </uploads.FileButton>
+    <ExportMenu/>
   </header>
 }
 
@@ -53,5 +56,22 @@ view ExampleMenu() {
         <span class="example">{title}<small>{example.about}</small></span>
       </menus.MenuItem>
     }
+  </menus.Menu>
+}
+
+view ExportMenu() {
+  <menus.Menu aria-label="Export" class="ghost">
+    view label() {
+      <Icon name={icons.share}/><span class="wide-only">"Export"</span>
+    }
+    <menus.MenuItem disabled={workbench.chart.rows.is_empty()} on.click={sharing.download_chart()}>
+      <Icon name={icons.image_down}/>"Download the chart (SVG)"
+    </menus.MenuItem>
+    <menus.MenuItem on.click={sharing.download_text()}>
+      <Icon name={icons.file_down}/>"Download the text"
+    </menus.MenuItem>
+    <menus.MenuItem on.click={sharing.copy_link()}>
+      <Icon name={icons.link}/>"Copy a link"
+    </menus.MenuItem>
   </menus.Menu>
 }

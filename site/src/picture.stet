@@ -1,0 +1,106 @@
+// The chart and its key as an SVG file, to place in a printed pattern.
+import markup
+import ./chart { Chart, ChartRow, KeyEntry, strip_for }
+import ./faults { faults_of, sts }
+import ./stitches { Stitch }
+import ./symbols { frame_round, spare_loop, square_size, symbol_of }
+
+const left_margin = 44
+const right_margin = 220
+const top_margin = 56
+const key_line_height = 28
+const least_width = 760
+
+pub fn picture_of(heading: Str, chart: Chart, key: [KeyEntry], size: Size) -> Text {
+  bottom = top_margin + chart.rows.size * square_size
+  key_top = bottom + 44
+  key_indent = (key.map(entry => entry.symbol.columns()).max() else 1) * square_size + 12
+  width = max(least_width + key_indent, left_margin + chart.width * square_size + right_margin)
+  height = key_top + key.size * key_line_height + 16
+
+  rows = List.filled_by(chart.rows.size, i => moved(left_margin, bottom - (i + 1) * square_size, [
+    row_of(chart.rows[i], chart.width, size),
+  ]))
+  ruler = chart.numbered_columns().map(
+    number => words(
+      left_margin + (chart.width - number) * square_size + square_size / 2,
+      bottom + 16,
+      "{number}",
+      anchor: "middle",
+    )
+  )
+  entries = List.filled_by(key.size, i => moved(left_margin, key_top + i * key_line_height, [
+    glyph(key[i].symbol),
+    words(key_indent, 14, meaning_of(key[i])),
+  ]))
+
+  picture: Html = """
+    <svg xmlns="http://www.w3.org/2000/svg" viewBox="0 0 {width} {height}" width="{width}" height="{height}" font-family="Helvetica, Arial, sans-serif" font-size="11">
+    <rect width="{width}" height="{height}" fill="white"/>
+    <text x="{left_margin}" y="34" font-size="18" font-weight="bold">{heading}</text>
+    {rows}{ruler}{entries}
+    </svg>
+    """
+  picture.text()
+}
+
+fn row_of(row: ChartRow, chart_width: Int, size: Size) -> Html {
+  (knitted, strip, edge) = (row.knitted, strip_for(row.knitted), chart_width * square_size)
+  var drawn =
+    strip.cells.map(cell => moved(cell.columns.first * square_size, 0, [glyph(cell.square.symbol)]))
+  for i in 0..strip.left_over.count {
+    drawn.push(moved((strip.left_over.first + i) * square_size, 0, [
+      outline(spare_loop, "#b3261e"),
+    ]))
+  }
+
+  for frame in strip.repeats {
+    drawn.push(outline(frame_round(frame.first, frame.count), "#2f7d76"))
+  }
+
+  number = if knitted.side == :front {
+    words(edge + 6, 14, "{knitted.planned.number}")
+  } else {
+    words(-6, 14, "{knitted.planned.number}", anchor: "end")
+  }
+
+  note = faults_of(knitted, size).first()?.brief() else copy row.caption
+  margin = [
+    number,
+    words(edge + 76, 14, sts(knitted.after()), anchor: "end"),
+    words(edge + 84, 14, note),
+  ]
+  "{moved(row.offset * square_size, 0, drawn)}{margin[..]}\n"
+}
+
+fn meaning_of(entry: KeyEntry) -> Text {
+  entry.lines()
+    .map(((side, stitch)) => {
+      meaning = "{stitch.short()} ({stitch.meaning()})"
+      if side is some(known) { "{known.label()}: {meaning}" } else { meaning }
+    })
+    .join("; ")
+}
+
+fn glyph(stitch: Stitch) -> Html {
+  symbol = symbol_of(stitch)
+  var shapes: List<Html> = [
+    "<rect width='{stitch.columns() * square_size}' height='{square_size}' fill='white' stroke='#999'/>",
+  ]
+  if not symbol.shade.is_empty() { shapes.push("<path d='{symbol.shade}' fill='#ccc'/>") }
+  if not symbol.lines.is_empty() { shapes.push(outline(symbol.lines, "black")) }
+  if not symbol.solid.is_empty() { shapes.push("<path d='{symbol.solid}'/>") }
+  "{shapes}"
+}
+
+fn outline(path: Str, color: Str) -> Html {
+  "<path d='{path}' fill='none' stroke='{color}' stroke-width='1.4' stroke-linecap='round'/>"
+}
+
+fn words(x: Int, y: Int, text: Str, anchor: Str = "start") -> Html {
+  "<text x='{x}' y='{y}' text-anchor='{anchor}'>{text}</text>"
+}
+
+fn moved(x: Int, y: Int, shapes: [Html]) -> Html {
+  "<g transform='translate({x} {y})'>{shapes}</g>"
+}

@@ -1,0 +1,23 @@
+import ./chart { chart_of, key_of }
+import ./knitting { knitted }
+
+fn picture(lines: [Str]) -> Text {
+  knitting = knitted(lines)
+  picture_of("Rib & <Lace>", chart_of(knitting), key_of(knitting), 0)
+}
+
+test "the picture has each square in its place, with the first row at the bottom" {
+  drawn = picture(["CO 2", "Row 1: p1, k1", "Row 2: p2tog"])
+  (_, some(rest)) = drawn.cut_text("translate(44 76)") else panic("no first row")
+  (first_row, some(second_row)) = rest.cut_text("translate(44 56)") else panic("no second row")
+  expect first_row.contains(moved(20, 0, [glyph(:basic(:purl))]).text())
+  expect first_row.contains(">2 sts<")
+  expect second_row.contains(moved(0, 0, [glyph(:basic(:k2tog))]).text())
+  expect second_row.contains(">RS: k2tog (knit two together); WS: p2tog (purl two together)<")
+}
+
+test "the picture doesn't hide a row's fault, or let a title become markup" {
+  drawn = picture(["CO 5", "Row 1: k3"])
+  expect drawn.count(spare_loop) == 2 and drawn.contains(">2 left over<")
+  expect drawn.contains(">Rib &amp; &lt;Lace&gt;<")
+}
