@@ -4,7 +4,7 @@ pub table Example | about: Str {
   scarf           | "Lace and cables, in three widths"
   hat             | "Rounds, with a shaped crown"
   sleeve          | "Shaping, graded in five sizes"
-  shawl           | "A triangle that grows from three stitches"
+  shawl           | "A triangle that grows from seven stitches"
   waves           | "Repeats inside a repeat"
   slips           | "Three slips to find and mend"
 }

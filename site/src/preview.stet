@@ -3,6 +3,7 @@ import icons { Icon }
 import widgets/tabs
 import ./chart_view { ChartView }
 import ./counts_view { CountsView }
+import ./fabric_view { FabricView }
 import ./inspector { Inspector }
 import ./key_view { KeyView }
 import ./review
@@ -11,6 +12,7 @@ import ./workbench
 table Showing | label: Str {
   chart       | "Chart"
   counts      | "Counts"
+  fabric      | "Fabric"
 }
 
 var showing = Showing.chart
@@ -46,6 +48,7 @@ pub view Preview() {
             <KeyView/>
           }
           :counts => <CountsView on.open={@showing = :chart}/>
+          :fabric => <FabricView/>
         }
       </tabs.Panel>
     }

@@ -126,6 +126,10 @@ pub fn Stitch.seen_from_front(self, side: Side) -> Stitch {
   if side == :front { self } else { @other_face() }
 }
 
+pub fn Stitch.is_purled(self) -> Bool {
+  self is :basic(basic) and two_faces.any(((_, purled)) => purled == basic)
+}
+
 pub fn Stitch.short(self) -> Text {
   match self {
     :basic(basic) => basic.short
