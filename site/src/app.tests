@@ -133,3 +133,11 @@ test "the chart zooms" {
   tab.click("Zoom in")
   expect tab.bounding_box(css(row(0))).height == fitted * 1.5
 }
+
+test "the help lists each stitch's loops, and closes" {
+  tab = open_tab("/")
+  tab.click("Help")
+  expect tab.texts(css(".help li:has([d='M5 15L15 5']) .loops")) == ["2 → 1", "2 → 1"]
+  tab.click("Close")
+  expect tab.count(css(".help")) == 0
+}

@@ -3,12 +3,15 @@ import icons { Icon }
 import uploads
 import widgets/menus
 import ./examples { Example }
+import ./help { Help }
 import ./library
 import ./pattern { title_of }
 import ./sharing
 import ./workbench
 
 pub view TopBar() {
+  var shows_help = false
+
   <header>
     <h1><Icon name={icons.volleyball}/><span class="wide-only">"Knitting Chart Writer"</span></h1>
     <PatternMenu/>
@@ -22,7 +25,11 @@ pub view TopBar() {
       <Icon name={icons.folder_open}/><span class="wide-only">"Open"</span>
     </uploads.FileButton>
     <ExportMenu/>
+    <button class="ghost" aria-label="Help" on.click={@shows_help = true}>
+      <Icon name={icons.circle_question_mark}/><span class="wide-only">"Help"</span>
+    </button>
   </header>
+  if @shows_help { <Help on.close={@shows_help = false}/> }
 }
 
 view PatternMenu() {

@@ -1,0 +1,76 @@
+// What the help sheet says about the shorthand. A test reads every sample.
+
+pub type Topic = pattern | rows | repeats
+
+pub data Tip { topic: Topic, sample: Text, meaning: Text }
+
+fn tip(topic: Topic, sample: Str, meaning: Str) -> Tip { Tip { topic, sample, meaning } }
+
+pub table heading_of(topic: Topic) -> Str {
+  :pattern => "Setting up"
+  :rows    => "Rows"
+  :repeats => "Repeats"
+}
+
+pub const tips: List<Tip> = [
+  tip(:pattern, "Title: Fern Cowl", "Names the pattern."),
+  tip(:pattern, "Sizes: S (M, L)", "Names up to 12 sizes."),
+  tip(
+    :pattern,
+    "Cast on 20 (24, 28) sts.",
+    "Any count of stitches or repeats can have a number for each size.",
+  ),
+  tip(:pattern, "# Body", "Begins a section, whose rows can number from 1 again."),
+  tip(
+    :pattern,
+    "Note: block firmly.",
+    "Isn't charted. Nor is a line that begins with Yarn:, Needles: or Gauge:.",
+  ),
+  tip(
+    :rows,
+    "Row 1 (WS): k2, p to last 2 sts, k2.",
+    "Rows take turns on the two sides. The first is a RS row unless you say.",
+  ),
+  tip(
+    :rows,
+    "Rnds 1-3, 5: knit.",
+    "One line can be several rows. Rounds are all worked from the front.",
+  ),
+  tip(
+    :rows,
+    "Row 2 and all WS rows: purl.",
+    "Fills in the section's other rows. “Odd” and “even” work too.",
+  ),
+  tip(:rows, "Rows 5-8: as rows 1-4.", "Works earlier rows under new numbers."),
+  tip(
+    :rows,
+    "Next row: k1, m1L, k to end. 21 (25, 29) sts",
+    "A count at the end is checked. So is “(2 sts increased)”.",
+  ),
+  tip(:rows, "Bind off.", "A line with no label is the next row."),
+  tip(
+    :repeats,
+    "k2, *yo, k2tog; rep from * to last st, k1",
+    "Has to fill the room exactly. It can also go “to end” or “around”.",
+  ),
+  tip(
+    :repeats,
+    "[k2, (yo, ssk) twice] 3 (4, 5) times",
+    "Brackets can go inside each other, and inside a starred repeat.",
+  ),
+  tip(
+    :repeats,
+    "*k1, p1; rep from * 3 times",
+    "After “rep”, this means 3 more, or 4 in all. You can also write “3 times in all”.",
+  ),
+  tip(
+    :repeats,
+    "knit two, then repeat yarn over and knit two together to end",
+    "Plain words work as well.",
+  ),
+  tip(
+    :repeats,
+    "Repeat rows 1-4 2 (3, 4) more times.",
+    "Works whole rows again, which can be followed by a count.",
+  ),
+]
