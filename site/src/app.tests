@@ -1,4 +1,4 @@
-import test_tabs { BrowserTab, css, open_tab }
+import test_tabs { BrowserTab, css, open_tab, wait }
 
 with test_tabs
 
@@ -140,4 +140,15 @@ test "the help lists each stitch's loops, and closes" {
   expect tab.texts(css(".help li:has([d='M5 15L15 5']) .loops")) == ["2 → 1", "2 → 1"]
   tab.click("Close")
   expect tab.count(css(".help")) == 0
+}
+
+test "on a phone the chart is under the text, and nothing runs off the side" {
+  tab = open_tab("/")
+  tab.resize(390, 800)
+  wait(1s)
+  expect tab.bounding_box(css(".editor")).y + 200.0 < tab.bounding_box(css("#chart")).y
+  expect not tab.overflows_horizontally(css("html"))
+  tab.click(square(0, 32))
+  tab.press("p")
+  expect tab.value("Pattern").contains("Rows 1-4: *p, p1;")
 }

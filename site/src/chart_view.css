@@ -1,17 +1,21 @@
 .chart-frame { position: relative; isolation: isolate; flex: 1; min-height: 0 }
 
 .chart {
-  container-type: inline-size;
+  container-type: size;
+  container-type: size scroll-state;
   isolation: isolate;
   height: 100%;
   overflow: auto;
   scroll-padding: 1rem 12rem 1rem 3rem;
+  align-content: safe center;
   outline-offset: -2px;
 }
 
 /* The squares shrink to fit the pane, as far as they can still be read. */
 .sheet {
-  --fitted: clamp(14px, (100cqw - 14rem) / max(var(--columns), 1), 30px);
+  --to-width: max(11px, (100cqw - 14rem) / max(var(--columns), 1));
+  --to-height: max(16px, (100cqh - 4.5rem) / max(var(--rows), 1));
+  --fitted: min(var(--to-width), var(--to-height), 30px);
   --square: round(down, var(--fitted) * var(--zoom), 1px);
   width: max-content;
   margin-inline: auto;
@@ -29,13 +33,19 @@
 .left-margin, .right-margin { position: sticky; z-index: 1; display: flex; align-items: center; background: var(--desk) }
 .left-margin { left: 0; width: 2.25rem; justify-content: end; padding-right: 0.4rem; margin-right: 2px }
 .right-margin { right: 0; width: 11.25rem; gap: 0.35rem; padding-left: 0.4rem; margin-left: 2px; white-space: nowrap }
+
+/* A heavy edge shows that the chart goes on under a margin. */
+@container scroll-state(scrollable: left) { .left-margin { border-right: 2px solid var(--muted-foreground) } }
+@container scroll-state(scrollable: right) { .right-margin { border-left: 2px solid var(--muted-foreground) } }
+
 .row-number { font-weight: 600 }
 .right-margin .row-number { flex: none; width: 1.25rem }
 .count { flex: none; min-width: 2.75rem; text-align: right; color: var(--muted-foreground) }
 .caption { overflow: hidden; padding-block: 0.15em; text-overflow: ellipsis; font-style: italic; color: var(--muted-foreground) }
 .fault, .faulty .count { color: var(--fault); font-weight: 600 }
 
-.ruler { position: relative; width: calc(var(--columns) * var(--square)); height: 1em; margin: 0.4rem 0 0 calc(2.25rem + 2px) }
+.ruler { display: flex; height: 1.25rem }
+.numbers { position: relative; width: calc(var(--columns) * var(--square)); margin-top: 0.4rem }
 
 .ruler span {
   position: absolute;
@@ -60,3 +70,12 @@ path { pointer-events: none }
 .chart-row:has(.picked) .squares { position: relative }
 .current .row-number { color: var(--cursor) }
 .swatch { flex: none; height: var(--swatch); max-width: 10rem; overflow: visible }
+
+/* A phone has no room for captions, and a fault takes the place of the count. */
+@media (max-width: 48rem) {
+  .sheet { --to-width: max(8px, (100cqw - 7.5rem) / max(var(--columns), 1)) }
+  .chart { scroll-padding-right: 8rem }
+  .right-margin { width: 5rem; gap: 0 }
+  .chart:has(.fault) .right-margin { width: 7rem }
+  .caption, .faulty .count { display: none }
+}

@@ -9,7 +9,7 @@ import ./stitches { Stitch }
 import ./symbols { frame_round, spare_loop, square_size, symbol_of }
 import ./workbench
 
-const zooms = [0.5, 1.0, 1.5, 2.25]
+const zooms = [0.6, 1.0, 1.5, 2.25, 3.5]
 const fitted = 1
 
 var zoom: Size = fitted
@@ -45,6 +45,7 @@ view Sheet() {
     tabindex="0"
     follow={workbench.size}
     style.--columns="{workbench.chart.width}"
+    style.--rows="{@rows.size}"
     on.keydown.left.prevent={selection.move(:left)}
     on.keydown.right.prevent={selection.move(:right)}
     on.keydown.up.prevent={selection.move(:up)}
@@ -60,9 +61,13 @@ view Sheet() {
 
 view Ruler() {
   <div class="ruler" aria-hidden="true">
-    for number in workbench.chart.numbered_columns() {
-      <span style.--number="{number}">{number}</span>
-    }
+    <div class="left-margin"></div>
+    <div class="numbers">
+      for number in workbench.chart.numbered_columns() {
+        <span style.--number="{number}">{number}</span>
+      }
+    </div>
+    <div class="right-margin"></div>
   </div>
 }
 

@@ -48,3 +48,8 @@ textarea::selection { background: color-mix(in srgb, var(--cursor) 20%, transpar
 .label { color: var(--frame); font-weight: 700 }
 .fault { text-decoration: underline wavy var(--fault) 1px; text-underline-offset: 0.3em; text-decoration-skip-ink: none }
 .selected { border-radius: 3px; background: var(--highlight); box-shadow: 0 0 0 1px var(--cursor) }
+
+/* Below this size, an iPhone zooms in on a field that's tapped. */
+@media (pointer: coarse) {
+  .copy, textarea { font-size: 1rem; line-height: 1.5 }
+}

@@ -1,9 +1,10 @@
 // The key to the symbols that this size's chart uses.
 import ./chart_view { Swatch }
+import ./screen
 import ./workbench
 
 pub view KeyView() {
-  <details class="key" open>
+  <details class="key" open={not screen.is_narrow}>
     <summary>"Key"</summary>
     <ul>
       for entry in workbench.key key entry.symbol.short() {

@@ -8,3 +8,8 @@ button { display: grid; gap: 0.15rem; width: 100%; padding: 0.55rem 1rem; border
 button:hover { background: var(--desk) }
 .place { display: flex; flex-wrap: wrap; align-items: center; gap: 0.35rem }
 .message { overflow-wrap: anywhere }
+
+@media (max-width: 48rem) {
+  .problems { max-height: 50% }
+  .verdict { padding-block: 0.4rem }
+}

@@ -13,7 +13,9 @@ pub view TopBar() {
   var shows_help = false
 
   <header>
-    <h1><Icon name={icons.volleyball}/><span class="wide-only">"Knitting Chart Writer"</span></h1>
+    <h1 aria-label="Knitting Chart Writer">
+      <Icon name={icons.volleyball}/><span class="wide-only">"Knitting Chart Writer"</span>
+    </h1>
     <PatternMenu/>
     <ExampleMenu/>
     <uploads.FileButton
