@@ -1,4 +1,6 @@
 import test_tabs { BrowserTab, css, open_tab, wait }
+import ./stitches { Basic }
+import ./symbols { Symbol, symbol_of }
 
 with test_tabs
 
@@ -12,17 +14,41 @@ pub fn open_with(lines: [Str]) -> BrowserTab {
 // The chart's row at this turn, where the first to be knitted is 0.
 pub fn row(turn: Int) -> Text { ".chart-row[data-turn='{turn}']" }
 
-pub fn square(turn: Int, from_left: Int) -> Text {
-  css("{row(turn)} .square:nth-child({from_left + 1})")
+// What a row has drawn in one ink, as the pieces of path that begin in each column.
+fn inked(tab: BrowserTab, turn: Int, ink: Str) -> Map<Int, Text> {
+  var by_column = Map<Int, Text>()
+  target = css("{row(turn)} path.{ink}")
+  if tab.count(target) == 0 { return by_column }
+  for piece in (tab.attribute(target, "d") else "").split('M') {
+    (left, some(rest)) = piece.cut_text(" 0") else continue
+    by_column.get_or_insert((left.to_int() else panic("not a number")) / 20, "")
+      .add("M" + rest.trim_prefix("m"))
+  }
+
+  by_column
 }
 
-// A row's symbols, from left to right as they are on the screen.
+// The columns that a row has some ink in, from its left.
+pub fn columns_in(tab: BrowserTab, turn: Int, ink: Str) -> List<Int> {
+  inked(tab, turn, ink).keys().sorted()
+}
+
+// Reads a row's symbols back from its drawing, from left to right.
 pub fn symbols_in(tab: BrowserTab, turn: Int) -> Text {
-  List
-    .filled_by(tab.count(css("{row(turn)} .square")), i => square(turn, i))
-    .sorted_by(target => tab.bounding_box(target).x.to_int_clamped(0, 9999))
-    .map(target => tab.attribute(target, "data-symbol") else "?")
+  (lines, solid) = (inked(tab, turn, "lines"), inked(tab, turn, "solid"))
+  columns_in(tab, turn, "paper")
+    .map(column => {
+      drawn = Symbol { lines: lines.get(column) else "", solid: solid.get(column) else "" }
+      Text(Basic.all.first_where(basic => symbol_of(:basic(basic)) == drawn)?.short else "?")
+    })
     .join(" ")
+}
+
+// Columns count from the left of the chart. A point in an SVG is given in its own units.
+pub fn click_square(tab: BrowserTab, turn: Int, column: Int) {
+  tab.point_at(css("{row(turn)} .squares"), F64(column * 20 + 10), 10.0)
+  tab.pointer_down()
+  tab.pointer_up()
 }
 
 test "the page opens on an example's chart" {
@@ -47,10 +73,8 @@ test "rows are charted from the bottom up, as they look from the front" {
 test "stitches that are left over are drawn and counted beside the row" {
   tab = open_with(["Cast on 7", "Row 1: k5", "Row 2: p8", "Row 3: *k2, p2*"])
   expect tab.texts(css(".chart-row .fault")) == ["remainder 3", "1 short", "2 left over"]
-  expect [0, 1, 2].map(turn => tab.count(css("{row(turn)} .loop"))) == [2, 0, 3]
-  expect tab.bounding_boxes(css("{row(0)} .loop"))
-    .all(loop_box => loop_box.x < tab.bounding_box(square(0, 0)).x)
-  expect tab.count(css(".lacking")) == 1
+  expect [0, 1, 2].map(turn => columns_in(tab, turn, "spare")) == [[0, 1], [], [0, 1, 2]]
+  expect [0, 1, 2].map(turn => columns_in(tab, turn, "lacking")) == [[], [7], []]
 }
 
 const uneven_in_medium: List<Str> = [
@@ -122,9 +146,9 @@ test "sections, repeats and columns are labeled" {
   ])
   expect tab.texts(css(".caption")) == ["Body", "repeat 2", "repeat 1", "Rib"]
   expect tab.texts(css(".ruler span")) == ["1", "5", "10"]
-  (fifth, number) =
-    (tab.bounding_box(square(0, 6)), tab.bounding_box(css(".ruler span", text: "5")))
-  expect fifth.x < number.x < fifth.x + fifth.width
+  (squares, number) =
+    (tab.bounding_box(css("{row(0)} .squares")), tab.bounding_box(css(".ruler span", text: "5")))
+  expect 6.0 < (number.x - squares.x) / squares.height < 7.0
 }
 
 test "the chart zooms" {
@@ -137,7 +161,7 @@ test "the chart zooms" {
 test "the help lists each stitch's loops, and closes" {
   tab = open_tab("/")
   tab.click("Help")
-  expect tab.texts(css(".help li:has([d='M5 15L15 5']) .loops")) == ["2 → 1", "2 → 1"]
+  expect tab.texts(css(".help li:has([d='M0 0m5 15l10 -10']) .loops")) == ["2 → 1", "2 → 1"]
   tab.click("Close")
   expect tab.count(css(".help")) == 0
 }
@@ -148,7 +172,7 @@ test "on a phone the chart is under the text, and nothing runs off the side" {
   wait(1s)
   expect tab.bounding_box(css(".editor")).y + 200.0 < tab.bounding_box(css("#chart")).y
   expect not tab.overflows_horizontally(css("html"))
-  tab.click(square(0, 32))
+  click_square(tab, 0, 32)
   tab.press("p")
   expect tab.value("Pattern").contains("Rows 1-4: *p, p1;")
 }

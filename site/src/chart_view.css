@@ -54,18 +54,17 @@
   color: var(--muted-foreground);
 }
 
-rect { fill: var(--paper); stroke: var(--grid); stroke-width: 1px; vector-effect: non-scaling-stroke }
-path { pointer-events: none }
+.paper, .selected { fill: var(--paper); stroke: var(--grid); stroke-width: 1px; vector-effect: non-scaling-stroke }
+.paper { cursor: pointer }
+path:not(.paper) { pointer-events: none }
 .lines { fill: none; stroke: var(--ink); stroke-width: 1.4; stroke-linecap: round; stroke-linejoin: round }
 .solid { fill: var(--ink) }
 .shade { fill: var(--shade) }
 .frame { fill: var(--frame); fill-opacity: 0.07; stroke: var(--frame); stroke-width: 1.25px; vector-effect: non-scaling-stroke }
-.loop { fill: none; stroke: var(--fault); stroke-width: 1.6 }
-.lacking rect { fill: var(--fault-wash); stroke: var(--fault); stroke-dasharray: 3 2 }
+.spare { fill: none; stroke: var(--fault); stroke-width: 1.6 }
+.lacking { fill: var(--fault-wash); stroke: var(--fault); stroke-dasharray: 3 2 }
 
-.square { cursor: pointer }
-.square:hover rect { fill: color-mix(in srgb, var(--highlight) 45%, var(--paper)) }
-.square.selected rect { fill: var(--highlight) }
+.selected { fill: var(--highlight) }
 .picked { fill: none; stroke: var(--cursor); stroke-width: 2.5px; pointer-events: none }
 .chart-row:has(.picked) .squares { position: relative }
 .current .row-number { color: var(--cursor) }

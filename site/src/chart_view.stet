@@ -2,11 +2,12 @@
 import extra/zoomable/buttons
 import ./chart { ChartRow, strip_for }
 import ./faults { faults_of, sts }
+import ./inking { Inked, ink_row, ink_square }
+import ./instructions { Span }
 import ./pointing { Spot }
 import ./selection
-import ./squares { Cell }
 import ./stitches { Stitch }
-import ./symbols { frame_round, spare_loop, square_size, symbol_of }
+import ./symbols { square_size }
 import ./workbench
 
 const zooms = [0.6, 1.0, 1.5, 2.25, 3.5]
@@ -72,19 +73,12 @@ view Ruler() {
 }
 
 view Row(row: ChartRow) {
-  live strip = strip_for(row.knitted)
   live faults = faults_of(row.knitted, workbench.size)
 
   // Only the rows that are selected have to be drawn again when the caret moves.
   live words = if selection.words is some(span)
       and pointing.is_written_on(row.knitted.planned, span.line) {
     some(span)
-  } else {
-    none
-  }
-
-  live picked = if selection.square is some(found) and found.spot().turn == row.knitted.turn {
-    some(found.cell.columns)
   } else {
     none
   }
@@ -102,34 +96,7 @@ view Row(row: ChartRow) {
     <div class="left-margin">
       if knitted.side == :back { <span class="row-number">{knitted.planned.number}</span> }
     </div>
-    <svg
-      class="squares"
-      viewBox="0 0 {workbench.chart.width * square_size} {square_size}"
-      aria-hidden="true"
-    >
-      <g transform="translate({row.offset * square_size})">
-        for i, cell in @strip.cells key i {
-          <SquareView
-            cell={cell}
-            turn={knitted.turn}
-            is_selected={@words is some(span) and pointing.touches(span, cell.square.written.span)}
-          />
-        }
-        for i in 0..@strip.left_over.count { <Loop column={@strip.left_over.first + i}/> }
-        for i, frame in @strip.repeats key i {
-          <path class="frame" d={frame_round(frame.first, frame.count)}/>
-        }
-        if @picked is some(columns) {
-          <rect
-            id="picked-square"
-            class="picked"
-            x={columns.first * square_size}
-            width={columns.count * square_size}
-            height={square_size}
-          />
-        }
-      </g>
-    </svg>
+    <Squares row={row} words={@words}/>
     <div class="right-margin">
       <span class="row-number">
         if knitted.side == :front { {knitted.planned.number} }
@@ -144,26 +111,44 @@ view Row(row: ChartRow) {
   </div>
 }
 
-view SquareView(cell: Cell, turn: Size, is_selected: Bool) {
-  fn pick(is_touch: Bool) {
-    selection.pick(Spot { turn, index: cell.square.index })
-
-    // On a phone, the keyboard would come up and cover the chart.
-    if not is_touch { selection.edit_words() }
+view Squares(row: ChartRow, words: Span?) {
+  live strip = strip_for(row.knitted)
+  live picked = if selection.square is some(found) and found.spot().turn == row.knitted.turn {
+    some(found.cell.columns)
+  } else {
+    none
   }
 
-  // The chart as a whole takes the keys, so its squares aren't controls of their own.
-  <g
+  fn pick(click: PointerEvent) {
+    across = click.x / click.width * F64(workbench.chart.width)
+    cell = @strip.cell_at(across.floor().to_int_clamped(0, workbench.chart.width) - row.offset)
+      else return
+    selection.pick(Spot { turn: row.knitted.turn, index: cell.square.index })
+
+    // On a phone, the keyboard would come up and cover the chart.
+    if not click.touch { selection.edit_words() }
+  }
+
+  // The chart as a whole takes the keys, so a row isn't a control of its own.
+  <svg
+    class="squares"
     role="presentation"
-    class="square"
-    class.lacking={cell.is_lacking}
-    class.selected={is_selected}
-    on.click={pick(event.touch)}
-    data-symbol={cell.square.symbol.short()}
-    transform="translate({cell.columns.first * square_size})"
+    viewBox="0 0 {workbench.chart.width * square_size} {square_size}"
+    on.click={pick(event)}
   >
-    <Glyph stitch={cell.square.symbol}/>
-  </g>
+    <g transform="translate({row.offset * square_size})">
+      <Paths inked={ink_row(@strip, selected: words)}/>
+      if @picked is some(columns) {
+        <rect
+          id="picked-square"
+          class="picked"
+          x={columns.first * square_size}
+          width={columns.count * square_size}
+          height={square_size}
+        />
+      }
+    </g>
+  </svg>
 }
 
 // A square by itself.
@@ -173,19 +158,10 @@ pub view Swatch(stitch: Stitch) {
     viewBox="0 0 {stitch.columns() * square_size} {square_size}"
     aria-hidden="true"
   >
-    <Glyph stitch={stitch}/>
+    <Paths inked={ink_square(stitch)}/>
   </svg>
 }
 
-view Glyph(stitch: Stitch) {
-  symbol = symbol_of(stitch)
-
-  <rect width={stitch.columns() * square_size} height={square_size}/>
-  if not symbol.shade.is_empty() { <path class="shade" d={symbol.shade}/> }
-  if not symbol.lines.is_empty() { <path class="lines" d={symbol.lines}/> }
-  if not symbol.solid.is_empty() { <path class="solid" d={symbol.solid}/> }
-}
-
-view Loop(column: Int) {
-  <path class="loop" transform="translate({column * square_size})" d={spare_loop}/>
+view Paths(inked: List<Inked>) {
+  for layer in inked key layer.ink { <path class="{layer.ink.name}" d={layer.path}/> }
 }

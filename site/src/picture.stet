@@ -2,8 +2,8 @@
 import markup
 import ./chart { Chart, ChartRow, KeyEntry, strip_for }
 import ./faults { faults_of, sts }
-import ./stitches { Stitch }
-import ./symbols { frame_round, spare_loop, square_size, symbol_of }
+import ./inking { Ink, Inked, ink_row, ink_square }
+import ./symbols { square_size }
 
 const left_margin = 44
 const right_margin = 220
@@ -30,7 +30,7 @@ pub fn picture_of(heading: Str, chart: Chart, key: [KeyEntry], size: Size) -> Te
     )
   )
   entries = List.filled_by(key.size, i => moved(left_margin, key_top + i * key_line_height, [
-    glyph(key[i].symbol),
+    paths(ink_square(key[i].symbol)),
     words(key_indent, 14, meaning_of(key[i])),
   ]))
 
@@ -45,19 +45,7 @@ pub fn picture_of(heading: Str, chart: Chart, key: [KeyEntry], size: Size) -> Te
 }
 
 fn row_of(row: ChartRow, chart_width: Int, size: Size) -> Html {
-  (knitted, strip, edge) = (row.knitted, strip_for(row.knitted), chart_width * square_size)
-  var drawn =
-    strip.cells.map(cell => moved(cell.columns.first * square_size, 0, [glyph(cell.square.symbol)]))
-  for i in 0..strip.left_over.count {
-    drawn.push(moved((strip.left_over.first + i) * square_size, 0, [
-      outline(spare_loop, "#b3261e"),
-    ]))
-  }
-
-  for frame in strip.repeats {
-    drawn.push(outline(frame_round(frame.first, frame.count), "#2f7d76"))
-  }
-
+  (knitted, edge) = (row.knitted, chart_width * square_size)
   number = if knitted.side == :front {
     words(edge + 6, 14, "{knitted.planned.number}")
   } else {
@@ -70,7 +58,7 @@ fn row_of(row: ChartRow, chart_width: Int, size: Size) -> Html {
     words(edge + 76, 14, sts(knitted.after()), anchor: "end"),
     words(edge + 84, 14, note),
   ]
-  "{moved(row.offset * square_size, 0, drawn)}{margin[..]}\n"
+  "{moved(row.offset * square_size, 0, [paths(ink_row(strip_for(knitted)))])}{margin[..]}\n"
 }
 
 fn meaning_of(entry: KeyEntry) -> Text {
@@ -82,19 +70,25 @@ fn meaning_of(entry: KeyEntry) -> Text {
     .join("; ")
 }
 
-fn glyph(stitch: Stitch) -> Html {
-  symbol = symbol_of(stitch)
-  var shapes: List<Html> = [
-    "<rect width='{stitch.columns() * square_size}' height='{square_size}' fill='white' stroke='#999'/>",
-  ]
-  if not symbol.shade.is_empty() { shapes.push("<path d='{symbol.shade}' fill='#ccc'/>") }
-  if not symbol.lines.is_empty() { shapes.push(outline(symbol.lines, "black")) }
-  if not symbol.solid.is_empty() { shapes.push("<path d='{symbol.solid}'/>") }
-  "{shapes}"
+// The fill, the stroke and the stroke's width, for black on white paper.
+table colors_of(ink: Ink) -> (Str, Str, F64) {
+  :paper or :selected => ("white", "#999", 1.0)
+  :lacking            => ("#fde4e0", "#b3261e", 1.0)
+  :shade              => ("#ccc", "none", 0.0)
+  :lines              => ("none", "black", 1.4)
+  :solid              => ("black", "none", 0.0)
+  :spare              => ("none", "#b3261e", 1.6)
+  :frame              => ("none", "#2f7d76", 1.4)
 }
 
-fn outline(path: Str, color: Str) -> Html {
-  "<path d='{path}' fill='none' stroke='{color}' stroke-width='1.4' stroke-linecap='round'/>"
+fn paths(inked: [Inked]) -> Html {
+  var shapes = List<Html>()
+  for layer in inked {
+    (fill, stroke, width) = colors_of(layer.ink)
+    shapes.push("<path d='{layer.path}' fill='{fill}' stroke='{stroke}' stroke-width='{width}'/>")
+  }
+
+  "{shapes}"
 }
 
 fn words(x: Int, y: Int, text: Str, anchor: Str = "start") -> Html {

@@ -1,5 +1,6 @@
 import ./chart { chart_of, key_of }
 import ./knitting { knitted }
+import ./symbols { spare_loop, symbol_of }
 
 fn picture(lines: [Str]) -> Text {
   knitting = knitted(lines)
@@ -10,14 +11,14 @@ test "the picture has each square in its place, with the first row at the bottom
   drawn = picture(["CO 2", "Row 1: p1, k1", "Row 2: p2tog"])
   (_, some(rest)) = drawn.cut_text("translate(44 76)") else panic("no first row")
   (first_row, some(second_row)) = rest.cut_text("translate(44 56)") else panic("no second row")
-  expect first_row.contains(moved(20, 0, [glyph(:basic(:purl))]).text())
+  expect first_row.contains("d='M20 0m{symbol_of(:basic(:purl)).solid[1..]}'")
   expect first_row.contains(">2 sts<")
-  expect second_row.contains(moved(0, 0, [glyph(:basic(:k2tog))]).text())
+  expect second_row.cut_text(">1 st<").0.contains("d='M0 0m{symbol_of(:basic(:k2tog)).lines[1..]}'")
   expect second_row.contains(">RS: k2tog (knit two together); WS: p2tog (purl two together)<")
 }
 
 test "the picture doesn't hide a row's fault, or let a title become markup" {
   drawn = picture(["CO 5", "Row 1: k3"])
-  expect drawn.count(spare_loop) == 2 and drawn.contains(">2 left over<")
+  expect drawn.count(spare_loop.cut_last('M').1 else "") == 2 and drawn.contains(">2 left over<")
   expect drawn.contains(">Rib &amp; &lt;Lace&gt;<")
 }

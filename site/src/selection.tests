@@ -1,5 +1,5 @@
 import test_tabs { css, open_blank_tab }
-import ./app { open_with, row, square }
+import ./app { click_square, columns_in, open_with, row, symbols_in }
 
 with test_tabs
 
@@ -14,22 +14,22 @@ const eyelets: List<Str> = [
 
 test "clicking a square selects its instruction, and typing replaces that" {
   tab = open_with(eyelets)
-  tab.click(square(0, 1))
+  click_square(tab, 0, 1)
   expect tab.texts(css(".editor .selected")) == ["k2tog"]
-  expect tab.count(css(".square.selected")) == 2
-  expect tab.count(css(".square.selected[data-symbol=k2tog]")) == 2
+  expect [0, 1].map(turn => columns_in(tab, turn, "selected")) == [[1, 3], []]
   expect tab.texts(css(".inspector p"))
     == ["k2tog knit two together. Uses 2, makes 1.", "Row 1 (RS) · column 6 · stitch repeat 2 of 2"]
   expect tab.is_focused("Pattern")
 
   for key in ["s", "s", "k"] { tab.press(key) }
   expect tab.value("Pattern").contains("Row 1: k2, *yo, ssk; rep from")
-  expect tab.count(css(".square.selected[data-symbol=ssk]")) == 2
+  expect symbols_in(tab, 0) == "k ssk yo ssk yo k k"
+  expect columns_in(tab, 0, "selected") == [1, 3]
 }
 
 test "a square on a back row selects the stitch that's worked, and not the one that's shown" {
   tab = open_with(eyelets)
-  tab.click(square(1, 1))
+  click_square(tab, 1, 1)
   expect tab.texts(css(".editor .selected")) == ["p2tog"]
   expect tab.texts(css(".inspector p")) == [
     "p2tog purl two together. Uses 2, makes 1. From the front, it looks like k2tog.",
@@ -37,25 +37,32 @@ test "a square on a back row selects the stitch that's worked, and not the one t
   ]
 }
 
+test "a click finds its square in a row that's narrower than the chart, and none beside it" {
+  tab = open_with(["Cast on 5", "Row 1: k1, p1, k3", "Row 2: yo, p5, yo"])
+  click_square(tab, 0, 4)
+  expect tab.texts(css(".editor .selected")) == ["p1"]
+  click_square(tab, 0, 0)
+  expect tab.texts(css(".editor .selected")) == ["p1"]
+}
+
 test "the caret lights up the squares of the words that it's in" {
   tab = open_with(eyelets)
-  expect tab.count(css("{row(1)} .square.selected")) == 4
+  expect columns_in(tab, 1, "selected") == [3, 4, 5, 6]
   for _ in 0.."p to end, ".size { tab.press("left") }
-  expect tab.count(css(".square.selected")) == 1
-  expect tab.count(css("{row(1)} .square.selected[data-symbol=yo]")) == 1
+  expect [0, 1].map(turn => columns_in(tab, turn, "selected")) == [[], [2]]
 }
 
 test "the instruction stays selected in another size" {
   tab = open_with(eyelets)
-  tab.click(square(0, 1))
+  click_square(tab, 0, 1)
   tab.click("M, adds up")
-  expect tab.count(css(".square.selected[data-symbol=k2tog]")) == 3
+  expect columns_in(tab, 0, "selected") == [1, 3, 5]
   expect tab.texts(css(".inspector .where")) == ["Row 1 (RS) · column 4 · stitch repeat 1 of 3"]
 }
 
 test "the chart can be walked with the keys" {
   tab = open_with(eyelets)
-  tab.click(square(0, 6))
+  click_square(tab, 0, 6)
   tab.focus(css("#chart"))
   for key in ["left", "left"] { tab.press(key) }
   expect tab.texts(css(".editor .selected")) == ["yo"]
@@ -70,8 +77,8 @@ test "a tap selects the instruction without bringing up the keyboard" {
   tab = open_blank_tab()
   tab.add_touch_screen()
   tab.visit("/")
-  tab.tap(square(0, 1))
-  expect tab.texts(css(".editor .selected")) == ["p1"]
+  tab.tap(css("{row(4)} .squares"))
+  expect tab.texts(css(".editor .selected")) == ["k1"]
   expect not tab.is_focused("Pattern")
 }
 

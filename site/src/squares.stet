@@ -51,6 +51,10 @@ pub data Strip {
   width: Int,
 }
 
+pub fn Strip.cell_at(self, column: Int) -> Cell? {
+  @cells.first_where(cell => cell.columns.first <= column < cell.columns.first + cell.columns.count)
+}
+
 // A row that can't be worked leaves all of its stitches where they are.
 pub fn untouched(count: Int) -> Strip {
   Strip { left_over: Columns { first: 0, count }, width: count }

@@ -11,7 +11,7 @@ test "no two of the basic stitches do, taken all together" {
 test "a right cross rises to the right, and a left cross to the left" {
   (two, one) = (Strand { width: 2 }, Strand { width: 1 })
   expect symbol_of(:cable(Cable { lean: :right, over: two, under: one })).lines
-    .starts_with("M0 20L20 0M60 0L40 20")
+    .starts_with("M0 20l20 -20M60 0l-20 20")
   expect symbol_of(:cable(Cable { lean: :left, over: two, under: one })).lines
-    .starts_with("M60 20L40 0M0 0L20 20")
+    .starts_with("M60 20l-20 -20M0 0l20 20")
 }
