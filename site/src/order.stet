@@ -70,7 +70,13 @@ pub fn Order.begin_section(edit self, name: Str) {
 
 pub fn Order.add_rows(edit self, label: Label, body: Body) {
   if body is :unreadable(mistake) { @mistakes.push(mistake) }
-  if label.others is not none { @fillers.push(Entry { label, body }) }
+  if label.others is not none {
+    if @fillers.any(filler => filler.label.others == label.others) and @placed.is_empty() {
+      return @complain(label.span, "These rows are already written.")
+    }
+
+    @fillers.push(Entry { label, body })
+  }
 
   is_next = label.numbers.is_empty() and label.others is none
   numbers = if is_next { [@next_number()] } else { label.numbers.map(number => Int(number)) }

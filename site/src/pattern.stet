@@ -34,7 +34,9 @@ pub fn read_pattern(text: Str) -> Pattern {
   }
 
   order.place_waiting_rows()
-  if pattern.cast_on is none and order.rows is [first, ..] {
+
+  // If a line couldn't be read, that may well be the cast-on.
+  if pattern.cast_on is none and pattern.mistakes.is_empty() and order.rows is [first, ..] {
     pattern.complain(first.label, "Before the rows, add a line such as “Cast on 20 sts”.")
   }
 

@@ -76,3 +76,13 @@ test "a row that can't be read keeps its place" {
   expect pattern.rows.map(planned => planned.row is none) == [false, true, false]
   expect pattern.mistakes.map(mistake => mistake.span) == [Span { line: 3, start: 7, end: 12 }]
 }
+
+test "a second “all WS rows” doesn't silently replace the first" {
+  expect order_of(["Row 1: k", "WS rows: p", "WS rows: k"]) == "These rows are already written."
+}
+
+test "a cast-on that can't be read isn't also called missing" {
+  expect read_pattern("Sizes: S (M)\nCO 4 (5, 6)\nRow 1: k").mistakes
+      .map(mistake => mistake.span.line)
+    == [2]
+}
