@@ -176,3 +176,8 @@ test "on a phone the chart is under the text, and nothing runs off the side" {
   tab.press("p")
   expect tab.value("Pattern").contains("Rows 1-4: *p, p1;")
 }
+
+test "clicking and typing at random breaks nothing" {
+  set_time_limit(120s)
+  open_tab("/").run_random_steps(60)
+}

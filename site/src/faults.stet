@@ -29,6 +29,15 @@ pub fn faults_of(row: Knitted, size: Size) -> List<Fault> {
     }
   }
 
+  // Stitches that are left over or lacking are counted exactly.
+  claim every fault in result {
+    match (fault, row.outcome) {
+      (:left_over(count), :worked(worked)) => count > 0 and worked.used + count == worked.before
+      (:lacking(count), :worked(worked)) => count > 0 and worked.used - count == worked.before
+      else => true
+    }
+  }
+
   var faults: List<Fault> = match row.outcome {
     :unreadable => [:unreadable]
     :too_long => [:too_long]

@@ -1,4 +1,8 @@
+import ./chart
+import ./fabric
 import ./pattern { read_pattern }
+import ./picture
+import ./yarn
 
 fn problems(lines: [Str]) -> List<Text> {
   pattern = read_pattern(lines.join("\n"))
@@ -101,6 +105,19 @@ const fragments: List<Text> = [
   "Row 4: k9 (2 sts)",
   "Row 6: *k999* 3 times",
 ]
+
+test "whatever the lines are, they can be drawn" (picks: List<u8>) {
+  pattern = read_pattern(picks.map(pick => fragments[pick % fragments.size]).join("\n"))
+  for size, knitting in knit_every_size(pattern) {
+    if knitting.rows.sum(row => row.after()) > 300 { continue }
+    drawn = chart.chart_of(knitting)
+    expect drawn.rows.all(
+      row => row.offset >= 0 and row.offset + chart.strip_for(row.knitted).width <= drawn.width
+    )
+    _ = picture.picture_of("", drawn, chart.key_of(knitting), size)
+    expect not yarn.drawing_of(fabric.fabric_of(drawn)).view_box.contains("NaN")
+  }
+}
 
 test "whatever the lines are, a size is ticked just when the list has nothing against it" (
   picks: List<u8>,
