@@ -32,7 +32,7 @@
 /* The margins stay in sight while a wide chart scrolls between them. */
 .left-margin, .right-margin { position: sticky; z-index: 1; display: flex; align-items: center; background: var(--desk) }
 .left-margin { left: 0; width: 2.25rem; justify-content: end; padding-right: 0.4rem; margin-right: 2px }
-.right-margin { right: 0; width: 11.25rem; gap: 0.35rem; padding-left: 0.4rem; margin-left: 2px; white-space: nowrap }
+.right-margin { right: 0; width: 11.25rem; gap: 0.5rem; padding-left: 0.4rem; margin-left: 2px; white-space: nowrap }
 
 /* A heavy edge shows that the chart goes on under a margin. */
 @container scroll-state(scrollable: left) { .left-margin { border-right: 2px solid var(--muted-foreground) } }

@@ -4,7 +4,7 @@
 .verdict .muted { font-weight: 400 }
 ul { margin: 0; padding: 0; list-style: none; overflow: auto }
 li { margin: 0; border-top: 1px solid var(--border) }
-button { display: grid; gap: 0.15rem; width: 100%; padding: 0.55rem 1rem; border-radius: 0; text-align: start; outline-offset: -2px }
+button { display: grid; justify-content: stretch; gap: 0.15rem; width: 100%; padding: 0.55rem 1rem; border-radius: 0; text-align: start; outline-offset: -2px }
 button:hover { background: var(--desk) }
 .place { display: flex; flex-wrap: wrap; align-items: center; gap: 0.35rem }
 .message { overflow-wrap: anywhere }
