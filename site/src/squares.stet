@@ -1,6 +1,6 @@
 // One row of the chart, as it looks from the front of the fabric.
 import ./instructions { Written }
-import ./stitches { Side, Stitch, turning_twice_changes_nothing }
+import ./stitches { Side, Stitch }
 import ./working { Stretch, Worked }
 
 // `index` is the stitch's place in the order of working, and `symbol` is what shows on the front.
@@ -32,8 +32,6 @@ pub proof fn the_same_fabric_has_the_same_chart(front: [Written], back: [Written
   }
 
   claim squares_of(back, :back)[i].symbol == squares_of(front, :front)[i].symbol
-
-  turning_twice_changes_nothing(front[front.size - 1 - i].stitch)
 }
 
 // A run of columns, counted from the left of its row.

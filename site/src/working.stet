@@ -129,7 +129,6 @@ pub fn Worked.stitches(self) -> List<Written> {
 
   var all = List<Written>()
   for i, stretch in @stretches {
-    invariant all == @stretches[..i].flat_map(done => instructions.repeated(done.unit, done.times))
     invariant loops_used(all) == @stretches[..i].sum(done => done.uses())
     invariant loops_made(all) == @stretches[..i].sum(done => done.makes())
 
