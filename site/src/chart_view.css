@@ -6,7 +6,7 @@
   isolation: isolate;
   height: 100%;
   overflow: auto;
-  scroll-padding: 1rem 12rem 1rem 3rem;
+  scroll-padding: 1rem 12rem 3.75rem 3rem;
   align-content: safe center;
   outline-offset: -2px;
 }

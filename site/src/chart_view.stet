@@ -4,6 +4,7 @@ import ./chart { ChartRow, strip_for }
 import ./faults { faults_of, sts }
 import ./inking { Inked, ink_row, ink_square }
 import ./instructions { Span }
+import ./library
 import ./pointing { Spot }
 import ./selection
 import ./stitches { Stitch }
@@ -38,13 +39,19 @@ pub view ChartView() {
 view Sheet() {
   live rows = workbench.chart.rows
 
+  // The first row is at the bottom, so a tall chart can't be left to open at its top.
+  task find_place {
+    restart on library.open.id, workbench.size
+
+    selection.show_latest_row()
+  }
+
   <div
     id="chart"
     class="chart"
     role="application"
     aria-label="Chart. The arrow keys pick a square, and Enter edits its instruction."
     tabindex="0"
-    follow={workbench.size}
     style.--columns="{workbench.chart.width}"
     style.--rows="{@rows.size}"
     on.keydown.left.prevent={selection.move(:left)}

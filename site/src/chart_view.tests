@@ -23,4 +23,27 @@ test "a whole sweater body is checked, and a problem at its top is scrolled into
   wait(1s)
   expect tab.texts(css("{row(200)} .fault")) == ["274 left over"]
   expect tab.bounding_box(css(row(200))).overlaps(tab.bounding_box(css("#chart")))
+
+  // This one is in another size.
+  tab.click(css(".problems li:nth-child(2) button"))
+  wait(1s)
+  expect tab.texts(css("{row(200)} .fault")) == ["130 left over"]
+  expect tab.bounding_box(css(row(200))).overlaps(tab.bounding_box(css("#chart")))
+}
+
+test "a count near the top of a tall chart leads to its row" {
+  tab = open_with(["Cast on 4", "Rows 1-99: knit", "Row 100: k3"])
+  tab.click("Counts")
+  tab.scroll_by(css(".counts table"), 0.0, 9000.0)
+  wait(1s)
+  tab.click(css(".counts .bad"))
+  wait(1s)
+  expect tab.bounding_box(css(row(99))).overlaps(tab.bounding_box(css("#chart")))
+}
+
+test "a tall chart opens at its first row" {
+  tab = open_with(["Cast on 4", "Rows 1-200: knit"])
+  tab.reload()
+  wait(1s)
+  expect tab.bounding_box(css(row(0))).overlaps(tab.bounding_box(css("#chart")))
 }

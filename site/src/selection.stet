@@ -12,6 +12,9 @@ pub var words: Span? = none
 // The square that was picked, and the size that it was picked in.
 var picked: (Size, Spot)? = none
 
+// The row that the chart was last asked to show.
+var latest_turn: Size = 0
+
 var field: HTMLTextAreaElement? = none
 
 // The picked square, or else the first that the selected words make.
@@ -26,7 +29,7 @@ pub fn attach(element: HTMLTextAreaElement) {
   document.on_selectionchange(_ => if element.matches(":focus") { follow_caret() })
 }
 
-pub fn clear() { (@words, @picked) = (none, none) }
+pub fn clear() { (@words, @picked, @latest_turn) = (none, none, 0) }
 
 // The browser counts in UTF-16, and spans count in bytes.
 pub fn follow_caret() {
@@ -91,4 +94,9 @@ pub fn select(span: Span, turn: Size?) {
   Window.scroll_into_view("selected-words")
 }
 
-fn show_row(turn: Size) { Window.reveal_row("chart", "{turn}") }
+fn show_row(turn: Size) {
+  @latest_turn = turn
+  show_latest_row()
+}
+
+pub fn show_latest_row() { Window.reveal_row("chart", "{@latest_turn}") }
