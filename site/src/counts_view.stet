@@ -1,7 +1,8 @@
 // A table of the stitches on the needle after each row, in every size.
 import fields
-import extra/data_table
+import extra/data_table { Column, column }
 import ./counts { Tally, tallies_of }
+import ./order { Planned }
 import ./selection
 import ./workbench
 
@@ -9,25 +10,27 @@ import ./workbench
 data Line { turn: Size?, name: Text }
 Line is fields.Fields
 
+fn lines_for(rows: [Planned]) -> List<Line> {
+  var lines: List<Line> = [Line { turn: none, name: "Cast on" }]
+  for turn, planned in rows { lines.push(Line { turn, name: planned.name() }) }
+  lines
+}
+
+// A size's column is known by its index, since its name can be anything.
+fn columns_for(sizes: [Text]) -> List<Column> {
+  var columns: List<Column> = [column("name", "After", sortable: false)]
+  for size, name in sizes {
+    columns.push(column("{size}", name, sortable: false, numeric: true, has_data: false))
+  }
+
+  columns
+}
+
 // `on.open` is called when a count has been picked, which selects its row in its size.
 pub view CountsView(on.open) {
   live tallies = tallies_of(workbench.knittings, workbench.pattern.rows.size)
-  live lines = [Line { turn: none, name: "Cast on" }]
-    + List.filled_by(workbench.pattern.rows.size, turn => Line {
-      turn,
-      name: workbench.pattern.rows[turn].name(),
-    })
-
-  live columns = [data_table.column("name", "After", sortable: false)] + List.filled_by(
-    workbench.knittings.size,
-    size => data_table.column(
-      "{size}",
-      workbench.pattern.sizes[size],
-      sortable: false,
-      numeric: true,
-      has_data: false,
-    ),
-  )
+  live lines = lines_for(workbench.pattern.rows)
+  live columns = columns_for(workbench.pattern.sizes)
   live table = data_table.table(@lines, line => "{line.turn else -1}", @columns, is_paged: false)
 
   fn open(turn: Size, size: Size) {
@@ -39,14 +42,13 @@ pub view CountsView(on.open) {
   <div class="counts">
     <data_table.Table table={@table} label="Stitch counts" cards={false}>
       view cell(line, field) {
-        size = Size.of(field.to_int() else -1)
-        match (line.turn, size) {
+        match (line.turn, Size.of(field.to_int() else -1)) {
           (_, none) => "{line.name}"
-          (none, some(column)) => <span class="after">
-            "{workbench.knittings.get(column)?.cast_on else 0}"
+          (none, some(size)) => <span class="after">
+            "{workbench.knittings.get(size)?.cast_on else 0}"
           </span>
-          (some(turn), some(column)) => if @tallies.get(turn)?.get(column) is some(some(tally)) {
-            <Count tally={tally} on.open={open(turn, column)}/>
+          (some(turn), some(size)) => if @tallies.get(turn)?.get(size) is some(some(tally)) {
+            <Count tally={tally} on.open={open(turn, size)}/>
           } else {
             <span class="after muted" title="This size doesn't knit this row">"–"</span>
           }

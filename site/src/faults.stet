@@ -4,7 +4,7 @@ import ./knitting { Knitted }
 import ./order { Promise }
 import ./row_reader { Stated, Tally }
 import ./stitches { Side }
-import ./working { Misfit, Stretch, Worked, loops_used }
+import ./working { Misfit, Worked, loops_used }
 
 pub type Fault =
   | unreadable

@@ -21,14 +21,7 @@ pub fn picture_of(heading: Str, chart: Chart, key: [KeyEntry], size: Size) -> Te
   rows = List.filled_by(chart.rows.size, i => moved(left_margin, bottom - (i + 1) * square_size, [
     row_of(chart.rows[i], chart.width, size),
   ]))
-  ruler = chart.numbered_columns().map(
-    number => words(
-      left_margin + (chart.width - number) * square_size + square_size / 2,
-      bottom + 16,
-      "{number}",
-      anchor: "middle",
-    )
-  )
+  ruler = moved(left_margin, bottom, ruler_of(chart))
   entries = List.filled_by(key.size, i => moved(left_margin, key_top + i * key_line_height, [
     paths(ink_square(key[i].symbol)),
     words(key_indent, 14, meaning_of(key[i])),
@@ -42,6 +35,13 @@ pub fn picture_of(heading: Str, chart: Chart, key: [KeyEntry], size: Size) -> Te
     </svg>
     """
   picture.text()
+}
+
+fn ruler_of(chart: Chart) -> List<Html> {
+  chart.numbered_columns().map(number => {
+    middle = (chart.width - number) * square_size + square_size / 2
+    words(middle, 16, "{number}", anchor: "middle")
+  })
 }
 
 fn row_of(row: ChartRow, chart_width: Int, size: Size) -> Html {

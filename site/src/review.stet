@@ -1,7 +1,7 @@
 // Checks a pattern in every size, and gathers what's wrong into one list.
-import ./faults { Fault, faults_of }
+import ./faults { faults_of }
 import ./instructions { Span }
-import ./knitting { Knitted, Knitting, knit }
+import ./knitting { Knitting, knit }
 import ./pattern { Pattern }
 
 // `sizes` is empty for a mistake in the text, which is wrong in all of them.
@@ -37,10 +37,7 @@ pub fn problems_in(pattern: Pattern, knittings: [Knitting]) -> List<Problem> {
   var found = List<Problem>()
   for size, knitting in knittings {
     for problem in problems_in_size(knitting, size) {
-      match found.find_where(
-        other => (other.turn, other.span) == (problem.turn, problem.span)
-          and other.message == problem.message
-      ) {
+      match found.find_where(other => is_same_but_for_size(other, problem)) {
         some(index) => found[index].sizes.push(size)
         none => found.push(problem)
       }
@@ -54,6 +51,10 @@ pub fn problems_in(pattern: Pattern, knittings: [Knitting]) -> List<Problem> {
   })
 
   mistakes + found.sorted_by(problem => problem.turn else 0)
+}
+
+fn is_same_but_for_size(a: Problem, b: Problem) -> Bool {
+  a.turn == b.turn and a.span == b.span and a.message == b.message
 }
 
 // Words that are worked many times are listed only at the first row where they go wrong. A row that

@@ -1,5 +1,5 @@
 // Works one written row on the stitches that are on the needle, and finds whether it fits them.
-import ./instructions { Count, Extent, Part, Span, TooLong, Written, max_stitches }
+import ./instructions { Count, Part, Span, TooLong, Written, max_stitches }
 
 pub fn loops_used(stitches: [Written]) -> Int { stitches.sum(written => written.stitch.uses()) }
 

@@ -1,4 +1,4 @@
-import ./instructions { Step, in_every_size }
+import ./instructions { Extent, Step, in_every_size }
 import ./stitches { Basic }
 
 const nowhere = Span { line: 1, start: 0, end: 0 }

@@ -97,15 +97,14 @@ fn direction_from(foot: Point, head: Point) -> Point {
 // The two legs of a knit stitch.
 fn vee(foot: Point, head: Point) -> Text {
   way = direction_from(foot, head)
-  [-1.0, 1.0]
-    .map(
-      side => leaf(
-        foot.plus(Point { x: -0.12, y: 0.03 * side }.turned(way)),
-        head.plus(Point { x: 0.36, y: 0.44 * side }.turned(way)),
-        0.44,
-      )
-    )
-    .join("")
+  var legs = ""
+  for side in [-1.0, 1.0] {
+    from = foot.plus(Point { x: -0.12, y: 0.03 * side }.turned(way))
+    to = head.plus(Point { x: 0.36, y: 0.44 * side }.turned(way))
+    legs.add(leaf(from, to, 0.44))
+  }
+
+  legs
 }
 
 // The ridge of a purl stitch, which lies across the line from foot to head.
