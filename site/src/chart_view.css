@@ -1,4 +1,4 @@
-.chart-frame { position: relative; isolation: isolate; flex: 1; min-height: 0 }
+.chart-frame { flex: 1; min-height: 0 }
 
 .chart {
   container-type: size;
@@ -6,7 +6,7 @@
   isolation: isolate;
   height: 100%;
   overflow: auto;
-  scroll-padding: 1rem 12rem 3.75rem 3rem;
+  scroll-padding: 1rem 12rem 2rem 3rem;
   align-content: safe center;
   outline-offset: -2px;
 }
@@ -14,12 +14,12 @@
 /* The squares shrink to fit the pane, as far as they can still be read. */
 .sheet {
   --to-width: max(11px, (100cqw - 14rem) / max(var(--columns), 1));
-  --to-height: max(16px, (100cqh - 4.5rem) / max(var(--rows), 1));
+  --to-height: max(16px, (100cqh - 3rem) / max(var(--rows), 1));
   --fitted: min(var(--to-width), var(--to-height), 30px);
   --square: round(down, var(--fitted) * var(--zoom), 1px);
   width: max-content;
   margin-inline: auto;
-  padding-block: 0.75rem 2.5rem;
+  padding-block: 0.75rem;
   font-size: min(0.75rem, var(--square));
   font-variant-numeric: tabular-nums;
   line-height: 1;
@@ -72,9 +72,9 @@ path:not(.paper) { pointer-events: none }
 
 /* A phone has no room for captions, and a fault takes the place of the count. */
 @media (max-width: 48rem) {
-  .sheet { --to-width: max(8px, (100cqw - 7.5rem) / max(var(--columns), 1)) }
+  .sheet { --notes: 5rem; --to-width: max(8px, (100cqw - 2.5rem - var(--notes)) / max(var(--columns), 1)) }
+  .sheet:has(.fault) { --notes: 7rem }
   .chart { scroll-padding-right: 8rem }
-  .right-margin { width: 5rem; gap: 0 }
-  .chart:has(.fault) .right-margin { width: 7rem }
+  .right-margin { width: var(--notes); gap: 0 }
   .caption, .faulty .count { display: none }
 }

@@ -6,3 +6,6 @@ header { display: flex; flex-wrap: wrap; align-items: center; justify-content: s
 .sizes .bad, .sizes .bad :global(svg) { color: var(--fault) }
 .empty { margin: auto; max-width: 26rem; border: 0 }
 .panel { flex: 1; min-height: 0; display: flex; flex-direction: column; margin: 0; padding: 0 }
+
+/* The zoom buttons go in this box's corner, which is the inspector's, where they cover no counts. */
+.charted { position: relative; flex: 1; min-height: 0; display: flex; flex-direction: column }

@@ -43,8 +43,7 @@ pub view Preview() {
       <tabs.Panel id="views" class="panel">
         match @showing {
           :chart => {
-            <ChartView/>
-            <Inspector/>
+            <div class="charted"><ChartView/><Inspector/></div>
             <KeyView/>
           }
           :counts => <CountsView on.open={@showing = :chart}/>
