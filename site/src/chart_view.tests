@@ -1,5 +1,5 @@
-import test_tabs { css, wait }
-import ./app { open_with, row }
+import test_tabs { BrowserTab, css, wait }
+import ./app { click_square, open_with, row }
 
 with test_tabs
 
@@ -46,4 +46,26 @@ test "a tall chart opens at its first row" {
   tab.reload()
   wait(1s)
   expect tab.bounding_box(css(row(0))).overlaps(tab.bounding_box(css("#chart")))
+}
+
+// The column of the chart at which something in a row begins on the screen, counting from the left.
+fn column_on_screen(tab: BrowserTab, turn: Int, selector: Str) -> F64 {
+  squares = tab.bounding_box(css("{row(turn)} .squares"))
+  ((tab.bounding_box(css("{row(turn)} {selector}")).x - squares.x) / squares.height).round()
+}
+
+test "a narrow row, its frame and its picked square are drawn in their own columns" {
+  tab = open_with(["Cast on 7", "Row 1: k1, *k2, p1*", "Row 2: yo twice, p7, yo twice"])
+  click_square(tab, 0, 3)
+  expect [".paper", ".frame", ".picked"].map(selector => column_on_screen(tab, 0, selector))
+    == [2.0, 5.0, 3.0]
+}
+
+test "the notes and the key are those of the size that's showing" {
+  tab = open_with(["Sizes: S (M)", "Cast on 2", "Row 1: k2, yo 0 (1) times. 2 (4) sts"])
+  expect tab.count(css(".chart-row .fault")) == 0
+  expect tab.texts(css(".key strong")) == ["k"]
+  tab.click("M, has problems")
+  expect tab.texts(css(".chart-row .fault")) == ["text says 4"]
+  expect tab.texts(css(".key strong")) == ["k", "yo"]
 }

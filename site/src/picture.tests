@@ -22,3 +22,8 @@ test "the picture doesn't hide a row's fault, or let a title become markup" {
   expect drawn.count(spare_loop.cut_last('M').1 else "") == 2 and drawn.contains(">2 left over<")
   expect drawn.contains(">Rib &amp; &lt;Lace&gt;<")
 }
+
+test "a narrow row is set in from the edge of the picture" {
+  drawn = picture(["CO 2", "Row 1: k2", "Row 2: yo, p2, yo"])
+  expect drawn.contains("translate(44 76)'><g transform='translate(20 0)'>")
+}
