@@ -48,6 +48,7 @@ only refused past 2,000 stitches is tested.
 
 - Reading the text, and putting its rows in order. Generated rows are also followed from text to
   counts by a plain knitter who takes one stitch at a time, and the two have to agree.
+- Picking a size's own number out of "3 (4, 5)", which the claims rely on as the code does.
 - The table of stitches: the loops that each uses and makes, and which is the other face of which.
   Only knit and purl are proved to be each other's.
 - Gathering the faults into the list, their wording, and the counts that they suggest.
