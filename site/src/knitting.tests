@@ -5,7 +5,7 @@ pub fn knitted(lines: [Str], size: Size = 0) -> Knitting {
   knit(pattern.rows, pattern.cast_on?.at(size) else 0, size)
 }
 
-fn sides(lines: [Str]) -> Text {
+pub fn sides(lines: [Str]) -> Text {
   knitted(lines).rows.map(row => "{row.side.label()}").join(" ")
 }
 

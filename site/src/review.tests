@@ -1,5 +1,6 @@
 import ./chart
 import ./fabric
+import ./knitting { knitted, sides }
 import ./pattern { read_pattern }
 import ./picture
 import ./yarn
@@ -16,6 +17,17 @@ fn ticks(lines: [Str]) -> List<Bool> {
   pattern = read_pattern(lines.join("\n"))
   knittings = knit_every_size(pattern)
   List.filled_by(knittings.size, size => adds_up(pattern, knittings[size], size))
+}
+
+fn numbers(lines: [Str]) -> List<Int> { knitted(lines).rows.map(row => row.planned.number) }
+
+fn counts(lines: [Str], size: Size = 0) -> List<Int> {
+  knitted(lines, size: size).rows.map(row => Int(row.after()))
+}
+
+// The symbols that the chart uses, each once.
+fn symbols(lines: [Str]) -> List<Text> {
+  chart.key_of(knitted(lines)).map(entry => entry.symbol.short())
 }
 
 test "a repeat is reported with its remainder, in just the sizes where it has one" {
@@ -84,6 +96,50 @@ test "no size is ticked while a line can't be read" {
   lines = ["CO 4 (6)", "Row 1: knit", "Now do something clever"]
   expect ticks(lines) == [false, false]
   expect problems(lines).size == 1
+}
+
+const eyelets: List<Str> = [
+  "Cast on 9 sts.",
+  "Row 1 and all WS rows: purl.",
+  "Row 2 (RS): k1, *yo, k2tog; rep from * to end.",
+  "Row 4: knit.",
+  "Repeat rows 1-4 twice more.",
+]
+
+test "a stitch dictionary's pattern has just the rows that it prints" {
+  expect numbers(eyelets) == [1, 2, 3, 4, 1, 2, 3, 4, 1, 2, 3, 4]
+  expect counts(eyelets) == List.filled(12, 9)
+  expect sides(eyelets) == "WS RS WS RS WS RS WS RS WS RS WS RS"
+  expect symbols(eyelets) == ["k", "yo", "k2tog"]
+  expect problems(eyelets) == []
+}
+
+test "“all odd rnds” increases only as often as it's worked" {
+  lines = [
+    "Sizes: S (M)",
+    "Cast on 8 (10) sts.",
+    "Rnd 1 and all odd rnds: kfb, k to end.",
+    "Rnd 2: purl.",
+    "Repeat rnds 1-2 2 (3) more times. 11 (14) sts",
+  ]
+  expect counts(lines, size: 0) == [9, 9, 10, 10, 11, 11]
+  expect counts(lines, size: 1) == [11, 11, 12, 12, 13, 13, 14, 14]
+  expect ticks(lines) == [true, true]
+}
+
+test "an odd row follows the last written one only if the repeat names it" {
+  lines: List<Str> = [
+    "Cast on 9 sts.",
+    "Row 1 and all WS rows: purl.",
+    "Row 2: knit.",
+    "Row 4: k2tog, k to end.",
+  ]
+  expect counts(lines) == [9, 9, 9, 8]
+
+  repeated = lines + ["Repeat rows 2-5 once more."]
+  expect numbers(repeated) == [1, 2, 3, 4, 5, 2, 3, 4, 5]
+  expect counts(repeated).last() == 7
+  expect problems(repeated) == []
 }
 
 const fragments: List<Text> = [
