@@ -1,0 +1,134 @@
+// Compares the order of the rows with a plain designer, who writes a section from the bottom up and
+// keeps a list of the rows that are meant. The rules are those in README.md.
+import ./pattern { read_pattern }
+
+type Few = Int where 0 <= it <= 3
+
+// The line that stands for every other row, as in "Row 1 and all WS rows" or "All even rnds".
+data Filler { is_odd: Bool, names_side: Bool, has_number: Bool }
+
+type Move =
+  | numbered(leaves_gap: Bool)
+  | repeat(length: Few, names_one_more: Bool, passes: Few)
+  | bind_off
+
+type Moves = List<Move> where it.size <= 8
+
+// The border is a section that comes first, and so decides which side row 1 falls on.
+data Draft { border: Few, is_round: Bool, filler: Filler, moves: Moves }
+
+// A row that's meant, and the line of the text that has its stitches.
+data Meant { number: Int, line: Int }
+
+type Designer {
+  draft: Draft,
+  lines: List<Text> = ["Cast on 4"],
+  meant: List<Meant> = [],
+  filler_line: Int = 0,
+  // The line for each row of the section so far, from row 1.
+  section: List<Int> = [],
+}
+
+fn Designer.noun(self) -> Str {
+  if @draft.is_round { "rnd" } else { "row" }
+}
+
+// The side of the row that's `ahead` rows past the next one to be knitted.
+fn Designer.side(self, ahead: Int = 0) -> Str {
+  if @draft.is_round or (@meant.size + ahead) % 2 == 0 { "RS" } else { "WS" }
+}
+
+fn Designer.coming(self) -> Int { @section.size + 1 }
+
+fn Designer.is_filler_due(self) -> Bool { (@coming() % 2 == 1) == @draft.filler.is_odd }
+
+fn Designer.work(edit self, line: Int) {
+  @meant.push(Meant { number: @coming(), line })
+  @section.push(line)
+}
+
+fn Designer.fill(edit self) { @work(@filler_line) }
+
+fn Designer.write(edit self, line: Str) {
+  @lines.push(line)
+  @work(@lines.size)
+}
+
+fn Designer.begin(edit self) {
+  for number in 1..=@draft.border { @write("{@noun()} {number}: k") }
+  @lines.push("# Body")
+  @section = []
+
+  Filler { is_odd, names_side, has_number } = copy @draft.filler
+  is_by_side = names_side and not @draft.is_round
+  which = match (is_by_side, is_odd) {
+    (true, _) => "{@side(ahead: if is_odd { 0 } else { 1 })}"
+    (false, true) => "odd"
+    (false, false) => "even"
+  }
+
+  if not is_odd { @write_first_row(is_by_side) }
+  number = if has_number { "{@noun()} {@coming()} and " } else { "" }
+  @lines.push("{number}all {which} {@noun()}s: p")
+  @filler_line = @lines.size
+  if has_number or is_odd { @fill() }
+  if is_odd { @write_first_row(is_by_side) }
+}
+
+fn Designer.write_first_row(edit self, names_side: Bool) {
+  side = if names_side { " ({@side()})" } else { "" }
+  @write("{@noun()} {@coming()}{side}: k")
+}
+
+fn Designer.complete_pair(edit self) {
+  if @is_filler_due() and @coming() % 2 == 0 { @fill() }
+}
+
+fn Designer.repeat(edit self, length: Few, names_one_more: Bool, passes: Few) {
+  // A second repeat in a row has no written row to follow.
+  if not @is_after_repeat() {
+    if names_one_more and @is_filler_due() { @fill() } else { @complete_pair() }
+  }
+
+  (first, last) = (max(1, @section.size - length), Int(@section.size))
+
+  // "All WS rows" is only true if the repeat leaves the work facing as it was.
+  times = if @draft.filler.names_side and (last - first) % 2 == 0 { 2 * passes } else { passes }
+  @lines.push("Repeat {@noun()}s {first}-{last} {times} more times")
+  for _ in 0..times {
+    for number in first..=last { @meant.push(Meant { number, line: @section[number - 1] }) }
+  }
+}
+
+fn Designer.is_after_repeat(self) -> Bool { @lines[@lines.size - 1].starts_with("Repeat") }
+
+fn designed(draft: Draft) -> Designer {
+  var designer = Designer { draft }
+  designer.begin()
+  for move in draft.moves {
+    match move {
+      :numbered(leaves_gap) => {
+        if leaves_gap and designer.is_filler_due() { designer.fill() }
+        designer.write("{designer.noun()} {designer.coming()}: k")
+      }
+      :repeat(length, names_one_more, passes) => designer.repeat(length, names_one_more, passes)
+      :bind_off => {
+        designer.write("{designer.noun()} {designer.coming()}: bind off")
+        return designer
+      }
+    }
+  }
+
+  if not designer.is_after_repeat() { designer.complete_pair() }
+  designer
+}
+
+test "a pattern has just the rows that its designer meant" (draft: Draft) {
+  designer = designed(draft)
+  pattern = read_pattern(designer.lines.join("\n"))
+  expect pattern.mistakes == []
+  expect pattern.rows.map(planned => Meant {
+    number: planned.number,
+    line: planned.row?.parts[0].span.line else 0,
+  }) == designer.meant
+}
