@@ -47,7 +47,8 @@ only refused past 2,000 stitches is tested.
 ## What's only tested
 
 - Reading the text, and putting its rows in order. Generated rows are also followed from text to
-  counts by a plain knitter who takes one stitch at a time, and the two have to agree.
+  counts by a plain knitter who takes one stitch at a time, and the two have to agree. The order of
+  the rows is compared with the list that a plain designer keeps while writing a generated pattern.
 - Picking a size's own number out of "3 (4, 5)", which the claims rely on as the code does.
 - The table of stitches: the loops that each uses and makes, and which is the other face of which.
   Only knit and purl are proved to be each other's.
@@ -66,7 +67,9 @@ only refused past 2,000 stitches is tested.
 - Words that go wrong in many rows are listed once for each size. The chart marks every such row.
 - A total at the end of a row is checked the first time that the row is worked. A total after
   "Repeat rows" is checked where each size stops.
-- "All WS rows" also adds a row after the section's last RS row, unless that binds off.
+- A line such as "all WS rows" or "all odd rnds" fills the gaps between its section's written rows.
+  After the last of them, it adds one more row only if the new row's number is even, so that it
+  completes a pair, or if the repeat that follows names it. It adds none after a bind-off.
 - "BO 3" uses three stitches and makes none. The loop that's left on the right needle counts toward
   the next instruction.
 - Rows are numbered as they're written, so the numbers start again in a repeat or a section.

@@ -1,6 +1,6 @@
 // Puts the written rows in the order that they're knitted. It fills in "all WS rows", follows
 // "as row 1" and lays out "repeat rows 1-4".
-import ./instructions { Graded, Span }
+import ./instructions { Count, Graded, Span }
 import ./labels { Label }
 import ./lines { Again, Body }
 import ./row_reader { Row, Stated }
@@ -100,7 +100,7 @@ pub fn Order.add_rows(edit self, label: Label, body: Body) {
 }
 
 pub fn Order.repeat(edit self, again: Again) {
-  @place_waiting_rows()
+  @place_waiting_rows(to_repeat: again.numbers)
   if again.numbers.first_where(number => not @placed.has(number)) is some(absent) {
     return @complain(again.span, "There's no row {absent} above this to repeat.")
   }
@@ -129,8 +129,9 @@ fn changes_promised_by(planned: Planned) -> List<Promise> {
   planned.promises.filter(promise => promise.stated.tally != :in_all)
 }
 
-pub fn Order.place_waiting_rows(edit self) {
-  (first, last) = @waiting_range() else return
+// `to_repeat` has the rows that the next line repeats, if it does.
+pub fn Order.place_waiting_rows(edit self, to_repeat: [Count] = []) {
+  (first, last) = @waiting_range(to_repeat) else return
   if first <= 1 { @next_knitted = first }
 
   var missing = List<Planned>()
@@ -150,7 +151,7 @@ pub fn Order.place_waiting_rows(edit self) {
   (@written, @next_written) = (Map(), last + 1)
 }
 
-fn Order.waiting_range(self) -> (Int, Int)? {
+fn Order.waiting_range(self, to_repeat: [Count]) -> (Int, Int)? {
   lowest = @written.keys().min() else {
     // "RS rows: knit" and "WS rows: purl" make a pair of rows by themselves.
     return if @placed.is_empty() and not @fillers.is_empty() { (1, 2) } else { none }
@@ -159,7 +160,12 @@ fn Order.waiting_range(self) -> (Int, Int)? {
   highest = @written.keys().max() else lowest
   first = [1, @next_written, @next_knitted].filter(number => number <= lowest).max() else lowest
   is_bound_off = @written.get(highest)?.body is some(:instructions(row)) and row.binds_off_all()
-  (first, if @filler_for(highest + 1) is none or is_bound_off { highest } else { highest + 1 })
+
+  // One more row is filled in if it completes a pair, or if the repeat names it.
+  extra = highest + 1
+  is_called_for = extra % 2 == 0 or to_repeat.any(number => number == extra)
+  is_filled = is_called_for and not is_bound_off and @filler_for(extra) is not none
+  (first, if is_filled { extra } else { highest })
 }
 
 fn Order.next_number(self) -> Int {

@@ -42,6 +42,11 @@ fn Designer.coming(self) -> Int { @section.size + 1 }
 
 fn Designer.is_filler_due(self) -> Bool { (@coming() % 2 == 1) == @draft.filler.is_odd }
 
+// After a repeat, a number that goes on from the rows that were knitted leaves no gap.
+fn Designer.can_leave_gap(self) -> Bool {
+  @is_filler_due() and not (@is_after_repeat() and @meant.size - @draft.border == @coming())
+}
+
 fn Designer.work(edit self, line: Int) {
   @meant.push(Meant { number: @coming(), line })
   @section.push(line)
@@ -55,9 +60,14 @@ fn Designer.write(edit self, line: Str) {
 }
 
 fn Designer.begin(edit self) {
-  for number in 1..=@draft.border { @write("{@noun()} {number}: k") }
+  // A lone row is a set-up row, since "Row 2" in the body would number on from a "Row 1" here.
+  first = if @draft.border == 1 { 0 } else { 1 }
+  for number in first..first + @draft.border {
+    @lines.push("{@noun()} {number}: k")
+    @meant.push(Meant { number, line: @lines.size })
+  }
+
   @lines.push("# Body")
-  @section = []
 
   Filler { is_odd, names_side, has_number } = copy @draft.filler
   is_by_side = names_side and not @draft.is_round
@@ -108,7 +118,7 @@ fn designed(draft: Draft) -> Designer {
   for move in draft.moves {
     match move {
       :numbered(leaves_gap) => {
-        if leaves_gap and designer.is_filler_due() { designer.fill() }
+        if leaves_gap and designer.can_leave_gap() { designer.fill() }
         designer.write("{designer.noun()} {designer.coming()}: k")
       }
       :repeat(length, names_one_more, passes) => designer.repeat(length, names_one_more, passes)

@@ -21,16 +21,20 @@ test "rows are knitted by their numbers, and not as they're listed" {
     == "1@1 2@3 3@2 4@1 5@4"
 }
 
-test "“all WS rows” fills the gaps, and follows the last row" {
+test "“all WS rows” fills the gaps, and completes the last pair" {
   expect order_of(["Row 1: k", "Row 2 and all WS rows: p", "Row 3: k", "Row 5: k"])
     == "1@1 2@2 3@3 4@2 5@4 6@2"
-  expect order_of(["WS rows: p", "Row 2 (RS): k"]) == "1@1 2@2 3@1"
+  expect order_of(["WS rows: p", "Row 2 (RS): k"]) == "1@1 2@2"
+  expect order_of(["Row 1 and all RS rows: k", "Row 2 and all WS rows: p"]) == "1@1 2@2"
+  expect order_of(["Odd rows: p", "Row 2: k", "# Top", "Row 1: k"]) == "1@1 2@2 1@4"
   expect order_of(["RS rows: k", "WS rows: p", "Rep rows 1-2"]) == "1@1 2@2 1@1 2@2"
   expect order_of(["Row 1: k", "Even rows: p", "Row 3: k", "Row 4: k"]) == "1@1 2@2 3@3 4@4"
 }
 
 test "nothing follows a bind-off" {
   expect order_of(["Row 1: k", "WS rows: p", "Bind off."]) == "1@1 2@2 3@3"
+  expect order_of(["Odd rows: p", "Row 2: bind off", "Rep rows 2-3"])
+    == "There's no row 3 above this to repeat."
 }
 
 test "each size repeats rows its own number of times" {
