@@ -142,6 +142,30 @@ test "an odd row follows the last written one only if the repeat names it" {
   expect problems(repeated) == []
 }
 
+test "a bind-off straight after a repeat is the very next row" {
+  lines = eyelets + ["Bind off."]
+  rows = knitted(lines).rows
+  expect rows.size == 13
+  expect (rows[12].before, rows[12].after(), rows[12].side) == (9, 0, :back)
+  expect problems(lines) == []
+}
+
+test "“Next row (WS)” takes the place of the WS row that would be filled in" {
+  lines: List<Str> = [
+    "Cast on 9 sts.",
+    "Row 1 (RS): knit.",
+    "Row 2 and all WS rows: purl.",
+    "Row 3: knit.",
+  ]
+  expect numbers(lines) == [1, 2, 3, 4]
+
+  ridged = lines + ["Next row (WS): knit."]
+  expect numbers(ridged) == [1, 2, 3, 4]
+  expect chart.strip_for(knitted(ridged).rows[3]).cells.map(cell => cell.square.symbol.short())
+    == List.filled(9, Text("p"))
+  expect problems(ridged) == []
+}
+
 const fragments: List<Text> = [
   "CO 6 (7)",
   "CO 0",
