@@ -7,10 +7,15 @@ type Few = Int where 0 <= it <= 3
 // The line that stands for every other row, as in "Row 1 and all WS rows" or "All even rnds".
 data Filler { is_odd: Bool, names_side: Bool, has_number: Bool }
 
+// A line with no number. If it names a side, that's the side of the row that's coming, or else of
+// the row after any that's filled in.
+type Next = unlabeled | labeled | on_coming_side | on_side_after_filler
+
 type Move =
   | numbered(leaves_gap: Bool)
+  | next(Next)
   | repeat(length: Few, names_one_more: Bool, passes: Few)
-  | bind_off
+  | bind_off(has_label: Bool)
 
 type Moves = List<Move> where it.size <= 8
 
@@ -90,6 +95,17 @@ fn Designer.write_first_row(edit self, names_side: Bool) {
   @write("{@noun()} {@coming()}{side}: k")
 }
 
+fn Designer.write_next(edit self, next: Next, stitches: Str) {
+  // Rounds are all on one side, so a round that names its side names that of the coming one.
+  takes_place = next == :on_coming_side or (next == :on_side_after_filler and @draft.is_round)
+  if @is_filler_due() and not takes_place and not @is_after_repeat() { @fill() }
+  @write(match next {
+    :unlabeled => "{stitches}"
+    :labeled => "Next {@noun()}: {stitches}"
+    :on_coming_side | :on_side_after_filler => "Next {@noun()} ({@side()}): {stitches}"
+  })
+}
+
 fn Designer.complete_pair(edit self) {
   if @is_filler_due() and @coming() % 2 == 0 { @fill() }
 }
@@ -121,9 +137,15 @@ fn designed(draft: Draft) -> Designer {
         if leaves_gap and designer.can_leave_gap() { designer.fill() }
         designer.write("{designer.noun()} {designer.coming()}: k")
       }
+      :next(next) => designer.write_next(next, "k")
       :repeat(length, names_one_more, passes) => designer.repeat(length, names_one_more, passes)
-      :bind_off => {
-        designer.write("{designer.noun()} {designer.coming()}: bind off")
+      :bind_off(has_label) => {
+        if has_label {
+          designer.write("{designer.noun()} {designer.coming()}: bind off")
+        } else {
+          designer.write_next(:unlabeled, "Bind off")
+        }
+
         return designer
       }
     }
