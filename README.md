@@ -70,6 +70,12 @@ only refused past 2,000 stitches is tested.
 - A line such as "all WS rows" or "all odd rnds" fills the gaps between its section's written rows.
   After the last of them, it adds one more row only if the new row's number is even, so that it
   completes a pair, or if the repeat that follows names it. It adds none after a bind-off.
+- A "Next row" line, or one with no label such as "Bind off", is a written row, so a row that's due
+  to be filled in comes before it. There are two exceptions:
+  - If it names the side of the row that would be filled in, it takes that row's place. Every round
+    is on the RS, and where the sizes differ, the first size decides.
+  - Straight after a line such as "Repeat rows 1-4", it's the very next row. "Rows 5-8: repeat rows
+    1-4" doesn't count, since those are written rows.
 - "BO 3" uses three stitches and makes none. The loop that's left on the right needle counts toward
   the next instruction.
 - Rows are numbered as they're written, so the numbers start again in a repeat or a section.

@@ -1,7 +1,7 @@
 // Knits a pattern in one size, from the cast-on to the last row, handing each row the stitches that
 // the one before it left.
 import ./instructions { Count }
-import ./order { Planned }
+import ./order { Planned, sides_of }
 import ./stitches { Side }
 import ./working { Worked, loops_made, loops_used }
 
@@ -49,21 +49,19 @@ pub spec fn Knitting.is_of(self, plan: [Planned], size: Size) -> Bool {
 pub fn knit(plan: [Planned], cast_on: Count, size: Size) -> Knitting {
   claim result.cast_on == cast_on and result.is_of(plan, size)
 
+  sides = sides_of(plan.filter(planned => planned.is_in(size)))
   var rows = List<Knitted>()
   for turn, planned in plan {
+    invariant rows.map(row => row.planned) == plan[..turn].filter(other => other.is_in(size))
+    invariant every i, row in rows { row.side == sides[i] }
+
     if not planned.is_in(size) { continue }
     before = if rows.last() is some(previous) { previous.after() } else { cast_on }
-    side = side_of(planned, rows.last())
+    side = sides[rows.size]
     rows.push(Knitted { turn, planned, side, before, outcome: outcome_of(planned, size, before) })
   }
 
   Knitting { cast_on, rows }
-}
-
-fn side_of(planned: Planned, previous: read Knitted?) -> Side {
-  if planned.is_round { return :front }
-  below = previous else return planned.stated_side else :front
-  if below.planned.is_round { planned.stated_side else :back } else { below.side.turned() }
 }
 
 fn outcome_of(planned: Planned, size: Size, before: Count) -> Outcome {

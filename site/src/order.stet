@@ -44,6 +44,35 @@ pub fn Planned.name(self) -> Text {
   if @pass is some(pass) { "{first}, repeat {pass.number}" } else { first }
 }
 
+// The side that each of one size's rows is worked on.
+pub fn sides_of(rows: [Planned]) -> List<Side> {
+  claim result.size == rows.size
+  claim every i, row in rows {
+    if row.is_round { result[i] == :front }
+  }
+
+  claim every i in 1..rows.size {
+    rows[i].is_round or rows[i - 1].is_round or result[i] != result[i - 1]
+  }
+
+  var sides = List<Side>()
+  for i, row in rows {
+    sides.push(
+      if row.is_round {
+        :front
+      } else if i == 0 {
+        row.stated_side else :front
+      } else if rows[i - 1].is_round {
+        row.stated_side else :back
+      } else {
+        sides[i - 1].turned()
+      }
+    )
+  }
+
+  sides
+}
+
 // The total in "Rows 1-4: … (30 sts)" is for the last of those rows.
 data Entry { label: Label, body: Body, is_last: Bool = true }
 
@@ -59,6 +88,7 @@ pub type Order {
   // from the last that was knitted.
   next_written: Int = 1,
   next_knitted: Int = 1,
+  is_after_repeat: Bool = false,
 }
 
 pub fn Order.new() -> Order { Order {} }
@@ -79,7 +109,13 @@ pub fn Order.add_rows(edit self, label: Label, body: Body) {
   }
 
   is_next = label.numbers.is_empty() and label.others is none
-  numbers = if is_next { [@next_number()] } else { label.numbers.map(number => Int(number)) }
+  numbers = if is_next {
+    [@next_number(label.side)]
+  } else {
+    label.numbers.map(number => Int(number))
+  }
+
+  @is_after_repeat = false
   for i, number in numbers {
     if @written.has(number) or (not @placed.is_empty() and number < @next_written) {
       return @complain(
@@ -101,6 +137,7 @@ pub fn Order.add_rows(edit self, label: Label, body: Body) {
 
 pub fn Order.repeat(edit self, again: Again) {
   @place_waiting_rows(to_repeat: again.numbers)
+  @is_after_repeat = true
   if again.numbers.first_where(number => not @placed.has(number)) is some(absent) {
     return @complain(again.span, "There's no row {absent} above this to repeat.")
   }
@@ -136,7 +173,7 @@ pub fn Order.place_waiting_rows(edit self, to_repeat: [Count] = []) {
 
   var missing = List<Planned>()
   for number in first..=last {
-    entry = if @written.has(number) { copy @written.get(number) } else { @filler_for(number) }
+    entry = @entry_for(number)
     planned = if entry is some(found) { @plan(number, found) } else { @gap(number) }
     if entry is none { missing.push(planned) }
     @placed[number] = planned
@@ -158,19 +195,48 @@ fn Order.waiting_range(self, to_repeat: [Count]) -> (Int, Int)? {
   }
 
   highest = @written.keys().max() else lowest
-  first = [1, @next_written, @next_knitted].filter(number => number <= lowest).max() else lowest
   is_bound_off = @written.get(highest)?.body is some(:instructions(row)) and row.binds_off_all()
 
   // One more row is filled in if it completes a pair, or if the repeat names it.
   extra = highest + 1
   is_called_for = extra % 2 == 0 or to_repeat.any(number => number == extra)
   is_filled = is_called_for and not is_bound_off and @filler_for(extra) is not none
-  (first, if is_filled { extra } else { highest })
+  (@first_waiting(lowest), if is_filled { extra } else { highest })
 }
 
-fn Order.next_number(self) -> Int {
+fn Order.first_waiting(self, lowest_written: Int) -> Int {
+  [1, @next_written, @next_knitted].filter(number => number <= lowest_written).max()
+    else lowest_written
+}
+
+// A line with no number goes after any row that's due to be filled in, unless it names that row's
+// side or comes straight after a repeat.
+fn Order.next_number(self, side: Side?) -> Int {
   last = @written.keys().max() else (if @placed.is_empty() { 0 } else { @next_written - 1 })
-  if @filler_for(last + 1) is none { last + 1 } else { last + 2 }
+  if @is_after_repeat or @filler_for(last + 1) is none { return last + 1 }
+  if side is some(named) and named == @side_of(last + 1) { last + 1 } else { last + 2 }
+}
+
+// The side that a waiting row would fall on in the first size. It's counted from the nearest
+// waiting row that's a round or names its side, or else from the rows that are already in place.
+fn Order.side_of(self, number: Int) -> Side {
+  first = @first_waiting(@written.keys().min() else number)
+  for waiting in reverse first..=number {
+    label = @entry_for(waiting)?.label else continue
+    if label.is_round { return after_turns(:front, number - waiting) }
+    if label.side is some(side) { return after_turns(side, number - waiting) }
+  }
+
+  below = sides_of(@rows.filter(row => row.is_in(0))).last()
+  after_turns(below?.turned() else :front, number - first)
+}
+
+fn after_turns(side: Side, turns: Int) -> Side {
+  if turns % 2 == 0 { side } else { side.turned() }
+}
+
+fn Order.entry_for(self, number: Int) -> Entry? {
+  if @written.has(number) { copy @written.get(number) } else { @filler_for(number) }
 }
 
 fn Order.filler_for(self, number: Int) -> Entry? {

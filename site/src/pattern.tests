@@ -37,6 +37,26 @@ test "nothing follows a bind-off" {
     == "There's no row 3 above this to repeat."
 }
 
+test "a line with no number follows a row that's filled in, unless it names that row's side" {
+  rows: List<Str> = ["Odd rows: p", "Row 2: k"]
+  expect order_of(rows + [each("Next row: k", "Next row (WS): k", "Bind off")]) == "1@1 2@2 3@1 4@3"
+  expect order_of(rows + ["Next row (RS): k"]) == "1@1 2@2 3@3"
+  expect order_of(["Row 1 (WS): k", "Even rows: p", "Next row (RS): k"]) == "1@1 2@3"
+  expect order_of(["Rnd 1: k", "Even rnds: p", "Next row (WS): k"]).starts_with("1@1 2@2 3@3")
+  expect order_of(["Rnd 1: k", "Row 2: k", "Odd rows: p", "Next row (RS): k"]) == "1@1 2@2 3@4"
+
+  // The repeat puts row 1 on the side that it doesn't name, so row 3 would be a WS row.
+  expect order_of(["Row 1 (RS): k", "Rep row 1", "Row 2: k", "Odd rows: p", "Next row (WS): k"])
+    == "1@1 1@1 2@3 3@5"
+}
+
+test "only the line straight after a repeat has no row filled in before it" {
+  rows: List<Str> = ["Odd rows: p", "Row 2: k", "Rep rows 1-2"]
+  expect order_of(rows + ["Note: soon", "Next row: k"]) == "1@1 2@2 1@1 2@2 3@5"
+  expect order_of(rows + ["k", "k", "k"]) == "1@1 2@2 1@1 2@2 3@4 4@5 5@1 6@6"
+  expect order_of(rows + ["# Top", "Odd rows: p", "k"]) == "1@1 2@2 1@1 2@2 1@5 2@6"
+}
+
 test "each size repeats rows its own number of times" {
   rows = ["Row 1: k", "Row 2: p", "Rep rows 1-2 0 (2) more times", "Row 3: k"]
   expect order_of(rows, size: 0) == "1@1 2@2 3@4"
