@@ -166,6 +166,28 @@ test "“Next row (WS)” takes the place of the WS row that would be filled in"
   expect problems(ridged) == []
 }
 
+test "a rib with no star isn't charted as plain purl" {
+  row = each("Rnd 1: k2, p2 around.", "Row 1: k1, p1 to last 2 sts, k2", "Row 1: p1, k1 tbl across")
+  lines = ["Cast on 12 sts.", row]
+  expect knitted(lines).rows.map(only => only.outcome is :unreadable) == [true]
+  expect problems(lines).size == 1
+  expect ticks(lines) == [false]
+}
+
+test "a row that says how far each stitch goes is still ticked" {
+  (row, worked) = each(
+    ("k2, p to end", "k k p p p p p p p p p p"),
+    ("k1 tbl to end", "k tbl ".repeat(12).trim()),
+    ("k2, k2tog to end", "k k k2tog k2tog k2tog k2tog k2tog"),
+    ("(k2, p2) to end", "k k p p k k p p k k p p"),
+    ("repeat knit two and purl two to end", "k k p p k k p p k k p p"),
+  )
+  lines = ["Cast on 12 sts.", "Row 1: {row}"]
+  cells = chart.strip_for(knitted(lines).rows[0]).cells
+  expect cells.reversed().map(cell => cell.square.symbol.short()).join(" ") == worked
+  expect ticks(lines) == [true]
+}
+
 const fragments: List<Text> = [
   "CO 6 (7)",
   "CO 0",
