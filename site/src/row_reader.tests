@@ -1,3 +1,5 @@
+import ./stitches { Basic }
+
 fn read(text: Str) -> Row {
   var reader = Reader(text, 1, 3)
   read_row(edit reader)
@@ -106,6 +108,58 @@ test "a mistake is put on the words that made it" {
     == "p2: Expected the row to end with its stitch count, but found “p2”."
   expect mistake_in("[p1, k to end] twice").starts_with("k to end: Inside a repeat")
   expect mistake_in("[".repeat(5000)) == "[: These repeats are nested too deeply."
+}
+
+const openings: List<Text> = [
+  "k2,",
+  "yo",
+  "sl1, k1 and",
+  "[k1, p1] twice, then",
+  "*k1, p1* twice;",
+  "k to last 6 sts,",
+]
+
+const endings: List<Text> = [
+  "to end", "to the end of the round", "across", "around", "all", "to last st",
+  "to last 2 (3, 4) sts", "until 3 sts remain",
+]
+
+// What a message offers between quotation marks.
+fn offers_in(message: Str) -> List<Text> {
+  message.split_text("“")
+    .filter(piece => piece.contains("”"))
+    .map(piece => "{piece.cut_text("”").0}")
+}
+
+test "“to end” covers just the stitch before it, unless that could be the end of a rib" {
+  (basic, opening) = (each(Basic.all), each(openings))
+  for spelling in spellings.other_spellings(basic) + [basic.short] {
+    is_like_rib = spelling.has('#') and basic is :knit | :purl | :knit_twisted | :purl_twisted
+    for number in ["1", "2", "2 (3, 4)"] {
+      for ending in endings {
+        stitch = spelling.replace("#", number)
+        words = "{stitch} {ending}"
+        alone = outline(words)
+        expect outline("{opening} ({stitch}) {ending}") == "{outline(opening)} {alone}"
+        expect outline("{opening} *{stitch}* {ending}")
+          == "{outline(opening)} {alone.replace(">", ">>")}"
+        expect outline("{opening} repeat {words}") == outline("{opening} *{stitch}* {ending}")
+        if not is_like_rib {
+          expect outline("{opening} {words}") == "{outline(opening)} {alone}"
+          continue
+        }
+
+        // It's refused, and both of the mends that it offers can be read.
+        mistake = mistake_in("{opening} {words}")
+        expect mistake.starts_with("{words}: ")
+        [starred, bare] = offers_in(mistake) else panic("two mends weren't offered")
+        expect starred.starts_with("*") and starred.ends_with("{stitch}; rep from * {ending}")
+        expect read(starred).parts.size == 1
+        expect outline("{opening} {bare}")
+          == "{outline(opening)} [{basic.short}]>{alone.cut('>').1 else ""}"
+      }
+    }
+  }
 }
 
 const pieces: List<Text> = [
