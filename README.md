@@ -61,6 +61,11 @@ only refused past 2,000 stitches is tested.
 
 - "Rep from \* 3 times" and "Repeat rows 1-4 3 times" mean 3 more. Write "3 times in all" for the
   other reading. Brackets count every working.
+- Without a star, brackets or "repeat", "to end" covers only the one stitch before it, as in "k2, p
+  to end" or "k2, k2tog to end". So do "across", "around", "to last 2 sts" and the like.
+- "K2, p2 around" can't be read, since it doesn't say where the repeat begins. That goes for any
+  knit or purl with a number, plain or through the back loop, that follows another instruction and
+  runs straight into such words. Write "\*k2, p2; rep from \* around", or "k2, p around".
 - A starred repeat is worked at least once, while "k to last 2 sts" may have nothing to do.
 - A row that doesn't fit still passes on its own increases and decreases, and one that can't be read
   passes on its count unchanged. So one slip doesn't spoil every row above it.

@@ -112,6 +112,26 @@ test "a problem is listed and underlined until it's mended" {
   expect tab.count(css(".editor .fault")) == 0
 }
 
+test "a rib with no star is underlined, and either mend is ticked" {
+  tab = open_with(["Cast on 12 sts.", "Rnd 1: k2, p2 around."])
+  expect tab.texts(css(".verdict")) == ["1 problem"]
+  expect tab.texts(css(".editor .fault")) == ["p2 around"]
+  expect tab.texts(css(".chart-row .fault")) == ["can't be read"]
+  expect tab.texts(css(".problems .message")) == [
+    "It isn't clear where this repeat begins. Mark that with a star, as in “*k2, p2; rep from * around”. For just the one stitch, leave out its number: “p around”.",
+  ]
+
+  tab.type("Pattern", "Cast on 12 sts.\nRnd 1: *k2, p2; rep from * around.")
+  expect symbols_in(tab, 0) == "p p k k p p k k p p k k"
+  expect tab.texts(css(".verdict")) == ["Every row adds up."]
+  tab.type("Pattern", "Cast on 12 sts.\nRnd 1: k2, p around.")
+  expect symbols_in(tab, 0) == "p p p p p p p p p p k k"
+  expect tab.texts(css(".verdict")) == ["Every row adds up."]
+
+  tab.click("Help")
+  expect tab.texts(css(".help dd")).any(tip => tip.contains("covers only the one stitch before it"))
+}
+
 test "taking away the size that's showing falls back to the first" {
   tab = open_with(uneven_in_medium)
   tab.click("L, adds up")

@@ -55,6 +55,11 @@ pub const tips: List<Tip> = [
   ),
   tip(
     :repeats,
+    "k2, p to end",
+    "Without a star, brackets or “repeat”, “to end” covers only the one stitch before it. “k2, p2 to end” isn't read, so give a rib its star.",
+  ),
+  tip(
+    :repeats,
     "[k2, (yo, ssk) twice] 3 (4, 5) times",
     "Brackets can go inside each other, and inside a starred repeat.",
   ),

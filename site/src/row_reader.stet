@@ -22,7 +22,7 @@ const once = Extent.times(in_every_size(1))
 pub fn read_row(edit reader: Reader) -> Row fails Mistake {
   var parts = List<Part>()
   loop {
-    parts.push(read_part(edit reader, 0))
+    parts.push(read_part(edit reader, 0, previous: parts.last()))
     skip_separators(edit reader)
     if reader.is_at_end() { return Row { parts } }
     if read_stated(edit reader) is some(stated) { return Row { parts, stated } }
@@ -60,21 +60,40 @@ fn read_tally(edit reader: Reader) -> Tally {
   :in_all
 }
 
-fn read_part(edit reader: Reader, depth: Int) -> Part fails Mistake {
+// `previous` is the row's part before this one. Inside a repeat there's none.
+fn read_part(edit reader: Reader, depth: Int, previous: read Part? = none) -> Part fails Mistake {
   if reader.peek().starts_with("*") { return read_starred(edit reader, depth) }
   if reader.peek() == "repeat" { return read_in_words(edit reader, depth) }
 
   from = reader.position
-  (part, needs_number) = read_stitch_or_group(edit reader, depth)
+  (part, form) = read_stitch_or_group(edit reader, depth)
+  extent_from = reader.position
   if read_extent(edit reader) is some(extent) {
+    if form is :could_end_rib(stitch) and extent is :to_last(_, _) and previous is some(before) {
+      fail unclear_repeat(reader, before, stitch, reader.span_since(extent_from))
+    }
+
     return extended(part, extent, reader.span_since(from))
   }
 
-  if not needs_number { return part }
+  if form is not :needs_number { return part }
 
   // "Knit" with nothing after it means all that's left.
   if not is_finished(reader) { fail reader.expected("how many stitches, or “to end”") }
   Part { ..part, extent: :to_last(in_every_size(0), false) }
+}
+
+// A knitter would take "k2, p2 around" for a rib, but the words don't say where its repeat begins.
+fn unclear_repeat(reader: Reader, previous: Part, last: Written, extent: Span) -> Mistake {
+  can_be_starred = previous.extent is :times(_) and not reader.words_at(previous.span).has('*')
+  unit = reader.words_at(if can_be_starred { previous.span.through(last.span) } else { last.span })
+  how_far = reader.words_at(extent)
+  starred = "*{unit}; rep from * {how_far}"
+  bare = "{last.stitch.short()} {how_far}"
+  Mistake {
+    span: last.span.through(extent),
+    message: "It isn't clear where this repeat begins. Mark that with a star, as in “{starred}”. For just the one stitch, leave out its number: “{bare}”.",
+  }
 }
 
 fn is_finished(reader: Reader) -> Bool fails Mistake {
@@ -83,15 +102,26 @@ fn is_finished(reader: Reader) -> Bool fails Mistake {
   ahead.is_at_end() or read_stated(edit ahead) is not none
 }
 
-// The Bool is true for a stitch such as "k" that was written with no number, and can't do without.
-fn read_stitch_or_group(edit reader: Reader, depth: Int) -> (Part, Bool) fails Mistake {
+// A stitch such as "k" that was written with no number can't do without one. A knit or purl that
+// has its number, as in "p2", could be the end of a rib.
+type Form = needs_number | could_end_rib(Written) | other
+
+fn form_of(written: Written, has_number: Bool) -> Form {
+  match (written.stitch, has_number) {
+    (:basic(:knit | :purl | :bind_off | :cast_on), false) => :needs_number
+    (:basic(:knit | :purl | :knit_twisted | :purl_twisted), true) => :could_end_rib(written)
+    else => :other
+  }
+}
+
+fn read_stitch_or_group(edit reader: Reader, depth: Int) -> (Part, Form) fails Mistake {
   from = reader.position
   if spellings.read_stitch(edit reader) is some(named) {
     span = reader.span_since(from)
-    step = Step.stitch(Written { stitch: named.stitch, span })
+    written = Written { stitch: named.stitch, span }
     extent = Extent.times(named.count else in_every_size(1))
-    is_counted = named.stitch is :basic(:knit | :purl | :bind_off | :cast_on)
-    return (Part { steps: [step], extent, span }, is_counted and named.count is none)
+    form = form_of(written, named.count is not none)
+    return (Part { steps: [:stitch(written)], extent, span }, form)
   }
 
   close = match reader.peek() {
@@ -104,7 +134,7 @@ fn read_stitch_or_group(edit reader: Reader, depth: Int) -> (Part, Bool) fails M
   reader.position += 1
   steps = read_steps(edit reader, close, depth + 1)
   if not reader.eat(close) { fail reader.expected("“{close}”") }
-  (Part { steps, extent: once, span: reader.span_since(from) }, false)
+  (Part { steps, extent: once, span: reader.span_since(from) }, :other)
 }
 
 // Reads the inside of a repeat, up to its closing mark or to "rep from".

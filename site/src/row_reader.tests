@@ -135,15 +135,21 @@ test "“to end” covers just the stitch before it, unless that could be the en
   (basic, opening) = (each(Basic.all), each(openings))
   for spelling in spellings.other_spellings(basic) + [basic.short] {
     is_like_rib = spelling.has('#') and basic is :knit | :purl | :knit_twisted | :purl_twisted
+    needs_number = not spelling.has('#') and basic is :knit | :purl | :bind_off | :cast_on
     for number in ["1", "2", "2 (3, 4)"] {
       for ending in endings {
         stitch = spelling.replace("#", number)
         words = "{stitch} {ending}"
         alone = outline(words)
-        expect outline("{opening} ({stitch}) {ending}") == "{outline(opening)} {alone}"
-        expect outline("{opening} *{stitch}* {ending}")
-          == "{outline(opening)} {alone.replace(">", ">>")}"
-        expect outline("{opening} repeat {words}") == outline("{opening} *{stitch}* {ending}")
+        as_repeat = "{outline(opening)} {alone.replace(">", ">>")}"
+        expect outline("{opening} repeat {words}") == as_repeat
+        if needs_number {
+          expect mistake_in("{opening} ({stitch}) {ending}").starts_with("): Expected how many")
+        } else {
+          expect outline("{opening} ({stitch}) {ending}") == "{outline(opening)} {alone}"
+          expect outline("{opening} *{stitch}* {ending}") == as_repeat
+        }
+
         if not is_like_rib {
           expect outline("{opening} {words}") == "{outline(opening)} {alone}"
           continue

@@ -112,6 +112,9 @@ pub fn Reader.span_since(self, from: Size) -> Span {
   Span { line: @line, start: @tokens[from].start, end: @tokens[max(from, @position - 1)].end }
 }
 
+// The words of a span on this line, as they were typed.
+pub fn Reader.words_at(self, span: Span) -> Str { @text[span.start..span.end] }
+
 // The rest of the line, as it was typed.
 pub fn Reader.rest(self) -> Str {
   start = if @position == 0 { 0 } else { @tokens[@position - 1].end }
@@ -140,7 +143,7 @@ fn Reader.are_joined(self, index: Size) -> Bool {
 
 pub fn Reader.expected(self, what: Str) -> Mistake {
   span = @next_word()
-  word = @text[span.start..span.end]
+  word = @words_at(span)
   if @is_at_end() {
     return Mistake { span, message: "Expected {what} after “{word}”." }
   }
