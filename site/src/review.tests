@@ -188,6 +188,18 @@ test "a row that says how far each stitch goes is still ticked" {
   expect ticks(lines) == [true]
 }
 
+test "a set-up row doesn't turn the piece inside out" {
+  rows: List<Str> = ["Row 1 (RS): knit.", "Row 2 (WS): purl."]
+  lines = ["Cast on 12 sts.", "Set-up row: purl."] + rows
+  expect sides(lines) == "WS RS WS"
+  expect symbols(lines) == ["k"]
+  expect problems(lines) == []
+  expect problems(["Cast on 12 sts.", "Set-up row (RS): purl."] + rows) == [
+    "Row 1 [One size] The text says RS, but this row falls on the WS.",
+    "Row 2 [One size] The text says WS, but this row falls on the RS.",
+  ]
+}
+
 const fragments: List<Text> = [
   "CO 6 (7)",
   "CO 0",
