@@ -31,6 +31,25 @@ pub type Knitting { pub readonly cast_on: Count, pub readonly rows: List<Knitted
   claim every i in 1..@rows.size {
     @rows[i].planned.is_round or @rows[i - 1].planned.is_round or @rows[i].side != @rows[i - 1].side
   }
+  // A set-up row that names no side never puts the flat row after it on the wrong one.
+  claim if waits_for_a_side(@rows) { @rows[1].planned.stated_side == @rows[1].side }
+  // Otherwise, flat knitting begins on the side that the text names. If it names none, that's the
+  // front for the first row, and the back after a round.
+  claim if @rows is [first, ..] and not first.planned.is_round and not waits_for_a_side(@rows) {
+    first.side == (first.planned.stated_side else :front)
+  }
+  claim every i in 1..@rows.size {
+    if @rows[i - 1].planned.is_round and not @rows[i].planned.is_round {
+      @rows[i].side == (@rows[i].planned.stated_side else :back)
+    }
+  }
+
+// The first row is a flat set-up row that names no side, and the flat row after it names one.
+spec fn waits_for_a_side(rows: [Knitted]) -> Bool {
+  rows is [first, second, ..]
+    and first.planned is Planned { number: 0, is_round: false, stated_side: none, .. }
+    and second.planned is Planned { is_round: false, stated_side: some(_), .. }
+}
 
 spec fn is_as_written(row: Knitted, size: Size) -> Bool {
   match (row.planned.row, row.outcome) {

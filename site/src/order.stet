@@ -55,13 +55,20 @@ pub fn sides_of(rows: [Planned]) -> List<Side> {
     rows[i].is_round or rows[i - 1].is_round or result[i] != result[i - 1]
   }
 
+  claim if rows is [first, ..] and not first.is_round { result[0] == first_side(rows) }
+  claim every i in 1..rows.size {
+    if rows[i - 1].is_round and not rows[i].is_round {
+      result[i] == (rows[i].stated_side else :back)
+    }
+  }
+
   var sides = List<Side>()
   for i, row in rows {
     sides.push(
       if row.is_round {
         :front
       } else if i == 0 {
-        row.stated_side else :front
+        first_side(rows)
       } else if rows[i - 1].is_round {
         row.stated_side else :back
       } else {
@@ -72,6 +79,8 @@ pub fn sides_of(rows: [Planned]) -> List<Side> {
 
   sides
 }
+
+fn first_side(rows: [Planned]) -> Side { rows[0].stated_side else :front }
 
 // The total in "Rows 1-4: … (30 sts)" is for the last of those rows.
 data Entry { label: Label, body: Body, is_last: Bool = true }
