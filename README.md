@@ -38,8 +38,10 @@ These are proved for every pattern, from the point where its text has been read 
   working, faults)
 - **Back rows are charted as they look from the front.** A front row's squares run from the right,
   and a back row's run from the left with each stitch's other face. So the same fabric gets the same
-  symbols from either side. Flat rows take turns, and rounds are all on the front. (stitches,
-  squares, knitting)
+  symbols from either side. Flat rows take turns, and rounds are all on the front. Flat
+  knitting begins on the side that its first row names. If that names none, it's a WS row after a
+  round and a RS row at the start, except that a set-up row at the start never puts the flat row
+  after it on the wrong side. (stitches, squares, order, knitting)
 
 A row that's refused as too long is outside those proofs, except that it's always a fault. That it's
 only refused past 2,000 stitches is tested.
@@ -81,6 +83,8 @@ only refused past 2,000 stitches is tested.
     is on the RS, and where the sizes differ, the first size decides.
   - Straight after a line such as "Repeat rows 1-4", it's the very next row. "Rows 5-8: repeat rows
     1-4" doesn't count, since those are written rows.
+- The first row is a RS row unless it says otherwise. But if it's a set-up row (or "Row 0") that
+  names no side, and the flat row after it names one, the set-up row is on the other side.
 - "BO 3" uses three stitches and makes none. The loop that's left on the right needle counts toward
   the next instruction.
 - Rows are numbered as they're written, so the numbers start again in a repeat or a section.

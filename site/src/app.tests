@@ -70,6 +70,23 @@ test "rows are charted from the bottom up, as they look from the front" {
   expect tab.texts(css("{row(0)} .right-margin .row-number")) == ["1"]
 }
 
+test "a set-up row, filled-in rows and a “Next row” are charted in their places" {
+  tab = open_with([
+    "Cast on 3",
+    "Set-up row: purl",
+    "Row 1 (RS): knit",
+    "Row 2 and all WS rows: purl",
+    "Row 3: knit",
+    "Next row (WS): knit",
+    "Repeat rows 3-4",
+    "Bind off",
+  ])
+  expect List.filled_by(tab.count(css(".chart-row")), turn => symbols_in(tab, turn))
+    == ["k k k", "k k k", "k k k", "k k k", "p p p", "k k k", "p p p", "BO BO BO"]
+  expect tab.texts(css(".left-margin .row-number")) == ["4", "4", "2", "0"]
+  expect tab.texts(css(".verdict")) == ["Every row adds up."]
+}
+
 test "stitches that are left over are drawn and counted beside the row" {
   tab = open_with(["Cast on 7", "Row 1: k5", "Row 2: p8", "Row 3: *k2, p2*"])
   expect tab.texts(css(".chart-row .fault")) == ["remainder 3", "1 short", "2 left over"]

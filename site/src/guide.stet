@@ -33,6 +33,11 @@ pub const tips: List<Tip> = [
   ),
   tip(
     :rows,
+    "Set-up row: purl.",
+    "As the first row, it's a WS row if the next row says RS, unless it names its own side.",
+  ),
+  tip(
+    :rows,
     "Rnds 1-3, 5: knit.",
     "One line can be several rows. Rounds are all worked from the front.",
   ),

@@ -36,6 +36,21 @@ test "rows are turned, and rounds aren't" {
   expect sides(["CO 2", "Rnds 1-2: k", "Rows 3-4: k"]) == "RS RS WS RS"
 }
 
+test "a set-up row takes its side from the flat row after it" {
+  expect sides(["CO 2", "Set-up row: p", each("Row 1 (RS): k", "Next row (RS): k")]) == "WS RS"
+  expect sides(["CO 2", "Set-up row: p", "Row 1 (WS): k"]) == "RS WS"
+  expect sides(["CO 2", "Set-up row: p", "# Body", "Row 1 (RS): k"]) == "WS RS"
+  expect sides(["CO 2", "Set-up row: p", "RS rows: k", "Row 2: p"]) == "WS RS WS"
+}
+
+test "any other first row is a RS row" {
+  expect sides(["CO 2", "Set-up row: p", "Row 1: k", "Row 2 (WS): p"]) == "RS WS RS"
+  expect sides(["CO 2", "Set-up row: p", "Rnd 1 (RS): k"]) == "RS RS"
+  expect sides(["CO 2", "Set-up rnd: p", "Row 1 (RS): k"]) == "RS RS"
+  expect sides(["CO 2", "Row 1: p", "Row 2 (RS): k"]) == "RS WS"
+  expect sides(["CO 2", "Set-up row: p"]) == "RS"
+}
+
 // The rest of this file compares the whole path from text to counts with a plain knitter, who takes
 // one stitch at a time and does no sums.
 table Move | word: Str | takes: Int | gives: Int {

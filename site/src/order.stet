@@ -80,7 +80,15 @@ pub fn sides_of(rows: [Planned]) -> List<Side> {
   sides
 }
 
-fn first_side(rows: [Planned]) -> Side { rows[0].stated_side else :front }
+// A set-up row that names no side takes the other side from the flat row after it.
+fn first_side(rows: [Planned]) -> Side {
+  match rows {
+    [Planned { stated_side: some(side), .. }, ..] => side
+    [Planned { number: 0, .. }, Planned { is_round: false, stated_side: some(side), .. }, ..] =>
+      side.turned()
+    else => :front
+  }
+}
 
 // The total in "Rows 1-4: … (30 sts)" is for the last of those rows.
 data Entry { label: Label, body: Body, is_last: Bool = true }
