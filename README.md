@@ -61,6 +61,9 @@ only refused past 2,000 stitches is tested.
 
 ## Where the brief was silent
 
+One question is open. After "Row 1 and all WS rows" and a last "Row 4", should a plain "Bind off" be
+row 5? It's row 6, after a filled-in row 5, unless it's written as "Next row (WS): bind off".
+
 - "Rep from \* 3 times" and "Repeat rows 1-4 3 times" mean 3 more. Write "3 times in all" for the
   other reading. Brackets count every working.
 - Without a star, brackets or "repeat", "to end" covers only the one stitch before it, as in "k2, p

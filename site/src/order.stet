@@ -1,5 +1,5 @@
 // Puts the written rows in the order that they're knitted. It fills in "all WS rows", follows
-// "as row 1" and lays out "repeat rows 1-4".
+// "as row 1", lays out "repeat rows 1-4" and says which side each row falls on.
 import ./instructions { Count, Graded, Span }
 import ./labels { Label }
 import ./lines { Again, Body }
