@@ -38,10 +38,10 @@ These are proved for every pattern, from the point where its text has been read 
   working, faults)
 - **Back rows are charted as they look from the front.** A front row's squares run from the right,
   and a back row's run from the left with each stitch's other face. So the same fabric gets the same
-  symbols from either side. Flat rows take turns, and rounds are all on the front. Flat
-  knitting begins on the side that its first row names. If that names none, it's a WS row after a
-  round and a RS row at the start, except that a set-up row at the start never puts the flat row
-  after it on the wrong side. (stitches, squares, order, knitting)
+  symbols from either side. Flat rows take turns, and rounds are all on the front. Flat knitting
+  begins on the side that its first row names. If that names none, it's a WS row after a round, and
+  a RS row at the start. But such a set-up row at the start is on the other side from the flat row
+  after it, if that one names its side. (stitches, squares, order, knitting)
 
 A row that's refused as too long is outside those proofs, except that it's always a fault. That it's
 only refused past 2,000 stitches is tested.
