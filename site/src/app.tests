@@ -87,6 +87,18 @@ test "a set-up row, filled-in rows and a “Next row” are charted in their pla
   expect tab.texts(css(".verdict")) == ["Every row adds up."]
 }
 
+test "a cowl's lines with no label are drawn as rounds, with their numbers on the right" {
+  tab = open_with(["Cast on 3", "Rnd 1: purl", "Knit", "Rnd 3: purl", "Bind off"])
+  expect List.filled_by(tab.count(css(".chart-row")), turn => symbols_in(tab, turn))
+    == ["p p p", "k k k", "p p p", "BO BO BO"]
+  expect tab.texts(css(".right-margin .row-number")) == ["4", "3", "2", "1"]
+  expect tab.count(css(".left-margin .row-number")) == 0
+  expect tab.texts(css(".verdict")) == ["Every row adds up."]
+  tab.click("Counts")
+  expect tab.texts(css(".counts tbody tr:has(.after) td:first-child"))
+    == ["Cast on", "Round 1", "Round 2", "Round 3", "Round 4"]
+}
+
 test "stitches that are left over are drawn and counted beside the row" {
   tab = open_with(["Cast on 7", "Row 1: k5", "Row 2: p8", "Row 3: *k2, p2*"])
   expect tab.texts(css(".chart-row .fault")) == ["remainder 3", "1 short", "2 left over"]

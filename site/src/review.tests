@@ -25,6 +25,16 @@ fn counts(lines: [Str], size: Size = 0) -> List<Int> {
   knitted(lines, size: size).rows.map(row => Int(row.after()))
 }
 
+fn names(lines: [Str], size: Size = 0) -> List<Text> {
+  knitted(lines, size: size).rows.map(row => row.planned.name())
+}
+
+// Each row's symbols, from left to right.
+fn charted(lines: [Str]) -> List<Text> {
+  knitted(lines).rows
+    .map(row => chart.strip_for(row).cells.map(cell => cell.square.symbol.short()).join(" "))
+}
+
 // The symbols that the chart uses, each once.
 fn symbols(lines: [Str]) -> List<Text> {
   chart.key_of(knitted(lines)).map(entry => entry.symbol.short())
@@ -198,6 +208,46 @@ test "a set-up row doesn't turn the piece inside out" {
     "Row 1 [One size] The text says RS, but this row falls on the WS.",
     "Row 2 [One size] The text says WS, but this row falls on the RS.",
   ]
+}
+
+const cowl: List<Str> = ["Cast on 8 sts.", "Rnd 1: knit.", "Rnd 2: purl."]
+
+test "a cowl is bound off in the round" {
+  lines = cowl + ["Bind off."]
+  expect names(lines) == ["Round 1", "Round 2", "Round 3"]
+  expect sides(lines) == "RS RS RS"
+  expect counts(lines) == [8, 8, 0]
+  expect problems(lines) == [] and ticks(lines) == [true]
+}
+
+test "lines with no label go on in the round" {
+  lines = ["Cast on 8 sts.", "Rnd 1: knit.", "Rnd 2: knit.", "Knit.", "BO 2, k to end."]
+  expect names(lines) == ["Round 1", "Round 2", "Round 3", "Round 4"]
+  expect symbols(lines) == ["k", "BO"]
+  expect charted(lines)[3] == "k k k k k k BO BO"
+  expect counts(lines) == [8, 8, 8, 6]
+  expect problems(lines) == [] and ticks(lines) == [true]
+}
+
+test "a line with no label is still a round after a repeat and a heading" {
+  lines = cowl + ["Repeat rnds 1-2 twice more.", "# Top", "Knit."]
+  expect sides(lines) == "RS RS RS RS RS RS RS"
+  expect names(lines)[6] == "Top, round 1"
+  expect charted(lines)[6] == "k k k k k k k k"
+  expect problems(lines) == [] and ticks(lines) == [true]
+}
+
+test "“Next row” is flat, and so is a line with no label that has no round below it" {
+  turned = ["Cast on 8 sts.", "Rnd 1: knit.", "Next row: purl.", "Knit."]
+  expect names(turned) == ["Round 1", "Row 2", "Row 3"]
+  expect sides(turned) == "RS WS RS"
+  expect symbols(turned) == ["k"]
+  expect problems(turned) == [] and ticks(turned) == [true]
+
+  garter = ["Cast on 8 sts.", "Knit.", "Knit."]
+  expect sides(garter) == "RS WS"
+  expect charted(garter) == ["k k k k k k k k", "p p p p p p p p"]
+  expect problems(garter) == [] and ticks(garter) == [true]
 }
 
 const fragments: List<Text> = [
