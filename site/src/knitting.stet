@@ -1,7 +1,7 @@
 // Knits a pattern in one size, from the cast-on to the last row, handing each row the stitches that
 // the one before it left.
 import ./instructions { Count }
-import ./order { Planned, sides_of }
+import ./order { Planned, goes_on_as_below, sides_of }
 import ./stitches { Side }
 import ./working { Worked, loops_made, loops_used }
 
@@ -86,6 +86,15 @@ pub fn knit(plan: [Planned], cast_on: Count, size: Size) -> Knitting {
 fn outcome_of(planned: Planned, size: Size, before: Count) -> Outcome {
   row = planned.row else return :unreadable
   :worked(working.work(row.parts, size, before)) catch _ { :too_long }
+}
+
+// After a round, a line with no label never has the knitter turn the work.
+pub proof fn only_a_label_turns_a_round(knitting: Knitting, plan: [Planned], i: Size) {
+  require knitting.is_of(plan, 0) and goes_on_as_below(plan.filter(planned => planned.is_in(0)))
+  require 0 < i < knitting.rows.size
+  claim if knitting.rows[i - 1].planned.is_round and knitting.rows[i].planned.is_unlabeled {
+    knitting.rows[i].side == knitting.rows[i - 1].side
+  }
 }
 
 // If every row fits, a knitter who follows the stitches one by one never has any left on the

@@ -14,6 +14,8 @@ pub data Label {
   is_round: Bool = false,
   side: Side? = none,
   span: Span,
+  // The line has no label of its own, so it says neither "row" nor "round".
+  is_implied: Bool = false,
 }
 
 // Returns none, having read nothing, if the line doesn't begin with a label.

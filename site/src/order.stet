@@ -22,6 +22,7 @@ pub data Planned {
   number: Int,
   label: Span,
   is_round: Bool,
+  is_unlabeled: Bool = false,
   stated_side: Side? = none,
   row: Frozen<Row>? = none,
   pass: Pass? = none,
@@ -94,7 +95,7 @@ fn first_side(rows: [Planned]) -> Side {
 data Entry { label: Label, body: Body, is_last: Bool = true }
 
 pub type Order {
-  pub rows: List<Planned> = [],
+  pub readonly rows: List<Planned> = [],
   pub mistakes: List<Mistake> = [],
   section: Text = "",
   // The lines of this section, by the rows that they name. Those not yet in `placed` are waiting.
@@ -106,6 +107,14 @@ pub type Order {
   next_written: Int = 1,
   next_knitted: Int = 1,
   is_after_repeat: Bool = false,
+}
+  claim goes_on_as_below(@rows.filter(row => row.is_in(0)))
+
+// Among one size's rows, a line with no label is a round just when the row below it is one.
+pub spec fn goes_on_as_below(rows: [Planned]) -> Bool {
+  every i, row in rows {
+    if row.is_unlabeled { row.is_round == (i > 0 and rows[i - 1].is_round) }
+  }
 }
 
 pub fn Order.new() -> Order { Order {} }
@@ -145,7 +154,7 @@ pub fn Order.add_rows(edit self, label: Label, body: Body) {
     side = if (number - numbers[0]) % 2 == 0 { label.side } else { none }
     own_body = if body is :same_as(sources) { :same_as([sources[i % sources.size]]) } else { body }
     @written[number] = Entry {
-      label: Label { span: label.span, is_round: label.is_round, side },
+      label: Label { span: label.span, is_round: label.is_round, side, is_implied: label.is_implied },
       body: own_body,
       is_last: i == numbers.size - 1,
     }
@@ -277,8 +286,8 @@ fn Order.parity_of(self, side: Side, label: Label) -> Int {
 }
 
 fn Order.plan(edit self, number: Int, entry: Entry) -> Planned {
-  Label { span, is_round, side, .. } = entry.label
-  var planned = Planned { section: @section, number, label: span, is_round, stated_side: side }
+  Label { span, is_round, side, is_implied, .. } = entry.label
+  var planned = Planned { section: @section, number, label: span, is_round, is_unlabeled: is_implied, stated_side: side }
   match entry.body {
     :instructions(row) => {
       planned.row = Frozen.of(row)

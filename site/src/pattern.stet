@@ -2,7 +2,7 @@
 // half typed.
 import ./instructions { Graded, Span }
 import ./lines { read_line }
-import ./order { Order, Planned }
+import ./order { Order, Planned, goes_on_as_below }
 import ./words { Mistake }
 
 pub data Pattern {
@@ -13,6 +13,8 @@ pub data Pattern {
 }
 
 pub fn read_pattern(text: Str) -> Pattern {
+  claim goes_on_as_below(result.rows.filter(row => row.is_in(0)))
+
   texts = text.lines()
   var pattern = Pattern { sizes: size_names(texts) }, order = Order()
   for index, line_text in texts {

@@ -294,3 +294,43 @@ test "whatever the lines are, a size is ticked just when the list has nothing ag
       == found.all(problem => not problem.sizes.is_empty() and not problem.sizes.has(size))
   }
 }
+
+// Lines that mix rounds, rows and lines with no label, and leave the sizes on different rows.
+const mixed: List<Text> = [
+  "Knit", "k2, ?", "Bind off", "Next rnd: k", "Next row: p", "Next row (WS): p", "Rnd 1: k",
+  "Row 2: p", "Rnd 4: as rnd 1", "Set-up rnd: k", "Odd rnds: p", "Even rows: k", "RS rows: k",
+  "WS rows: p", "# Part", "Rep rows 1-2", "Rep rnd 1 0 (1, 2) times", "Rep rnds 1-2 0 (0, 2) times",
+  "Rep rows 2-3 1 (0, 1) times",
+]
+
+type Picks = List<u8> where it.size <= 12
+
+fn mixed_lines(picks: Picks) -> List<Text> {
+  ["Cast on 4 (6, 8)"] + picks.map(pick => copy mixed[pick % mixed.size])
+}
+
+// Whether there's a round below the row at this turn, in the first size that knits it.
+fn has_round_below(knittings: [Knitting], turn: Size) -> Bool {
+  for knitting in knittings {
+    i = knitting.rows.find_where(row => row.turn == turn) else continue
+    return i > 0 and knitting.rows[i - 1].planned.is_round
+  }
+
+  panic("no size knits this row")
+}
+
+test "a row is a round if its label says so, or if it has none and follows a round" (picks: Picks) {
+  lines = mixed_lines(picks)
+  knittings = knit_every_size(read_pattern(lines.join("\n")))
+  for knitting in knittings {
+    for row in knitting.rows {
+      (label, stitches) = lines[row.planned.label.line - 1].cut(':')
+      expect row.planned.is_round
+        == if stitches is none {
+          has_round_below(knittings, row.turn)
+        } else {
+          label.lower_ascii().contains("rnd")
+        }
+    }
+  }
+}
