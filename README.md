@@ -42,6 +42,9 @@ These are proved for every pattern, from the point where its text has been read 
   begins on the side that its first row names. If that names none, it's a WS row after a round, and
   a RS row at the start. But such a set-up row at the start is on the other side from the flat row
   after it, if that one names its side. (stitches, squares, order, knitting)
+- **In the first size, a line with no label never turns the work after a round.** It's a round just
+  when the row below it is one. Telling which lines have no label, and the other sizes, are only
+  tested. (order, pattern, knitting)
 
 A row that's refused as too long is outside those proofs, except that it's always a fault. That it's
 only refused past 2,000 stitches is tested.
@@ -86,6 +89,9 @@ row 5? It's row 6, after a filled-in row 5, unless it's written as "Next row (WS
     is on the RS, and where the sizes differ, the first size decides.
   - Straight after a line such as "Repeat rows 1-4", it's the very next row. "Rows 5-8: repeat rows
     1-4" doesn't count, since those are written rows.
+- A line with no label is a round if the row below it is a round, also after a repeat or a heading,
+  and otherwise it's a flat row. That's settled each time that it's worked. Where the sizes differ,
+  the first size that knits it decides. A line labeled "Row" or "Next row" is always flat.
 - The first row is a RS row unless it says otherwise. But if it's a set-up row (or "Row 0") that
   names no side, and the flat row after it names one, the set-up row is on the other side.
 - "BO 3" uses three stitches and makes none. The loop that's left on the right needle counts toward

@@ -52,7 +52,11 @@ pub const tips: List<Tip> = [
     "Next row: k1, m1L, k to end. 21 (25, 29) sts",
     "A count at the end is checked. So is “(2 sts increased)”.",
   ),
-  tip(:rows, "Bind off.", "A line with no label is the next row."),
+  tip(
+    :rows,
+    "Knit.",
+    "A line with no label is the next row, and is a round if the row below it is one. To change from rounds to rows, label it “Row” or “Next row”.",
+  ),
   tip(
     :repeats,
     "k2, *yo, k2tog; rep from * to last st, k1",

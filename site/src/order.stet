@@ -33,6 +33,13 @@ pub fn Planned.is_in(self, size: Size) -> Bool {
   if @pass is some(pass) { pass.number <= pass.of.at(size) } else { true }
 }
 
+// A pass through repeated rows may be one that only the later sizes knit.
+fn Planned.first_size(self) -> Size {
+  pass = @pass else return 0
+  if @is_in(0) { return 0 }
+  1 + (pass.of.others.find_where(passes => pass.number <= passes) else panic("no size knits this"))
+}
+
 pub fn Promise.is_for(self, size: Size) -> Bool {
   if @ending is some(pass) { pass.number == pass.of.at(size) } else { true }
 }
@@ -154,7 +161,12 @@ pub fn Order.add_rows(edit self, label: Label, body: Body) {
     side = if (number - numbers[0]) % 2 == 0 { label.side } else { none }
     own_body = if body is :same_as(sources) { :same_as([sources[i % sources.size]]) } else { body }
     @written[number] = Entry {
-      label: Label { span: label.span, is_round: label.is_round, side, is_implied: label.is_implied },
+      label: Label {
+        span: label.span,
+        is_round: label.is_round,
+        side,
+        is_implied: label.is_implied,
+      },
       body: own_body,
       is_last: i == numbers.size - 1,
     }
@@ -247,12 +259,20 @@ fn Order.next_number(self, side: Side?) -> Int {
 // waiting row that's a round or names its side, or else from the rows that are already in place.
 fn Order.side_of(self, number: Int) -> Side {
   first = @first_waiting(@written.keys().min() else number)
+
+  // Lines with no label don't turn the work if there's a round below them.
+  var first_flat = number + 1
   for waiting in reverse first..=number {
-    label = @entry_for(waiting)?.label else continue
-    if label.is_round { return after_turns(:front, number - waiting) }
-    if label.side is some(side) { return after_turns(side, number - waiting) }
+    if @entry_for(waiting)?.label is some(label) {
+      if label.is_implied { continue }
+      if label.is_round { return after_turns(:front, number + 1 - first_flat) }
+      if label.side is some(side) { return after_turns(side, number - waiting) }
+    }
+
+    first_flat = waiting
   }
 
+  if @ends_in_round(0) { return after_turns(:front, number + 1 - first_flat) }
   below = sides_of(@rows.filter(row => row.is_in(0))).last()
   after_turns(below?.turned() else :front, number - first)
 }
@@ -287,7 +307,15 @@ fn Order.parity_of(self, side: Side, label: Label) -> Int {
 
 fn Order.plan(edit self, number: Int, entry: Entry) -> Planned {
   Label { span, is_round, side, is_implied, .. } = entry.label
-  var planned = Planned { section: @section, number, label: span, is_round, is_unlabeled: is_implied, stated_side: side }
+  var planned = Planned {
+    section: @section,
+    number,
+    label: span,
+    is_round,
+    is_unlabeled: is_implied,
+    stated_side: side,
+  }
+
   match entry.body {
     :instructions(row) => {
       planned.row = Frozen.of(row)
@@ -305,23 +333,30 @@ fn Order.plan(edit self, number: Int, entry: Entry) -> Planned {
   planned
 }
 
-// A missing row is reported at the next one that's written.
+// A missing row is reported at the next one that has a label, or else at a line that fills rows in.
 fn Order.gap(self, number: Int) -> Planned {
-  later = @written.keys().filter(other => other > number).min()
+  later =
+    @written.keys().filter(other => other > number and not @written[other].label.is_implied).min()
   entry: read Entry? = if later is some(other) { @written.get(other) } else { @fillers.last() }
   label = entry?.label else panic("a gap is only looked for between lines")
   Planned { section: @section, number, label: label.span, is_round: label.is_round }
 }
 
-fn Order.push(edit self, planned: Planned, cause: Span) -> Bool {
+// A line with no label takes after the row below it, each time that it's worked.
+fn Order.push(edit self, take planned: Planned, cause: Span) -> Bool {
   if @rows.size >= max_rows {
     @complain(cause, "A pattern can have up to {max_rows} rows.")
     return false
   }
 
+  if planned.is_unlabeled { planned.is_round = @ends_in_round(planned.first_size()) }
   if planned.is_in(0) { @next_knitted += 1 }
   @rows.push(planned)
   true
+}
+
+fn Order.ends_in_round(self, size: Size) -> Bool {
+  @rows.last_where(row => row.is_in(size)) is some(last) and last.is_round
 }
 
 fn Order.complain(edit self, span: Span, message: Str) {

@@ -50,6 +50,17 @@ test "a line with no number follows a row that's filled in, unless it names that
     == "1@1 1@1 2@3 3@5"
 }
 
+test "“Next row (WS)” allows for lines with no label that are rounds" {
+  expect order_of(["Rnd 1: k", "k", "Odd rows: p", "Next row (WS): k"]) == "1@1 2@2 3@4"
+  expect order_of(["Rnd 1: k", "# Top", "k", "Even rows: p", "Next row (WS): k"]) == "1@1 1@3 2@5"
+  expect order_of(["Rnd 1: k", "Row 2: k", "k", "Even rows: p", "Next row (WS): k"])
+    == "1@1 2@2 3@3 4@5"
+
+  // A row that's yet to be written is taken to be flat.
+  expect order_of(["Rnd 1: k", "Row 4: k", "Odd rows: p", "Next row (RS): k", "Row 2: k"])
+    == "1@1 2@5 3@3 4@2 5@4"
+}
+
 test "only the line straight after a repeat has no row filled in before it" {
   rows: List<Str> = ["Odd rows: p", "Row 2: k", "Rep rows 1-2"]
   expect order_of(rows + ["Note: soon", "Next row: k"]) == "1@1 2@2 1@1 2@2 3@5"

@@ -250,6 +250,23 @@ test "“Next row” is flat, and so is a line with no label that has no round b
   expect problems(garter) == [] and ticks(garter) == [true]
 }
 
+test "where the sizes differ on the row below a line with no label, the first size decides" {
+  lines: List<Str> = ["Cast on 4 (6)", "Rnd 1: knit", "Row 2: purl"]
+  expect names(lines + ["Repeat rnd 1 1 (0) more times", "Knit"], size: 1)
+    == ["Round 1", "Row 2", "Round 3"]
+  expect names(lines + ["Repeat rnd 1 0 (1) more times", "Knit"], size: 1)
+    == ["Round 1", "Row 2", "Round 1, repeat 1", "Row 3"]
+}
+
+test "a line with no label takes after the row below it each time that it's repeated" {
+  expect names(["Cast on 4", "Knit", "Rnd 2: purl", "Repeat rnds 1-2"])
+    == ["Row 1", "Round 2", "Round 1, repeat 1", "Round 2, repeat 1"]
+
+  // The first size doesn't knit this pass, so it has no say.
+  lines = ["Cast on 4 (6)", "Rnd 1: knit", "Knit", "Row 3: purl", "Repeat rnds 1-2 0 (1) times"]
+  expect names(lines, size: 1)[3..] == ["Round 1, repeat 1", "Round 2, repeat 1"]
+}
+
 const fragments: List<Text> = [
   "CO 6 (7)",
   "CO 0",
