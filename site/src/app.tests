@@ -99,6 +99,16 @@ test "a cowl's lines with no label are drawn as rounds, with their numbers on th
     == ["Cast on", "Round 1", "Round 2", "Round 3", "Round 4"]
 }
 
+test "typing “Bind off” adds one row to the chart, and leaves the others" {
+  lines: List<Str> = ["Cast on 2", "Rnd 1 and all odd rnds: kfb, k to end", "Rnd 2: purl"]
+  tab = open_with(lines)
+  expect tab.texts(css(".chart-row .count")) == ["3 sts", "3 sts"]
+  tab.type("Pattern", (lines + ["Bind off"]).join("\n"))
+  expect tab.texts(css(".chart-row .count")) == ["0 sts", "3 sts", "3 sts"]
+  expect symbols_in(tab, 2) == "BO BO BO"
+  expect tab.texts(css(".verdict")) == ["Every row adds up."]
+}
+
 test "stitches that are left over are drawn and counted beside the row" {
   tab = open_with(["Cast on 7", "Row 1: k5", "Row 2: p8", "Row 3: *k2, p2*"])
   expect tab.texts(css(".chart-row .fault")) == ["remainder 3", "1 short", "2 left over"]

@@ -267,6 +267,56 @@ test "a line with no label takes after the row below it each time that it's repe
   expect names(lines, size: 1)[3..] == ["Round 1, repeat 1", "Round 2, repeat 1"]
 }
 
+test "a bind-off doesn't bring an increase round with it" {
+  lines: List<Str> = ["Cast on 8 sts.", "Rnd 1 and all odd rnds: kfb, k to end.", "Rnd 2: purl."]
+  expect counts(lines) == [9, 9]
+
+  finished = lines + [each("Bind off.", "BO all sts", "Cast off to end (0 sts)", "Bind off 9 sts.")]
+  expect names(finished) == ["Round 1", "Round 2", "Round 3"]
+  expect counts(finished) == [9, 9, 0]
+  expect problems(finished) == [] and ticks(finished) == [true]
+}
+
+test "a plain bind-off follows the last written row, while “Next row” keeps its place" {
+  lines: List<Str> = [
+    "Cast on 9 sts.",
+    "Row 1 and all WS rows: purl.",
+    "Row 2: knit.",
+    "Row 4: k2tog, k to end.",
+  ]
+
+  plain = lines + ["Bind off."]
+  expect numbers(plain) == [1, 2, 3, 4, 5]
+  expect sides(plain) == "WS RS WS RS WS"
+  expect counts(plain) == [9, 9, 9, 8, 0]
+  expect problems(plain) == [] and ticks(plain) == [true]
+
+  labeled = lines + ["Next row (RS): bind off."]
+  expect counts(labeled) == [9, 9, 9, 8, 8, 0]
+  expect problems(labeled) == [] and ticks(labeled) == [true]
+}
+
+test "a bind-off keeps both of “RS rows” and “WS rows”" {
+  lines = ["Cast on 9 sts.", "RS rows: knit.", "WS rows: purl.", "Bind off."]
+  expect sides(lines) == "RS WS RS"
+  expect charted(lines)[..2] == ["k k k k k k k k k", "k k k k k k k k k"]
+  expect counts(lines) == [9, 9, 0]
+  expect problems(lines) == [] and ticks(lines) == [true]
+}
+
+test "a bind-off follows the row that completes a pair" {
+  lines = [
+    "Cast on 9 sts.",
+    "Row 1 (RS): knit.",
+    "Row 2 and all WS rows: purl.",
+    "Row 3: knit.",
+    "Bind off.",
+  ]
+  expect sides(lines) == "RS WS RS WS RS"
+  expect counts(lines) == [9, 9, 9, 9, 0]
+  expect problems(lines) == [] and ticks(lines) == [true]
+}
+
 const fragments: List<Text> = [
   "CO 6 (7)",
   "CO 0",
