@@ -110,6 +110,10 @@ fn Designer.complete_pair(edit self) {
   if @is_filler_due() and @coming() % 2 == 0 { @fill() }
 }
 
+fn Designer.finish(edit self) {
+  if not @is_after_repeat() { @complete_pair() }
+}
+
 fn Designer.repeat(edit self, length: Few, names_one_more: Bool, passes: Few) {
   // A second repeat in a row has no written row to follow.
   if not @is_after_repeat() {
@@ -143,7 +147,8 @@ fn designed(draft: Draft) -> Designer {
         if has_label {
           designer.write("{designer.noun()} {designer.coming()}: bind off")
         } else {
-          designer.write_next(:unlabeled, "Bind off")
+          designer.finish()
+          designer.write("Bind off")
         }
 
         return designer
@@ -151,7 +156,7 @@ fn designed(draft: Draft) -> Designer {
     }
   }
 
-  if not designer.is_after_repeat() { designer.complete_pair() }
+  designer.finish()
   designer
 }
 

@@ -401,3 +401,34 @@ test "a row is a round if its label says so, or if it has none and follows a rou
     }
   }
 }
+
+// Even a pattern that has problems keeps them as they were, and gains none.
+fn expect_one_more_row(lines: [Text]) {
+  before = read_pattern(lines.join("\n"))
+  after = read_pattern(lines.join("\n") + "\nBind off.")
+  expect after.mistakes == before.mistakes
+
+  finished = knit_every_size(after)
+  for size, knitting in knit_every_size(before) {
+    (rows, below) = (finished[size].rows, knitting.rows.size)
+    expect rows.size == below + 1
+    expect rows[..below] == knitting.rows
+    expect rows[below].fits() and rows[below].after() == 0
+  }
+}
+
+test "a last “Bind off” adds one row in every size, and changes none below it" (picks: Picks) {
+  expect_one_more_row(mixed_lines(picks))
+}
+
+test "that holds for a last section of two lines, whatever row the one before it ends on" {
+  before = each("Rnd 1: k", "Rows 1-2: k", "Rows 1-2: k\nRep rows 1-2", "Row 1: k\nRep row 1")
+  expect_one_more_row(["Cast on 4 (6, 8)", before, "# Top", each(mixed), each(mixed)])
+}
+
+test "that holds up to the limit on rows" {
+  expect_one_more_row(["Cast on 2", "Odd rows: p", "Rows 1-998: k"])
+  expect_one_more_row(["Cast on 2", "Odd rows: p", "Rows 1-999: k"])
+  expect problems(["Cast on 2", "Rows 1-1000: k", "Bind off."])
+    == ["Line 3 [] A pattern can have up to 1000 rows."]
+}
