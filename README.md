@@ -54,6 +54,7 @@ only refused past 2,000 stitches is tested.
 - Reading the text, and putting its rows in order. Generated rows are also followed from text to
   counts by a plain knitter who takes one stitch at a time, and the two have to agree. The order of
   the rows is compared with the list that a plain designer keeps while writing a generated pattern.
+  Generated patterns are also compared, in three sizes, with and without a last "Bind off".
 - Picking a size's own number out of "3 (4, 5)", which the claims rely on as the code does.
 - The table of stitches: the loops that each uses and makes, and which is the other face of which.
   Only knit and purl are proved to be each other's.
@@ -64,8 +65,9 @@ only refused past 2,000 stitches is tested.
 
 ## Where the brief was silent
 
-One question is open. After "Row 1 and all WS rows" and a last "Row 4", should a plain "Bind off" be
-row 5? It's row 6, after a filled-in row 5, unless it's written as "Next row (WS): bind off".
+One question is open. If a repeat leaves the first size on a flat row and another size on a round,
+should a line with no label after it be reported? The first size decides, so it's a flat row, and
+the other size is turned although that line doesn't say "row". Both are ticked.
 
 - "Rep from \* 3 times" and "Repeat rows 1-4 3 times" mean 3 more. Write "3 times in all" for the
   other reading. Brackets count every working.
@@ -83,8 +85,13 @@ row 5? It's row 6, after a filled-in row 5, unless it's written as "Next row (WS
 - A line such as "all WS rows" or "all odd rnds" fills the gaps between its section's written rows.
   After the last of them, it adds one more row only if the new row's number is even, so that it
   completes a pair, or if the repeat that follows names it. It adds none after a bind-off.
-- A "Next row" line, or one with no label such as "Bind off", is a written row, so a row that's due
-  to be filled in comes before it. There are two exceptions:
+- A line with no label that binds off all the stitches comes straight after the last row that the
+  text above it would have by itself. So a last "Bind off" adds one row and changes none below it,
+  and after "Row 1 and all WS rows" and a last "Row 4", it's row 5.
+- A row that does nothing but bind off, such as "Bind off 9 sts", is taken to bind off all the
+  stitches, and has a fault if its number is wrong. "BO 2, k to end" and "BO to last st" aren't.
+- A "Next row" line, or any other with no label, is a written row, so a row that's due to be filled
+  in comes before it. There are two exceptions:
   - If it names the side of the row that would be filled in, it takes that row's place. Every round
     is on the RS, and where the sizes differ, the first size decides.
   - Straight after a line such as "Repeat rows 1-4", it's the very next row. "Rows 5-8: repeat rows

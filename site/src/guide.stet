@@ -58,6 +58,11 @@ pub const tips: List<Tip> = [
     "A line with no label is the next row, and is a round if the row below it is one. To change from rounds to rows, label it “Row” or “Next row”.",
   ),
   tip(
+    :rows,
+    "Bind off.",
+    "With no label, it comes straight after the last row that the text above it has. No row is filled in to make way for it.",
+  ),
+  tip(
     :repeats,
     "k2, *yo, k2tog; rep from * to last st, k1",
     "Has to fill the room exactly. It can also go “to end” or “around”.",

@@ -142,7 +142,9 @@ pub fn Order.add_rows(edit self, label: Label, body: Body) {
   }
 
   is_next = label.numbers.is_empty() and label.others is none
-  numbers = if is_next {
+  numbers = if label.is_implied and body is :instructions(row) and row.binds_off_all() {
+    [@make_way_for_bind_off()]
+  } else if is_next {
     [@next_number(label.side)]
   } else {
     label.numbers.map(number => Int(number))
@@ -247,10 +249,23 @@ fn Order.first_waiting(self, lowest_written: Int) -> Int {
     else lowest_written
 }
 
-// A line with no number goes after any row that's due to be filled in, unless it names that row's
-// side or comes straight after a repeat.
+fn Order.last_written(self) -> Int {
+  @written.keys().max() else (if @placed.is_empty() { 0 } else { @next_written - 1 })
+}
+
+// Returns the number for a plain "Bind off", which follows the rows that the text has without it.
+fn Order.make_way_for_bind_off(edit self) -> Int {
+  (first, last) = @waiting_range([]) else return @last_written() + 1
+
+  // Or else a bind-off that's row 3 could be taken to number on from the section before.
+  if first == 1 { (@next_written, @next_knitted) = (1, 1) }
+  last + 1
+}
+
+// Any other line with no number goes after any row that's due to be filled in, unless it names that
+// row's side or comes straight after a repeat.
 fn Order.next_number(self, side: Side?) -> Int {
-  last = @written.keys().max() else (if @placed.is_empty() { 0 } else { @next_written - 1 })
+  last = @last_written()
   if @is_after_repeat or @filler_for(last + 1) is none { return last + 1 }
   if side is some(named) and named == @side_of(last + 1) { last + 1 } else { last + 2 }
 }

@@ -33,13 +33,29 @@ test "“all WS rows” fills the gaps, and completes the last pair" {
 
 test "nothing follows a bind-off" {
   expect order_of(["Row 1: k", "WS rows: p", "Bind off."]) == "1@1 2@2 3@3"
+  expect order_of(["Even rows: p", each("Row 1: bind off", "Row 1: BO 4 (6)")]) == "1@2"
   expect order_of(["Odd rows: p", "Row 2: bind off", "Rep rows 2-3"])
     == "There's no row 3 above this to repeat."
 }
 
+test "only a line with no label that binds off everything has no row filled in for it" {
+  rows: List<Str> = ["Odd rows: p", "Row 2: k"]
+  all = each("Bind off", "BO 4 (6) sts", "BO 2, BO to end", "*BO 2; rep from * to end")
+  expect order_of(rows + [all]) == "1@1 2@2 3@3"
+  expect order_of(["Row 1: k", "Even rows: p", all]) == "1@1 2@2 3@3"
+
+  other = each("Next row: bind off", "BO 2, k to end", "BO to last st", "*BO 1, k1; rep from *")
+  expect order_of(rows + [other]) == "1@1 2@2 3@1 4@3"
+}
+
+test "the rows below a bind-off can still be written after it" {
+  expect order_of(["Row 1: k", "Row 3: k", "Bind off", each("WS rows: p", "Row 2: p")])
+    == "1@1 2@4 3@2 4@3"
+}
+
 test "a line with no number follows a row that's filled in, unless it names that row's side" {
   rows: List<Str> = ["Odd rows: p", "Row 2: k"]
-  expect order_of(rows + [each("Next row: k", "Next row (WS): k", "Bind off")]) == "1@1 2@2 3@1 4@3"
+  expect order_of(rows + [each("Next row: k", "Next row (WS): k", "k")]) == "1@1 2@2 3@1 4@3"
   expect order_of(rows + ["Next row (RS): k"]) == "1@1 2@2 3@3"
   expect order_of(["Row 1 (WS): k", "Even rows: p", "Next row (RS): k"]) == "1@1 2@3"
   expect order_of(["Rnd 1: k", "Even rnds: p", "Next row (WS): k"]).starts_with("1@1 2@2 3@3")

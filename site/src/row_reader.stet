@@ -10,10 +10,17 @@ pub data Stated { tally: Tally, count: Graded, span: Span }
 
 pub data Row { parts: List<Part>, stated: Stated? = none }
 
+// A row has to use every stitch, so "BO 9" by itself means all of them, as "Bind off" does.
 pub fn Row.binds_off_all(self) -> Bool {
-  @parts is [Part { steps: [:stitch(written)], extent: :to_last(leaving, _), .. }]
-    and written.stitch == :basic(:bind_off)
-    and leaving == in_every_size(0)
+  stops_short = @parts.last()?.extent is some(:to_last(leaving, _)) and leaving != in_every_size(0)
+  not stops_short and @parts.all(part => are_all_bind_offs(part.steps))
+}
+
+fn are_all_bind_offs(steps: [Step]) -> Bool {
+  steps.all(step => match step {
+    :stitch(written) => written.stitch == :basic(:bind_off)
+    :repeat(inner, _) => are_all_bind_offs(inner)
+  })
 }
 
 const max_nesting = 12
