@@ -257,7 +257,8 @@ fn Order.last_written(self) -> Int {
 fn Order.make_way_for_bind_off(edit self) -> Int {
   (first, last) = @waiting_range([]) else return @last_written() + 1
 
-  // Or else a bind-off that's row 3 could be taken to number on from the section before.
+  // If "RS rows" and "WS rows" are all that's above it, the bind-off is the first numbered row. Its
+  // 3 mustn't be taken to number on from a section of two rows, or the pair would be lost.
   if first == 1 { (@next_written, @next_knitted) = (1, 1) }
   last + 1
 }

@@ -421,12 +421,12 @@ test "a last “Bind off” adds one row in every size, and changes none below i
   expect_one_more_row(mixed_lines(picks))
 }
 
-test "that holds for a last section of two lines, whatever row the one before it ends on" {
+test "“Bind off” adds one row to a short section, whatever row the one before it ends on" {
   before = each("Rnd 1: k", "Rows 1-2: k", "Rows 1-2: k\nRep rows 1-2", "Row 1: k\nRep row 1")
   expect_one_more_row(["Cast on 4 (6, 8)", before, "# Top", each(mixed), each(mixed)])
 }
 
-test "that holds up to the limit on rows" {
+test "“Bind off” adds one row right up to the limit on rows" {
   expect_one_more_row(["Cast on 2", "Odd rows: p", "Rows 1-998: k"])
   expect_one_more_row(["Cast on 2", "Odd rows: p", "Rows 1-999: k"])
   expect problems(["Cast on 2", "Rows 1-1000: k", "Bind off."])
