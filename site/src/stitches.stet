@@ -153,3 +153,9 @@ pub proof fn turning_twice_changes_nothing(stitch: Stitch) {
 // Stockinette is smooth all over on the front, and garter stitch has ridges.
 claim Stitch.basic(:purl).seen_from_front(:back) == :basic(:knit)
 claim Stitch.basic(:knit).seen_from_front(:back) == :basic(:purl)
+
+// A cable only changes the order of its loops, and both of its strands count.
+claim every cable: Cable {
+  Stitch.cable(cable).uses() == cable.over.width + cable.under.width
+    and Stitch.cable(cable).makes() == Stitch.cable(cable).uses()
+}
