@@ -20,6 +20,12 @@ pub data Graded { first: Count, others: List<Count> = [] }
 
 // A size with no number of its own takes the first. The reader refuses a list that stops partway.
 pub fn Graded.at(self, size: Size) -> Count {
+  // The numbers are written in the order of the sizes, and a lone number is for them all.
+  claim every i, count in [@first] + @others {
+    if i == size { result == count }
+  }
+  claim if @others.is_empty() { result == @first }
+
   if 1 <= size <= @others.size { @others[size - 1] } else { @first }
 }
 

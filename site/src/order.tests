@@ -1,8 +1,12 @@
 // Compares the order of the rows with a plain designer, who writes a section from the bottom up and
 // keeps a list of the rows that are meant. The rules are those in README.md.
 import ./pattern { read_pattern }
+import ./review { knit_every_size }
 
 type Few = Int where 0 <= it <= 3
+
+// A number for each of the pattern's three sizes.
+data Passes { small: Few, medium: Few, large: Few }
 
 // The line that stands for every other row, as in "Row 1 and all WS rows" or "All even rnds".
 data Filler { is_odd: Bool, names_side: Bool, has_number: Bool }
@@ -14,7 +18,8 @@ type Next = unlabeled | labeled | on_coming_side | on_side_after_filler
 type Move =
   | numbered(leaves_gap: Bool)
   | next(Next)
-  | repeat(length: Few, names_one_more: Bool, passes: Few)
+  | same_as(back: Few, length: Few, is_twice: Bool)
+  | repeat(length: Few, names_one_more: Bool, passes: Passes)
   | bind_off(has_label: Bool)
 
 type Moves = List<Move> where it.size <= 8
@@ -27,8 +32,9 @@ data Meant { number: Int, line: Int }
 
 type Designer {
   draft: Draft,
-  lines: List<Text> = ["Cast on 4"],
-  meant: List<Meant> = [],
+  lines: List<Text> = ["Cast on 4 (6, 8)"],
+  // Each size has its own list.
+  meant: List<List<Meant>> = [[], [], []],
   filler_line: Int = 0,
   // The line for each row of the section so far, from row 1.
   section: List<Int> = [],
@@ -38,9 +44,9 @@ fn Designer.noun(self) -> Str {
   if @draft.is_round { "rnd" } else { "row" }
 }
 
-// The side of the row that's `ahead` rows past the next one to be knitted.
+// The side of the row that's `ahead` rows past the next one that the first size knits.
 fn Designer.side(self, ahead: Int = 0) -> Str {
-  if @draft.is_round or (@meant.size + ahead) % 2 == 0 { "RS" } else { "WS" }
+  if @draft.is_round or (@meant[0].size + ahead) % 2 == 0 { "RS" } else { "WS" }
 }
 
 fn Designer.coming(self) -> Int { @section.size + 1 }
@@ -49,11 +55,15 @@ fn Designer.is_filler_due(self) -> Bool { (@coming() % 2 == 1) == @draft.filler.
 
 // After a repeat, a number that goes on from the rows that were knitted leaves no gap.
 fn Designer.can_leave_gap(self) -> Bool {
-  @is_filler_due() and not (@is_after_repeat() and @meant.size - @draft.border == @coming())
+  @is_filler_due() and not (@is_after_repeat() and @meant[0].size - @draft.border == @coming())
+}
+
+fn Designer.mean(edit self, row: Meant) {
+  for edit rows in @meant { rows.push(row) }
 }
 
 fn Designer.work(edit self, line: Int) {
-  @meant.push(Meant { number: @coming(), line })
+  @mean(Meant { number: @coming(), line })
   @section.push(line)
 }
 
@@ -69,7 +79,7 @@ fn Designer.begin(edit self) {
   first = if @draft.border == 1 { 0 } else { 1 }
   for number in first..first + @draft.border {
     @lines.push("{@noun()} {number}: k")
-    @meant.push(Meant { number, line: @lines.size })
+    @mean(Meant { number, line: @lines.size })
   }
 
   @lines.push("# Body")
@@ -106,6 +116,22 @@ fn Designer.write_next(edit self, next: Next, stitches: Str) {
   })
 }
 
+// As in "Row 5: as row 2" or "Rows 5-8: as rows 1-2".
+fn Designer.write_same_as(edit self, back: Few, length: Few, is_twice: Bool) {
+  last = max(1, @section.size - back)
+  first = max(1, last - length)
+  from = @coming()
+  for _ in 0..(if is_twice { 2 } else { 1 }) {
+    for number in first..=last { @work(@section[number - 1]) }
+  }
+
+  @lines.push("{@rows_named(from, @section.size)}: as {@rows_named(first, last)}")
+}
+
+fn Designer.rows_named(self, first: Int, last: Int) -> Text {
+  if first == last { "{@noun()} {first}" } else { "{@noun()}s {first}-{last}" }
+}
+
 fn Designer.complete_pair(edit self) {
   if @is_filler_due() and @coming() % 2 == 0 { @fill() }
 }
@@ -114,7 +140,7 @@ fn Designer.finish(edit self) {
   if not @is_after_repeat() { @complete_pair() }
 }
 
-fn Designer.repeat(edit self, length: Few, names_one_more: Bool, passes: Few) {
+fn Designer.repeat(edit self, length: Few, names_one_more: Bool, passes: Passes) {
   // A second repeat in a row has no written row to follow.
   if not @is_after_repeat() {
     if names_one_more and @is_filler_due() { @fill() } else { @complete_pair() }
@@ -123,10 +149,16 @@ fn Designer.repeat(edit self, length: Few, names_one_more: Bool, passes: Few) {
   (first, last) = (max(1, @section.size - length), Int(@section.size))
 
   // "All WS rows" is only true if the repeat leaves the work facing as it was.
-  times = if @draft.filler.names_side and (last - first) % 2 == 0 { 2 * passes } else { passes }
-  @lines.push("Repeat {@noun()}s {first}-{last} {times} more times")
-  for _ in 0..times {
-    for number in first..=last { @meant.push(Meant { number, line: @section[number - 1] }) }
+  scale = if @draft.filler.names_side and (last - first) % 2 == 0 { 2 } else { 1 }
+  times = [passes.small, passes.medium, passes.large].map(count => count * scale)
+  graded = if times.all(count => count == times[0]) { "" } else { " ({times[1]}, {times[2]})" }
+  @lines.push("Repeat {@noun()}s {first}-{last} {times[0]}{graded} more times")
+  for size, count in times {
+    for _ in 0..count {
+      for number in first..=last {
+        @meant[size].push(Meant { number, line: @section[number - 1] })
+      }
+    }
   }
 }
 
@@ -142,6 +174,7 @@ fn designed(draft: Draft) -> Designer {
         designer.write("{designer.noun()} {designer.coming()}: k")
       }
       :next(next) => designer.write_next(next, "k")
+      :same_as(back, length, is_twice) => designer.write_same_as(back, length, is_twice)
       :repeat(length, names_one_more, passes) => designer.repeat(length, names_one_more, passes)
       :bind_off(has_label) => {
         if has_label {
@@ -160,12 +193,14 @@ fn designed(draft: Draft) -> Designer {
   designer
 }
 
-test "a pattern has just the rows that its designer meant" (draft: Draft) {
+test "each size has just the rows that its designer meant" (draft: Draft) {
   designer = designed(draft)
   pattern = read_pattern(designer.lines.join("\n"))
-  expect pattern.mistakes == []
-  expect pattern.rows.map(planned => Meant {
-    number: planned.number,
-    line: planned.row?.parts[0].span.line else 0,
-  }) == designer.meant
+  expect pattern.mistakes == [] and pattern.sizes.size == 3
+  for size, knitting in knit_every_size(pattern) {
+    expect knitting.rows.map(row => Meant {
+      number: row.planned.number,
+      line: row.planned.row?.parts[0].span.line else 0,
+    }) == designer.meant[size]
+  }
 }

@@ -93,6 +93,24 @@ test "a row's total isn't expected again when the row is repeated" {
   ]) == []
 }
 
+test "“as row 1” is worked on its own stitches and side, and keeps only a stated change" {
+  lines = ["CO 3", "Row 1: kfb, k to end (4 sts)", "Row 2: as row 1", "Row 3: as row 2"]
+  expect counts(lines) == [4, 5, 6]
+  expect charted(lines) == ["k k kfb", "pfb p p p", "k k k k kfb"]
+  expect problems(lines) == []
+
+  expect problems(["CO 3", "Row 1: k3", "Row 2: yo, p3", "Row 3: as row 1"])
+    == ["Row 3 [One size] The row uses 3 of the 4 sts on the needle, with 1 left over."]
+  expect problems(["CO 2", "Row 1: kfb to end (2 sts increased)", "Row 2: as row 1"])
+    == ["Row 2 [One size] The text says 2 sts increased, but the row goes from 4 to 8."]
+}
+
+test "“as row 1” means the row in its own section" {
+  lines: List<Str> = ["CO 3", "Row 1: kfb, k", "Row 2: p", "# Top"]
+  expect counts(lines + ["Row 1: ssk, k", "Row 2: as row 1"]) == [4, 4, 3, 2]
+  expect problems(lines + ["Row 3: as row 1"]) == ["Line 5 [] There's no row 1 before this one."]
+}
+
 test "the total after a repeat is checked where each size stops" {
   lines: List<Str> = ["Sizes: S (M, L)", "CO 4", "Row 1: kfb, k"]
   expect problems(lines + ["Rep row 1 0 (1, 3) more times. 5 (6, 8) sts"]) == []

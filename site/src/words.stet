@@ -161,6 +161,11 @@ pub fn Reader.count(edit self) -> Count fails Mistake {
 
 // Reads "3", "3 (4, 5)" or "3 (4, 5) [6, 7]". A dash in the brackets stands for 0.
 pub fn Reader.graded(edit self) -> Graded fails Mistake {
+  // No size is left to borrow another's number.
+  claim if succeeds and old @size_count is some(sizes) {
+    result.others.is_empty() or 1 + result.others.size == sizes
+  }
+
   from = @position
   first = @count()
   var others = List<Count>()
