@@ -12,9 +12,9 @@ pub const max_rows = 1000
 // One turn of "repeat rows 1-4", out of `of`. Some sizes may stop sooner than others.
 pub data Pass { number: Int, of: Graded }
 
-// A count that the text gives for the end of a row. If it follows a repeat, it only holds in the
-// sizes for which `ending` is the last pass.
-pub data Promise { stated: Stated, ending: Pass? = none }
+// A count that the text gives for the end of a row. If it follows a repeat, each size has its own,
+// since the sizes may stop at different rows.
+pub data Promise { stated: Stated, only_in: Size? = none }
 
 // A row in its turn. It has no `row` if its line is missing or can't be read.
 pub data Planned {
@@ -40,9 +40,7 @@ fn Planned.first_size(self) -> Size {
   1 + (pass.of.others.find_where(passes => pass.number <= passes) else panic("no size knits this"))
 }
 
-pub fn Promise.is_for(self, size: Size) -> Bool {
-  if @ending is some(pass) { pass.number == pass.of.at(size) } else { true }
-}
+pub fn Promise.is_for(self, size: Size) -> Bool { @only_in is none or @only_in == size }
 
 // As in "Row 3", or "Lace, row 3, repeat 2".
 pub fn Planned.name(self) -> Text {
@@ -175,20 +173,30 @@ pub fn Order.add_rows(edit self, label: Label, body: Body) {
   }
 }
 
-pub fn Order.repeat(edit self, again: Again) {
+pub fn Order.repeat(edit self, again: Again, size_count: Size) {
   @place_waiting_rows(to_repeat: again.numbers)
   @is_after_repeat = true
   if again.numbers.first_where(number => not @placed.has(number)) is some(absent) {
     return @complain(again.span, "There's no row {absent} above this to repeat.")
   }
 
-  for turn in 0..=max(again.passes.first, again.passes.others.max() else 0) {
-    pass = Pass { number: turn, of: copy again.passes }
-    if turn > 0 and not @push_pass(again, pass) { return }
-    if again.total is some(stated) {
-      @rows[@rows.size - 1].promises.push(Promise { stated: copy stated, ending: pass })
-    }
+  if @push_passes(again) and again.total is some(total) {
+    for size in 0..size_count { @promise_at_end(total, size) }
   }
+}
+
+fn Order.promise_at_end(edit self, total: Stated, size: Size) {
+  last = @rows.find_last_where(row => row.is_in(size)) else panic("every size knits the first row")
+  @rows[last].promises.push(Promise { stated: copy total, only_in: size })
+}
+
+// Returns false if the pattern gets to its limit on rows.
+fn Order.push_passes(edit self, again: Again) -> Bool {
+  for done in 0..max(again.passes.first, again.passes.others.max() else 0) {
+    if not @push_pass(again, Pass { number: done + 1, of: copy again.passes }) { return false }
+  }
+
+  true
 }
 
 fn Order.push_pass(edit self, again: Again, pass: Pass) -> Bool {

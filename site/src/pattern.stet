@@ -31,7 +31,7 @@ pub fn read_pattern(text: Str) -> Pattern {
       :cast_on(count, span) => pattern.set_cast_on(count, span)
       :heading(name) => order.begin_section(name)
       :rows(label, body) => order.add_rows(label, body)
-      :again(again) => order.repeat(again)
+      :again(again) => order.repeat(again, pattern.sizes.size)
     }
   }
 

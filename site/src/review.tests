@@ -120,6 +120,35 @@ test "the total after a repeat is checked where each size stops" {
   ]
 }
 
+test "a total is checked in a size that knits neither its repeat nor the one before" {
+  lines: List<Str> = ["Sizes: S (M)", "CO 4 (6)", "Row 1: k", "Rep row 1 0 (1) more times"]
+  expect problems(lines + ["Rep row 1 0 (1) more times. 99 (6) sts"])
+    == ["Row 1 [S] The text says 99 sts, but the row leaves 4."]
+}
+
+type Few = Int where 0 <= it <= 2
+
+// A repeat of an increase row in two sizes, and how far out each size's total is.
+data Shaping { small: Few, large: Few, small_slip: Few, large_slip: Few }
+type Shapings = List<Shaping> where it.size <= 4
+
+test "every wrong total after a repeat is listed, and no right one" (shapings: Shapings) {
+  var lines: List<Text> = ["Sizes: S (L)", "CO 4 (8)", "Row 1: kfb, k to end"]
+  var small = 5, large = 9, wrong = List<(Int, Int)>()
+  for shaping in shapings {
+    (small, large) = (small + shaping.small, large + shaping.large)
+    total = "{small + shaping.small_slip} ({large + shaping.large_slip}) sts"
+    lines.push("Rep row 1 {shaping.small} ({shaping.large}) more times. {total}")
+    if shaping.small_slip > 0 { wrong.push((lines.size, 0)) }
+    if shaping.large_slip > 0 { wrong.push((lines.size, 1)) }
+  }
+
+  pattern = read_pattern(lines.join("\n"))
+  listed = problems_in(pattern, knit_every_size(pattern))
+    .flat_map(problem => problem.sizes.map(size => (Int(problem.span.line), Int(size))))
+  expect pattern.mistakes == [] and listed.sorted() == wrong
+}
+
 test "no size is ticked while a line can't be read" {
   lines = ["CO 4 (6)", "Row 1: knit", "Now do something clever"]
   expect ticks(lines) == [false, false]
