@@ -24,6 +24,7 @@ pub fn Graded.at(self, size: Size) -> Count {
   claim every i, count in [@first] + @others {
     if i == size { result == count }
   }
+
   claim if @others.is_empty() { result == @first }
 
   if 1 <= size <= @others.size { @others[size - 1] } else { @first }
@@ -45,7 +46,7 @@ pub data Part { steps: List<Step>, extent: Extent, span: Span }
 
 pub data TooLong {}
 
-pub spec fn repeated(unit: [Written], times: Int) -> [Written] {
+pub spec fn repeated<T: Exact>(unit: [T], times: Int) -> [T] {
   if times <= 0 { [] } else { repeated(unit, times - 1) + unit }
 }
 

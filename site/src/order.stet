@@ -1,6 +1,6 @@
 // Puts the written rows in the order that they're knitted. It fills in "all WS rows", follows
 // "as row 1", lays out "repeat rows 1-4" and says which side each row falls on.
-import ./instructions { Count, Graded, Span }
+import ./instructions { Count, Graded, Span, repeated }
 import ./labels { Label }
 import ./lines { Again, Body }
 import ./row_reader { Row, Stated }
@@ -30,6 +30,9 @@ pub data Planned {
 }
 
 pub fn Planned.is_in(self, size: Size) -> Bool {
+  // Only a repeat can leave a size out. `push_passes` says which of its passes each size knits.
+  claim result or @pass is not none
+
   if @pass is some(pass) { pass.number <= pass.of.at(size) } else { true }
 }
 
@@ -114,6 +117,8 @@ pub type Order {
   is_after_repeat: Bool = false,
 }
   claim goes_on_as_below(@rows.filter(row => row.is_in(0)))
+  // A repeat or an "as row 1" finds a row by the number that it was written with.
+  claim every number, row in @placed { row.number == number }
 
 // Among one size's rows, a line with no label is a round just when the row below it is one.
 pub spec fn goes_on_as_below(rows: [Planned]) -> Bool {
@@ -186,13 +191,48 @@ pub fn Order.repeat(edit self, again: Again, size_count: Size) {
 }
 
 fn Order.promise_at_end(edit self, total: Stated, size: Size) {
+  // The total is on the last row that the size knits, and applies to that size.
+  claim any i, row in @rows {
+    row.is_in(size)
+      and (every later in i + 1..@rows.size { not @rows[later].is_in(size) })
+      and any promise in row.promises { promise.stated == total and promise.is_for(size) }
+  }
+
   last = @rows.find_last_where(row => row.is_in(size)) else panic("every size knits the first row")
   @rows[last].promises.push(Promise { stated: copy total, only_in: size })
 }
 
+// The number and the stitches of each row that a size knits.
+spec fn knitted_in(rows: [Planned], size: Size) -> [(Int, Frozen<Row>?)] {
+  rows.filter(row => row.is_in(size)).map(row => (row.number, row.row))
+}
+
+// The same for the rows that a repeat names.
+spec fn named_by(numbers: [Count], placed: Map<Int, Planned>) -> [(Int, Frozen<Row>?)] {
+  numbers.map(number => (Int(number), placed.get(number)?.row))
+}
+
 // Returns false if the pattern gets to its limit on rows.
 fn Order.push_passes(edit self, again: Again) -> Bool {
+  // Each size knits the named rows, in order, just as many more times as its own number says.
+  claim if result {
+    every size: Size {
+      knitted_in(@rows, size)
+        == knitted_in(old @rows, size)
+          + repeated(named_by(again.numbers, old @placed), again.passes.at(size))
+    }
+  }
+
+  claim result or @rows.size >= max_rows
+
   for done in 0..max(again.passes.first, again.passes.others.max() else 0) {
+    invariant identical(@placed, old @placed)
+    invariant every size: Size {
+      knitted_in(@rows, size)
+        == knitted_in(old @rows, size)
+          + repeated(named_by(again.numbers, old @placed), min(done, again.passes.at(size)))
+    }
+
     if not @push_pass(again, Pass { number: done + 1, of: copy again.passes }) { return false }
   }
 
@@ -200,7 +240,23 @@ fn Order.push_passes(edit self, again: Again) -> Bool {
 }
 
 fn Order.push_pass(edit self, again: Again, pass: Pass) -> Bool {
-  for number in again.numbers {
+  claim identical(@placed, old @placed) and (result or @rows.size >= max_rows)
+  claim if result {
+    every size: Size {
+      knitted_in(@rows, size)
+        == knitted_in(old @rows, size)
+          + if pass.number <= pass.of.at(size) { named_by(again.numbers, @placed) } else { [] }
+    }
+  }
+
+  for i, number in again.numbers {
+    invariant identical(@placed, old @placed)
+    invariant every size: Size {
+      knitted_in(@rows, size)
+        == knitted_in(old @rows, size)
+          + if pass.number <= pass.of.at(size) { named_by(again.numbers[..i], @placed) } else { [] }
+    }
+
     source = @placed.get(number) else panic("the caller has looked for these")
     row = Planned { ..source, pass: copy pass, promises: changes_promised_by(source) }
     if not @push(row, again.span) { return false }
@@ -330,6 +386,14 @@ fn Order.parity_of(self, side: Side, label: Label) -> Int {
 }
 
 fn Order.plan(edit self, number: Int, entry: Entry) -> Planned {
+  // Every size knits a written row, and "as row 1" has the very stitches of this section's row 1.
+  claim result.number == number and result.label == entry.label.span and result.pass is none
+  claim match entry.body {
+    :instructions(row) => result.row == Frozen.of(row)
+    :same_as(sources) => sources is [source, ..] and result.row == (old @placed).get(source)?.row
+    :unreadable(_) => result.row is none
+  }
+
   Label { span, is_round, side, is_implied, .. } = entry.label
   var planned = Planned {
     section: @section,
