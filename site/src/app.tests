@@ -116,6 +116,12 @@ test "stitches that are left over are drawn and counted beside the row" {
   expect [0, 1, 2].map(turn => columns_in(tab, turn, "lacking")) == [[], [7], []]
 }
 
+test "a back row's spare loops are on the right, and a row that can't be read keeps them all" {
+  tab = open_with(["Cast on 5", "Row 1: knit", "Row 2: k1, p2", "Row 3: pearl"])
+  expect symbols_in(tab, 1) == "p k k" and columns_in(tab, 1, "paper") == [0, 1, 2]
+  expect [1, 2].map(turn => columns_in(tab, turn, "spare")) == [[3, 4], [0, 1, 2, 3, 4]]
+}
+
 const uneven_in_medium: List<Str> = [
   "Sizes: S (M, L)",
   "Cast on 6 (9, 10)",

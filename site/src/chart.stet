@@ -11,6 +11,14 @@ pub data ChartRow { knitted: Knitted, offset: Int, caption: Text }
 pub data Chart { rows: List<ChartRow> = [], width: Int = 0 }
 
 pub fn strip_for(row: Knitted) -> Strip {
+  // This is what the page and the SVG file draw. A row that can't be worked has no squares, and all
+  // of its loops are left over.
+  claim if row.outcome is :worked(worked) {
+    result.shows(worked.stitches(), row.side, worked.before)
+  } else {
+    result.shows([], row.side, row.before)
+  }
+
   if row.outcome is :worked(worked) {
     squares.strip_of(worked, row.side)
   } else {
@@ -18,7 +26,19 @@ pub fn strip_for(row: Knitted) -> Strip {
   }
 }
 
+// A row that fits has nothing drawn in red, so a designer isn't sent to look for a fault in it.
+pub proof fn a_row_that_fits_has_no_red(row: Knitted) {
+  require row.fits()
+  claim if row.outcome is :worked(worked) and worked.stitches() returns _ {
+    strip_for(row).left_over.count == 0
+      and every cell in strip_for(row).cells { not cell.is_lacking }
+  }
+}
+
 pub fn chart_of(knitting: Knitting) -> Chart {
+  // The chart has each of the size's rows, in order.
+  claim result.rows.map(row => row.knitted) == knitting.rows
+
   var rows = List<ChartRow>(), loops = List.filled_by(knitting.cast_on, column => Int(column))
   var left = 0, right = 0
   for knitted in knitting.rows {

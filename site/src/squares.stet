@@ -1,7 +1,7 @@
 // One row of the chart, as it looks from the front of the fabric.
 import ./instructions { Written }
 import ./stitches { Side, Stitch }
-import ./working { Stretch, Worked }
+import ./working { Stretch, Worked, loops_used }
 
 // `index` is the stitch's place in the order of working, and `symbol` is what shows on the front.
 pub data Square { index: Size, written: Written, symbol: Stitch }
@@ -58,25 +58,69 @@ pub fn untouched(count: Int) -> Strip {
   Strip { left_over: Columns { first: 0, count }, width: count }
 }
 
+// The squares lie side by side from left to right, with a column for each loop that they make. The
+// loops that are left over fill the rest, at the end that the knitter didn't reach.
+pub spec fn Strip.is_laid_out(self, side: Side) -> Bool {
+  start = if side == :front { @left_over.count } else { 0 }
+  end = if side == :front { @width } else { @width - @left_over.count }
+  @left_over.first == (if side == :front { 0 } else { end })
+    and end == (if @cells.last() is some(last) { last.columns.end() } else { start })
+    and every i, cell in @cells {
+      cell.columns.first == (if i == 0 { start } else { @cells[i - 1].columns.end() })
+        and cell.columns.count == max(1, cell.square.written.stitch.makes())
+    }
+}
+
+spec fn Columns.end(self) -> Int { @first + @count }
+
+// What it means to be the chart of these stitches, worked on `side` with `on_needle` loops to use.
+pub spec fn Strip.shows(self, stitches: [Written], side: Side, on_needle: Int) -> Bool {
+  @is_laid_out(side)
+    and @left_over.count == max(0, on_needle - loops_used(stitches))
+    and @cells.size == stitches.size
+    and every i, cell in @cells {
+      Square { index, written, symbol } = cell.square
+      index == (if side == :front { stitches.size - 1 - i } else { i })
+        and written == stitches[index]
+        and symbol == (if side == :front { written.stitch } else { written.stitch.other_face() })
+        and cell.is_lacking == (loops_used(stitches[..index + 1]) > on_needle)
+    }
+}
+
 pub fn strip_of(worked: Worked, side: Side) -> Strip {
+  claim result.shows(worked.stitches(), side, worked.before)
+
   stitches = worked.stitches()
   workable = count_workable(stitches, worked.before)
-  width = columns_in(stitches) + worked.left_over()
 
-  var cells = List<Cell>(), column = if side == :front { worked.left_over() } else { 0 }
-  for square in squares_of(stitches, side) {
+  squares = squares_of(stitches, side)
+  start = if side == :front { worked.left_over() } else { 0 }
+  var cells = List<Cell>(), column = start
+  for done, square in squares {
+    invariant cells.size == done
+    invariant column == if cells.last() is some(last) { last.columns.end() } else { start }
+    invariant every i, cell in cells {
+      cell.square == squares[i]
+        and cell.is_lacking == (cell.square.index >= workable)
+        and cell.columns.first == (if i == 0 { start } else { cells[i - 1].columns.end() })
+        and cell.columns.count == max(1, cell.square.written.stitch.makes())
+    }
+
     columns = Columns { first: column, count: square.symbol.columns() }
     cells.push(Cell { square, columns, is_lacking: square.index >= workable })
     column += columns.count
   }
 
   left_over = Columns { first: if side == :front { 0 } else { column }, count: worked.left_over() }
+  width = if side == :front { column } else { column + left_over.count }
   Strip { cells, left_over, repeats: first_repeats(worked.stretches, side, width), width }
 }
 
 fn columns_in(stitches: [Written]) -> Int { stitches.sum(written => written.stitch.columns()) }
 
 fn count_workable(stitches: [Written], on_needle: Int) -> Int {
+  claim every i in 0..stitches.size { (i >= result) == (loops_used(stitches[..i + 1]) > on_needle) }
+
   var used = 0
   for index, written in stitches {
     used += written.stitch.uses()
