@@ -47,6 +47,8 @@ pub data Part { steps: List<Step>, extent: Extent, span: Span }
 pub data TooLong {}
 
 pub spec fn repeated<T: Exact>(unit: [T], times: Int) -> [T] {
+  claim result.size == unit.size * max(0, times)
+
   if times <= 0 { [] } else { repeated(unit, times - 1) + unit }
 }
 
@@ -73,13 +75,15 @@ pub fn repeat(unit: [Written], times: Count) -> List<Written> {
 // Every stitch of these steps in one size, in the order that they're worked.
 pub fn write_out(steps: [Step], size: Size) -> List<Written> fails TooLong {
   claim if succeeds { result == steps.flat_map(step => in_full(step, size)) }
-  claim if succeeds { result.size <= max_stitches }
+  claim fails == (steps.flat_map(step => in_full(step, size)).size > max_stitches)
 
   var all = List<Written>()
   for step in steps {
     match step {
       :stitch(written) => all.push(written)
       :repeat(inner, times) => {
+        // However long a repeat is, it doesn't count in a size that skips it.
+        if times.at(size) == 0 { continue }
         unit = write_out(inner, size)
         if unit.size * times.at(size) > max_stitches { fail TooLong {} }
         all.append(repeat(unit, times.at(size)))

@@ -54,7 +54,8 @@ spec fn waits_for_a_side(rows: [Knitted]) -> Bool {
 spec fn is_as_written(row: Knitted, size: Size) -> Bool {
   match (row.planned.row, row.outcome) {
     (some(written), :worked(worked)) => working.is_working_of(worked, written.parts, size)
-    (some(_), :too_long) | (none, :unreadable) => true
+    (some(written), :too_long) => working.is_too_long(written.parts, size, row.before)
+    (none, :unreadable) => true
     else => false
   }
 }

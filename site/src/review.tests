@@ -149,6 +149,12 @@ test "every wrong total after a repeat is listed, and no right one" (shapings: S
   expect pattern.mistakes == [] and listed.sorted() == wrong
 }
 
+test "a repeat that a size works 0 times doesn't make its row too long" {
+  row = each("k4, [k2000, k1] 0 (1) times", "[k4, [k2000, k1] 0 (1) times] once")
+  expect problems(["Sizes: S (M)", "CO 4", "Row 1: {row}"])
+    == ["Row 1 [M] This row comes to more than 2000 stitches."]
+}
+
 test "no size is ticked while a line can't be read" {
   lines = ["CO 4 (6)", "Row 1: knit", "Now do something clever"]
   expect ticks(lines) == [false, false]

@@ -29,15 +29,18 @@ fn divide(room: Int, width: Int, at_least_once: Bool) -> (Count, Misfit?) {
   (room / width, if remainder == 0 { none } else { :uneven(room, remainder) })
 }
 
+// One working of a part. It has no stitches in a size that's told to work it 0 times.
+spec fn unit_of(part: Part, size: Size) -> [Written] {
+  if part.extent is :times(times) and times.at(size) == 0 { return [] }
+  part.steps.flat_map(step => instructions.in_full(step, size))
+}
+
 // What it means to have followed `part` with `available` stitches still to work.
 pub spec fn follows(stretch: Stretch, part: Part, size: Size, available: Int) -> Bool {
-  stretch.span == part.span
-    and stretch.unit == part.steps.flat_map(step => instructions.in_full(step, size))
-    and match part.extent {
-      :times(times) => stretch.times == times.at(size) and stretch.misfit is none
-      :to_last(leaving, at_least_once) =>
-        fills(stretch, available - leaving.at(size), at_least_once)
-    }
+  stretch.span == part.span and stretch.unit == unit_of(part, size) and match part.extent {
+    :times(times) => stretch.times == times.at(size) and stretch.misfit is none
+    :to_last(leaving, at_least_once) => fills(stretch, available - leaving.at(size), at_least_once)
+  }
 }
 
 spec fn fills(stretch: Stretch, room: Int, at_least_once: Bool) -> Bool {
@@ -54,7 +57,15 @@ spec fn fills(stretch: Stretch, room: Int, at_least_once: Bool) -> Bool {
 
 fn work_part(part: Part, size: Size, available: Int) -> Stretch fails TooLong {
   require available <= max_stitches
-  claim if succeeds { follows(result, part, size, available) }
+  claim if succeeds {
+    follows(result, part, size, available) and result.times == workings(part, size, available)
+  }
+
+  claim fails == (unit_of(part, size).size > max_stitches)
+
+  if part.extent is :times(times) and times.at(size) == 0 {
+    return Stretch { unit: [], times: 0, misfit: none, span: part.span }
+  }
 
   unit = instructions.write_out(part.steps, size)
   (times, misfit) = match part.extent {
@@ -90,13 +101,63 @@ pub spec fn is_working_of(worked: Worked, parts: [Part], size: Size) -> Bool {
   }
 }
 
+// How often a part is worked. A repeat that would never end counts once.
+spec fn workings(part: Part, size: Size, available: Int) -> Int {
+  width = loops_used_by(unit_of(part, size))
+  match part.extent {
+    :times(times) => times.at(size)
+    :to_last(leaving, _) => if width > 0 { max(0, available - leaving.at(size)) / width } else { 1 }
+  }
+}
+
+spec fn loops_used_by(stitches: [Written]) -> Int { stitches.sum(written => written.stitch.uses()) }
+
+spec fn loops_made_by(stitches: [Written]) -> Int {
+  stitches.sum(written => written.stitch.makes())
+}
+
+// The loops that a row would use and make if there were no limit.
+spec fn loops_in_row(parts: [Part], size: Size, before: Int) -> (Int, Int) {
+  last = parts.last() else return (0, 0)
+  (used, made) = loops_in_row(parts[..parts.size - 1], size, before)
+  (unit, times) = (unit_of(last, size), workings(last, size, before - used))
+  (used + times * loops_used_by(unit), made + times * loops_made_by(unit))
+}
+
+// The row uses, makes or ends with over 2,000 loops, or one working of a repeat has more stitches
+// than that. The number is README.md's, so that it doesn't move with the code's.
+pub spec fn is_too_long(parts: [Part], size: Size, before: Int) -> Bool {
+  (used, made) = loops_in_row(parts, size, before)
+  used > 2000
+    or made > 2000
+    or before - used + made > 2000
+    or any part in parts { unit_of(part, size).size > 2000 }
+}
+
+proof fn later_parts_only_add(parts: [Part], size: Size, before: Int, count: Int) {
+  require 0 <= count <= parts.size
+  claim loops_in_row(parts[..count], size, before).0 <= loops_in_row(parts, size, before).0
+  claim loops_in_row(parts[..count], size, before).1 <= loops_in_row(parts, size, before).1
+
+  if count < parts.size {
+    later_parts_only_add(parts[..parts.size - 1], size, before, count)
+  }
+}
+
 pub fn work(parts: [Part], size: Size, before: Count) -> Worked fails TooLong {
   claim if succeeds {
     result.before == before and is_working_of(result, parts, size)
   }
 
+  claim fails == is_too_long(parts, size, before)
+
   var stretches = List<Stretch>(), used = 0, made = 0
-  for part in parts {
+  for i, part in parts {
+    invariant (used, made) == loops_in_row(parts[..i], size, before)
+    invariant used <= max_stitches and made <= max_stitches
+    invariant every done in parts[..i] { unit_of(done, size).size <= max_stitches }
+
+    proof later_parts_only_add(parts, size, before, i + 1)
     stretch = work_part(part, size, before - used)
     used += stretch.uses()
     made += stretch.makes()

@@ -57,3 +57,14 @@ test "a row can't grow past the limit" {
   expect work([starred([:kfb], 0)], 0, 1000).after == 2000
   expect work([starred([:kfb], 0)], 0, 1001) fails TooLong {}
 }
+
+test "a row is worked right up to the limit, on each of the counts that it limits" {
+  expect work([knit(2000)], 0, 2000).fits()
+  expect work([part([:k2tog], :times(in_every_size(1000)))], 0, 2000).after == 1000
+  expect work([part([:k2tog], :times(in_every_size(1000))), knit(1)], 0, 2000) fails TooLong {}
+
+  // The loops that are left over are still on the needle.
+  hole = part([:yarn_over], :times(in_every_size(1)))
+  expect work([hole], 0, 1999).after == 2000
+  expect work([hole], 0, 2000) fails TooLong {}
+}
