@@ -177,6 +177,13 @@ test "a rib with no star is underlined, and either mend is ticked" {
   expect tab.texts(css(".help dd")).any(tip => tip.contains("covers only the one stitch before it"))
 }
 
+test "lines that are never worked are listed and underlined" {
+  tab = open_with(["Cast on 9 sts.", "Set-up row: purl.", "RS rows: knit.", "WS rows: purl."])
+  expect tab.texts(css(".verdict")) == ["2 problems"]
+  expect tab.texts(css(".problems .place")) == ["Line 3", "Line 4"]
+  expect tab.texts(css(".editor .fault")) == ["RS rows", "WS rows"]
+}
+
 test "taking away the size that's showing falls back to the first" {
   tab = open_with(uneven_in_medium)
   tab.click("L, adds up")

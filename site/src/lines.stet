@@ -23,6 +23,8 @@ pub type Line =
   | again(Again)
 
 pub fn read_line(text: Str, number: Size, size_count: Size?) -> Line fails Mistake {
+  claim if succeeds and result is :rows(label, _) { label.span.line == number }
+
   var reader = Reader(text, number, size_count)
   if reader.is_at_end()
       or reader.eat_any(["/ /", "note :", "notes :", "yarn :", "needles :", "gauge :"]) {

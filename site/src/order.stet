@@ -104,7 +104,8 @@ data Entry { label: Label, body: Body, is_last: Bool = true }
 
 pub type Order {
   pub readonly rows: List<Planned> = [],
-  pub mistakes: List<Mistake> = [],
+  pub readonly mistakes: List<Mistake> = [],
+  pub readonly is_over_limit: Bool = false,
   section: Text = "",
   // The lines of this section, by the rows that they name. Those not yet in `placed` are waiting.
   written: Map<Int, Entry> = Map(),
@@ -117,6 +118,7 @@ pub type Order {
   is_after_repeat: Bool = false,
 }
   claim goes_on_as_below(@rows.filter(row => row.is_in(0)))
+  claim if @is_over_limit { @rows.size >= max_rows and not @mistakes.is_empty() }
   // A repeat or an "as row 1" finds a row by the number that it was written with.
   claim every number, row in @placed { row.number == number }
 
@@ -434,6 +436,7 @@ fn Order.gap(self, number: Int) -> Planned {
 fn Order.push(edit self, take planned: Planned, cause: Span) -> Bool {
   if @rows.size >= max_rows {
     @complain(cause, "A pattern can have up to {max_rows} rows.")
+    @is_over_limit = true
     return false
   }
 

@@ -196,7 +196,16 @@ fn designed(draft: Draft) -> Designer {
 test "each size has just the rows that its designer meant" (draft: Draft) {
   designer = designed(draft)
   pattern = read_pattern(designer.lines.join("\n"))
-  expect pattern.mistakes == [] and pattern.sizes.size == 3
+  expect pattern.sizes.size == 3
+
+  // The designer may never come to a row for the line that fills rows in.
+  if designer.section.has(designer.filler_line) {
+    expect pattern.mistakes == []
+  } else {
+    expect pattern.mistakes.map(mistake => Int(mistake.span.line)) == [designer.filler_line]
+    expect pattern.mistakes[0].message.contains("never worked")
+  }
+
   for size, knitting in knit_every_size(pattern) {
     expect knitting.rows.map(row => Meant {
       number: row.planned.number,

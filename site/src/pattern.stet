@@ -2,7 +2,7 @@
 // half typed.
 import ./instructions { Graded, Span }
 import ./lines { read_line }
-import ./order { Order, Planned, goes_on_as_below }
+import ./order { Order, Planned, goes_on_as_below, max_rows }
 import ./words { Mistake }
 
 pub data Pattern {
@@ -12,12 +12,32 @@ pub data Pattern {
   mistakes: List<Mistake> = [],
 }
 
+// The line has a row, or else a mistake. Past the limit on rows, one mistake stands for them all.
+spec fn Pattern.accounts_for(self, line: Int) -> Bool {
+  (any row in @rows { row.label.line == line })
+    or (any mistake in @mistakes { mistake.span.line == line })
+    or (@rows.size >= max_rows and not @mistakes.is_empty())
+}
+
 pub fn read_pattern(text: Str) -> Pattern {
   claim goes_on_as_below(result.rows.filter(row => row.is_in(0)))
 
+  // No line of instructions is passed over in silence.
+  claim every index, line_text in text.lines() {
+    if read_line(line_text, index + 1, result.sizes.size) returns :rows(_, _) {
+      result.accounts_for(index + 1)
+    }
+  }
+
   texts = text.lines()
-  var pattern = Pattern { sizes: size_names(texts) }, order = Order()
+  var pattern = Pattern { sizes: size_names(texts) }, order = Order(), labels = List<Span>()
   for index, line_text in texts {
+    invariant every done in 0..index {
+      if read_line(texts[done], done + 1, pattern.sizes.size) returns :rows(_, _) {
+        any label in labels { label.line == done + 1 }
+      }
+    }
+
     line = read_line(line_text, index + 1, pattern.sizes.size) catch mistake {
       pattern.mistakes.push(mistake)
       continue
@@ -30,7 +50,10 @@ pub fn read_pattern(text: Str) -> Pattern {
       }
       :cast_on(count, span) => pattern.set_cast_on(count, span)
       :heading(name) => order.begin_section(name)
-      :rows(label, body) => order.add_rows(label, body)
+      :rows(label, body) => {
+        labels.push(label.span)
+        order.add_rows(label, body)
+      }
       :again(again) => order.repeat(again, pattern.sizes.size)
     }
   }
@@ -43,8 +66,25 @@ pub fn read_pattern(text: Str) -> Pattern {
   }
 
   pattern.rows = order.rows
-  pattern.mistakes = (pattern.mistakes + order.mistakes).sorted_by(mistake => mistake.span.line)
+  pattern.mistakes.extend(order.mistakes)
+  if not order.is_over_limit { pattern.mistakes.append(pattern.never_worked(labels)) }
+  pattern.mistakes.sort_by(mistake => mistake.span.line)
   pattern
+}
+
+// A line such as "WS rows: purl" has no row of its own, and may find none to fill in.
+fn Pattern.never_worked(self, labels: [Span]) -> List<Mistake> {
+  claim every label in labels {
+    (any row in @rows { row.label.line == label.line })
+      or (any mistake in @mistakes { mistake.span.line == label.line })
+      or any mistake in result { mistake.span.line == label.line }
+  }
+
+  seen = Set.of(@rows.map(row => row.label.line) + @mistakes.map(mistake => mistake.span.line))
+  labels.filter(label => not seen.has(label.line)).map(label => Mistake {
+    span: label,
+    message: "This line has no row to fill in, so it's never worked. Give it a row's number, as in “Row 3 and all RS rows”.",
+  })
 }
 
 pub fn title_of(text: Str) -> Text {

@@ -1,13 +1,17 @@
 fn read(rows: [Str]) -> Pattern { read_pattern("Cast on 4 (6) sts\n" + rows.join("\n")) }
 
-// Each row's number, and the line of `rows` that its stitches are on, as in "3@1".
+// Each row's number, and the line of `rows` that its stitches are on, as in "3@1". A line that's
+// reported as never worked comes last, as in "-@2".
 fn order_of(rows: [Str], size: Size = 0) -> Text {
   pattern = read(rows)
-  if pattern.mistakes is [mistake, ..] { return mistake.message }
-  pattern.rows
+  for mistake in pattern.mistakes {
+    if not mistake.message.contains("never worked") { return mistake.message }
+  }
+
+  worked = pattern.rows
     .filter(planned => planned.is_in(size))
     .map(planned => "{planned.number}@{(planned.row?.parts[0].span.line else 0) - 1}")
-    .join(" ")
+  (worked + pattern.mistakes.map(mistake => "-@{mistake.span.line - 1}")).join(" ")
 }
 
 test "sizes are named, or else counted from the cast-on" {
@@ -33,7 +37,7 @@ test "“all WS rows” fills the gaps, and completes the last pair" {
 
 test "nothing follows a bind-off" {
   expect order_of(["Row 1: k", "WS rows: p", "Bind off."]) == "1@1 2@2 3@3"
-  expect order_of(["Even rows: p", each("Row 1: bind off", "Row 1: BO 4 (6)")]) == "1@2"
+  expect order_of(["Even rows: p", each("Row 1: bind off", "Row 1: BO 4 (6)")]) == "1@2 -@1"
   expect order_of(["Odd rows: p", "Row 2: bind off", "Rep rows 2-3"])
     == "There's no row 3 above this to repeat."
 }
@@ -57,20 +61,21 @@ test "a line with no number follows a row that's filled in, unless it names that
   rows: List<Str> = ["Odd rows: p", "Row 2: k"]
   expect order_of(rows + [each("Next row: k", "Next row (WS): k", "k")]) == "1@1 2@2 3@1 4@3"
   expect order_of(rows + ["Next row (RS): k"]) == "1@1 2@2 3@3"
-  expect order_of(["Row 1 (WS): k", "Even rows: p", "Next row (RS): k"]) == "1@1 2@3"
+  expect order_of(["Row 1 (WS): k", "Even rows: p", "Next row (RS): k"]) == "1@1 2@3 -@2"
   expect order_of(["Rnd 1: k", "Even rnds: p", "Next row (WS): k"]).starts_with("1@1 2@2 3@3")
-  expect order_of(["Rnd 1: k", "Row 2: k", "Odd rows: p", "Next row (RS): k"]) == "1@1 2@2 3@4"
+  expect order_of(["Rnd 1: k", "Row 2: k", "Odd rows: p", "Next row (RS): k"]) == "1@1 2@2 3@4 -@3"
 
   // The repeat puts row 1 on the side that it doesn't name, so row 3 would be a WS row.
   expect order_of(["Row 1 (RS): k", "Rep row 1", "Row 2: k", "Odd rows: p", "Next row (WS): k"])
-    == "1@1 1@1 2@3 3@5"
+    == "1@1 1@1 2@3 3@5 -@4"
 }
 
 test "“Next row (WS)” allows for lines with no label that are rounds" {
-  expect order_of(["Rnd 1: k", "k", "Odd rows: p", "Next row (WS): k"]) == "1@1 2@2 3@4"
-  expect order_of(["Rnd 1: k", "# Top", "k", "Even rows: p", "Next row (WS): k"]) == "1@1 1@3 2@5"
+  expect order_of(["Rnd 1: k", "k", "Odd rows: p", "Next row (WS): k"]) == "1@1 2@2 3@4 -@3"
+  expect order_of(["Rnd 1: k", "# Top", "k", "Even rows: p", "Next row (WS): k"])
+    == "1@1 1@3 2@5 -@4"
   expect order_of(["Rnd 1: k", "Row 2: k", "k", "Even rows: p", "Next row (WS): k"])
-    == "1@1 2@2 3@3 4@5"
+    == "1@1 2@2 3@3 4@5 -@4"
 
   // A row that's yet to be written is taken to be flat.
   expect order_of(["Rnd 1: k", "Row 4: k", "Odd rows: p", "Next row (RS): k", "Row 2: k"])
@@ -136,4 +141,17 @@ test "a cast-on that can't be read isn't also called missing" {
   expect read_pattern("Sizes: S (M)\nCO 4 (5, 6)\nRow 1: k").mistakes
       .map(mistake => mistake.span.line)
     == [2]
+}
+
+test "a line that fills rows in is reported if it comes too late, or another takes its rows" {
+  expect order_of(["Rows 1-2: k", "Rep rows 1-2", "WS rows: p"]) == "1@1 2@1 1@1 2@1 -@3"
+  expect order_of(["Rows 1-2: k", "WS rows: p", "# Top", "Row 1: k"]) == "1@1 2@1 1@4 -@2"
+  expect order_of(["Even rows: k", "WS rows: p", "Row 1: k"]) == "1@3 2@2 -@1"
+}
+
+test "only the limit is reported of the lines that are past it" {
+  expect read(["Rows 1-1000: k", "Row 1001: k", "Row 1002: p"]).mistakes
+      .map(mistake => mistake.message)
+    == ["A pattern can have up to 1000 rows."]
+  expect read(["Rows 1-1000: k", "WS rows: p"]).mistakes.map(mistake => mistake.span.line) == [3]
 }

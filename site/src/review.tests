@@ -370,6 +370,25 @@ test "a bind-off follows the row that completes a pair" {
   expect problems(lines) == [] and ticks(lines) == [true]
 }
 
+const never_worked = "This line has no row to fill in, so it's never worked. Give it a row's number, as in “Row 3 and all RS rows”."
+
+test "“RS rows” and “WS rows” are reported if they have no row to fill in" {
+  above = each("Set-up row: purl.", "Row 1: knit.\nRow 2: purl.")
+  lines = ["Cast on 9 sts.", above, "RS rows: knit.", "WS rows: purl."]
+  first = 2 + above.lines().size
+  expect problems(lines) == ["Line {first} [] {never_worked}", "Line {first + 1} [] {never_worked}"]
+  expect ticks(lines) == [false]
+
+  next = above.lines().size * 2 - 1
+  mended = [
+    "Cast on 9 sts.",
+    above,
+    "Row {next} and all RS rows: knit.",
+    "Row {next + 1} and all WS rows: purl.",
+  ]
+  expect numbers(mended).last() == next + 1 and problems(mended) == []
+}
+
 const fragments: List<Text> = [
   "CO 6 (7)",
   "CO 0",
@@ -484,4 +503,39 @@ test "“Bind off” adds one row right up to the limit on rows" {
   expect_one_more_row(["Cast on 2", "Odd rows: p", "Rows 1-999: k"])
   expect problems(["Cast on 2", "Rows 1-1000: k", "Bind off."])
     == ["Line 3 [] A pattern can have up to 1000 rows."]
+}
+
+// With no line that's unreadable or "as" another, each row's stitches come from its own line.
+const instructive: List<Text> = [
+  "Knit", "Bind off", "Next row: p", "Next row (WS): p", "Set-up row: p", "Row 1: k", "Row 2: p",
+  "Rows 1-2: k", "Row 3: k", "Row 4: p", "Row 2 and all WS rows: p", "RS rows: k", "WS rows: p",
+  "Odd rows: k", "Even rnds: p", "# Part", "Rep rows 1-2", "Rep row 1 0 (1) times",
+]
+
+fn expect_worked_or_reported(picked: [Text]) {
+  lines = [Text("Cast on 4 (6)")] + picked
+  pattern = read_pattern(lines.join("\n"))
+  knittings = knit_every_size(pattern)
+  found = problems_in(pattern, knittings)
+  for i, text in lines {
+    if i == 0 or text.starts_with("#") or text.starts_with("Rep") { continue }
+    here = found.filter(problem => problem.span.line == i + 1 and problem.sizes.is_empty())
+    for knitting in knittings {
+      is_worked = knitting.rows.any(row => row.planned.row?.parts[0].span.line == i + 1)
+      expect is_worked or not here.is_empty()
+      expect not (is_worked and here.any(problem => problem.message == never_worked))
+    }
+  }
+}
+
+test "each line of instructions is worked in every size, or else reported" (picks: Picks) {
+  expect_worked_or_reported(picks.map(pick => copy instructive[pick % instructive.size]))
+}
+
+test "each line is worked or reported in every pattern of three such lines" {
+  for first in instructive {
+    for second in instructive {
+      for third in instructive { expect_worked_or_reported([first, second, third]) }
+    }
+  }
 }
