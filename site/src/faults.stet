@@ -20,6 +20,9 @@ pub fn faults_of(row: Knitted, size: Size) -> List<Fault> {
   claim result.is_empty()
     == (row.fits() and is_on_stated_side(row) and has_stated_counts(row, size))
 
+  // The list of problems leaves this fault to the text's mistakes, so no other row may have it.
+  claim result.has(:unreadable) == (row.outcome is :unreadable)
+
   // Every repeat that doesn't divide is reported, with its own remainder.
   claim if row.outcome is :worked(worked) {
     every stretch in worked.stretches {

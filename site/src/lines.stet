@@ -24,6 +24,7 @@ pub type Line =
 
 pub fn read_line(text: Str, number: Size, size_count: Size?) -> Line fails Mistake {
   claim if succeeds and result is :rows(label, _) { label.span.line == number }
+  claim if succeeds and result is :sizes(names, _) { not names.is_empty() }
 
   var reader = Reader(text, number, size_count)
   if reader.is_at_end()

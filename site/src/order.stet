@@ -129,14 +129,29 @@ pub spec fn goes_on_as_below(rows: [Planned]) -> Bool {
   }
 }
 
+// Nothing is missing or unreadable, in the rows so far or in the lines that later rows come from.
+pub spec fn Order.is_all_readable(self) -> Bool {
+  (every row in @rows { row.row is not none })
+    and (every _, row in @placed { row.row is not none })
+    and (every _, entry in @written { entry.body is not :unreadable(_) })
+    and every entry in @fillers { entry.body is not :unreadable(_) }
+}
+
+// If anything is missing or unreadable, there's a mistake that says so.
+pub spec fn Order.hides_nothing(self) -> Bool { @is_all_readable() or not @mistakes.is_empty() }
+
 pub fn Order.new() -> Order { Order {} }
 
 pub fn Order.begin_section(edit self, name: Str) {
+  claim if (old self).hides_nothing() { @hides_nothing() }
+
   @place_waiting_rows()
   (@section, @written, @fillers, @placed) = (name, Map(), [], Map())
 }
 
 pub fn Order.add_rows(edit self, label: Label, body: Body) {
+  claim if (old self).hides_nothing() { @hides_nothing() }
+
   if body is :unreadable(mistake) { @mistakes.push(mistake) }
   if label.others is not none {
     if @fillers.any(filler => filler.label.others == label.others) and @placed.is_empty() {
@@ -181,6 +196,8 @@ pub fn Order.add_rows(edit self, label: Label, body: Body) {
 }
 
 pub fn Order.repeat(edit self, again: Again, size_count: Size) {
+  claim if (old self).hides_nothing() { @hides_nothing() }
+
   @place_waiting_rows(to_repeat: again.numbers)
   @is_after_repeat = true
   if again.numbers.first_where(number => not @placed.has(number)) is some(absent) {
@@ -193,6 +210,8 @@ pub fn Order.repeat(edit self, again: Again, size_count: Size) {
 }
 
 fn Order.promise_at_end(edit self, total: Stated, size: Size) {
+  claim if (old self).hides_nothing() { @hides_nothing() }
+
   // The total is on the last row that the size knits, and applies to that size.
   claim any i, row in @rows {
     row.is_in(size)
@@ -226,6 +245,7 @@ fn Order.push_passes(edit self, again: Again) -> Bool {
   }
 
   claim result or @rows.size >= max_rows
+  claim if (old self).hides_nothing() { @hides_nothing() }
 
   for done in 0..max(again.passes.first, again.passes.others.max() else 0) {
     invariant identical(@placed, old @placed)
@@ -243,6 +263,7 @@ fn Order.push_passes(edit self, again: Again) -> Bool {
 
 fn Order.push_pass(edit self, again: Again, pass: Pass) -> Bool {
   claim identical(@placed, old @placed) and (result or @rows.size >= max_rows)
+  claim if (old self).hides_nothing() { @hides_nothing() }
   claim if result {
     every size: Size {
       knitted_in(@rows, size)
@@ -274,11 +295,15 @@ fn changes_promised_by(planned: Planned) -> List<Promise> {
 
 // `to_repeat` has the rows that the next line repeats, if it does.
 pub fn Order.place_waiting_rows(edit self, to_repeat: [Count] = []) {
+  claim if (old self).hides_nothing() { @hides_nothing() }
+
   (first, last) = @waiting_range(to_repeat) else return
   if first <= 1 { @next_knitted = first }
 
   var missing = List<Planned>()
   for number in first..=last {
+    invariant if (old self).hides_nothing() { @hides_nothing() or not missing.is_empty() }
+
     entry = @entry_for(number)
     planned = if entry is some(found) { @plan(number, found) } else { @gap(number) }
     if entry is none { missing.push(planned) }

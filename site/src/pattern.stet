@@ -19,7 +19,15 @@ spec fn Pattern.accounts_for(self, line: Int) -> Bool {
     or (@rows.size >= max_rows and not @mistakes.is_empty())
 }
 
+// A pattern with no mistakes has all that it takes to check its rows.
+pub spec fn Pattern.can_be_checked(self) -> Bool {
+  not @sizes.is_empty()
+    and (@rows.is_empty() or @cast_on is not none)
+    and every row in @rows { row.row is not none }
+}
+
 pub fn read_pattern(text: Str) -> Pattern {
+  claim if result.mistakes.is_empty() { result.can_be_checked() }
   claim goes_on_as_below(result.rows.filter(row => row.is_in(0)))
 
   // No line of instructions is passed over in silence.
@@ -32,6 +40,7 @@ pub fn read_pattern(text: Str) -> Pattern {
   texts = text.lines()
   var pattern = Pattern { sizes: size_names(texts) }, order = Order(), labels = List<Span>()
   for index, line_text in texts {
+    invariant order.hides_nothing() and not pattern.sizes.is_empty()
     invariant every done in 0..index {
       if read_line(texts[done], done + 1, pattern.sizes.size) returns :rows(_, _) {
         any label in labels { label.line == done + 1 }
@@ -100,6 +109,8 @@ pub fn title_of(text: Str) -> Text {
 
 // A pattern that doesn't name its sizes has one for each number that it casts on.
 fn size_names(texts: [Str]) -> List<Text> {
+  claim not result.is_empty()
+
   var count: Size? = none
   for text in texts {
     match read_line(text, 1, none) catch _ { continue } {
