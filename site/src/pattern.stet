@@ -40,7 +40,6 @@ pub fn read_pattern(text: Str) -> Pattern {
   texts = text.lines()
   var pattern = Pattern { sizes: size_names(texts) }, order = Order(), labels = List<Span>()
   for index, line_text in texts {
-    invariant order.hides_nothing() and not pattern.sizes.is_empty()
     invariant every done in 0..index {
       if read_line(texts[done], done + 1, pattern.sizes.size) returns :rows(_, _) {
         any label in labels { label.line == done + 1 }

@@ -90,10 +90,6 @@ pub fn problems_in(pattern: Pattern, knittings: [Knitting]) -> List<Problem> {
 
   var found = List<Problem>()
   for size, knitting in knittings {
-    invariant if found.is_empty() {
-      every done in knittings[..size] { readable_rows_fit(done) }
-    }
-
     invariant every problem in found {
       any done in 0..size { problem.sizes.has(done) }
     }
@@ -132,18 +128,7 @@ fn add_size(edit found: List<Problem>, problems: [Problem], size: Size) {
     problem.sizes.has(size) or (i < (old found).size and problem == (old found)[i])
   }
 
-  for done, problem in problems {
-    invariant every words: Span {
-      every other: Size {
-        lists(found, words, other)
-          == (lists(old found, words, other) or (other == size and marks(problems[..done], words)))
-      }
-    }
-
-    invariant every i, listed in found {
-      listed.sizes.has(size) or (i < (old found).size and listed == (old found)[i])
-    }
-
+  for problem in problems {
     match found.find_where(other => is_same_but_for_size(other, problem)) {
       some(index) => found[index].sizes.push(size)
       none => found.push(problem)
@@ -163,17 +148,7 @@ fn problems_in_size(knitting: Knitting, size: Size) -> List<Problem> {
   }
 
   var found = List<Problem>()
-  for done, row in knitting.rows {
-    invariant if found.is_empty() {
-      every below in knitting.rows[..done] { below.fits() or below.outcome is :unreadable }
-    }
-
-    invariant every words: Span {
-      marks(found, words) == is_at_fault(words, knitting.rows[..done], size)
-    }
-
-    add_row(edit found, row, size)
-  }
+  for row in knitting.rows { add_row(edit found, row, size) }
 
   found
 }

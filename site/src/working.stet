@@ -155,7 +155,6 @@ pub fn work(parts: [Part], size: Size, before: Count) -> Worked fails TooLong {
   for i, part in parts {
     invariant (used, made) == loops_in_row(parts[..i], size, before)
     invariant used <= max_stitches and made <= max_stitches
-    invariant every done in parts[..i] { unit_of(done, size).size <= max_stitches }
 
     proof later_parts_only_add(parts, size, before, i + 1)
     stretch = work_part(part, size, before - used)
