@@ -4,6 +4,8 @@ import ./stitches { Stitch }
 // The page has to answer at each keystroke, so it sets a limit far above any hand-knitted row.
 pub const max_stitches = 2000
 
+pub const max_sizes = 12
+
 pub type Count = Int where 0 <= it <= max_stitches
 
 // A piece of the pattern's text. Lines count from 1, and the offsets are in that line's bytes.

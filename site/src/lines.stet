@@ -1,11 +1,9 @@
 // Reads one line of a pattern, without regard to the lines around it.
 import ./extents
-import ./instructions { Count, Graded, Span, in_every_size }
+import ./instructions { Count, Graded, Span, in_every_size, max_sizes }
 import ./labels { Label }
 import ./row_reader { Row, Stated }
 import ./words { Mistake, Reader }
-
-pub const max_sizes = 12
 
 // A row that can't be read still has its place, so that the rows above it stay on their own sides.
 pub type Body = instructions(Row) | same_as(List<Count>) | unreadable(Mistake)
@@ -74,10 +72,6 @@ fn read_sizes(reader: Reader) -> Line fails Mistake {
 fn read_cast_on(edit reader: Reader) -> Line fails Mistake {
   reader.eat(":")
   count = reader.graded()
-  if count.others.size >= max_sizes {
-    fail reader.mistake_since(0, "A pattern can have up to {max_sizes} sizes.")
-  }
-
   reader.eat("st")
   span = reader.span_since(0)
 

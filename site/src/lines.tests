@@ -53,6 +53,11 @@ test "nothing that might change the count is passed over" {
   expect mistake_in("Cast on 20 sts plus 2") == "Expected the end of the line, but found “plus”."
   expect mistake_in("Repeat rows 1-4 until it measures 10 cm").starts_with("Expected")
   expect mistake_in("Work even for a while").starts_with("Begin a row with a label")
+  expect mistake_in("Rep rows 1-2 (2 sts increased)")
+    == "After a repeat, give the number of stitches in all."
+  expect mistake_in("Row 1: repeat k2 and p2").starts_with("Expected “to end” or a number of times")
+  expect mistake_in("Row 1: *k1; rep from * 2000 times")
+    == "Nothing can be worked more than 2000 times."
   expect mistake_in("Row 1 k2") == "Expected a colon, but found “k2”."
   expect mistake_in("Row 1:") == "Expected a stitch after “:”."
   expect mistake_in("Rows 4-1: knit") == "Put the lower row first."

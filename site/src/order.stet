@@ -43,7 +43,12 @@ fn Planned.first_size(self) -> Size {
   1 + (pass.of.others.find_where(passes => pass.number <= passes) else panic("no size knits this"))
 }
 
-pub fn Promise.is_for(self, size: Size) -> Bool { @only_in is none or @only_in == size }
+pub fn Promise.is_for(self, size: Size) -> Bool {
+  // A count at the end of a row's own line is checked in every size.
+  claim if @only_in is none { result }
+
+  @only_in is none or @only_in == size
+}
 
 // As in "Row 3", or "Lace, row 3, repeat 2".
 pub fn Planned.name(self) -> Text {

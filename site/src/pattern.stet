@@ -37,12 +37,23 @@ pub fn read_pattern(text: Str) -> Pattern {
     }
   }
 
+  // Nor is a line that can't be read at all.
+  claim every index, line_text in text.lines() {
+    if read_line(line_text, index + 1, result.sizes.size) fails { not result.mistakes.is_empty() }
+  }
+
   texts = text.lines()
   var pattern = Pattern { sizes: size_names(texts) }, order = Order(), labels = List<Span>()
   for index, line_text in texts {
     invariant every done in 0..index {
       if read_line(texts[done], done + 1, pattern.sizes.size) returns :rows(_, _) {
         any label in labels { label.line == done + 1 }
+      }
+    }
+
+    invariant every done in 0..index {
+      if read_line(texts[done], done + 1, pattern.sizes.size) fails {
+        not pattern.mistakes.is_empty()
       }
     }
 

@@ -155,3 +155,18 @@ test "only the limit is reported of the lines that are past it" {
     == ["A pattern can have up to 1000 rows."]
   expect read(["Rows 1-1000: k", "WS rows: p"]).mistakes.map(mistake => mistake.span.line) == [3]
 }
+
+test "a pattern can have 12 sizes, but not 13" {
+  numbers = List.filled_by(13, i => "{i + 1}")
+  (twelve, thirteen) = ("1 ({numbers[1..12].join(", ")})", "1 ({numbers[1..].join(", ")})")
+  start = each("Sizes:", "Cast on")
+  expect read_pattern("{start} {twelve}") is Pattern { mistakes: [], sizes, .. }
+    and sizes.size == 12
+  expect read_pattern("{start} {thirteen}").mistakes.map(mistake => copy mistake.message)
+    == ["A pattern can have up to 12 sizes."]
+}
+
+test "a second list of sizes is reported, unless it's the same" {
+  expect read(["Sizes: S (M)", "Sizes: S (M)"]).mistakes == []
+  expect order_of(["Sizes: S (M)", "Sizes: M (L)"]) == "The sizes are already named above."
+}

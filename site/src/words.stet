@@ -1,7 +1,7 @@
 // Cuts a line of a pattern into words, numbers and marks, and reads along them. Letters and digits
 // are always apart, so "k2tog", "K2 tog" and "knit two together" all come out as k, 2, tog.
 import scan
-import ./instructions { Count, Graded, Span, max_stitches }
+import ./instructions { Count, Graded, Span, max_sizes, max_stitches }
 
 // Something in the text that can't be read, or that contradicts the rest.
 pub data Mistake { span: Span, message: Text }
@@ -175,6 +175,10 @@ pub fn Reader.graded(edit self) -> Graded fails Mistake {
       others.push(if @eat("-") { 0 } else { @count() })
       @eat_any([",", ";", ":"])
     }
+  }
+
+  if others.size >= max_sizes {
+    fail @mistake_since(from, "A pattern can have up to {max_sizes} sizes.")
   }
 
   if @size_count is some(sizes) and not others.is_empty() and others.size + 1 != sizes {
