@@ -26,48 +26,81 @@ It's written in Stet, whose pages are experimental. It has only been tried in Ch
 
 ## The rules, and what's proved
 
-These are proved for every pattern, from the point where its text has been read into rows.
+These are proved for every pattern. They start from what each line was read as, and stop before
+anything is drawn.
 
 - **Each row must use exactly the stitches that the row before left, in each size.** Every size is
   knitted by itself, with its own numbers. If a size gets its tick, then in each of its rows the
   stitches, written out one by one, use just the loops that the row below made. A row that doesn't
   fit always has a fault, with the exact number if stitches are left over or lacking. A row that
   fits has none, unless the text gives it the wrong count or side. (working, knitting, faults, review)
+- **"Every row adds up" is only said when it's true.** If there are rows and the list of problems
+  is empty, the text has no mistake, every size has been knitted, and each of its rows fits. Every
+  mistake is listed, and words are listed against a size just when they're at fault in that size. A
+  size has its tick just when there's no mistake and none of its rows has a fault. (review, pattern,
+  order)
 - **A repeat that doesn't divide evenly has a fault with its remainder,** even if the rest of the
   row makes up the difference. Nested repeats are written out in full and in order. (instructions,
   working, faults)
+- **Each size has its own numbers and its own rows.** It takes the number in its place in
+  "3 (4, 5)", and a list that's too short or too long is refused. Within the limit on rows, "Repeat
+  rows" gives each size the named rows, in order, as many more times as its number says. "As row 1"
+  has the very stitches of row 1. Pairing off the rows in "Rows 5-8: as rows 1-4" is only tested.
+  (instructions, words, order)
+- **No line of instructions is passed over.** A line that reads as a row has a row under its label,
+  or a mistake on that line. Past 1,000 rows, one mistake stands for all such lines. A line that
+  can't be read is a mistake. That a row has its line's stitches is only tested from end to end.
+  (pattern, order)
+- **A row is refused as too long just when it's past the limit,** and that's always a fault. It's
+  past the limit if it uses, makes or ends with over 2,000 loops, or if one working of a repeat has
+  over 2,000 stitches. A repeat that a size is told to work 0 times doesn't count. (instructions,
+  working, knitting, faults)
 - **Back rows are charted as they look from the front.** A front row's squares run from the right,
   and a back row's run from the left with each stitch's other face. So the same fabric gets the same
   symbols from either side. Flat rows take turns, and rounds are all on the front. Flat knitting
   begins on the side that its first row names. If that names none, it's a WS row after a round, and
   a RS row at the start. But such a set-up row at the start is on the other side from the flat row
-  after it, if that one names its side. (stitches, squares, order, knitting)
+  after it, if that one names its side. (stitches, squares, chart, order, knitting)
+- **The strip that's drawn for a row shows just that row.** It has a square for each stitch, placed
+  and faced as above, with no gap or overlap. The loops that are left over are exactly those that
+  the stitches don't use, at the end that the knitter didn't reach. A square is marked as lacking
+  just when the needle would run out before it's finished. The chart has each of the size's rows,
+  in order. (squares, chart)
 - **In the first size, a line with no label never turns the work after a round.** It's a round just
   when the row below it is one. Telling which lines have no label, and the other sizes, are only
   tested. (order, pattern, knitting)
 
-A row that's refused as too long is outside those proofs, except that it's always a fault. That it's
-only refused past 2,000 stitches is tested.
-
 ## What's only tested
 
-- Reading the text, and putting its rows in order. Generated rows are also followed from text to
-  counts by a plain knitter who takes one stitch at a time, and the two have to agree. The order of
-  the rows is compared with the list that a plain designer keeps while writing a generated pattern.
-  Generated patterns are also compared, in three sizes, with and without a last "Bind off".
-- Picking a size's own number out of "3 (4, 5)", which the claims rely on as the code does.
-- The table of stitches: the loops that each uses and makes, and which is the other face of which.
-  Only knit and purl are proved to be each other's.
-- Gathering the faults into the list, their wording, and the counts that they suggest.
-- Placing the squares in columns, and all that's drawn: the chart, the key, the table of counts, the
-  fabric and the SVG file. Page tests read the symbols and figures back.
+- Reading each line, and the rest of putting rows in order: their numbers, and which are filled in.
+  Generated rows are followed from text to counts by a plain knitter who takes one stitch at a time,
+  and the two have to agree. Each of three sizes is compared with the list of rows that a plain
+  designer keeps while writing a generated pattern. Generated patterns are also compared with and
+  without a last "Bind off", and searched for a line whose stitches are neither worked nor reported.
+- That a total after "Repeat rows" gets checked in every size, on generated repeats.
+- The table of stitches, whose numbers the claims take as given. A test lists the loops that every
+  stitch uses and makes, and its other face. It's proved that both faces use and make the same
+  loops, and that knit and purl are each other's.
+- The wording and order of the problems, the words that each one points at, and the counts that
+  they suggest.
+- Sliding each row over the one below, framing repeats, and all that's drawn: the verdict, the
+  chart, the key, the table of counts, the fabric and the SVG file. Page tests read the symbols and
+  figures back.
 - Selecting, saving, opening files and links.
 
 ## Where the brief was silent
 
-One question is open. If a repeat leaves the first size on a flat row and another size on a round,
-should a line with no label after it be reported? The first size decides, so it's a flat row, and
-the other size is turned although that line doesn't say "row". Both are ticked.
+Three questions are open.
+
+1. If a repeat leaves the first size on a flat row and another size on a round, should a line with
+   no label after it be reported? The first size decides, so it's a flat row, and the other size is
+   turned although that line doesn't say "row". Both are ticked.
+2. Should "RS rows" and "WS rows" add a pair of rows after a set-up row, or after rows 1 and 2? By
+   the rules below they have no row to fill in, so they're reported as never worked.
+3. Should the rest of a cast-on line be read? Whatever follows "join", "using" or "with" is taken
+   for a remark, so "Cast on 20 sts, join and knit 3 rnds" is ticked without those rounds.
+
+These are decided.
 
 - "Rep from \* 3 times" and "Repeat rows 1-4 3 times" mean 3 more. Write "3 times in all" for the
   other reading. Brackets count every working.
@@ -84,7 +117,8 @@ the other size is turned although that line doesn't say "row". Both are ticked.
   "Repeat rows" is checked where each size stops.
 - A line such as "all WS rows" or "all odd rnds" fills the gaps between its section's written rows.
   After the last of them, it adds one more row only if the new row's number is even, so that it
-  completes a pair, or if the repeat that follows names it. It adds none after a bind-off.
+  completes a pair, or if the repeat that follows names it. It adds none after a bind-off. If
+  that leaves the line with no row at all, it's reported as never worked, and no size is ticked.
 - A line with no label that binds off all the stitches comes straight after the last row that the
   text above it would have by itself. So a last "Bind off" adds one row and changes none below it,
   and after "Row 1 and all WS rows" and a last "Row 4", it's row 5.
