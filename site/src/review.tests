@@ -5,7 +5,7 @@ import ./pattern { read_pattern }
 import ./picture
 import ./yarn
 
-fn problems(lines: [Str]) -> List<Text> {
+pub fn problems(lines: [Str]) -> List<Text> {
   pattern = read_pattern(lines.join("\n"))
   problems_in(pattern, knit_every_size(pattern)).map(problem => {
     sizes = problem.sizes.map(size => copy pattern.sizes[size]).join(" ")
@@ -13,7 +13,7 @@ fn problems(lines: [Str]) -> List<Text> {
   })
 }
 
-fn ticks(lines: [Str]) -> List<Bool> {
+pub fn ticks(lines: [Str]) -> List<Bool> {
   pattern = read_pattern(lines.join("\n"))
   knittings = knit_every_size(pattern)
   List.filled_by(knittings.size, size => adds_up(pattern, knittings[size], size))
@@ -21,7 +21,7 @@ fn ticks(lines: [Str]) -> List<Bool> {
 
 fn numbers(lines: [Str]) -> List<Int> { knitted(lines).rows.map(row => row.planned.number) }
 
-fn counts(lines: [Str], size: Size = 0) -> List<Int> {
+pub fn counts(lines: [Str], size: Size = 0) -> List<Int> {
   knitted(lines, size: size).rows.map(row => Int(row.after()))
 }
 
