@@ -1,3 +1,4 @@
+import ./pattern { read_pattern }
 import ./review { counts, problems }
 
 test "“all following RS rows” doesn't decrease on the rows below its own" {
@@ -23,4 +24,64 @@ test "two lines for the same rows are reported, however they name them" {
   second = "Row 7 and all {each("odd", "RS")} rows: k2tog, k to end"
   expect problems(start + ["Row 3 and all odd rows: k", second])
     == ["Line 6 [] These rows are already written."]
+}
+
+table Reach       | words: Str {
+  all             | "all"
+  every_one       | "every"
+  all_other       | "all other"
+  every_other     | "every other"
+  all_following   | "all following"
+  every_following | "every following"
+}
+
+// A row has its own line, or none, or is where a line for the rows on its side is written.
+type Slot = written | gap | filler(reach: Reach, names_side: Bool, has_number: Bool)
+type Slots = List<Slot> where it.size <= 6
+
+// The line stands for every second row, from `first` up.
+data Offer { line: Int, first: Int }
+
+test "a row is filled in from the one line that names it, or else there's a mistake" (
+  has_repeat: Bool,
+  drawn: Slots,
+) {
+  var lines: List<Text> = ["CO 4", "Rows 1-2: k", if has_repeat { "Rep rows 1-2" } else { "" }]
+  var own = Map<Int, Int>(), offers = List<Offer>(), is_clear = true
+
+  // It ends on an even row, so that there's no pair to complete.
+  slots = [Slot.written] + drawn + List.filled(1 + drawn.size % 2, Slot.written)
+  for i, slot in slots {
+    number = 3 + i
+    if slot is :written | :filler(_, _, true) { own[number] = lines.size + 1 }
+    if slot is :written { lines.push("Row {number}: k") }
+    :filler(reach, names_side, has_number) = slot else continue
+
+    which = (if names_side { ["WS", "RS"] } else { ["even", "odd"] })[number % 2]
+    start = if has_number { "Row {number} and " } else { "" }
+    lines.push("{start}{reach.words} {which} rows: p")
+    below = if reach is :all_following | :every_following { own.keys().max() else 0 } else { 0 }
+    if reach == :every_other or offers.any(offer => offer.first % 2 == number % 2) {
+      is_clear = false
+    }
+
+    offers.push(Offer { line: lines.size, first: below + 2 - (number - below) % 2 })
+  }
+
+  meant = List
+    .filled_by(slots.size, i => 3 + i)
+    .map(
+      number => own.get(number)
+        else offers.first_where(
+          offer => offer.first <= number and offer.first % 2 == number % 2
+        )?.line
+        else 0
+    )
+  is_whole = not meant.has(0) and offers.all(offer => meant.has(offer.line))
+
+  pattern = read_pattern(lines.join("\n"))
+  expect pattern.mistakes.is_empty() == (is_clear and is_whole)
+  if pattern.mistakes.is_empty() {
+    expect pattern.rows.filter(row => row.number >= 3).map(row => Int(row.label.line)) == meant
+  }
 }
