@@ -119,6 +119,9 @@ These are decided.
   After the last of them, it adds one more row only if the new row's number is even, so that it
   completes a pair, or if the repeat that follows names it. It adds none after a bind-off. If
   that leaves the line with no row at all, it's reported as never worked, and no size is ticked.
+- "All following WS rows" fills in only above the rows that its own label numbers, or if there are
+  none, above the rows written so far. "Every other RS row" can't be read, since it may mean every
+  fourth. Two lines for the same rows are reported, unless there's a "Repeat rows" between them.
 - A line with no label that binds off all the stitches comes straight after the last row that the
   text above it would have by itself. So a last "Bind off" adds one row and changes none below it,
   and after "Row 1 and all WS rows" and a last "Row 4", it's row 5.

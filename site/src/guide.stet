@@ -44,7 +44,7 @@ pub const tips: List<Tip> = [
   tip(
     :rows,
     "Row 2 and all WS rows: purl.",
-    "Fills in the section's other rows. “Odd” and “even” work too. It's a problem if there's no row for it to fill in.",
+    "Fills in the section's other rows. “Odd” and “even” work too, and “all following” leaves out the rows below. It's a problem if there's no row for it to fill in.",
   ),
   tip(:rows, "Rows 5-8: as rows 1-4.", "Works earlier rows under new numbers."),
   tip(

@@ -11,6 +11,8 @@ pub type Others = odd | even | on_side(Side)
 pub data Label {
   numbers: List<Count> = [],
   others: Others? = none,
+  // It says "all following …", which leaves out the rows below it.
+  is_onward: Bool = false,
   is_round: Bool = false,
   side: Side? = none,
   span: Span,
@@ -80,8 +82,10 @@ fn read_side(edit reader: Reader) -> Side? {
 }
 
 fn read_others(edit reader: Reader, edit label: Label) fails Mistake {
-  reader.eat_any(["all", "every"])
-  reader.eat_any(["other", "following"])
+  from = reader.position
+  says_every_other = reader.eat("every other")
+  reader.eat_any(["all other", "all", "every", "other"])
+  label.is_onward = reader.eat("following")
   if reader.eat_any(["odd - numbered", "odd"]) {
     label.others = :odd
   } else if reader.eat_any(["even - numbered", "even"]) {
@@ -95,4 +99,10 @@ fn read_others(edit reader: Reader, edit label: Label) fails Mistake {
   }
 
   label.is_round = read_noun(edit reader)
+  if says_every_other {
+    fail reader.mistake_since(
+      from,
+      "This could mean every fourth row. List the rows, as in “Rows 1, 5 and 9”, or write “all” for “every other”.",
+    )
+  }
 }

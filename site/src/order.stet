@@ -104,8 +104,9 @@ fn first_side(rows: [Planned]) -> Side {
   }
 }
 
-// The total in "Rows 1-4: … (30 sts)" is for the last of those rows.
-data Entry { label: Label, body: Body, is_last: Bool = true }
+// The total in "Rows 1-4: … (30 sts)" is for the last of those rows. A line that fills rows in
+// leaves out any below `fills_from`.
+data Entry { label: Label, body: Body, is_last: Bool = true, fills_from: Int = 0 }
 
 pub type Order {
   pub readonly rows: List<Planned> = [],
@@ -115,6 +116,7 @@ pub type Order {
   // The lines of this section, by the rows that they name. Those not yet in `placed` are waiting.
   written: Map<Int, Entry> = Map(),
   fillers: List<Entry> = [],
+  fillers_before_repeat: Size = 0,
   placed: Map<Int, Planned> = Map(),
   // After a repeat or a heading, a designer may number on from the last row that was written, or
   // from the last that was knitted.
@@ -152,6 +154,7 @@ pub fn Order.begin_section(edit self, name: Str) {
 
   @place_waiting_rows()
   (@section, @written, @fillers, @placed) = (name, Map(), [], Map())
+  @fillers_before_repeat = 0
 }
 
 pub fn Order.add_rows(edit self, label: Label, body: Body) {
@@ -159,11 +162,8 @@ pub fn Order.add_rows(edit self, label: Label, body: Body) {
 
   if body is :unreadable(mistake) { @mistakes.push(mistake) }
   if label.others is not none {
-    if @fillers.any(filler => filler.label.others == label.others) and @placed.is_empty() {
-      return @complain(label.span, "These rows are already written.")
-    }
-
-    @fillers.push(Entry { label, body })
+    fills_from = if label.is_onward { 1 + (label.numbers.max() else @last_written()) } else { 0 }
+    @fillers.push(Entry { label, body, fills_from })
   }
 
   is_next = label.numbers.is_empty() and label.others is none
@@ -302,6 +302,7 @@ fn changes_promised_by(planned: Planned) -> List<Promise> {
 pub fn Order.place_waiting_rows(edit self, to_repeat: [Count] = []) {
   claim if (old self).hides_nothing() { @hides_nothing() }
 
+  @drop_doubled_fillers()
   (first, last) = @waiting_range(to_repeat) else return
   if first <= 1 { @next_knitted = first }
 
@@ -322,6 +323,22 @@ pub fn Order.place_waiting_rows(edit self, to_repeat: [Count] = []) {
   }
 
   (@written, @next_written) = (Map(), last + 1)
+}
+
+// A line may only take over another's rows after a repeat. This waits until rows are placed, since
+// it can take a later line to tell whether the WS rows are the even ones.
+fn Order.drop_doubled_fillers(edit self) {
+  claim if (old self).hides_nothing() { @hides_nothing() }
+
+  var taken = Set<Int>(), doubled = Set<Span>()
+  for filler in @fillers[@fillers_before_repeat..] {
+    parity = @parity_of(filler.label)
+    if taken.has(parity) { doubled.add(filler.label.span) } else { taken.add(parity) }
+  }
+
+  for span in doubled { @complain(span, "These rows are already written.") }
+  @fillers.retain(filler => not doubled.has(filler.label.span))
+  @fillers_before_repeat = @fillers.size
 }
 
 fn Order.waiting_range(self, to_repeat: [Count]) -> (Int, Int)? {
@@ -398,16 +415,22 @@ fn Order.entry_for(self, number: Int) -> Entry? {
 }
 
 fn Order.filler_for(self, number: Int) -> Entry? {
-  @fillers.last_where(filler => match filler.label.others {
-    some(:odd) => number % 2 == 1
-    some(:even) => number % 2 == 0
-    some(:on_side(side)) => number % 2 == @parity_of(side, filler.label)
-    none => false
-  })
+  @fillers.last_where(
+    filler => number >= filler.fills_from and number % 2 == @parity_of(filler.label)
+  )
 }
 
-// Whether the rows on this side have even numbers (0) or odd ones (1).
-fn Order.parity_of(self, side: Side, label: Label) -> Int {
+// Whether the rows that a line fills in have even numbers (0) or odd ones (1).
+fn Order.parity_of(self, label: Label) -> Int {
+  match label.others {
+    some(:odd) => 1
+    some(:even) => 0
+    some(:on_side(side)) => @parity_on(side, label)
+    none => panic("this line fills no rows in")
+  }
+}
+
+fn Order.parity_on(self, side: Side, label: Label) -> Int {
   if label.numbers.first() is some(number) { return number % 2 }
 
   sides = @placed.map((number, row) => (number, row.stated_side))

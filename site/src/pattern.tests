@@ -146,7 +146,12 @@ test "a cast-on that can't be read isn't also called missing" {
 test "a line that fills rows in is reported if it comes too late, or another takes its rows" {
   expect order_of(["Rows 1-2: k", "Rep rows 1-2", "WS rows: p"]) == "1@1 2@1 1@1 2@1 -@3"
   expect order_of(["Rows 1-2: k", "WS rows: p", "# Top", "Row 1: k"]) == "1@1 2@1 1@4 -@2"
-  expect order_of(["Even rows: k", "WS rows: p", "Row 1: k"]) == "1@3 2@2 -@1"
+  expect order_of(["Even rows: k", "WS rows: p", "Row 1: k"]) == "These rows are already written."
+}
+
+test "after a repeat, a line can take over the rows that another filled in" {
+  expect order_of(["Row 1: k", "WS rows: p", "Rep rows 1-2", "Row 3: k", "Even rows: k"])
+    == "1@1 2@2 1@1 2@2 3@4 4@5"
 }
 
 test "only the limit is reported of the lines that are past it" {
