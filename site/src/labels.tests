@@ -85,3 +85,13 @@ test "a row is filled in from the one line that names it, or else there's a mist
     expect pattern.rows.filter(row => row.number >= 3).map(row => Int(row.label.line)) == meant
   }
 }
+
+test "a label that names two sides isn't ticked" {
+  expect problems(["CO 4", "Row 1 (RS) and all WS rows: purl."])
+    == ["Line 2 [] This names both the RS and the WS."]
+}
+
+test "a cowl isn't turned for “Rnd 2 and all even rows”" {
+  expect problems(["CO 4", "Rnd 1: knit.", "Rnd 2 and all even rows: knit."])
+    == ["Line 3 [] This names both rows and rounds."]
+}
