@@ -1,3 +1,4 @@
+import ./lines { read_line }
 import ./pattern { read_pattern }
 import ./review { counts, problems }
 
@@ -94,4 +95,20 @@ test "a label that names two sides isn't ticked" {
 test "a cowl isn't turned for “Rnd 2 and all even rows”" {
   expect problems(["CO 4", "Rnd 1: knit.", "Rnd 2 and all even rows: knit."])
     == ["Line 3 [] This names both rows and rounds."]
+}
+
+test "a label is read just when its words agree, and then it says what they all do" {
+  sides = ["", " (RS)", " (WS)"]
+  start = each("", "Row 1", "Rnd 1", "R1")
+  own = if start.is_empty() { "" } else { "{start}{each(sides)} and " }
+  text = "{own}all {each("odd", "RS", "WS")} {each("Rows", "Rnds", "R")}{each(sides)}: k"
+
+  if (text.contains("RS") and text.contains("WS"))
+      or (text.contains("Row") and text.contains("Rnd")) {
+    expect read_line(text, 1, 1) fails Mistake { .. }
+  } else {
+    :rows(label, _) = read_line(text, 1, 1) else panic("not a row")
+    expect label.is_round == text.contains("Rnd")
+    for side in Side.all { expect (label.side == side) == text.contains(side.label()) }
+  }
 }
