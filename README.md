@@ -136,6 +136,8 @@ These are decided.
 - A line with no label is a round if the row below it is a round, also after a repeat or a heading,
   and otherwise it's a flat row. That's settled each time that it's worked. Where the sizes differ,
   the first size that knits it decides. A line labeled "Row" or "Next row" is always flat.
+- A label that names both sides, or both rows and rounds, can't be read. In "Rows 1-4 (RS)", the side
+  is that of the first row listed and of every second row from it.
 - The first row is a RS row unless it says otherwise. But if it's a set-up row (or "Row 0") that
   names no side, and the flat row after it names one, the set-up row is on the other side.
 - "BO 3" uses three stitches and makes none. The loop that's left on the right needle counts toward

@@ -22,34 +22,48 @@ pub data Label {
 
 // Returns none, having read nothing, if the line doesn't begin with a label.
 pub fn read_label(edit reader: Reader) -> Label? fails Mistake {
-  var label = Label { span: reader.span_since(0) }
+  var label = Label { span: reader.span_since(0) }, nouns = List<Noun>(), sides = List<Side?>()
   if reader.eat_any(["set - up", "set up", "setup"]) {
     label.numbers = [0]
-    label.is_round = read_noun(edit reader)
+    nouns.push(read_noun(edit reader))
   } else if reader.eat("next") {
-    label.is_round = read_noun(edit reader)
+    nouns.push(read_noun(edit reader))
   } else if reader.peek() is "row" | "rnd" | "r" {
-    label.is_round = read_noun(edit reader)
+    nouns.push(read_noun(edit reader))
     label.numbers = read_numbers(edit reader)
-    label.side = read_side(edit reader)
-    if reader.eat("and") { read_others(edit reader, edit label) }
+    sides.push(read_side(edit reader))
+    if reader.eat("and") { nouns.push(read_others(edit reader, edit label)) }
   } else if reader.peek() is "all" | "every" | "odd" | "even" | "rs" | "ws" {
-    read_others(edit reader, edit label)
+    nouns.push(read_others(edit reader, edit label))
   } else {
     return none
   }
 
-  if read_side(edit reader) is some(side) { label.side = side }
+  if label.others is some(:on_side(side)) { sides.push(side) }
+  sides.push(read_side(edit reader))
+  named = sides.filter_map(side => side)
+  if named.has(:front) and named.has(:back) {
+    fail reader.mistake_since(0, "This names both the RS and the WS.")
+  }
+
+  if nouns.has(:row) and nouns.has(:round) {
+    fail reader.mistake_since(0, "This names both rows and rounds.")
+  }
+
+  (label.side, label.is_round) = (named.first(), nouns.has(:round))
   label.span = reader.span_since(0)
   if not reader.eat_any([":", "."]) { fail reader.expected("a colon") }
   label
 }
 
-// Reads "row" or "round", and returns whether it's a round.
-pub fn read_noun(edit reader: Reader) -> Bool fails Mistake {
-  if reader.eat("rnd") { return true }
-  if not reader.eat_any(["row", "r"]) { fail reader.expected("“row” or “round”") }
-  false
+// The "R" in "R2" could stand for either.
+type Noun = row | round | either
+
+fn read_noun(edit reader: Reader) -> Noun fails Mistake {
+  if reader.eat("rnd") { return :round }
+  if reader.eat("row") { return :row }
+  if not reader.eat("r") { fail reader.expected("“row” or “round”") }
+  :either
 }
 
 // Reads "3", "1-4" or "1, 3 and 5".
@@ -81,7 +95,7 @@ fn read_side(edit reader: Reader) -> Side? {
   none
 }
 
-fn read_others(edit reader: Reader, edit label: Label) fails Mistake {
+fn read_others(edit reader: Reader, edit label: Label) -> Noun fails Mistake {
   from = reader.position
   says_every_other = reader.eat("every other")
   reader.eat_any(["all other", "all", "every", "other"])
@@ -93,16 +107,18 @@ fn read_others(edit reader: Reader, edit label: Label) fails Mistake {
   } else if reader.peek() is "rs" | "ws" {
     side = if reader.peek() == "rs" { Side.front } else { Side.back }
     reader.position += 1
-    (label.others, label.side) = (:on_side(side), side)
+    label.others = :on_side(side)
   } else {
     fail reader.expected("“RS”, “WS”, “odd” or “even”")
   }
 
-  label.is_round = read_noun(edit reader)
+  noun = read_noun(edit reader)
   if says_every_other {
     fail reader.mistake_since(
       from,
       "This could mean every fourth row. List the rows, as in “Rows 1, 5 and 9”, or write “all” for “every other”.",
     )
   }
+
+  noun
 }
