@@ -539,3 +539,10 @@ test "each line is worked or reported in every pattern of three such lines" {
     }
   }
 }
+
+test "a dash between two sizes' numbers isn't a size with none" {
+  refusal = "Put commas between the sizes' numbers. A dash stands for 0 only in a place of its own."
+  expect problems(["Cast on 20 (24-28) sts.", "Row 1: knit."]) == ["Line 1 [] {refusal}"]
+  expect problems(["Sizes: S (M, L, XL)", "CO 4", "Row 1: kfb, k", "Rep row 1 1 (2-3) more times"])
+    == ["Line 4 [] {refusal}"]
+}
