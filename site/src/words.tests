@@ -54,3 +54,26 @@ test "every token is a piece of the text" (text: Text) {
     expect text.slice(token.start, token.end)?.is_empty() == false
   }
 }
+
+type ListPiece = number(Count) | dash | comma
+type ListPieces = List<ListPiece> where 1 <= it.size <= 7
+
+test "a list has just the numbers that are written, and a 0 for a dash that's alone" (
+  pieces: ListPieces,
+) {
+  inside = pieces
+    .map(piece => match piece {
+      :number(count) => "{count}"
+      :dash => "-"
+      :comma => ","
+    })
+    .join(" ")
+
+  places = inside.trim_suffix(",").split(',').list().map(place => "{place.trim()}")
+  if places.any(place => place.is_empty() or (place.has('-') and place != "-")) {
+    expect Reader("9 ({inside})", 1, none).graded() fails Mistake { .. }
+  } else {
+    expect Reader("9 ({inside})", 1, none).graded().others.map(count => "{count}").join(" ")
+      == places.join(" ").replace("-", "0")
+  }
+}
