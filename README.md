@@ -109,6 +109,8 @@ These are decided.
 - "K2, p2 around" can't be read, since it doesn't say where the repeat begins. That goes for any
   knit or purl with a number, plain or through the back loop, that follows another instruction and
   runs straight into such words. Write "\*k2, p2; rep from \* around", or "k2, p around".
+- In a list of sizes, a dash in a place of its own stands for 0, as in "3 (-, 5)". "3 (4-5)" can't
+  be read.
 - A starred repeat is worked at least once, while "k to last 2 sts" may have nothing to do.
 - A row that doesn't fit still passes on its own increases and decreases, and one that can't be read
   passes on its count unchanged. So one slip doesn't spoil every row above it.

@@ -159,7 +159,7 @@ pub fn Reader.count(edit self) -> Count fails Mistake {
   count
 }
 
-// Reads "3", "3 (4, 5)" or "3 (4, 5) [6, 7]". A dash in the brackets stands for 0.
+// Reads "3", "3 (4, 5)" or "3 (4, 5) [6, 7]". A dash in a number's place stands for 0.
 pub fn Reader.graded(edit self) -> Graded fails Mistake {
   // No size is left to borrow another's number.
   claim if succeeds and old @size_count is some(sizes) {
@@ -172,7 +172,7 @@ pub fn Reader.graded(edit self) -> Graded fails Mistake {
   while @is_at_size_list() {
     @position += 1
     while not @eat_any([")", "]"]) {
-      others.push(if @eat("-") { 0 } else { @count() })
+      others.push(@count_in_list())
       @eat_any([",", ";", ":"])
     }
   }
@@ -189,6 +189,21 @@ pub fn Reader.graded(edit self) -> Graded fails Mistake {
   }
 
   Graded { first, others }
+}
+
+// In "20 (24-28)", the dash isn't a size.
+fn Reader.count_in_list(edit self) -> Count fails Mistake {
+  from = @position
+  if not @eat("-") { return @count() }
+  if @tokens[from - 1].text is "(" | "[" | "," | ";" | ":"
+      and @peek() is ")" | "]" | "," | ";" | ":" {
+    return 0
+  }
+
+  fail @mistake_since(
+    from,
+    "Put commas between the sizes' numbers. A dash stands for 0 only in a place of its own.",
+  )
 }
 
 // Brackets hold sizes if they hold nothing but numbers, unlike "(k1, p1)" or "(12 sts)".
