@@ -546,3 +546,14 @@ test "a dash between two sizes' numbers isn't a size with none" {
   expect problems(["Sizes: S (M, L, XL)", "CO 4", "Row 1: kfb, k", "Rep row 1 1 (2-3) more times"])
     == ["Line 4 [] {refusal}"]
 }
+
+test "a set-up row or a cast-on that's written after rows isn't quietly knitted before them" {
+  expect problems(["CO 4", "Rows 1-2: knit", "Set-up row: kfb to end", "Row 3: purl"]) == [
+    "Line 3 [] A set-up row comes first in its section. Put a heading such as “# Body” above it, or call it “Next row”.",
+  ]
+  expect counts(["CO 4", "Rows 1-2: knit", "# Body", "Set-up row: kfb to end", "Row 1: purl"])
+    == [4, 4, 8, 8]
+  expect problems(["Row 1: knit", "Cast on 5 sts", "Row 2: purl"]) == [
+    "Line 2 [] The cast-on comes before the rows. To add stitches, use “CO 3” in a labeled row.",
+  ]
+}
