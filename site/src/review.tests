@@ -557,3 +557,30 @@ test "a set-up row or a cast-on that's written after rows isn't quietly knitted 
     "Line 2 [] The cast-on comes before the rows. To add stitches, use “CO 3” in a labeled row.",
   ]
 }
+
+// Rows with numbers can be listed in any order, but a line with none has only its place to go by.
+test "unless there's a mistake, a line with no number is knitted after the rows above it" {
+  line = each(
+    "CO 4",
+    "Set-up row: p",
+    "Set-up rnd: p",
+    "Next row: p",
+    "Next row (WS): p",
+    "Knit",
+    "Bind off",
+  )
+  for first in instructive {
+    for second in instructive {
+      pattern =
+        read_pattern("{if line == "CO 4" { "" } else { "CO 4" }}\n{first}\n{second}\n{line}")
+      if not pattern.mistakes.is_empty() { continue }
+
+      // The cast-on has no turn, since it's before them all. Only a filled-in row may follow.
+      turn = pattern.rows.find_where(row => row.label.line == 4) else -1
+      for later in pattern.rows[turn + 1..] {
+        expect line != "CO 4"
+        expect [first, second][later.label.line - 2].contains("s:")
+      }
+    }
+  }
+}
