@@ -142,6 +142,8 @@ These are decided.
   is that of the first row listed and of every second row from it.
 - The first row is a RS row unless it says otherwise. But if it's a set-up row (or "Row 0") that
   names no side, and the flat row after it names one, the set-up row is on the other side.
+- Rows are knitted by their numbers, however they're listed. But a cast-on that's written after a
+  row is reported, and so is a set-up row (or "Row 0") after a numbered row of its section.
 - "BO 3" uses three stitches and makes none. The loop that's left on the right needle counts toward
   the next instruction.
 - Rows are numbered as they're written, so the numbers start again in a repeat or a section.

@@ -166,6 +166,13 @@ pub fn Order.add_rows(edit self, label: Label, body: Body) {
     @fillers.push(Entry { label, body, fills_from })
   }
 
+  if label.numbers == [0] and @last_written() > 0 {
+    return @complain(
+      label.span,
+      "A set-up row comes first in its section. Put a heading such as “# Body” above it, or call it “Next row”.",
+    )
+  }
+
   is_next = label.numbers.is_empty() and label.others is none
   numbers = if label.is_implied and body is :instructions(row) and row.binds_off_all() {
     [@make_way_for_bind_off()]

@@ -67,7 +67,7 @@ pub fn read_pattern(text: Str) -> Pattern {
       :sizes(names, span) => if names != pattern.sizes {
         pattern.complain(span, "The sizes are already named above.")
       }
-      :cast_on(count, span) => pattern.set_cast_on(count, span)
+      :cast_on(count, span) => pattern.set_cast_on(count, span, not labels.is_empty())
       :heading(name) => order.begin_section(name)
       :rows(label, body) => {
         labels.push(label.span)
@@ -137,9 +137,15 @@ fn size_names(texts: [Str]) -> List<Text> {
   }
 }
 
-fn Pattern.set_cast_on(edit self, count: Graded, span: Span) {
+fn Pattern.set_cast_on(edit self, count: Graded, span: Span, is_after_rows: Bool) {
   if @cast_on is none {
     @cast_on = count
+    if is_after_rows {
+      @complain(
+        span,
+        "The cast-on comes before the rows. To add stitches, use “CO 3” in a labeled row.",
+      )
+    }
   } else {
     @complain(span, "The stitches are already cast on. To add more, use “CO 3” in a labeled row.")
   }
