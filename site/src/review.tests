@@ -584,3 +584,10 @@ test "unless there's a mistake, a line with no number is knitted after the rows 
     }
   }
 }
+
+test "knitting on the cast-on line isn't taken for a remark" {
+  rest = each("join and knit 3 rnds", "join, k2tog", "using long-tail, then cast on 4 more")
+  expect problems(["Cast on 20 sts, {rest}.", "Rnd 1: k20."]) == [
+    "Line 1 [] Nothing else is worked on the cast-on line. Give this a row of its own, or move it to a “Note:” line.",
+  ]
+}
