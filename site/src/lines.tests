@@ -1,3 +1,6 @@
+import ./spellings { other_spellings }
+import ./stitches { Basic }
+
 fn read(text: Str) -> Line { read_line(text, 1, 3) }
 
 fn label_of(text: Str) -> Label {
@@ -63,4 +66,29 @@ test "nothing that might change the count is passed over" {
   expect mistake_in("Rows 4-1: knit") == "Put the lower row first."
   expect mistake_in("Sizes: S (S)") == "Two sizes have the same name."
   expect mistake_in("Rep rows 1-2 0 times in all") == "These rows have been worked once already."
+}
+
+const remarks: List<Text> = [
+  "and join in the round",
+  "join to knit in the round, being careful not to twist the sts",
+  "join to work in the round and place 1 stitch marker",
+  "using 4.5 mm (US 7) needles",
+  "using the long-tail cast on",
+  "using a knit cast-on",
+  "with 2 strands of color 4021, starting with a slip knot",
+]
+
+test "a cast-on can say how it's done, but not in the same line as any stitch or count" {
+  line = "Cast on 20 sts, {each(remarks)}"
+  expect read(line) is :cast_on(Graded { first: 20, .. }, _)
+
+  stitches = Basic.all
+    .flat_map(basic => other_spellings(basic) + [basic.short])
+    .filter(spelling => spelling != "CO")
+  counts: List<Text> = ["do # rows", "rib # rnds", "add # more sts", "increase #", "dec #"]
+  for words in stitches + counts + ["C4F", "2/2 RC", "work even", "work in rib"] {
+    for number in ["2", "2 (3, 4)"] {
+      expect mistake_in("{line}, then {words.replace("#", number)}").starts_with("Nothing else")
+    }
+  }
 }
