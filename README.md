@@ -97,8 +97,8 @@ Three questions are open.
    turned although that line doesn't say "row". Both are ticked.
 2. Should "RS rows" and "WS rows" add a pair of rows after a set-up row, or after rows 1 and 2? By
    the rules below they have no row to fill in, so they're reported as never worked.
-3. Should the rest of a cast-on line be read? Whatever follows "join", "using" or "with" is taken
-   for a remark, so "Cast on 20 sts, join and knit 3 rnds" is ticked without those rounds.
+3. Should a cast-on line be allowed a remark at all? Knitting in words that the page doesn't know,
+   as in "Cast on 20 sts, join and rib for 5 cm", still passes for one.
 
 These are decided.
 
@@ -109,6 +109,8 @@ These are decided.
 - "K2, p2 around" can't be read, since it doesn't say where the repeat begins. That goes for any
   knit or purl with a number, plain or through the back loop, that follows another instruction and
   runs straight into such words. Write "\*k2, p2; rep from \* around", or "k2, p around".
+- On the cast-on line, what follows "join", "using" or "with" is a remark. It can't be read if it
+  names a stitch, counts stitches or rows, or says to increase, decrease or work in a pattern.
 - In a list of sizes, a dash in a place of its own stands for 0, as in "3 (-, 5)". "3 (4-5)" can't
   be read.
 - A starred repeat is worked at least once, while "k to last 2 sts" may have nothing to do.

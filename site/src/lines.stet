@@ -3,6 +3,7 @@ import ./extents
 import ./instructions { Count, Graded, Span, in_every_size, max_sizes }
 import ./labels { Label }
 import ./row_reader { Row, Stated }
+import ./spellings
 import ./words { Mistake, Reader }
 
 // A row that can't be read still has its place, so that the rows above it stay on their own sides.
@@ -77,8 +78,41 @@ fn read_cast_on(edit reader: Reader) -> Line fails Mistake {
 
   // How to cast on, or to join, makes no difference to the count.
   reader.eat_any([".", ","])
-  if not reader.eat_any(["and join", "join", "using", "with"]) { expect_end(edit reader) }
+  if reader.eat_any(["and join", "join", "using", "with"]) { pass_remark(edit reader) }
+  expect_end(edit reader)
   :cast_on(count, span)
+}
+
+// A remark can have any words, as long as they don't ask for something to be knitted.
+fn pass_remark(edit reader: Reader) fails Mistake {
+  while not reader.is_at_end() {
+    if reader.eat_any(["k in rnd", "work in rnd", "k cast", "k - on", "sl knot"]) { continue }
+
+    from = reader.position
+    if eat_knitting(edit reader) {
+      fail reader.mistake_since(
+        from,
+        "Nothing else is worked on the cast-on line. Give this a row of its own, or move it to a “Note:” line.",
+      )
+    }
+
+    reader.position = from + 1
+  }
+}
+
+fn eat_knitting(edit reader: Reader) -> Bool fails Mistake {
+  // "Using the cable cast on" only names a method.
+  if spellings.read_stitch(edit reader) is some(named) {
+    return named.stitch != :basic(:cast_on) or named.count is not none
+  }
+
+  if not reader.is_at_number() {
+    return reader.eat_any(["work even", "work in", "inc", "increase", "dec", "decrease"])
+  }
+
+  reader.position += 1
+  while reader.eat_any([")", "]", "more", "extra"]) {}
+  reader.eat_any(["st", "row", "rnd"]) and not reader.peek().starts_with("marker")
 }
 
 fn read_again(edit reader: Reader) -> Again fails Mistake {
