@@ -591,3 +591,16 @@ test "knitting on the cast-on line isn't taken for a remark" {
     "Line 1 [] Nothing else is worked on the cast-on line. Give this a row of its own, or move it to a “Note:” line.",
   ]
 }
+
+test "“Rows 3-6: repeat rows 1-2 twice more” comes to four rows, and “once more” doesn't" {
+  lines: List<Str> = ["CO 4", "Row 1: kfb, k to end", "Row 2: purl"]
+  expect problems(lines + ["Rows 3-6: repeat rows 1-2 twice more"]) == []
+  expect problems(lines + ["Rows 3-6: repeat rows 1-2 once more"])
+    == ["Line 4 [] This doesn't come to 4 rows."]
+}
+
+test "a comma can come before each size's number of repeats" {
+  lines = ["CO 4 (6)", "Row 1: kfb, k to end", "Row 2: purl", "Repeat rows 1-2, 1 (2) more times"]
+  expect problems(lines) == []
+  expect counts(lines, size: 1) == [7, 7, 8, 8, 9, 9]
+}
