@@ -92,3 +92,22 @@ test "a cast-on can say how it's done, but not in the same line as any stitch or
     }
   }
 }
+
+test "repeated rows and their number of times read the same however they're worded" {
+  rows = each("1-2", "1 to 2", "1 and 2", "1, 2") + each("", ",")
+  wording = each("# times", "# more times", "# times more", "#x", "x#", "twice", "twice more")
+  words = "Repeat rows {rows} {wording}"
+  for (number, others) in [("2", List<Count>()), ("2 (3, 4)", [3, 4])] {
+    :again(again) = read(words.replace("#", number)) else panic("not a repeat")
+    expect again.numbers == [1, 2] and again.passes.first == 2
+    if wording.has('#') { expect again.passes.others == others }
+
+    :again(totaled) = read("Repeat rows {rows} {number} sts") else panic("not a repeat")
+    expect totaled.numbers == [1, 2] and totaled.total?.count == Graded { first: 2, others }
+  }
+
+  for last in [4, 6, 8] {
+    expect (read("Rows 3-{last}: {words.replace("#", "2")}") is :rows(_, :same_as([1, 2])))
+      == (last == 6)
+  }
+}
