@@ -103,7 +103,8 @@ Three questions are open.
 These are decided.
 
 - "Rep from \* 3 times" and "Repeat rows 1-4 3 times" mean 3 more. Write "3 times in all" for the
-  other reading. Brackets count every working.
+  other reading. Brackets count every working. In "Rows 5-12: repeat rows 1-4 twice", with or
+  without "more" or "in all", the number counts only the label's rows.
 - Without a star, brackets or "repeat", "to end" covers only the one stitch before it, as in "k2, p
   to end" or "k2, k2tog to end". So do "across", "around", "to last 2 sts" and the like.
 - "K2, p2 around" can't be read, since it doesn't say where the repeat begins. That goes for any

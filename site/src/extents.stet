@@ -2,6 +2,8 @@
 import ./instructions { Count, Extent, Graded, in_every_size, max_stitches }
 import ./words { Mistake, Reader }
 
+const in_all = ["in all", "in total", "total"]
+
 // `after_once` is for "rep from *", which is read when the stitches have been worked once already.
 pub fn read_extent(edit reader: Reader, after_once: Bool = false) -> Extent? fails Mistake {
   if read_times(edit reader, after_once) is some(times) { return :times(times) }
@@ -16,10 +18,24 @@ pub fn read_times(edit reader: Reader, after_once: Bool) -> Graded? fails Mistak
     return none
   }
 
-  if reader.eat_any(["in all", "in total", "total"]) { return times }
+  if reader.eat_any(in_all) { return times }
   if not (reader.eat("more") or says_more or after_once) { return times }
   one_more(times)
     else fail reader.mistake_since(from, "Nothing can be worked more than {max_stitches} times.")
+}
+
+// The number as it's written. In "Rows 5-12: repeat rows 1-4 twice more", the first working isn't
+// among the label's rows, so "more" adds nothing.
+pub fn read_times_under_label(edit reader: Reader) -> Graded? fails Mistake {
+  from = reader.position
+  reader.eat(",")
+  (times, _) = read_number_of_times(edit reader) else {
+    reader.position = from
+    return none
+  }
+
+  if not reader.eat("more") { reader.eat_any(in_all) }
+  times
 }
 
 fn read_number_of_times(edit reader: Reader) -> (Graded, Bool)? fails Mistake {

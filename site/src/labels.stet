@@ -84,9 +84,12 @@ pub fn read_numbers(edit reader: Reader) -> List<Count> fails Mistake {
   }
 }
 
-// In "Repeat rows 1-4, 3 times", the 3 isn't a row.
+// In "Repeat rows 1-4, 3 times", "…, 3x" or "…, 3 (4, 5) sts", the 3 isn't a row.
 fn is_at_row_number(reader: Reader) -> Bool {
-  reader.is_at_number() and reader.peek(ahead: 1) is not "times" | "more"
+  counts_something = reader.is_at_size_list(ahead: 1)
+    or reader.peek(ahead: 1) is "times" | "more" | "st"
+    or (reader.peek(ahead: 1) == "x" and not reader.is_at_number(ahead: 2))
+  reader.is_at_number() and not counts_something
 }
 
 fn read_side(edit reader: Reader) -> Side? {

@@ -149,7 +149,7 @@ fn read_body(edit reader: Reader, label: Label) -> Body fails Mistake {
   }
 
   numbers = labels.read_numbers(edit reader)
-  times = extents.read_times(edit reader, false)
+  times = extents.read_times_under_label(edit reader)
   expect_end(edit reader)
   rows = max(1, label.numbers.size)
   is_miscounted =

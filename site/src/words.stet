@@ -207,10 +207,10 @@ fn Reader.count_in_list(edit self) -> Count fails Mistake {
 }
 
 // Brackets hold sizes if they hold nothing but numbers, unlike "(k1, p1)" or "(12 sts)".
-fn Reader.is_at_size_list(self) -> Bool {
-  if @peek() is not "(" | "[" { return false }
+pub fn Reader.is_at_size_list(self, ahead: Size = 0) -> Bool {
+  if @peek(ahead: ahead) is not "(" | "[" { return false }
 
-  var ahead = 1
-  while @is_at_number(ahead: ahead) or @peek(ahead: ahead) is "-" | "," | ";" | ":" { ahead += 1 }
-  ahead > 1 and @peek(ahead: ahead) is ")" | "]"
+  var end = ahead + 1
+  while @is_at_number(ahead: end) or @peek(ahead: end) is "-" | "," | ";" | ":" { end += 1 }
+  end > ahead + 1 and @peek(ahead: end) is ")" | "]"
 }
