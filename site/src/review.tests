@@ -604,3 +604,9 @@ test "a comma can come before each size's number of repeats" {
   expect problems(lines) == []
   expect counts(lines, size: 1) == [7, 7, 8, 8, 9, 9]
 }
+
+test "a count isn't suggested if an earlier part would take up the difference, or past the limit" {
+  expect problems(["CO 20", "Row 1: k to last 5 sts, *k2, p2; rep from * to end"])
+    == ["Row 1 [One size] The 4-stitch repeat doesn't divide into 5 sts: remainder 1."]
+  expect problems(["CO 1999", "Row 1: *k3, p3*"])[0].ends_with("would fit 1998.")
+}
