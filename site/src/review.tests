@@ -610,3 +610,25 @@ test "a count isn't suggested if an earlier part would take up the difference, o
     == ["Row 1 [One size] The 4-stitch repeat doesn't divide into 5 sts: remainder 1."]
   expect problems(["CO 1999", "Row 1: *k3, p3*"])[0].ends_with("would fit 1998.")
 }
+
+const row_parts: List<Text> = [
+  "k2",
+  "yo",
+  "k to last 5 sts",
+  "p to end",
+  "*k2, p1*",
+  "*k2tog, k1* to last 2 sts",
+]
+
+test "a count near a remainder is suggested just when casting it on mends the row" {
+  row = "Row 1: {each(row_parts)}, {each(row_parts)}, {each(row_parts)}"
+  for cast_on in 0..12 {
+    for problem in problems(["CO {cast_on}", row]) {
+      (_, some(rest)) = problem.cut_text("remainder ") else continue
+      fewer = cast_on - (rest.cut('.').0.to_int() else panic("no remainder"))
+      mends = [fewer, fewer + 3].filter(count => problems(["CO {count}", row]) == [])
+      expect (rest.cut_text("would fit ").1 else ".")
+        == "{mends.map(count => "{count}").join(" or ")}."
+    }
+  }
+}
