@@ -1,10 +1,10 @@
 // What's wrong with a row in one size, and how to say so.
-import ./instructions { Span, max_stitches }
+import ./instructions { Count, Span, max_stitches }
 import ./knitting { Knitted }
 import ./order { Promise }
 import ./row_reader { Stated, Tally }
 import ./stitches { Side }
-import ./working { Misfit, Worked, loops_used }
+import ./working { Misfit, Worked, loops_used, work }
 
 pub type Fault =
   | unreadable
@@ -130,11 +130,11 @@ pub fn Fault.brief(self) -> Text {
 
 pub fn sts(count: Int) -> Text { count.with_noun("st", "sts") }
 
-pub fn Fault.explain(self, row: Knitted) -> Text {
+pub fn Fault.explain(self, row: Knitted, size: Size) -> Text {
   match self {
     :unreadable => "This row can't be read."
     :too_long => "This row comes to more than {max_stitches} stitches."
-    :repeat(:uneven(room, remainder), width, _) => "The {width}-stitch repeat doesn't divide into {sts(room)}: remainder {remainder}.{advice(row, room, width)}"
+    :repeat(:uneven(room, remainder), width, _) => "The {width}-stitch repeat doesn't divide into {sts(room)}: remainder {remainder}.{advice(row, size, remainder, width)}"
     :repeat(:no_room(lacking), _, _) =>
       "There's no room for this repeat. It needs {sts(lacking)} more."
     :repeat(:endless, _, _) => "This repeat uses no stitches, so it would never get to the end."
@@ -148,16 +148,15 @@ pub fn Fault.explain(self, row: Knitted) -> Text {
   }
 }
 
-// The nearest counts that would fit, if the remainder is all that's wrong with the row.
-fn advice(row: Knitted, room: Int, width: Int) -> Text {
-  :worked(worked) = row.outcome else return ""
-  remainder = room % width
-  if worked.left_over() != remainder
-      or worked.stretches.count(stretch => stretch.misfit is not none) > 1 {
-    return ""
-  }
-
+// The nearest counts that take away a remainder. Each is tried, since the rest of the row may not
+// suit it.
+fn advice(row: Knitted, size: Size, remainder: Int, width: Int) -> Text {
+  written = row.planned.row else panic("only a row that was read has a remainder")
   fewer = row.before - remainder
-  choices = if room < width { "{fewer + width}" } else { "{fewer} or {fewer + width}" }
-  " The row has {sts(row.before)}, and would fit {choices}."
+  choices = [fewer, fewer + width]
+    .filter_map(count => Count.of(count))
+    .filter(count => work(written.parts, size, count).fits() catch _ { false })
+    .map(count => "{count}")
+  if choices.is_empty() { return "" }
+  " The row has {sts(row.before)}, and would fit {choices.join(" or ")}."
 }

@@ -183,7 +183,7 @@ fn add_row(edit found: List<Problem>, row: Knitted, size: Size) {
 
     found.push(Problem {
       place: row.planned.name(),
-      message: fault.explain(row),
+      message: fault.explain(row, size),
       span,
       sizes: [size],
       turn: row.turn,
