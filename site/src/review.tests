@@ -632,3 +632,7 @@ test "a count near a remainder is suggested just when casting it on mends the ro
     }
   }
 }
+
+test "a total on “Rows 3 and 1” is for row 3" {
+  expect problems(["CO 4", "Rows 3 and 1: kfb, k to end (6 sts)", "Row 2: purl"]) == []
+}
