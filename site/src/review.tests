@@ -636,3 +636,11 @@ test "a count near a remainder is suggested just when casting it on mends the ro
 test "a total on “Rows 3 and 1” is for row 3" {
   expect problems(["CO 4", "Rows 3 and 1: kfb, k to end (6 sts)", "Row 2: purl"]) == []
 }
+
+test "the order in which a label lists its rows doesn't change which total is right" {
+  (a, b, c) = (each(1..=3), each(1..=3), each(1..=3))
+  if Set.of([a, b, c]).size < 3 { return }
+  for total in 4..=8 {
+    expect ticks(["CO 4", "Rows {a}, {b} and {c}: kfb, k to end ({total} sts)"]) == [total == 7]
+  }
+}
