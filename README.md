@@ -118,7 +118,8 @@ These are decided.
 - A row that doesn't fit still passes on its own increases and decreases, and one that can't be read
   passes on its count unchanged. So one slip doesn't spoil every row above it.
 - Words that go wrong in many rows are listed once for each size. The chart marks every such row.
-- A total at the end of a row is checked the first time that the row is worked. A total after
+- A total at the end of a row is checked the first time that the row is worked. On "Rows 1-4"
+  it's for the highest of those rows, and on "all WS rows" for each that's filled in. A total after
   "Repeat rows" is checked where each size stops.
 - A line such as "all WS rows" or "all odd rnds" fills the gaps between its section's written rows.
   After the last of them, it adds one more row only if the new row's number is even, so that it

@@ -183,6 +183,7 @@ pub fn Order.add_rows(edit self, label: Label, body: Body) {
   }
 
   @is_after_repeat = false
+  highest = numbers.max()
   for i, number in numbers {
     if @written.has(number) or (not @placed.is_empty() and number < @next_written) {
       return @complain(
@@ -202,7 +203,7 @@ pub fn Order.add_rows(edit self, label: Label, body: Body) {
         is_implied: label.is_implied,
       },
       body: own_body,
-      is_last: i == numbers.size - 1,
+      is_last: highest == number,
     }
   }
 }
