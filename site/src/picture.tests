@@ -27,3 +27,10 @@ test "a narrow row is set in from the edge of the picture" {
   drawn = picture(["CO 2", "Row 1: k2", "Row 2: yo, p2, yo"])
   expect drawn.contains("translate(44 76)'><g transform='translate(20 0)'>")
 }
+
+test "a page break that's pasted into a title or a heading doesn't spoil the file" {
+  knitting = knitted(["CO 2", "# Left\u{b}front", "Row 1: k2"])
+  drawn = picture_of("Fern\u{c}cowl", chart_of(knitting), key_of(knitting), 0)
+  expect drawn.contains("front") and drawn.contains("cowl")
+  expect drawn.bytes.filter(byte => byte < ' ' and byte != '\n') == []
+}
