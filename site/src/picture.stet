@@ -34,7 +34,7 @@ pub fn picture_of(heading: Str, chart: Chart, key: [KeyEntry], size: Size) -> Te
     {rows}{ruler}{entries}
     </svg>
     """
-  picture.text()
+  picture.xml()
 }
 
 fn ruler_of(chart: Chart) -> List<Html> {
