@@ -30,10 +30,11 @@ These are proved for every pattern. They start from what each line was read as, 
 anything is drawn.
 
 - **Each row must use exactly the stitches that the row before left, in each size.** Every size is
-  knitted by itself, with its own numbers. If a size gets its tick, then in each of its rows the
-  stitches, written out one by one, use just the loops that the row below made. A row that doesn't
-  fit always has a fault, with the exact number if stitches are left over or lacking. A row that
-  fits has none, unless the text gives it the wrong count or side. (working, knitting, faults, review)
+  knitted by itself, with its own numbers. If a size gets its tick, it begins with the stitches that
+  the text casts on, and in each of its rows the stitches, written out one by one, use just the
+  loops that the row below made. A row that doesn't fit always has a fault. Unless that's a repeat's,
+  it gives the exact number of stitches that are left over or lacking. A row that fits has none,
+  unless the text gives it the wrong count or side. (pattern, working, knitting, faults, review)
 - **"Every row adds up" is only said when it's true.** If there are rows and the list of problems
   is empty, the text has no mistake, every size has been knitted, and each of its rows fits. Every
   mistake is listed, and words are listed against a size just when they're at fault in that size. A
@@ -43,11 +44,11 @@ anything is drawn.
   row makes up the difference. Nested repeats are written out in full and in order. (instructions,
   working, faults)
 - **Each size has its own numbers and its own rows.** It takes the number in its place in
-  "3 (4, 5)", and a list that's too short or too long is refused. Within the limit on rows, "Repeat
-  rows" gives each size the named rows, in order, as many more times as its number says. "As row 1"
-  has the very stitches of row 1. Pairing off the rows in "Rows 5-8: as rows 1-4" is only tested.
-  (instructions, words, order)
-- **No line of instructions is passed over.** A line that reads as a row has a row under its label,
+  "3 (4, 5)", and a list that's too short or too long is refused. When "Repeat rows" is laid out
+  within the limit on rows, each size gets the named rows, in order, as many more times as its number
+  says. "As row 1" has the very stitches of row 1. That every "Repeat rows" line does get laid out is
+  only tested, and so is pairing off the rows in "Rows 5-8: as rows 1-4". (instructions, words, order)
+- **No row's line is passed over.** A line that reads as a row has a row under its label,
   or a mistake on that line. Past 1,000 rows, one mistake stands for all such lines. A line that
   can't be read is a mistake. That a row has its line's stitches is only tested from end to end.
   (pattern, order)

@@ -41,6 +41,16 @@ pub fn faults_of(row: Knitted, size: Size) -> List<Fault> {
     }
   }
 
+  // And they're always reported as such, unless a repeat that doesn't fit is the cause.
+  claim if row.outcome is :worked(worked)
+      and worked.stretches.all(stretch => stretch.misfit is none) {
+    (worked.used >= worked.before or result.has(:left_over(worked.left_over())))
+      and (worked.used <= worked.before or result.has(:lacking(worked.lacking())))
+  }
+
+  // A row that has some other fault isn't called too long.
+  claim result.has(:too_long) == (row.outcome is :too_long)
+
   var faults: List<Fault> = match row.outcome {
     :unreadable => [:unreadable]
     :too_long => [:too_long]

@@ -42,6 +42,13 @@ pub fn read_pattern(text: Str) -> Pattern {
     if read_line(line_text, index + 1, result.sizes.size) fails { not result.mistakes.is_empty() }
   }
 
+  // Unless there's a mistake, the knitting begins with the very stitches that the text casts on.
+  claim every index, line_text in text.lines() {
+    if read_line(line_text, index + 1, result.sizes.size) returns :cast_on(count, _) {
+      result.cast_on == count or not result.mistakes.is_empty()
+    }
+  }
+
   texts = text.lines()
   var pattern = Pattern { sizes: size_names(texts) }, order = Order(), labels = List<Span>()
   for index, line_text in texts {
@@ -54,6 +61,12 @@ pub fn read_pattern(text: Str) -> Pattern {
     invariant every done in 0..index {
       if read_line(texts[done], done + 1, pattern.sizes.size) fails {
         not pattern.mistakes.is_empty()
+      }
+    }
+
+    invariant every done in 0..index {
+      if read_line(texts[done], done + 1, pattern.sizes.size) returns :cast_on(count, _) {
+        pattern.cast_on == count or not pattern.mistakes.is_empty()
       }
     }
 
