@@ -95,6 +95,14 @@ test "each size repeats rows its own number of times" {
   expect order_of(rows, size: 1) == "1@1 2@2 1@1 2@2 1@1 2@2 3@4"
 }
 
+test "a repeat of any length is laid out in full" {
+  length = each(1, 9, 24, 333)
+  (rows, again) = ("Rows 1-{length}: k", "Rep rows 1-{length} 1 (2) more times")
+  once = order_of([rows])
+  expect order_of([rows, again], size: 0) == "{once} {once}"
+  expect order_of([rows, again], size: 1) == "{once} {once} {once}"
+}
+
 test "after a repeat, the numbers can go on from the rows that were knitted" {
   expect order_of(["Row 1: k", "Row 2: p", "Rep rows 1-2 twice", "Row 7: k"])
     == "1@1 2@2 1@1 2@2 1@1 2@2 7@4"
@@ -135,6 +143,7 @@ test "a row that can't be read keeps its place" {
 
 test "a second “all WS rows” doesn't silently replace the first" {
   expect order_of(["Row 1: k", "WS rows: p", "WS rows: k"]) == "These rows are already written."
+  expect order_of(["Even rows: k", "WS rows: p", "Row 1: k"]) == "These rows are already written."
 }
 
 test "a cast-on that can't be read isn't also called missing" {
@@ -143,10 +152,9 @@ test "a cast-on that can't be read isn't also called missing" {
     == [2]
 }
 
-test "a line that fills rows in is reported if it comes too late, or another takes its rows" {
+test "a line that fills rows in is reported if it comes too late" {
   expect order_of(["Rows 1-2: k", "Rep rows 1-2", "WS rows: p"]) == "1@1 2@1 1@1 2@1 -@3"
   expect order_of(["Rows 1-2: k", "WS rows: p", "# Top", "Row 1: k"]) == "1@1 2@1 1@4 -@2"
-  expect order_of(["Even rows: k", "WS rows: p", "Row 1: k"]) == "These rows are already written."
 }
 
 test "after a repeat, a line can take over the rows that another filled in" {

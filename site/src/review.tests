@@ -439,7 +439,7 @@ const mixed: List<Text> = [
   "Knit", "k2, ?", "Bind off", "Next rnd: k", "Next row: p", "Next row (WS): p", "Rnd 1: k",
   "Row 2: p", "Rnd 4: as rnd 1", "Set-up rnd: k", "Odd rnds: p", "Even rows: k", "RS rows: k",
   "WS rows: p", "# Part", "Rep rows 1-2", "Rep rnd 1 0 (1, 2) times", "Rep rnds 1-2 0 (0, 2) times",
-  "Rep rows 2-3 1 (0, 1) times",
+  "Rep rows 2-3 1 (0, 1) times", "All following WS rows: p", "Row 3 and all following odd rows: k",
 ]
 
 type Picks = List<u8> where it.size <= 12
