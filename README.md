@@ -78,12 +78,14 @@ anything is drawn.
   and the two have to agree. Each of three sizes is compared with the list of rows that a plain
   designer keeps while writing a generated pattern. Generated patterns are also compared with and
   without a last "Bind off", and searched for a line whose stitches are neither worked nor reported.
+- Which rows each "all WS rows" or "all following odd rows" fills in, on generated sections. Labels,
+  lists of sizes, numbers of repeats and remarks on a cast-on are each tried in many wordings.
 - That a total after "Repeat rows" gets checked in every size, on generated repeats.
 - The table of stitches, whose numbers the claims take as given. A test lists the loops that every
   stitch uses and makes, and its other face. It's proved that both faces use and make the same
   loops, and that knit and purl are each other's.
 - The wording and order of the problems, the words that each one points at, and the counts that
-  they suggest.
+  they suggest. The row is worked on each such count before it's offered.
 - Sliding each row over the one below, framing repeats, and all that's drawn: the verdict, the
   chart, the key, the table of counts, the fabric and the SVG file. Page tests read the symbols and
   figures back.
@@ -91,7 +93,7 @@ anything is drawn.
 
 ## Where the brief was silent
 
-Three questions are open.
+These questions are open.
 
 1. If a repeat leaves the first size on a flat row and another size on a round, should a line with
    no label after it be reported? The first size decides, so it's a flat row, and the other size is
@@ -100,6 +102,19 @@ Three questions are open.
    the rules below they have no row to fill in, so they're reported as never worked.
 3. Should a cast-on line be allowed a remark at all? Knitting in words that the page doesn't know,
    as in "Cast on 20 sts, join and rib for 5 cm", still passes for one.
+4. Should a row on an empty needle be reported? After "Bind off", "Row 1: knit" uses all 0 stitches,
+   so a second piece with no cast-on of its own can be ticked.
+5. Does "twice" end a repeat that's in plain words? It does, so "repeat k2tog, yo twice, ssk to end"
+   is read as "[k2tog, yo] twice, ssk to end", and can be ticked. It could be refused as unclear.
+6. Should rows be filled in after a repeat whose length differs by size? If "Row 7" follows a repeat
+   that ends on row 4 in the first size and row 6 in another, both get rows 5 and 6 from "all RS
+   rows" and "all WS rows", and are ticked. It could be reported.
+7. Should "WS rows" go by the side that the work is really on? If nothing in its section names a
+   side, it means the even rows. So after a border of three rows it's reported, until row 1 says WS.
+8. Is a total on "Row 1 and all RS rows" meant for row 1 alone? It's checked on each of those rows,
+   so it's reported if they increase.
+9. Should patterns have a second copy? A browser that's killed can lose its last minute of saves.
+   If what's saved is damaged, the page sets it aside and opens the example without a word.
 
 These are decided.
 
