@@ -644,3 +644,18 @@ test "the order in which a label lists its rows doesn't change which total is ri
     expect ticks(["CO 4", "Rows {a}, {b} and {c}: kfb, k to end ({total} sts)"]) == [total == 7]
   }
 }
+
+test "a slip in a row's side doesn't make a filled-in row go missing" {
+  expect problems(["CO 4", "WS rows: p", "Row 3 (RS): k", "Row 1 (WS): k", "Row 2: k"]) == [
+    "Row 3 [One size] The text says RS, but this row falls on the WS.",
+    "Row 4 [One size] The text says WS, but this row falls on the RS.",
+  ]
+  expect_worked_or_reported([
+    "Knit",
+    "RS rows: k",
+    "Even rnds: p",
+    "Knit",
+    "Next row (WS): p",
+    "Row 2 and all WS rows: p",
+  ])
+}
