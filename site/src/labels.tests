@@ -112,3 +112,16 @@ test "a label is read just when its words agree, and then it says what they all 
     for side in Side.all { expect (label.side == side) == text.contains(side.label()) }
   }
 }
+
+test "“WS rows” fills in all the even gaps or all the odd ones, whatever sides the others name" {
+  sides = ["", " (RS)", " (WS)"]
+  (a, b) = (each(1..=6), each(1..=6))
+  if a == b { return }
+
+  text = "CO 4\nWS rows: p\nRow {a}{each(sides)}: k\nRow {b}{each(sides)}: k\nRow 9: k"
+  rows = read_pattern(text).rows
+  filled = rows.filter(row => row.row?.parts[0].span.line == 2).map(row => row.number)
+  gaps = rows.map(row => row.number).filter(number => not [a, b, 9].has(number))
+  expect [0, 1].any(parity => filled == gaps.filter(number => number % 2 == parity))
+  expect rows.size == if filled.has(10) { 10 } else { 9 }
+}
