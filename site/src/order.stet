@@ -314,11 +314,13 @@ pub fn Order.place_waiting_rows(edit self, to_repeat: [Count] = []) {
   (first, last) = @waiting_range(to_repeat) else return
   if first <= 1 { @next_knitted = first }
 
+  // Each row's line is chosen first, since placing a row can change which ones "WS rows" means.
+  entries = List.filled_by(last + 1 - first, i => @entry_for(first + i))
   var missing = List<Planned>()
-  for number in first..=last {
+  for i, entry in entries {
     invariant if (old self).hides_nothing() { @hides_nothing() or not missing.is_empty() }
 
-    entry = @entry_for(number)
+    number = first + i
     planned = if entry is some(found) { @plan(number, found) } else { @gap(number) }
     if entry is none { missing.push(planned) }
     @placed[number] = planned
