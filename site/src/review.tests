@@ -659,3 +659,23 @@ test "a slip in a row's side doesn't make a filled-in row go missing" {
     "Row 2 and all WS rows: p",
   ])
 }
+
+test "a double yarn over doesn't end a repeat in plain words" {
+  lines = each(
+    ["Cast on 12 sts.", "Row 1: repeat k2tog, yo twice, ssk to end."],
+    ["Cast on 14 sts.", "Row 1: k1, repeat k2tog, yarn over twice and ssk to the last stitch, k1."],
+  )
+  expect knitted(lines).rows.map(only => only.outcome is :unreadable) == [true]
+  expect problems(lines) is [problem] and problem.contains("brackets")
+  expect ticks(lines) == [false]
+}
+
+test "a repeat in plain words is still ticked if it's clear where it ends" {
+  row = each(
+    "repeat [k2tog, yo twice, ssk] to end",
+    "k2, repeat yo and k2tog 3 times, k to end",
+    "repeat k1, p1 twice, then repeat yo, k2tog to end",
+  )
+  lines = ["Cast on 12 sts.", "Row 1: {row}."]
+  expect ticks(lines) == [true] and counts(lines) == [12]
+}
