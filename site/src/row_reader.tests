@@ -168,6 +168,50 @@ test "“to end” covers just the stitch before it, unless that could be the en
   }
 }
 
+// A repeat in plain words that ends with a number of times, and the same with brackets.
+const counted: List<(Text, Text)> = [
+  ("repeat k2tog, yo twice", "[k2tog, yo] twice"),
+  ("k1, repeat yo and ssk 2 (3, 4) times", "k1, [yo and ssk] 2 (3, 4) times"),
+  ("repeat [k1, p1] x3", "[k1, p1] x3"),
+  ("repeat yo once more", "[yo] once more"),
+  ("*p1, repeat k1, yo twice* twice", "*p1, [k1, yo] twice* twice"),
+]
+
+test "after a counted repeat in plain words, only a bare knit or purl or a repeat runs on" {
+  (in_words, in_brackets) = each(counted)
+  between = each(",", "and k1,", "then [k1, p1] twice,", "; k to last 9 sts,")
+  stitches = Basic.all.flat_map(basic => spellings.other_spellings(basic) + [basic.short])
+  for spelling in stitches + ["knit", "purl", "C4F", "2/2 RC"] {
+    stitch = spelling.replace("#", "2")
+    for ending in endings {
+      words = "{stitch} {ending}"
+      if stitch is "k" | "p" | "knit" | "purl" {
+        expect outline("{in_words} {between} {words}") == outline("{in_brackets} {between} {words}")
+      } else {
+        mistake = mistake_in("{in_words} {between} {words}")
+        expect mistake.starts_with("{words}: ") and mistake.contains("brackets")
+      }
+    }
+  }
+
+  for later in ["[ssk]", "(k2, p2)", "*ssk*", "*ssk; rep from *", "repeat ssk", "repeat k2, p2"] {
+    for ending in endings + ["twice"] {
+      rest = "{between} {later} {ending}"
+      expect outline("{in_words} {rest}") == outline("{in_brackets} {rest}")
+    }
+  }
+
+  // These have no “to end” that could be the repeat's.
+  for last in ["ssk twice", "k2", "knit", "bind off"] {
+    expect outline("{in_words} {between} {last}") == outline("{in_brackets} {between} {last}")
+  }
+}
+
+test "a stitch can run on before a counted repeat in plain words, or after one that isn't counted" {
+  expect outline("ssk to last 4 sts, repeat k1, p1 twice") == "[ssk]>4 [k p]x2"
+  expect outline("repeat k1, p1 to last 4 sts, ssk to end") == "[k p]>>4 [ssk]>0"
+}
+
 const pieces: List<Text> = [
   "k", "p", "2", "0", "tog", "yo", "*", "**", "[", "]", "(", ")", ",", "rep", "from", "to", "last",
   "end", "sts", "times", "more", "x", "/", "RC", "c", "f", "-", "é",
