@@ -104,16 +104,14 @@ These questions are open.
    as in "Cast on 20 sts, join and rib for 5 cm", still passes for one.
 4. Should a row on an empty needle be reported? After "Bind off", "Row 1: knit" uses all 0 stitches,
    so a second piece with no cast-on of its own can be ticked.
-5. Does "twice" end a repeat that's in plain words? It does, so "repeat k2tog, yo twice, ssk to end"
-   is read as "[k2tog, yo] twice, ssk to end", and can be ticked. It could be refused as unclear.
-6. Should rows be filled in after a repeat whose length differs by size? If "Row 7" follows a repeat
+5. Should rows be filled in after a repeat whose length differs by size? If "Row 7" follows a repeat
    that ends on row 4 in the first size and row 6 in another, both get rows 5 and 6 from "all RS
    rows" and "all WS rows", and are ticked. It could be reported.
-7. Should "WS rows" go by the side that the work is really on? If nothing in its section names a
+6. Should "WS rows" go by the side that the work is really on? If nothing in its section names a
    side, it means the even rows. So after a border of three rows it's reported, until row 1 says WS.
-8. Is a total on "Row 1 and all RS rows" meant for row 1 alone? It's checked on each of those rows,
+7. Is a total on "Row 1 and all RS rows" meant for row 1 alone? It's checked on each of those rows,
    so it's reported if they increase.
-9. Should patterns have a second copy? A browser that's killed can lose its last minute of saves.
+8. Should patterns have a second copy? A browser that's killed can lose its last minute of saves.
    If what's saved is damaged, the page sets it aside and opens the example without a word.
 
 These are decided.
@@ -126,6 +124,11 @@ These are decided.
 - "K2, p2 around" can't be read, since it doesn't say where the repeat begins. That goes for any
   knit or purl with a number, plain or through the back loop, that follows another instruction and
   runs straight into such words. Write "\*k2, p2; rep from \* around", or "k2, p around".
+- "Repeat k2tog, yo twice, ssk to end" can't be read, and needs brackets. After a repeat in plain
+  words that ends with a number of times, even one inside another repeat, no later stitch of the row
+  can run "to end", "to last 2 sts" or the like. A plain knit or purl with no number still can ("k
+  tbl" and "BO" can't), and so can a later repeat with a star, brackets or "repeat". So "repeat
+  k2tog, yo twice, k to end" is read as "[k2tog, yo] twice, k to end".
 - On the cast-on line, what follows "join", "using" or "with" is a remark. It can't be read if it
   names a stitch, counts stitches or rows, or says to increase, decrease or work in a pattern.
 - In a list of sizes, a dash in a place of its own stands for 0, as in "3 (-, 5)". "3 (4-5)" can't

@@ -85,7 +85,7 @@ pub const tips: List<Tip> = [
   tip(
     :repeats,
     "knit two, then repeat yarn over and knit two together to end",
-    "Plain words work as well.",
+    "Plain words work as well. If such a repeat has “twice” or “3 times” inside it, give it brackets: “repeat [k2tog, yo twice, ssk] to end”.",
   ),
   tip(
     :repeats,

@@ -2,6 +2,7 @@
 import ./extents { read_extent }
 import ./instructions { Extent, Graded, Part, Span, Step, Written, in_every_size }
 import ./spellings
+import ./stitches { Basic }
 import ./words { Mistake, Reader }
 
 // What the designer says the count is, at the end of a row.
@@ -76,14 +77,24 @@ fn read_part(edit reader: Reader, depth: Int, previous: read Part? = none) -> Pa
   (part, form) = read_stitch_or_group(edit reader, depth)
   extent_from = reader.position
   if read_extent(edit reader) is some(extent) {
-    if form is :could_end_rib(stitch) and extent is :to_last(_, _) and previous is some(before) {
-      fail unclear_repeat(reader, before, stitch, reader.span_since(extent_from))
+    if extent is :to_last(_, _) and previous is some(before) {
+      // In "repeat k2tog, yo twice, ssk to end", "twice" may be the yo's and "to end" the repeat's.
+      if reader.is_past_counted_repeat and form is not :group | :needs_number(:knit | :purl) {
+        fail reader.mistake_since(
+          from,
+          "It isn't clear whether this is part of the repeat before it. Show that with brackets, as in “repeat [k2tog, yo twice, ssk] to end”, or with no “repeat”, “[k2tog, yo] twice, ssk to end”.",
+        )
+      }
+
+      if form is :could_end_rib(stitch) {
+        fail unclear_repeat(reader, before, stitch, reader.span_since(extent_from))
+      }
     }
 
     return extended(part, extent, reader.span_since(from))
   }
 
-  if form is not :needs_number { return part }
+  if form is not :needs_number(_) { return part }
 
   // "Knit" with nothing after it means all that's left.
   if not is_finished(reader) { fail reader.expected("how many stitches, or “to end”") }
@@ -111,12 +122,13 @@ fn is_finished(reader: Reader) -> Bool fails Mistake {
 
 // A stitch such as "k" that was written with no number can't do without one. A knit or purl that
 // has its number, as in "p2", could be the end of a rib.
-type Form = needs_number | could_end_rib(Written) | other
+type Form = needs_number(Basic) | could_end_rib(Written) | group | other
 
 fn form_of(written: Written, has_number: Bool) -> Form {
-  match (written.stitch, has_number) {
-    (:basic(:knit | :purl | :bind_off | :cast_on), false) => :needs_number
-    (:basic(:knit | :purl | :knit_twisted | :purl_twisted), true) => :could_end_rib(written)
+  :basic(basic) = written.stitch else return :other
+  match (basic, has_number) {
+    (:knit | :purl | :bind_off | :cast_on, false) => :needs_number(basic)
+    (:knit | :purl | :knit_twisted | :purl_twisted, true) => :could_end_rib(written)
     else => :other
   }
 }
@@ -141,7 +153,7 @@ fn read_stitch_or_group(edit reader: Reader, depth: Int) -> (Part, Form) fails M
   reader.position += 1
   steps = read_steps(edit reader, close, depth + 1)
   if not reader.eat(close) { fail reader.expected("“{close}”") }
-  (Part { steps, extent: once, span: reader.span_since(from) }, :other)
+  (Part { steps, extent: once, span: reader.span_since(from) }, :group)
 }
 
 // Reads the inside of a repeat, up to its closing mark or to "rep from".
@@ -215,6 +227,7 @@ fn read_in_words(edit reader: Reader, depth: Int) -> Part fails Mistake {
     steps.append(as_steps(part))
     skip_separators(edit reader)
     if read_extent(edit reader) is some(extent) {
+      if extent is :times(_) { reader.is_past_counted_repeat = true }
       return Part { steps, extent: at_least_once(extent), span: reader.span_since(from) }
     }
 

@@ -1,5 +1,3 @@
-import ./stitches { Basic }
-
 fn read(text: Str) -> Row {
   var reader = Reader(text, 1, 3)
   read_row(edit reader)
