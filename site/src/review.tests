@@ -679,3 +679,39 @@ test "a repeat in plain words is still ticked if it's clear where it ends" {
   lines = ["Cast on 12 sts.", "Row 1: {row}."]
   expect ticks(lines) == [true] and counts(lines) == [12]
 }
+
+const bound_off: List<Str> = ["Cast on 8 sts.", "Row 1: knit.", "Bind off.", "# Sleeve"]
+const empty_needle = "There are no stitches on the needle."
+
+test "a sleeve with no stitches isn't ticked" {
+  expect problems(bound_off + ["Row 1: knit."]) == ["Sleeve, row 1 [One size] {empty_needle}"]
+  expect ticks(bound_off + ["Row 1: knit."]) == [false]
+}
+
+test "a row on an empty needle keeps just the problem that it already has" {
+  (row, problem) = each(
+    ("Row 1: k4.", "The row needs 4 sts, but the needle has 0, which is 4 short."),
+    ("Row 1: *k1, p1; rep from *", "There's no room for this repeat. It needs 2 sts more."),
+    ("Row 1: knit (8 sts)", "The text says 8 sts, but the row leaves 0."),
+    ("Row 1 (WS): knit", "The text says WS, but this row falls on the RS."),
+  )
+  expect problems(bound_off + [row]) == ["Sleeve, row 1 [One size] {problem}"]
+}
+
+test "a row can cast on to an empty needle" {
+  lines = bound_off + ["Row 1: CO 5.", "Row 2: purl."]
+  expect ticks(lines) == [true] and counts(lines) == [8, 0, 5, 5]
+}
+
+test "an empty needle is reported in just the sizes that run out" {
+  lines = [
+    "Sizes: S (M)",
+    "Cast on 6 (9) sts.",
+    "Row 1: BO 3, k to end.",
+    "Row 2: purl.",
+    "Row 3: BO 3, k to end.",
+    "Row 4: purl.",
+  ]
+  expect problems(lines) == ["Row 4 [S] {empty_needle}"]
+  expect ticks(lines) == [false, true] and counts(lines, size: 1) == [6, 6, 3, 3]
+}
