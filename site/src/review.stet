@@ -30,6 +30,13 @@ pub fn adds_up(pattern: Pattern, knitting: Knitting, size: Size) -> Bool {
     pattern.mistakes.is_empty() and knitting.rows.all(row => row.fits())
   }
 
+  // Each row of a ticked size has something in it to knit.
+  claim if result {
+    every row in knitting.rows {
+      row.outcome is :worked(worked) and not worked.stitches().is_empty()
+    }
+  }
+
   // Any fault takes the tick away, and a size isn't denied it without a cause.
   claim result == (pattern.mistakes.is_empty() and not has_a_fault(knitting, size))
 
