@@ -34,7 +34,11 @@ anything is drawn.
   the text casts on, and in each of its rows the stitches, written out one by one, use just the
   loops that the row below made. A row that doesn't fit always has a fault. Unless that's a repeat's,
   it gives the exact number of stitches that are left over or lacking. A row that fits has none,
-  unless the text gives it the wrong count or side. (pattern, working, knitting, faults, review)
+  unless the text gives it the wrong count or side, or it has no stitches. (pattern, working,
+  knitting, faults, review)
+- **A size is never ticked if one of its rows has no stitches in it.** A row that has none to work,
+  and makes none, has a fault in just the sizes where that happens. It's that the needle is empty,
+  just when the row has no other fault. (faults, review)
 - **"Every row adds up" is only said when it's true.** If there are rows and the list of problems
   is empty, the text has no mistake, every size has been knitted, and each of its rows fits. Every
   mistake is listed, and words are listed against a size just when they're at fault in that size. A
@@ -102,16 +106,14 @@ These questions are open.
    the rules below they have no row to fill in, so they're reported as never worked.
 3. Should a cast-on line be allowed a remark at all? Knitting in words that the page doesn't know,
    as in "Cast on 20 sts, join and rib for 5 cm", still passes for one.
-4. Should a row on an empty needle be reported? After "Bind off", "Row 1: knit" uses all 0 stitches,
-   so a second piece with no cast-on of its own can be ticked.
-5. Should rows be filled in after a repeat whose length differs by size? If "Row 7" follows a repeat
+4. Should rows be filled in after a repeat whose length differs by size? If "Row 7" follows a repeat
    that ends on row 4 in the first size and row 6 in another, both get rows 5 and 6 from "all RS
    rows" and "all WS rows", and are ticked. It could be reported.
-6. Should "WS rows" go by the side that the work is really on? If nothing in its section names a
+5. Should "WS rows" go by the side that the work is really on? If nothing in its section names a
    side, it means the even rows. So after a border of three rows it's reported, until row 1 says WS.
-7. Is a total on "Row 1 and all RS rows" meant for row 1 alone? It's checked on each of those rows,
+6. Is a total on "Row 1 and all RS rows" meant for row 1 alone? It's checked on each of those rows,
    so it's reported if they increase.
-8. Should patterns have a second copy? A browser that's killed can lose its last minute of saves.
+7. Should patterns have a second copy? A browser that's killed can lose its last minute of saves.
    If what's saved is damaged, the page sets it aside and opens the example without a word.
 
 These are decided.
@@ -152,6 +154,8 @@ These are decided.
   and after "Row 1 and all WS rows" and a last "Row 4", it's row 5.
 - A row that does nothing but bind off, such as "Bind off 9 sts", is taken to bind off all the
   stitches, and has a fault if its number is wrong. "BO 2, k to end" and "BO to last st" aren't.
+- After "Bind off", "Row 1: knit" is reported, since there are no stitches on the needle. A row that
+  makes some, such as "Row 1: CO 5", can follow.
 - A "Next row" line, or any other with no label, is a written row, so a row that's due to be filled
   in comes before it. There are two exceptions:
   - If it names the side of the row that would be filled in, it takes that row's place. Every round

@@ -184,6 +184,14 @@ test "lines that are never worked are listed and underlined" {
   expect tab.texts(css(".editor .fault")) == ["RS rows", "WS rows"]
 }
 
+test "a row on an empty needle is marked in the size that runs out" {
+  tab = open_with(["Sizes: S (M)", "Cast on 3 (5)", "Row 1: BO 3, k to end", "Row 2: purl"])
+  expect tab.is_visible("S, has problems") and tab.is_visible("M, adds up")
+  expect tab.texts(css(".problems .message")) == ["There are no stitches on the needle."]
+  expect tab.texts(css(".editor .fault")) == ["Row 2"]
+  expect tab.texts(css("{row(1)} .fault")) == ["no stitches"]
+}
+
 test "taking away the size that's showing falls back to the first" {
   tab = open_with(uneven_in_medium)
   tab.click("L, adds up")

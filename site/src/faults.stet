@@ -14,11 +14,15 @@ pub type Fault =
   | lacking(Int)
   | miscounted(tally: Tally, stated: Int, actual: Int, span: Span)
   | wrong_side(stated: Side)
+  | empty_needle
 
 pub fn faults_of(row: Knitted, size: Size) -> List<Fault> {
   // No row that doesn't fit goes unreported, and no good row is complained of.
-  claim result.is_empty()
-    == (row.fits() and is_on_stated_side(row) and has_stated_counts(row, size))
+  claim result.is_empty() == (is_right(row, size) and not is_idle(row))
+
+  // An empty needle is reported just when the row has no other fault.
+  claim result.has(:empty_needle) == (is_right(row, size) and is_idle(row))
+  claim if result.has(:empty_needle) { result.size == 1 }
 
   // The list of problems leaves this fault to the text's mistakes, so no other row may have it.
   claim result.has(:unreadable) == (row.outcome is :unreadable)
@@ -63,8 +67,16 @@ pub fn faults_of(row: Knitted, size: Size) -> List<Fault> {
   }
 
   if row.planned.stated_side is some(side) and side != row.side { faults.push(:wrong_side(side)) }
+  if faults.is_empty() and row.before == 0 and row.after() == 0 { return [:empty_needle] }
   faults
 }
+
+spec fn is_right(row: Knitted, size: Size) -> Bool {
+  row.fits() and is_on_stated_side(row) and has_stated_counts(row, size)
+}
+
+// The row has no stitches to work, and leaves none.
+spec fn is_idle(row: Knitted) -> Bool { row.before == 0 and row.after() == 0 }
 
 spec fn is_on_stated_side(row: Knitted) -> Bool {
   row.planned.stated_side is none or row.planned.stated_side == row.side
@@ -135,6 +147,7 @@ pub fn Fault.brief(self) -> Text {
     :lacking(count) => "{count} short"
     :miscounted(_, stated, _, _) => "text says {stated}"
     :wrong_side(stated) => "text says {stated.label()}"
+    :empty_needle => "no stitches"
   }
 }
 
@@ -155,6 +168,7 @@ pub fn Fault.explain(self, row: Knitted, size: Size) -> Text {
     :miscounted(tally, stated, _, _) => "The text says {sts(stated)} {tally.name}, but the row goes from {row.before} to {row.after()}."
     :wrong_side(stated) =>
       "The text says {stated.label()}, but this row falls on the {row.side.label()}."
+    :empty_needle => "There are no stitches on the needle."
   }
 }
 
