@@ -715,3 +715,28 @@ test "an empty needle is reported in just the sizes that run out" {
   expect problems(lines) == ["Row 4 [S] {empty_needle}"]
   expect ticks(lines) == [false, true] and counts(lines, size: 1) == [6, 6, 3, 3]
 }
+
+const stockinette: List<Str> = [
+  "Sizes: S (M)",
+  "Cast on 8 (10) sts.",
+  "Row 1 and all RS rows: knit.",
+  "Row 2 and all WS rows: purl.",
+]
+
+fn lengths(lines: [Str]) -> List<Int> { [0, 1].map(size => Int(counts(lines, size: size).size)) }
+
+test "a larger size doesn't gain rows before “Row 7”" {
+  lines = stockinette + ["Repeat rows 1-2 1 (2) more times.", "Row 7: k2tog, k to end."]
+  expect problems(lines) is [problem]
+    and problem.starts_with("Line 6 [] ")
+    and problem.contains("“Next row”")
+    and problem.contains("heading")
+  expect ticks(lines) == [false, false]
+}
+
+test "a row after a repeat is still ticked if it's clear which rows come before it" {
+  (times, label, rows) =
+    each(("1 (2)", "Next row (RS)", [6, 8]), ("1 (2)", "Row 3", [6, 8]), ("1 (1)", "Row 7", [8, 8]))
+  lines = stockinette + ["Repeat rows 1-2 {times} more times.", "{label}: k2tog, k to end."]
+  expect ticks(lines) == [true, true] and lengths(lines) == rows
+}
