@@ -213,3 +213,53 @@ test "each size has just the rows that its designer meant" (draft: Draft) {
     }) == designer.meant[size]
   }
 }
+
+// The rest of this file is about a designer who skips row numbers after repeats.
+type Skip = Int where 0 <= it <= 8
+type Heading = absent | starts_again | numbers_on
+
+// One or two repeats of the last pair of rows, and then a written row that skips some numbers.
+data Stage { first: Passes, second: Passes?, heading: Heading, skip: Skip }
+type Stages = List<Stage> where it.size <= 4
+
+test "rows aren't filled in by one size's count while the sizes are on different rows" (
+  stages: Stages,
+) {
+  pair: List<Text> = ["Row 1 and all odd rows: k", "Row 2 and all even rows: p"]
+  var lines = [Text("Cast on 4 (6, 8)")] + pair, unclear = List<Int>()
+
+  // The last row that's written, and the row that each size has reached by counting from row 1.
+  var written = 2, reached: List<Int> = [2, 2, 2]
+  for stage in stages {
+    for passes in [some(stage.first), stage.second].filter_map(drawn => drawn) {
+      Passes { small, medium, large } = passes
+      lines.push("Repeat rows {written - 1}-{written} {small} ({medium}, {large}) more times")
+      for size, times in [small, medium, large] { reached[size] += 2 * times }
+    }
+
+    match stage.heading {
+      :absent => {}
+      :starts_again => (lines, written, reached) = (lines + ["# Part"] + pair, 2, [2, 2, 2])
+      :numbers_on => lines.extend(["# Part", "Odd rows: k", "Even rows: p"])
+    }
+
+    number = written + 1 + stage.skip
+    filled = number - 1 - (if number > reached[0] { reached[0] } else { written })
+    lines.push("Row {number}: k")
+    if stage.heading == :absent and filled > 1 and Set.of(reached).size > 1 {
+      unclear.push(lines.size)
+    }
+
+    // A gap between two written rows is the same in every size, so it can be of any length.
+    written = number + 4 - number % 2
+    lines.push("Row {written}: p")
+    for edit row in reached { row += filled + 1 + written - number }
+  }
+
+  expect read_pattern(lines.join("\n")).mistakes.map(mistake => Int(mistake.span.line)) == unclear
+}
+
+test "repeats that bring the sizes back to one row number can be followed by any gap" {
+  lines = "CO 4 (6)\nOdd rows: k\nEven rows: p\nRep rows 1-2 1 (2) times\nRep row 2 2 (0) times"
+  expect read_pattern("{lines}\nRow 11: k").mistakes == []
+}
