@@ -84,6 +84,8 @@ anything is drawn.
   without a last "Bind off", and searched for a line whose stitches are neither worked nor reported.
 - Which rows each "all WS rows" or "all following odd rows" fills in, on generated sections. Labels,
   lists of sizes, numbers of repeats and remarks on a cast-on are each tried in many wordings.
+- That rows aren't filled in while repeats have left the sizes on different rows, on generated
+  repeats, headings and gaps.
 - That a total after "Repeat rows" gets checked in every size, on generated repeats.
 - The table of stitches, whose numbers the claims take as given. A test lists the loops that every
   stitch uses and makes, and its other face. It's proved that both faces use and make the same
@@ -106,14 +108,11 @@ These questions are open.
    the rules below they have no row to fill in, so they're reported as never worked.
 3. Should a cast-on line be allowed a remark at all? Knitting in words that the page doesn't know,
    as in "Cast on 20 sts, join and rib for 5 cm", still passes for one.
-4. Should rows be filled in after a repeat whose length differs by size? If "Row 7" follows a repeat
-   that ends on row 4 in the first size and row 6 in another, both get rows 5 and 6 from "all RS
-   rows" and "all WS rows", and are ticked. It could be reported.
-5. Should "WS rows" go by the side that the work is really on? If nothing in its section names a
+4. Should "WS rows" go by the side that the work is really on? If nothing in its section names a
    side, it means the even rows. So after a border of three rows it's reported, until row 1 says WS.
-6. Is a total on "Row 1 and all RS rows" meant for row 1 alone? It's checked on each of those rows,
+5. Is a total on "Row 1 and all RS rows" meant for row 1 alone? It's checked on each of those rows,
    so it's reported if they increase.
-7. Should patterns have a second copy? A browser that's killed can lose its last minute of saves.
+6. Should patterns have a second copy? A browser that's killed can lose its last minute of saves.
    If what's saved is damaged, the page sets it aside and opens the example without a word.
 
 These are decided.
@@ -146,6 +145,11 @@ These are decided.
   After the last of them, it adds one more row only if the new row's number is even, so that it
   completes a pair, or if the repeat that follows names it. It adds none after a bind-off. If
   that leaves the line with no row at all, it's reported as never worked, and no size is ticked.
+- After repeats that leave the sizes on different row numbers, at most one row may be filled in
+  before the section's next written row. Otherwise that row's line is reported, and no size is
+  ticked. A size's row number counts all that it has knitted since the numbers last began again. The
+  one row is filled in for every size, and a gap after a heading isn't limited, so where it's
+  allowed, a number that goes on from the knitted rows still goes by the first size.
 - "All following WS rows" fills in only above the rows that its own label numbers, or if there are
   none, above the rows written so far. "Every other RS row" can't be read, since it may mean every
   fourth. Two lines for the same rows are reported, unless there's a "Repeat rows" between them.

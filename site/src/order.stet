@@ -122,6 +122,8 @@ pub type Order {
   // from the last that was knitted.
   next_written: Int = 1,
   next_knitted: Int = 1,
+  // The rows that repeats have added to each size, since the numbers last began again.
+  added_by_repeats: Map<Size, Int> = Map(),
   is_after_repeat: Bool = false,
 }
   claim goes_on_as_below(@rows.filter(row => row.is_in(0)))
@@ -215,6 +217,10 @@ pub fn Order.repeat(edit self, again: Again, size_count: Size) {
   @is_after_repeat = true
   if again.numbers.first_where(number => not @placed.has(number)) is some(absent) {
     return @complain(again.span, "There's no row {absent} above this to repeat.")
+  }
+
+  for size in 0..size_count {
+    @added_by_repeats.get_or_insert(size, 0) += again.numbers.size * again.passes.at(size)
   }
 
   if @push_passes(again) and again.total is some(total) {
@@ -312,7 +318,8 @@ pub fn Order.place_waiting_rows(edit self, to_repeat: [Count] = []) {
 
   @drop_doubled_fillers()
   (first, last) = @waiting_range(to_repeat) else return
-  if first <= 1 { @next_knitted = first }
+  @check_gap_after_repeat(first)
+  if first <= 1 { (@next_knitted, @added_by_repeats) = (first, Map()) }
 
   // Each row's line is chosen first, since placing a row can change which ones "WS rows" means.
   entries = List.filled_by(last + 1 - first, i => @entry_for(first + i))
@@ -349,6 +356,24 @@ fn Order.drop_doubled_fillers(edit self) {
   for span in doubled { @complain(span, "These rows are already written.") }
   @fillers.retain(filler => not doubled.has(filler.label.span))
   @fillers_before_repeat = @fillers.size
+}
+
+// Every size gets the same rows filled in from `first`, which is wrong for some if they're on
+// different rows. One row is allowed, since it may only bring the work to the right side.
+fn Order.check_gap_after_repeat(edit self, first: Int) {
+  claim if (old self).hides_nothing() { @hides_nothing() }
+
+  // A section's rows are first placed at a repeat.
+  if @placed.is_empty() or Set.of(@added_by_repeats.values()).size <= 1 { return }
+  next = @written.keys().min() else return
+  filled =
+    List.filled_by(next - first, i => first + i).count(number => @filler_for(number) is not none)
+  if filled > 1 {
+    @complain(
+      @written[next].label.span,
+      "The repeats leave the sizes on different rows, so it isn't clear which rows come before this one. Call it “Next row” or “Next rnd”, or put a heading above it and number from 1 again.",
+    )
+  }
 }
 
 fn Order.waiting_range(self, to_repeat: [Count]) -> (Int, Int)? {
