@@ -740,3 +740,25 @@ test "a row after a repeat is still ticked if it's clear which rows come before 
   lines = stockinette + ["Repeat rows 1-2 {times} more times.", "{label}: k2tog, k to end."]
   expect ticks(lines) == [true, true] and lengths(lines) == rows
 }
+
+const ends_differently: List<Str> = [
+  "Sizes: S (M)",
+  "Cast on 8 (10) sts.",
+  "Row 1: knit.",
+  "Rnd 2: knit.",
+  "Row 3: purl.",
+  "Repeat rnds 2-2 0 (1) more times.",
+]
+
+test "a larger size isn't turned after a round by a line with no label" {
+  lines = ends_differently + ["Knit."]
+  expect problems(lines) is [problem]
+    and problem.starts_with("Line 7 [] ")
+    and problem.contains("label")
+  expect ticks(lines) == [false, false]
+}
+
+test "“Next row” is ticked whether a size comes to it from a round or a row" {
+  lines = ends_differently + ["Next row: knit."]
+  expect ticks(lines) == [true, true] and lengths(lines) == [4, 5]
+}
