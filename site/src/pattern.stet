@@ -29,6 +29,9 @@ pub spec fn Pattern.can_be_checked(self) -> Bool {
 pub fn read_pattern(text: Str) -> Pattern {
   claim if result.mistakes.is_empty() { result.can_be_checked() }
   claim goes_on_as_below(result.rows.filter(row => row.is_in(0)))
+  claim if result.mistakes.is_empty() {
+    every size in 0..result.sizes.size { goes_on_as_below(result.rows.filter(row => row.is_in(size))) }
+  }
 
   // No line of instructions is passed over in silence.
   claim every index, line_text in text.lines() {

@@ -474,6 +474,41 @@ test "a row is a round if its label says so, or if it has none and follows a rou
   }
 }
 
+fn expect_reported_just_where_sizes_disagree(lines: [Text]) {
+  pattern = read_pattern(lines.join("\n"))
+
+  // For each working of a line with no label, whether each size that knits it has a round below.
+  var below = Map<(Size, Size), Set<Bool>>()
+  for knitting in knit_every_size(pattern) {
+    for i, row in knitting.rows {
+      line = row.planned.label.line
+      if lines[line - 1].has(':') { continue }
+      below.get_or_insert((line, row.turn), Set())
+        .add(i > 0 and knitting.rows[i - 1].planned.is_round)
+    }
+  }
+
+  disputed = Set.of(below.keys().filter(key => below[key].size > 1).map(key => key.0))
+  reported = pattern.mistakes.filter(mistake => mistake.message.contains("Give it a label"))
+  expect reported.map(mistake => mistake.span.line) == disputed.map(line => line).sorted()
+}
+
+test "a line with no label is reported just when its sizes disagree on the row below" (
+  picks: Picks,
+) {
+  expect_reported_just_where_sizes_disagree(mixed_lines(picks))
+}
+
+test "each two mixed lines are tried after a row, a round and a line with no label" {
+  start: List<Text> = ["Cast on 4 (6, 8)", each("Rnd 1: k\nKnit\nRow 3: p", "Knit\nRnd 2: k")]
+  for first in mixed {
+    for second in mixed {
+      lines = (start + [first, second]).join("\n").lines().map(line => Text(line))
+      expect_reported_just_where_sizes_disagree(lines)
+    }
+  }
+}
+
 // Even a pattern that has problems keeps them as they were, and gains none.
 fn expect_one_more_row(lines: [Text]) {
   before = read_pattern(lines.join("\n"))
