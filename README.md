@@ -71,9 +71,11 @@ anything is drawn.
   the stitches don't use, at the end that the knitter didn't reach. A square is marked as lacking
   just when the needle would run out before it's finished. The chart has each of the size's rows,
   in order. (squares, chart)
-- **In the first size, a line with no label never turns the work after a round.** It's a round just
-  when the row below it is one. Telling which lines have no label, and the other sizes, are only
-  tested. (order, pattern, knitting)
+- **In every ticked size, a line with no label is a round just when the row below it is one.** So it
+  never turns the work after a round. Each size's rows are checked for this whenever the text is
+  read, and it's proved that no size is ticked if the check fails. Telling which lines have no label,
+  and that just those on which the sizes disagree are reported, are only tested. (order, pattern,
+  knitting, review)
 
 ## What's only tested
 
@@ -101,18 +103,15 @@ anything is drawn.
 
 These questions are open.
 
-1. If a repeat leaves the first size on a flat row and another size on a round, should a line with
-   no label after it be reported? The first size decides, so it's a flat row, and the other size is
-   turned although that line doesn't say "row". Both are ticked.
-2. Should "RS rows" and "WS rows" add a pair of rows after a set-up row, or after rows 1 and 2? By
+1. Should "RS rows" and "WS rows" add a pair of rows after a set-up row, or after rows 1 and 2? By
    the rules below they have no row to fill in, so they're reported as never worked.
-3. Should a cast-on line be allowed a remark at all? Knitting in words that the page doesn't know,
+2. Should a cast-on line be allowed a remark at all? Knitting in words that the page doesn't know,
    as in "Cast on 20 sts, join and rib for 5 cm", still passes for one.
-4. Should "WS rows" go by the side that the work is really on? If nothing in its section names a
+3. Should "WS rows" go by the side that the work is really on? If nothing in its section names a
    side, it means the even rows. So after a border of three rows it's reported, until row 1 says WS.
-5. Is a total on "Row 1 and all RS rows" meant for row 1 alone? It's checked on each of those rows,
+4. Is a total on "Row 1 and all RS rows" meant for row 1 alone? It's checked on each of those rows,
    so it's reported if they increase.
-6. Should patterns have a second copy? A browser that's killed can lose its last minute of saves.
+5. Should patterns have a second copy? A browser that's killed can lose its last minute of saves.
    If what's saved is damaged, the page sets it aside and opens the example without a word.
 
 These are decided.
@@ -167,8 +166,9 @@ These are decided.
   - Straight after a line such as "Repeat rows 1-4", it's the very next row. "Rows 5-8: repeat rows
     1-4" doesn't count, since those are written rows.
 - A line with no label is a round if the row below it is a round, also after a repeat or a heading,
-  and otherwise it's a flat row. That's settled each time that it's worked. Where the sizes differ,
-  the first size that knits it decides. A line labeled "Row" or "Next row" is always flat.
+  and otherwise it's a flat row. That's settled each time that it's worked. If the sizes that knit
+  it disagree, the line is reported and no size is ticked, even if it's "Bind off". It's then charted
+  as the first of those sizes has it. A line labeled "Row" or "Next row" is always flat.
 - A label that names both sides, or both rows and rounds, can't be read. In "Rows 1-4 (RS)", the side
   is that of the first row listed and of every second row from it.
 - The first row is a RS row unless it says otherwise. But if it's a set-up row (or "Row 0") that

@@ -55,7 +55,7 @@ pub const tips: List<Tip> = [
   tip(
     :rows,
     "Knit.",
-    "A line with no label is the next row, and is a round if the row below it is one. To change from rounds to rows, label it “Row” or “Next row”.",
+    "A line with no label is the next row, and is a round if the row below it is one. To change from rounds to rows, label it “Row” or “Next row”. It also needs a label if only some sizes have a round below it.",
   ),
   tip(
     :rows,

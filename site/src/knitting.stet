@@ -90,8 +90,9 @@ fn outcome_of(planned: Planned, size: Size, before: Count) -> Outcome {
 }
 
 // After a round, a line with no label never has the knitter turn the work.
-pub proof fn only_a_label_turns_a_round(knitting: Knitting, plan: [Planned], i: Size) {
-  require knitting.is_of(plan, 0) and goes_on_as_below(plan.filter(planned => planned.is_in(0)))
+pub proof fn only_a_label_turns_a_round(knitting: Knitting, plan: [Planned], size: Size, i: Size) {
+  require knitting.is_of(plan, size)
+    and goes_on_as_below(plan.filter(planned => planned.is_in(size)))
   require 0 < i < knitting.rows.size
   claim if knitting.rows[i - 1].planned.is_round and knitting.rows[i].planned.is_unlabeled {
     knitting.rows[i].side == knitting.rows[i - 1].side

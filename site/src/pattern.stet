@@ -26,11 +26,15 @@ pub spec fn Pattern.can_be_checked(self) -> Bool {
     and every row in @rows { row.row is not none }
 }
 
+pub spec fn Pattern.goes_on_as_below_in(self, size: Size) -> Bool {
+  goes_on_as_below(@rows.filter(row => row.is_in(size)))
+}
+
 pub fn read_pattern(text: Str) -> Pattern {
   claim if result.mistakes.is_empty() { result.can_be_checked() }
   claim goes_on_as_below(result.rows.filter(row => row.is_in(0)))
   claim if result.mistakes.is_empty() {
-    every size in 0..result.sizes.size { goes_on_as_below(result.rows.filter(row => row.is_in(size))) }
+    every size in 0..result.sizes.size { result.goes_on_as_below_in(size) }
   }
 
   // No line of instructions is passed over in silence.
@@ -102,9 +106,35 @@ pub fn read_pattern(text: Str) -> Pattern {
 
   pattern.rows = order.rows
   pattern.mistakes.extend(order.mistakes)
+  pattern.mistakes.append(pattern.needing_labels())
   if not order.is_over_limit { pattern.mistakes.append(pattern.never_worked(labels)) }
   pattern.mistakes.sort_by(mistake => mistake.span.line)
   pattern
+}
+
+// A line with no label takes after the row below it in the first size that knits it, and another
+// size may have a different row there.
+fn Pattern.needing_labels(self) -> List<Mistake> {
+  claim result.is_empty() == every size in 0..@sizes.size { @goes_on_as_below_in(size) }
+
+  var labels = Set<Span>()
+  for size in 0..@sizes.size {
+    invariant labels.is_empty() == every done in 0..size { @goes_on_as_below_in(done) }
+
+    rows = @rows.filter(row => row.is_in(size))
+    spec had_none = labels.is_empty()
+    for i, row in rows {
+      invariant labels.is_empty() == (had_none and goes_on_as_below(rows[..i]))
+
+      follows_round = i > 0 and rows[i - 1].is_round
+      if row.is_unlabeled and row.is_round != follows_round { labels.add(row.label) }
+    }
+  }
+
+  labels.map(label => Mistake {
+    span: label,
+    message: "This follows a round in some sizes, but not in others. Give it a label, such as “Next row” or “Next rnd”.",
+  })
 }
 
 // A line such as "WS rows: purl" has no row of its own, and may find none to fill in.

@@ -2,6 +2,7 @@
 import ./faults { Fault, faults_of }
 import ./instructions { Span }
 import ./knitting { Knitted, Knitting, knit }
+import ./order { goes_on_as_below }
 import ./pattern { Pattern, read_pattern }
 
 // `sizes` is empty for a mistake in the text, which is wrong in all of them.
@@ -195,6 +196,17 @@ fn add_row(edit found: List<Problem>, row: Knitted, size: Size) {
       sizes: [size],
       turn: row.turn,
     })
+  }
+}
+
+// For any text, in a size that gets its tick, a line with no label is a round just when the row
+// below it is one.
+pub proof fn a_ticked_size_goes_on_as_below(text: Str, size: Size) {
+  claim if read_pattern(text) returns pattern
+      and knit_every_size(pattern) returns knittings
+      and knittings.get(size) is some(knitting)
+      and adds_up(pattern, knitting, size) returns true {
+    goes_on_as_below(knitting.rows.map(row => row.planned))
   }
 }
 

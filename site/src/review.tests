@@ -3,6 +3,7 @@ import ./fabric
 import ./knitting { knitted, sides }
 import ./pattern { read_pattern }
 import ./picture
+import ./words { Mistake }
 import ./yarn
 
 pub fn problems(lines: [Str]) -> List<Text> {
@@ -303,7 +304,7 @@ test "“Next row” is flat, and so is a line with no label that has no round b
   expect problems(garter) == [] and ticks(garter) == [true]
 }
 
-test "where the sizes differ on the row below a line with no label, the first size decides" {
+test "a line that's reported for having no label is still charted as the first size has it" {
   lines: List<Str> = ["Cast on 4 (6)", "Rnd 1: knit", "Row 2: purl"]
   expect names(lines + ["Repeat rnd 1 1 (0) more times", "Knit"], size: 1)
     == ["Round 1", "Row 2", "Round 3"]
@@ -474,6 +475,8 @@ test "a row is a round if its label says so, or if it has none and follows a rou
   }
 }
 
+const needs_label = "This follows a round in some sizes, but not in others. Give it a label, such as “Next row” or “Next rnd”."
+
 fn expect_reported_just_where_sizes_disagree(lines: [Text]) {
   pattern = read_pattern(lines.join("\n"))
 
@@ -489,7 +492,7 @@ fn expect_reported_just_where_sizes_disagree(lines: [Text]) {
   }
 
   disputed = Set.of(below.keys().filter(key => below[key].size > 1).map(key => key.0))
-  reported = pattern.mistakes.filter(mistake => mistake.message.contains("Give it a label"))
+  reported = pattern.mistakes.filter(mistake => mistake.message == needs_label)
   expect reported.map(mistake => mistake.span.line) == disputed.map(line => line).sorted()
 }
 
@@ -509,11 +512,17 @@ test "each two mixed lines are tried after a row, a round and a line with no lab
   }
 }
 
-// Even a pattern that has problems keeps them as they were, and gains none.
+// Even a pattern that has problems keeps them as they were. It gains one only if some sizes end on
+// a round and others don't, since the bind-off then needs a label.
 fn expect_one_more_row(lines: [Text]) {
   before = read_pattern(lines.join("\n"))
   after = read_pattern(lines.join("\n") + "\nBind off.")
-  expect after.mistakes == before.mistakes
+  endings = Set.of(
+    knit_every_size(before).map(knitting => knitting.rows.last()?.planned.is_round else false)
+  )
+  line = lines.join("\n").lines().size + 1
+  gained = Mistake { span: Span { line, start: 0, end: 4 }, message: needs_label }
+  expect after.mistakes == before.mistakes + if endings.size > 1 { [gained] } else { [] }
 
   finished = knit_every_size(after)
   for size, knitting in knit_every_size(before) {
