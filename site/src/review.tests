@@ -806,3 +806,19 @@ test "“Next row” is ticked whether a size comes to it from a round or a row"
   lines = ends_differently + ["Next row: knit."]
   expect ticks(lines) == [true, true] and lengths(lines) == [4, 5]
 }
+
+// The label that each problem offers.
+fn hints(lines: [Str]) -> List<Text> {
+  problems(lines).map(problem => "{(problem.cut_text("“").1 else "").cut_text("”").0}")
+}
+
+test "the hint for a line with no row has its own side, and a row that isn't written yet" {
+  (above, front, back, rows) = each(
+    ("Set-up row (WS): purl.", "Row 1 and all RS rows", "Row 2 and all WS rows", 3),
+    ("Row 1: knit.\nRow 2: knit.", "Row 3 and all RS rows", "Row 4 and all WS rows", 4),
+  )
+  expect hints(["Cast on 9 sts.", above, "RS rows: knit.", "WS rows: purl."]) == [front, back]
+
+  mended = ["Cast on 9 sts.", above, "{front}: knit.", "{back}: purl."]
+  expect ticks(mended) == [true] and counts(mended).size == rows
+}
