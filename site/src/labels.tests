@@ -1,6 +1,6 @@
 import ./lines { read_line }
 import ./pattern { read_pattern }
-import ./review { counts, problems }
+import ./review { counts, hints, problems }
 
 test "“all following RS rows” doesn't decrease on the rows below its own" {
   lines: List<Str> = [
@@ -124,4 +124,51 @@ test "“WS rows” fills in all the even gaps or all the odd ones, whatever sid
   gaps = rows.map(row => row.number).filter(number => not [a, b, 9].has(number))
   expect [0, 1].any(parity => filled == gaps.filter(number => number % 2 == parity))
   expect rows.size == if filled.has(10) { 10 } else { 9 }
+}
+
+// Where a pair of lines that fill rows in stands, among the other lines.
+type Place = last | above_rows | after_repeat | above_bind_off | above_heading | in_second_section
+
+test "a line with no row is offered the next row of its own kind, and that mends the pattern" {
+  (written, place, reach) = (each(1..=5), each(Place.all), each("all", "all following"))
+
+  // The words for the odd rows and the even ones, and the side that row 1 names.
+  (noun, odd, even, side) = each(
+    ("Row", "RS", "WS", ""),
+    ("Row", "RS", "WS", " (RS)"),
+    ("Row", "WS", "RS", " (WS)"),
+    ("Row", "odd", "even", " (WS)"),
+    ("Rnd", "odd", "even", ""),
+  )
+  rows =
+    List.filled_by(written, i => "{noun} {i + 1}{if i == 0 { side } else { "" }}: k").join("\n")
+  layout = match place {
+    :last => "{rows}\n@"
+    :above_rows => "@\n{rows}"
+    :after_repeat => "{rows}\nRepeat {noun}s 1-{written} twice\n@"
+    :above_bind_off => "{rows}\n@\nBind off"
+    :above_heading => "{rows}\n@\n# Top\n{noun}s 1-9: k"
+    :in_second_section => "{noun}s 1-8: k\n# Top\n{rows}\n@"
+  }
+
+  if place == :in_second_section and side == " (WS)" { return }
+
+  var before = List<Text>(), after = List<Text>(), offered = List<Text>()
+  for number in [written + 1, written + 2] {
+    label = "{reach} {if number % 2 == 1 { odd } else { even }} {noun.lower_ascii()}s"
+    completes_pair = number == written + 1 and number % 2 == 0 and place != :after_repeat
+    hint = "{noun} {number} and {label}"
+    if not completes_pair { offered.push(hint) }
+    before.push("{label}: p")
+    after.push("{if completes_pair { label } else { hint }}: p")
+  }
+
+  expect hints(["CO 4", layout.replace("@", before.join("\n"))]) == offered
+  expect problems(["CO 4", layout.replace("@", after.join("\n"))]) == []
+}
+
+test "a hint passes over the number of a bind-off above its line, or of a “Next row”" {
+  expect hints(["CO 4", "Rows 1-2: k", "Bind off", "RS rows: k"]) == ["Row 5 and all RS rows"]
+  expect hints(["CO 4", "Rows 1-2: k", "RS rows: k", "WS rows: p", "Next row: p"])
+    == ["Row 6 and all WS rows"]
 }

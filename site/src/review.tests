@@ -808,7 +808,7 @@ test "“Next row” is ticked whether a size comes to it from a round or a row"
 }
 
 // The label that each problem offers.
-fn hints(lines: [Str]) -> List<Text> {
+pub fn hints(lines: [Str]) -> List<Text> {
   problems(lines).map(problem => "{(problem.cut_text("“").1 else "").cut_text("”").0}")
 }
 
