@@ -85,7 +85,8 @@ anything is drawn.
   designer keeps while writing a generated pattern. Generated patterns are also compared with and
   without a last "Bind off", and searched for a line whose stitches are neither worked nor reported.
 - Which rows each "all WS rows" or "all following odd rows" fills in, on generated sections. Labels,
-  lists of sizes, numbers of repeats and remarks on a cast-on are each tried in many wordings.
+  lists of sizes, numbers of repeats, repeats in plain words and remarks on a cast-on are each tried
+  in many wordings. The label that's offered to a line with no row is written in and tried.
 - That rows aren't filled in while repeats have left the sizes on different rows, on generated
   repeats, headings and gaps.
 - That a total after "Repeat rows" gets checked in every size, on generated repeats.
@@ -103,15 +104,13 @@ anything is drawn.
 
 These questions are open.
 
-1. Should "RS rows" and "WS rows" add a pair of rows after a set-up row, or after rows 1 and 2? By
-   the rules below they have no row to fill in, so they're reported as never worked.
-2. Should a cast-on line be allowed a remark at all? Knitting in words that the page doesn't know,
+1. Should a cast-on line be allowed a remark at all? Knitting in words that the page doesn't know,
    as in "Cast on 20 sts, join and rib for 5 cm", still passes for one.
-3. Should "WS rows" go by the side that the work is really on? If nothing in its section names a
+2. Should "WS rows" go by the side that the work is really on? If nothing in its section names a
    side, it means the even rows. So after a border of three rows it's reported, until row 1 says WS.
-4. Is a total on "Row 1 and all RS rows" meant for row 1 alone? It's checked on each of those rows,
+3. Is a total on "Row 1 and all RS rows" meant for row 1 alone? It's checked on each of those rows,
    so it's reported if they increase.
-5. Should patterns have a second copy? A browser that's killed can lose its last minute of saves.
+4. Should patterns have a second copy? A browser that's killed can lose its last minute of saves.
    If what's saved is damaged, the page sets it aside and opens the example without a word.
 
 These are decided.
@@ -144,6 +143,11 @@ These are decided.
   After the last of them, it adds one more row only if the new row's number is even, so that it
   completes a pair, or if the repeat that follows names it. It adds none after a bind-off. If
   that leaves the line with no row at all, it's reported as never worked, and no size is ticked.
+- So "RS rows" and "WS rows" add no pair after a set-up row, or after rows 1 and 2. Each is offered a
+  label in its own words, such as "Row 4 and all WS rows", with the first of its rows after the
+  section's last. A plain "Bind off" that's written later doesn't count, since it moves up. The hint
+  mends only its own line: a gap below that row still has to be written, and the line has to move
+  down if a repeat and more rows follow it.
 - After repeats that leave the sizes on different row numbers, at most one row may be filled in
   before the section's next written row. Otherwise that row's line is reported, and no size is
   ticked. A size's row number counts all that it has knitted since the numbers last began again. The

@@ -182,6 +182,9 @@ test "lines that are never worked are listed and underlined" {
   expect tab.texts(css(".verdict")) == ["2 problems"]
   expect tab.texts(css(".problems .place")) == ["Line 3", "Line 4"]
   expect tab.texts(css(".editor .fault")) == ["RS rows", "WS rows"]
+  expect tab.texts(css(".problems .message"))
+      .map(message => "{message.cut_text("as in ").1 else ""}")
+    == ["“Row 1 and all RS rows”.", "“Row 2 and all WS rows”."]
 }
 
 test "a row on an empty needle is marked in the size that runs out" {

@@ -20,6 +20,19 @@ pub data Label {
   is_implied: Bool = false,
 }
 
+// The label of a line that fills rows in, written out to begin with a row's number.
+pub fn Label.with_number(self, number: Int) -> Text {
+  which = match @others {
+    some(:odd) => "odd"
+    some(:even) => "even"
+    some(:on_side(side)) => side.label()
+    none => panic("this line fills no rows in")
+  }
+
+  (one, many) = if @is_round { ("Rnd", "rnds") } else { ("Row", "rows") }
+  "{one} {number} and {if @is_onward { "all following" } else { "all" }} {which} {many}"
+}
+
 // Returns none, having read nothing, if the line doesn't begin with a label.
 pub fn read_label(edit reader: Reader) -> Label? fails Mistake {
   var label = Label { span: reader.span_since(0) }, nouns = List<Noun>(), sides = List<Side?>()

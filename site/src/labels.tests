@@ -142,16 +142,18 @@ test "a line with no row is offered the next row of its own kind, and that mends
   )
   rows =
     List.filled_by(written, i => "{noun} {i + 1}{if i == 0 { side } else { "" }}: k").join("\n")
+
+  // The other lines have to leave row 1 on the side that it names, each time that it's worked.
+  (border, times) =
+    (if side == " (WS)" { 7 } else { 8 }, if written == 1 and side != "" { 0 } else { 2 })
   layout = match place {
     :last => "{rows}\n@"
     :above_rows => "@\n{rows}"
-    :after_repeat => "{rows}\nRepeat {noun}s 1-{written} twice\n@"
+    :after_repeat => "{rows}\nRepeat {noun} {written} {times} more times\n@"
     :above_bind_off => "{rows}\n@\nBind off"
     :above_heading => "{rows}\n@\n# Top\n{noun}s 1-9: k"
-    :in_second_section => "{noun}s 1-8: k\n# Top\n{rows}\n@"
+    :in_second_section => "{noun}s 1-{border}: k\n# Top\n{rows}\n@"
   }
-
-  if place == :in_second_section and side == " (WS)" { return }
 
   var before = List<Text>(), after = List<Text>(), offered = List<Text>()
   for number in [written + 1, written + 2] {

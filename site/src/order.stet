@@ -112,6 +112,8 @@ pub type Order {
   pub readonly rows: List<Planned> = [],
   pub readonly mistakes: List<Mistake> = [],
   pub readonly is_over_limit: Bool = false,
+  // For each line that fills rows in, a label that would give it a row of its own.
+  pub readonly hints: Map<Span, Text> = Map(),
   section: Text = "",
   // The lines of this section, by the rows that they name. Those not yet in `placed` are waiting.
   written: Map<Int, Entry> = Map(),
@@ -154,9 +156,29 @@ pub fn Order.new() -> Order { Order {} }
 pub fn Order.begin_section(edit self, name: Str) {
   claim if (old self).hides_nothing() { @hides_nothing() }
 
-  @place_waiting_rows()
+  @end_section()
   (@section, @written, @fillers, @placed) = (name, Map(), [], Map())
   @fillers_before_repeat = 0
+}
+
+pub fn Order.end_section(edit self) {
+  claim if (old self).hides_nothing() { @hides_nothing() }
+
+  @place_waiting_rows()
+  for filler in @fillers { @hints[filler.label.span] = @hint_for(filler.label) }
+}
+
+// As in "Row 4 and all WS rows", with the first of the line's rows that's past the section's.
+fn Order.hint_for(self, label: Label) -> Text {
+  // A plain "Bind off" that's written later would move up to make way.
+  var last = 0
+  for number, planned in @placed {
+    is_bind_off = planned.is_unlabeled and planned.row is some(row) and row.binds_off_all()
+    if not is_bind_off or planned.label.line < label.span.line { last = max(last, number) }
+  }
+
+  first = if last % 2 == @parity_of(label) { last + 2 } else { last + 1 }
+  label.with_number(first)
 }
 
 pub fn Order.add_rows(edit self, label: Label, body: Body) {
@@ -313,7 +335,7 @@ fn changes_promised_by(planned: Planned) -> List<Promise> {
 }
 
 // `to_repeat` has the rows that the next line repeats, if it does.
-pub fn Order.place_waiting_rows(edit self, to_repeat: [Count] = []) {
+fn Order.place_waiting_rows(edit self, to_repeat: [Count] = []) {
   claim if (old self).hides_nothing() { @hides_nothing() }
 
   @drop_doubled_fillers()

@@ -97,7 +97,7 @@ pub fn read_pattern(text: Str) -> Pattern {
     }
   }
 
-  order.place_waiting_rows()
+  order.end_section()
 
   // If a line couldn't be read, that may well be the cast-on.
   if pattern.cast_on is none and pattern.mistakes.is_empty() and order.rows is [first, ..] {
@@ -107,7 +107,10 @@ pub fn read_pattern(text: Str) -> Pattern {
   pattern.rows = order.rows
   pattern.mistakes.extend(order.mistakes)
   pattern.mistakes.append(pattern.needing_labels())
-  if not order.is_over_limit { pattern.mistakes.append(pattern.never_worked(labels)) }
+  if not order.is_over_limit {
+    pattern.mistakes.append(pattern.never_worked(labels, order.hints))
+  }
+
   pattern.mistakes.sort_by(mistake => mistake.span.line)
   pattern
 }
@@ -138,7 +141,7 @@ fn Pattern.needing_labels(self) -> List<Mistake> {
 }
 
 // A line such as "WS rows: purl" has no row of its own, and may find none to fill in.
-fn Pattern.never_worked(self, labels: [Span]) -> List<Mistake> {
+fn Pattern.never_worked(self, labels: [Span], hints: Map<Span, Text>) -> List<Mistake> {
   claim every label in labels {
     (any row in @rows { row.label.line == label.line })
       or (any mistake in @mistakes { mistake.span.line == label.line })
@@ -146,9 +149,12 @@ fn Pattern.never_worked(self, labels: [Span]) -> List<Mistake> {
   }
 
   seen = Set.of(@rows.map(row => row.label.line) + @mistakes.map(mistake => mistake.span.line))
-  labels.filter(label => not seen.has(label.line)).map(label => Mistake {
-    span: label,
-    message: "This line has no row to fill in, so it's never worked. Give it a row's number, as in “Row 3 and all RS rows”.",
+  labels.filter(label => not seen.has(label.line)).map(label => {
+    example = if hints.get(label) is some(hint) { ", as in “{hint}”" } else { "" }
+    Mistake {
+      span: label,
+      message: "This line has no row to fill in, so it's never worked. Give it a row's number{example}.",
+    }
   })
 }
 

@@ -371,16 +371,20 @@ test "a bind-off follows the row that completes a pair" {
   expect problems(lines) == [] and ticks(lines) == [true]
 }
 
-const never_worked = "This line has no row to fill in, so it's never worked. Give it a row's number, as in “Row 3 and all RS rows”."
+const never_worked =
+  "This line has no row to fill in, so it's never worked. Give it a row's number, as in"
 
 test "“RS rows” and “WS rows” are reported if they have no row to fill in" {
   above = each("Set-up row: purl.", "Row 1: knit.\nRow 2: purl.")
   lines = ["Cast on 9 sts.", above, "RS rows: knit.", "WS rows: purl."]
   first = 2 + above.lines().size
-  expect problems(lines) == ["Line {first} [] {never_worked}", "Line {first + 1} [] {never_worked}"]
+  next = above.lines().size * 2 - 1
+  expect problems(lines) == [
+    "Line {first} [] {never_worked} “Row {next} and all RS rows”.",
+    "Line {first + 1} [] {never_worked} “Row {next + 1} and all WS rows”.",
+  ]
   expect ticks(lines) == [false]
 
-  next = above.lines().size * 2 - 1
   mended = [
     "Cast on 9 sts.",
     above,
@@ -567,7 +571,11 @@ fn expect_worked_or_reported(picked: [Text]) {
     for knitting in knittings {
       is_worked = knitting.rows.any(row => row.planned.row?.parts[0].span.line == i + 1)
       expect is_worked or not here.is_empty()
-      expect not (is_worked and here.any(problem => problem.message == never_worked))
+      for problem in here {
+        if problem.message.contains("never worked") {
+          expect not is_worked and problem.message.starts_with(never_worked)
+        }
+      }
     }
   }
 }
