@@ -1,4 +1,4 @@
-import test_tabs { BrowserTab, css, open_tab, role }
+import test_tabs { BrowserTab, css, open_blank_tab, open_tab, role, wait }
 import ./app { open_with }
 
 with test_tabs
@@ -74,4 +74,44 @@ test "a text file opens as a pattern, and anything else is refused" {
   tab.type(css("input[type=file]"), "photo.txt")
   expect tab.is_visible("“photo.txt” isn't a pattern in plain text.")
   expect titles(tab) == ["Horseshoe Lace Scarf", "Untitled"]
+}
+
+fn notices(tab: BrowserTab) -> List<Text> { tab.texts(css("[data-kind='error']")) }
+
+// What the browser holds once a pattern has been typed.
+fn sound_save() -> Text {
+  tab = open_tab("/", browser: "sound")
+  tab.type("Pattern", "Title: Mine\nCast on 3\nRow 1: k")
+  tab.stored(:local, "patterns") else panic("nothing was saved")
+}
+
+fn open_on_save(saved: Str, address: Str = "/") -> BrowserTab {
+  tab = open_blank_tab()
+  tab.store(:local, "patterns", saved)
+  tab.visit(address)
+  tab
+}
+
+test "saved patterns that were cut off bring a notice, which stays until it's closed" {
+  saved = sound_save()
+  tab = open_on_save(saved[..saved.size / 2])
+  expect tab.value("Pattern") == examples.text_of(:scarf)
+  expect notices(tab) is [notice] and notice.contains("saved patterns couldn't be read")
+
+  tab.type("Pattern", "Title: Fresh")
+  wait(1m)
+  expect notices(tab).size == 1
+  tab.click("Dismiss")
+  wait(1s)
+  tab.type("Pattern", "Title: Fresh start")
+  expect notices(tab) == []
+
+  tab.reload()
+  expect tab.value("Pattern") == "Title: Fresh start" and notices(tab) == []
+}
+
+test "there's no notice on a first visit, or when the saved patterns are sound" {
+  expect notices(open_tab("/", browser: "new")) == []
+  tab = open_on_save(sound_save())
+  expect tab.value("Pattern").starts_with("Title: Mine") and notices(tab) == []
 }
