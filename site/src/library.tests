@@ -115,3 +115,34 @@ test "there's no notice on a first visit, or when the saved patterns are sound" 
   tab = open_on_save(sound_save())
   expect tab.value("Pattern").starts_with("Title: Mine") and notices(tab) == []
 }
+
+test "however a save is damaged, the page opens the example and says so" {
+  set_time_limit(120s)
+  saved = sound_save()
+  tab = open_on_save(saved)
+  cut = [0, 1, saved.size - 1].map(length => Text(saved[..length]))
+  garbled = ["patterns", "text", "[", "1"].map(word => saved.replace(word, "?"))
+  for damaged in cut + garbled + ["null", "[]", "\{}"] {
+    tab.store(:local, "patterns", damaged)
+    tab.reload()
+    expect tab.value("Pattern") == examples.text_of(:scarf) and notices(tab).size == 1
+  }
+}
+
+test "the notice comes even if a link's pattern is saved as the page opens" {
+  tab = open_on_save("\{", address: "/#pattern=Title%3A%20Gift")
+  expect tab.value("Pattern") == "Title: Gift" and notices(tab).size == 1
+}
+
+test "the notice comes if the save is damaged while the page is open" {
+  tab = open_with(["Title: Mine"])
+  tab.store(:local, "patterns", "\{")
+  expect notices(tab).size == 1
+}
+
+test "deleting the only pattern isn't taken for damage, in its own tab or another" {
+  first = open_with(["Title: Mine"])
+  second = open_tab("/")
+  choose(second, "Your patterns", "Delete this pattern")
+  expect titles(first) == ["New pattern"] and notices(first) == [] and notices(second) == []
+}
