@@ -98,7 +98,7 @@ anything is drawn.
 - Sliding each row over the one below, framing repeats, and all that's drawn: the verdict, the
   chart, the key, the table of counts, the fabric and the SVG file. Page tests read the symbols and
   figures back.
-- Selecting, saving, opening files and links.
+- Selecting, saving, the notice about damaged saves, opening files and links.
 
 ## Where the brief was silent
 
@@ -110,8 +110,6 @@ These questions are open.
    side, it means the even rows. So after a border of three rows it's reported, until row 1 says WS.
 3. Is a total on "Row 1 and all RS rows" meant for row 1 alone? It's checked on each of those rows,
    so it's reported if they increase.
-4. Should patterns have a second copy? A browser that's killed can lose its last minute of saves.
-   If what's saved is damaged, the page sets it aside and opens the example without a word.
 
 These are decided.
 
@@ -182,6 +180,10 @@ These are decided.
 - "BO 3" uses three stitches and makes none. The loop that's left on the right needle counts toward
   the next instruction.
 - Rows are numbered as they're written, so the numbers start again in a repeat or a section.
+- If the saved patterns can't be read, the page opens the example, and says so in a notice that stays
+  until it's closed. It keeps no second copy to go back to, so use Export for one. Damage that leaves
+  them readable, such as a changed letter in a row, isn't noticed, and a browser that's killed can
+  lose its last minute of saves.
 
 A pattern is one piece, of up to 12 sizes, 1,000 rows and 2,000 stitches in a row. Markers, short
 rows, held stitches, colors and lengths in centimeters aren't understood, and are reported as words

@@ -29,6 +29,10 @@ pub view Help(on.close) {
         }
       </dl>
     }
+    <h3>"Saving"</h3>
+    <p>
+      "Your patterns are saved only in this browser, which can lose them. For a second copy, use Export to download a pattern's text. Open brings it back."
+    </p>
     <h3>"Stitches"</h3>
     <p class="muted">
       "The numbers are the loops that a stitch uses and makes. A # stands for how many."

@@ -4,14 +4,19 @@ import widgets/toasts
 import ./examples
 import ./pattern { title_of }
 import ./selection
-import ./shelf { Kept, Shelf }
+import ./shelf { Kept, Shelf, read_shelf }
 
 const blank_pattern = "Title: New pattern\nSizes: S (M, L)\nCast on 12 (16, 20) sts.\n\nRow 1 (RS): *k2, p2; rep from * to end.\n"
 
 // A pattern of the greatest length that can be charted is far smaller than this.
 const max_file_size = 500_000
 
-live store = storage.slot("patterns", first_shelf(), on.outside_change: selection.clear())
+live store = storage.slot(
+  "patterns",
+  first_shelf(),
+  from_text: read_shelf,
+  on.outside_change: selection.clear(),
+)
 
 // Each tab has its own open pattern.
 var open_id = @store.value.last_opened
@@ -21,6 +26,16 @@ pub live patterns = @store.value.patterns
 pub live open = @patterns.first_where(kept => kept.id == @open_id)
   else @patterns.first()
   else Kept { id: @open_id, text: "" }
+
+task report_damage {
+  run while @store.is_unreadable
+
+  toasts.show(
+    "Your saved patterns couldn't be read. If you exported a copy, use Open to bring it back.",
+    kind: :error,
+    duration: 0s,
+  )
+}
 
 fn first_shelf() -> Shelf {
   var shelf = Shelf {}

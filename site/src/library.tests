@@ -146,3 +146,9 @@ test "deleting the only pattern isn't taken for damage, in its own tab or anothe
   choose(second, "Your patterns", "Delete this pattern")
   expect titles(first) == ["New pattern"] and notices(first) == [] and notices(second) == []
 }
+
+test "the help says how to keep a second copy" {
+  tab = open_tab("/")
+  tab.click("Help")
+  expect tab.has_text(css(".help"), "For a second copy, use Export")
+}

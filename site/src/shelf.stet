@@ -6,6 +6,11 @@ pub data Kept { key id: Int, text: Text }
 pub data Shelf { patterns: List<Kept> = [], next_id: Int = 1, last_opened: Int = 0 }
 pub Shelf is Json
 
+// Every save names its list of patterns. One that doesn't is damaged, and isn't an empty shelf.
+pub fn read_shelf(saved: Str) -> Shelf? {
+  if saved.contains(`"patterns"`) { json.try_decode<Shelf>(saved) } else { none }
+}
+
 // Returns the pattern's id. Opening the same text twice doesn't make a second copy.
 pub fn Shelf.add(edit self, text: Str) -> Int {
   claim @patterns.has(Kept { id: result, text })
