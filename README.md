@@ -102,16 +102,7 @@ anything is drawn.
 
 ## Where the brief was silent
 
-These questions are open.
-
-1. Should a cast-on line be allowed a remark at all? Knitting in words that the page doesn't know,
-   as in "Cast on 20 sts, join and rib for 5 cm", still passes for one.
-2. Should "WS rows" go by the side that the work is really on? If nothing in its section names a
-   side, it means the even rows. So after a border of three rows it's reported, until row 1 says WS.
-3. Is a total on "Row 1 and all RS rows" meant for row 1 alone? It's checked on each of those rows,
-   so it's reported if they increase.
-
-These are decided.
+These are all decided.
 
 - "Rep from \* 3 times" and "Repeat rows 1-4 3 times" mean 3 more. Write "3 times in all" for the
   other reading. Brackets count every working. In "Rows 5-12: repeat rows 1-4 twice", with or
@@ -126,8 +117,12 @@ These are decided.
   can run "to end", "to last 2 sts" or the like. A plain knit or purl with no number still can ("k
   tbl" and "BO" can't), and so can a later repeat with a star, brackets or "repeat". So "repeat
   k2tog, yo twice, k to end" is read as "[k2tog, yo] twice, k to end".
-- On the cast-on line, what follows "join", "using" or "with" is a remark. It can't be read if it
-  names a stitch, counts stitches or rows, or says to increase, decrease or work in a pattern.
+- On the cast-on line, what follows "join", "using" or "with" is a remark, which is never charted.
+  It can't be read if it names a stitch, counts stitches or rows, or says to increase, decrease or
+  work in a pattern. Knitting in words that the page doesn't know, as in "join and rib for 5 cm",
+  still passes for one, and the pattern can be ticked without it.
+- A comma in a list always parts two sizes, so write 1000, and never 1,000. "900 (1,000)" is three
+  sizes, and that's reported as such only if the pattern has another number of them.
 - In a list of sizes, a dash in a place of its own stands for 0, as in "3 (-, 5)". "3 (4-5)" can't
   be read.
 - A starred repeat is worked at least once, while "k to last 2 sts" may have nothing to do.
@@ -135,13 +130,17 @@ These are decided.
   passes on its count unchanged. So one slip doesn't spoil every row above it.
 - Words that go wrong in many rows are listed once for each size. The chart marks every such row.
 - A total at the end of a row is checked the first time that the row is worked. On "Rows 1-4"
-  it's for the highest of those rows, and on "all WS rows" for each that's filled in. A total after
-  "Repeat rows" is checked where each size stops.
+  it's for the highest of those rows, and on "all WS rows" for each that's filled in. So on "Row 1
+  and all RS rows" it's checked on each of those rows, and is reported if they increase. A total
+  after "Repeat rows" is checked where each size stops.
 - A line such as "all WS rows" or "all odd rnds" fills the gaps between its section's written rows.
   After the last of them, it adds one more row only if the new row's number is even, so that it
   completes a pair, or if the repeat that follows names it. It adds none after a bind-off. If
   that leaves the line with no row at all, it's reported as never worked, and no size is ticked.
-- So "RS rows" and "WS rows" add no pair after a set-up row, or after rows 1 and 2. Each is offered a
+- "WS rows" means the even rows, unless its own label has a number or its section names a side. It
+  doesn't go by the side that the work is really on, and nor does the hint below. So after a border
+  of three rows, it's reported on the wrong side until row 1 says WS.
+- "RS rows" and "WS rows" add no pair after a set-up row, or after rows 1 and 2. Each is offered a
   label in its own words, such as "Row 4 and all WS rows", with the first of its rows after the
   section's last. A plain "Bind off" that's written later doesn't count, since it moves up. The hint
   mends only its own line: a gap below that row still has to be written, and the line has to move

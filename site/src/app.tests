@@ -249,6 +249,15 @@ test "the help lists each stitch's loops, and closes" {
   expect tab.count(css(".help")) == 0
 }
 
+test "the help says that a remark isn't charted, and how to write a thousand" {
+  tab = open_with(["Cast on 900 (1,000) sts, join and rib for 5 cm", "Rnd 1: knit"])
+  expect tab.count(css(".sizes button")) == 3 and tab.count(css(".chart-row")) == 1
+  tab.click("Help")
+  tips = tab.texts(css(".help dd"))
+  expect tips.any(tip => tip.contains("may have a remark") and tip.contains("never charted"))
+  expect tips.any(tip => tip.contains("write 1000, and never 1,000"))
+}
+
 test "on a phone the chart is under the text, and nothing runs off the side" {
   tab = open_tab("/")
   tab.resize(390, 800)

@@ -18,7 +18,12 @@ pub const tips: List<Tip> = [
   tip(
     :pattern,
     "Cast on 20 (24, 28) sts.",
-    "Any count of stitches or repeats can have a number for each size.",
+    "Any count of stitches or repeats can have a number for each size. A comma in a list always parts two sizes, so write 1000, and never 1,000.",
+  ),
+  tip(
+    :pattern,
+    "Cast on 20 sts, using the long-tail method.",
+    "The cast-on line may have a remark, after “join”, “using” or “with”. It's never charted, so give any knitting a row of its own.",
   ),
   tip(:pattern, "# Body", "Begins a section, whose rows can number from 1 again."),
   tip(
