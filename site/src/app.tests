@@ -195,6 +195,17 @@ test "a row on an empty needle is marked in the size that runs out" {
   expect tab.texts(css("{row(1)} .fault")) == ["no stitches"]
 }
 
+test "a line that's unclear in one size is underlined, and takes the tick from every size" {
+  (rows, words) = each(
+    ("Odd rows: k\nEven rows: p\nRepeat rows 1-2 1 (2) more times\nRow 7: k", "Row 7"),
+    ("Rnd 1: k\nRow 2: p\nRepeat rnd 1 0 (1) more times\nKnit.", "Knit"),
+  )
+  tab = open_with(["Sizes: S (M)", "Cast on 3 (5)", rows])
+  expect tab.is_visible("S, has problems") and tab.is_visible("M, has problems")
+  expect tab.texts(css(".problems .place")) == ["Line 6"]
+  expect tab.texts(css(".editor .fault")) == [words]
+}
+
 test "taking away the size that's showing falls back to the first" {
   tab = open_with(uneven_in_medium)
   tab.click("L, adds up")

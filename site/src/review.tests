@@ -830,3 +830,15 @@ test "the hint for a line with no row has its own side, and a row that isn't wri
   mended = ["Cast on 9 sts.", above, "{front}: knit.", "{back}: purl."]
   expect ticks(mended) == [true] and counts(mended).size == rows
 }
+
+test "a total on “Row 1 and all RS rows” is checked on each of those rows" {
+  expect problems(["CO 4", "Row 1 and all RS rows: kfb, k to end (5 sts)", "Rows 2 and 4: purl"])
+    == ["Row 3 [One size] The text says 5 sts, but the row leaves 6."]
+}
+
+test "“WS rows” means the even rows after a border of three, unless its section names a side" {
+  lines: List<Str> = ["CO 4", "Rows 1-3: knit", "# Body", "WS rows: purl"]
+  expect problems(lines + ["Row 1: knit"])
+    == ["Body, row 2 [One size] The text says WS, but this row falls on the RS."]
+  expect problems(lines + ["Row 2 (RS): knit"]) == []
+}
