@@ -37,8 +37,8 @@ anything is drawn.
   unless the text gives it the wrong count or side, or it has no stitches. (pattern, working,
   knitting, faults, review)
 - **A size is never ticked if one of its rows has no stitches in it.** A row that has none to work,
-  and makes none, has a fault in just the sizes where that happens. It's that the needle is empty,
-  just when the row has no other fault. (faults, review)
+  and makes none, has a fault in each size where that happens. The empty needle is reported there
+  just when the row has no other fault, and never anywhere else. (faults, review)
 - **"Every row adds up" is only said when it's true.** If there are rows and the list of problems
   is empty, the text has no mistake, every size has been knitted, and each of its rows fits. Every
   mistake is listed, and words are listed against a size just when they're at fault in that size. A
@@ -87,8 +87,8 @@ anything is drawn.
 - Which rows each "all WS rows" or "all following odd rows" fills in, on generated sections. Labels,
   lists of sizes, numbers of repeats, repeats in plain words and remarks on a cast-on are each tried
   in many wordings. The label that's offered to a line with no row is written in and tried.
-- That rows aren't filled in while repeats have left the sizes on different rows, on generated
-  repeats, headings and gaps.
+- That filling in two rows or more is reported after repeats that leave the sizes on different rows,
+  on generated repeats, headings and gaps.
 - That a total after "Repeat rows" gets checked in every size, on generated repeats.
 - The table of stitches, whose numbers the claims take as given. A test lists the loops that every
   stitch uses and makes, and its other face. It's proved that both faces use and make the same
