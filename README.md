@@ -24,6 +24,38 @@ It's written in Stet, whose pages are experimental. It has only been tried in Ch
     stet test           # runs the tests, of which the page's need Chromium
     stet release        # writes the site to site/dist
 
+## Markers
+
+    Cast on 40 (48) sts, place marker and join in the round.
+    Rnd 1: k12 (16), pm, k8, pm, k12 (16), pm, k8.
+    Rnd 2: *k1, m1L, k to 1 st before m, m1R, k1, sm; rep from * around.
+
+Markers are followed from row to row in each size, through repeats and headings. In a ticked size, a
+marker keeps its place in the fabric until it's removed or dropped.
+
+- "Pm" or "place marker" puts one where the work has got to. "Sm" or "slip marker" passes the one
+  that's there, and "rm" or "remove marker" takes it off. None uses or makes a stitch.
+- A marker that the row doesn't mention is slipped just before the stitch beyond it is worked. So a
+  "yo" or "m1" at a marker falls before it, unless "sm" comes first.
+- After a turn, markers are met in the opposite order. Two may share a place. One that's left at
+  either end of a row or round is dropped.
+- A round ends at a marker of its own, which isn't drawn. "To m" can reach it, and "sm" can slip it
+  once at each end of the round, but it can't be removed. "Pm" or "place marker" before "join" on the
+  cast-on line adds no other.
+- "To m" and "to 2 (3, 3) sts before m" go by the next marker that hasn't been slipped, even if it's
+  right there. "M" can also be "marker" or "next marker", but "m1" and "m 1" are increases. They
+  stand wherever "to end" can, under the same rules, and inside repeats at any depth. There each
+  working may cover a different number of stitches, and a repeat with no number of times has to land
+  exactly on its own end.
+- These are problems, in just the sizes where they happen: "sm" or "rm" where there's no marker, "to
+  m" with none ahead or too few stitches before it, a decrease or cable that takes stitches from both
+  sides of one, and more than 200 on the needle besides the round's own. A row reports only the first
+  of these, and nothing that merely follows from it. A faulty or unreadable row still passes its
+  markers on.
+- The chart and its SVG file draw a line where each row leaves a marker, as it looks from the front.
+  The caret in "pm" or "sm" lights up its lines. Counts has the stitches between markers, such as
+  "3 | 7", in the order that a RS row meets them.
+
 ## The rules, and what's proved
 
 These are proved for every pattern. They start from what each line was read as, and stop before
@@ -184,9 +216,9 @@ These are all decided.
   them readable, such as a changed letter in a row, isn't noticed, and a browser that's killed can
   lose its last minute of saves.
 
-A pattern is one piece, of up to 12 sizes, 1,000 rows and 2,000 stitches in a row. Markers, short
-rows, held stitches, colors and lengths in centimeters aren't understood, and are reported as words
-that can't be read.
+A pattern is one piece, of up to 12 sizes, 1,000 rows and 2,000 stitches in a row. Markers with
+names or colors, short rows, held stitches, colors and lengths in centimeters aren't understood, and
+are reported as words that can't be read.
 
 ## The code
 
