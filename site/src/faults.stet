@@ -1,6 +1,7 @@
 // What's wrong with a row in one size, and how to say so.
 import ./instructions { Count, Span, max_stitches }
 import ./knitting { Knitted }
+import ./needles { Snag, max_markers }
 import ./order { Promise }
 import ./row_reader { Stated, Tally }
 import ./stitches { Side }
@@ -10,6 +11,7 @@ pub type Fault =
   | unreadable
   | too_long
   | repeat(misfit: Misfit, width: Int, span: Span)
+  | marker(snag: Snag, span: Span)
   | left_over(Int)
   | lacking(Int)
   | miscounted(tally: Tally, stated: Int, actual: Int, span: Span)
@@ -45,8 +47,9 @@ pub fn faults_of(row: Knitted, size: Size) -> List<Fault> {
     }
   }
 
-  // And they're always reported as such, unless a repeat that doesn't fit is the cause.
+  // And they're always reported as such, unless a marker or a repeat that doesn't fit is the cause.
   claim if row.outcome is :worked(worked)
+      and worked.trouble is none
       and worked.stretches.all(stretch => stretch.misfit is none) {
     (worked.used >= worked.before or result.has(:left_over(worked.left_over())))
       and (worked.used <= worked.before or result.has(:lacking(worked.lacking())))
@@ -96,13 +99,15 @@ spec fn is_true_of(row: Knitted, stated: Stated, size: Size) -> Bool {
   }
 }
 
-// A repeat that doesn't fit explains the row's count, so that isn't reported as well.
+// Trouble at a marker, or a repeat that doesn't fit, explains the row's count. So that isn't
+// reported as well.
 fn faults_of_fit(worked: Worked) -> List<Fault> {
   misfits = worked.stretches.filter_map(
     stretch => stretch.misfit.map(
       misfit => Fault.repeat(misfit, loops_used(stretch.unit), stretch.span)
     )
   )
+  if worked.trouble is some(trouble) { return [Fault.marker(trouble.snag, trouble.span)] + misfits }
   if not misfits.is_empty() { return misfits }
   if worked.left_over() > 0 { return [:left_over(worked.left_over())] }
   if worked.lacking() > 0 { return [:lacking(worked.lacking())] }
@@ -130,7 +135,7 @@ fn tallied(row: Knitted, tally: Tally) -> Int {
 // The words that are at fault. If it's the row as a whole, that's its label.
 pub fn Fault.span(self, row: Knitted) -> Span {
   match self {
-    :repeat(_, _, span) | :miscounted(_, _, _, span) => span
+    :repeat(_, _, span) | :marker(_, span) | :miscounted(_, _, _, span) => span
     else => row.planned.label
   }
 }
@@ -143,6 +148,8 @@ pub fn Fault.brief(self) -> Text {
     :repeat(:uneven(_, remainder), _, _) => "remainder {remainder}"
     :repeat(:no_room(_), _, _) => "no room to repeat"
     :repeat(:endless, _, _) => "never ends"
+    :marker(:crossed, _) => "crosses a marker"
+    :marker(:too_many, _) => "too many markers"
     :left_over(count) => "{count} left over"
     :lacking(count) => "{count} short"
     :miscounted(_, stated, _, _) => "text says {stated}"
@@ -161,6 +168,7 @@ pub fn Fault.explain(self, row: Knitted, size: Size) -> Text {
     :repeat(:no_room(lacking), _, _) =>
       "There's no room for this repeat. It needs {sts(lacking)} more."
     :repeat(:endless, _, _) => "This repeat uses no stitches, so it would never get to the end."
+    :marker(snag, _) => explain_snag(snag)
     :left_over(count) => "The row uses {row.before - count} of the {sts(row.before)} on the needle, with {count} left over."
     :lacking(count) => "The row needs {sts(row.before + count)}, but the needle has {row.before}, which is {count} short."
     :miscounted(:in_all, stated, actual, _) =>
@@ -172,9 +180,17 @@ pub fn Fault.explain(self, row: Knitted, size: Size) -> Text {
   }
 }
 
+fn explain_snag(snag: Snag) -> Text {
+  match snag {
+    :crossed => "This stitch crosses a marker: it takes stitches from both sides of it."
+    :too_many => "This puts more than {max_markers} markers on the needle."
+  }
+}
+
 // The nearest counts that take away a remainder. Each is tried, since the rest of the row may not
-// suit it.
+// suit it. That can't be done with markers on the needle, which might be anywhere in a new count.
 fn advice(row: Knitted, size: Size, remainder: Int, width: Int) -> Text {
+  if not row.markers.is_empty() { return "" }
   written = row.planned.row else panic("only a row that was read has a remainder")
   fewer = row.before - remainder
   choices = [fewer, fewer + width]

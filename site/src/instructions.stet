@@ -37,7 +37,20 @@ pub fn in_every_size(count: Count) -> Graded { Graded { first: count } }
 // A stitch, and the words that asked for it.
 pub data Written { stitch: Stitch, span: Span }
 
-pub type Step = stitch(Written) | repeat(steps: List<Step>, times: Graded)
+pub type Move = place
+
+// What's to be done with a marker, and the words that asked for it.
+pub data MarkerWords { move: Move, span: Span }
+
+pub type Step = stitch(Written) | marker(MarkerWords) | repeat(steps: List<Step>, times: Graded)
+
+pub fn speaks_of_markers(steps: [Step]) -> Bool {
+  steps.any(step => match step {
+    :stitch(_) => false
+    :marker(_) => true
+    :repeat(inner, _) => speaks_of_markers(inner)
+  })
+}
 
 // "To end" leaves 0 stitches. A repeat that begins with a star is always worked at least once,
 // while "k to last 2 sts" may have nothing to do.
@@ -45,6 +58,8 @@ pub type Extent = times(Graded) | to_last(leaving: Graded, at_least_once: Bool)
 
 // A row is a list of parts. Only a part can run on to the row's last stitches, and a step can't.
 pub data Part { steps: List<Step>, extent: Extent, span: Span }
+
+pub fn Part.speaks_of_markers(self) -> Bool { speaks_of_markers(@steps) }
 
 pub data TooLong {}
 
@@ -57,6 +72,7 @@ pub spec fn repeated<T: Exact>(unit: [T], times: Int) -> [T] {
 pub spec fn in_full(step: Step, size: Size) -> [Written] {
   match step {
     :stitch(written) => [written]
+    :marker(_) => []
     :repeat(steps, times) => repeated(steps.flat_map(inner => in_full(inner, size)), times.at(size))
   }
 }
@@ -83,6 +99,7 @@ pub fn write_out(steps: [Step], size: Size) -> List<Written> fails TooLong {
   for step in steps {
     match step {
       :stitch(written) => all.push(written)
+      :marker(_) => {}
       :repeat(inner, times) => {
         // However long a repeat is, it doesn't count in a size that skips it.
         if times.at(size) == 0 { continue }

@@ -5,14 +5,39 @@ import ./order { Planned, goes_on_as_below, sides_of }
 import ./stitches { Side }
 import ./working { Worked, loops_made, loops_used }
 
-// A row that can't be worked passes its stitches on as they are, and is always a fault.
+// A row that can't be worked passes its stitches and markers on as they are, and is always a fault.
 pub type Outcome = worked(Worked) | unreadable | too_long
 
-// `turn` is the row's place among the rows of all sizes, by which the sizes are lined up.
-pub data Knitted { turn: Size, planned: Planned, side: Side, before: Count, outcome: Outcome }
+// `turn` is the row's place among the rows of all sizes, by which the sizes are lined up. `markers`
+// has the loops before each marker that the row begins with, as a front row would meet them.
+pub data Knitted {
+  turn: Size,
+  planned: Planned,
+  side: Side,
+  before: Count,
+  markers: List<Int>,
+  outcome: Outcome,
+}
 
 pub fn Knitted.after(self) -> Count {
   if @outcome is :worked(worked) { worked.after } else { @before }
+}
+
+pub fn Knitted.markers_after(self) -> List<Int> {
+  :worked(worked) = @outcome else return @markers
+  turned_to(@side, worked.markers_left().map(marker => marker.place), worked.after)
+}
+
+// Markers among `count` loops, as a back row meets them if they're given as a front row does, or
+// the other way round.
+fn turned_to(side: Side, places: [Int], count: Int) -> List<Int> {
+  if side == :front { places } else { places.reversed().map(place => count - place) }
+}
+
+// The stitches between the markers that the row leaves, as a front row would meet them.
+pub fn Knitted.sections(self) -> List<Int> {
+  edges: List<Int> = [0] + @markers_after() + [Int(@after())]
+  List.filled_by(edges.size - 1, i => edges[i + 1] - edges[i])
 }
 
 pub fn Knitted.fits(self) -> Bool { @outcome is :worked(worked) and worked.fits() }
@@ -78,15 +103,17 @@ pub fn knit(plan: [Planned], cast_on: Count, size: Size) -> Knitting {
     if not planned.is_in(size) { continue }
     before = if rows.last() is some(previous) { previous.after() } else { cast_on }
     side = sides[rows.size]
-    rows.push(Knitted { turn, planned, side, before, outcome: outcome_of(planned, size, before) })
+    markers = if rows.last() is some(previous) { previous.markers_after() } else { [] }
+    outcome = outcome_of(planned, size, before, turned_to(side, markers, before))
+    rows.push(Knitted { turn, planned, side, before, markers, outcome })
   }
 
   Knitting { cast_on, rows }
 }
 
-fn outcome_of(planned: Planned, size: Size, before: Count) -> Outcome {
+fn outcome_of(planned: Planned, size: Size, before: Count, met: [Int]) -> Outcome {
   row = planned.row else return :unreadable
-  :worked(working.work(row.parts, size, before)) catch _ { :too_long }
+  :worked(working.work(row.parts, size, before, met: met)) catch _ { :too_long }
 }
 
 // After a round, a line with no label never has the knitter turn the work.

@@ -1,8 +1,8 @@
 // Reads a row's instructions, such as "k2, *yo, k2tog; rep from * to last st, k1 (23 sts)".
 import ./extents { read_extent }
-import ./instructions { Extent, Graded, Part, Span, Step, Written, in_every_size }
+import ./instructions { Extent, Graded, MarkerWords, Part, Span, Step, Written, in_every_size }
 import ./spellings
-import ./stitches { Basic }
+import ./stitches { Basic, Stitch }
 import ./words { Mistake, Reader }
 
 // What the designer says the count is, at the end of a row.
@@ -14,13 +14,15 @@ pub data Row { parts: List<Part>, stated: Stated? = none }
 // A row has to use every stitch, so "BO 9" by itself means all of them, as "Bind off" does.
 pub fn Row.binds_off_all(self) -> Bool {
   stops_short = @parts.last()?.extent is some(:to_last(leaving, _)) and leaving != in_every_size(0)
-  not stops_short and @parts.all(part => are_all_bind_offs(part.steps))
+  named = @parts.flat_map(part => stitches_named(part.steps))
+  not stops_short and not named.is_empty() and named.all(stitch => stitch == :basic(:bind_off))
 }
 
-fn are_all_bind_offs(steps: [Step]) -> Bool {
-  steps.all(step => match step {
-    :stitch(written) => written.stitch == :basic(:bind_off)
-    :repeat(inner, _) => are_all_bind_offs(inner)
+fn stitches_named(steps: [Step]) -> List<Stitch> {
+  steps.flat_map(step => match step {
+    :stitch(written) => List.filled(1, written.stitch)
+    :marker(_) => []
+    :repeat(inner, _) => stitches_named(inner)
   })
 }
 
@@ -135,6 +137,11 @@ fn form_of(written: Written, has_number: Bool) -> Form {
 
 fn read_stitch_or_group(edit reader: Reader, depth: Int) -> (Part, Form) fails Mistake {
   from = reader.position
+  if spellings.read_move(edit reader) is some(move) {
+    span = reader.span_since(from)
+    return (Part { steps: [:marker(MarkerWords { move, span })], extent: once, span }, :other)
+  }
+
   if spellings.read_stitch(edit reader) is some(named) {
     span = reader.span_since(from)
     written = Written { stitch: named.stitch, span }

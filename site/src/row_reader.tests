@@ -9,6 +9,7 @@ fn outline_of(steps: [Step]) -> Text {
   steps
     .map(step => match step {
       :stitch(written) => written.stitch.short()
+      :marker(words) => words.move.name
       :repeat(inner, times) => "[{outline_of(inner)}]x{numbers(times)}"
     })
     .join(" ")

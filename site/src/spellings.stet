@@ -1,5 +1,5 @@
 // The ways that designers write each stitch.
-import ./instructions { Graded }
+import ./instructions { Graded, Move }
 import ./stitches { Basic, Cable, Lean, Stitch, Strand, StrandWidth }
 import ./words { Mistake, Reader }
 
@@ -40,6 +40,11 @@ const spellings: List<Spelling> = Basic.all
 
 fn spelling(text: Str, basic: Basic) -> Spelling {
   Spelling { words: words.tokens_of(text).map(token => token.text), basic }
+}
+
+pub fn read_move(edit reader: Reader) -> Move? {
+  if reader.eat_any(["pm", "place marker"]) { return :place }
+  none
 }
 
 // A stitch's name, with the number that was written in it, as in "k3".

@@ -1,11 +1,14 @@
 // Works one written row on the stitches that are on the needle, and finds whether it fits them.
+import ./following { follow }
 import ./instructions { Count, Part, Span, TooLong, Written, max_stitches }
+import ./needles { Marker, Needles, Trouble }
 
 pub fn loops_used(stitches: [Written]) -> Int { stitches.sum(written => written.stitch.uses()) }
 
 pub fn loops_made(stitches: [Written]) -> Int { stitches.sum(written => written.stitch.makes()) }
 
-// One part of a row as it's worked in one size, which is `unit`, `times` over.
+// One part of a row as it's worked in one size, which is `unit`, `times` over. A part that has
+// markers inside it comes to several.
 pub data Stretch { unit: List<Written>, times: Count, misfit: Misfit?, span: Span }
 
 // Why a part that runs to the row's last stitches doesn't land on them. `room` is the number of
@@ -55,7 +58,7 @@ spec fn fills(stretch: Stretch, room: Int, at_least_once: Bool) -> Bool {
   }
 }
 
-fn work_part(part: Part, size: Size, available: Int) -> Stretch fails TooLong {
+pub fn work_part(part: Part, size: Size, available: Int) -> Stretch fails TooLong {
   require available <= max_stitches
   claim if succeeds {
     follows(result, part, size, available) and result.times == workings(part, size, available)
@@ -83,6 +86,11 @@ pub type Worked {
   pub readonly used: Int,
   pub readonly made: Int,
   pub readonly after: Count,
+  // The loops before each marker that the row began with, in the order that it met them.
+  pub readonly met: List<Int>,
+  // Those markers and the ones that it placed, in order, even if they're then dropped.
+  pub readonly markers: List<Marker>,
+  pub readonly trouble: Trouble?,
 }
   claim @used == @stretches.sum(stretch => stretch.uses())
   claim @made == @stretches.sum(stretch => stretch.makes())
@@ -144,28 +152,38 @@ proof fn later_parts_only_add(parts: [Part], size: Size, before: Int, count: Int
   }
 }
 
-pub fn work(parts: [Part], size: Size, before: Count) -> Worked fails TooLong {
+pub fn work(parts: [Part], size: Size, before: Count, met: [Int] = []) -> Worked fails TooLong {
   claim if succeeds {
     result.before == before and is_working_of(result, parts, size)
   }
 
   claim fails == is_too_long(parts, size, before)
 
-  var stretches = List<Stretch>(), used = 0, made = 0
+  var needles = Needles(met)
   for i, part in parts {
-    invariant (used, made) == loops_in_row(parts[..i], size, before)
-    invariant used <= max_stitches and made <= max_stitches
+    invariant (needles.used, needles.made) == loops_in_row(parts[..i], size, before)
 
     proof later_parts_only_add(parts, size, before, i + 1)
-    stretch = work_part(part, size, before - used)
-    used += stretch.uses()
-    made += stretch.makes()
-    stretches.push(stretch)
-    if used > max_stitches or made > max_stitches { fail TooLong {} }
+    follow(edit needles, part, size, before - needles.used)
   }
 
+  (used, made, markers) = (needles.used, needles.made, needles.markers())
   after = Count.of(max(0, before - used + made)) else fail TooLong {}
-  Worked { before, stretches, used, made, after }
+  Worked {
+    before,
+    stretches: needles.stretches,
+    used,
+    made,
+    after,
+    met,
+    markers,
+    trouble: needles.trouble,
+  }
+}
+
+// The markers that stay on the needle. One that's left at either end is dropped.
+pub fn Worked.markers_left(self) -> List<Marker> {
+  @markers.filter(marker => 0 < marker.place < @after)
 }
 
 // The stitches that are still on the left needle when the row's instructions run out.
@@ -175,9 +193,15 @@ pub fn Worked.left_over(self) -> Int { max(0, @before - @used) }
 pub fn Worked.lacking(self) -> Int { max(0, @used - @before) }
 
 pub fn Worked.fits(self) -> Bool {
-  claim result == (@used == @before and every stretch in @stretches { stretch.misfit is none })
+  claim result
+    == (@used == @before
+      and @trouble is none
+      and every stretch in @stretches { stretch.misfit is none })
 
-  @left_over() == 0 and @lacking() == 0 and @stretches.all(stretch => stretch.misfit is none)
+  @left_over() == 0
+    and @lacking() == 0
+    and @trouble is none
+    and @stretches.all(stretch => stretch.misfit is none)
 }
 
 // Every stitch of the row, in the order that it's worked.

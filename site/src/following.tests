@@ -1,0 +1,104 @@
+import ./knitting { knitted }
+import ./pattern { read_pattern }
+import ./review { problems, ticks }
+
+// The stitches between the markers that each row leaves, as in "3 | 7".
+pub fn between(lines: [Str], size: Size = 0) -> List<Text> {
+  knitted(lines, size: size).rows.map(row => row.sections().map(count => "{count}").join(" | "))
+}
+
+// The words that each problem points at.
+fn blamed(lines: [Str]) -> List<Text> {
+  text = lines.join("\n")
+  pattern = read_pattern(text)
+  review.problems_in(pattern, review.knit_every_size(pattern))
+    .map(problem => Text(text.lines()[problem.span.line - 1][problem.span.start..problem.span.end]))
+}
+
+const three_and_five = "Cast on 8 sts.\nRow 1: k3, pm, k5.\nRow 2: purl."
+
+test "a marker stays between the same stitches, and a yarn over at it falls before it" {
+  lines = [
+    "Cast on 10 sts.",
+    "Row 1: k3, place marker, k to end.",
+    "Row 2: purl.",
+    "Row 3: k3, yo, k to end.",
+    "# Top",
+    "Row 1: p7, yo, p to end.",
+    "Row 2: kfb, k to last 2 sts, ssk",
+    "Repeat rows 1-2.",
+  ]
+  expect between(lines) == ["3 | 7", "3 | 7", "4 | 7", "4 | 8", "5 | 7", "5 | 8", "6 | 7"]
+  expect ticks(lines) == [true]
+}
+
+test "markers go by the side that a row is on, and a round doesn't turn them" {
+  expect between(["CO 8", "Row 1 (WS): p3, pm, p5", "Rnds 2-3: kfb, k", "Row 4: pfb, p"])
+    == ["5 | 3", "6 | 3", "7 | 3", "7 | 4"]
+}
+
+test "these leave their markers in place, or drop them at an end" {
+  (row, left) = each(
+    ("k1, k2tog, k to end", "2 | 5"),
+    ("BO 4, k to end", "4"),
+    ("k1, pm, k1, pm, k to end", "1 | 1 | 1 | 5"),
+    ("pm, k3, pm, k5, pm", "3 | 0 | 5"),
+    ("k3, BO to end", "3"),
+  )
+  lines = [three_and_five, "Row 3: {row}."]
+  expect between(lines)[2] == left and ticks(lines) == [true]
+}
+
+test "a stitch can't take loops from both sides of a marker" {
+  (row, words, left) = each(
+    ("k2, k2tog, k to end", "k2tog", "3 | 4"),
+    ("k1, 2/2 RC, k3", "2/2 RC", "3 | 5"),
+    ("*k2tog, yo; rep from * to end", "k2tog", "3 | 5"),
+  )
+  lines = [three_and_five, "Row 3: {row}.", "Row 4: purl"]
+  expect problems(lines)
+    == ["Row 3 [One size] This stitch crosses a marker: it takes stitches from both sides of it."]
+  expect blamed(lines) == [words] and ticks(lines) == [false]
+  expect between(lines)[3] == left
+}
+
+test "a marker is crossed only in the sizes where it's in the way" {
+  expect ticks(["Cast on 8 (8)", "Rnd 1: k3 (4), pm, k to end", "Rnd 2: k2tog around"])
+    == [false, true]
+}
+
+test "a row that's faulty, too long or unreadable passes its markers on" {
+  row = each("k2", "k9", "k2, ?", "k2000, k1", "*k2, p1*")
+  lines = [three_and_five, "Row 3: {row}.", "Row 4: p5, p2tog, p1"]
+  expect between(lines)[2..] == ["3 | 5", "2 | 5"] and problems(lines).size == 1
+}
+
+test "a repeat that places markers has its remainder, whatever else is wrong" {
+  expect problems(["CO 8", "Rnd 1: *k3, pm*"]) == [
+    "Round 1 [One size] The 3-stitch repeat doesn't divide into 8 sts: remainder 2. The row has 8 sts, and would fit 6 or 9.",
+  ]
+  expect problems(["CO 9", "Rnd 1: k3, pm, k6", "Rnd 2: k2tog around"]) == [
+    "Round 2 [One size] This stitch crosses a marker: it takes stitches from both sides of it.",
+    "Round 2 [One size] The 2-stitch repeat doesn't divide into 9 sts: remainder 1.",
+  ]
+}
+
+test "the needle can hold 200 markers, and the one after that is reported once" {
+  lines: List<Str> = ["CO 300 (300)", "Row 1: [k1, pm] 199 (200) times, k", "Row 2: p1, pm, p"]
+  expect ticks(lines) == [true, false] and blamed(lines) == ["pm"]
+  expect problems(lines + ["Row 3: k1, pm, k", "Row 4: purl"]) == [
+    "Row 2 [Size 2] This puts more than 200 markers on the needle.",
+    "Row 3 [Size 1] This puts more than 200 markers on the needle.",
+  ]
+}
+
+test "repeats of markers that multiply past any limit still come to an end" {
+  row = "k1, [[[[pm, k0] 2000 times] 2000 times] 2000 times] 2000 times, k1"
+  expect blamed(["CO 2", "Rows 1-3: {row}"]) == ["pm"]
+}
+
+test "a marker with a name can't be read" {
+  row = each("k3, pm A, k5", "k3, place red marker, k5", "k3, pm1, k5")
+  lines = [three_and_five, "Row 3: {row}."]
+  expect knitted(lines).rows[2].outcome is :unreadable and problems(lines).size == 1
+}
