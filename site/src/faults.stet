@@ -148,6 +148,9 @@ pub fn Fault.brief(self) -> Text {
     :repeat(:uneven(_, remainder), _, _) => "remainder {remainder}"
     :repeat(:no_room(_), _, _) => "no room to repeat"
     :repeat(:endless, _, _) => "never ends"
+    :marker(:not_here(_), _) => "no marker here"
+    :marker(:own_removed, _) => "round's marker"
+    :marker(:past_own, _) => "past the end"
     :marker(:crossed, _) => "crosses a marker"
     :marker(:too_many, _) => "too many markers"
     :left_over(count) => "{count} left over"
@@ -182,6 +185,11 @@ pub fn Fault.explain(self, row: Knitted, size: Size) -> Text {
 
 fn explain_snag(snag: Snag) -> Text {
   match snag {
+    :not_here(some(count)) => "There's no marker here. The next one is {sts(count)} further on."
+    :not_here(none) => "There's no marker here, and none further on."
+    :own_removed => "This is the round's own marker, which can't be removed."
+    :past_own =>
+      "This comes after the marker that ends the round. Work it at the start of a round instead."
     :crossed => "This stitch crosses a marker: it takes stitches from both sides of it."
     :too_many => "This puts more than {max_markers} markers on the needle."
   }
@@ -195,7 +203,11 @@ fn advice(row: Knitted, size: Size, remainder: Int, width: Int) -> Text {
   fewer = row.before - remainder
   choices = [fewer, fewer + width]
     .filter_map(count => Count.of(count))
-    .filter(count => work(written.parts, size, count).fits() catch _ { false })
+    .filter(
+      count => work(written.parts, size, count, is_round: row.planned.is_round).fits() catch _ {
+        false
+      }
+    )
     .map(count => "{count}")
   if choices.is_empty() { return "" }
   " The row has {sts(row.before)}, and would fit {choices.join(" or ")}."

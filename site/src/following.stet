@@ -14,19 +14,19 @@ pub fn follow(edit needles: Needles, part: Part, size: Size, available: Int) fai
 fn follow_times(edit needles: Needles, steps: [Step], times: Int, size: Size, span: Span)
     fails TooLong {
   for _ in 0..times {
-    before = (needles.stitch_count, needles.marker_count)
+    before = needles.progress()
     for step in steps { follow_step(edit needles, step, size, span) }
 
     // Repeats can multiply to billions of workings, but after one that does nothing, so do the
     // rest.
-    if (needles.stitch_count, needles.marker_count) == before { break }
+    if needles.progress() == before { break }
   }
 }
 
 fn follow_step(edit needles: Needles, step: Step, size: Size, span: Span) fails TooLong {
   match step {
     :stitch(written) => needles.work(Stretch { unit: [written], times: 1, misfit: none, span })
-    :marker(words) => needles.place(words)
+    :marker(words) => needles.move_marker(words)
     :repeat(inner, times) => if speaks_of_markers(inner) {
       follow_times(edit needles, inner, times.at(size), size, span)
     } else if times.at(size) > 0 {

@@ -102,3 +102,87 @@ test "a marker with a name can't be read" {
   lines = [three_and_five, "Row 3: {row}."]
   expect knitted(lines).rows[2].outcome is :unreadable and problems(lines).size == 1
 }
+
+test "a marker can be slipped before an increase, or taken off" {
+  (row, left) = each(
+    ("k3, yo, sm, k to end", "4 | 5"),
+    ("k3, slip the marker, yo, k to end", "3 | 6"),
+    ("k3, sm, ssk, k to end", "3 | 4"),
+    ("k3, rm, k to end", "8"),
+    ("k3, remove marker, k1, pm, k to end", "4 | 4"),
+    ("k3, pm, yo, sm, k5", "3 | 1 | 5"),
+  )
+  lines = [three_and_five, "Row 3: {row}."]
+  expect between(lines)[2] == left and ticks(lines) == [true]
+}
+
+test "two markers in one place are slipped one at a time" {
+  lines: List<Str> = ["CO 4", "Rnd 1: k1, pm twice, k3"]
+  expect between(lines + ["Rnd 2: k1, sm, yo, k3"]) == ["1 | 0 | 3", "1 | 1 | 3"]
+  expect between(lines + ["Rnd 2: k1, sm, rm, yo, k3"])[1] == "1 | 4"
+  expect problems(lines + ["Rnd 2: k1, sm 3 times, k3"])
+    == ["Round 2 [One size] There's no marker here. The next one is 3 sts further on."]
+}
+
+test "“sm” or “rm” with no marker says how far off the next is, and is the row's one problem" {
+  move = each("sm", "rm")
+  (row, said) = each(
+    ("k2, {move}, k to end", ". The next one is 1 st further on."),
+    ("{move}, k2, k2tog, k1, sm", ". The next one is 3 sts further on."),
+    ("k4, {move}, k4", ", and none further on."),
+    ("k5, pm, {move}, k3", ", and none further on."),
+    ("k8, {move}", ", and none further on."),
+  )
+  lines = [three_and_five, "Row 3: {row}."]
+  expect problems(lines) == ["Row 3 [One size] There's no marker here{said}"]
+  expect blamed(lines) == [move] and ticks(lines) == [false]
+  expect between(lines)[2].starts_with("3 | ")
+}
+
+test "a marker isn't missed just because the row has run out of stitches" {
+  expect problems(["CO 8", "Rnd 1: k9, sm"])
+    == ["Round 1 [One size] The row needs 9 sts, but the needle has 8, which is 1 short."]
+}
+
+test "a round's own marker can be slipped once at each end, and not removed" {
+  expect ticks([
+    "CO 4",
+    "Rnds 1-2: {each("sm, k4", "k4, sm", "sm, yo, k to end, yo, sm", "sm, k4, sm")}",
+  ]) == [true]
+
+  (row, words, said) = each(
+    ("sm, sm, k4", "sm", "There's no marker here. The next one is 4 sts further on."),
+    ("yo, sm, k4", "sm", "There's no marker here. The next one is 4 sts further on."),
+    ("k4, sm, sm", "sm", "There's no marker here, and none further on."),
+    ("rm, k4", "rm", "This is the round's own marker, which can't be removed."),
+    ("k4, rm", "rm", "This is the round's own marker, which can't be removed."),
+    (
+      "k4, sm, yo",
+      "yo",
+      "This comes after the marker that ends the round. Work it at the start of a round instead.",
+    ),
+  )
+  expect problems(["CO 4", "Rnd 1: {row}"]) == ["Round 1 [One size] {said}"]
+  expect blamed(["CO 4", "Rnd 1: {row}"]) == [words]
+}
+
+test "the marker on the cast-on line is the round's own" {
+  remark = each(
+    ", pm and join",
+    ", place marker and join in the round.",
+    ". PM, then join",
+    " and pm, join",
+  )
+  lines = ["Cast on 4 sts{remark}", "Rnd 1: k4, sm"]
+  expect between(lines) == ["4"] and ticks(lines) == [true]
+
+  refused = each("pm", "pm A and join", "sm and join", "pm, join and k2")
+  expect problems(["Cast on 4 sts, {refused}", "Rnd 1: k4"]) is [only]
+    and only.starts_with("Line 1")
+}
+
+test "a row that binds off and removes its markers is a bind-off, and one of markers alone isn't" {
+  lines: List<Str> = ["CO 4", "Rnd 1 and all odd rnds: k", "Rnd 2: k1, pm, k3"]
+  expect between(lines + ["BO 1, rm, BO to end"]) == ["4", "1 | 3", "0"]
+  expect between(lines + ["pm"]).size == 4
+}

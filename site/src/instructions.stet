@@ -37,7 +37,7 @@ pub fn in_every_size(count: Count) -> Graded { Graded { first: count } }
 // A stitch, and the words that asked for it.
 pub data Written { stitch: Stitch, span: Span }
 
-pub type Move = place
+pub type Move = place | slip | remove
 
 // What's to be done with a marker, and the words that asked for it.
 pub data MarkerWords { move: Move, span: Span }

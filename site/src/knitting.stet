@@ -113,7 +113,9 @@ pub fn knit(plan: [Planned], cast_on: Count, size: Size) -> Knitting {
 
 fn outcome_of(planned: Planned, size: Size, before: Count, met: [Int]) -> Outcome {
   row = planned.row else return :unreadable
-  :worked(working.work(row.parts, size, before, met: met)) catch _ { :too_long }
+  :worked(working.work(row.parts, size, before, met: met, is_round: planned.is_round)) catch _ {
+    :too_long
+  }
 }
 
 // After a round, a line with no label never has the knitter turn the work.

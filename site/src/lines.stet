@@ -78,9 +78,25 @@ fn read_cast_on(edit reader: Reader) -> Line fails Mistake {
 
   // How to cast on, or to join, makes no difference to the count.
   reader.eat_any([".", ","])
-  if reader.eat_any(["and join", "join", "using", "with"]) { pass_remark(edit reader) }
+  if eat_marker_and_join(edit reader) or reader.eat_any(["and join", "join", "using", "with"]) {
+    pass_remark(edit reader)
+  }
+
   expect_end(edit reader)
   :cast_on(count, span)
+}
+
+// The marker in "pm and join" is the round's own, which is there whether it's named or not.
+fn eat_marker_and_join(edit reader: Reader) -> Bool {
+  from = reader.position
+  row_reader.skip_separators(edit reader)
+  if spellings.read_move(edit reader) == some(:place) {
+    row_reader.skip_separators(edit reader)
+    if reader.eat("join") { return true }
+  }
+
+  reader.position = from
+  false
 }
 
 // A remark can have any words, as long as they don't ask for something to be knitted.

@@ -1,5 +1,5 @@
 // The needles partway through a row: how far the work has got, and where each marker is.
-import ./instructions { MarkerWords, Span, TooLong, max_stitches }
+import ./instructions { Count, MarkerWords, Span, TooLong, max_stitches }
 import ./working { Stretch, loops_made, loops_used }
 
 // A round's own marker doesn't count.
@@ -20,12 +20,19 @@ pub data Marker {
   words: MarkerWords? = none,
 }
 
-pub type Snag = crossed | too_many
+pub fn Marker.is_removed(self) -> Bool { @words?.move == some(:remove) }
+
+// `next` is how many stitches further on the next marker is, if there is one.
+pub type Snag = not_here(next: Int?) | crossed | too_many | own_removed | past_own
 
 // What went wrong at a marker, and the words that it happened in.
 pub data Trouble { snag: Snag, span: Span }
 
+// The marker that ends a round can be slipped at the round's start, and again at its end.
+type OwnMarker = absent | unslipped | slipped_at_start | slipped_at_end
+
 pub type Needles {
+  pub readonly before: Count,
   // The loops before each marker that the row begins with, in the order that it meets them.
   pub readonly met: List<Int>,
   pub readonly stretches: List<Stretch> = [],
@@ -36,17 +43,35 @@ pub type Needles {
   // The first of `met` that's still on the left needle.
   next: Size = 0,
   behind: List<Marker> = [],
-  pub readonly marker_count: Int,
+  marker_count: Int,
+  own: OwnMarker,
   // After a slip, there's no telling which marker the text means.
   is_lost: Bool = false,
 }
 
-pub fn Needles.new(met: [Int]) -> Needles { Needles { met, marker_count: met.size } }
+pub fn Needles.new(before: Count, met: [Int], is_round: Bool) -> Needles {
+  Needles { before, met, marker_count: met.size, own: if is_round { :unslipped } else { :absent } }
+}
+
+// This changes whenever anything is done to a stitch or a marker.
+pub fn Needles.progress(self) -> (Int, Int, Int) { (@stitch_count, @behind.size, Int(@own)) }
+
+// The stitches before the next marker that hasn't been slipped.
+pub fn Needles.to_next_marker(self) -> Int? {
+  if @met.get(@next) is some(was_at) { return was_at - @used }
+  if @own is :unslipped | :slipped_at_start { @before - @used } else { none }
+}
 
 // Works a stretch, and slips each marker just before the stitch beyond it.
 pub fn Needles.work(edit self, take stretch: Stretch) fails TooLong {
   (uses, makes) = (stretch.uses(), stretch.makes())
   if @used + uses > max_stitches or @made + makes > max_stitches { fail TooLong {} }
+
+  // This would be made in the next round, where the stitches before the first marker aren't told of
+  // it. One that uses a loop is simply lacking.
+  if @own == :slipped_at_end and uses == 0 and makes > 0 {
+    @complain(:past_own, stretch.unit[0].span)
+  }
 
   while @met.get(@next) is some(was_at) and was_at < @used + uses {
     (index, used, made) = stitch_that_takes(stretch, was_at - @used)
@@ -90,11 +115,33 @@ fn stitch_that_takes(stretch: Stretch, loop_index: Int) -> (Size, Int, Int) {
   panic("some stitch takes each loop")
 }
 
-pub fn Needles.place(edit self, words: MarkerWords) {
+pub fn Needles.move_marker(edit self, words: MarkerWords) {
+  if words.move == :place { return @place(words) }
+
+  is_at_start = @own == :unslipped and @stitch_count == 0
+  if @met.get(@next) == @used {
+    @behind.push(Marker { index: @stitch_count, place: @made, was_at: @met[@next], words })
+    @next += 1
+    if words.move == :remove { @marker_count -= 1 }
+  } else if not is_at_start and @to_next_marker() != 0 {
+    @miss(:not_here(@to_next_marker()), words.span)
+  } else if words.move == :remove {
+    @complain(:own_removed, words.span)
+  } else {
+    @own = if is_at_start { :slipped_at_start } else { :slipped_at_end }
+  }
+}
+
+fn Needles.place(edit self, words: MarkerWords) {
   if @marker_count == max_markers { @complain(:too_many, words.span) }
   if @marker_count >= max_followed { return }
   @behind.push(Marker { index: @stitch_count, place: @made, was_at: none, words })
   @marker_count += 1
+}
+
+// Once the needle has run out, what's wrong is that the row lacks stitches.
+fn Needles.miss(edit self, snag: Snag, span: Span) {
+  if @used <= @before { @complain(snag, span) }
 }
 
 fn Needles.complain(edit self, snag: Snag, span: Span) {

@@ -39,7 +39,7 @@ pub fn read_row(edit reader: Reader) -> Row fails Mistake {
   }
 }
 
-fn skip_separators(edit reader: Reader) {
+pub fn skip_separators(edit reader: Reader) {
   while reader.eat_any([",", ";", ".", "and", "then"]) {}
 }
 

@@ -42,8 +42,11 @@ fn spelling(text: Str, basic: Basic) -> Spelling {
   Spelling { words: words.tokens_of(text).map(token => token.text), basic }
 }
 
+// This comes before `read_stitch`, which would take "slip marker" for a slipped stitch.
 pub fn read_move(edit reader: Reader) -> Move? {
   if reader.eat_any(["pm", "place marker"]) { return :place }
+  if reader.eat_any(["sm", "sl marker"]) { return :slip }
+  if reader.eat_any(["rm", "remove marker"]) { return :remove }
   none
 }
 

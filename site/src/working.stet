@@ -88,7 +88,7 @@ pub type Worked {
   pub readonly after: Count,
   // The loops before each marker that the row began with, in the order that it met them.
   pub readonly met: List<Int>,
-  // Those markers and the ones that it placed, in order, even if they're then dropped.
+  // Those markers and the ones that it placed, in order, even if they're removed or dropped.
   pub readonly markers: List<Marker>,
   pub readonly trouble: Trouble?,
 }
@@ -152,14 +152,20 @@ proof fn later_parts_only_add(parts: [Part], size: Size, before: Int, count: Int
   }
 }
 
-pub fn work(parts: [Part], size: Size, before: Count, met: [Int] = []) -> Worked fails TooLong {
+pub fn work(
+  parts: [Part],
+  size: Size,
+  before: Count,
+  met: [Int] = [],
+  is_round: Bool = false,
+) -> Worked fails TooLong {
   claim if succeeds {
     result.before == before and is_working_of(result, parts, size)
   }
 
   claim fails == is_too_long(parts, size, before)
 
-  var needles = Needles(met)
+  var needles = Needles(before, met, is_round)
   for i, part in parts {
     invariant (needles.used, needles.made) == loops_in_row(parts[..i], size, before)
 
@@ -183,7 +189,7 @@ pub fn work(parts: [Part], size: Size, before: Count, met: [Int] = []) -> Worked
 
 // The markers that stay on the needle. One that's left at either end is dropped.
 pub fn Worked.markers_left(self) -> List<Marker> {
-  @markers.filter(marker => 0 < marker.place < @after)
+  @markers.filter(marker => not marker.is_removed() and 0 < marker.place < @after)
 }
 
 // The stitches that are still on the left needle when the row's instructions run out.
