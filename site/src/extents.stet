@@ -1,4 +1,4 @@
-// Reads how far a repeat goes: "3 times", "to end" or "to last 2 sts".
+// Reads how far a repeat goes: "3 times", "to end", "to last 2 sts" or "to 2 sts before m".
 import ./instructions { Count, Extent, Graded, in_every_size, max_stitches }
 import ./words { Mistake, Reader }
 
@@ -7,6 +7,7 @@ const in_all = ["in all", "in total", "total"]
 // `after_once` is for "rep from *", which is read when the stitches have been worked once already.
 pub fn read_extent(edit reader: Reader, after_once: Bool = false) -> Extent? fails Mistake {
   if read_times(edit reader, after_once) is some(times) { return :times(times) }
+  if read_to_marker(edit reader) is some(leaving) { return :to_marker(leaving, false) }
   :to_last(try read_leaving(edit reader), false)
 }
 
@@ -53,6 +54,37 @@ fn one_more(times: Graded) -> Graded? {
   var others = List<Count>()
   for count in times.others { others.push(try Count.of(count + 1)) }
   Graded { first: try Count.of(times.first + 1), others }
+}
+
+fn read_to_marker(edit reader: Reader) -> Graded? fails Mistake {
+  from = reader.position
+  if not reader.eat("to") { return none }
+  if eat_marker(edit reader) { return in_every_size(0) }
+  if reader.is_at_number() {
+    leaving = reader.graded()
+    reader.eat("st")
+    if reader.eat("before") and eat_marker(edit reader) { return leaving }
+  }
+
+  reader.position = from
+  none
+}
+
+fn eat_marker(edit reader: Reader) -> Bool {
+  from = reader.position
+  reader.eat("next")
+  if reader.eat("marker") { return true }
+
+  // "M1" is an increase, and "make" is read as "m" too.
+  letter = reader.position
+  if reader.eat("m")
+      and reader.peek() != "1"
+      and reader.words_at(reader.span_since(letter)).size == 1 {
+    return true
+  }
+
+  reader.position = from
+  false
 }
 
 fn read_leaving(edit reader: Reader) -> Graded? fails Mistake {

@@ -149,6 +149,8 @@ pub fn Fault.brief(self) -> Text {
     :repeat(:no_room(_), _, _) => "no room to repeat"
     :repeat(:endless, _, _) => "never ends"
     :marker(:not_here(_), _) => "no marker here"
+    :marker(:none_ahead, _) => "no marker ahead"
+    :marker(:too_near(_, lacking), _) => "{lacking} short at marker"
     :marker(:own_removed, _) => "round's marker"
     :marker(:past_own, _) => "past the end"
     :marker(:crossed, _) => "crosses a marker"
@@ -187,6 +189,8 @@ fn explain_snag(snag: Snag) -> Text {
   match snag {
     :not_here(some(count)) => "There's no marker here. The next one is {sts(count)} further on."
     :not_here(none) => "There's no marker here, and none further on."
+    :none_ahead => "There's no marker ahead."
+    :too_near(needed, lacking) => "This needs {sts(needed)} before the marker, but has {needed - lacking}, which is {lacking} short."
     :own_removed => "This is the round's own marker, which can't be removed."
     :past_own =>
       "This comes after the marker that ends the round. Work it at the start of a round instead."

@@ -3,12 +3,23 @@ import ./instructions { Part, Span, Step, TooLong, speaks_of_markers, write_out 
 import ./needles { Needles }
 import ./working { Stretch, work_part }
 
-pub fn follow(edit needles: Needles, part: Part, size: Size, available: Int) fails TooLong {
-  stretch = work_part(part, size, available)
-  if not speaks_of_markers(part.steps) { return needles.work(stretch) }
+pub fn follow(edit needles: Needles, part: Part, size: Size) fails TooLong {
+  leaving = part.extent.leaving()?.at(size) else 0
+  available = if part.extent is :to_marker(_, _) {
+    needles.go_by_marker(leaving, part.span) else return
+  } else {
+    needles.before - needles.reached()
+  }
 
-  follow_times(edit needles, part.steps, stretch.times, size, part.span)
-  if stretch.misfit is not none { needles.work(Stretch { ..stretch, times: 0 }) }
+  end = needles.reached() + available - leaving
+  var stretch = work_part(part, size, available)
+  if needles.is_astray() { stretch.misfit = none }
+  if speaks_of_markers(part.steps) {
+    follow_times(edit needles, part.steps, stretch.times, size, part.span)
+    stretch.times = 0
+  }
+
+  needles.work(stretch, meant_to_reach: end)
 }
 
 fn follow_times(edit needles: Needles, steps: [Step], times: Int, size: Size, span: Span)

@@ -186,3 +186,92 @@ test "a row that binds off and removes its markers is a bind-off, and one of mar
   expect between(lines + ["BO 1, rm, BO to end"]) == ["4", "1 | 3", "0"]
   expect between(lines + ["pm"]).size == 4
 }
+
+test "“to m” goes by the next marker that hasn't been slipped, from either side" {
+  row_3 = each("Row 3: k to m, yo, sm, k to end.", "Row 3: k3, yo, k to end.")
+  lines = [
+    "Cast on 10 sts.",
+    "Row 1: k3, pm, k to end.",
+    "Row 2: k to m, sm, p to end.",
+    row_3,
+    "Row 4: purl.",
+    "Row 5: knit to the marker, slip marker, yo, k to end.",
+  ]
+  expect between(lines) == ["3 | 7", "3 | 7", "4 | 7", "4 | 7", "4 | 8"] and ticks(lines) == [true]
+}
+
+test "“to m” may have nothing to do, and a stitch beyond the marker slips it" {
+  (row, left) = each(
+    ("k3, k to m, sm, ssk, k to end", "3 | 4"),
+    ("k3, yo, kfb to m, sm, k to end", "4 | 5"),
+    ("k to m, rm, k to end", "8"),
+    ("k to 2 sts before m, k2tog, sm, k to end", "2 | 5"),
+    ("k1, pm, kfb to m, k to end", "1 | 4 | 5"),
+  )
+  lines = [three_and_five, "Row 3: {row}."]
+  expect between(lines)[2] == left and ticks(lines) == [true]
+}
+
+test "“to m” needs a marker ahead, with enough stitches before it" {
+  (row, words, said) = each(
+    (
+      "k to 4 sts before m, k to end",
+      "k to 4 sts before m",
+      "This needs 4 sts before the marker, but has 3, which is 1 short.",
+    ),
+    ("k to m, sm, k to m", "k to m", "There's no marker ahead."),
+    ("k4, p to m, sm, *k2, p1*", "p to m", "There's no marker ahead."),
+    (
+      "k3, *k2, p2* to m, sm, k5",
+      "*k2, p2* to m",
+      "There's no room for this repeat. It needs 4 sts more.",
+    ),
+  )
+  lines = [three_and_five, "Row 3: {row}.", "Row 4: p5, sm, p3"]
+  expect problems(lines) == ["Row 3 [One size] {said}"]
+  expect blamed(lines) == [words] and ticks(lines) == [false]
+}
+
+test "a rib with no star can't run to a marker" {
+  lines = [three_and_five, "Row 3: {each("k1, p2 to m", "k3, sm, pm A, k5")}."]
+  expect knitted(lines).rows[2].outcome is :unreadable
+  expect problems(lines).size == 1 and ticks(lines) == [false]
+}
+
+const edged: List<Str> = [
+  "Sizes: S (M)",
+  "Cast on 12 (13) sts.",
+  "Row 1: k2, pm, k to last 2 sts, pm, k2.",
+  "Row 2: k2, sm, p to m, sm, k2.",
+]
+
+test "a repeat has to fill the room before its marker" {
+  lines = edged
+    + ["Row 3: k2, sm, *yo, k2tog; rep from * to m, sm, k2.", "Row 4: k2, sm, p to m, sm, k2."]
+  expect problems(lines)
+    == ["Row 3 [M] The 2-stitch repeat doesn't divide into 9 sts: remainder 1."]
+  expect ticks(lines) == [true, false] and between(lines, size: 1)[3] == "2 | 9 | 2"
+}
+
+test "after a remainder, the rest of the row is worked where the text means it to be" {
+  lines = edged
+    + ["Row 3: k2, sm, *k2, p2* to m, sm, yo, k1, pm, k1", "Row 4: k1, sm, k2, sm, p to m, k2"]
+  expect problems(lines).size == 1 and between(lines, size: 1)[3] == "2 | 9 | 2 | 1"
+
+  placed = ["CO 11", "Row 1: *k2, p2* to last 2 sts, pm, k2", "Row 2: k2, sm, p to end"]
+  expect problems(placed).size == 1 and between(placed) == ["9 | 2", "9 | 2"]
+}
+
+test "each repeat that doesn't divide has its own remainder" {
+  expect problems([three_and_five, "Row 3: *k1, p1* to m, sm, *k2, p1* to end"]) == [
+    "Row 3 [One size] The 2-stitch repeat doesn't divide into 3 sts: remainder 1.",
+    "Row 3 [One size] The 3-stitch repeat doesn't divide into 5 sts: remainder 2.",
+  ]
+}
+
+test "“to m” reaches a round's own marker at its end, and not at its start" {
+  lines = ["CO 6", "Rnd 1: k to 1 st before m, kfb, sm", "Rnd 2: sm, p to m"]
+  expect between(lines) == ["7", "7"] and ticks(lines) == [true]
+  expect problems(["CO 6", "Rnd 1: k to m, sm, k to m"])
+    == ["Round 1 [One size] There's no marker ahead."]
+}

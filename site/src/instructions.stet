@@ -52,14 +52,24 @@ pub fn speaks_of_markers(steps: [Step]) -> Bool {
   })
 }
 
-// "To end" leaves 0 stitches. A repeat that begins with a star is always worked at least once,
-// while "k to last 2 sts" may have nothing to do.
-pub type Extent = times(Graded) | to_last(leaving: Graded, at_least_once: Bool)
+// "To end" and "to m" leave 0 stitches. A repeat that begins with a star is always worked at least
+// once, while "k to last 2 sts" may have nothing to do.
+pub type Extent =
+  | times(Graded)
+  | to_last(leaving: Graded, at_least_once: Bool)
+  | to_marker(leaving: Graded, at_least_once: Bool)
+
+// The stitches that it stops short by, or none if it's a number of times.
+pub fn Extent.leaving(self) -> read Graded? {
+  if self is :to_last(leaving, _) | :to_marker(leaving, _) { leaving } else { none }
+}
 
 // A row is a list of parts. Only a part can run on to the row's last stitches, and a step can't.
 pub data Part { steps: List<Step>, extent: Extent, span: Span }
 
-pub fn Part.speaks_of_markers(self) -> Bool { speaks_of_markers(@steps) }
+pub fn Part.speaks_of_markers(self) -> Bool {
+  @extent is :to_marker(_, _) or speaks_of_markers(@steps)
+}
 
 pub data TooLong {}
 

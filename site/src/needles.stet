@@ -23,7 +23,14 @@ pub data Marker {
 pub fn Marker.is_removed(self) -> Bool { @words?.move == some(:remove) }
 
 // `next` is how many stitches further on the next marker is, if there is one.
-pub type Snag = not_here(next: Int?) | crossed | too_many | own_removed | past_own
+pub type Snag =
+  | not_here(next: Int?)
+  | none_ahead
+  | too_near(needed: Int, lacking: Int)
+  | crossed
+  | too_many
+  | own_removed
+  | past_own
 
 // What went wrong at a marker, and the words that it happened in.
 pub data Trouble { snag: Snag, span: Span }
@@ -40,6 +47,8 @@ pub type Needles {
   pub readonly used: Int = 0,
   pub readonly made: Int = 0,
   pub readonly trouble: Trouble? = none,
+  // The remainders of repeats, which go on to the next row unworked.
+  set_aside: Int = 0,
   // The first of `met` that's still on the left needle.
   next: Size = 0,
   behind: List<Marker> = [],
@@ -47,6 +56,7 @@ pub type Needles {
   own: OwnMarker,
   // After a slip, there's no telling which marker the text means.
   is_lost: Bool = false,
+  has_gone_by_marker: Bool = false,
 }
 
 pub fn Needles.new(before: Count, met: [Int], is_round: Bool) -> Needles {
@@ -56,31 +66,51 @@ pub fn Needles.new(before: Count, met: [Int], is_round: Bool) -> Needles {
 // This changes whenever anything is done to a stitch or a marker.
 pub fn Needles.progress(self) -> (Int, Int, Int) { (@stitch_count, @behind.size, Int(@own)) }
 
+// How far along the row below the work has got.
+pub fn Needles.reached(self) -> Int { @used + @set_aside }
+
 // The stitches before the next marker that hasn't been slipped.
 pub fn Needles.to_next_marker(self) -> Int? {
-  if @met.get(@next) is some(was_at) { return was_at - @used }
-  if @own is :unslipped | :slipped_at_start { @before - @used } else { none }
+  if @met.get(@next) is some(was_at) { return was_at - @reached() }
+  if @own is :unslipped | :slipped_at_start { @before - @reached() } else { none }
 }
 
-// Works a stretch, and slips each marker just before the stitch beyond it.
-pub fn Needles.work(edit self, take stretch: Stretch) fails TooLong {
+// The same, for words that stop `leaving` stitches before that marker. It's none if they can't.
+pub fn Needles.go_by_marker(edit self, leaving: Count, span: Span) -> Int? {
+  @has_gone_by_marker = true
+  match @to_next_marker() {
+    some(count) if count >= leaving => return count
+    some(count) => @miss(:too_near(needed: leaving, lacking: leaving - count), span)
+    none => @miss(:none_ahead, span)
+  }
+
+  none
+}
+
+// The work may have gone by the wrong marker, so a repeat that doesn't fit now says nothing new.
+pub fn Needles.is_astray(self) -> Bool { @is_lost and @has_gone_by_marker }
+
+// Works a stretch, and slips each marker just before the stitch beyond it. If it doesn't fit, the
+// row goes on from where it was meant to reach, so that the markers after it are where the text
+// says.
+pub fn Needles.work(edit self, take stretch: Stretch, meant_to_reach: Int? = none) fails TooLong {
   (uses, makes) = (stretch.uses(), stretch.makes())
   if @used + uses > max_stitches or @made + makes > max_stitches { fail TooLong {} }
 
-  // This would be made in the next round, where the stitches before the first marker aren't told of
-  // it. One that uses a loop is simply lacking.
+  // No loop can be made beyond the marker that ends a round. One that's used there is simply
+  // lacking.
   if @own == :slipped_at_end and uses == 0 and makes > 0 {
     @complain(:past_own, stretch.unit[0].span)
   }
 
-  while @met.get(@next) is some(was_at) and was_at < @used + uses {
-    (index, used, made) = stitch_that_takes(stretch, was_at - @used)
+  while @met.get(@next) is some(was_at) and was_at < @reached() + uses {
+    (index, used, made) = stitch_that_takes(stretch, was_at - @reached())
     written = stretch.unit[index % stretch.unit.size]
-    inside = was_at - @used - used
+    inside = was_at - @reached() - used
     if inside > 0 { @complain(:crossed, written.span) }
 
     // A marker keeps its place inside a cable, and comes after a decrease.
-    beyond = min(inside, written.stitch.makes())
+    beyond = @set_aside + min(inside, written.stitch.makes())
     @behind.push(Marker {
       index: @stitch_count + index,
       place: @made + made + beyond,
@@ -93,8 +123,29 @@ pub fn Needles.work(edit self, take stretch: Stretch) fails TooLong {
 
   (@used, @made) = (@used + uses, @made + makes)
   @stitch_count += stretch.unit.size * stretch.times
-  if stretch.misfit is not none { @is_lost = true }
+  fits = stretch.misfit is none
   @stretches.push(stretch)
+  if fits { return }
+  if meant_to_reach is some(end) and end >= @reached() { @pass_over(end) } else { @is_lost = true }
+}
+
+fn Needles.pass_over(edit self, end: Int) {
+  while @met.get(@next) is some(was_at) and was_at < end {
+    @behind.push(@unreached(was_at))
+    @next += 1
+  }
+
+  @set_aside = end - @used
+}
+
+// A marker that's among loops that the row doesn't work.
+fn Needles.unreached(self, was_at: Int) -> Marker {
+  beyond = was_at - @used
+  Marker { index: @stitch_count, place: @made + beyond, beyond, was_at }
+}
+
+fn Needles.marker_here(self, was_at: Int?, words: MarkerWords) -> Marker {
+  Marker { index: @stitch_count, place: @made + @set_aside, beyond: @set_aside, was_at, words }
 }
 
 // Finds the stitch that takes a stretch's loop, counting both from 0. With it come the loops that
@@ -119,8 +170,8 @@ pub fn Needles.move_marker(edit self, words: MarkerWords) {
   if words.move == :place { return @place(words) }
 
   is_at_start = @own == :unslipped and @stitch_count == 0
-  if @met.get(@next) == @used {
-    @behind.push(Marker { index: @stitch_count, place: @made, was_at: @met[@next], words })
+  if @met.get(@next) == @reached() {
+    @behind.push(@marker_here(@reached(), words))
     @next += 1
     if words.move == :remove { @marker_count -= 1 }
   } else if not is_at_start and @to_next_marker() != 0 {
@@ -135,23 +186,21 @@ pub fn Needles.move_marker(edit self, words: MarkerWords) {
 fn Needles.place(edit self, words: MarkerWords) {
   if @marker_count == max_markers { @complain(:too_many, words.span) }
   if @marker_count >= max_followed { return }
-  @behind.push(Marker { index: @stitch_count, place: @made, was_at: none, words })
+  @behind.push(@marker_here(none, words))
   @marker_count += 1
 }
 
 // Once the needle has run out, what's wrong is that the row lacks stitches.
 fn Needles.miss(edit self, snag: Snag, span: Span) {
-  if @used <= @before { @complain(snag, span) }
+  if @reached() <= @before { @complain(snag, span) }
 }
 
 fn Needles.complain(edit self, snag: Snag, span: Span) {
   if @trouble is none and not @is_lost { @trouble = Trouble { snag, span } }
+  if snag != :too_many { @is_lost = true }
 }
 
-// Every marker of the row. Those that it didn't reach are still among the loops that are left over.
+// Every marker of the row, once its instructions have run out.
 pub fn Needles.markers(self) -> List<Marker> {
-  @behind + @met[@next..].map(was_at => {
-    beyond = was_at - @used
-    Marker { index: @stitch_count, place: @made + beyond, beyond, was_at }
-  })
+  @behind + @met[@next..].map(was_at => @unreached(was_at))
 }

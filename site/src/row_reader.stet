@@ -13,7 +13,7 @@ pub data Row { parts: List<Part>, stated: Stated? = none }
 
 // A row has to use every stitch, so "BO 9" by itself means all of them, as "Bind off" does.
 pub fn Row.binds_off_all(self) -> Bool {
-  stops_short = @parts.last()?.extent is some(:to_last(leaving, _)) and leaving != in_every_size(0)
+  stops_short = @parts.last()?.extent.leaving() is some(leaving) and leaving != in_every_size(0)
   named = @parts.flat_map(part => stitches_named(part.steps))
   not stops_short and not named.is_empty() and named.all(stitch => stitch == :basic(:bind_off))
 }
@@ -79,7 +79,7 @@ fn read_part(edit reader: Reader, depth: Int, previous: read Part? = none) -> Pa
   (part, form) = read_stitch_or_group(edit reader, depth)
   extent_from = reader.position
   if read_extent(edit reader) is some(extent) {
-    if extent is :to_last(_, _) and previous is some(before) {
+    if extent is not :times(_) and previous is some(before) {
       // In "repeat k2tog, yo twice, ssk to end", "twice" may be the yo's and "to end" the repeat's.
       if reader.is_past_counted_repeat and form is not :group | :needs_number(:knit | :purl) {
         fail reader.mistake_since(
@@ -243,5 +243,9 @@ fn read_in_words(edit reader: Reader, depth: Int) -> Part fails Mistake {
 }
 
 fn at_least_once(extent: Extent) -> Extent {
-  if extent is :to_last(leaving, _) { :to_last(leaving, true) } else { extent }
+  match extent {
+    :times(_) => extent
+    :to_last(leaving, _) => :to_last(leaving, true)
+    :to_marker(leaving, _) => :to_marker(leaving, true)
+  }
 }

@@ -16,12 +16,15 @@ fn outline_of(steps: [Step]) -> Text {
 }
 
 // A row in one plain notation, in which ">2" runs to the last 2 stitches, and ">>2" at least once.
+// ">2m" runs to 2 stitches before a marker.
 fn outline(text: Str) -> Text {
   read(text).parts
     .map(part => match part.extent {
       :times(times) => "[{outline_of(part.steps)}]x{numbers(times)}"
       :to_last(leaving, false) => "[{outline_of(part.steps)}]>{numbers(leaving)}"
       :to_last(leaving, true) => "[{outline_of(part.steps)}]>>{numbers(leaving)}"
+      :to_marker(leaving, false) => "[{outline_of(part.steps)}]>{numbers(leaving)}m"
+      :to_marker(leaving, true) => "[{outline_of(part.steps)}]>>{numbers(leaving)}m"
     })
     .join(" ")
 }
@@ -102,11 +105,26 @@ test "a mistake is put on the words that made it" {
   expect mistake_in("*k1, p1") == "p1: Expected “rep from *” after “p1”."
   expect mistake_in("k1, p1; rep from * to end") == "rep from: There's no * to repeat from."
   expect mistake_in("k, p1") == ",: Expected how many stitches, or “to end”, but found “,”."
-  expect mistake_in("k to marker") == "marker: Expected “end” or “last … sts”, but found “marker”."
+  expect mistake_in("k to middle") == "middle: Expected “end” or “last … sts”, but found “middle”."
   expect mistake_in("k2 (4 sts) p2")
     == "p2: Expected the row to end with its stitch count, but found “p2”."
   expect mistake_in("[p1, k to end] twice").starts_with("k to end: Inside a repeat")
   expect mistake_in("[".repeat(5000)) == "[: These repeats are nested too deeply."
+}
+
+test "a marker can be named in several ways" {
+  marker = each("m", "M", "the m", "marker", "the marker", "next marker", "the next marker")
+  expect outline(
+    "k to {marker}, sm, p to 1 st before {marker}, m1, k to 2 (3, 3) sts before {marker}"
+  ) == "[k]>0m [slip]x1 [p]>1m [m1]x1 [k]>2/3/3m"
+  expect outline("k to {marker} m 1, rm, *k1, p1; rep to {marker} (12 sts)")
+    == "[k]>0m [m1]x1 [remove]x1 [k p]>>0m"
+}
+
+test "an increase, a bobble or a marker with a name isn't one to work to" {
+  words =
+    each("m1", "M1", "m 1", "m1R", "make one", "make bobble", "MB", "m2", "marker A", "red marker")
+  expect mistake_in("k to {each("", "2 sts before ", "next ")}{words}, k2") != "none"
 }
 
 const openings: List<Text> = [
@@ -120,7 +138,7 @@ const openings: List<Text> = [
 
 const endings: List<Text> = [
   "to end", "to the end of the round", "across", "around", "all", "to last st",
-  "to last 2 (3, 4) sts", "until 3 sts remain",
+  "to last 2 (3, 4) sts", "until 3 sts remain", "to m", "to 2 (3, 4) sts before the next marker",
 ]
 
 // What a message offers between quotation marks.
@@ -213,7 +231,8 @@ test "a stitch can run on before a counted repeat in plain words, or after one t
 
 const pieces: List<Text> = [
   "k", "p", "2", "0", "tog", "yo", "*", "**", "[", "]", "(", ")", ",", "rep", "from", "to", "last",
-  "end", "sts", "times", "more", "x", "/", "RC", "c", "f", "-", "é",
+  "end", "sts", "times", "more", "x", "/", "RC", "c", "f", "-", "é", "pm", "sm", "m", "marker",
+  "before",
 ]
 
 test "any jumble of shorthand is either read or refused" (first: u8, others: List<u8>) {

@@ -11,8 +11,8 @@ pub fn loops_made(stitches: [Written]) -> Int { stitches.sum(written => written.
 // markers inside it comes to several.
 pub data Stretch { unit: List<Written>, times: Count, misfit: Misfit?, span: Span }
 
-// Why a part that runs to the row's last stitches doesn't land on them. `room` is the number of
-// stitches that it had to cover.
+// Why a part that runs to the row's last stitches or to a marker doesn't land there. `room` is the
+// number of stitches that it had to cover.
 pub type Misfit = uneven(room: Int, remainder: Int) | no_room(lacking: Int) | endless
 
 pub fn Stretch.uses(self) -> Int { @times * loops_used(@unit) }
@@ -38,11 +38,13 @@ spec fn unit_of(part: Part, size: Size) -> [Written] {
   part.steps.flat_map(step => instructions.in_full(step, size))
 }
 
-// What it means to have followed `part` with `available` stitches still to work.
+// What it means to have followed `part` with `available` stitches still to work, or before the
+// marker that it goes by.
 pub spec fn follows(stretch: Stretch, part: Part, size: Size, available: Int) -> Bool {
   stretch.span == part.span and stretch.unit == unit_of(part, size) and match part.extent {
     :times(times) => stretch.times == times.at(size) and stretch.misfit is none
-    :to_last(leaving, at_least_once) => fills(stretch, available - leaving.at(size), at_least_once)
+    :to_last(leaving, at_least_once) | :to_marker(leaving, at_least_once) =>
+      fills(stretch, available - leaving.at(size), at_least_once)
   }
 }
 
@@ -73,7 +75,7 @@ pub fn work_part(part: Part, size: Size, available: Int) -> Stretch fails TooLon
   unit = instructions.write_out(part.steps, size)
   (times, misfit) = match part.extent {
     :times(times) => (times.at(size), none)
-    :to_last(leaving, at_least_once) =>
+    :to_last(leaving, at_least_once) | :to_marker(leaving, at_least_once) =>
       divide(available - leaving.at(size), loops_used(unit), at_least_once)
   }
 
@@ -114,7 +116,11 @@ spec fn workings(part: Part, size: Size, available: Int) -> Int {
   width = loops_used_by(unit_of(part, size))
   match part.extent {
     :times(times) => times.at(size)
-    :to_last(leaving, _) => if width > 0 { max(0, available - leaving.at(size)) / width } else { 1 }
+    :to_last(leaving, _) | :to_marker(leaving, _) => if width > 0 {
+      max(0, available - leaving.at(size)) / width
+    } else {
+      1
+    }
   }
 }
 
@@ -165,12 +171,17 @@ pub fn work(
 
   claim fails == is_too_long(parts, size, before)
 
+  speaks_of_markers = parts.any(part => part.speaks_of_markers())
   var needles = Needles(before, met, is_round)
   for i, part in parts {
     invariant (needles.used, needles.made) == loops_in_row(parts[..i], size, before)
 
     proof later_parts_only_add(parts, size, before, i + 1)
-    follow(edit needles, part, size, before - needles.used)
+    if speaks_of_markers {
+      follow(edit needles, part, size)
+    } else {
+      needles.work(work_part(part, size, before - needles.used))
+    }
   }
 
   (used, made, markers) = (needles.used, needles.made, needles.markers())
