@@ -145,9 +145,9 @@ pub fn Fault.brief(self) -> Text {
   match self {
     :unreadable => "can't be read"
     :too_long => "too long"
-    :repeat(:uneven(_, remainder), _, _) => "remainder {remainder}"
+    :repeat(:uneven(_, remainder) | :overshoots(_, remainder, _), _, _) => "remainder {remainder}"
     :repeat(:no_room(_), _, _) => "no room to repeat"
-    :repeat(:endless, _, _) => "never ends"
+    :repeat(:endless | :stuck, _, _) => "never ends"
     :marker(:not_here(_), _) => "no marker here"
     :marker(:none_ahead, _) => "no marker ahead"
     :marker(:too_near(_, lacking), _) => "{lacking} short at marker"
@@ -173,6 +173,8 @@ pub fn Fault.explain(self, row: Knitted, size: Size) -> Text {
     :repeat(:no_room(lacking), _, _) =>
       "There's no room for this repeat. It needs {sts(lacking)} more."
     :repeat(:endless, _, _) => "This repeat uses no stitches, so it would never get to the end."
+    :repeat(:overshoots(room, remainder, past), _, _) => "This repeat doesn't divide into {sts(room)}: remainder {remainder}. Its last working goes {sts(past)} past its end."
+    :repeat(:stuck, _, _) => "This repeat stops at a marker, so it never gets to the end."
     :marker(snag, _) => explain_snag(snag)
     :left_over(count) => "The row uses {row.before - count} of the {sts(row.before)} on the needle, with {count} left over."
     :lacking(count) => "The row needs {sts(row.before + count)}, but the needle has {row.before}, which is {count} short."

@@ -1,7 +1,7 @@
 // Follows a row that speaks of markers, one working of each repeat at a time.
-import ./instructions { Part, Span, Step, TooLong, speaks_of_markers, write_out }
+import ./instructions { Part, Span, Step, TooLong, speaks_of_markers, vary_in_width, write_out }
 import ./needles { Needles }
-import ./working { Stretch, work_part }
+import ./working { Misfit, Stretch, work_part }
 
 pub fn follow(edit needles: Needles, part: Part, size: Size) fails TooLong {
   leaving = part.extent.leaving()?.at(size) else 0
@@ -12,6 +12,14 @@ pub fn follow(edit needles: Needles, part: Part, size: Size) fails TooLong {
   }
 
   end = needles.reached() + available - leaving
+  if vary_in_width(part.steps, size) {
+    return match part.extent {
+      :times(times) => follow_times(edit needles, part.steps, times.at(size), size, part.span)
+      :to_last(_, at_least_once) | :to_marker(_, at_least_once) =>
+        follow_until(edit needles, part, size, end, at_least_once)
+    }
+  }
+
   var stretch = work_part(part, size, available)
   if needles.is_astray() { stretch.misfit = none }
   if speaks_of_markers(part.steps) {
@@ -20,6 +28,35 @@ pub fn follow(edit needles: Needles, part: Part, size: Size) fails TooLong {
   }
 
   needles.work(stretch, meant_to_reach: end)
+}
+
+// Works a repeat that varies in width until it gets to `end`.
+fn follow_until(edit needles: Needles, part: Part, size: Size, end: Int, at_least_once: Bool)
+    fails TooLong {
+  room = end - needles.reached()
+  var remainder = room
+  if room > 0 or at_least_once {
+    loop {
+      (before, is_past_markers) = (needles.position(), needles.to_next_marker() is none)
+      remainder = end - needles.reached()
+      for step in part.steps { follow_step(edit needles, step, size, part.span) }
+
+      // With no marker to go by, one more working would only add to the damage.
+      if needles.reached() >= end or needles.position() == before or is_past_markers { break }
+    }
+  }
+
+  past = needles.reached() - end
+  if past == 0 or needles.is_astray() { return }
+  misfit: Misfit = if past < 0 {
+    :stuck
+  } else if room > 0 {
+    :overshoots(room, remainder, past)
+  } else {
+    :no_room(past)
+  }
+
+  needles.work(Stretch { unit: [], times: 0, misfit, span: part.span })
 }
 
 fn follow_times(edit needles: Needles, steps: [Step], times: Int, size: Size, span: Span)
@@ -37,6 +74,7 @@ fn follow_times(edit needles: Needles, steps: [Step], times: Int, size: Size, sp
 fn follow_step(edit needles: Needles, step: Step, size: Size, span: Span) fails TooLong {
   match step {
     :stitch(written) => needles.work(Stretch { unit: [written], times: 1, misfit: none, span })
+    :to_marker(part) => follow(edit needles, part, size)
     :marker(words) => needles.move_marker(words)
     :repeat(inner, times) => if speaks_of_markers(inner) {
       follow_times(edit needles, inner, times.at(size), size, span)

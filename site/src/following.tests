@@ -275,3 +275,123 @@ test "“to m” reaches a round's own marker at its end, and not at its start" 
   expect problems(["CO 6", "Rnd 1: k to m, sm, k to m"])
     == ["Round 1 [One size] There's no marker ahead."]
 }
+
+fn raglan(how_far: Str) -> Text {
+  [
+    "Sizes: S (M)",
+    "Cast on 40 (48) sts, place marker and join in the round.",
+    "Rnd 1: k12 (16), pm, k8, pm, k12 (16), pm, k8.",
+    "Rnd 2: *k1, m1L, k to 1 st before m, m1R, k1, sm; rep from * {how_far}.",
+    "Rnd 3: knit.",
+    "Repeat rnds 2-3 2 (4) more times. 64 (88) sts",
+  ].join("\n")
+}
+
+test "a raglan grows at its markers in each size" {
+  lines = [raglan(each("around", "3 more times"))]
+  expect ticks(lines) == [true, true]
+  expect between(lines).last() == "18 | 14 | 18 | 14"
+  expect between(lines, size: 1).last() == "26 | 18 | 26 | 18"
+  expect ticks([raglan("4 more times")]) == [false, false]
+}
+
+const crown: List<Str> = [
+  "Sizes: S (M)",
+  "Cast on 24 (32) sts.",
+  "Rnd 1: *k6 (8), pm; rep from * around.",
+]
+
+const crown_decrease = "Rnd 2: *k to 2 sts before m, k2tog, sm; rep from * around."
+
+test "a crown shrinks until there's one stitch between its markers" {
+  lines = crown + [crown_decrease, "Repeat rnd 2 4 (6) more times."]
+  expect ticks(lines) == [true, true]
+  expect between(lines, size: each(0, 1)).last() == "1 | 1 | 1 | 1"
+
+  too_far = crown + [crown_decrease, "Repeat rnd 2 5 (6) more times."]
+  expect ticks(too_far) == [false, true]
+  expect problems(too_far)
+    == ["Round 2, repeat 5 [S] This needs 2 sts before the marker, but has 1, which is 1 short."]
+}
+
+test "removing every marker of a round gets to its own" {
+  lines = crown + ["Rnd 2: *k to m, rm; rep from * around."]
+  expect problems(lines)
+    == ["Round 2 [S M] This is the round's own marker, which can't be removed."]
+  expect blamed(lines) == ["rm"]
+}
+
+test "the stitches between two markers can be bound off, and cast on again" {
+  lines = [
+    "Cast on 10 sts.",
+    "Row 1: k3, pm, k2, pm, k5.",
+    "Row 2: p to m, sm, BO to m, sm, p to end.",
+    "Row 3: k to m, sm, CO 2, sm, k to end.",
+    "Row 4: [(k1, p1) to 1 st before m, k1, sm] once, [(p1, k1) to m, sm] once, p to end.",
+  ]
+  expect between(lines) == ["3 | 2 | 5", "3 | 0 | 5", "3 | 2 | 5", "3 | 2 | 5"]
+  expect ticks(lines) == [true]
+}
+
+test "a repeat that varies in width has to land on its end" {
+  (row, said) = each(
+    ("*k to m; rep from * to end", "This repeat stops at a marker, so it never gets to the end."),
+    (
+      "*k to 1 st before m, yo* to end",
+      "This repeat stops at a marker, so it never gets to the end.",
+    ),
+    ("*k to m, sm; rep from * to end", "There's no marker ahead."),
+    (
+      "*k to m, sm, k4* to last 3 sts, k3",
+      "This repeat doesn't divide into 5 sts: remainder 5. Its last working goes 2 sts past its end.",
+    ),
+    ("k2, *k to m, sm* to last 6 sts, k6", "There's no room for this repeat. It needs 1 st more."),
+  )
+  lines = [three_and_five, "Row 3: {row}.", "Row 4: p to m, sm, p to end"]
+  expect problems(lines) == ["Row 3 [One size] {said}"] and ticks(lines) == [false]
+}
+
+test "a repeat that runs past the end of a round has its remainder" {
+  expect problems(crown + ["Rnd 2: *k to 1 st before m, m1R, k1, sm, k1, m1L; rep from * around"])
+    == [
+      "Round 2 [S] This repeat doesn't divide into 24 sts: remainder 5. Its last working goes 1 st past its end.",
+      "Round 2 [M] This repeat doesn't divide into 32 sts: remainder 7. Its last working goes 1 st past its end.",
+    ]
+}
+
+test "a working may cover no stitches, if it passes a marker" {
+  lines = ["CO 4", "Rnd 1: k1, pm, pm, k3", "Rnd 2: *k to m, yo, sm; rep from * around"]
+  expect between(lines)[1] == "2 | 1 | 4" and ticks(lines) == [true]
+}
+
+test "a row that runs out of markers still passes on the increases that it was meant to make" {
+  lines = [three_and_five, "Row 3: *k1, m1, k to 1 st before m, m1, k1, sm*", "Row 4: p7, sm, p5"]
+  expect problems(lines) == ["Row 3 [One size] There's no marker ahead."]
+}
+
+test "a repeat that doesn't divide in several workings is listed once" {
+  lines = crown
+    + ["Rnd 2: *[k2, p2] to m, sm; rep from * around", crown_decrease.replace("Rnd 2", "Rnd 3")]
+  expect problems(lines)
+    == ["Round 2 [S] The 4-stitch repeat doesn't divide into 6 sts: remainder 2."]
+  expect between(lines)[2] == "5 | 5 | 5 | 5"
+}
+
+test "a repeat has one width in a size that skips its “to m”" {
+  lines = [
+    "CO 6 (6)",
+    "Rnd 1: k2, pm, k4",
+    "Rnd 2: *k1, [k to m] 0 (1) times*",
+    "Row 3: *k1, [p to m] 0 times*",
+  ]
+  expect ticks(lines) == [true, true]
+}
+
+test "a row with markers is refused at the same limits" {
+  lines: List<Str> = ["CO 1000 (1001)", "Rnd 1: k10, pm, k to end"]
+  expect problems(lines + ["Rnd 2: *kfb to m, sm*"])
+    == ["Round 2 [Size 2] This row comes to more than 2000 stitches."]
+  expect ticks(lines + ["Rnd 2: [[[k to m] 2000 times] 2000 times] 2000 times, k to end"])
+    == [true, true]
+  expect problems(lines + ["Rnd 2: [[[k to m, yo] 2000 times] 2000 times] 2000 times"]).size == 1
+}

@@ -42,13 +42,26 @@ pub type Move = place | slip | remove
 // What's to be done with a marker, and the words that asked for it.
 pub data MarkerWords { move: Move, span: Span }
 
-pub type Step = stitch(Written) | marker(MarkerWords) | repeat(steps: List<Step>, times: Graded)
+pub type Step =
+  | stitch(Written)
+  | marker(MarkerWords)
+  | repeat(steps: List<Step>, times: Graded)
+  | to_marker(Part)
 
 pub fn speaks_of_markers(steps: [Step]) -> Bool {
   steps.any(step => match step {
     :stitch(_) => false
-    :marker(_) => true
+    :marker(_) | :to_marker(_) => true
     :repeat(inner, _) => speaks_of_markers(inner)
+  })
+}
+
+// Whether the stitches that these steps cover, in this size, depend on where the markers are.
+pub fn vary_in_width(steps: [Step], size: Size) -> Bool {
+  steps.any(step => match step {
+    :stitch(_) | :marker(_) => false
+    :to_marker(_) => true
+    :repeat(inner, times) => times.at(size) > 0 and vary_in_width(inner, size)
   })
 }
 
@@ -82,7 +95,7 @@ pub spec fn repeated<T: Exact>(unit: [T], times: Int) -> [T] {
 pub spec fn in_full(step: Step, size: Size) -> [Written] {
   match step {
     :stitch(written) => [written]
-    :marker(_) => []
+    :marker(_) | :to_marker(_) => []
     :repeat(steps, times) => repeated(steps.flat_map(inner => in_full(inner, size)), times.at(size))
   }
 }
@@ -110,6 +123,7 @@ pub fn write_out(steps: [Step], size: Size) -> List<Written> fails TooLong {
     match step {
       :stitch(written) => all.push(written)
       :marker(_) => {}
+      :to_marker(_) => panic("steps that vary in width are followed, and not written out")
       :repeat(inner, times) => {
         // However long a repeat is, it doesn't count in a size that skips it.
         if times.at(size) == 0 { continue }

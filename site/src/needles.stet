@@ -69,6 +69,9 @@ pub fn Needles.progress(self) -> (Int, Int, Int) { (@stitch_count, @behind.size,
 // How far along the row below the work has got.
 pub fn Needles.reached(self) -> Int { @used + @set_aside }
 
+// This changes when a stitch or a marker comes off the left needle.
+pub fn Needles.position(self) -> (Int, Int, Int) { (@reached(), @next, Int(@own)) }
+
 // The stitches before the next marker that hasn't been slipped.
 pub fn Needles.to_next_marker(self) -> Int? {
   if @met.get(@next) is some(was_at) { return was_at - @reached() }
@@ -99,9 +102,7 @@ pub fn Needles.work(edit self, take stretch: Stretch, meant_to_reach: Int? = non
 
   // No loop can be made beyond the marker that ends a round. One that's used there is simply
   // lacking.
-  if @own == :slipped_at_end and uses == 0 and makes > 0 {
-    @complain(:past_own, stretch.unit[0].span)
-  }
+  if @own == :slipped_at_end and uses == 0 and makes > 0 { @miss(:past_own, stretch.unit[0].span) }
 
   while @met.get(@next) is some(was_at) and was_at < @reached() + uses {
     (index, used, made) = stitch_that_takes(stretch, was_at - @reached())

@@ -161,8 +161,9 @@ fn problems_in_size(knitting: Knitting, size: Size) -> List<Problem> {
   found
 }
 
-// Words that are worked many times are listed only at the first row where they go wrong. A row that
-// can't be read is already among the pattern's mistakes.
+// Words that are worked many times are listed only at the first row where they go wrong, and a
+// repeat only at its first such working. A row that can't be read is already among the pattern's
+// mistakes.
 fn add_row(edit found: List<Problem>, row: Knitted, size: Size) {
   proved require every problem in found { problem.sizes == [size] }
   claim every problem in found { problem.sizes == [size] }
@@ -186,6 +187,11 @@ fn add_row(edit found: List<Problem>, row: Knitted, size: Size) {
 
     span = fault.span(row)
     if fault is :unreadable or found.any(other => other.span == span and other.turn != row.turn) {
+      continue
+    }
+
+    if fault is :repeat(_, _, _)
+        and faults[..done].any(seen => seen is :repeat(_, _, words) and words == span) {
       continue
     }
 

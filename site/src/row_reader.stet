@@ -23,6 +23,7 @@ fn stitches_named(steps: [Step]) -> List<Stitch> {
     :stitch(written) => List.filled(1, written.stitch)
     :marker(_) => []
     :repeat(inner, _) => stitches_named(inner)
+    :to_marker(part) => stitches_named(part.steps)
   })
 }
 
@@ -70,7 +71,7 @@ fn read_tally(edit reader: Reader) -> Tally {
   :in_all
 }
 
-// `previous` is the row's part before this one. Inside a repeat there's none.
+// `previous` is the part before this one, in the row or in the repeat that they're inside.
 fn read_part(edit reader: Reader, depth: Int, previous: read Part? = none) -> Part fails Mistake {
   if reader.peek().starts_with("*") { return read_starred(edit reader, depth) }
   if reader.peek() == "repeat" { return read_in_words(edit reader, depth) }
@@ -79,7 +80,8 @@ fn read_part(edit reader: Reader, depth: Int, previous: read Part? = none) -> Pa
   (part, form) = read_stitch_or_group(edit reader, depth)
   extent_from = reader.position
   if read_extent(edit reader) is some(extent) {
-    if extent is not :times(_) and previous is some(before) {
+    // "To end" inside a repeat is refused whatever comes before it.
+    if extent is :to_marker(_, _) or (extent is :to_last(_, _) and depth == 0) {
       // In "repeat k2tog, yo twice, ssk to end", "twice" may be the yo's and "to end" the repeat's.
       if reader.is_past_counted_repeat and form is not :group | :needs_number(:knit | :purl) {
         fail reader.mistake_since(
@@ -88,8 +90,8 @@ fn read_part(edit reader: Reader, depth: Int, previous: read Part? = none) -> Pa
         )
       }
 
-      if form is :could_end_rib(stitch) {
-        fail unclear_repeat(reader, before, stitch, reader.span_since(extent_from))
+      if form is :could_end_rib(stitch) and previous is some(before) {
+        fail unclear_repeat(reader, before, stitch, reader.span_since(extent_from), depth)
       }
     }
 
@@ -104,15 +106,30 @@ fn read_part(edit reader: Reader, depth: Int, previous: read Part? = none) -> Pa
 }
 
 // A knitter would take "k2, p2 around" for a rib, but the words don't say where its repeat begins.
-fn unclear_repeat(reader: Reader, previous: Part, last: Written, extent: Span) -> Mistake {
-  can_be_starred = previous.extent is :times(_) and not reader.words_at(previous.span).has('*')
+fn unclear_repeat(
+  reader: Reader,
+  previous: Part,
+  last: Written,
+  extent: Span,
+  depth: Int,
+) -> Mistake {
+  can_be_starred = previous.extent is :times(_)
+    and not previous.speaks_of_markers()
+    and not reader.words_at(previous.span).has('*')
   unit = reader.words_at(if can_be_starred { previous.span.through(last.span) } else { last.span })
   how_far = reader.words_at(extent)
-  starred = "*{unit}; rep from * {how_far}"
+
+  // Inside a starred repeat, another star would close it.
+  marked = if depth == 0 {
+    "a star, as in “*{unit}; rep from * {how_far}”"
+  } else {
+    "brackets, as in “[{unit}] {how_far}”"
+  }
+
   bare = "{last.stitch.short()} {how_far}"
   Mistake {
     span: last.span.through(extent),
-    message: "It isn't clear where this repeat begins. Mark that with a star, as in “{starred}”. For just the one stitch, leave out its number: “{bare}”.",
+    message: "It isn't clear where this repeat begins. Mark that with {marked}. For just the one stitch, leave out its number: “{bare}”.",
   }
 }
 
@@ -169,9 +186,11 @@ fn read_steps(edit reader: Reader, close: Str, depth: Int) -> List<Step> fails M
     fail reader.mistake_since(reader.position - 1, "These repeats are nested too deeply.")
   }
 
-  var steps = List<Step>()
+  var steps = List<Step>(), previous: Part? = none
   loop {
-    steps.append(as_steps(read_part(edit reader, depth)))
+    part = read_part(edit reader, depth, previous: previous)
+    steps.append(as_steps(part))
+    previous = part
     skip_separators(edit reader)
     if reader.peek() == close or is_closing(reader) { return steps }
   }
@@ -186,6 +205,7 @@ fn is_closing(reader: Reader) -> Bool {
 }
 
 fn as_steps(part: Part) -> List<Step> fails Mistake {
+  if part.extent is :to_marker(_, _) { return [:to_marker(part)] }
   :times(times) = part.extent else fail Mistake {
     span: part.span,
     message: "Inside a repeat, this needs a number. Only the outermost repeat can run to the last stitches.",

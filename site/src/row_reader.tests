@@ -10,6 +10,7 @@ fn outline_of(steps: [Step]) -> Text {
     .map(step => match step {
       :stitch(written) => written.stitch.short()
       :marker(words) => words.move.name
+      :to_marker(part) => outline_of_part(part)
       :repeat(inner, times) => "[{outline_of(inner)}]x{numbers(times)}"
     })
     .join(" ")
@@ -17,16 +18,16 @@ fn outline_of(steps: [Step]) -> Text {
 
 // A row in one plain notation, in which ">2" runs to the last 2 stitches, and ">>2" at least once.
 // ">2m" runs to 2 stitches before a marker.
-fn outline(text: Str) -> Text {
-  read(text).parts
-    .map(part => match part.extent {
-      :times(times) => "[{outline_of(part.steps)}]x{numbers(times)}"
-      :to_last(leaving, false) => "[{outline_of(part.steps)}]>{numbers(leaving)}"
-      :to_last(leaving, true) => "[{outline_of(part.steps)}]>>{numbers(leaving)}"
-      :to_marker(leaving, false) => "[{outline_of(part.steps)}]>{numbers(leaving)}m"
-      :to_marker(leaving, true) => "[{outline_of(part.steps)}]>>{numbers(leaving)}m"
-    })
-    .join(" ")
+fn outline(text: Str) -> Text { read(text).parts.map(outline_of_part).join(" ") }
+
+fn outline_of_part(part: Part) -> Text {
+  "[{outline_of(part.steps)}]" + match part.extent {
+    :times(times) => "x{numbers(times)}"
+    :to_last(leaving, false) => ">{numbers(leaving)}"
+    :to_last(leaving, true) => ">>{numbers(leaving)}"
+    :to_marker(leaving, false) => ">{numbers(leaving)}m"
+    :to_marker(leaving, true) => ">>{numbers(leaving)}m"
+  }
 }
 
 // The words at fault, and what's said about them.
@@ -125,6 +126,23 @@ test "an increase, a bobble or a marker with a name isn't one to work to" {
   words =
     each("m1", "M1", "m 1", "m1R", "make one", "make bobble", "MB", "m2", "marker A", "red marker")
   expect mistake_in("k to {each("", "2 sts before ", "next ")}{words}, k2") != "none"
+}
+
+test "“to m” can stand inside repeats, at any depth" {
+  expect outline(
+    "*p1, [(k1, p1) to 1 st before m, k1, sm] twice, **yo, ssk; rep from ** to m; rep from * around"
+  ) == "[p [[k p]>1m k slip]x2 [yo ssk]>>0m]>>0"
+  expect outline("repeat [k to m, sm] to last st") == "[[k]>0m slip]>>1"
+  expect outline("[repeat yo and ssk to m, sm] twice") == "[[yo ssk]>>0m slip]x2"
+}
+
+test "inside a repeat, “to m” is refused where it would be outside" {
+  expect mistake_in("*k2, p2 to m, sm; rep from * around")
+    == "p2 to m: It isn't clear where this repeat begins. Mark that with brackets, as in “[k2, p2] to m”. For just the one stitch, leave out its number: “p to m”."
+  expect offers_in(mistake_in("sm, p2 to m")) == ["*p2; rep from * to m", "p to m"]
+  expect mistake_in("[repeat k2tog, yo twice, ssk to m, sm] twice")
+    .starts_with("ssk to m: It isn't clear")
+  expect mistake_in("[k2, p2 to end] twice").starts_with("p2 to end: Inside a repeat")
 }
 
 const openings: List<Text> = [

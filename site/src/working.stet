@@ -13,7 +13,14 @@ pub data Stretch { unit: List<Written>, times: Count, misfit: Misfit?, span: Spa
 
 // Why a part that runs to the row's last stitches or to a marker doesn't land there. `room` is the
 // number of stitches that it had to cover.
-pub type Misfit = uneven(room: Int, remainder: Int) | no_room(lacking: Int) | endless
+pub type Misfit =
+  | uneven(room: Int, remainder: Int)
+  | no_room(lacking: Int)
+  | endless
+  // Only a repeat that varies in width has these. Its last working goes `past` its end, or it gets
+  // no further than some marker.
+  | overshoots(room: Int, remainder: Int, past: Int)
+  | stuck
 
 pub fn Stretch.uses(self) -> Int { @times * loops_used(@unit) }
 
@@ -57,6 +64,7 @@ spec fn fills(stretch: Stretch, room: Int, at_least_once: Bool) -> Bool {
       covered == room and stretch.uses() + remainder == room and 0 < remainder < width
     some(:no_room(lacking)) => stretch.times == 0 and lacking > 0 and room + lacking == least
     some(:endless) => width <= 0
+    some(:overshoots(_, _, _) | :stuck) => false
   }
 }
 
