@@ -11,6 +11,7 @@
   --grid: light-dark(#cfc6b8, #4c4740);
   --shade: light-dark(#c9c1b4, #5d574f);
   --frame: light-dark(#2f7d76, #6cc2b9);
+  --marker: light-dark(#7b3fc4, #c5a0f5);
   --highlight: light-dark(#ffe9a6, #5e4f1b);
   --cursor: light-dark(#b97800, #f2c14e);
   --fault: light-dark(#b3261e, #ff9c92);

@@ -22,7 +22,7 @@ pub fn strip_for(row: Knitted) -> Strip {
   if row.outcome is :worked(worked) {
     squares.strip_of(worked, row.side)
   } else {
-    squares.untouched(row.before)
+    squares.untouched(row.before, row.markers)
   }
 }
 
@@ -62,6 +62,10 @@ fn caption_for(planned: Planned, below: read Planned?) -> Text {
   }
 
   if below?.section == planned.section { "" } else { planned.section }
+}
+
+pub fn Chart.has_markers(self) -> Bool {
+  @rows.any(row => not row.knitted.markers_after().is_empty())
 }
 
 // The columns are numbered from the right, which is where a front row starts.
@@ -131,6 +135,9 @@ fn offset_over(loops: [Int], pieces: [Piece]) -> Int {
 
 // `on_back` is what to work for this symbol on a back row, if the chart has it on one.
 pub data KeyEntry { symbol: Stitch, on_back: Stitch? = none }
+
+// The key's words for a marker's line.
+pub const marker_meaning = "stitch marker, where the row leaves it"
 
 pub fn key_of(knitting: Knitting) -> List<KeyEntry> {
   var entries = Map<Stitch, KeyEntry>()

@@ -78,3 +78,34 @@ test "the key has the symbols in the chart, and says what to work on the back" {
   expect key.map(entry => entry.lines().map(((_, stitch)) => stitch.short()).join(" "))
     == ["k p", "yo", "k2tog p2tog", "ssk"]
 }
+
+// Each row's marker lines, by the columns to their left, from the first row up.
+fn marker_columns(lines: [Str]) -> List<List<Int>> {
+  knitted(lines).rows.map(row => strip_for(row).markers.map(line => line.column).sorted())
+}
+
+test "a marker is drawn where its row leaves it, as it looks from the front" {
+  expect marker_columns([
+    "CO 10",
+    "Row 1: k3, pm, k7",
+    "Row 2: purl",
+    "Row 3: kfb, k2, sm, yo, k7",
+    "Row 4: p to m, rm, p",
+  ]) == [[7], [7], [8], []]
+}
+
+test "bound-off squares lie between their markers, and a marker that's dropped isn't drawn" {
+  expect marker_columns([
+    "CO 10",
+    "Row 1: k3, pm, k2, pm, k5",
+    "Row 2: p to m, sm, BO to m, sm, p to end",
+    "Row 3: BO 4, k",
+  ]) == [[5, 7], [5, 7], []]
+  expect marker_columns(["CO 4", "Rnd 1: sm, *k2, pm* around, sm"]) == [[2]]
+}
+
+test "a faulty row draws its markers over those below" {
+  row = each("k2", "k1, 2/2 RC, k3", "*k2, p2* to m, sm, k5", "k2, ?", "k2000, k1")
+  expect marker_columns(["CO 8", "Rnd 1: k3, pm, k5", "Rnd 2: {row}"]) == [[5], [5]]
+  expect marker_columns(["CO 8", "Row 1: k5, pm, k3", "Row 2: {row}"]) == [[3], [3]]
+}

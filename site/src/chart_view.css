@@ -62,9 +62,11 @@ path:not(.paper) { pointer-events: none }
 .shade { fill: var(--shade) }
 .frame { fill: var(--frame); fill-opacity: 0.07; stroke: var(--frame); stroke-width: 1.25px; vector-effect: non-scaling-stroke }
 .spare { fill: none; stroke: var(--fault); stroke-width: 1.6 }
+.marker { stroke: var(--marker); stroke-width: 3 }
 .lacking { fill: var(--fault-wash); stroke: var(--fault); stroke-dasharray: 3 2 }
 
 .selected { fill: var(--highlight) }
+.selected_marker { stroke: var(--cursor); stroke-width: 6 }
 .picked { fill: none; stroke: var(--cursor); stroke-width: 2.5px; pointer-events: none }
 .chart-row:has(.picked) .squares { position: relative }
 .current .row-number { color: var(--cursor) }

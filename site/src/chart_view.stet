@@ -2,7 +2,7 @@
 import extra/zoomable/buttons
 import ./chart { ChartRow, strip_for }
 import ./faults { faults_of, sts }
-import ./inking { Inked, ink_row, ink_square }
+import ./inking { Inked, ink_marker, ink_row, ink_square }
 import ./instructions { Span }
 import ./library
 import ./pointing { Spot }
@@ -166,6 +166,12 @@ pub view Swatch(stitch: Stitch) {
     aria-hidden="true"
   >
     <Paths inked={ink_square(stitch)}/>
+  </svg>
+}
+
+pub view MarkerSwatch() {
+  <svg class="swatch" viewBox="0 0 {square_size} {square_size}" aria-hidden="true">
+    <Paths inked={ink_marker()}/>
   </svg>
 }
 

@@ -1,5 +1,5 @@
 import test_tabs { BrowserTab, css, wait }
-import ./app { click_square, open_with, row }
+import ./app { click_square, columns_in, open_with, row, symbols_in }
 
 with test_tabs
 
@@ -68,4 +68,15 @@ test "the notes and the key are those of the size that's showing" {
   tab.click("M, has problems")
   expect tab.texts(css(".chart-row .fault")) == ["text says 4"]
   expect tab.texts(css(".key strong")) == ["k", "yo"]
+}
+
+test "a back row's marker is drawn between its squares, and the key explains the line" {
+  tab = open_with(["Cast on 10 sts.", "Row 1: k3, pm, k to end.", "Row 2: k to m, sm, p to end."])
+  expect symbols_in(tab, 1) == "p p p p p p p k k k"
+  expect [0, 1].map(turn => columns_in(tab, turn, "marker")) == [[7], [7]]
+  expect column_on_screen(tab, 1, ".marker") == 7.0
+  expect tab.texts(css(".key li:has(.marker) p")) == ["stitch marker, where the row leaves it"]
+
+  tab.type("Pattern", "Cast on 10 sts.\nRnd 1: k to m, sm.")
+  expect tab.count(css(".marker")) == 0
 }

@@ -7,7 +7,17 @@ import ./stitches { Stitch }
 import ./symbols { spare_loop, square_size, symbol_of }
 
 // In the order that they're laid down.
-pub type Ink = paper | lacking | selected | shade | lines | solid | spare | frame
+pub type Ink =
+  | paper
+  | lacking
+  | selected
+  | shade
+  | lines
+  | solid
+  | spare
+  | frame
+  | marker
+  | selected_marker
 
 pub data Inked { ink: Ink, path: Text }
 
@@ -22,6 +32,10 @@ fn Plate.draw(edit self, ink: Ink, column: Int, path: Str) {
 fn Plate.draw_box(edit self, ink: Ink, columns: Columns) {
   width = columns.count * square_size
   @paths[Int(ink)].add("M{columns.first * square_size} 0h{width}v{square_size}h{-width}z")
+}
+
+fn Plate.draw_line(edit self, ink: Ink, column: Int) {
+  @paths[Int(ink)].add("M{column * square_size} 0v{square_size}")
 }
 
 fn Plate.draw_square(edit self, stitch: Stitch, columns: Columns) {
@@ -56,7 +70,19 @@ pub fn ink_row(strip: Strip, selected: Span? = none) -> List<Inked> {
     plate.draw(:frame, frame.first, "M0 0.5h{width}v{square_size - 1}h{-width}z")
   }
 
+  for line in strip.markers {
+    plate.draw_line(:marker, line.column)
+    if selected is some(caret) and line.words is some(words) and touches(caret, words) {
+      plate.draw_line(:selected_marker, line.column)
+    }
+  }
+
   plate.inked()
+}
+
+// A marker's line by itself, down the middle of one square's room.
+pub fn ink_marker() -> List<Inked> {
+  [Inked { ink: :marker, path: "M{square_size / 2} 0v{square_size}" }]
 }
 
 pub fn ink_square(stitch: Stitch) -> List<Inked> {

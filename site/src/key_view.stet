@@ -1,5 +1,6 @@
 // The key to the symbols that this size's chart uses.
-import ./chart_view { Swatch }
+import ./chart { marker_meaning }
+import ./chart_view { MarkerSwatch, Swatch }
 import ./screen
 import ./workbench
 
@@ -21,6 +22,7 @@ pub view KeyView() {
           </div>
         </li>
       }
+      if workbench.chart.has_markers() { <li><MarkerSwatch/><p>{marker_meaning}</p></li> }
     </ul>
     <p class="muted how">
       "The chart shows the front of the fabric. Read each row from the edge that has its number. A frame marks the first working of a repeat."

@@ -1,8 +1,8 @@
 // The chart and its key as an SVG file, to place in a printed pattern.
 import markup
-import ./chart { Chart, ChartRow, KeyEntry, strip_for }
+import ./chart { Chart, ChartRow, KeyEntry, marker_meaning, strip_for }
 import ./faults { faults_of, sts }
-import ./inking { Ink, Inked, ink_row, ink_square }
+import ./inking { Ink, Inked, ink_marker, ink_row, ink_square }
 import ./symbols { square_size }
 
 const left_margin = 44
@@ -16,15 +16,17 @@ pub fn picture_of(heading: Str, chart: Chart, key: [KeyEntry], size: Size) -> Te
   key_top = bottom + 44
   key_indent = (key.map(entry => entry.symbol.columns()).max() else 1) * square_size + 12
   width = max(least_width + key_indent, left_margin + chart.width * square_size + right_margin)
-  height = key_top + key.size * key_line_height + 16
+  var meanings = key.map(entry => (ink_square(entry.symbol), meaning_of(entry)))
+  if chart.has_markers() { meanings.push((ink_marker(), marker_meaning)) }
+  height = key_top + meanings.size * key_line_height + 16
 
   rows = List.filled_by(chart.rows.size, i => moved(left_margin, bottom - (i + 1) * square_size, [
     row_of(chart.rows[i], chart.width, size),
   ]))
   ruler = moved(left_margin, bottom, ruler_of(chart))
-  entries = List.filled_by(key.size, i => moved(left_margin, key_top + i * key_line_height, [
-    paths(ink_square(key[i].symbol)),
-    words(key_indent, 14, meaning_of(key[i])),
+  entries = List.filled_by(meanings.size, i => moved(left_margin, key_top + i * key_line_height, [
+    paths(meanings[i].0),
+    words(key_indent, 14, meanings[i].1),
   ]))
 
   picture: Html = """
@@ -72,13 +74,14 @@ fn meaning_of(entry: KeyEntry) -> Text {
 
 // The fill, the stroke and the stroke's width, for black on white paper.
 table colors_of(ink: Ink) -> (Str, Str, F64) {
-  :paper or :selected => ("white", "#999", 1.0)
-  :lacking            => ("#fde4e0", "#b3261e", 1.0)
-  :shade              => ("#ccc", "none", 0.0)
-  :lines              => ("none", "black", 1.4)
-  :solid              => ("black", "none", 0.0)
-  :spare              => ("none", "#b3261e", 1.6)
-  :frame              => ("none", "#2f7d76", 1.4)
+  :paper or :selected         => ("white", "#999", 1.0)
+  :lacking                    => ("#fde4e0", "#b3261e", 1.0)
+  :shade                      => ("#ccc", "none", 0.0)
+  :lines                      => ("none", "black", 1.4)
+  :solid                      => ("black", "none", 0.0)
+  :spare                      => ("none", "#b3261e", 1.6)
+  :frame                      => ("none", "#2f7d76", 1.4)
+  :marker or :selected_marker => ("none", "#7b3fc4", 3.0)
 }
 
 fn paths(inked: [Inked]) -> Html {

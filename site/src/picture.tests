@@ -34,3 +34,16 @@ test "a page break that's pasted into a title or a heading doesn't spoil the fil
   expect drawn.contains("front") and drawn.contains("cowl")
   expect drawn.bytes.filter(byte => byte < ' ' and byte != '\n') == []
 }
+
+test "the picture has a line for each marker, and the key explains it" {
+  drawn = picture(["Cast on 10 sts.", "Row 1: k3, pm, k to end.", "Row 2: k to m, sm, p to end."])
+  (_, some(rest)) = drawn.cut_text("translate(44 56)") else panic("no second row")
+  (second_row, some(key)) = rest.cut_text(">10 sts<") else panic("no count")
+  dot = symbol_of(:basic(:purl)).solid[1..]
+  expect second_row.contains("d='{List.filled_by(7, i => "M{i * 20} 0m{dot}").join("")}'")
+  expect second_row.contains("d='M140 0v20' fill='none' stroke='#7b3fc4'")
+  expect key.count("#7b3fc4") == 1 and key.contains(">stitch marker, where the row leaves it<")
+
+  unmarked = picture(["CO 4", "Rnd 1: k to m, sm"])
+  expect not unmarked.contains("#7b3fc4") and not unmarked.contains("marker")
+}

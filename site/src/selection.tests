@@ -88,3 +88,12 @@ test "clicking a problem selects the words at fault" {
   tab.press("p")
   expect tab.value("Pattern") == "Cast on 4\nRow 1: k2, p, yo"
 }
+
+test "the caret in “pm” or “sm” lights up its own lines" {
+  tab = open_with(["Cast on 8", "Rnd 1: k1, pm, [k2, pm] twice, k3", "Rnd 2: k1, sm, k7"])
+  expect [0, 1].map(turn => columns_in(tab, turn, "selected_marker")) == [[], []]
+  for _ in 0.."m, k7".size { tab.press("left") }
+  expect [0, 1].map(turn => columns_in(tab, turn, "selected_marker")) == [[], [7]]
+  for _ in 0.."m] twice, k3 Rnd 2: k1, s".size { tab.press("left") }
+  expect [0, 1].map(turn => columns_in(tab, turn, "selected_marker")) == [[3, 5], []]
+}

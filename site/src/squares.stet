@@ -1,5 +1,5 @@
 // One row of the chart, as it looks from the front of the fabric.
-import ./instructions { Written }
+import ./instructions { Span, Written }
 import ./stitches { Side, Stitch }
 import ./working { Stretch, Worked, loops_used }
 
@@ -40,12 +40,17 @@ pub data Columns { first: Int, count: Int }
 // A square is lacking if the needle would be empty before the knitter had finished it.
 pub data Cell { square: Square, columns: Columns, is_lacking: Bool }
 
+// A marker's line runs down the left edge of `column`. It has words if the row placed or slipped
+// it.
+pub data MarkerLine { column: Int, words: Span? = none }
+
 // The stitches that are left over come after the last one worked, and have a column each. `repeats`
 // has the first working of each repeat.
 pub data Strip {
   cells: List<Cell> = [],
   left_over: Columns,
   repeats: List<Columns> = [],
+  markers: List<MarkerLine> = [],
   width: Int,
 }
 
@@ -53,9 +58,11 @@ pub fn Strip.cell_at(self, column: Int) -> Cell? {
   @cells.first_where(cell => cell.columns.first <= column < cell.columns.first + cell.columns.count)
 }
 
-// A row that can't be worked leaves all of its stitches where they are.
-pub fn untouched(count: Int) -> Strip {
-  Strip { left_over: Columns { first: 0, count }, width: count }
+// A row that can't be worked leaves all of its stitches and markers where they are. `places` are
+// counted from the right.
+pub fn untouched(count: Int, places: [Int]) -> Strip {
+  markers = places.map(place => MarkerLine { column: count - place })
+  Strip { left_over: Columns { first: 0, count }, markers, width: count }
 }
 
 // The squares lie side by side from left to right, with a column for each loop that they make. The
@@ -113,7 +120,25 @@ pub fn strip_of(worked: Worked, side: Side) -> Strip {
 
   left_over = Columns { first: if side == :front { 0 } else { column }, count: worked.left_over() }
   width = if side == :front { column } else { column + left_over.count }
-  Strip { cells, left_over, repeats: first_repeats(worked.stretches, side, width), width }
+  markers = worked.markers_left().map(marker => {
+    edge = edge_after(marker.index, cells, side, width)
+    MarkerLine {
+      column: if side == :front { edge - marker.beyond } else { edge + marker.beyond },
+      words: marker.words?.span,
+    }
+  })
+
+  Strip { cells, left_over, repeats: first_repeats(worked.stretches, side, width), markers, width }
+}
+
+// The edge between two columns that the knitter has got to after `count` stitches.
+fn edge_after(count: Size, cells: [Cell], side: Side, width: Int) -> Int {
+  if count == 0 {
+    return if side == :front { width } else { 0 }
+  }
+
+  if side == :front { return cells[cells.size - count].columns.first }
+  cells[count - 1].columns.first + cells[count - 1].columns.count
 }
 
 fn columns_in(stitches: [Written]) -> Int { stitches.sum(written => written.stitch.columns()) }
