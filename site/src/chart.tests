@@ -109,3 +109,16 @@ test "a faulty row draws its markers over those below" {
   expect marker_columns(["CO 8", "Rnd 1: k3, pm, k5", "Rnd 2: {row}"]) == [[5], [5]]
   expect marker_columns(["CO 8", "Row 1: k5, pm, k3", "Row 2: {row}"]) == [[3], [3]]
 }
+
+test "a repeat with markers in it has one frame, around its own first working" {
+  rows = knitted([
+    "CO 13",
+    "Row 1: k1, *k3, pm* to end",
+    "Row 2: *[p1, k1] to 1 st before m, p1, sm* 3 times, [k1, p1] twice",
+    "Row 3: *[k2, p2] to m, sm* once, k to end",
+    "Row 4: p to m, *sm, [p1, k1] to 1 st before m, yo, p1* twice, p to end",
+  ]).rows
+  expect rows.all(row => row.fits())
+  expect rows.map(row => strip_for(row).repeats.map(frame => (frame.first, frame.count)))
+    == [[(9, 3)], [(0, 3), (9, 2)], [], [(3, 4)]]
+}

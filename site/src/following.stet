@@ -1,12 +1,13 @@
 // Follows a row that speaks of markers, one working of each repeat at a time.
 import ./instructions { Part, Span, Step, TooLong, speaks_of_markers, vary_in_width, write_out }
 import ./needles { Needles }
-import ./working { Misfit, Stretch, work_part }
+import ./working { Misfit, Stretch, Workings, work_part }
 
-pub fn follow(edit needles: Needles, part: Part, size: Size) fails TooLong {
+// Returns the part's workings, or no edges at all if it was worked as one stretch.
+pub fn follow(edit needles: Needles, part: Part, size: Size) -> ignorable Workings fails TooLong {
   leaving = part.extent.leaving()?.at(size) else 0
   available = if part.extent is :to_marker(_, _) {
-    needles.go_by_marker(leaving, part.span) else return
+    needles.go_by_marker(leaving, part.span) else return Workings {}
   } else {
     needles.before - needles.reached()
   }
@@ -20,26 +21,35 @@ pub fn follow(edit needles: Needles, part: Part, size: Size) fails TooLong {
     }
   }
 
-  var stretch = work_part(part, size, available)
+  var stretch = work_part(part, size, available), workings = Workings {}
   if needles.is_astray() { stretch.misfit = none }
   if speaks_of_markers(part.steps) {
-    follow_times(edit needles, part.steps, stretch.times, size, part.span)
+    workings = follow_times(edit needles, part.steps, stretch.times, size, part.span)
+
+    // All that's left of it is any misfit.
     stretch.times = 0
   }
 
   needles.work(stretch, meant_to_reach: end)
+  workings
 }
 
 // Works a repeat that varies in width until it gets to `end`.
-fn follow_until(edit needles: Needles, part: Part, size: Size, end: Int, at_least_once: Bool)
-    fails TooLong {
+fn follow_until(
+  edit needles: Needles,
+  part: Part,
+  size: Size,
+  end: Int,
+  at_least_once: Bool,
+) -> Workings fails TooLong {
   room = end - needles.reached()
-  var remainder = room
+  var remainder = room, edges: List<Size> = [needles.stitch_count]
   if room > 0 or at_least_once {
     loop {
       (before, is_past_markers) = (needles.position(), needles.to_next_marker() is none)
       remainder = end - needles.reached()
       for step in part.steps { follow_step(edit needles, step, size, part.span) }
+      edges.push(needles.stitch_count)
 
       // With no marker to go by, one more working would only add to the damage.
       if needles.reached() >= end or needles.position() == before or is_past_markers { break }
@@ -47,28 +57,39 @@ fn follow_until(edit needles: Needles, part: Part, size: Size, end: Int, at_leas
   }
 
   past = needles.reached() - end
-  if past == 0 or needles.is_astray() { return }
-  misfit: Misfit = if past < 0 {
-    :stuck
-  } else if room > 0 {
-    :overshoots(room, remainder, past)
-  } else {
-    :no_room(past)
+  if past != 0 and not needles.is_astray() {
+    misfit: Misfit = if past < 0 {
+      :stuck
+    } else if room > 0 {
+      :overshoots(room, remainder, past)
+    } else {
+      :no_room(past)
+    }
+
+    needles.work(Stretch { unit: [], times: 0, misfit, span: part.span })
   }
 
-  needles.work(Stretch { unit: [], times: 0, misfit, span: part.span })
+  Workings { edges }
 }
 
-fn follow_times(edit needles: Needles, steps: [Step], times: Int, size: Size, span: Span)
-    fails TooLong {
+fn follow_times(
+  edit needles: Needles,
+  steps: [Step],
+  times: Int,
+  size: Size,
+  span: Span,
+) -> ignorable Workings fails TooLong {
+  var edges: List<Size> = [needles.stitch_count]
   for _ in 0..times {
     before = needles.progress()
     for step in steps { follow_step(edit needles, step, size, span) }
 
-    // Repeats can multiply to billions of workings, but after one that does nothing, so do the
-    // rest.
+    // Repeats can multiply to billions of workings, but once one does nothing, so do the rest.
     if needles.progress() == before { break }
+    edges.push(needles.stitch_count)
   }
+
+  Workings { edges }
 }
 
 fn follow_step(edit needles: Needles, step: Step, size: Size, span: Span) fails TooLong {

@@ -2,7 +2,7 @@
 import ./chart { Chart, ChartRow, strip_for }
 import ./instructions { Span }
 import ./order { Planned }
-import ./squares { Cell, is_repeat }
+import ./squares { Cell }
 
 // The part of a selection that's on its first line, from offsets in the whole text.
 pub fn span_between(text: Str, start: Size, end: Size) -> Span {
@@ -98,18 +98,10 @@ fn nearest_cell(row: ChartRow, column: Int) -> Cell? {
 // Which working of its repeat a stitch is in, and how many there are.
 pub fn Found.repeat(self) -> (Int, Int)? {
   :worked(worked) = @row.knitted.outcome else return none
-  var index = Int(@cell.square.index)
-  for stretch in worked.stretches {
-    length = stretch.unit.size * stretch.times
-    if index < length {
-      return if is_repeat(stretch) {
-        (index / stretch.unit.size + 1, Int(stretch.times))
-      } else {
-        none
-      }
+  for repeat in worked.repeats() {
+    if repeat.number_of(@cell.square.index) is some(number) {
+      return (number, repeat.edges.size - 1)
     }
-
-    index -= length
   }
 
   none

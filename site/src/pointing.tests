@@ -33,3 +33,10 @@ test "the caret finds the first stitch that its words make" {
   expect find_spot(chart, Spot { turn: 0, index: 7 })?.repeat() == some((3, 3))
   expect find_words(chart, Span { line: 2, start: 2, end: 2 }) is none
 }
+
+test "a square knows its working of a repeat that varies in width" {
+  chart = chart_of(knitted(["CO 8", "Rnd 1: k3, pm, k1, pm, k4", "Rnd 2: k1, *k to m, sm* around"]))
+  expect List.filled_by(8, index => find_spot(chart, Spot { turn: 1, index })?.repeat()?.0 else 0)
+    == [0, 1, 1, 2, 3, 3, 3, 3]
+  expect find_spot(chart, Spot { turn: 1, index: 3 })?.repeat() == some((2, 3))
+}

@@ -1,7 +1,7 @@
 // One row of the chart, as it looks from the front of the fabric.
 import ./instructions { Span, Written }
 import ./stitches { Side, Stitch }
-import ./working { Stretch, Worked, loops_used }
+import ./working { Worked, loops_used }
 
 // `index` is the stitch's place in the order of working, and `symbol` is what shows on the front.
 pub data Square { index: Size, written: Written, symbol: Stitch }
@@ -128,7 +128,15 @@ pub fn strip_of(worked: Worked, side: Side) -> Strip {
     }
   })
 
-  Strip { cells, left_over, repeats: first_repeats(worked.stretches, side, width), markers, width }
+  repeats = worked.repeats().map(repeat => {
+    (from, to) = (
+      edge_after(repeat.edges[0], cells, side, width),
+      edge_after(repeat.edges[1], cells, side, width),
+    )
+    Columns { first: min(from, to), count: (to - from).abs() }
+  })
+
+  Strip { cells, left_over, repeats, markers, width }
 }
 
 // The edge between two columns that the knitter has got to after `count` stitches.
@@ -141,8 +149,6 @@ fn edge_after(count: Size, cells: [Cell], side: Side, width: Int) -> Int {
   cells[count - 1].columns.first + cells[count - 1].columns.count
 }
 
-fn columns_in(stitches: [Written]) -> Int { stitches.sum(written => written.stitch.columns()) }
-
 fn count_workable(stitches: [Written], on_needle: Int) -> Int {
   claim every i in 0..stitches.size { (i >= result) == (loops_used(stitches[..i + 1]) > on_needle) }
 
@@ -153,19 +159,4 @@ fn count_workable(stitches: [Written], on_needle: Int) -> Int {
   }
 
   stitches.size
-}
-
-// A run such as "k12" isn't worth framing.
-pub fn is_repeat(stretch: Stretch) -> Bool { stretch.unit.size > 1 and stretch.times > 1 }
-
-fn first_repeats(stretches: [Stretch], side: Side, width: Int) -> List<Columns> {
-  var repeats = List<Columns>(), from_start = 0
-  for stretch in stretches {
-    count = columns_in(stretch.unit)
-    first = if side == :front { width - from_start - count } else { from_start }
-    if is_repeat(stretch) { repeats.push(Columns { first, count }) }
-    from_start += count * stretch.times
-  }
-
-  repeats
 }

@@ -26,6 +26,19 @@ pub fn Stretch.uses(self) -> Int { @times * loops_used(@unit) }
 
 pub fn Stretch.makes(self) -> Int { @times * loops_made(@unit) }
 
+// A repeat's place in its row. The edges count the stitches before each working, and then those up
+// to the end of the last.
+pub data Workings { edges: List<Size> = [] }
+
+// A run such as "k12" isn't worth framing.
+fn Workings.is_repeat(self) -> Bool { @edges.size > 2 and @edges[1] - @edges[0] > 1 }
+
+// Which working a stitch is in, counting from 1.
+pub fn Workings.number_of(self, index: Int) -> Int? {
+  number = @edges.count(edge => edge <= index)
+  if 0 < number < @edges.size { number } else { none }
+}
+
 // How often a repeat of `width` stitches goes into `room`, and what's wrong if that isn't exact.
 fn divide(room: Int, width: Int, at_least_once: Bool) -> (Count, Misfit?) {
   require room <= max_stitches
@@ -101,6 +114,8 @@ pub type Worked {
   // Those markers and the ones that it placed, in order, even if they're removed or dropped.
   pub readonly markers: List<Marker>,
   pub readonly trouble: Trouble?,
+  // The repeats that come to several stretches.
+  followed: List<Workings>,
 }
   claim @used == @stretches.sum(stretch => stretch.uses())
   claim @made == @stretches.sum(stretch => stretch.makes())
@@ -180,13 +195,14 @@ pub fn work(
   claim fails == is_too_long(parts, size, before)
 
   speaks_of_markers = parts.any(part => part.speaks_of_markers())
-  var needles = Needles(before, met, is_round)
+  var needles = Needles(before, met, is_round), followed = List<Workings>()
   for i, part in parts {
     invariant (needles.used, needles.made) == loops_in_row(parts[..i], size, before)
 
     proof later_parts_only_add(parts, size, before, i + 1)
     if speaks_of_markers {
-      follow(edit needles, part, size)
+      workings_of_part = follow(edit needles, part, size)
+      if workings_of_part.is_repeat() { followed.push(workings_of_part) }
     } else {
       needles.work(work_part(part, size, before - needles.used))
     }
@@ -203,7 +219,25 @@ pub fn work(
     met,
     markers,
     trouble: needles.trouble,
+    followed,
   }
+}
+
+// The row's outermost repeats.
+pub fn Worked.repeats(self) -> List<Workings> {
+  var repeats = @followed, start = 0
+  for stretch in @stretches {
+    length = stretch.unit.size
+    if length > 1 and stretch.times > 1 and @followed.all(outer => outer.number_of(start) is none) {
+      repeats.push(Workings {
+        edges: List.filled_by(stretch.times + 1, i => Size(start + i * length)),
+      })
+    }
+
+    start += length * stretch.times
+  }
+
+  repeats
 }
 
 // The markers that stay on the needle. One that's left at either end is dropped.
