@@ -69,4 +69,9 @@ view Count(tally: Tally, on.open) {
     }
     <span class="after">{tally.after}</span>
   </button>
+  if tally.sections is some(sections) {
+    <small class="sections" title="Stitches between markers, as a RS row meets them">
+      {sections}
+    </small>
+  }
 }

@@ -38,3 +38,16 @@ test "the table follows the text" {
   tab.type("Pattern", "Cast on 9\nRow 1: k3tog to end")
   expect tab.texts(css(".counts .after")) == ["9", "3"]
 }
+
+test "the stitches between markers are given in each size, as a RS row meets them" {
+  tab = open_with([
+    "Sizes: S (M)",
+    "Cast on 10 (12) sts.",
+    "Row 1: k3 (4), pm, k to end.",
+    "Row 2: p to m, yo, sm, p to end.",
+    "Row 3: k to m, rm, k to end.",
+  ])
+  tab.click("Counts")
+  expect tab.texts(css(".counts .sections")) == ["3 | 7", "4 | 8", "3 | 8", "4 | 9"]
+  expect tab.texts(css(".counts .after")) == ["10", "12", "10", "12", "11", "13", "11", "13"]
+}

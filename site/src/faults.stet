@@ -150,7 +150,7 @@ pub fn Fault.brief(self) -> Text {
     :repeat(:endless | :stuck, _, _) => "never ends"
     :marker(:not_here(_), _) => "no marker here"
     :marker(:none_ahead, _) => "no marker ahead"
-    :marker(:too_near(_, lacking), _) => "{lacking} short at marker"
+    :marker(:too_near(_, lacking), _) => "{lacking} short at m"
     :marker(:own_removed, _) => "round's marker"
     :marker(:past_own, _) => "past the end"
     :marker(:crossed, _) => "crosses a marker"
