@@ -269,6 +269,25 @@ test "the help says that a remark isn't charted, and how to write a thousand" {
   expect tips.any(tip => tip.contains("write 1000, and never 1,000"))
 }
 
+test "the help explains markers, and the raglan among the examples adds up" {
+  tab = open_tab("/")
+  tab.click("Examples")
+  tab.click("Top-down Raglan Yoke")
+  expect tab.texts(css(".verdict")) == ["Every row adds up in all 4 sizes."]
+  tab.click("Help")
+  expect tab.texts(css(".help h3")).has("Markers")
+  expect tab.texts(css(".help dd")).any(tip => tip.contains("ends at a marker of its own"))
+}
+
+test "a problem at a marker is underlined, and noted beside its row in its size" {
+  tab = open_with(["Sizes: S (M)", "Cast on 8", "Rnd 1: k3 (2), pm, k", "Rnd 2: k2, sm, k to end"])
+  expect tab.is_visible("S, has problems") and tab.is_visible("M, adds up")
+  expect tab.texts(css(".problems .message"))
+    == ["There's no marker here. The next one is 1 st further on."]
+  expect tab.texts(css(".editor .fault")) == ["sm"]
+  expect tab.texts(css("{row(1)} .fault")) == ["no marker here"]
+}
+
 test "on a phone the chart is under the text, and nothing runs off the side" {
   tab = open_tab("/")
   tab.resize(390, 800)

@@ -16,7 +16,11 @@ pub fn tallies_of(knittings: [Knitting], turns: Size) -> List<List<Tally?>> {
         after: row.after(),
         change: Int(row.after()) - row.before,
         fault: faults_of(row, size).first()?.brief(),
-        sections: if sections.size > 1 { sections.map(count => "{count}").join(" | ") } else { none },
+        sections: if sections.size > 1 {
+          sections.map(count => "{count}").join(" | ")
+        } else {
+          none
+        },
       }
     }
   }

@@ -1,3 +1,4 @@
+import ./chart { strip_for }
 import ./knitting { knitted }
 import ./pattern { read_pattern }
 import ./review { problems, ticks }
@@ -394,4 +395,20 @@ test "a row with markers is refused at the same limits" {
   expect ticks(lines + ["Rnd 2: [[[k to m] 2000 times] 2000 times] 2000 times, k to end"])
     == [true, true]
   expect problems(lines + ["Rnd 2: [[[k to m, yo] 2000 times] 2000 times] 2000 times"]).size == 1
+}
+
+fn largest(spacing: Int) -> Text {
+  "Cast on 2000 sts.\nRnd 1: *k{spacing}, pm; rep from * around.\nRnds 2-1000: *k to m, sm; rep from * around."
+}
+
+test "the largest pattern can have a marker after every tenth stitch, but not every fifth" {
+  set_time_limit(120s)
+  expect ticks([largest(10)]) == [true]
+  rows = knitted([largest(10)]).rows
+  expect rows.size == 1000 and rows.all(row => row.markers_after().size == 199)
+  expect [0, 1, 999].all(turn => strip_for(rows[turn]).markers.size == 199)
+
+  expect problems([largest(5)])
+    == ["Round 1 [One size] This puts more than 200 markers on the needle."]
+  expect ticks([largest(5)]) == [false]
 }

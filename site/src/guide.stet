@@ -1,6 +1,6 @@
 // What the help sheet says about the shorthand. A test reads every sample.
 
-pub type Topic = pattern | rows | repeats
+pub type Topic = pattern | rows | repeats | markers
 
 pub data Tip { topic: Topic, sample: Text, meaning: Text }
 
@@ -10,6 +10,7 @@ pub table heading_of(topic: Topic) -> Str {
   :pattern => "Setting up"
   :rows    => "Rows"
   :repeats => "Repeats"
+  :markers => "Markers"
 }
 
 pub const tips: List<Tip> = [
@@ -96,5 +97,30 @@ pub const tips: List<Tip> = [
     :repeats,
     "Repeat rows 1-4 2 (3, 4) more times.",
     "Works whole rows again, which can be followed by a count.",
+  ),
+  tip(
+    :markers,
+    "k3, pm, k to end",
+    "“pm” or “place marker” puts a marker where the work has got to. It stays through repeats and headings, and is dropped if it's left at either end. The needle can hold 200, with no names or colors.",
+  ),
+  tip(
+    :markers,
+    "k to m, sm, yo, k to m, rm, k to end",
+    "“sm” or “slip marker” passes the marker that's there, and “rm” or “remove marker” takes it off. One that you don't mention is slipped just before the stitch beyond it, so a “yo” or “m1” falls before it unless “sm” comes first.",
+  ),
+  tip(
+    :markers,
+    "k to 2 (3, 3) sts before m, k2tog, k to end",
+    "Goes by the next marker that hasn't been slipped, even if it's right there. Like “to m” or “to the next marker”, it can stand wherever “to end” can. A decrease or cable can't cross a marker.",
+  ),
+  tip(
+    :markers,
+    "*k1, m1L, k to 1 st before m, m1R, k1, sm; rep from * around",
+    "Inside a repeat, each working may cover a different number of stitches, and the last has to land exactly on the repeat's end. In plain words, give it brackets: “repeat [k to m, sm] to end”.",
+  ),
+  tip(
+    :markers,
+    "Cast on 40 sts, pm and join in the round.",
+    "A round always ends at a marker of its own, which isn't drawn. “to m” can reach it, and “sm” can slip it as the round's very first or last step. It can't be removed.",
   ),
 ]
