@@ -1,5 +1,5 @@
 // Follows a row that speaks of markers, one working of each repeat at a time.
-import ./instructions { Part, Span, Step, TooLong, speaks_of_markers, vary_in_width, write_out }
+import ./instructions { Part, Span, Step, TooLong, vary_in_width, write_out }
 import ./needles { Needles }
 import ./working { Misfit, Stretch, Workings, work_part }
 
@@ -23,7 +23,7 @@ pub fn follow(edit needles: Needles, part: Part, size: Size) -> ignorable Workin
 
   var stretch = work_part(part, size, available), workings = Workings {}
   if needles.is_astray() { stretch.misfit = none }
-  if speaks_of_markers(part.steps) {
+  if part.steps.any(step => step.speaks_of_markers()) {
     workings = follow_times(edit needles, part.steps, stretch.times, size, part.span)
 
     // All that's left of it is any misfit.
@@ -48,7 +48,7 @@ fn follow_until(
     loop {
       (before, is_past_markers) = (needles.position(), needles.to_next_marker() is none)
       remainder = end - needles.reached()
-      for step in part.steps { follow_step(edit needles, step, size, part.span) }
+      follow_steps(edit needles, part.steps, size, part.span)
       edges.push(needles.stitch_count)
 
       // With no marker to go by, one more working would only add to the damage.
@@ -82,7 +82,7 @@ fn follow_times(
   var edges: List<Size> = [needles.stitch_count]
   for _ in 0..times {
     before = needles.progress()
-    for step in steps { follow_step(edit needles, step, size, span) }
+    follow_steps(edit needles, steps, size, span)
 
     // Repeats can multiply to billions of workings, but once one does nothing, so do the rest.
     if needles.progress() == before { break }
@@ -92,20 +92,25 @@ fn follow_times(
   Workings { edges }
 }
 
-fn follow_step(edit needles: Needles, step: Step, size: Size, span: Span) fails TooLong {
-  match step {
-    :stitch(written) => needles.work(Stretch { unit: [written], times: 1, misfit: none, span })
-    :to_marker(part) => follow(edit needles, part, size)
-    :marker(words) => needles.move_marker(words)
-    :repeat(inner, times) => if speaks_of_markers(inner) {
-      follow_times(edit needles, inner, times.at(size), size, span)
-    } else if times.at(size) > 0 {
-      needles.work(Stretch {
-        unit: write_out(inner, size),
-        times: times.at(size),
-        misfit: none,
-        span,
-      })
+// One working of a repeat. The stitches from one mention of a marker to the next are one stretch.
+fn follow_steps(edit needles: Needles, steps: [Step], size: Size, span: Span) fails TooLong {
+  var from = 0
+  for i, step in steps {
+    if not step.speaks_of_markers() { continue }
+    work_plain(edit needles, steps[from..i], size, span)
+    from = i + 1
+    match step {
+      :marker(words) => needles.move_marker(words)
+      :to_marker(part) => follow(edit needles, part, size)
+      :repeat(inner, times) => follow_times(edit needles, inner, times.at(size), size, span)
+      :stitch(_) => panic("a stitch says nothing of markers")
     }
   }
+
+  work_plain(edit needles, steps[from..], size, span)
+}
+
+fn work_plain(edit needles: Needles, steps: [Step], size: Size, span: Span) fails TooLong {
+  if steps.is_empty() { return }
+  needles.work(Stretch { unit: write_out(steps, size), times: 1, misfit: none, span })
 }

@@ -48,12 +48,12 @@ pub type Step =
   | repeat(steps: List<Step>, times: Graded)
   | to_marker(Part)
 
-pub fn speaks_of_markers(steps: [Step]) -> Bool {
-  steps.any(step => match step {
+pub fn Step.speaks_of_markers(self) -> Bool {
+  match self {
     :stitch(_) => false
     :marker(_) | :to_marker(_) => true
-    :repeat(inner, _) => speaks_of_markers(inner)
-  })
+    :repeat(inner, _) => inner.any(step => step.speaks_of_markers())
+  }
 }
 
 // Whether the stitches that these steps cover, in this size, depend on where the markers are.
@@ -81,7 +81,7 @@ pub fn Extent.leaving(self) -> read Graded? {
 pub data Part { steps: List<Step>, extent: Extent, span: Span }
 
 pub fn Part.speaks_of_markers(self) -> Bool {
-  @extent is :to_marker(_, _) or speaks_of_markers(@steps)
+  @extent is :to_marker(_, _) or @steps.any(step => step.speaks_of_markers())
 }
 
 pub data TooLong {}

@@ -1,13 +1,13 @@
 // The needles partway through a row: how far the work has got, and where each marker is.
-import ./instructions { Count, MarkerWords, Span, TooLong, max_stitches }
-import ./working { Stretch, loops_made, loops_used }
+import ./instructions { Count, MarkerWords, Span, TooLong, Written, max_stitches, repeat }
+import ./working { Stretch }
 
 // A round's own marker doesn't count.
 pub const max_markers = 200
 
 // Markers past the limit are still followed, so that the rows above aren't spoiled. But each row
-// can add more, so there has to be an end to that.
-const max_followed = 2000
+// can add more, and 2,000 on each row of the largest pattern took more memory than a tab has.
+const max_followed = 500
 
 // A marker as a row leaves it. It follows `index` of the row's stitches, and has `place` loops
 // before it. Only in a faulty row are some of those `beyond` the loops that those stitches make.
@@ -104,30 +104,32 @@ pub fn Needles.work(edit self, take stretch: Stretch, meant_to_reach: Int? = non
   // lacking.
   if @own == :slipped_at_end and uses == 0 and makes > 0 { @miss(:past_own, stretch.unit[0].span) }
 
-  while @met.get(@next) is some(was_at) and was_at < @reached() + uses {
-    (index, used, made) = stitch_that_takes(stretch, was_at - @reached())
-    written = stretch.unit[index % stretch.unit.size]
-    inside = was_at - @reached() - used
-    if inside > 0 { @complain(:crossed, written.span) }
-
-    // A marker keeps its place inside a cable, and comes after a decrease.
-    beyond = @set_aside + min(inside, written.stitch.makes())
-    @behind.push(Marker {
-      index: @stitch_count + index,
-      place: @made + made + beyond,
-      beyond,
-      was_at,
-    })
-
-    @next += 1
+  if @met.get(@next) is some(was_at) and was_at < @reached() + uses {
+    for written in repeat(stretch.unit, stretch.times) { @work_stitch(written) }
+  } else {
+    (@used, @made) = (@used + uses, @made + makes)
+    @stitch_count += stretch.unit.size * stretch.times
   }
 
-  (@used, @made) = (@used + uses, @made + makes)
-  @stitch_count += stretch.unit.size * stretch.times
   fits = stretch.misfit is none
   @stretches.push(stretch)
   if fits { return }
   if meant_to_reach is some(end) and end >= @reached() { @pass_over(end) } else { @is_lost = true }
+}
+
+fn Needles.work_stitch(edit self, written: Written) {
+  while @met.get(@next) is some(was_at) and was_at < @reached() + written.stitch.uses() {
+    inside = was_at - @reached()
+    if inside > 0 { @complain(:crossed, written.span) }
+
+    // A marker keeps its place inside a cable, and comes after a decrease.
+    beyond = @set_aside + min(inside, written.stitch.makes())
+    @behind.push(Marker { index: @stitch_count, place: @made + beyond, beyond, was_at })
+    @next += 1
+  }
+
+  (@used, @made) = (@used + written.stitch.uses(), @made + written.stitch.makes())
+  @stitch_count += 1
 }
 
 fn Needles.pass_over(edit self, end: Int) {
@@ -147,24 +149,6 @@ fn Needles.unreached(self, was_at: Int) -> Marker {
 
 fn Needles.marker_here(self, was_at: Int?, words: MarkerWords) -> Marker {
   Marker { index: @stitch_count, place: @made + @set_aside, beyond: @set_aside, was_at, words }
-}
-
-// Finds the stitch that takes a stretch's loop, counting both from 0. With it come the loops that
-// the stitches before it use and make.
-fn stitch_that_takes(stretch: Stretch, loop_index: Int) -> (Size, Int, Int) {
-  require 0 <= loop_index < stretch.uses()
-
-  workings = loop_index / loops_used(stretch.unit)
-  var used = workings * loops_used(stretch.unit), made = workings * loops_made(stretch.unit)
-  for i, written in stretch.unit {
-    if used + written.stitch.uses() > loop_index {
-      return (workings * stretch.unit.size + i, used, made)
-    }
-
-    (used, made) = (used + written.stitch.uses(), made + written.stitch.makes())
-  }
-
-  panic("some stitch takes each loop")
 }
 
 pub fn Needles.move_marker(edit self, words: MarkerWords) {
