@@ -15,8 +15,10 @@ pub fn strip_for(row: Knitted) -> Strip {
   // of its loops are left over.
   claim if row.outcome is :worked(worked) {
     result.shows(worked.stitches(), row.side, worked.before)
+      and result.marks(worked.markers_left(), row.side)
   } else {
     result.shows([], row.side, row.before)
+      and result.markers.map(line => result.width - line.column) == row.markers
   }
 
   if row.outcome is :worked(worked) {

@@ -38,6 +38,12 @@ pub fn faults_of(row: Knitted, size: Size) -> List<Fault> {
     }
   }
 
+  // Trouble at a marker is reported at its own words, and a row never has two such faults.
+  claim result.count(fault => fault is :marker(_, _)) <= 1
+  claim if row.outcome is :worked(worked) and worked.trouble is some(trouble) {
+    result.has(:marker(trouble.snag, trouble.span))
+  }
+
   // Stitches that are left over or lacking are counted exactly.
   claim every fault in result {
     match (fault, row.outcome) {

@@ -5,6 +5,9 @@ import ./working { Misfit, Stretch, Workings, work_part }
 
 // Returns the part's workings, or no edges at all if it was worked as one stretch.
 pub fn follow(edit needles: Needles, part: Part, size: Size) -> ignorable Workings fails TooLong {
+  claim needles.goes_on_from(old needles)
+  claim if succeeds { result.is_within(needles.stitch_count) }
+
   leaving = part.extent.leaving()?.at(size) else 0
   available = if part.extent is :to_marker(_, _) {
     needles.go_by_marker(leaving, part.span) else return Workings {}
@@ -42,6 +45,9 @@ fn follow_until(
   end: Int,
   at_least_once: Bool,
 ) -> Workings fails TooLong {
+  claim needles.goes_on_from(old needles)
+  claim if succeeds { result.is_within(needles.stitch_count) }
+
   room = end - needles.reached()
   var remainder = room, edges: List<Size> = [needles.stitch_count]
   if room > 0 or at_least_once {
@@ -79,6 +85,9 @@ fn follow_times(
   size: Size,
   span: Span,
 ) -> ignorable Workings fails TooLong {
+  claim needles.goes_on_from(old needles)
+  claim if succeeds { result.is_within(needles.stitch_count) }
+
   var edges: List<Size> = [needles.stitch_count]
   for _ in 0..times {
     before = needles.progress()
@@ -94,6 +103,8 @@ fn follow_times(
 
 // One working of a repeat. The stitches from one mention of a marker to the next are one stretch.
 fn follow_steps(edit needles: Needles, steps: [Step], size: Size, span: Span) fails TooLong {
+  claim needles.goes_on_from(old needles)
+
   var from = 0
   for i, step in steps {
     if not step.speaks_of_markers() { continue }

@@ -3,7 +3,7 @@
 import ./instructions { Count }
 import ./order { Planned, goes_on_as_below, sides_of }
 import ./stitches { Side }
-import ./working { Worked, loops_made, loops_used }
+import ./working { Worked, loops_made, loops_made_by, loops_used, loops_used_by, speak_of_markers }
 
 // A row that can't be worked passes its stitches and markers on as they are, and is always a fault.
 pub type Outcome = worked(Worked) | unreadable | too_long
@@ -24,6 +24,8 @@ pub fn Knitted.after(self) -> Count {
 }
 
 pub fn Knitted.markers_after(self) -> List<Int> {
+  claim if @outcome is :worked(worked) { result.size == worked.markers_left().size }
+
   :worked(worked) = @outcome else return @markers
   turned_to(@side, worked.markers_left().map(marker => marker.place), worked.after)
 }
@@ -31,6 +33,11 @@ pub fn Knitted.markers_after(self) -> List<Int> {
 // Markers among `count` loops, as a back row meets them if they're given as a front row does, or
 // the other way round.
 fn turned_to(side: Side, places: [Int], count: Int) -> List<Int> {
+  claim result.size == places.size
+  claim every i, place in result {
+    if side == :front { place == places[i] } else { place + places[places.size - 1 - i] == count }
+  }
+
   if side == :front { places } else { places.reversed().map(place => count - place) }
 }
 
@@ -48,6 +55,13 @@ pub type Knitting { pub readonly cast_on: Count, pub readonly rows: List<Knitted
   }
   claim every row in @rows {
     if row.outcome is :worked(worked) { worked.before == row.before }
+  }
+  // Each row meets the markers that the one before it left, from the other end if it's a back row.
+  claim every i, row in @rows {
+    row.markers == if i == 0 { [] } else { @rows[i - 1].markers_after() }
+  }
+  claim every row in @rows {
+    if row.outcome is :worked(worked) { worked.met == turned_to(row.side, row.markers, row.before) }
   }
   // A round is always worked from the front, and flat knitting is turned after every row.
   claim every row in @rows {
@@ -78,8 +92,10 @@ spec fn waits_for_a_side(rows: [Knitted]) -> Bool {
 
 spec fn is_as_written(row: Knitted, size: Size) -> Bool {
   match (row.planned.row, row.outcome) {
-    (some(written), :worked(worked)) => working.is_working_of(worked, written.parts, size)
-    (some(written), :too_long) => working.is_too_long(written.parts, size, row.before)
+    (some(written), :worked(worked)) =>
+      speak_of_markers(written.parts) or working.is_working_of(worked, written.parts, size)
+    (some(written), :too_long) =>
+      speak_of_markers(written.parts) or working.is_too_long(written.parts, size, row.before)
     (none, :unreadable) => true
     else => false
   }
@@ -139,4 +155,30 @@ pub proof fn no_stitch_is_dropped_or_missing(knitting: Knitting, i: Size) {
       knitting.rows[i - 1].outcome is :worked(below)
         and loops_used(worked.stitches()) == loops_made(below.stitches())
     }
+}
+
+// In a row that fits, each marker that was on the needle is met once, between two stitches. The
+// count on each side of it changes only by the loops that are used and made on that side.
+pub proof fn a_marker_keeps_its_place(worked: Worked, was_at: Int) {
+  require worked.fits() and worked.met.has(was_at)
+
+  spec stitches = working.written_out(worked.stretches)
+  claim any marker in worked.markers { marker.was_at == was_at }
+  claim every marker in worked.markers {
+    if marker.was_at == was_at {
+      (near, far) = (stitches[..marker.index], stitches[marker.index..])
+      was_at == loops_used_by(near)
+        and marker.place == loops_made_by(near)
+        and worked.before - was_at == loops_used_by(far)
+        and worked.after - marker.place == loops_made_by(far)
+    }
+  }
+}
+
+// If every row fits, none leaves more than 200 markers. The number is README.md's.
+pub proof fn markers_stay_within_the_limit(knitting: Knitting, i: Size) {
+  require knitting.rows.all(row => row.fits()) and i < knitting.rows.size
+  claim knitting.rows[i].markers_after().size <= 200
+
+  if i > 0 { markers_stay_within_the_limit(knitting, i - 1) }
 }

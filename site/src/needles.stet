@@ -1,6 +1,6 @@
 // The needles partway through a row: how far the work has got, and where each marker is.
 import ./instructions { Count, MarkerWords, Span, TooLong, Written, max_stitches, repeat }
-import ./working { Stretch }
+import ./working { Stretch, loops_made_by, loops_used_by, written_out }
 
 // A round's own marker doesn't count.
 pub const max_markers = 200
@@ -21,6 +21,15 @@ pub data Marker {
 }
 
 pub fn Marker.is_removed(self) -> Bool { @words?.move == some(:remove) }
+
+// The marker sits between two of these stitches, which are all of its row's. The loops before it
+// are just those that the stitches before it make, out of just the loops that were before it.
+pub spec fn Marker.keeps_its_place(self, stitches: [Written]) -> Bool {
+  @index <= stitches.size
+    and @beyond == 0
+    and @place == loops_made_by(stitches[..@index])
+    and if @was_at is some(was_at) { was_at == loops_used_by(stitches[..@index]) }
+}
 
 // `next` is how many stitches further on the next marker is, if there is one.
 pub type Snag =
@@ -58,8 +67,46 @@ pub type Needles {
   is_lost: Bool = false,
   has_gone_by_marker: Bool = false,
 }
+  claim @used == @stretches.sum(stretch => stretch.uses()) and 0 <= @used <= max_stitches
+  claim @made == @stretches.sum(stretch => stretch.makes()) and 0 <= @made <= max_stitches
+  claim @stitch_count == written_out(@stretches).size
+  claim @used == loops_used_by(written_out(@stretches))
+    and @made == loops_made_by(written_out(@stretches))
+  claim are_in_order(@met, @before) and @set_aside >= 0
+  claim @next == @met.size or (@next < @met.size and @met[@next] >= @used + @set_aside)
+  claim @behind.filter_map(marker => marker.was_at) == @met[..@next]
+  claim every marker in @behind { marker.index <= @stitch_count }
+  claim @marker_count == @behind.count(marker => not marker.is_removed()) + @met.size - @next
+  claim if @is_sound() {
+    @set_aside == 0
+      and not @is_lost
+      and (@met.size > 200 or @marker_count <= 200)
+      and every marker in @behind { marker.keeps_its_place(written_out(@stretches)) }
+  }
+
+// It's the same row, and no less of it has been worked.
+pub spec fn Needles.goes_on_from(self, earlier: Needles) -> Bool {
+  @before == earlier.before and @met == earlier.met and @stitch_count >= earlier.stitch_count
+}
+
+// Nothing has gone wrong so far.
+pub spec fn Needles.is_sound(self) -> Bool {
+  @trouble is none and every stretch in @stretches { stretch.misfit is none }
+}
+
+// Markers among `count` loops, none of which is at either end.
+pub fn are_in_order(places: [Int], count: Int) -> Bool {
+  for i, place in places {
+    if not 0 < place < count or (i > 0 and places[i - 1] > place) { return false }
+  }
+
+  true
+}
 
 pub fn Needles.new(before: Count, met: [Int], is_round: Bool) -> Needles {
+  require are_in_order(met, before)
+  claim result.before == before and result.met == met and result.stretches.is_empty()
+
   Needles { before, met, marker_count: met.size, own: if is_round { :unslipped } else { :absent } }
 }
 
@@ -97,6 +144,16 @@ pub fn Needles.is_astray(self) -> Bool { @is_lost and @has_gone_by_marker }
 // row goes on from where it was meant to reach, so that the markers after it are where the text
 // says.
 pub fn Needles.work(edit self, take stretch: Stretch, meant_to_reach: Int? = none) fails TooLong {
+  claim @goes_on_from(old self)
+  claim fails
+    == (old @used + (old stretch).uses() > max_stitches
+      or old @made + (old stretch).makes() > max_stitches)
+  claim if succeeds {
+    @stretches == old @stretches + [old stretch]
+      and @used == old @used + (old stretch).uses()
+      and @made == old @made + (old stretch).makes()
+  }
+
   (uses, makes) = (stretch.uses(), stretch.makes())
   if @used + uses > max_stitches or @made + makes > max_stitches { fail TooLong {} }
 
@@ -104,35 +161,86 @@ pub fn Needles.work(edit self, take stretch: Stretch, meant_to_reach: Int? = non
   // lacking.
   if @own == :slipped_at_end and uses == 0 and makes > 0 { @miss(:past_own, stretch.unit[0].span) }
 
+  spec earlier = written_out(@stretches)
+  spec these = instructions.repeated(stretch.unit, stretch.times)
+  proof sums_go_on(earlier, these)
+  proof working.repeating_multiplies(stretch.unit, stretch.times)
   if @met.get(@next) is some(was_at) and was_at < @reached() + uses {
-    for written in repeat(stretch.unit, stretch.times) { @work_stitch(written) }
-  } else {
-    (@used, @made) = (@used + uses, @made + makes)
-    @stitch_count += stretch.unit.size * stretch.times
+    (slipped, crossing) = @slipped_by(repeat(stretch.unit, stretch.times))
+    if crossing is some(span) { @complain(:crossed, span) }
+    @next += slipped.size
+    @behind.append(slipped)
   }
 
+  (@used, @made) = (@used + uses, @made + makes)
+  @stitch_count += stretch.unit.size * stretch.times
   fits = stretch.misfit is none
   @stretches.push(stretch)
+  prove written_out(@stretches) == earlier + these
+  prove if @is_sound() {
+    every marker in @behind { marker.keeps_its_place(earlier + these) }
+  }
+
   if fits { return }
   if meant_to_reach is some(end) and end >= @reached() { @pass_over(end) } else { @is_lost = true }
 }
 
-fn Needles.work_stitch(edit self, written: Written) {
-  while @met.get(@next) is some(was_at) and was_at < @reached() + written.stitch.uses() {
-    inside = was_at - @reached()
-    if inside > 0 { @complain(:crossed, written.span) }
+proof fn sums_go_on(earlier: [Written], later: [Written]) {
+  spec all = earlier + later
+  claim every i in 0..=earlier.size { all[..i] == earlier[..i] }
+  claim every i in earlier.size..=all.size {
+    loops_used_by(all[..i]) == loops_used_by(earlier) + loops_used_by(later[..i - earlier.size])
+      and loops_made_by(all[..i])
+        == loops_made_by(earlier) + loops_made_by(later[..i - earlier.size])
+  }
+}
 
-    // A marker keeps its place inside a cable, and comes after a decrease.
-    beyond = @set_aside + min(inside, written.stitch.makes())
-    @behind.push(Marker { index: @stitch_count, place: @made + beyond, beyond, was_at })
-    @next += 1
+// The markers that these stitches would pass, and the words of the first stitch to cross one.
+fn Needles.slipped_by(self, stitches: [Written]) -> (List<Marker>, Span?) {
+  spec next_after = @next + result.0.size
+  claim next_after <= @met.size
+    and result.0.filter_map(marker => marker.was_at) == @met[@next..next_after]
+  claim next_after == @met.size or @met[next_after] >= @reached() + loops_used_by(stitches)
+  claim every marker in result.0 { @has_slipped(marker, stitches, result.1 is none) }
+
+  var slipped = List<Marker>(), crossing: Span? = none, reached = @reached(), made = @made
+  for i, written in stitches {
+    invariant reached == @reached() + loops_used_by(stitches[..i])
+      and made == @made + loops_made_by(stitches[..i])
+    invariant if @met.get(@next + slipped.size) is some(ahead) { ahead >= reached }
+    invariant every marker in slipped { @has_slipped(marker, stitches, crossing is none) }
+
+    while @met.get(@next + slipped.size) is some(was_at)
+        and was_at < reached + written.stitch.uses() {
+      invariant if @met.get(@next + slipped.size) is some(ahead) { ahead >= reached }
+      invariant every marker in slipped { @has_slipped(marker, stitches, crossing is none) }
+
+      if was_at > reached and crossing is none { crossing = written.span }
+
+      // A marker keeps its place inside a cable, and comes after a decrease.
+      beyond = @set_aside + min(was_at - reached, written.stitch.makes())
+      slipped.push(Marker { index: @stitch_count + i, place: made + beyond, beyond, was_at })
+    }
+
+    (reached, made) = (reached + written.stitch.uses(), made + written.stitch.makes())
   }
 
-  (@used, @made) = (@used + written.stitch.uses(), @made + written.stitch.makes())
-  @stitch_count += 1
+  (slipped, crossing)
+}
+
+spec fn Needles.has_slipped(self, marker: Marker, stitches: [Written], is_clean: Bool) -> Bool {
+  i = marker.index - @stitch_count
+  0 <= i < stitches.size
+    and marker.words is none
+    and marker.place == @made + loops_made_by(stitches[..i]) + marker.beyond
+    and if is_clean {
+      marker.beyond == @set_aside and marker.was_at == @reached() + loops_used_by(stitches[..i])
+    }
 }
 
 fn Needles.pass_over(edit self, end: Int) {
+  proved require not @is_sound() and end >= @reached()
+
   while @met.get(@next) is some(was_at) and was_at < end {
     @behind.push(@unreached(was_at))
     @next += 1
@@ -169,6 +277,8 @@ pub fn Needles.move_marker(edit self, words: MarkerWords) {
 }
 
 fn Needles.place(edit self, words: MarkerWords) {
+  proved require words.move == :place
+
   if @marker_count == max_markers { @complain(:too_many, words.span) }
   if @marker_count >= max_followed { return }
   @behind.push(@marker_here(none, words))
@@ -187,5 +297,10 @@ fn Needles.complain(edit self, snag: Snag, span: Span) {
 
 // Every marker of the row, once its instructions have run out.
 pub fn Needles.markers(self) -> List<Marker> {
+  claim result.filter_map(marker => marker.was_at) == @met
+  claim every marker in result { marker.index <= @stitch_count }
+  claim result.count(marker => not marker.is_removed()) == @marker_count
+  claim if @is_sound() and @used == @before { result == @behind }
+
   @behind + @met[@next..].map(was_at => @unreached(was_at))
 }

@@ -1,5 +1,6 @@
 // One row of the chart, as it looks from the front of the fabric.
 import ./instructions { Span, Written }
+import ./needles { Marker }
 import ./stitches { Side, Stitch }
 import ./working { Worked, loops_used }
 
@@ -94,8 +95,27 @@ pub spec fn Strip.shows(self, stitches: [Written], side: Side, on_needle: Int) -
     }
 }
 
+// It has a line for each of these markers. Unless a fault has left one among unworked loops or
+// inside a stitch, the line parts the squares that were worked before it from the rest. From the
+// front, those are on its right for a front row, and on its left for a back row.
+pub spec fn Strip.marks(self, markers: [Marker], side: Side) -> Bool {
+  @markers.size == markers.size and every i, line in @markers {
+    line.words == markers[i].words?.span
+      and if markers[i].beyond == 0 {
+        every cell in @cells {
+          if (cell.square.index < markers[i].index) == (side == :front) {
+            line.column <= cell.columns.first
+          } else {
+            cell.columns.end() <= line.column
+          }
+        }
+      }
+  }
+}
+
 pub fn strip_of(worked: Worked, side: Side) -> Strip {
   claim result.shows(worked.stitches(), side, worked.before)
+  claim result.marks(worked.markers_left(), side)
 
   stitches = worked.stitches()
   workable = count_workable(stitches, worked.before)
@@ -106,6 +126,12 @@ pub fn strip_of(worked: Worked, side: Side) -> Strip {
   for done, square in squares {
     invariant cells.size == done
     invariant column == if cells.last() is some(last) { last.columns.end() } else { start }
+    invariant every i, cell in cells {
+      start <= cell.columns.first
+        and cell.columns.end() <= column
+        and every j in 0..i { cells[j].columns.end() <= cell.columns.first }
+    }
+
     invariant every i, cell in cells {
       cell.square == squares[i]
         and cell.is_lacking == (cell.square.index >= workable)
@@ -120,23 +146,25 @@ pub fn strip_of(worked: Worked, side: Side) -> Strip {
 
   left_over = Columns { first: if side == :front { 0 } else { column }, count: worked.left_over() }
   width = if side == :front { column } else { column + left_over.count }
-  markers = worked.markers_left().map(marker => {
+  var repeats = List<Columns>()
+  for repeat in worked.repeats() {
+    from = edge_after(repeat.edges[0], cells, side, width)
+    to = edge_after(repeat.edges[1], cells, side, width)
+    repeats.push(Columns { first: min(from, to), count: max(from, to) - min(from, to) })
+  }
+
+  markers = lines_for(worked.markers_left(), cells, side, width)
+  Strip { cells, left_over, repeats, markers, width }
+}
+
+fn lines_for(markers: [Marker], cells: [Cell], side: Side, width: Int) -> List<MarkerLine> {
+  markers.map(marker => {
     edge = edge_after(marker.index, cells, side, width)
     MarkerLine {
       column: if side == :front { edge - marker.beyond } else { edge + marker.beyond },
       words: marker.words?.span,
     }
   })
-
-  repeats = worked.repeats().map(repeat => {
-    (from, to) = (
-      edge_after(repeat.edges[0], cells, side, width),
-      edge_after(repeat.edges[1], cells, side, width),
-    )
-    Columns { first: min(from, to), count: (to - from).abs() }
-  })
-
-  Strip { cells, left_over, repeats, markers, width }
 }
 
 // The edge between two columns that the knitter has got to after `count` stitches.

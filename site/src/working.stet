@@ -26,12 +26,20 @@ pub fn Stretch.uses(self) -> Int { @times * loops_used(@unit) }
 
 pub fn Stretch.makes(self) -> Int { @times * loops_made(@unit) }
 
+pub spec fn written_out(stretches: [Stretch]) -> [Written] {
+  stretches.flat_map(stretch => instructions.repeated(stretch.unit, stretch.times))
+}
+
 // A repeat's place in its row. The edges count the stitches before each working, and then those up
 // to the end of the last.
 pub data Workings { edges: List<Size> = [] }
 
 // A run such as "k12" isn't worth framing.
 fn Workings.is_repeat(self) -> Bool { @edges.size > 2 and @edges[1] - @edges[0] > 1 }
+
+pub spec fn Workings.is_within(self, stitch_count: Int) -> Bool {
+  every edge in @edges { edge <= stitch_count }
+}
 
 // Which working a stitch is in, counting from 1.
 pub fn Workings.number_of(self, index: Int) -> Int? {
@@ -106,6 +114,7 @@ pub fn work_part(part: Part, size: Size, available: Int) -> Stretch fails TooLon
 pub type Worked {
   pub readonly before: Count,
   pub readonly stretches: List<Stretch>,
+  pub readonly stitch_count: Size,
   pub readonly used: Int,
   pub readonly made: Int,
   pub readonly after: Count,
@@ -119,18 +128,32 @@ pub type Worked {
 }
   claim @used == @stretches.sum(stretch => stretch.uses())
   claim @made == @stretches.sum(stretch => stretch.makes())
+  claim @stitch_count == written_out(@stretches).size
+  claim @used == loops_used_by(written_out(@stretches))
+    and @made == loops_made_by(written_out(@stretches))
   // A row that doesn't fit still passes on its own increases and decreases. That keeps one slip
   // from showing up again in every row above it.
   claim @after == max(0, @before - @used + @made)
+  // No row loses a marker or doubles one, even if it's faulty.
+  claim @markers.filter_map(marker => marker.was_at) == @met
+  claim every marker in @markers { marker.index <= @stitch_count }
+  claim every repeat in @followed { repeat.edges.size > 2 and repeat.is_within(@stitch_count) }
+  claim if @used == @before
+      and @trouble is none
+      and @stretches.all(stretch => stretch.misfit is none) {
+        (@met.size > 200 or @markers.count(marker => not marker.is_removed()) <= 200)
+          and every marker in @markers { marker.keeps_its_place(written_out(@stretches)) }
+      }
+
+pub fn speak_of_markers(parts: [Part]) -> Bool { parts.any(part => part.speaks_of_markers()) }
 
 pub spec fn is_working_of(worked: Worked, parts: [Part], size: Size) -> Bool {
-  worked.stretches.size == parts.size and every i in 0..parts.size {
-    follows(
-      worked.stretches[i],
-      parts[i],
-      size,
-      worked.before - worked.stretches[..i].sum(stretch => stretch.uses()),
-    )
+  are_workings_of(worked.stretches, parts, size, worked.before)
+}
+
+spec fn are_workings_of(stretches: [Stretch], parts: [Part], size: Size, before: Int) -> Bool {
+  stretches.size == parts.size and every i in 0..parts.size {
+    follows(stretches[i], parts[i], size, before - stretches[..i].sum(stretch => stretch.uses()))
   }
 }
 
@@ -147,9 +170,11 @@ spec fn workings(part: Part, size: Size, available: Int) -> Int {
   }
 }
 
-spec fn loops_used_by(stitches: [Written]) -> Int { stitches.sum(written => written.stitch.uses()) }
+pub spec fn loops_used_by(stitches: [Written]) -> Int {
+  stitches.sum(written => written.stitch.uses())
+}
 
-spec fn loops_made_by(stitches: [Written]) -> Int {
+pub spec fn loops_made_by(stitches: [Written]) -> Int {
   stitches.sum(written => written.stitch.makes())
 }
 
@@ -181,6 +206,28 @@ proof fn later_parts_only_add(parts: [Part], size: Size, before: Int, count: Int
   }
 }
 
+// Works a row that says nothing of markers, in which each part is one stretch.
+fn work_parts(edit needles: Needles, parts: [Part], size: Size) fails TooLong {
+  proved require needles.stretches.is_empty()
+  spec loops = loops_in_row(parts, size, old needles.before)
+  claim needles.goes_on_from(old needles)
+  claim fails
+    == (loops.0 > 2000 or loops.1 > 2000 or any part in parts { unit_of(part, size).size > 2000 })
+  claim if succeeds {
+    (needles.used, needles.made) == loops
+      and are_workings_of(needles.stretches, parts, size, needles.before)
+  }
+
+  for i, part in parts {
+    invariant needles.goes_on_from(old needles)
+    invariant (needles.used, needles.made) == loops_in_row(parts[..i], size, needles.before)
+    invariant are_workings_of(needles.stretches, parts[..i], size, needles.before)
+
+    proof later_parts_only_add(parts, size, needles.before, i + 1)
+    needles.work(work_part(part, size, needles.before - needles.used))
+  }
+}
+
 pub fn work(
   parts: [Part],
   size: Size,
@@ -188,24 +235,26 @@ pub fn work(
   met: [Int] = [],
   is_round: Bool = false,
 ) -> Worked fails TooLong {
-  claim if succeeds {
-    result.before == before and is_working_of(result, parts, size)
+  claim if succeeds { result.before == before and result.met == met }
+
+  // What a row that speaks of markers comes to depends on where they are, and `follow` says how.
+  claim if not speak_of_markers(parts) {
+    fails == is_too_long(parts, size, before) and if succeeds { is_working_of(result, parts, size) }
   }
 
-  claim fails == is_too_long(parts, size, before)
-
-  speaks_of_markers = parts.any(part => part.speaks_of_markers())
   var needles = Needles(before, met, is_round), followed = List<Workings>()
-  for i, part in parts {
-    invariant (needles.used, needles.made) == loops_in_row(parts[..i], size, before)
+  if speak_of_markers(parts) {
+    for part in parts {
+      invariant needles.before == before and needles.met == met
+      invariant every repeat in followed {
+        repeat.edges.size > 2 and repeat.is_within(needles.stitch_count)
+      }
 
-    proof later_parts_only_add(parts, size, before, i + 1)
-    if speaks_of_markers {
-      workings_of_part = follow(edit needles, part, size)
-      if workings_of_part.is_repeat() { followed.push(workings_of_part) }
-    } else {
-      needles.work(work_part(part, size, before - needles.used))
+      repeat = follow(edit needles, part, size)
+      if repeat.is_repeat() { followed.push(repeat) }
     }
+  } else {
+    work_parts(edit needles, parts, size)
   }
 
   (used, made, markers) = (needles.used, needles.made, needles.markers())
@@ -213,6 +262,7 @@ pub fn work(
   Worked {
     before,
     stretches: needles.stretches,
+    stitch_count: needles.stitch_count,
     used,
     made,
     after,
@@ -225,8 +275,13 @@ pub fn work(
 
 // The row's outermost repeats.
 pub fn Worked.repeats(self) -> List<Workings> {
+  claim never panics
+  claim every repeat in result { repeat.edges.size > 2 and repeat.is_within(@stitch_count) }
+
   var repeats = @followed, start = 0
-  for stretch in @stretches {
+  for done, stretch in @stretches {
+    invariant start == written_out(@stretches[..done]).size
+
     length = stretch.unit.size
     if length > 1 and stretch.times > 1 and @followed.all(outer => outer.number_of(start) is none) {
       repeats.push(Workings {
@@ -242,6 +297,8 @@ pub fn Worked.repeats(self) -> List<Workings> {
 
 // The markers that stay on the needle. One that's left at either end is dropped.
 pub fn Worked.markers_left(self) -> List<Marker> {
+  claim result.size <= @markers.count(marker => not marker.is_removed())
+
   @markers.filter(marker => not marker.is_removed() and 0 < marker.place < @after)
 }
 
@@ -265,7 +322,7 @@ pub fn Worked.fits(self) -> Bool {
 
 // Every stitch of the row, in the order that it's worked.
 pub fn Worked.stitches(self) -> List<Written> {
-  claim result == @stretches.flat_map(stretch => instructions.repeated(stretch.unit, stretch.times))
+  claim result == written_out(@stretches)
 
   // The counts are multiplied, and the chart is written out. This is why the two can't disagree.
   claim loops_used(result) == @used and loops_made(result) == @made
@@ -282,7 +339,7 @@ pub fn Worked.stitches(self) -> List<Written> {
   all
 }
 
-proof fn repeating_multiplies(unit: [Written], times: Int) {
+pub proof fn repeating_multiplies(unit: [Written], times: Int) {
   require times >= 0
   claim instructions.repeated(unit, times).sum(written => written.stitch.uses())
     == times * loops_used(unit)
