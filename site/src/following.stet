@@ -1,12 +1,34 @@
 // Follows a row that speaks of markers, one working of each repeat at a time.
-import ./instructions { Part, Span, Step, TooLong, vary_in_width, write_out }
+import ./instructions {
+  Part, Span, Step, TooLong, Written, in_full, repeated, vary_in_width, write_out,
+}
 import ./needles { Needles }
 import ./working { Misfit, Stretch, Workings, work_part }
+
+spec fn unit_of(steps: [Step], size: Size) -> [Written] {
+  steps.flat_map(step => in_full(step, size))
+}
 
 // Returns the part's workings, or no edges at all if it was worked as one stretch.
 pub fn follow(edit needles: Needles, part: Part, size: Size) -> ignorable Workings fails TooLong {
   claim needles.goes_on_from(old needles)
   claim if succeeds { result.is_within(needles.stitch_count) }
+
+  // Unless something has gone wrong, a run stops just where its words say, however its workings
+  // vary.
+  claim if succeeds and needles.is_sound() {
+    match part.extent {
+      :times(_) => true
+      :to_last(leaving, _) => needles.used + leaving.at(size) == needles.before
+      :to_marker(leaving, _) => needles.used > needles.before
+        or (old needles).to_next_marker() == needles.used - old needles.used + leaving.at(size)
+    }
+  }
+
+  // A repeat of one width is worked in full and in order, whatever markers it has inside it.
+  claim if succeeds and part.extent is :times(times) and not vary_in_width(part.steps, size) {
+    needles.has_added(repeated(unit_of(part.steps, size), times.at(size)), old needles)
+  }
 
   leaving = part.extent.leaving()?.at(size) else 0
   available = if part.extent is :to_marker(_, _) {
@@ -25,6 +47,7 @@ pub fn follow(edit needles: Needles, part: Part, size: Size) -> ignorable Workin
   }
 
   var stretch = work_part(part, size, available), workings = Workings {}
+  proof working.repeating_multiplies(stretch.unit, stretch.times)
   if needles.is_astray() { stretch.misfit = none }
   if part.steps.any(step => step.speaks_of_markers()) {
     workings = follow_times(edit needles, part.steps, stretch.times, size, part.span)
@@ -47,11 +70,14 @@ fn follow_until(
 ) -> Workings fails TooLong {
   claim needles.goes_on_from(old needles)
   claim if succeeds { result.is_within(needles.stitch_count) }
+  claim if succeeds and needles.is_sound() { needles.used == end }
 
   room = end - needles.reached()
   var remainder = room, edges: List<Size> = [needles.stitch_count]
   if room > 0 or at_least_once {
     loop {
+      invariant needles.goes_on_from(old needles)
+
       (before, is_past_markers) = (needles.position(), needles.to_next_marker() is none)
       remainder = end - needles.reached()
       follow_steps(edit needles, part.steps, size, part.span)
@@ -87,9 +113,16 @@ fn follow_times(
 ) -> ignorable Workings fails TooLong {
   claim needles.goes_on_from(old needles)
   claim if succeeds { result.is_within(needles.stitch_count) }
+  claim if succeeds and (times <= 0 or not vary_in_width(steps, size)) {
+    needles.has_added(repeated(unit_of(steps, size), times), old needles)
+  }
 
   var edges: List<Size> = [needles.stitch_count]
-  for _ in 0..times {
+  for done in 0..times {
+    invariant needles.goes_on_from(old needles)
+    invariant vary_in_width(steps, size)
+      or needles.has_added(repeated(unit_of(steps, size), done), old needles)
+
     before = needles.progress()
     follow_steps(edit needles, steps, size, span)
 
@@ -104,11 +137,21 @@ fn follow_times(
 // One working of a repeat. The stitches from one mention of a marker to the next are one stretch.
 fn follow_steps(edit needles: Needles, steps: [Step], size: Size, span: Span) fails TooLong {
   claim needles.goes_on_from(old needles)
+  claim if succeeds and not vary_in_width(steps, size) {
+    needles.has_added(unit_of(steps, size), old needles)
+  }
 
   var from = 0
   for i, step in steps {
+    invariant needles.goes_on_from(old needles) and 0 <= from <= i
+    invariant vary_in_width(steps, size)
+      or needles.has_added(unit_of(steps[..from], size), old needles)
+
     if not step.speaks_of_markers() { continue }
     work_plain(edit needles, steps[from..i], size, span)
+    prove unit_of(steps[..i], size) == unit_of(steps[..from], size) + unit_of(steps[from..i], size)
+    prove unit_of(steps[..i + 1], size) == unit_of(steps[..i], size) + in_full(step, size)
+    prove vary_in_width(steps, size) or needles.has_added(unit_of(steps[..i], size), old needles)
     from = i + 1
     match step {
       :marker(words) => needles.move_marker(words)
@@ -122,6 +165,9 @@ fn follow_steps(edit needles: Needles, steps: [Step], size: Size, span: Span) fa
 }
 
 fn work_plain(edit needles: Needles, steps: [Step], size: Size, span: Span) fails TooLong {
+  claim needles.goes_on_from(old needles)
+  claim if succeeds { needles.has_added(unit_of(steps, size), old needles) }
+
   if steps.is_empty() { return }
   needles.work(Stretch { unit: write_out(steps, size), times: 1, misfit: none, span })
 }

@@ -84,9 +84,16 @@ pub type Needles {
       and every marker in @behind { marker.keeps_its_place(written_out(@stretches)) }
   }
 
-// It's the same row, and no less of it has been worked.
+// It's the same row, no less of it has been worked, and nothing that went wrong is forgotten.
 pub spec fn Needles.goes_on_from(self, earlier: Needles) -> Bool {
-  @before == earlier.before and @met == earlier.met and @stitch_count >= earlier.stitch_count
+  @before == earlier.before
+    and @met == earlier.met
+    and @stitch_count >= earlier.stitch_count
+    and (earlier.is_sound() or not @is_sound())
+}
+
+pub spec fn Needles.has_added(self, stitches: [Written], earlier: Needles) -> Bool {
+  written_out(@stretches) == written_out(earlier.stretches) + stitches
 }
 
 // Nothing has gone wrong so far.
@@ -260,6 +267,8 @@ fn Needles.marker_here(self, was_at: Int?, words: MarkerWords) -> Marker {
 }
 
 pub fn Needles.move_marker(edit self, words: MarkerWords) {
+  claim @goes_on_from(old self) and @stretches == old @stretches
+
   if words.move == :place { return @place(words) }
 
   is_at_start = @own == :unslipped and @stitch_count == 0
