@@ -63,6 +63,12 @@ test "a stitch can't take loops from both sides of a marker" {
   expect between(lines)[3] == left
 }
 
+test "a decrease that crosses a marker at the edge doesn't drop it" {
+  row = each("k to last 2 sts, k2tog", "ssk, k to end")
+  lines = ["CO 6", "Row 1: k1, pm, k4, pm, k1", "Row 2: {row}", "Row 3: k1, sm, k to m, sm, k1"]
+  expect between(lines)[2] == "1 | 3 | 1" and problems(lines).size == 1
+}
+
 test "a marker is crossed only in the sizes where it's in the way" {
   expect ticks(["Cast on 8 (8)", "Rnd 1: k3 (4), pm, k to end", "Rnd 2: k2tog around"])
     == [false, true]

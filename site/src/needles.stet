@@ -224,8 +224,11 @@ fn Needles.slipped_by(self, stitches: [Written]) -> (List<Marker>, Span?) {
 
       if was_at > reached and crossing is none { crossing = written.span }
 
-      // A marker keeps its place inside a cable, and comes after a decrease.
-      beyond = @set_aside + min(was_at - reached, written.stitch.makes())
+      // A marker keeps its place inside a cable. It comes after a decrease that crosses it, unless
+      // that would drop it off the end of the row.
+      is_last = reached + written.stitch.uses() >= @before
+      furthest = if is_last { max(0, written.stitch.makes() - 1) } else { written.stitch.makes() }
+      beyond = @set_aside + min(was_at - reached, furthest)
       slipped.push(Marker { index: @stitch_count + i, place: made + beyond, beyond, was_at })
     }
 

@@ -1,6 +1,7 @@
 // Compares the whole path from text to markers with a plain knitter, who has real needles, takes
 // one thing off the left needle at a time, and stops at the first thing that can't be done.
 import random
+import ./chart { strip_for }
 import ./knitting { knitted }
 
 table Plain | word: Str | takes: Int | gives: Int {
@@ -178,6 +179,10 @@ test "a plain knitter finishes just the rows that fit, and has the same markers"
     sections = last.sections()
     expect sections.all(count => count >= 0)
     expect sections.size == 1 or (sections[0] > 0 and sections[sections.size - 1] > 0)
+
+    strip = strip_for(last)
+    expect strip.markers.size == sections.size - 1
+    expect strip.markers.all(drawn => 0 < drawn.column < strip.width)
 
     after = by_hand(needle, row, is_round, is_back) catch stopped {
       expect not last.fits()

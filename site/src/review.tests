@@ -412,6 +412,9 @@ const fragments: List<Text> = [
   "Bind off",
   "Row 4: k9 (2 sts)",
   "Row 6: *k999* 3 times",
+  "Next rnd: *k2, pm*",
+  "Next row: k1, pm, ssk to m, rm, k9, pm",
+  "Next rnd: *k to 1 st before m, yo, k1, sm*",
 ]
 
 test "whatever the lines are, they can be drawn" (picks: List<u8>) {
