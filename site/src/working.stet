@@ -329,6 +329,7 @@ pub fn Worked.stitches(self) -> List<Written> {
 
   var all = List<Written>()
   for i, stretch in @stretches {
+    invariant all == written_out(@stretches[..i])
     invariant loops_used(all) == @stretches[..i].sum(done => done.uses())
     invariant loops_made(all) == @stretches[..i].sum(done => done.makes())
 
