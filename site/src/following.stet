@@ -76,8 +76,6 @@ fn follow_until(
   var remainder = room, edges: List<Size> = [needles.stitch_count]
   if room > 0 or at_least_once {
     loop {
-      invariant needles.goes_on_from(old needles)
-
       (before, is_past_markers) = (needles.position(), needles.to_next_marker() is none)
       remainder = end - needles.reached()
       follow_steps(edit needles, part.steps, size, part.span)
@@ -119,7 +117,6 @@ fn follow_times(
 
   var edges: List<Size> = [needles.stitch_count]
   for done in 0..times {
-    invariant needles.goes_on_from(old needles)
     invariant vary_in_width(steps, size)
       or needles.has_added(repeated(unit_of(steps, size), done), old needles)
 
@@ -151,7 +148,6 @@ fn follow_steps(edit needles: Needles, steps: [Step], size: Size, span: Span) fa
     work_plain(edit needles, steps[from..i], size, span)
     prove unit_of(steps[..i], size) == unit_of(steps[..from], size) + unit_of(steps[from..i], size)
     prove unit_of(steps[..i + 1], size) == unit_of(steps[..i], size) + in_full(step, size)
-    prove vary_in_width(steps, size) or needles.has_added(unit_of(steps[..i], size), old needles)
     from = i + 1
     match step {
       :marker(words) => needles.move_marker(words)

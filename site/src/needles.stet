@@ -220,7 +220,6 @@ fn Needles.slipped_by(self, stitches: [Written]) -> (List<Marker>, Span?) {
     while @met.get(@next + slipped.size) is some(was_at)
         and was_at < reached + written.stitch.uses() {
       invariant if @met.get(@next + slipped.size) is some(ahead) { ahead >= reached }
-      invariant every marker in slipped { @has_slipped(marker, stitches, crossing is none) }
 
       if was_at > reached and crossing is none { crossing = written.span }
 

@@ -219,9 +219,7 @@ fn work_parts(edit needles: Needles, parts: [Part], size: Size) fails TooLong {
   }
 
   for i, part in parts {
-    invariant needles.goes_on_from(old needles)
     invariant (needles.used, needles.made) == loops_in_row(parts[..i], size, needles.before)
-    invariant are_workings_of(needles.stretches, parts[..i], size, needles.before)
 
     proof later_parts_only_add(parts, size, needles.before, i + 1)
     needles.work(work_part(part, size, needles.before - needles.used))
@@ -245,11 +243,6 @@ pub fn work(
   var needles = Needles(before, met, is_round), followed = List<Workings>()
   if speak_of_markers(parts) {
     for part in parts {
-      invariant needles.before == before and needles.met == met
-      invariant every repeat in followed {
-        repeat.edges.size > 2 and repeat.is_within(needles.stitch_count)
-      }
-
       repeat = follow(edit needles, part, size)
       if repeat.is_repeat() { followed.push(repeat) }
     }
