@@ -14,7 +14,7 @@ checks the stitch count from row to row in every size. It runs in the browser, w
   are left over are drawn as red loops at the end of their row.
 - **Counts** has every size's count after every row.
 - **Fabric** is a rough impression of the knitted piece.
-- **Help** lists the shorthand and the stitches, and **Examples** has six patterns to start from.
+- **Help** lists the shorthand and the stitches, and **Examples** has seven patterns to start from.
 - Patterns are saved in the browser. **Export** gives the chart as SVG, the text, or a link.
 
 It's written in Stet, whose pages are experimental. It has only been tried in Chromium.
@@ -40,34 +40,67 @@ marker keeps its place in the fabric until it's removed or dropped.
 - After a turn, markers are met in the opposite order. Two may share a place. One that's left at
   either end of a row or round is dropped.
 - A round ends at a marker of its own, which isn't drawn. "To m" can reach it, and "sm" can slip it
-  once at each end of the round, but it can't be removed. "Pm" or "place marker" before "join" on the
-  cast-on line adds no other.
+  once at each end of the round, but it can't be removed. "Pm" or "place marker" before "join" on
+  the cast-on line adds no other.
 - "To m" and "to 2 (3, 3) sts before m" go by the next marker that hasn't been slipped, even if it's
   right there. "M" can also be "marker" or "next marker", but "m1" and "m 1" are increases. They
   stand wherever "to end" can, under the same rules, and inside repeats at any depth. There each
   working may cover a different number of stitches, and a repeat with no number of times has to land
   exactly on its own end.
 - These are problems, in just the sizes where they happen: "sm" or "rm" where there's no marker, "to
-  m" with none ahead or too few stitches before it, a decrease or cable that takes stitches from both
-  sides of one, and more than 200 on the needle besides the round's own. A row reports only the first
-  of these, and nothing that merely follows from it. A faulty or unreadable row still passes its
-  markers on.
+  m" with none ahead or too few stitches before it, a decrease or cable that takes stitches from
+  both sides of one, and more than 200 on the needle besides the round's own. A row reports only the
+  first of these, and nothing that merely follows from it. A faulty or unreadable row still passes
+  its markers on.
 - The chart and its SVG file draw a line where each row leaves a marker, as it looks from the front.
   The caret in "pm" or "sm" lights up its lines. Counts has the stitches between markers, such as
   "3 | 7", in the order that a RS row meets them.
 
+These are the limits of those rules, and what was decided where they were silent.
+
+- The round's own marker can be slipped before the round's first stitch, and after its last. So "yo,
+  sm" at the start finds no marker. "Sm, yo" at the end is a problem too, since that loop would be
+  on the wrong side of the marker. At the start of a round, "to m" goes by the next one.
+- Markers are counted against the 200 as each is placed, even one that's then dropped. Only the "pm"
+  that passes the limit is reported, and the rows above go on with up to 500.
+- In a repeat in plain words, "to m" ends the repeat, as "to end" does. To have it inside, write
+  "repeat [k to m, sm] to end". "Sm, k2 to m" can't be read, as "k2, p2 to m" can't.
+- If a repeat's last working goes past its end, the problem has the remainder before that working,
+  and how far past it goes. A repeat that doesn't divide in several workings of another is listed at
+  the first.
+- After a remainder, a row that speaks of markers goes on from where the repeat was meant to end.
+  Its red loops are still drawn at the end of the row. No other count is suggested while there are
+  markers on the needle.
+- A problem at a marker, other than having too many, hides a later remainder in its row only if the
+  row has worked to a marker by then. It always hides stitches that are left over or lacking. But a
+  row that has already run out of stitches is reported as short, and not as missing a marker.
+- A marker stays on after a mistaken "rm". One that's crossed keeps its place inside a cable, and
+  comes after a decrease, or before one that ends the row. A row that can't be read places none, so
+  rows above that need its markers are reported until it's mended.
+- Two markers with no square between them look like one line. Counts has a 0 for the gap.
+
 ## The rules, and what's proved
 
 These are proved for every pattern. They start from what each line was read as, and stop before
-anything is drawn.
+anything is drawn. A row "speaks of markers" if it has "pm", "sm", "rm" or "to m" in it.
 
 - **Each row must use exactly the stitches that the row before left, in each size.** Every size is
   knitted by itself, with its own numbers. If a size gets its tick, it begins with the stitches that
   the text casts on, and in each of its rows the stitches, written out one by one, use just the
-  loops that the row below made. A row that doesn't fit always has a fault. Unless that's a repeat's,
-  it gives the exact number of stitches that are left over or lacking. A row that fits has none,
-  unless the text gives it the wrong count or side, or it has no stitches. (pattern, working,
-  knitting, faults, review)
+  loops that the row below made. A row that doesn't fit always has a fault. Unless that's a repeat's
+  or a marker's, it gives the exact number of stitches that are left over or lacking. A row that
+  fits has none, unless the text gives it the wrong count or side, or it has no stitches. (pattern,
+  working, knitting, faults, review)
+- **In a ticked size, a marker keeps its place in the fabric until it's removed or dropped.** Each
+  row meets the markers that the one before it left, from the other end if it's a back row, and none
+  is lost or doubled, even in a faulty row. In a row that fits, each lies between two stitches, the
+  count on each side of it changes only by the loops that are used and made on that side, and no
+  more than 200 are left if the rows below fit too. That the markers stay in order is checked at
+  every row. Where "pm" puts one, which are removed or dropped, and which side of one a "yo" falls
+  on are only tested. (needles, working, knitting)
+- **"To m" stops just where it says, and so does a repeat whose workings vary.** Otherwise the row
+  doesn't fit. This is proved of each instruction, and that a row follows them all in turn, in the
+  right size, is only tested. A row never has two faults at markers. (following, faults)
 - **A size is never ticked if one of its rows has no stitches in it.** A row that has none to work,
   and makes none, has a fault in each size where that happens. The empty needle is reported there
   just when the row has no other fault, and never anywhere else. (faults, review)
@@ -77,21 +110,24 @@ anything is drawn.
   size has its tick just when there's no mistake and none of its rows has a fault. (review, pattern,
   order)
 - **A repeat that doesn't divide evenly has a fault with its remainder,** even if the rest of the
-  row makes up the difference. Nested repeats are written out in full and in order. (instructions,
-  working, faults)
-- **Each size has its own numbers and its own rows.** It takes the number in its place in
-  "3 (4, 5)", and a list that's too short or too long is refused. When "Repeat rows" is laid out
-  within the limit on rows, each size gets the named rows, in order, as many more times as its number
-  says. "As row 1" has the very stitches of row 1. That every "Repeat rows" line does get laid out is
-  only tested, and so is pairing off the rows in "Rows 5-8: as rows 1-4". (instructions, words, order)
+  row makes up the difference. Nested repeats are written out in full and in order. In a row that
+  speaks of markers, what's proved is the rule above, and that a repeat with a number of times and
+  no "to m" in it is worked in full and in order. Its remainders are only tested. (instructions,
+  working, following, faults)
+- **Each size has its own numbers and its own rows.** It takes the number in its place in "3 (4,
+  5)", and a list that's too short or too long is refused. When "Repeat rows" is laid out within the
+  limit on rows, each size gets the named rows, in order, as many more times as its number says. "As
+  row 1" has the very stitches of row 1. That every "Repeat rows" line does get laid out is only
+  tested, and so is pairing off the rows in "Rows 5-8: as rows 1-4". (instructions, words, order)
 - **No row's line is passed over.** A line that reads as a row has a row under its label,
   or a mistake on that line. Past 1,000 rows, one mistake stands for all such lines. A line that
   can't be read is a mistake. That a row has its line's stitches is only tested from end to end.
   (pattern, order)
 - **A row is refused as too long just when it's past the limit,** and that's always a fault. It's
   past the limit if it uses, makes or ends with over 2,000 loops, or if one working of a repeat has
-  over 2,000 stitches. A repeat that a size is told to work 0 times doesn't count. (instructions,
-  working, knitting, faults)
+  over 2,000 stitches. A repeat that a size is told to work 0 times doesn't count. For a row that
+  speaks of markers, the limit on loops is only tested, and the one on a working may be let off.
+  (instructions, working, knitting, faults)
 - **Back rows are charted as they look from the front.** A front row's squares run from the right,
   and a back row's run from the left with each stitch's other face. So the same fabric gets the same
   symbols from either side. Flat rows take turns, and rounds are all on the front. Flat knitting
@@ -102,12 +138,14 @@ anything is drawn.
   and faced as above, with no gap or overlap. The loops that are left over are exactly those that
   the stitches don't use, at the end that the knitter didn't reach. A square is marked as lacking
   just when the needle would run out before it's finished. The chart has each of the size's rows,
-  in order. (squares, chart)
+  in order. Each marker that a row leaves has a line. If the row fits, the squares that were worked
+  before the marker are on the line's right for a front row and on its left for a back row, and the
+  rest are on the other side. (squares, chart)
 - **In every ticked size, a line with no label is a round just when the row below it is one.** So it
   never turns the work after a round. Each size's rows are checked for this whenever the text is
-  read, and it's proved that no size is ticked if the check fails. Telling which lines have no label,
-  and that just those on which the sizes disagree are reported, are only tested. (order, pattern,
-  knitting, review)
+  read, and it's proved that no size is ticked if the check fails. Telling which lines have no
+  label, and that just those on which the sizes disagree are reported, are only tested. (order,
+  pattern, knitting, review)
 
 ## What's only tested
 
@@ -116,6 +154,9 @@ anything is drawn.
   and the two have to agree. Each of three sizes is compared with the list of rows that a plain
   designer keeps while writing a generated pattern. Generated patterns are also compared with and
   without a last "Bind off", and searched for a line whose stitches are neither worked nor reported.
+- Reading the words for markers, and which problem a row has at one. Generated rows, with repeats
+  three deep, are followed by a plain knitter who has markers on real needles. The two have to agree
+  on whether each fits, on the stitches between markers, and on the first problem.
 - Which rows each "all WS rows" or "all following odd rows" fills in, on generated sections. Labels,
   lists of sizes, numbers of repeats, repeats in plain words and remarks on a cast-on are each tried
   in many wordings. The label that's offered to a line with no row is written in and tried.
@@ -200,10 +241,10 @@ These are all decided.
     1-4" doesn't count, since those are written rows.
 - A line with no label is a round if the row below it is a round, also after a repeat or a heading,
   and otherwise it's a flat row. That's settled each time that it's worked. If the sizes that knit
-  it disagree, the line is reported and no size is ticked, even if it's "Bind off". It's then charted
-  as the first of those sizes has it. A line labeled "Row" or "Next row" is always flat.
-- A label that names both sides, or both rows and rounds, can't be read. In "Rows 1-4 (RS)", the side
-  is that of the first row listed and of every second row from it.
+  it disagree, the line is reported and no size is ticked, even if it's "Bind off". It's then
+  charted as the first of those sizes has it. A line labeled "Row" or "Next row" is always flat.
+- A label that names both sides, or both rows and rounds, can't be read. In "Rows 1-4 (RS)", the
+  side is that of the first row listed and of every second row from it.
 - The first row is a RS row unless it says otherwise. But if it's a set-up row (or "Row 0") that
   names no side, and the flat row after it names one, the set-up row is on the other side.
 - Rows are knitted by their numbers, however they're listed. But a cast-on that's written after a
@@ -211,10 +252,10 @@ These are all decided.
 - "BO 3" uses three stitches and makes none. The loop that's left on the right needle counts toward
   the next instruction.
 - Rows are numbered as they're written, so the numbers start again in a repeat or a section.
-- If the saved patterns can't be read, the page opens the example, and says so in a notice that stays
-  until it's closed. It keeps no second copy to go back to, so use Export for one. Damage that leaves
-  them readable, such as a changed letter in a row, isn't noticed, and a browser that's killed can
-  lose its last minute of saves.
+- If the saved patterns can't be read, the page opens the example, and says so in a notice that
+  stays until it's closed. It keeps no second copy to go back to, so use Export for one. Damage that
+  leaves them readable, such as a changed letter in a row, isn't noticed, and a browser that's
+  killed can lose its last minute of saves.
 
 A pattern is one piece, of up to 12 sizes, 1,000 rows and 2,000 stitches in a row. Markers with
 names or colors, short rows, held stitches, colors and lengths in centimeters aren't understood, and
@@ -227,7 +268,7 @@ It's all in site/src. A pattern goes through these in turn, and none of them has
 | Step | Files |
 |-|-|
 | Reading | words, spellings, extents, row_reader, labels, lines, order, pattern |
-| Counting | stitches, instructions, working, knitting, faults, review, counts |
+| Counting | stitches, instructions, working, following, needles, knitting, faults, review, counts |
 | Drawing | squares, chart, symbols, inking, picture, fabric, yarn |
 
 The page's state is in library, workbench and selection, and its views start from app.
