@@ -114,11 +114,11 @@ anything is drawn. A row "speaks of markers" if it has "pm", "sm", "rm" or "to m
   speaks of markers, what's proved is the rule above, and that a repeat with a number of times and
   no "to m" in it is worked in full and in order. Its remainders are only tested. (instructions,
   working, following, faults)
-- **Each size has its own numbers and its own rows.** It takes the number in its place in "3 (4,
-  5)", and a list that's too short or too long is refused. When "Repeat rows" is laid out within the
-  limit on rows, each size gets the named rows, in order, as many more times as its number says. "As
-  row 1" has the very stitches of row 1. That every "Repeat rows" line does get laid out is only
-  tested, and so is pairing off the rows in "Rows 5-8: as rows 1-4". (instructions, words, order)
+- **Each size has its own numbers and its own rows.** It takes the number in its place in
+  "3 (4, 5)", and a list that's too short or too long is refused. When "Repeat rows" is laid out
+  within the limit on rows, each size gets the named rows, in order, as many more times as its number
+  says. "As row 1" has the very stitches of row 1. That every "Repeat rows" line does get laid out is
+  only tested, and so is pairing off the rows in "Rows 5-8: as rows 1-4". (instructions, words, order)
 - **No row's line is passed over.** A line that reads as a row has a row under its label,
   or a mistake on that line. Past 1,000 rows, one mistake stands for all such lines. A line that
   can't be read is a mistake. That a row has its line's stitches is only tested from end to end.
@@ -143,9 +143,9 @@ anything is drawn. A row "speaks of markers" if it has "pm", "sm", "rm" or "to m
   rest are on the other side. (squares, chart)
 - **In every ticked size, a line with no label is a round just when the row below it is one.** So it
   never turns the work after a round. Each size's rows are checked for this whenever the text is
-  read, and it's proved that no size is ticked if the check fails. Telling which lines have no
-  label, and that just those on which the sizes disagree are reported, are only tested. (order,
-  pattern, knitting, review)
+  read, and it's proved that no size is ticked if the check fails. Telling which lines have no label,
+  and that just those on which the sizes disagree are reported, are only tested. (order, pattern,
+  knitting, review)
 
 ## What's only tested
 
@@ -241,10 +241,10 @@ These are all decided.
     1-4" doesn't count, since those are written rows.
 - A line with no label is a round if the row below it is a round, also after a repeat or a heading,
   and otherwise it's a flat row. That's settled each time that it's worked. If the sizes that knit
-  it disagree, the line is reported and no size is ticked, even if it's "Bind off". It's then
-  charted as the first of those sizes has it. A line labeled "Row" or "Next row" is always flat.
-- A label that names both sides, or both rows and rounds, can't be read. In "Rows 1-4 (RS)", the
-  side is that of the first row listed and of every second row from it.
+  it disagree, the line is reported and no size is ticked, even if it's "Bind off". It's then charted
+  as the first of those sizes has it. A line labeled "Row" or "Next row" is always flat.
+- A label that names both sides, or both rows and rounds, can't be read. In "Rows 1-4 (RS)", the side
+  is that of the first row listed and of every second row from it.
 - The first row is a RS row unless it says otherwise. But if it's a set-up row (or "Row 0") that
   names no side, and the flat row after it names one, the set-up row is on the other side.
 - Rows are knitted by their numbers, however they're listed. But a cast-on that's written after a
@@ -252,10 +252,10 @@ These are all decided.
 - "BO 3" uses three stitches and makes none. The loop that's left on the right needle counts toward
   the next instruction.
 - Rows are numbered as they're written, so the numbers start again in a repeat or a section.
-- If the saved patterns can't be read, the page opens the example, and says so in a notice that
-  stays until it's closed. It keeps no second copy to go back to, so use Export for one. Damage that
-  leaves them readable, such as a changed letter in a row, isn't noticed, and a browser that's
-  killed can lose its last minute of saves.
+- If the saved patterns can't be read, the page opens the example, and says so in a notice that stays
+  until it's closed. It keeps no second copy to go back to, so use Export for one. Damage that leaves
+  them readable, such as a changed letter in a row, isn't noticed, and a browser that's killed can
+  lose its last minute of saves.
 
 A pattern is one piece, of up to 12 sizes, 1,000 rows and 2,000 stitches in a row. Markers with
 names or colors, short rows, held stitches, colors and lengths in centimeters aren't understood, and
