@@ -79,6 +79,40 @@ These are the limits of those rules, and what was decided where they were silent
   rows above that need its markers are reported until it's mended.
 - Two markers with no square between them look like one line. Counts has a 0 for the gap.
 
+## Repeating until there are enough stitches
+
+    Sizes: S (M, L)
+    Cast on 10 (12, 14) sts.
+    Row 1: k1, m1L, k to last st, m1R, k1.
+    Row 2: purl.
+    Repeat rows 1-2 until there are 12 (18, 24) sts.
+
+Each size works the named rows again, in order, as many times as it takes to have its own number.
+The chart and the counts are the same as if that were written out, which here is "0 (2, 4) more
+times". Counts has each row's name in full, so the last "repeat" that a size knits says how many.
+
+- "Until you have 40 sts" and "until 8 sts remain" mean the same, and each may end with "on the
+  needle" or "on the needles". They work for rounds too, and for a single row.
+- The number is all the stitches on the needle, whatever markers there are.
+- The rows are always worked as a whole set, so the count is looked at only after the last of them.
+  A size that already has its number works no more.
+- A pattern can have several such lines, with other rows between and after them.
+- This "until" stands only on a "Repeat rows" line with no label, in place of its number of times.
+  Lengths, and counts between markers, can't be read.
+
+These were decided where those rules were silent.
+
+- The number has to be met exactly. If the rows step over it, lead away from it or don't change the
+  count, that's a problem in just the sizes where it happens. Such a size stops at the first set
+  that brings it nearest, and the rows above go on from there.
+- A size stops the first time that it has its number, even if its count has gone past it and back.
+- A size that's still getting nearer at the limit of 1,000 rows is reported as too many rows, as it
+  would be with the number written out. Then no size is ticked.
+- A faulty row passes on its own increases and decreases here too. While one of the named rows can't
+  be read, a number that's missed isn't reported as well.
+- "Until there is 1 st" can be read too. A total can still follow on the line, and is checked.
+- Inside a row, "until 3 sts remain" still means "to last 3 sts".
+
 ## The rules, and what's proved
 
 These are proved for every pattern. They start from what each line was read as, and stop before
