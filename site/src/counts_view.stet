@@ -18,7 +18,7 @@ fn lines_for(rows: [Planned]) -> List<Line> {
 
 // A size's column is known by its index, since its name can be anything.
 fn columns_for(sizes: [Text]) -> List<Column> {
-  var columns: List<Column> = [column("name", "After", sortable: false)]
+  var columns: List<Column> = [column("name", "After", sortable: false, cell_class: "wrap")]
   for size, name in sizes {
     columns.push(column("{size}", name, sortable: false, numeric: true, has_data: false))
   }

@@ -51,3 +51,23 @@ test "the stitches between markers are given in each size, as a RS row meets the
   expect tab.texts(css(".counts .sections")) == ["3 | 7", "4 | 8", "3 | 8", "4 | 9"]
   expect tab.texts(css(".counts .after")) == ["10", "12", "10", "12", "11", "13", "11", "13"]
 }
+
+const names = ".counts tbody tr:has(.after) td:first-child"
+
+test "each row's name is shown in full, however little room its column has" {
+  tab = open_with([
+    "Sizes: {each("A (B, C, D)", "A (B, C, D, E, F, G, H, I, J, K, L)")}",
+    "CO 4",
+    "# Left front shoulder shaping",
+    "Rnd 1: k",
+    "# Schulterschrägungsabnahmen",
+    "Rnd 1: k",
+    "Rep rnd 1",
+  ])
+  tab.click("Counts")
+  for width in [1280, 390] {
+    tab.resize(width, 900)
+    expect tab.texts(css(names)).last() == "Schulterschrägungsabnahmen, round 1, repeat 1"
+    expect not tab.overflows_horizontally(css(names))
+  }
+}
