@@ -1,5 +1,6 @@
 import test_tabs { BrowserTab, css }
 import ./app { open_with, symbols_in }
+import ./until { raglan_with_until }
 
 with test_tabs
 
@@ -70,4 +71,14 @@ test "each row's name is shown in full, however little room its column has" {
     expect tab.texts(css(names)).last() == "Schulterschrägungsabnahmen, round 1, repeat 1"
     expect not tab.overflows_horizontally(css(names))
   }
+}
+
+test "the raglan's last name is all there, and says how many times “until” took" {
+  tab = open_with([raglan_with_until()])
+  expect tab.texts(css(".verdict")) == ["Every row adds up in all 4 sizes."]
+  tab.resize(1280, 1800)
+  tab.click("Counts")
+  expect tab.texts(css(names)).last() == "Yoke, round 2, repeat 10"
+  expect tab.texts(css(".counts .after")).reversed()[..4] == ["144", "–", "–", "–"]
+  expect not tab.overflows_horizontally(css(names))
 }

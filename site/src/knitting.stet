@@ -120,11 +120,22 @@ pub fn knit(plan: [Planned], cast_on: Count, size: Size) -> Knitting {
     before = if rows.last() is some(previous) { previous.after() } else { cast_on }
     side = sides[rows.size]
     markers = if rows.last() is some(previous) { previous.markers_after() } else { [] }
-    outcome = outcome_of(planned, size, before, turned_to(side, markers, before))
-    rows.push(Knitted { turn, planned, side, before, markers, outcome })
+    rows.push(knit_row(turn, planned, size, side, before, markers))
   }
 
   Knitting { cast_on, rows }
+}
+
+pub fn knit_row(
+  turn: Size,
+  planned: Planned,
+  size: Size,
+  side: Side,
+  before: Count,
+  markers: [Int],
+) -> Knitted {
+  outcome = outcome_of(planned, size, before, turned_to(side, markers, before))
+  Knitted { turn, planned, side, before, markers, outcome }
 }
 
 fn outcome_of(planned: Planned, size: Size, before: Count, met: [Int]) -> Outcome {

@@ -9,8 +9,11 @@ import ./words { Mistake, Reader }
 // A row that can't be read still has its place, so that the rows above it stay on their own sides.
 pub type Body = instructions(Row) | same_as(List<Count>) | unreadable(Mistake)
 
-// "Repeat rows 1-4 twice", where `passes` doesn't count the first working.
-pub data Again { numbers: List<Count>, passes: Graded, total: Stated?, span: Span }
+// A number of times, which doesn't count the first working, or as many as it takes to have a count.
+pub type Passes = times(Graded) | until(Stated)
+
+// "Repeat rows 1-4 twice", or "Repeat rows 1-4 until there are 40 sts".
+pub data Again { numbers: List<Count>, passes: Passes, total: Stated?, span: Span }
 
 pub type Line =
   | note
@@ -135,10 +138,10 @@ fn read_again(edit reader: Reader) -> Again fails Mistake {
   reader.position += 2
   numbers = labels.read_numbers(edit reader)
   reader.eat(",")
-  from = reader.position
-  times = extents.read_times(edit reader, true) else in_every_size(2)
-  if times.first == 0 or times.others.has(0) {
-    fail reader.mistake_since(from, "These rows have been worked once already.")
+  passes: Passes = if reader.peek() == "until" {
+    :until(read_goal(edit reader))
+  } else {
+    :times(read_more_times(edit reader))
   }
 
   span = reader.span_since(0)
@@ -152,8 +155,33 @@ fn read_again(edit reader: Reader) -> Again fails Mistake {
   }
 
   expect_end(edit reader)
-  passes = Graded { first: times.first - 1, others: times.others.map(count => Count(count - 1)) }
   Again { numbers, passes, total, span }
+}
+
+fn read_more_times(edit reader: Reader) -> Graded fails Mistake {
+  from = reader.position
+  times = extents.read_times(edit reader, true) else in_every_size(2)
+  if times.first == 0 or times.others.has(0) {
+    fail reader.mistake_since(from, "These rows have been worked once already.")
+  }
+
+  Graded { first: times.first - 1, others: times.others.map(count => Count(count - 1)) }
+}
+
+// Reads "until there are 40 (44) sts" or "until 8 sts remain on the needle".
+fn read_goal(edit reader: Reader) -> Stated fails Mistake {
+  from = reader.position
+  reader.position += 1
+  has_verb = reader.eat_any(["there are", "there is", "you have"])
+  if not has_verb and not reader.is_at_number() {
+    fail reader.expected("a count of stitches, as in “until there are 40 sts”")
+  }
+
+  count = reader.graded()
+  if not reader.eat("st") { fail reader.expected("“sts”") }
+  if not has_verb and not reader.eat("remain") { fail reader.expected("“remain”") }
+  reader.eat_any(["on needle", "on needles"])
+  Stated { tally: :in_all, count, span: reader.span_since(from) }
 }
 
 fn read_body(edit reader: Reader, label: Label) -> Body fails Mistake {

@@ -39,10 +39,41 @@ test "a label can stand for every other row" {
 
 test "rows are repeated so many more times" {
   expect read("Repeat rows 1-2 1 (2, 3) more times.")
-    is :again(Again { numbers: [1, 2], passes: Graded { first: 1, others: [2, 3] }, .. })
+    is :again(Again { numbers: [1, 2], passes: :times(Graded { first: 1, others: [2, 3] }), .. })
   expect read(each("Rep rows 1 and 2, 3 times", "Repeat rows 1 to 2 4 times in all"))
-    is :again(Again { numbers: [1, 2], passes: Graded { first: 3, .. }, .. })
-  expect read("Rep rnd 4") is :again(Again { numbers: [4], passes: Graded { first: 1, .. }, .. })
+    is :again(Again { numbers: [1, 2], passes: :times(Graded { first: 3, .. }), .. })
+  expect read("Rep rnd 4")
+    is :again(Again { numbers: [4], passes: :times(Graded { first: 1, .. }), .. })
+}
+
+test "rows are repeated until a count, however that's worded" {
+  rows = each("Repeat rows 1-2", "Rep rnds 1 and 2,")
+  count =
+    each("there are # sts", "you have # stitches", "# sts remain", "there is # st", "# st rem")
+  ending = each("", " on the needle", " on the needles") + each("", ".")
+  for (number, others) in [("8", List<Count>()), ("8 (9, 10)", [9, 10])] {
+    :again(again) =
+      read("{rows} until {count.replace("#", number)}{ending}") else panic("not a repeat")
+    expect again.numbers == [1, 2] and again.total is none
+    expect again.passes is :until(goal) and goal.count == Graded { first: 8, others }
+  }
+}
+
+test "“until” takes only a count of all the stitches, on a line with no label" {
+  expect mistake_in("Rep rows 1-2 until piece measures 10 cm")
+    == "Expected a count of stitches, as in “until there are 40 sts”, but found “piece”."
+  expect mistake_in("Rep rows 1-2 until there are 12 rows") == "Expected “sts”, but found “rows”."
+  expect mistake_in("Rep rows 1-2 until 12 sts increased")
+    == "Expected “remain”, but found “increased”."
+  expect mistake_in(
+    each(
+      "Rep rows 1-2 until there are 12 sts on each needle",
+      "Rep rows 1-2 until 2 sts remain before m",
+      "Rep rows 1-2 until there are 12 sts, 3 times",
+      "Rows 3-6: rep rows 1-2 until there are 12 sts",
+      "Next row: rep row 1 until 8 sts remain",
+    )
+  ).starts_with("Expected the end of the line")
 }
 
 test "rows can be the same as earlier ones" {
@@ -99,8 +130,9 @@ test "repeated rows and their number of times read the same however they're word
   words = "Repeat rows {rows} {wording}"
   for (number, others) in [("2", List<Count>()), ("2 (3, 4)", [3, 4])] {
     :again(again) = read(words.replace("#", number)) else panic("not a repeat")
-    expect again.numbers == [1, 2] and again.passes.first == 2
-    if wording.has('#') { expect again.passes.others == others }
+    :times(passes) = again.passes else panic("not a number of times")
+    expect again.numbers == [1, 2] and passes.first == 2
+    if wording.has('#') { expect passes.others == others }
 
     :again(totaled) = read("Repeat rows {rows} {number} sts") else panic("not a repeat")
     expect totaled.numbers == [1, 2] and totaled.total?.count == Graded { first: 2, others }

@@ -5,6 +5,7 @@ import ./labels { Label }
 import ./lines { Again, Body }
 import ./row_reader { Row, Stated }
 import ./stitches { Side }
+import ./until { Counter }
 import ./words { Mistake }
 
 pub const max_rows = 1000
@@ -95,7 +96,7 @@ pub fn sides_of(rows: [Planned]) -> List<Side> {
 }
 
 // A set-up row that names no side takes the other side from the flat row after it.
-fn first_side(rows: [Planned]) -> Side {
+pub fn first_side(rows: [Planned]) -> Side {
   match rows {
     [Planned { stated_side: some(side), .. }, ..] => side
     [Planned { number: 0, .. }, Planned { is_round: false, stated_side: some(side), .. }, ..] =>
@@ -232,7 +233,7 @@ pub fn Order.add_rows(edit self, label: Label, body: Body) {
   }
 }
 
-pub fn Order.repeat(edit self, again: Again, size_count: Size) {
+pub fn Order.repeat(edit self, again: Again, size_count: Size, edit counter: Counter) {
   claim if (old self).hides_nothing() { @hides_nothing() }
 
   @place_waiting_rows(to_repeat: again.numbers)
@@ -241,12 +242,20 @@ pub fn Order.repeat(edit self, again: Again, size_count: Size) {
     return @complain(again.span, "There's no row {absent} above this to repeat.")
   }
 
-  for size in 0..size_count {
-    @added_by_repeats.get_or_insert(size, 0) += again.numbers.size * again.passes.at(size)
+  passes = match again.passes {
+    :times(times) => copy times
+    :until(goal) =>
+      counter.passes_until(goal.count, again.numbers.map(number => copy @placed[number]), @rows)
   }
 
-  if @push_passes(again) and again.total is some(total) {
-    for size in 0..size_count { @promise_at_end(total, size) }
+  for size in 0..size_count {
+    @added_by_repeats.get_or_insert(size, 0) += again.numbers.size * passes.at(size)
+  }
+
+  if not @push_passes(again, passes) { return }
+  for size in 0..size_count {
+    if again.passes is :until(goal) { @promise_at_end(goal, size) }
+    if again.total is some(total) { @promise_at_end(total, size) }
   }
 }
 
@@ -275,28 +284,28 @@ spec fn named_by(numbers: [Count], placed: Map<Int, Planned>) -> [(Int, Frozen<R
 }
 
 // Returns false if the pattern gets to its limit on rows.
-fn Order.push_passes(edit self, again: Again) -> Bool {
+fn Order.push_passes(edit self, again: Again, passes: Graded) -> Bool {
   // Each size knits the named rows, in order, just as many more times as its own number says.
   claim if result {
     every size: Size {
       knitted_in(@rows, size)
         == knitted_in(old @rows, size)
-          + repeated(named_by(again.numbers, old @placed), again.passes.at(size))
+          + repeated(named_by(again.numbers, old @placed), passes.at(size))
     }
   }
 
   claim result or @rows.size >= max_rows
   claim if (old self).hides_nothing() { @hides_nothing() }
 
-  for done in 0..max(again.passes.first, again.passes.others.max() else 0) {
+  for done in 0..max(passes.first, passes.others.max() else 0) {
     invariant identical(@placed, old @placed)
     invariant every size: Size {
       knitted_in(@rows, size)
         == knitted_in(old @rows, size)
-          + repeated(named_by(again.numbers, old @placed), min(done, again.passes.at(size)))
+          + repeated(named_by(again.numbers, old @placed), min(done, passes.at(size)))
     }
 
-    if not @push_pass(again, Pass { number: done + 1, of: copy again.passes }) { return false }
+    if not @push_pass(again, Pass { number: done + 1, of: copy passes }) { return false }
   }
 
   true

@@ -3,6 +3,7 @@
 import ./instructions { Graded, Span }
 import ./lines { read_line }
 import ./order { Order, Planned, goes_on_as_below, max_rows }
+import ./until { Counter }
 import ./words { Mistake }
 
 pub data Pattern {
@@ -58,6 +59,7 @@ pub fn read_pattern(text: Str) -> Pattern {
 
   texts = text.lines()
   var pattern = Pattern { sizes: size_names(texts) }, order = Order(), labels = List<Span>()
+  var counter = Counter(first_cast_on(texts, pattern.sizes.size), pattern.sizes.size)
   for index, line_text in texts {
     invariant every done in 0..index {
       if read_line(texts[done], done + 1, pattern.sizes.size) returns :rows(_, _) {
@@ -93,7 +95,7 @@ pub fn read_pattern(text: Str) -> Pattern {
         labels.push(label.span)
         order.add_rows(label, body)
       }
-      :again(again) => order.repeat(again, pattern.sizes.size)
+      :again(again) => order.repeat(again, pattern.sizes.size, edit counter)
     }
   }
 
@@ -187,6 +189,15 @@ fn size_names(texts: [Str]) -> List<Text> {
   } else {
     ["One size"]
   }
+}
+
+// The rows are knitted from this even if it's written after them.
+fn first_cast_on(texts: [Str], size_count: Size) -> Graded? {
+  for text in texts {
+    if (read_line(text, 1, size_count) catch _ { continue }) is :cast_on(count, _) { return count }
+  }
+
+  none
 }
 
 fn Pattern.set_cast_on(edit self, count: Graded, span: Span, is_after_rows: Bool) {
