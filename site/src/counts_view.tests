@@ -82,3 +82,17 @@ test "the raglan's last name is all there, and says how many times “until” t
   expect tab.texts(css(".counts .after")).reversed()[..4] == ["144", "–", "–", "–"]
   expect not tab.overflows_horizontally(css(names))
 }
+
+test "a number that “until” misses is marked where that size stops" {
+  tab = open_with([
+    "Sizes: S (M)",
+    "CO 4 (5)",
+    "Row 1: kfb, kfb, k",
+    "Rep row 1 until there are 9 sts",
+  ])
+  tab.click("Counts")
+  expect tab.texts(css(".counts .after")) == ["4", "5", "6", "7", "8", "9"]
+  expect tab.texts(css(".counts .bad .badge")) == ["never 9"]
+  expect tab.texts(css(".counts .bad .after")) == ["8"]
+  expect tab.texts(css(".editor .fault")) == ["until there are 9 sts"]
+}

@@ -15,6 +15,7 @@ pub type Fault =
   | left_over(Int)
   | lacking(Int)
   | miscounted(tally: Tally, stated: Int, actual: Int, span: Span)
+  | never_reached(goal: Int, nearest: Int, span: Span)
   | wrong_side(stated: Side)
   | empty_needle
 
@@ -123,11 +124,8 @@ fn faults_of_fit(worked: Worked) -> List<Fault> {
 fn miscount(row: Knitted, promise: Promise, size: Size) -> Fault? {
   Stated { tally, count, span } = promise.stated
   (said, actual) = (count.at(size), tallied(row, tally))
-  if promise.is_for(size) and said != actual {
-    :miscounted(tally, said, actual, span)
-  } else {
-    none
-  }
+  if not promise.is_for(size) or said == actual { return none }
+  if promise.is_goal { :never_reached(said, actual, span) } else { :miscounted(tally, said, actual, span) }
 }
 
 fn tallied(row: Knitted, tally: Tally) -> Int {
@@ -141,7 +139,7 @@ fn tallied(row: Knitted, tally: Tally) -> Int {
 // The words that are at fault. If it's the row as a whole, that's its label.
 pub fn Fault.span(self, row: Knitted) -> Span {
   match self {
-    :repeat(_, _, span) | :marker(_, span) | :miscounted(_, _, _, span) => span
+    :repeat(_, _, span) | :marker(_, span) | :miscounted(_, _, _, span) | :never_reached(_, _, span) => span
     else => row.planned.label
   }
 }
@@ -164,6 +162,7 @@ pub fn Fault.brief(self) -> Text {
     :left_over(count) => "{count} left over"
     :lacking(count) => "{count} short"
     :miscounted(_, stated, _, _) => "text says {stated}"
+    :never_reached(goal, _, _) => "never {goal}"
     :wrong_side(stated) => "text says {stated.label()}"
     :empty_needle => "no stitches"
   }
@@ -187,6 +186,7 @@ pub fn Fault.explain(self, row: Knitted, size: Size) -> Text {
     :miscounted(:in_all, stated, actual, _) =>
       "The text says {sts(stated)}, but the row leaves {actual}."
     :miscounted(tally, stated, _, _) => "The text says {sts(stated)} {tally.name}, but the row goes from {row.before} to {row.after()}."
+    :never_reached(goal, nearest, _) => "Repeating the rows never leaves exactly {sts(goal)}. The nearest is {nearest}."
     :wrong_side(stated) =>
       "The text says {stated.label()}, but this row falls on the {row.side.label()}."
     :empty_needle => "There are no stitches on the needle."

@@ -14,8 +14,8 @@ pub const max_rows = 1000
 pub data Pass { number: Int, of: Graded }
 
 // A count that the text gives for the end of a row. If it follows a repeat, each size has its own,
-// since the sizes may stop at different rows.
-pub data Promise { stated: Stated, only_in: Size? = none }
+// since the sizes may stop at different rows. A goal is the count in "until there are 40 sts".
+pub data Promise { stated: Stated, only_in: Size? = none, is_goal: Bool = false }
 
 // A row in its turn. It has no `row` if its line is missing or can't be read.
 pub data Planned {
@@ -242,8 +242,10 @@ pub fn Order.repeat(edit self, again: Again, size_count: Size, edit counter: Cou
     return @complain(again.span, "There's no row {absent} above this to repeat.")
   }
 
+  // Past the limit on rows, there's no telling how many stitches are on the needle.
   passes = match again.passes {
     :times(times) => copy times
+    :until(_) if @is_over_limit => return
     :until(goal) =>
       counter.passes_until(goal.count, again.numbers.map(number => copy @placed[number]), @rows)
   }
@@ -253,13 +255,16 @@ pub fn Order.repeat(edit self, again: Again, size_count: Size, edit counter: Cou
   }
 
   if not @push_passes(again, passes) { return }
+
+  // A row that can't be read may be the very one that would get to the goal.
+  is_readable = again.numbers.all(number => @placed[number].row is not none)
   for size in 0..size_count {
-    if again.passes is :until(goal) { @promise_at_end(goal, size) }
+    if again.passes is :until(goal) and is_readable { @promise_at_end(goal, size, is_goal: true) }
     if again.total is some(total) { @promise_at_end(total, size) }
   }
 }
 
-fn Order.promise_at_end(edit self, total: Stated, size: Size) {
+fn Order.promise_at_end(edit self, total: Stated, size: Size, is_goal: Bool = false) {
   claim if (old self).hides_nothing() { @hides_nothing() }
 
   // The total is on the last row that the size knits, and applies to that size.
@@ -270,7 +275,7 @@ fn Order.promise_at_end(edit self, total: Stated, size: Size) {
   }
 
   last = @rows.find_last_where(row => row.is_in(size)) else panic("every size knits the first row")
-  @rows[last].promises.push(Promise { stated: copy total, only_in: size })
+  @rows[last].promises.push(Promise { stated: copy total, only_in: size, is_goal })
 }
 
 // The number and the stitches of each row that a size knits.

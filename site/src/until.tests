@@ -109,3 +109,68 @@ test "a total after “until” is checked too" {
   expect problems(sleeve + ["Repeat rows 1-2 until there are 20 sts. 20 (22, 20) sts"])
     == ["Row 2, repeat 3 [M] The text says 22 sts, but the row leaves 20."]
 }
+
+test "a number that's stepped over or led away from is a problem in just those sizes" {
+  lines = sleeve + ["Repeat rows 1-2 until there are 17 (18, 10) sts.", "Row 3: kfb, k to end."]
+  expect problems(lines) == [
+    "Row 2 [L] Repeating the rows never leaves exactly 10 sts. The nearest is 16.",
+    "Row 2, repeat 2 [S] Repeating the rows never leaves exactly 17 sts. The nearest is 16.",
+  ]
+  expect ticks(lines) == [false, true, false]
+  expect counts(lines) == [12, 12, 14, 14, 16, 16, 17]
+  expect counts(lines, size: 2) == [16, 16, 17]
+}
+
+test "rows that don't change the count, or that stop changing it, never get there" {
+  expect problems(["CO 4", "Row 1: *yo, k2tog*", "Rep row 1 until there are 6 sts"])
+    == ["Row 1 [One size] Repeating the rows never leaves exactly 6 sts. The nearest is 4."]
+
+  expect problems(["CO 6", "Row 1: k2tog to last 2 sts, k2", "Rep row 1 until 2 sts remain"])[0]
+    .ends_with("never leaves exactly 2 sts. The nearest is 3.")
+
+  expect problems(["CO 3", "Row 1: *kfb*", "Rep row 1 until there are 2000 sts"])[0]
+    .ends_with("never leaves exactly 2,000 sts. The nearest is 1536.")
+}
+
+test "a count that leads away or goes past is followed until it comes back" {
+  // One side of the marker loses 6 in each round, while the other doubles.
+  lines: List<Str> = ["CO 51", "Rnd 1: k50, pm, k1", "Rnd 2: BO 6, k to m, sm, *kfb*"]
+  expect counts(lines + ["Rep rnd 2 until there are 52 sts"]) == [51, 46, 42, 40, 42, 52]
+  expect counts(lines + ["Rep rnd 2 until there are 42 sts"]) == [51, 46, 42]
+  expect ticks(lines + ["Rep rnd 2 until there are 52 sts"]) == [true]
+}
+
+test "a slip in a repeated row is its only problem" {
+  expect problems(["CO 4", "Row 1: kfb, k3", "Rep row 1 until there are 8 sts"])
+    == ["Row 1, repeat 1 [One size] The row uses 4 of the 5 sts on the needle, with 1 left over."]
+  expect problems(["CO 4", "Row 1: kfq, k", "Row 2: p", "Rep rows 1-2 until there are 8 sts"])
+      is [problem]
+    and problem.starts_with("Line 2 [] ")
+}
+
+test "a crown that gets to its number only by a round that can't be worked isn't ticked" {
+  crown = ["CO 12", "Rnd 1: *k3, pm*", "Rnd 2: *k to 2 sts before m, k2tog, sm*"]
+  expect problems(crown + ["Rep rnd 2 until 2 sts remain"]) == [
+    "Round 2, repeat 2 [One size] This needs 2 sts before the marker, but has 1, which is 1 short.",
+  ]
+}
+
+test "“until” needs its rows and a cast-on, as a number of times does" {
+  until = "Rep row 1 until there are 7 sts"
+  expect problems(["CO 4", until]) == ["Line 2 [] There's no row 1 above this to repeat."]
+  expect problems(["Row 1: kfb, k", until]) == problems(["Row 1: kfb, k", "Rep row 1 twice"])
+  expect_alike("Row 1: kfb, k\n{until}\nCO 4", "Row 1: kfb, k\nRep row 1 twice\nCO 4")
+  expect problems(["Row 1: kfb, k", until, "CO 4"]).size == 1
+}
+
+test "“until” can go right up to the limit on rows, and is reported past it" {
+  set_time_limit(120s)
+  lines: List<Str> = ["CO 1", "Row 1: kfb, k to end", "Row 2: p"]
+  expect counts(lines + ["Rep rows 1-2 until there are 501 sts"]).size == 1000
+  expect ticks(lines + ["Rep rows 1-2 until there are 501 sts"]) == [true]
+  for goal in [502, 2000] {
+    too_many = lines + ["Rep rows 1-2 until there are {goal} sts", "Rep row 2 until 3 sts remain"]
+    expect problems(too_many) == ["Line 4 [] A pattern can have up to 1000 rows."]
+    expect counts(too_many) == counts(lines + ["Rep rows 1-2 {goal - 2} more times"])
+  }
+}
