@@ -415,6 +415,8 @@ const fragments: List<Text> = [
   "Next rnd: *k2, pm*",
   "Next row: k1, pm, ssk to m, rm, k9, pm",
   "Next rnd: *k to 1 st before m, yo, k1, sm*",
+  "Rep rows 1-2 until there are 8 (9) sts",
+  "Rep row 0 until 0 sts remain",
 ]
 
 test "whatever the lines are, they can be drawn" (picks: List<u8>) {

@@ -174,3 +174,101 @@ test "“until” can go right up to the limit on rows, and is reported past it"
     expect counts(too_many) == counts(lines + ["Rep rows 1-2 {goal - 2} more times"])
   }
 }
+
+// The rest of this file compares "until" with a designer who tries each number of times by hand.
+// What most of these rows add depends on the count, the markers, the side or being a round.
+const shapings: List<Text> = [
+  "k", "kfb, k", "k2tog, k", "*kfb*", "*k2tog*", "k3", "k2, pm, k", "k1, pm, kfb, k",
+  "*kfb; rep from * to m, k", "*k2tog; rep from * to m, k", "*k to m, yo, sm*", "k to m, rm, yo, k",
+  "k to m, sm, BO 1, k", "k2, ?",
+]
+
+const labels: List<Text> = [
+  "Next row: ", "Next rnd: ", "", "Next row (RS): ", "Next row (WS): ", "Set-up row: ",
+  "Even rows: ", "# Part\nRow 1: ", "Row 9: ",
+]
+
+type Few = Int where 0 <= it <= 3
+
+// Each size's goal is the count after this many passes, and `slip` more.
+data Aim { passes: Few, slip: Few }
+data Repeat { first: Few, length: Few, small: Aim, large: Aim }
+data Stage { label: u8, shaping: u8, repeat: Repeat? }
+type Stages = List<Stage> where it.size <= 6
+
+fn Stage.line(self) -> Text {
+  labels[@label % labels.size] + shapings[@shaping % shapings.size]
+}
+
+// As in "Repeat rows 2-3", which are among the section's last.
+fn Repeat.words(self, text: Str) -> Text {
+  written = read_pattern(text).rows.filter(row => row.pass is none)
+  highest = written.last()?.number else 1
+  last = max(min(1, highest), highest - @first / 2)
+  "Repeat rows {max(min(1, last), last - @length)}-{last}"
+}
+
+// The count that one size ends with if it works the rows so many more times.
+fn count_after(text: Str, repeat: Str, passes: Int, size: Size) -> Int {
+  times = if size == 0 { "{passes} (0)" } else { "0 ({passes})" }
+  counts([text, "{repeat} {times} more times"], size: size).last() else 0
+}
+
+const start = "Sizes: S (L)\nCO 6 (9)"
+
+fn sizes_disagree(text: Str) -> Bool {
+  problems([text]).any(problem => problem.contains("follows a round in some sizes"))
+}
+
+test "“until” is the same as writing out the fewest times that give each size its number" (
+  stages: Stages,
+) {
+  var text: Text = start, written_out: Text = start
+  for stage in stages {
+    (text, written_out) = ("{text}\n{stage.line()}", "{written_out}\n{stage.line()}")
+    repeat = stage.repeat else continue
+    words = repeat.words(written_out)
+    var goals = List<Int>(), times = List<Int>()
+    for size, aim in [repeat.small, repeat.large] {
+      tried = List.filled_by(aim.passes + 1, n => count_after(written_out, words, n, size))
+      goals.push(tried[aim.passes])
+      times.push(tried.find(tried[aim.passes]) else panic("it's the last"))
+    }
+
+    text += "\n{words} until there are {goals[0]} ({goals[1]}) sts"
+    written_out += "\n{words} {times[0]} ({times[1]}) more times"
+
+    // Then a size's rows depend on the other size, so there's no one number that it takes.
+    if sizes_disagree(written_out) {
+      expect sizes_disagree(text)
+      return
+    }
+  }
+
+  expect_alike(text, written_out)
+  expect problems([text]) == problems([written_out])
+}
+
+test "whatever its number is, a size isn't ticked unless it has it" (stage: Stage, repeat: Repeat) {
+  text = "{start}\nRow 1: k3, pm, k\n{stage.line()}"
+  words = repeat.words(text)
+  aims = [repeat.small, repeat.large]
+  goals =
+    List.filled_by(2, size => count_after(text, words, aims[size].passes, size) + aims[size].slip)
+  lines = [text, "{words} until there are {goals[0]} ({goals[1]}) sts"]
+  for size, is_ticked in ticks(lines) {
+    if is_ticked { expect counts(lines, size: size).last() == goals[size] }
+  }
+}
+
+test "markers are counted from the side that a set-up row turns out to be on" {
+  lines: List<Str> = [
+    "CO 9",
+    "Set-up row: k2, pm, k",
+    "Rep row 0 until there are 9 sts",
+    "Row 1 (RS): k",
+    "Rnd 2: *kfb; rep from * to m, k",
+    "Rep rnd 2 until there are 30 sts",
+  ]
+  expect counts(lines) == [9, 9, 16, 30] and ticks(lines) == [true]
+}
