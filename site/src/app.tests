@@ -303,3 +303,10 @@ test "clicking and typing at random breaks nothing" {
   set_time_limit(120s)
   open_tab("/").run_random_steps(60)
 }
+
+test "the help explains “until”" {
+  tab = open_tab("/")
+  tab.click("Help")
+  expect tab.texts(css(".help dt")).has("Repeat rows 1-2 until there are 40 (44, 48) sts.")
+  expect tab.texts(css(".help dd")).any(tip => tip.contains("as many times as it takes"))
+}

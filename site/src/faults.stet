@@ -125,7 +125,11 @@ fn miscount(row: Knitted, promise: Promise, size: Size) -> Fault? {
   Stated { tally, count, span } = promise.stated
   (said, actual) = (count.at(size), tallied(row, tally))
   if not promise.is_for(size) or said == actual { return none }
-  if promise.is_goal { :never_reached(said, actual, span) } else { :miscounted(tally, said, actual, span) }
+  if promise.is_goal {
+    :never_reached(said, actual, span)
+  } else {
+    :miscounted(tally, said, actual, span)
+  }
 }
 
 fn tallied(row: Knitted, tally: Tally) -> Int {
@@ -139,7 +143,10 @@ fn tallied(row: Knitted, tally: Tally) -> Int {
 // The words that are at fault. If it's the row as a whole, that's its label.
 pub fn Fault.span(self, row: Knitted) -> Span {
   match self {
-    :repeat(_, _, span) | :marker(_, span) | :miscounted(_, _, _, span) | :never_reached(_, _, span) => span
+    :repeat(_, _, span)
+      | :marker(_, span)
+      | :miscounted(_, _, _, span)
+      | :never_reached(_, _, span) => span
     else => row.planned.label
   }
 }
@@ -186,7 +193,8 @@ pub fn Fault.explain(self, row: Knitted, size: Size) -> Text {
     :miscounted(:in_all, stated, actual, _) =>
       "The text says {sts(stated)}, but the row leaves {actual}."
     :miscounted(tally, stated, _, _) => "The text says {sts(stated)} {tally.name}, but the row goes from {row.before} to {row.after()}."
-    :never_reached(goal, nearest, _) => "Repeating the rows never leaves exactly {sts(goal)}. The nearest is {nearest}."
+    :never_reached(goal, nearest, _) =>
+      "Repeating the rows never leaves exactly {sts(goal)}. The nearest is {nearest}."
     :wrong_side(stated) =>
       "The text says {stated.label()}, but this row falls on the {row.side.label()}."
     :empty_needle => "There are no stitches on the needle."

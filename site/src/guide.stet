@@ -99,6 +99,16 @@ pub const tips: List<Tip> = [
     "Works whole rows again, which can be followed by a count.",
   ),
   tip(
+    :repeats,
+    "Repeat rows 1-2 until there are 40 (44, 48) sts.",
+    "Each size works the whole set of rows again, as many times as it takes to have its own number, and Counts shows how many. A size that has it already works no more. It's a problem if a size never has exactly that number after the last of the rows.",
+  ),
+  tip(
+    :repeats,
+    "Rep rnd 2 until 8 sts remain on the needles.",
+    "Means the same, as does “until you have 8 sts”. That's all the stitches, whatever markers there are. The line has no label and no number of times, and can't go by a length.",
+  ),
+  tip(
     :markers,
     "k3, pm, k to end",
     "“pm” or “place marker” puts a marker where the work has got to. It stays through repeats and headings, and is dropped if it's left at either end. The needle can hold 200, with no names or colors.",
