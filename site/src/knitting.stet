@@ -109,6 +109,9 @@ pub spec fn Knitting.is_of(self, plan: [Planned], size: Size) -> Bool {
 
 pub fn knit(plan: [Planned], cast_on: Count, size: Size) -> Knitting {
   claim result.cast_on == cast_on and result.is_of(plan, size)
+  claim every row in result.rows {
+    row == knit_row(row.turn, row.planned, size, row.side, row.before, row.markers)
+  }
 
   sides = sides_of(plan.filter(planned => planned.is_in(size)))
   var rows = List<Knitted>()

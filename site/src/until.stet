@@ -1,7 +1,7 @@
 // Finds how many more times each size works its rows in "Repeat rows 1-2 until there are 40 sts".
 // A row's increases can depend on the count and on the markers, so the rows are really worked.
 import ./instructions { Count, Graded, in_every_size }
-import ./knitting { knit_row }
+import ./knitting { Knitted, knit, knit_row }
 import ./order { Planned, first_side, max_rows }
 import ./stitches { Side }
 
@@ -18,6 +18,28 @@ fn Work.after(self, planned: Planned, size: Size) -> Work {
   }
 }
 
+spec fn Work.is_left_by(self, row: Knitted) -> Bool {
+  @count == row.after()
+    and @markers == row.markers_after()
+    and @due_side == if row.planned.is_round { none } else { some(row.side.turned()) }
+}
+
+// Trying a row out leaves just the stitches and markers that it has in the chart and the counts.
+pub proof fn trying_a_row_is_knitting_it(
+  plan: [Planned],
+  cast_on: Count,
+  size: Size,
+  i: Size,
+  work: Work,
+) {
+  claim if knit(plan, cast_on, size) returns knitting
+      and 0 < i < knitting.rows.size
+      and work.is_left_by(knitting.rows[i - 1])
+      and work.after(knitting.rows[i].planned, size) returns tried {
+    tried.is_left_by(knitting.rows[i])
+  }
+}
+
 // A line with no label takes after the row below it, each time that it's worked.
 fn Work.after_pass(take self, named: [Planned], size: Size) -> Work {
   var work = self
@@ -29,10 +51,40 @@ fn Work.after_pass(take self, named: [Planned], size: Size) -> Work {
   work
 }
 
-// The fewest passes, up to `most`, that bring the count as near to `goal` as any do.
+spec fn Work.after_passes(self, passes: Int, named: [Planned], size: Size) -> Work {
+  if passes <= 0 {
+    self
+  } else {
+    @after_passes(passes - 1, named, size).after_pass(named, size)
+  }
+}
+
+// How far the count is from `goal` after so many passes.
+spec fn Work.gap_after(self, passes: Int, goal: Count, named: [Planned], size: Size) -> Int {
+  (@after_passes(passes, named, size).count - goal).abs()
+}
+
 fn Work.passes_toward(self, goal: Count, named: [Planned], size: Size, most: Count) -> Count {
+  // No number of passes comes nearer to the goal, and no smaller one comes as near.
+  spec least_gap = @gap_after(result, goal, named, size)
+  claim result <= most
+  claim every passes in 0..=most { @gap_after(passes, goal, named, size) >= least_gap }
+  claim every passes in 0..result { @gap_after(passes, goal, named, size) > least_gap }
+
+  // A size is never told that it can't have a number that it can, nor made to knit on past it.
+  claim every passes in 0..=most {
+    if @after_passes(passes, named, size).count == goal {
+      result <= passes and @after_passes(result, named, size).count == goal
+    }
+  }
+
   var work = self, best: Count = 0, gap = (@count - goal).abs()
   for passes in 1..=most {
+    invariant work == @after_passes(passes - 1, named, size)
+    invariant best < passes and gap == @gap_after(best, goal, named, size)
+    invariant every tried in 0..passes { @gap_after(tried, goal, named, size) >= gap }
+    invariant every tried in 0..best { @gap_after(tried, goal, named, size) > gap }
+
     if gap == 0 { break }
     work = work.after_pass(named, size)
     if (work.count - goal).abs() < gap { (best, gap) = (passes, (work.count - goal).abs()) }
