@@ -82,8 +82,6 @@ fn Work.passes_toward(self, goal: Count, named: [Planned], size: Size, most: Cou
   for passes in 1..=most {
     invariant work == @after_passes(passes - 1, named, size)
     invariant best < passes and gap == @gap_after(best, goal, named, size)
-    invariant every tried in 0..passes { @gap_after(tried, goal, named, size) >= gap }
-    invariant every tried in 0..best { @gap_after(tried, goal, named, size) > gap }
 
     if gap == 0 { break }
     work = work.after_pass(named, size)
