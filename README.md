@@ -106,10 +106,12 @@ These were decided where those rules were silent.
   count, that's a problem in just the sizes where it happens. Such a size stops at the first set
   that brings it nearest, and the rows above go on from there.
 - A size stops the first time that it has its number, even if its count has gone past it and back.
-- A size that's still getting nearer at the limit of 1,000 rows is reported as too many rows, as it
-  would be with the number written out. Then no size is ticked.
-- A faulty row passes on its own increases and decreases here too. While one of the named rows can't
-  be read, a number that's missed isn't reported as well.
+  So a number that's missed is looked for right up to the limit on rows. With markers and 12 sizes,
+  each such line adds a tenth of a second or more to a keystroke until it's mended.
+- If a size is still getting nearer at the limit of 1,000 rows, the line is reported for too many
+  rows, as it would be with the number written out. Then no size is ticked.
+- A faulty row passes on its own increases and decreases here too. A number that's missed isn't
+  reported as well while the size's last row doesn't fit, or one of the named rows can't be read.
 - "Until there is 1 st" can be read too. A total can still follow on the line, and is checked.
 - Inside a row, "until 3 sts remain" still means "to last 3 sts".
 
@@ -153,6 +155,11 @@ anything is drawn. A row "speaks of markers" if it has "pm", "sm", "rm" or "to m
   within the limit on rows, each size gets the named rows, in order, as many more times as its number
   says. "As row 1" has the very stitches of row 1. That every "Repeat rows" line does get laid out is
   only tested, and so is pairing off the rows in "Rows 5-8: as rows 1-4". (instructions, words, order)
+- **"Until" takes the fewest sets that give a size its number.** If no number of them up to the limit
+  does, it takes the fewest that come nearest. Trying a row out leaves the very stitches and markers
+  that it has in the chart, if the row below did. That the trial starts from where the size has got
+  to, tries the named rows in turn and goes on up to the limit is only tested. The number is then
+  checked, as a total is, on the rows that were laid out. (until, knitting, faults)
 - **No row's line is passed over.** A line that reads as a row has a row under its label,
   or a mistake on that line. Past 1,000 rows, one mistake stands for all such lines. A line that
   can't be read is a mistake. That a row has its line's stitches is only tested from end to end.
@@ -196,7 +203,11 @@ anything is drawn. A row "speaks of markers" if it has "pm", "sm", "rm" or "to m
   in many wordings. The label that's offered to a line with no row is written in and tried.
 - That filling in two rows or more is reported after repeats that leave the sizes on different rows,
   on generated repeats, headings and gaps.
-- That a total after "Repeat rows" gets checked in every size, on generated repeats.
+- That a total after "Repeat rows", or the number after "until", gets checked in every size, on
+  generated repeats.
+- That "until" gives the same chart, counts and problems as its number of times written out. Generated
+  patterns, with markers, rounds and several such lines, are compared with a designer who tries each
+  number of times by hand.
 - The table of stitches, whose numbers the claims take as given. A test lists the loops that every
   stitch uses and makes, and its other face. It's proved that both faces use and make the same
   loops, and that knit and purl are each other's.
@@ -302,7 +313,7 @@ It's all in site/src. A pattern goes through these in turn, and none of them has
 | Step | Files |
 |-|-|
 | Reading | words, spellings, extents, row_reader, labels, lines, order, pattern |
-| Counting | stitches, instructions, working, following, needles, knitting, faults, review, counts |
+| Counting | stitches, instructions, working, following, needles, knitting, until, faults, review, counts |
 | Drawing | squares, chart, symbols, inking, picture, fabric, yarn |
 
 The page's state is in library, workbench and selection, and its views start from app.
