@@ -117,8 +117,18 @@ These were decided where those rules were silent.
 
 ## The rules, and what's proved
 
-These are proved for every pattern. They start from what each line was read as, and stop before
-anything is drawn. A row "speaks of markers" if it has "pm", "sm", "rm" or "to m" in it.
+These rules are proved for every pattern, apart from the parts that are marked as only tested. A
+"fault" is a problem in one size's row, and a "mistake" is a problem in the text. The rules share
+three gaps.
+
+- The proofs start from what each line was read as, and stop before anything is drawn. So a line
+  that's misread can still be ticked.
+- Less is proved of a row that "speaks of markers", with "pm", "sm", "rm" or "to m". In a ticked
+  size, its stitches do use just the loops on the needle. But it's only tested that they're the ones
+  that its line asks for, with that size's numbers, and that the row isn't refused when it's right.
+- They don't rule out a crash.
+
+Each rule ends with the files that have its claims.
 
 - **Each row must use exactly the stitches that the row before left, in each size.** Every size is
   knitted by itself, with its own numbers. If a size gets its tick, it begins with the stitches that
@@ -127,16 +137,15 @@ anything is drawn. A row "speaks of markers" if it has "pm", "sm", "rm" or "to m
   or a marker's, it gives the exact number of stitches that are left over or lacking. A row that
   fits has none, unless the text gives it the wrong count or side, or it has no stitches. (pattern,
   working, knitting, faults, review)
-- **In a ticked size, a marker keeps its place in the fabric until it's removed or dropped.** Each
-  row meets the markers that the one before it left, from the other end if it's a back row, and none
-  is lost or doubled, even in a faulty row. In a row that fits, each lies between two stitches, the
-  count on each side of it changes only by the loops that are used and made on that side, and no
-  more than 200 are left if the rows below fit too. That the markers stay in order is checked at
-  every row. Where "pm" puts one, which are removed or dropped, and which side of one a "yo" falls
-  on are only tested. (needles, working, knitting)
-- **"To m" stops just where it says, and so does a repeat whose workings vary.** Otherwise the row
-  doesn't fit. This is proved of each instruction, and that a row follows them all in turn, in the
-  right size, is only tested. A row never has two faults at markers. (following, faults)
+- **In a ticked size, a marker keeps its place in the fabric until it's removed or dropped.** This is
+  proved within each row. No row loses or doubles a marker, even if it's faulty. In a row that fits,
+  each marker lies between two stitches, and the count on each side of it changes only by the loops
+  that are used and made on that side. A ticked size never has more than 200. That a marker's place
+  is carried rightly to the next row, and across a turn, is only tested. So are where "pm" puts one,
+  which are removed or dropped, and which side of one a "yo" falls on. (needles, working, knitting)
+- **"To m" stops just where it says, and so does a repeat "to end" with "to m" inside it.**
+  Otherwise the row doesn't fit. Measuring the distance to the next marker is only tested. A row
+  never has two faults at markers. (following, faults)
 - **A size is never ticked if one of its rows has no stitches in it.** A row that has none to work,
   and makes none, has a fault in each size where that happens. The empty needle is reported there
   just when the row has no other fault, and never anywhere else. (faults, review)
@@ -147,27 +156,26 @@ anything is drawn. A row "speaks of markers" if it has "pm", "sm", "rm" or "to m
   order)
 - **A repeat that doesn't divide evenly has a fault with its remainder,** even if the rest of the
   row makes up the difference. Nested repeats are written out in full and in order. In a row that
-  speaks of markers, what's proved is the rule above, and that a repeat with a number of times and
-  no "to m" in it is worked in full and in order. Its remainders are only tested. (instructions,
-  working, following, faults)
+  speaks of markers, the remainders are only tested. (instructions, working, following, faults)
 - **Each size has its own numbers and its own rows.** It takes the number in its place in
-  "3 (4, 5)", and a list that's too short or too long is refused. When "Repeat rows" is laid out
-  within the limit on rows, each size gets the named rows, in order, as many more times as its number
-  says. "As row 1" has the very stitches of row 1. That every "Repeat rows" line does get laid out is
-  only tested, and so is pairing off the rows in "Rows 5-8: as rows 1-4". (instructions, words, order)
-- **"Until" takes the fewest sets that give a size its number.** If no number of them up to the limit
-  does, it takes the fewest that come nearest. Trying a row out leaves the very stitches and markers
-  that it has in the chart, if the row below did. That the trial starts from where the size has got
-  to, tries the named rows in turn and goes on up to the limit is only tested. The number is then
-  checked, as a total is, on the rows that were laid out. (until, knitting, faults)
-- **No row's line is passed over.** A line that reads as a row has a row under its label,
+  "3 (4, 5)", and a list that's too short or too long is refused. Given the numbers of times for
+  "Repeat rows", each size gets the named rows, in order, that many more times, up to the limit on
+  rows. That every such line is laid out, with the numbers that it has, is only tested. "As row 1"
+  has the very stitches of row 1, but pairing off the rows in "Rows 5-8: as rows 1-4" is only tested.
+  (instructions, words, order)
+- **"Until" takes the fewest sets of rows that give a size its number,** or if none do, the fewest
+  that come nearest. What's proved is the search, which works each row just as the chart does. It's
+  only tested that the search is given the size's own number, stitches and rows, that it goes on up
+  to the limit on rows, that its answer is what's charted, and that a missed number is reported.
+  (until, knitting, faults)
+- **No row's line is passed over.** A line that reads as a row has at least one row in the pattern,
   or a mistake on that line. Past 1,000 rows, one mistake stands for all such lines. A line that
   can't be read is a mistake. That a row has its line's stitches is only tested from end to end.
   (pattern, order)
 - **A row is refused as too long just when it's past the limit,** and that's always a fault. It's
   past the limit if it uses, makes or ends with over 2,000 loops, or if one working of a repeat has
-  over 2,000 stitches. A repeat that a size is told to work 0 times doesn't count. For a row that
-  speaks of markers, the limit on loops is only tested, and the one on a working may be let off.
+  over 2,000 stitches. A repeat that a size is told to work 0 times doesn't count. In a row that
+  speaks of markers, the limit on loops is only tested, and a longer working may be allowed.
   (instructions, working, knitting, faults)
 - **Back rows are charted as they look from the front.** A front row's squares run from the right,
   and a back row's run from the left with each stitch's other face. So the same fabric gets the same
