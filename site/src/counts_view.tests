@@ -55,6 +55,13 @@ test "the stitches between markers are given in each size, as a RS row meets the
 
 const names = ".counts tbody tr:has(.after) td:first-child"
 
+test "a tube whose lines are labeled “R” is plain knit, and each line is called a round" {
+  tab = open_with(["Cast on 3 sts and join in the round.", "R1: knit.", "R2: knit.", "Knit."])
+  expect [0, 1, 2].map(turn => symbols_in(tab, turn)) == ["k k k", "k k k", "k k k"]
+  tab.click("Counts")
+  expect tab.texts(css(names)) == ["Cast on", "Round 1", "Round 2", "Round 3"]
+}
+
 test "each row's name is shown in full, however little room its column has" {
   tab = open_with([
     "Sizes: {each("A (B, C, D)", "A (B, C, D, E, F, G, H, I, J, K, L)")}",

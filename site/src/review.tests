@@ -304,6 +304,48 @@ test "“Next row” is flat, and so is a line with no label that has no round b
   expect problems(garter) == [] and ticks(garter) == [true]
 }
 
+const joined = "Cast on 12 sts and join in the round."
+
+test "a stockinette tube isn't charted as garter stitch" {
+  rounds = each(
+    "Rnd 1: knit.\nR2: knit.\nR3: knit.\nR4: knit.",
+    "R1: knit.\nR2: knit.\nR3: knit.\nR4: knit.",
+    "Knit.\nKnit.\nKnit.\nKnit.",
+  )
+  expect names([joined, rounds]) == ["Round 1", "Round 2", "Round 3", "Round 4"]
+  expect symbols([joined, rounds]) == ["k"] and ticks([joined, rounds]) == [true]
+}
+
+test "a tube can go on flat" {
+  lines = [
+    "Cast on 12 sts, join to knit in the round, being careful not to twist.",
+    "R1: knit.",
+    "R2: knit.",
+    "Row 3 (WS): purl.",
+    "R4: knit.",
+  ]
+  expect names(lines) == ["Round 1", "Round 2", "Row 3", "Row 4"]
+  expect sides(lines) == "RS RS WS RS"
+  expect symbols(lines) == ["k"] and ticks(lines) == [true]
+}
+
+test "a first “Row” after joining in the round is a problem that asks for “Rnd”" {
+  lines = [joined, "Row 1: knit.", "Row 2: knit."]
+  expect problems(lines) is [problem]
+    and problem.starts_with("Line 2 [] ")
+    and problem.contains("“Rnd”")
+  expect ticks(lines) == [false]
+}
+
+test "a piece that isn't joined in the round is flat" {
+  lines = each(
+    ["Cast on 12 sts.", "R1: knit.", "R2: purl."],
+    ["Cast on 12 sts, join B.", "Knit.", "Knit."],
+    ["Cast on 12 sts with a circular needle, but do not join in the round.", "Knit.", "Knit."],
+  )
+  expect sides(lines) == "RS WS" and ticks(lines) == [true]
+}
+
 test "a line that's reported for having no label is still charted as the first size has it" {
   lines: List<Str> = ["Cast on 4 (6)", "Rnd 1: knit", "Row 2: purl"]
   expect names(lines + ["Repeat rnd 1 1 (0) more times", "Knit"], size: 1)
