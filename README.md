@@ -190,11 +190,13 @@ Each rule ends with the files that have its claims.
   in order. Each marker that a row leaves has a line. If the row fits, the squares that were worked
   before the marker are on the line's right for a front row and on its left for a back row, and the
   rest are on the other side. (squares, chart)
-- **In every ticked size, a line with no label is a round just when the row below it is one.** So it
-  never turns the work after a round. Each size's rows are checked for this whenever the text is
-  read, and it's proved that no size is ticked if the check fails. Telling which lines have no label,
-  and that just those on which the sizes disagree are reported, are only tested. (order, pattern,
-  knitting, review)
+- **In every ticked size, the work is never turned after a round unless the line says "row" or
+  "WS".** A line that names neither rows, rounds nor the WS is a round just when the row below it is
+  one, or if it's the first, just when the cast-on is joined in the round. Joined work never begins
+  with a "Row". Each size's rows are checked for this whenever the text is read, and it's proved
+  that no size is ticked if the check fails. Telling what a label names and whether the cast-on is
+  joined, and that just the lines on which the sizes disagree are reported, are only tested. (order,
+  pattern, knitting, review)
 
 ## What's only tested
 
@@ -296,6 +298,16 @@ These are all decided.
   and otherwise it's a flat row. That's settled each time that it's worked. If the sizes that knit
   it disagree, the line is reported and no size is ticked, even if it's "Bind off". It's then charted
   as the first of those sizes has it. A line labeled "Row" or "Next row" is always flat.
+- A label such as "R2" or "R2 (RS)", which names neither rows, rounds nor the WS, goes by that rule
+  too. "R2 (WS)" is flat.
+- If the cast-on line says to join in the round, a first line with such a label, or none, is a round.
+  If the first row to be knitted is labeled "Row", "Next row" or "Set-up row", that's a problem which
+  asks for "Rnd". A first "R1 (WS)" is flat and isn't reported, and nor are later "Row" lines.
+- The cast-on line says that if it has "join" or "joining", and later "in the round" or "in rounds".
+  "Not", "n't", "never" or "without" rules out the words after it, up to the next comma, semicolon,
+  period or closing parenthesis, except in "not to twist" and "without twisting". So "join B" and "do
+  not join in the round" make no rounds. Nor do a bare "pm and join", "join into a circle" or a
+  "Note:" line, so after those, label the first round "Rnd".
 - A label that names both sides, or both rows and rounds, can't be read. In "Rows 1-4 (RS)", the side
   is that of the first row listed and of every second row from it.
 - The first row is a RS row unless it says otherwise. But if it's a set-up row (or "Row 0") that

@@ -26,6 +26,11 @@ pub const tips: List<Tip> = [
     "Cast on 20 sts, using the long-tail method.",
     "The cast-on line may have a remark, after “join”, “using” or “with”. It's never charted, so give any knitting a row of its own.",
   ),
+  tip(
+    :pattern,
+    "Cast on 20 sts and join in the round.",
+    "Makes the first line a round, so that can't be labeled “Row”. It takes both “join” and “in the round”.",
+  ),
   tip(:pattern, "# Body", "Begins a section, whose rows can number from 1 again."),
   tip(
     :pattern,
@@ -62,6 +67,11 @@ pub const tips: List<Tip> = [
     :rows,
     "Knit.",
     "A line with no label is the next row, and is a round if the row below it is one. To change from rounds to rows, label it “Row” or “Next row”. It also needs a label if only some sizes have a round below it.",
+  ),
+  tip(
+    :rows,
+    "R2: knit.",
+    "Like a line with no label, it's a round if the row below it is one, unless it says WS.",
   ),
   tip(
     :rows,

@@ -148,12 +148,19 @@ fn outcome_of(planned: Planned, size: Size, before: Count, met: [Int]) -> Outcom
   }
 }
 
-// After a round, a line with no label never has the knitter turn the work.
-pub proof fn only_a_label_turns_a_round(knitting: Knitting, plan: [Planned], size: Size, i: Size) {
+// After a round, only a line that says "row" or "WS" has the knitter turn the work.
+pub proof fn only_a_label_turns_a_round(
+  knitting: Knitting,
+  plan: [Planned],
+  is_joined: Bool,
+  size: Size,
+  i: Size,
+) {
   require knitting.is_of(plan, size)
-    and goes_on_as_below(plan.filter(planned => planned.is_in(size)))
+    and goes_on_as_below(plan.filter(planned => planned.is_in(size)), is_joined)
   require 0 < i < knitting.rows.size
-  claim if knitting.rows[i - 1].planned.is_round and knitting.rows[i].planned.is_unlabeled {
+  claim if knitting.rows[i - 1].planned.is_round
+      and knitting.rows[i].planned.kind is not :row | :wrong_side {
     knitting.rows[i].side == knitting.rows[i - 1].side
   }
 }

@@ -7,16 +7,20 @@ import ./words { Mistake, Reader }
 // The rows that a line also stands for, wherever they have no line of their own.
 pub type Others = odd | even | on_side(Side)
 
+// What a label says of how its rows are worked. One that names neither rows nor rounds, as "R2"
+// doesn't, is flat if it names the WS. Otherwise it goes as the row below it does.
+pub type Kind = row | round | wrong_side | as_below
+
 // A label with no numbers and no others is the next row. A set-up row is number 0.
 pub data Label {
   numbers: List<Count> = [],
   others: Others? = none,
   // It says "all following …", which leaves out the rows below it.
   is_onward: Bool = false,
-  is_round: Bool = false,
+  kind: Kind = :as_below,
   side: Side? = none,
   span: Span,
-  // The line has no label of its own, so it says neither "row" nor "round".
+  // The line has no label of its own.
   is_implied: Bool = false,
 }
 
@@ -29,13 +33,18 @@ pub fn Label.with_number(self, number: Int) -> Text {
     none => panic("this line fills no rows in")
   }
 
-  (one, many) = if @is_round { ("Rnd", "rnds") } else { ("Row", "rows") }
-  "{one} {number} and {if @is_onward { "all following" } else { "all" }} {which} {many}"
+  (start, many) = match @kind {
+    :round => ("Rnd ", "rnds")
+    :row | :wrong_side => ("Row ", "rows")
+    :as_below => ("R", "r")
+  }
+
+  "{start}{number} and {if @is_onward { "all following" } else { "all" }} {which} {many}"
 }
 
 // Returns none, having read nothing, if the line doesn't begin with a label.
 pub fn read_label(edit reader: Reader) -> Label? fails Mistake {
-  var label = Label { span: reader.span_since(0) }, nouns = List<Noun>(), sides = List<Side?>()
+  var label = Label { span: reader.span_since(0) }, nouns = List<Kind>(), sides = List<Side?>()
   if reader.eat_any(["set - up", "set up", "setup"]) {
     label.numbers = [0]
     nouns.push(read_noun(edit reader))
@@ -63,20 +72,20 @@ pub fn read_label(edit reader: Reader) -> Label? fails Mistake {
     fail reader.mistake_since(0, "This names both rows and rounds.")
   }
 
-  (label.side, label.is_round) = (named.first(), nouns.has(:round))
+  label.side = named.first()
+  label.kind = nouns.first_where(noun => noun != :as_below)
+    else (if named.has(:back) { :wrong_side } else { :as_below })
   label.span = reader.span_since(0)
   if not reader.eat_any([":", "."]) { fail reader.expected("a colon") }
   label
 }
 
 // The "R" in "R2" could stand for either.
-type Noun = row | round | either
-
-fn read_noun(edit reader: Reader) -> Noun fails Mistake {
+fn read_noun(edit reader: Reader) -> Kind fails Mistake {
   if reader.eat("rnd") { return :round }
   if reader.eat("row") { return :row }
   if not reader.eat("r") { fail reader.expected("“row” or “round”") }
-  :either
+  :as_below
 }
 
 // Reads "3", "1-4" or "1, 3 and 5".
@@ -111,7 +120,7 @@ fn read_side(edit reader: Reader) -> Side? {
   none
 }
 
-fn read_others(edit reader: Reader, edit label: Label) -> Noun fails Mistake {
+fn read_others(edit reader: Reader, edit label: Label) -> Kind fails Mistake {
   from = reader.position
   says_every_other = reader.eat("every other")
   reader.eat_any(["all other", "all", "every", "other"])

@@ -108,7 +108,8 @@ test "a label is read just when its words agree, and then it says what they all 
     expect read_line(text, 1, 1) fails Mistake { .. }
   } else {
     :rows(label, _) = read_line(text, 1, 1) else panic("not a row")
-    expect label.is_round == text.contains("Rnd")
+    expect (label.kind == :round) == text.contains("Rnd")
+    expect (label.kind == :row) == text.contains("Row")
     for side in Side.all { expect (label.side == side) == text.contains(side.label()) }
   }
 }

@@ -15,12 +15,15 @@ pub type Passes = times(Graded) | until(Stated)
 // "Repeat rows 1-4 twice", or "Repeat rows 1-4 until there are 40 sts".
 pub data Again { numbers: List<Count>, passes: Passes, total: Stated?, span: Span }
 
+// `is_joined` if the line says to join in the round.
+pub data CastOn { count: Graded, is_joined: Bool }
+
 pub type Line =
   | note
   | title(Text)
   | heading(Text)
   | sizes(names: List<Text>, span: Span)
-  | cast_on(count: Graded, span: Span)
+  | cast_on(CastOn, Span)
   | rows(Label, Body)
   | again(Again)
 
@@ -81,12 +84,36 @@ fn read_cast_on(edit reader: Reader) -> Line fails Mistake {
 
   // How to cast on, or to join, makes no difference to the count.
   reader.eat_any([".", ","])
+  is_joined = says_to_join_in_round(reader)
   if eat_marker_and_join(edit reader) or reader.eat_any(["and join", "join", "using", "with"]) {
     pass_remark(edit reader)
   }
 
   expect_end(edit reader)
-  :cast_on(count, span)
+  :cast_on(CastOn { count, is_joined }, span)
+}
+
+// The rest of the line has "join" and then "in the round". A "not" rules out the words after it as
+// far as the next punctuation, unless it's about twisting.
+fn says_to_join_in_round(take reader: Reader) -> Bool {
+  var has_join = false, is_denied = false
+  while not reader.is_at_end() {
+    if reader.eat_any(["not to twist", "without twisting"]) { continue }
+    if reader.eat_any(["not", "' t", "’ t", "never", "without"]) {
+      is_denied = true
+    } else if reader.eat_any([",", ";", ".", ")"]) {
+      is_denied = false
+    } else if reader.eat_any(["join", "joining"]) {
+      has_join = has_join or not is_denied
+    } else if reader.eat("in rnd") {
+      // "Join B in round 5" is about the yarn.
+      if has_join and not is_denied and not reader.is_at_number() { return true }
+    } else {
+      reader.position += 1
+    }
+  }
+
+  false
 }
 
 // The marker in "pm and join" is the round's own, which is there whether it's named or not.

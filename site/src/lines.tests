@@ -18,15 +18,14 @@ test "the lines at the top" {
   expect read("## The yoke") == :heading("The yoke")
   expect read("Sizes: Baby (2–4 years, Adult)") is :sizes(["Baby", "2–4 years", "Adult"], _)
   expect read(each("Cast on 8 (9, 10) sts.", "CO 8 [9, 10], join in the round"))
-    is :cast_on(Graded { first: 8, others: [9, 10] }, _)
+    is :cast_on(CastOn { count: Graded { first: 8, others: [9, 10] }, .. }, _)
   expect read(each("", "  ", "Note: k2tog loosely", "// later")) == :note
 }
 
 test "a label lists its rows" {
-  expect label_of("Row 1 (WS): k2")
-    is Label { numbers: [1], side: some(:back), is_round: false, .. }
+  expect label_of("Row 1 (WS): k2") is Label { numbers: [1], side: some(:back), kind: :row, .. }
   expect label_of("Rounds 1–3, 5, and 7: k2")
-    is Label { numbers: [1, 2, 3, 5, 7], is_round: true, .. }
+    is Label { numbers: [1, 2, 3, 5, 7], kind: :round, .. }
   expect label_of("Set-up row: k2").numbers == [0]
   expect label_of(each("Next row: k2", "k2", "Bind off.")).numbers.is_empty()
 }
@@ -34,7 +33,7 @@ test "a label lists its rows" {
 test "a label can stand for every other row" {
   expect label_of("Row 2 and all WS rows: purl")
     is Label { numbers: [2], others: some(:on_side(:back)), .. }
-  expect label_of("All odd-numbered rnds: knit") is Label { others: some(:odd), is_round: true, .. }
+  expect label_of("All odd-numbered rnds: knit") is Label { others: some(:odd), kind: :round, .. }
 }
 
 test "rows are repeated so many more times" {
@@ -111,7 +110,7 @@ const remarks: List<Text> = [
 
 test "a cast-on can say how it's done, but not in the same line as any stitch or count" {
   line = "Cast on 20 sts, {each(remarks)}"
-  expect read(line) is :cast_on(Graded { first: 20, .. }, _)
+  expect read(line) is :cast_on(CastOn { count: Graded { first: 20, .. }, .. }, _)
 
   stitches = Basic.all
     .flat_map(basic => other_spellings(basic) + [basic.short])

@@ -1,7 +1,7 @@
 // Puts the written rows in the order that they're knitted. It fills in "all WS rows", follows
 // "as row 1", lays out "repeat rows 1-4" and says which side each row falls on.
 import ./instructions { Count, Graded, Span, repeated }
-import ./labels { Label }
+import ./labels { Kind, Label }
 import ./lines { Again, Body }
 import ./row_reader { Row, Stated }
 import ./stitches { Side }
@@ -17,12 +17,14 @@ pub data Pass { number: Int, of: Graded }
 // since the sizes may stop at different rows. A goal is the count in "until there are 40 sts".
 pub data Promise { stated: Stated, only_in: Size? = none, is_goal: Bool = false }
 
-// A row in its turn. It has no `row` if its line is missing or can't be read.
+// A row in its turn. It has no `row` if its line is missing or can't be read. `kind` is what its
+// label says, and `is_round` is how it's worked this time.
 pub data Planned {
   section: Text,
   number: Int,
   label: Span,
-  is_round: Bool,
+  kind: Kind,
+  is_round: Bool = false,
   is_unlabeled: Bool = false,
   stated_side: Side? = none,
   row: Frozen<Row>? = none,
@@ -35,6 +37,10 @@ pub fn Planned.is_in(self, size: Size) -> Bool {
   claim result or @pass is not none
 
   if @pass is some(pass) { pass.number <= pass.of.at(size) } else { true }
+}
+
+pub fn Planned.is_round_over(self, has_round_below: Bool) -> Bool {
+  @kind == :round or (@kind == :as_below and has_round_below)
 }
 
 // A pass through repeated rows may be one that only the later sizes knit.
@@ -115,6 +121,7 @@ pub type Order {
   pub readonly is_over_limit: Bool = false,
   // For each line that fills rows in, a label that would give it a row of its own.
   pub readonly hints: Map<Span, Text> = Map(),
+  pub readonly is_joined: Bool,
   section: Text = "",
   // The lines of this section, by the rows that they name. Those not yet in `placed` are waiting.
   written: Map<Int, Entry> = Map(),
@@ -129,15 +136,20 @@ pub type Order {
   added_by_repeats: Map<Size, Int> = Map(),
   is_after_repeat: Bool = false,
 }
-  claim goes_on_as_below(@rows.filter(row => row.is_in(0)))
+  claim goes_on_as_below(@rows.filter(row => row.is_in(0)), @is_joined)
   claim if @is_over_limit { @rows.size >= max_rows and not @mistakes.is_empty() }
   // A repeat or an "as row 1" finds a row by the number that it was written with.
   claim every number, row in @placed { row.number == number }
 
-// Among one size's rows, a line with no label is a round just when the row below it is one.
-pub spec fn goes_on_as_below(rows: [Planned]) -> Bool {
+// Among one size's rows, a line that names neither rows, rounds nor the WS is a round just when the
+// row below it is one, or it's the first and the cast-on is joined. Any other is what it says.
+pub spec fn goes_on_as_below(rows: [Planned], is_joined: Bool) -> Bool {
   every i, row in rows {
-    if row.is_unlabeled { row.is_round == (i > 0 and rows[i - 1].is_round) }
+    row.is_round == match row.kind {
+      :as_below => if i == 0 { is_joined } else { rows[i - 1].is_round }
+      :round => true
+      :row | :wrong_side => false
+    }
   }
 }
 
@@ -152,7 +164,7 @@ pub spec fn Order.is_all_readable(self) -> Bool {
 // If anything is missing or unreadable, there's a mistake that says so.
 pub spec fn Order.hides_nothing(self) -> Bool { @is_all_readable() or not @mistakes.is_empty() }
 
-pub fn Order.new() -> Order { Order {} }
+pub fn Order.new(is_joined: Bool) -> Order { Order { is_joined } }
 
 pub fn Order.begin_section(edit self, name: Str) {
   claim if (old self).hides_nothing() { @hides_nothing() }
@@ -221,12 +233,7 @@ pub fn Order.add_rows(edit self, label: Label, body: Body) {
     side = if (number - numbers[0]) % 2 == 0 { label.side } else { none }
     own_body = if body is :same_as(sources) { :same_as([sources[i % sources.size]]) } else { body }
     @written[number] = Entry {
-      label: Label {
-        span: label.span,
-        is_round: label.is_round,
-        side,
-        is_implied: label.is_implied,
-      },
+      label: Label { span: label.span, kind: label.kind, side, is_implied: label.is_implied },
       body: own_body,
       is_last: highest == number,
     }
@@ -460,19 +467,25 @@ fn Order.next_number(self, side: Side?) -> Int {
 fn Order.side_of(self, number: Int) -> Side {
   first = @first_waiting(@written.keys().min() else number)
 
-  // Lines with no label don't turn the work if there's a round below them.
-  var first_flat = number + 1
+  // Lines that go as the row below don't turn the work if there's a round below them. So a side
+  // that one of them names only counts once it's known to be flat.
+  var first_flat = number + 1, by_name: Side? = none
   for waiting in reverse first..=number {
     if @entry_for(waiting)?.label is some(label) {
-      if label.is_implied { continue }
-      if label.is_round { return after_turns(:front, number + 1 - first_flat) }
-      if label.side is some(side) { return after_turns(side, number - waiting) }
+      if label.kind == :round { return after_turns(:front, number + 1 - first_flat) }
+      if by_name is none {
+        by_name = label.side.map(side => after_turns(side, number - waiting))
+      }
+
+      if label.kind == :as_below { continue }
     }
 
+    if by_name is some(side) { return side }
     first_flat = waiting
   }
 
   if @ends_in_round(0) { return after_turns(:front, number + 1 - first_flat) }
+  if by_name is some(side) { return side }
   below = sides_of(@rows.filter(row => row.is_in(0))).last()
   after_turns(below?.turned() else :front, number - first)
 }
@@ -520,12 +533,12 @@ fn Order.plan(edit self, number: Int, entry: Entry) -> Planned {
     :unreadable(_) => result.row is none
   }
 
-  Label { span, is_round, side, is_implied, .. } = entry.label
+  Label { span, kind, side, is_implied, .. } = entry.label
   var planned = Planned {
     section: @section,
     number,
     label: span,
-    is_round,
+    kind,
     is_unlabeled: is_implied,
     stated_side: side,
   }
@@ -553,10 +566,10 @@ fn Order.gap(self, number: Int) -> Planned {
     @written.keys().filter(other => other > number and not @written[other].label.is_implied).min()
   entry: read Entry? = if later is some(other) { @written.get(other) } else { @fillers.last() }
   label = entry?.label else panic("a gap is only looked for between lines")
-  Planned { section: @section, number, label: label.span, is_round: label.is_round }
+  Planned { section: @section, number, label: label.span, kind: label.kind }
 }
 
-// A line with no label takes after the row below it, each time that it's worked.
+// Whether a row is a round is settled each time that it's worked.
 fn Order.push(edit self, take planned: Planned, cause: Span) -> Bool {
   if @rows.size >= max_rows {
     @complain(cause, "A pattern can have up to {max_rows} rows.")
@@ -564,14 +577,14 @@ fn Order.push(edit self, take planned: Planned, cause: Span) -> Bool {
     return false
   }
 
-  if planned.is_unlabeled { planned.is_round = @ends_in_round(planned.first_size()) }
+  planned.is_round = planned.is_round_over(@ends_in_round(planned.first_size()))
   if planned.is_in(0) { @next_knitted += 1 }
   @rows.push(planned)
   true
 }
 
 fn Order.ends_in_round(self, size: Size) -> Bool {
-  @rows.last_where(row => row.is_in(size)) is some(last) and last.is_round
+  if @rows.last_where(row => row.is_in(size)) is some(last) { last.is_round } else { @is_joined }
 }
 
 fn Order.complain(edit self, span: Span, message: Str) {

@@ -1,7 +1,7 @@
 // Reads a whole pattern. It never gives up, so that there's a chart to look at while a line is
 // half typed.
 import ./instructions { Graded, Span }
-import ./lines { read_line }
+import ./lines { CastOn, read_line }
 import ./order { Order, Planned, goes_on_as_below, max_rows }
 import ./until { Counter }
 import ./words { Mistake }
@@ -9,6 +9,7 @@ import ./words { Mistake }
 pub data Pattern {
   sizes: List<Text>,
   cast_on: Graded? = none,
+  is_joined: Bool = false,
   rows: List<Planned> = [],
   mistakes: List<Mistake> = [],
 }
@@ -28,14 +29,19 @@ pub spec fn Pattern.can_be_checked(self) -> Bool {
 }
 
 pub spec fn Pattern.goes_on_as_below_in(self, size: Size) -> Bool {
-  goes_on_as_below(@rows.filter(row => row.is_in(size)))
+  goes_on_as_below(@rows.filter(row => row.is_in(size)), @is_joined)
 }
 
 pub fn read_pattern(text: Str) -> Pattern {
   claim if result.mistakes.is_empty() { result.can_be_checked() }
-  claim goes_on_as_below(result.rows.filter(row => row.is_in(0)))
+  claim result.goes_on_as_below_in(0)
   claim if result.mistakes.is_empty() {
     every size in 0..result.sizes.size { result.goes_on_as_below_in(size) }
+  }
+
+  // Work that's joined in the round never begins with a "Row".
+  claim if result.mistakes.is_empty() and result.is_joined and result.rows is [first, ..] {
+    first.kind != :row
   }
 
   // No line of instructions is passed over in silence.
@@ -52,14 +58,16 @@ pub fn read_pattern(text: Str) -> Pattern {
 
   // Unless there's a mistake, the knitting begins with the very stitches that the text casts on.
   claim every index, line_text in text.lines() {
-    if read_line(line_text, index + 1, result.sizes.size) returns :cast_on(count, _) {
-      result.cast_on == count or not result.mistakes.is_empty()
+    if read_line(line_text, index + 1, result.sizes.size) returns :cast_on(cast_on, _) {
+      result.cast_on == cast_on.count or not result.mistakes.is_empty()
     }
   }
 
   texts = text.lines()
-  var pattern = Pattern { sizes: size_names(texts) }, order = Order(), labels = List<Span>()
-  var counter = Counter(first_cast_on(texts, pattern.sizes.size), pattern.sizes.size)
+  var pattern = Pattern { sizes: size_names(texts) }, labels = List<Span>()
+  start = first_cast_on(texts, pattern.sizes.size)
+  var order = Order(start?.is_joined else false)
+  var counter = Counter(start?.count, pattern.sizes.size)
   for index, line_text in texts {
     invariant every done in 0..index {
       if read_line(texts[done], done + 1, pattern.sizes.size) returns :rows(_, _) {
@@ -74,8 +82,8 @@ pub fn read_pattern(text: Str) -> Pattern {
     }
 
     invariant every done in 0..index {
-      if read_line(texts[done], done + 1, pattern.sizes.size) returns :cast_on(count, _) {
-        pattern.cast_on == count or not pattern.mistakes.is_empty()
+      if read_line(texts[done], done + 1, pattern.sizes.size) returns :cast_on(cast_on, _) {
+        pattern.cast_on == cast_on.count or not pattern.mistakes.is_empty()
       }
     }
 
@@ -89,7 +97,7 @@ pub fn read_pattern(text: Str) -> Pattern {
       :sizes(names, span) => if names != pattern.sizes {
         pattern.complain(span, "The sizes are already named above.")
       }
-      :cast_on(count, span) => pattern.set_cast_on(count, span, not labels.is_empty())
+      :cast_on(cast_on, span) => pattern.set_cast_on(cast_on.count, span, not labels.is_empty())
       :heading(name) => order.begin_section(name)
       :rows(label, body) => {
         labels.push(label.span)
@@ -106,7 +114,14 @@ pub fn read_pattern(text: Str) -> Pattern {
     pattern.complain(first.label, "Before the rows, add a line such as “Cast on 20 sts”.")
   }
 
-  pattern.rows = order.rows
+  if order.is_joined and order.rows is [first, ..] and first.kind == :row {
+    pattern.complain(
+      first.label,
+      "The cast-on is joined in the round, so this is a round. Write “Rnd” for “Row”.",
+    )
+  }
+
+  (pattern.rows, pattern.is_joined) = (order.rows, order.is_joined)
   pattern.mistakes.extend(order.mistakes)
   pattern.mistakes.append(pattern.needing_labels())
   if not order.is_over_limit {
@@ -117,8 +132,8 @@ pub fn read_pattern(text: Str) -> Pattern {
   pattern
 }
 
-// A line with no label takes after the row below it in the first size that knits it, and another
-// size may have a different row there.
+// A line such as "Knit" or "R2" takes after the row below it in the first size that knits it, and
+// another size may have a different row there.
 fn Pattern.needing_labels(self) -> List<Mistake> {
   claim result.is_empty() == every size in 0..@sizes.size { @goes_on_as_below_in(size) }
 
@@ -129,10 +144,10 @@ fn Pattern.needing_labels(self) -> List<Mistake> {
     rows = @rows.filter(row => row.is_in(size))
     spec had_none = labels.is_empty()
     for i, row in rows {
-      invariant labels.is_empty() == (had_none and goes_on_as_below(rows[..i]))
+      invariant labels.is_empty() == (had_none and goes_on_as_below(rows[..i], @is_joined))
 
-      follows_round = i > 0 and rows[i - 1].is_round
-      if row.is_unlabeled and row.is_round != follows_round { labels.add(row.label) }
+      follows_round = if i == 0 { @is_joined } else { rows[i - 1].is_round }
+      if row.is_round != row.is_round_over(follows_round) { labels.add(row.label) }
     }
   }
 
@@ -179,7 +194,7 @@ fn size_names(texts: [Str]) -> List<Text> {
   for text in texts {
     match read_line(text, 1, none) catch _ { continue } {
       :sizes(names, _) => return names
-      :cast_on(graded, _) if count is none => count = graded.others.size + 1
+      :cast_on(cast_on, _) if count is none => count = cast_on.count.others.size + 1
       else => {}
     }
   }
@@ -192,9 +207,11 @@ fn size_names(texts: [Str]) -> List<Text> {
 }
 
 // The rows are knitted from this even if it's written after them.
-fn first_cast_on(texts: [Str], size_count: Size) -> Graded? {
+fn first_cast_on(texts: [Str], size_count: Size) -> CastOn? {
   for text in texts {
-    if (read_line(text, 1, size_count) catch _ { continue }) is :cast_on(count, _) { return count }
+    if (read_line(text, 1, size_count) catch _ { continue }) is :cast_on(cast_on, _) {
+      return cast_on
+    }
   }
 
   none

@@ -205,14 +205,14 @@ fn add_row(edit found: List<Problem>, row: Knitted, size: Size) {
   }
 }
 
-// For any text, in a size that gets its tick, a line with no label is a round just when the row
-// below it is one.
+// For any text, in a size that gets its tick, a line that names neither rows, rounds nor the WS is
+// a round just when the work below it is in the round.
 pub proof fn a_ticked_size_goes_on_as_below(text: Str, size: Size) {
   claim if read_pattern(text) returns pattern
       and knit_every_size(pattern) returns knittings
       and knittings.get(size) is some(knitting)
       and adds_up(pattern, knitting, size) returns true {
-    goes_on_as_below(knitting.rows.map(row => row.planned))
+    goes_on_as_below(knitting.rows.map(row => row.planned), pattern.is_joined)
   }
 }
 

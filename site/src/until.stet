@@ -40,11 +40,11 @@ pub proof fn trying_a_row_is_knitting_it(
   }
 }
 
-// A line with no label takes after the row below it, each time that it's worked.
+// Whether a row is a round is settled each time that it's worked.
 fn Work.after_pass(take self, named: [Planned], size: Size) -> Work {
   var work = self
   for planned in named {
-    is_round = if planned.is_unlabeled { work.due_side is none } else { planned.is_round }
+    is_round = planned.is_round_over(work.due_side is none)
     work = work.after(Planned { ..copy planned, is_round }, size)
   }
 
