@@ -840,6 +840,39 @@ test "a row after a repeat is still ticked if it's clear which rows come before 
   expect ticks(lines) == [true, true] and lengths(lines) == rows
 }
 
+const increases: List<Str> = [
+  "Cast on 10 sts.",
+  "Row 1 and all RS rows: k1, m1L, k to end.",
+  "Row 2 and all WS rows: purl.",
+  "Repeat rows 1-2 3 more times.",
+  "Next row: knit.",
+]
+
+test "“Next row” after a repeat adds no rows that nobody wrote" {
+  lines = increases + ["Row 10: knit."]
+  expect counts(lines) == [11, 11, 12, 12, 13, 13, 14, 14, 14, 14]
+  expect names(lines)[8..] == ["Row 9", "Row 10"] and ticks(lines) == [true]
+
+  longer = increases + ["Row 12: knit."]
+  expect numbers(longer)[8..] == [9, 10, 11, 12]
+  expect counts(longer)[8..] == [14, 14, 15, 15] and ticks(longer) == [true]
+}
+
+test "the row after two “Next row” lines can go on from the knitted rows or the written ones" {
+  last = each(11, 5)
+  lines = [
+    "Cast on 10 sts.",
+    "Row 1: k1, m1L, k to end.",
+    "Row 2: purl.",
+    "Repeat rows 1-2 3 more times.",
+    "Next row: knit.",
+    "Next row: purl.",
+    "Row {last}: k2tog, k to end.",
+  ]
+  expect counts(lines) == [11, 11, 12, 12, 13, 13, 14, 14, 14, 14, 13]
+  expect numbers(lines)[8..] == [last - 2, last - 1, last] and ticks(lines) == [true]
+}
+
 const ends_differently: List<Str> = [
   "Sizes: S (M)",
   "Cast on 8 (10) sts.",
