@@ -30,6 +30,10 @@ data Draft { border: Few, is_round: Bool, filler: Filler, moves: Moves }
 // A row that's meant, and the line of the text that has its stitches.
 data Meant { number: Int, line: Int }
 
+// The lines with no number since a repeat. The first of them could have had `label`, and the row
+// after them would be `next_knitted` by counting every row.
+data Loose { first_line: Size, label: Text, next_knitted: Int }
+
 type Designer {
   draft: Draft,
   lines: List<Text> = ["Cast on 4 (6, 8)"],
@@ -38,6 +42,7 @@ type Designer {
   filler_line: Int = 0,
   // The line for each row of the section so far, from row 1.
   section: List<Int> = [],
+  loose: Loose? = none,
 }
 
 fn Designer.noun(self) -> Str {
@@ -72,6 +77,16 @@ fn Designer.fill(edit self) { @work(@filler_line) }
 fn Designer.write(edit self, line: Str) {
   @lines.push(line)
   @work(@lines.size)
+}
+
+// This designer goes on from the written numbers. So before writing a number that could go on from
+// the knitted rows, they go back and number the row after the repeat.
+fn Designer.number_coming(edit self) -> Int {
+  if @loose.take() is some(loose) and @coming() >= loose.next_knitted {
+    @lines[loose.first_line] = "{loose.label}: k"
+  }
+
+  @coming()
 }
 
 fn Designer.begin(edit self) {
@@ -109,6 +124,17 @@ fn Designer.write_next(edit self, next: Next, stitches: Str) {
   // Rounds are all on one side, so a round that names its side names that of the coming one.
   takes_place = next == :on_coming_side or (next == :on_side_after_filler and @draft.is_round)
   if @is_filler_due() and not takes_place and not @is_after_repeat() { @fill() }
+  if @is_after_repeat() {
+    next_knitted = @meant[0].size - @draft.border + 1
+    label = "{@noun()} {@coming()}"
+    @loose = if next_knitted > @coming() {
+      Loose { first_line: @lines.size, label, next_knitted }
+    } else {
+      none
+    }
+  }
+
+  if edit @loose is some(loose) { loose.next_knitted += 1 }
   @write(match next {
     :unlabeled => "{stitches}"
     :labeled => "Next {@noun()}: {stitches}"
@@ -120,7 +146,7 @@ fn Designer.write_next(edit self, next: Next, stitches: Str) {
 fn Designer.write_same_as(edit self, back: Few, length: Few, is_twice: Bool) {
   last = max(1, @section.size - back)
   first = max(1, last - length)
-  from = @coming()
+  from = @number_coming()
   for _ in 0..(if is_twice { 2 } else { 1 }) {
     for number in first..=last { @work(@section[number - 1]) }
   }
@@ -141,6 +167,8 @@ fn Designer.finish(edit self) {
 }
 
 fn Designer.repeat(edit self, length: Few, names_one_more: Bool, passes: Passes) {
+  @loose = none
+
   // A second repeat in a row has no written row to follow.
   if not @is_after_repeat() {
     if names_one_more and @is_filler_due() { @fill() } else { @complete_pair() }
@@ -171,14 +199,16 @@ fn designed(draft: Draft) -> Designer {
     match move {
       :numbered(leaves_gap) => {
         if leaves_gap and designer.can_leave_gap() { designer.fill() }
-        designer.write("{designer.noun()} {designer.coming()}: k")
+        number = designer.number_coming()
+        designer.write("{designer.noun()} {number}: k")
       }
       :next(next) => designer.write_next(next, "k")
       :same_as(back, length, is_twice) => designer.write_same_as(back, length, is_twice)
       :repeat(length, names_one_more, passes) => designer.repeat(length, names_one_more, passes)
       :bind_off(has_label) => {
         if has_label {
-          designer.write("{designer.noun()} {designer.coming()}: bind off")
+          number = designer.number_coming()
+          designer.write("{designer.noun()} {number}: bind off")
         } else {
           designer.finish()
           designer.write("Bind off")
@@ -214,7 +244,7 @@ test "each size has just the rows that its designer meant" (draft: Draft) {
   }
 }
 
-// The rest of this file is about a designer who skips row numbers after repeats.
+// The next tests are about a designer who skips row numbers after repeats.
 type Skip = Int where 0 <= it <= 8
 type Heading = absent | starts_again | numbers_on
 
@@ -262,4 +292,129 @@ test "rows aren't filled in by one size's count while the sizes are on different
 test "repeats that bring the sizes back to one row number can be followed by any gap" {
   lines = "CO 4 (6)\nOdd rows: k\nEven rows: p\nRep rows 1-2 1 (2) times\nRep row 2 2 (0) times"
   expect read_pattern("{lines}\nRow 11: k").mistakes == []
+}
+
+// The rest of this file is about a designer who leaves the number off the row after a repeat.
+const fillers: List<Text> = [
+  "",
+  "Odd rows: p",
+  "Even rows: p",
+  "WS rows: p",
+  "Odd rows: p\nEven rows: p",
+]
+
+const numberless: List<Text> = [
+  "Next row: k", "Knit", "Next row (RS): k", "Next row (WS): k", "Next rnd: k", "Bind off",
+]
+
+// A line that may come between the row after the repeat and the next one with a number.
+type Between = row(u8) | onward_filler | heading
+type Betweens = List<Between> where it.size <= 3
+
+data Sequel {
+  filler: u8,
+  written: Few,
+  length: Few,
+  passes: Passes,
+  has_heading: Bool,
+  between: Betweens,
+  skip: Few,
+}
+
+fn Sequel.last_written(self) -> Int { @written + 1 }
+
+fn Sequel.start(self) -> Text {
+  (first, last) = (max(1, @last_written() - @length), @last_written())
+  Passes { small, medium, large } = copy @passes
+  filler = fillers[@filler % fillers.size]
+  "CO 4 (6, 8)\nRows 1-{last}: k\n{filler}\nRep rows {first}-{last} {small} ({medium}, {large}) times"
+}
+
+// The text from the row after the repeat, which has this label, down to the next numbered row.
+fn Sequel.middle(self, label: Str) -> Text {
+  others = @between.map(line => match line {
+    :row(pick) => copy numberless[pick % numberless.size]
+    :onward_filler => "All following even rows: k"
+    :heading => "# Part"
+  })
+
+  "{if @has_heading { "# Top" } else { "" }}\n{label}k\n{others.join("\n")}"
+}
+
+// The lines that the first size's rows come from.
+fn lines_knitted(text: Str) -> List<Size> {
+  read_pattern(text).rows.filter(row => row.is_in(0)).map(row => row.label.line)
+}
+
+fn last_number(text: Str) -> Int {
+  read_pattern(text).rows.last_where(row => row.pass is none)?.number else panic("no rows")
+}
+
+test "lines with no number count on from the knitted rows if the next numbered row does" (
+  sequel: Sequel,
+) {
+  // A line after a second heading would number from 1 again if the first had its number.
+  for i, line in sequel.between {
+    if line is :heading and i + 1 < sequel.between.size { return }
+  }
+
+  start = sequel.start()
+  own = "Row {lines_knitted(start).size + 1}: "
+  number = last_number("{start}\n{sequel.middle(own)}") + 1 + sequel.skip
+  by_hand = read_pattern("{start}\n{sequel.middle(own)}\nRow {number}: k")
+  for label in ["Next row: ", ""] {
+    left_off = read_pattern("{start}\n{sequel.middle(label)}\nRow {number}: k")
+    expect left_off.rows.map(row => (row.name(), row.label.line))
+      == by_hand.rows.map(row => (row.name(), row.label.line))
+    expect left_off.mistakes.is_empty() == by_hand.mistakes.is_empty()
+  }
+}
+
+test "leaving the number off the row straight after a repeat never adds a row" (
+  drawn: Sequel,
+  is_by_knitted: Bool,
+  skip: Skip,
+) {
+  sequel = Sequel { ..drawn, has_heading: false }
+  start = sequel.start()
+  own = "Row {1 + if is_by_knitted { lines_knitted(start).size } else { last_number(start) }}: "
+  if sequel.between.has(:heading) { return }
+
+  end = "Row {last_number("{start}\n{sequel.middle(own)}") + 1 + skip}: k"
+  expect lines_knitted("{start}\n{sequel.middle("Next row: ")}\n{end}").size
+    <= lines_knitted("{start}\n{sequel.middle(own)}\n{end}").size
+}
+
+// The numbers of the rows after the repeat, or else the first mistake.
+fn numbers_after(times: Int, lines: [Str]) -> Text {
+  start = "CO 4\nOdd rows: k\nEven rows: p\nRep rows 1-2 {times} times\n"
+  pattern = read_pattern(start + lines.join("\n"))
+  if pattern.mistakes is [first, ..] { return first.message }
+  pattern.rows[2 + 2 * times..].map(row => "{row.number}").join(" ")
+}
+
+test "a number that's too low for the knitted rows goes on from the written ones" {
+  expect numbers_after(1, ["Knit", "Knit", "Row 6: k"]) == "3 4 5 6"
+  expect numbers_after(1, ["Knit", "Knit", "Row 7: k"]) == "3 4 5 6 7 8"
+  expect numbers_after(1, ["Knit", "Knit", "Row 8: k"]) == "5 6 7 8"
+  expect numbers_after(1, ["Knit", "Row 8: k", "Row 4: k"]) == "3 4 5 6 7 8"
+  expect numbers_after(3, ["Knit", "Row 9: k"]) == "3 4 5 6 7 8 9 10"
+}
+
+test "a number that fits both ways goes on from the knitted rows, which adds fewer" {
+  text = "CO 4\nRow 1: k\nEven rows: p\nRep row 2\n{each("Row 4: k", "Knit")}\nKnit\nRow 6: k"
+  expect read_pattern(text).rows.map(row => row.number) == [1, 2, 2, 4, 5, 6]
+}
+
+test "a number that forgets a filled-in row is reported, as it is after a numbered row" {
+  expect numbers_after(3, [each("Row 9: k", "Knit"), "Knit", "Row 11: k"])
+    .starts_with("Row 11 is already written.")
+}
+
+test "lines with no number count on across a heading only if a later number says so" {
+  expect numbers_after(3, ["Knit", "# Top", "Knit", "Row 12: k"]) == "9 10 11 12"
+  expect numbers_after(3, ["Knit", "# Top", "Knit", "Row 2: k"]) == "3 4 1 2"
+  expect numbers_after(3, ["Knit", "Row 10: k", "# Top", "Row 1: k"]) == "9 10 1"
+  expect numbers_after(3, ["Row 9: k", "# Top", "Knit", "Row 12: k"])
+    .starts_with("Row 2 isn't written")
 }
