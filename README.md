@@ -205,6 +205,8 @@ Each rule ends with the files that have its claims.
   and the two have to agree. Each of three sizes is compared with the list of rows that a plain
   designer keeps while writing a generated pattern. Generated patterns are also compared with and
   without a last "Bind off", and searched for a line whose stitches are neither worked nor reported.
+- That leaving the number off the row straight after a repeat adds no row before a numbered one.
+  Generated patterns are compared with and without it.
 - Reading the words for markers, and which problem a row has at one. Generated rows, with repeats
   three deep, are followed by a plain knitter who has markers on real needles. The two have to agree
   on whether each fits, on the stitches between markers, and on the first problem.
@@ -294,6 +296,20 @@ These are all decided.
     is on the RS, and where the sizes differ, the first size decides.
   - Straight after a line such as "Repeat rows 1-4", it's the very next row. "Rows 5-8: repeat rows
     1-4" doesn't count, since those are written rows.
+- After a repeat, the numbers can go on from the last row that was written, or from all the rows that
+  the first size has knitted. If the next numbered row goes on from the knitted rows, the lines with
+  no number between the repeat and it do too, as if the first of them had its number. So after eight
+  rows, "Next row" and "Row 10" are rows 9 and 10, and "Next row" and "Row 4" are rows 3 and 4.
+  - The lowest number before the next repeat or heading decides, and it has to leave room for those
+    lines. So there "Next row" and "Row 9" go on from the written rows, with a gap between them. A
+    number that fits both ways goes on from the knitted rows.
+  - Rows that are due to be filled in among those lines count too. A number that leaves no room for
+    them goes on from the written rows if that leaves a gap of one row at most. Otherwise it's taken
+    as it would be after "Row 9", which usually reports it as already written.
+  - With no numbered row before the next repeat or the end, the lines go on from the written numbers,
+    or from 1 under a heading. That number decides whether a row is filled in to complete a pair. So
+    after a repeat that adds an odd number of rows, "Next row" can be followed by a filled-in row,
+    as "Row 3" would be, where "Row 4" wouldn't. Give it its number to choose.
 - A line with no label is a round if the row below it is a round, also after a repeat or a heading,
   and otherwise it's a flat row. That's settled each time that it's worked. If the sizes that knit
   it disagree, the line is reported and no size is ticked, even if it's "Bind off". It's then charted

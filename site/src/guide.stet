@@ -110,6 +110,11 @@ pub const tips: List<Tip> = [
   ),
   tip(
     :repeats,
+    "Next row: knit.",
+    "After a repeat, it counts on from the knitted rows if the next numbered row does, and otherwise from the written ones.",
+  ),
+  tip(
+    :repeats,
     "Repeat rows 1-2 until there are 40 (44, 48) sts.",
     "Each size works the whole set of rows again, as many times as it takes to have its own number, and Counts shows how many. A size that has it already works no more. It's a problem if a size never has exactly that number after the last of the rows.",
   ),

@@ -115,6 +115,13 @@ pub fn first_side(rows: [Planned]) -> Side {
 // leaves out any below `fills_from`.
 data Entry { label: Label, body: Body, is_last: Bool = true, fills_from: Int = 0 }
 
+// A line that stands between two repeats.
+pub type Listed = heading(Text) | rows(Label, Body)
+
+fn Listed.lowest_number(self) -> Count? {
+  if self is :rows(label, _) { label.numbers.min() } else { none }
+}
+
 pub type Order {
   pub readonly rows: List<Planned> = [],
   pub readonly mistakes: List<Mistake> = [],
@@ -132,6 +139,8 @@ pub type Order {
   // from the last that was knitted.
   next_written: Int = 1,
   next_knitted: Int = 1,
+  // The number that a line with none counts on from, while no row is waiting.
+  counted_to: Int = 0,
   // The rows that repeats have added to each size, since the numbers last began again.
   added_by_repeats: Map<Size, Int> = Map(),
   is_after_repeat: Bool = false,
@@ -166,12 +175,55 @@ pub spec fn Order.hides_nothing(self) -> Bool { @is_all_readable() or not @mista
 
 pub fn Order.new(is_joined: Bool) -> Order { Order { is_joined } }
 
-pub fn Order.begin_section(edit self, name: Str) {
+// Takes all the lines as far as the next repeat, since a later line can settle an earlier one's
+// number.
+pub fn Order.add_lines(edit self, lines: [Listed]) {
+  claim if (old self).hides_nothing() { @hides_nothing() }
+
+  numbered = lines.find_where(line => line.lowest_number() is not none) else lines.size
+  (lead, rest) = (lines[..numbered], lines[numbered..])
+  from_knitted = @goes_on_from_knitted(lead, rest)
+  @add_each(lead, from_knitted)
+  @add_each(rest, false)
+}
+
+fn Order.add_each(edit self, lines: [Listed], from_knitted: Bool) {
+  claim if (old self).hides_nothing() { @hides_nothing() }
+
+  for line in lines {
+    if from_knitted { @counted_to = @next_knitted - 1 }
+    match line {
+      :heading(name) => @begin_section(name)
+      :rows(label, body) => @add_rows(label, body)
+    }
+  }
+}
+
+// Whether the numbers in `rest` go on from the knitted rows, after a repeat and the lines in
+// `lead`, which have none.
+fn Order.goes_on_from_knitted(self, lead: [Listed], rest: [Listed]) -> Bool {
+  section = rest[..rest.find_where(line => line is :heading(_)) else rest.size]
+  next = section.filter_map(line => line.lowest_number()).min() else return false
+  count = lead.count(line => line is :rows(label, _) and label.others is none)
+  if not @is_after_repeat or count == 0 or next < @next_knitted + count { return false }
+
+  // Rows that are filled in among those lines may take up the number after all. Then it goes on
+  // from the written rows, unless that would add two rows or more.
+  next > @last_number_after(lead, true) or next > @last_number_after(lead, false) + 2
+}
+
+fn Order.last_number_after(self, lines: [Listed], from_knitted: Bool) -> Int {
+  var trial = copy self
+  trial.add_each(lines, from_knitted)
+  trial.written.keys().max() else (trial.next_written - 1)
+}
+
+fn Order.begin_section(edit self, name: Str) {
   claim if (old self).hides_nothing() { @hides_nothing() }
 
   @end_section()
   (@section, @written, @fillers, @placed) = (name, Map(), [], Map())
-  @fillers_before_repeat = 0
+  (@fillers_before_repeat, @counted_to) = (0, 0)
 }
 
 pub fn Order.end_section(edit self) {
@@ -194,7 +246,7 @@ fn Order.hint_for(self, label: Label) -> Text {
   label.with_number(first)
 }
 
-pub fn Order.add_rows(edit self, label: Label, body: Body) {
+fn Order.add_rows(edit self, label: Label, body: Body) {
   claim if (old self).hides_nothing() { @hides_nothing() }
 
   if body is :unreadable(mistake) { @mistakes.push(mistake) }
@@ -382,7 +434,7 @@ fn Order.place_waiting_rows(edit self, to_repeat: [Count] = []) {
     @complain(gap.label, "Row {gap.number} isn't written{more}.")
   }
 
-  (@written, @next_written) = (Map(), last + 1)
+  (@written, @next_written, @counted_to) = (Map(), last + 1, last)
 }
 
 // A line may only take over another's rows after a repeat. This waits until rows are placed, since
@@ -440,9 +492,7 @@ fn Order.first_waiting(self, lowest_written: Int) -> Int {
     else lowest_written
 }
 
-fn Order.last_written(self) -> Int {
-  @written.keys().max() else (if @placed.is_empty() { 0 } else { @next_written - 1 })
-}
+fn Order.last_written(self) -> Int { @written.keys().max() else @counted_to }
 
 // Returns the number for a plain "Bind off", which follows the rows that the text has without it.
 fn Order.make_way_for_bind_off(edit self) -> Int {

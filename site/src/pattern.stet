@@ -2,7 +2,7 @@
 // half typed.
 import ./instructions { Graded, Span }
 import ./lines { CastOn, read_line }
-import ./order { Order, Planned, goes_on_as_below, max_rows }
+import ./order { Listed, Order, Planned, goes_on_as_below, max_rows }
 import ./until { Counter }
 import ./words { Mistake }
 
@@ -66,7 +66,7 @@ pub fn read_pattern(text: Str) -> Pattern {
   texts = text.lines()
   var pattern = Pattern { sizes: size_names(texts) }, labels = List<Span>()
   start = first_cast_on(texts, pattern.sizes.size)
-  var order = Order(start?.is_joined else false)
+  var order = Order(start?.is_joined else false), since_repeat = List<Listed>()
   var counter = Counter(start?.count, pattern.sizes.size)
   for index, line_text in texts {
     invariant every done in 0..index {
@@ -98,15 +98,19 @@ pub fn read_pattern(text: Str) -> Pattern {
         pattern.complain(span, "The sizes are already named above.")
       }
       :cast_on(cast_on, span) => pattern.set_cast_on(cast_on.count, span, not labels.is_empty())
-      :heading(name) => order.begin_section(name)
+      :heading(name) => since_repeat.push(:heading(name))
       :rows(label, body) => {
         labels.push(label.span)
-        order.add_rows(label, body)
+        since_repeat.push(:rows(label, body))
       }
-      :again(again) => order.repeat(again, pattern.sizes.size, edit counter)
+      :again(again) => {
+        order.add_lines(replace(edit since_repeat, []))
+        order.repeat(again, pattern.sizes.size, edit counter)
+      }
     }
   }
 
+  order.add_lines(since_repeat)
   order.end_section()
 
   // If a line couldn't be read, that may well be the cast-on.
