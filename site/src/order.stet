@@ -518,18 +518,17 @@ fn Order.side_of(self, number: Int) -> Side {
   first = @first_waiting(@written.keys().min() else number)
 
   // Lines that go as the row below don't turn the work if there's a round below them. So a side
-  // that one of them names only counts once it's known to be flat.
-  var first_flat = number + 1, by_name: Side? = none
+  // that one of them names only counts once it's known to be flat. A row that's yet to be written
+  // is taken to be of the same kind as the one above it.
+  var first_flat = number + 1, by_name: Side? = none, kind = Kind.row
   for waiting in reverse first..=number {
     if @entry_for(waiting)?.label is some(label) {
-      if label.kind == :round { return after_turns(:front, number + 1 - first_flat) }
-      if by_name is none {
-        by_name = label.side.map(side => after_turns(side, number - waiting))
-      }
-
-      if label.kind == :as_below { continue }
+      kind = label.kind
+      if by_name is none { by_name = label.side.map(side => after_turns(side, number - waiting)) }
     }
 
+    if kind == :round { return after_turns(:front, number + 1 - first_flat) }
+    if kind == :as_below { continue }
     if by_name is some(side) { return side }
     first_flat = waiting
   }

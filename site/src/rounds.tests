@@ -99,6 +99,11 @@ test "“Next row (WS)” allows for an “R” that names the RS, whether it's 
   expect outline(lines).last() == last
 }
 
+test "“Next r (RS)” in a tube allows for a round that's listed later" {
+  lines = ["CO 4, join in the round", "R3: k", "Even r: p", "Next r (RS): k", "R1: k"]
+  expect outline(lines) == ["Round 1 RS 5", "Round 2 RS 3", "Round 3 RS 2", "Round 4 RS 4"]
+}
+
 test "the label that's offered to a line with no row doesn't turn the work either" {
   lines: List<Str> = ["CO 4", "Rnds 1-2: k"]
   mended = lines + ["{hints(lines + ["All odd r: p"])[0]}: p"]
