@@ -779,6 +779,25 @@ test "a repeat in plain words is still ticked if it's clear where it ends" {
   expect ticks(lines) == [true] and counts(lines) == [12]
 }
 
+test "decreases that are written in words don't become slipped stitches" {
+  text = """
+    Cast on 14 sts.
+    Row 1: k2tog, k to last 2 sts, slip slip knit.
+    Row 2: p2tog, p to last 2 sts, slip, slip, purl.
+    Row 3: k to last 3 sts, slip, slip, slip, knit.
+    Row 4: p to last 3 sts, slip slip slip purl.
+    Row 5: sl1, sl1, k to end.
+    """
+  expect counts([text]) == [12, 10, 8, 6, 6] and ticks([text]) == [true]
+
+  short = text
+    .replace("slip, slip, slip, knit", "sssk")
+    .replace("slip slip slip purl", "sssp")
+    .replace("slip slip knit", "ssk")
+    .replace("slip, slip, purl", "ssp")
+  expect charted([text]) == charted([short])
+}
+
 const bound_off: List<Str> = ["Cast on 8 sts.", "Row 1: knit.", "Bind off.", "# Sleeve"]
 const empty_needle = "There are no stitches on the needle."
 
