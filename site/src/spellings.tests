@@ -1,3 +1,5 @@
+import ./knitting { knitted }
+
 // The stitch's short name and its number, or "?" unless all the text is one stitch.
 fn read(text: Str) -> Text {
   var reader = Reader(text, 1, 1)
@@ -31,4 +33,47 @@ test "cables have American and British names" {
 
 test "a cable that can't be crossed isn't guessed at" {
   expect read(each("C5F", "C0B", "9/9 RC", "0/2 LC", "2/2", "T1F", "c99999999999999999999f")) == "?"
+}
+
+// A row's stitches in the order that they're worked, or none if it can't be read.
+fn worked_on(count: Int, row: Str) -> Text? {
+  :worked(worked) = knitted(["CO {count}", "Row 1: {row}"]).rows[0].outcome else return none
+  worked.stitches().map(written => written.stitch.short()).join(", ")
+}
+
+test "the key's words for a stitch are never read as other stitches, with commas or without" {
+  for basic in Basic.all {
+    for words in [Text(basic.meaning), basic.meaning.replace(",", "")] {
+      if worked_on(1, words) is some(worked) { expect worked == basic.short }
+    }
+  }
+}
+
+test "two or three slips and a knit or purl are one decrease, wherever the commas fall" {
+  (slips, last, short) =
+    each((2, "knit", "ssk"), (2, "purl", "ssp"), (3, "knit", "sssk"), (3, "purl", "sssp"))
+  words = List.filled_by(slips, _ => each("slip ", "slip, ")).join("") + last
+  for row in [
+    "@", "k2, @, k to end", "k to last 3 sts, @ (11 sts)", "@ 3 times, p to end", "[yo, @] twice",
+    "*@; rep from * to end", "repeat yarn over and @ to end", "sl1, @, sl1", "k1, pm, sm, @",
+  ] {
+    expect worked_on(12, row.replace("@", short)) is some(meant)
+      and worked_on(12, row.replace("@", words)) == meant
+  }
+}
+
+test "slips are only slips if they have numbers, or the stitch after them is more than a plain one" {
+  (row, worked) = each(
+    ("sl1, sl1, knit", "sl, sl, k, k"),
+    ("slip 2, purl", "sl, sl, p, p"),
+    ("slip 1, slip, purl", "sl, sl, p, p"),
+    ("slip, knit", "sl, k, k, k"),
+    ("slip, slip, purl 2", "sl, sl, p, p"),
+    ("sl sl k2", "sl, sl, k, k"),
+    ("slip, slip, p2tog", "sl, sl, p2tog"),
+    ("slip slip knit two together", "sl, sl, k2tog"),
+    ("slip, slip, slip, p1", "sl, sl, sl, p"),
+    ("slip, slip, p tbl, k1", "sl, sl, p tbl, k"),
+  )
+  expect worked_on(4, row) == worked
 }
