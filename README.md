@@ -221,7 +221,8 @@ Each rule ends with the files that have its claims.
   patterns, with markers, rounds and several such lines, are compared with a designer who tries each
   number of times by hand.
 - The table of stitches, whose numbers the claims take as given. A test lists the loops that every
-  stitch uses and makes, and its other face. It's proved that both faces use and make the same
+  stitch uses and makes, and its other face. The key's words for each are read as that stitch or
+  not at all. It's proved that both faces use and make the same
   loops, and that knit and purl are each other's.
 - The wording and order of the problems, the words that each one points at, and the counts that
   they suggest. The row is worked on each such count before it's offered.
@@ -247,6 +248,11 @@ These are all decided.
   can run "to end", "to last 2 sts" or the like. A plain knit or purl with no number still can ("k
   tbl" and "BO" can't), and so can a later repeat with a star, brackets or "repeat". So "repeat
   k2tog, yo twice, k to end" is read as "[k2tog, yo] twice, k to end".
+- With or without commas, "slip, slip, knit" is ssk and "slip, slip, purl" is ssp. With three slips,
+  they're sssk and sssp. That holds before "to end" too, and for "sl, sl, p", so just to slip two
+  stitches, write "sl1, sl1" or "slip 2". The slips are also just slips before "and" or "then", or
+  before anything more than a plain knit or purl, such as "p3", "p2tog" or "p tbl". But with both its
+  commas, "slip, slip, knit" is always ssk, so "slip, slip, knit 2 together" can't be read.
 - On the cast-on line, what follows "join", "using" or "with" is a remark, which is never charted.
   It can't be read if it names a stitch, counts stitches or rows, or says to increase, decrease or
   work in a pattern. Knitting in words that the page doesn't know, as in "join and rib for 5 cm",

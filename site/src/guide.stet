@@ -79,6 +79,11 @@ pub const tips: List<Tip> = [
     "With no label, it comes straight after the last row that the text above it has. No row is filled in to make way for it.",
   ),
   tip(
+    :rows,
+    "k2tog, k to last 2 sts, slip, slip, knit",
+    "With or without commas, that's ssk, and “slip, slip, purl” is ssp. With three slips, they're sssk and sssp. Just to slip two stitches, write “sl1, sl1” or “slip 2”.",
+  ),
+  tip(
     :repeats,
     "k2, *yo, k2tog; rep from * to last st, k1",
     "Has to fill the room exactly. It can also go “to end” or “around”.",

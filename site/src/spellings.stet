@@ -55,6 +55,8 @@ pub data Named { stitch: Stitch, count: Graded? = none }
 
 pub fn read_stitch(edit reader: Reader) -> Named? fails Mistake {
   from = reader.position
+  if read_slipped_decrease(edit reader) is some(basic) { return Named { stitch: :basic(basic) } }
+  reader.position = from
   for known in spellings {
     if known.words[0] != reader.peek() { continue }
     if read_spelling(edit reader, known) is some(named) { return named }
@@ -64,6 +66,23 @@ pub fn read_stitch(edit reader: Reader) -> Named? fails Mistake {
   if read_cable(edit reader) is some(cable) { return Named { stitch: :cable(cable) } }
   reader.position = from
   none
+}
+
+// Reads "slip, slip, purl" and its like, with or without commas. These aren't among the spellings,
+// since it takes all of the last stitch to tell them from "slip, slip, p2tog" or "slip slip k3".
+fn read_slipped_decrease(edit reader: Reader) -> Basic? fails Mistake {
+  var slips = 0
+  while slips < 3 and reader.eat("sl") {
+    slips += 1
+    reader.eat(",")
+  }
+
+  if slips < 2 or reader.peek() is not "k" | "p" { return none }
+  match try read_stitch(edit reader) {
+    Named { stitch: :basic(:knit), count: none } => if slips == 2 { :ssk } else { :sk2p }
+    Named { stitch: :basic(:purl), count: none } => if slips == 2 { :ssp } else { :sssp }
+    else => none
+  }
 }
 
 fn read_spelling(edit reader: Reader, known: Spelling) -> Named? fails Mistake {
