@@ -639,6 +639,20 @@ test "each line is worked or reported in every pattern of three such lines" {
   }
 }
 
+test "a period or a unit after the sizes isn't one more size" {
+  (list, sizes) = each(
+    ("S (M, L).", "S M L"),
+    ("S, M, L.", "S M L"),
+    ("S (M) L", "S M L"),
+    ("32 (36, 40) inches", "32 36 40"),
+    ("32 (36, 40) in.", "32 36 40"),
+    ("32.5 (36.5, 40.5) cm", "32.5 36.5 40.5"),
+    ("0-3 (3-6, 6-12) months", "0-3 3-6 6-12"),
+  )
+  text = "Sizes: {list}\nCast on 10 (12, 14) sts.\nRow 1: knit."
+  expect read_pattern(text).sizes.join(" ") == sizes and ticks([text]) == [true, true, true]
+}
+
 test "a dash between two sizes' numbers isn't a size with none" {
   refusal = "Put commas between the sizes' numbers. A dash stands for 0 only in a place of its own."
   expect problems(["Cast on 20 (24-28) sts.", "Row 1: knit."]) == ["Line 1 [] {refusal}"]
