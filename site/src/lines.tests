@@ -142,3 +142,45 @@ test "repeated rows and their number of times read the same however they're word
       == (last == 6)
   }
 }
+
+fn sizes_in(list: Str) -> List<Text> {
+  :sizes(names, _) = read("Sizes: {list}") else panic("not a list of sizes")
+  names
+}
+
+test "a list of sizes gives just the names that were written, however it's laid out and ended" {
+  names = each(
+    ("S", "M", "L"),
+    ("32.5", "36.5", "40.5"),
+    ("0-3", "3-6", "6-12"),
+    ("Crib", "Full", "Twin"),
+    ("3 mo.", "12 months", "2 years"),
+    ("32\"", "36\"", "40\""),
+  )
+  (a, b, c) = names
+  units = ["inches", "in", "\"", "”", "\u{2033}", "''", "cm", "CM", "months", "Years"]
+  var lists: List<Text> = ["{a}, {b}, {c}", "{a}; {b}; {c}"]
+  for list in ["{a} ({b}, {c})", "{a} [{b}, {c}]", "{a} ({b}) [{c}]", "{a} ({b}) {c}"] {
+    lists.push(list)
+
+    // After a last name that's outside the brackets, a unit is for all the sizes if they're
+    // numbers.
+    if list.ends_with(c) and a is not "32.5" | "0-3" { continue }
+    for unit in units {
+      for gap in ["", " ", "\u{a0}"] { lists.push("{list}{gap}{unit}") }
+    }
+  }
+
+  for list in lists {
+    for ending in ["", ".", " . ", ".\u{a0}"] { expect sizes_in(list + ending) == [a, b, c] }
+  }
+}
+
+test "any other name after the last bracket is still a size, and so is a unit before it" {
+  name = each("XL", "mm", "inch", "Twin", "in between", "2 years", "King cm")
+  expect sizes_in("S (M) {name}.") == ["S", "M", name]
+  expect sizes_in("32 (36) Twin") == ["32", "36", "Twin"]
+  expect sizes_in("cm (in, years)") == ["cm", "in", "years"]
+  expect sizes_in("32, 36, 40 cm") == ["32", "36", "40 cm"]
+  expect mistake_in("Sizes: .").starts_with("Expected names")
+}
