@@ -257,6 +257,11 @@ These are all decided.
   It can't be read if it names a stitch, counts stitches or rows, or says to increase, decrease or
   work in a pattern. Knitting in words that the page doesn't know, as in "join and rib for 5 cm",
   still passes for one, and the pattern can be ticked without it.
+- A period at the end of the "Sizes:" line is neither a size nor part of a name. Nor is "inches",
+  "in", an inch mark, "cm", "months" or "years" after the last closing bracket, so "32 (36, 40) cm"
+  and "32 (36) 40 cm" both give 32, 36 and 40. Any other name there is still a size, even "mm" or
+  "inch". A last name keeps its own unit if the list has no brackets, or if another name doesn't end
+  in a digit, as in "Baby (Tot) 2 years".
 - A comma in a list always parts two sizes, so write 1000, and never 1,000. "900 (1,000)" is three
   sizes, and that's reported as such only if the pattern has another number of them.
 - In a list of sizes, a dash in a place of its own stands for 0, as in "3 (-, 5)". "3 (4-5)" can't

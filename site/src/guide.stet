@@ -15,7 +15,11 @@ pub table heading_of(topic: Topic) -> Str {
 
 pub const tips: List<Tip> = [
   tip(:pattern, "Title: Fern Cowl", "Names the pattern."),
-  tip(:pattern, "Sizes: S (M, L)", "Names up to 12 sizes."),
+  tip(
+    :pattern,
+    "Sizes: S (M, L)",
+    "Names up to 12 sizes. After the last bracket, “inches”, “in”, an inch mark, “cm”, “months” or “years” isn't a size.",
+  ),
   tip(
     :pattern,
     "Cast on 20 (24, 28) sts.",
