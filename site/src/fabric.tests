@@ -1,4 +1,4 @@
-import ./chart { chart_of }
+import ./chart { chart_of, eyelet_rib }
 import ./examples { Example }
 import ./knitting { knitted }
 
@@ -27,6 +27,12 @@ test "plain knitting lies straight" {
   for i, knot in knit_up(["CO 3", "Rows 1-2: knit"]).loops {
     expect knot.at.to(Point { x: F64(i % 3), y: F64(i / 3) * row_height }).length() < 0.001
   }
+}
+
+test "a straight scarf's last row lies over its cast-on" {
+  loops = knit_up(eyelet_rib).loops
+  (first, last) = (loops[0], loops[loops.size - 14])
+  expect last.row == 240 and (last.at.x - first.at.x).abs() < 1.0
 }
 
 test "every example settles without flying apart" {

@@ -1,4 +1,4 @@
-import ./chart { chart_of, key_of }
+import ./chart { chart_of, eyelet_rib, key_of }
 import ./knitting { knitted }
 import ./symbols { spare_loop, symbol_of }
 
@@ -26,6 +26,12 @@ test "the picture doesn't hide a row's fault, or let a title become markup" {
 test "a narrow row is set in from the edge of the picture" {
   drawn = picture(["CO 2", "Row 1: k2", "Row 2: yo, p2, yo"])
   expect drawn.contains("translate(44 76)'><g transform='translate(20 0)'>")
+}
+
+test "a straight scarf's rows are all in the same columns of the picture" {
+  drawn = picture(eyelet_rib)
+  expect drawn.count("<g transform='translate(0 0)'>") == 120
+  expect drawn.count("<g transform='translate(40 0)'>") == 120
 }
 
 test "a page break that's pasted into a title or a heading doesn't spoil the file" {
