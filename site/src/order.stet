@@ -524,7 +524,9 @@ fn Order.side_of(self, number: Int) -> Side {
   for waiting in reverse first..=number {
     if @entry_for(waiting)?.label is some(label) {
       kind = label.kind
-      if by_name is none { by_name = label.side.map(side => after_turns(side, number - waiting)) }
+      if by_name is none {
+        by_name = label.side.map(side => after_turns(side, number - waiting))
+      }
     }
 
     if kind == :round { return after_turns(:front, number + 1 - first_flat) }
