@@ -115,6 +115,27 @@ These were decided where those rules were silent.
 - "Until there is 1 st" can be read too. A total can still follow on the line, and is checked.
 - Inside a row, "until 3 sts remain" still means "to last 3 sts".
 
+## Which columns a row is drawn in
+
+Each row is slid so that most of its stitches are over the loops that they're worked into. So shaping
+at an edge shows on that edge, and a piece that gains at one edge and loses at the other leans. Rows
+that lose stitches just where they gained them come back to the same columns, in the chart, its SVG
+file and Fabric.
+
+These are the limits of that rule.
+
+- "Just where" means that the decrease takes in the new stitch, or either loop of a kfb, in any later
+  row and in any order. A yarn over that's made beside an earlier decrease comes back too.
+- A row is compared with the last one that had its count. It goes back to those columns if its
+  middle stitches, and most of the rest, are over the same stitches again. So a piece that's shaped
+  at an edge between the gain and the loss isn't straightened, and a narrow one whose lace undoes its
+  lean is.
+- A row that keeps its count is drawn straight, and is taken to move nothing, even if it loses a
+  stitch in one place and gains one in another. In a row that doesn't, lace whose yarn overs are apart
+  from their decreases does move stitches. Either can leave a straight piece on a slant.
+- The one row makes up the whole difference, so its edges can jog. It's never moved by more than half
+  its count, rounded up, which keeps a piece that's knitted from corner to corner in shape.
+
 ## The rules, and what's proved
 
 These rules are proved for every pattern, apart from the parts that are marked as only tested. A
@@ -228,7 +249,8 @@ Each rule ends with the files that have its claims.
   they suggest. The row is worked on each such count before it's offered.
 - Sliding each row over the one below, framing repeats, and all that's drawn: the verdict, the
   chart, the key, the table of counts, the fabric and the SVG file. Page tests read the symbols and
-  figures back.
+  figures back. A generated knitter gains stitches and loses those very ones, and has to be back in
+  the same columns.
 - Selecting, saving, the notice about damaged saves, opening files and links.
 
 ## Where the brief was silent
@@ -361,7 +383,7 @@ It's all in site/src. A pattern goes through these in turn, and none of them has
 |-|-|
 | Reading | words, spellings, extents, row_reader, labels, lines, order, pattern |
 | Counting | stitches, instructions, working, following, needles, knitting, until, faults, review, counts |
-| Drawing | squares, chart, symbols, inking, picture, fabric, yarn |
+| Drawing | squares, upright, chart, symbols, inking, picture, fabric, yarn |
 
 The page's state is in library, workbench and selection, and its views start from app.
 

@@ -3,6 +3,7 @@ import ./knitting { Knitted, Knitting }
 import ./order { Planned }
 import ./squares { Strip }
 import ./stitches { Basic, Side, Stitch }
+import ./upright { History, Piece }
 
 // A row's squares are only worked out when it's drawn, since most of a long chart is out of sight.
 pub data ChartRow { knitted: Knitted, offset: Int, caption: Text }
@@ -42,12 +43,15 @@ pub fn chart_of(knitting: Knitting) -> Chart {
   claim result.rows.map(row => row.knitted) == knitting.rows
 
   var rows = List<ChartRow>(), loops = List.filled_by(knitting.cast_on, column => Int(column))
-  var left = 0, right = 0
+  var left = 0, right = 0, history = History()
   for knitted in knitting.rows {
     strip = strip_for(knitted)
     pieces = pieces_of(strip)
-    offset = offset_over(loops, pieces)
-    loops = loops_left_by(pieces, offset)
+    slid = offset_over(loops, pieces)
+    after = loops_left_by(pieces, slid)
+    drift = history.drift_after(loops, pieces, after)
+    offset = slid - drift
+    loops = if drift == 0 { after } else { loops_left_by(pieces, offset) }
     (left, right) = (min(left, offset), max(right, offset + strip.width))
     caption = caption_for(knitted.planned, rows.last()?.knitted.planned)
     rows.push(ChartRow { knitted: copy knitted, offset, caption })
@@ -74,10 +78,6 @@ pub fn Chart.has_markers(self) -> Bool {
 pub fn Chart.numbered_columns(self) -> List<Int> {
   List.filled_by(@width, i => i + 1).filter(number => number == 1 or number % 5 == 0)
 }
-
-// Whatever sits on the row below, which is a stitch that could be worked or a loop that's left
-// over.
-data Piece { first: Int, last: Int, uses: Int, makes: Int }
 
 fn pieces_of(strip: Strip) -> List<Piece> {
   var pieces = List<Piece>()
