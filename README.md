@@ -261,7 +261,8 @@ These are all decided.
   other reading. Brackets count every working. In "Rows 5-12: repeat rows 1-4 twice", with or
   without "more" or "in all", the number counts only the label's rows.
 - Without a star, brackets or "repeat", "to end" covers only the one stitch before it, as in "k2, p
-  to end" or "k2, k2tog to end". So do "across", "around", "to last 2 sts" and the like.
+  to end" or "k2, k2tog to end". So do "across", "around", "to last 2 sts" and the like. "Yo, k2tog
+  across" has a single yarn over, and is ticked.
 - "K2, p2 around" can't be read, since it doesn't say where the repeat begins. That goes for any
   knit or purl with a number, plain or through the back loop, that follows another instruction and
   runs straight into such words. Write "\*k2, p2; rep from \* around", or "k2, p around".
@@ -278,7 +279,8 @@ These are all decided.
 - On the cast-on line, what follows "join", "using" or "with" is a remark, which is never charted.
   It can't be read if it names a stitch, counts stitches or rows, or says to increase, decrease or
   work in a pattern. Knitting in words that the page doesn't know, as in "join and rib for 5 cm",
-  still passes for one, and the pattern can be ticked without it.
+  still passes for one, and the pattern can be ticked without it. "Cast on 10 sts with A and 10 with
+  B" has 10 stitches.
 - A period at the end of the "Sizes:" line is neither a size nor part of a name. Nor is "inches",
   "in", an inch mark, "cm", "months" or "years" after the last closing bracket, so "32 (36, 40) cm"
   and "32 (36) 40 cm" both give 32, 36 and 40. Any other name there is still a size, even "mm" or
@@ -287,7 +289,8 @@ These are all decided.
 - A comma in a list always parts two sizes, so write 1000, and never 1,000. "900 (1,000)" is three
   sizes, and that's reported as such only if the pattern has another number of them.
 - In a list of sizes, a dash in a place of its own stands for 0, as in "3 (-, 5)". "3 (4-5)" can't
-  be read.
+  be read. The dash never means "not in this size", so "until 4 (-) sts remain" takes the second size
+  down to no stitches.
 - A starred repeat is worked at least once, while "k to last 2 sts" may have nothing to do.
 - A row that doesn't fit still passes on its own increases and decreases, and one that can't be read
   passes on its count unchanged. So one slip doesn't spoil every row above it.
@@ -296,10 +299,17 @@ These are all decided.
   it's for the highest of those rows, and on "all WS rows" for each that's filled in. So on "Row 1
   and all RS rows" it's checked on each of those rows, and is reported if they increase. A total
   after "Repeat rows" is checked where each size stops.
+- A total can't be read after "Row 3: as row 1" or "Rows 3-6: repeat rows 1-2 twice". "(-2 sts)" is
+  taken for a total of 2, so write "(2 sts decreased)".
+- "Repeat rows 1-4" works just the rows with those numbers, and leaves out any repeat among them. So
+  it adds four rows even if rows 1-2 were repeated before row 3, and that's ticked.
 - A line such as "all WS rows" or "all odd rnds" fills the gaps between its section's written rows.
   After the last of them, it adds one more row only if the new row's number is even, so that it
   completes a pair, or if the repeat that follows names it. It adds none after a bind-off. If
   that leaves the line with no row at all, it's reported as never worked, and no size is ticked.
+- A pair is completed even just before a repeat that leaves the new row out. With "all even rows",
+  "Row 3" and then "Repeat rows 2-3" has a row 4 before the repeat, which puts the repeated rows on
+  the other side. That's ticked unless one of them names its side.
 - "WS rows" means the even rows, unless its own label has a number or its section names a side. It
   doesn't go by the side that the work is really on, and nor does the hint below. So after a border
   of three rows, it's reported on the wrong side until row 1 says WS.
@@ -365,11 +375,19 @@ These are all decided.
   row is reported, and so is a set-up row (or "Row 0") after a numbered row of its section.
 - "BO 3" uses three stitches and makes none. The loop that's left on the right needle counts toward
   the next instruction.
-- Rows are numbered as they're written, so the numbers start again in a repeat or a section.
+- Rows are numbered as they're written, so the numbers start again in a repeat or a section. But if
+  a section's lowest number could go on from the rows before it, it's taken to. So after "Rows 1-3",
+  a section with just "Odd rows", "Even rows" and "Row 6" has only rows 4 to 6, and is ticked.
+- The SVG file marks the rows that don't fit, but doesn't show that a line was left out because it
+  couldn't be read. Export gives no warning of that, so look at the list of problems first.
+- With many sizes, Counts scrolls sideways, and the names of the rows go out of sight with it.
+- The editor's Undo is emptied when the panes stack or unstack, as they do when a phone is turned or
+  a window is narrowed. Every keystroke is saved, so text that was typed over can't be got back then.
 - If the saved patterns can't be read, the page opens the example, and says so in a notice that stays
-  until it's closed. It keeps no second copy to go back to, so use Export for one. Damage that leaves
-  them readable, such as a changed letter in a row, isn't noticed, and a browser that's killed can
-  lose its last minute of saves.
+  until it's closed. One save that's cut short takes every pattern with it. The browser keeps their
+  text under "patterns.unread", but the page has no way to get it back, so use Export for a second
+  copy. Damage that leaves them readable, such as a changed letter in a row, isn't noticed, and a
+  browser that's killed can lose its last minute of saves.
 
 A pattern is one piece, of up to 12 sizes, 1,000 rows and 2,000 stitches in a row. Markers with
 names or colors, short rows, held stitches, colors and lengths in centimeters aren't understood, and
