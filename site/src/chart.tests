@@ -1,5 +1,5 @@
-import ./knitting { knitted }
-import ./review { ticks }
+import ./helpers { knitted, ticks }
+import ./samples { eyelet_rib }
 
 fn letter_for(symbol: Stitch) -> Str {
   match symbol {
@@ -63,16 +63,6 @@ test "shaping shows on the edge where it's worked" {
 test "lace that leans doesn't drag the edges with it" {
   expect drawn(["CO 6", "Rnds 1-2: yo, k4, k2tog"]) == ["/vvvvo", "/vvvvo"]
 }
-
-pub const eyelet_rib: List<Str> = [
-  "Sizes: S (M, L)",
-  "Cast on 14 (18, 22) sts.",
-  "Row 1: p2, *k1, yo, k1, p2; rep from * to end.",
-  "Row 2: k2, *p3, k2; rep from * to end.",
-  "Row 3: p2, *k1, k2tog, p2; rep from * to end.",
-  "Row 4: k2, *p2, k2; rep from * to end.",
-  "Repeat rows 1-4 59 more times.",
-]
 
 test "a straight scarf isn't drawn on a slant" {
   expect [0, 1, 2].map(size => chart_of(knitted(eyelet_rib, size: size)).width) == [17, 22, 27]

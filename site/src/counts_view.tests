@@ -1,6 +1,6 @@
 import test_tabs { BrowserTab, css }
 import ./app { open_with, symbols_in }
-import ./until { raglan_with_until }
+import ./samples { raglan_with_until }
 
 with test_tabs
 

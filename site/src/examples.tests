@@ -1,4 +1,4 @@
-import ./following { between }
+import ./helpers { between }
 import ./pattern { read_pattern }
 import ./review
 

@@ -1,6 +1,7 @@
-import ./chart { chart_of, eyelet_rib }
+import ./chart { chart_of }
 import ./examples { Example }
-import ./knitting { knitted }
+import ./helpers { knitted }
+import ./samples { eyelet_rib }
 
 fn knit_up(lines: [Str]) -> Fabric { fabric_of(chart_of(knitted(lines))) }
 

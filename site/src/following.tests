@@ -1,20 +1,5 @@
 import ./chart { strip_for }
-import ./knitting { knitted }
-import ./pattern { read_pattern }
-import ./review { problems, ticks }
-
-// The stitches between the markers that each row leaves, as in "3 | 7".
-pub fn between(lines: [Str], size: Size = 0) -> List<Text> {
-  knitted(lines, size: size).rows.map(row => row.sections().map(count => "{count}").join(" | "))
-}
-
-// The words that each problem points at.
-fn blamed(lines: [Str]) -> List<Text> {
-  text = lines.join("\n")
-  pattern = read_pattern(text)
-  review.problems_in(pattern, review.knit_every_size(pattern))
-    .map(problem => Text(text.lines()[problem.span.line - 1][problem.span.start..problem.span.end]))
-}
+import ./helpers { between, blamed, knitted, problems, ticks }
 
 const three_and_five = "Cast on 8 sts.\nRow 1: k3, pm, k5.\nRow 2: purl."
 

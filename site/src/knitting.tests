@@ -1,13 +1,4 @@
-import ./pattern { read_pattern }
-
-pub fn knitted(lines: [Str], size: Size = 0) -> Knitting {
-  pattern = read_pattern(lines.join("\n"))
-  knit(pattern.rows, pattern.cast_on?.at(size) else 0, size)
-}
-
-pub fn sides(lines: [Str]) -> Text {
-  knitted(lines).rows.map(row => "{row.side.label()}").join(" ")
-}
+import ./helpers { Few, knitted, sides }
 
 test "each size carries its own count from row to row" {
   lines = [
@@ -60,8 +51,6 @@ table Move | word: Str | takes: Int | gives: Int {
   triple   | "k3tog"   | 3          | 1
   double   | "kfb"     | 1          | 2
 }
-
-type Few = Int where 0 <= it <= 3
 
 // As in "yo, [ssk, p1] 1 (2) times".
 data Phrase { first: Move, bracketed: (Move, Move), times: (Few, Few) }

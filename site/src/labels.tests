@@ -1,6 +1,6 @@
+import ./helpers { counts, hints, problems }
 import ./lines { read_line }
 import ./pattern { read_pattern }
-import ./review { counts, hints, problems }
 
 test "“all following RS rows” doesn't decrease on the rows below its own" {
   lines: List<Str> = [

@@ -2,7 +2,7 @@
 // one thing off the left needle at a time, and stops at the first thing that can't be done.
 import random
 import ./chart { strip_for }
-import ./knitting { knitted }
+import ./helpers { knitted }
 
 table Plain | word: Str | takes: Int | gives: Int {
   single    | "p1"      | 1          | 1
@@ -37,7 +37,7 @@ fn text_of(said: Said) -> Text {
 
 type Thing = live_loop | ring | own_ring
 
-// What stopped the knitter, if it was one of the ticket's problems with a marker.
+// What stopped the knitter, if it was a problem at a marker.
 data Stopped { snag: Snag? = none }
 
 // Both needles are listed in the order of working.

@@ -1,9 +1,8 @@
 // Compares the order of the rows with a plain designer, who writes a section from the bottom up and
 // keeps a list of the rows that are meant. The rules are those in README.md.
+import ./helpers { Few }
 import ./pattern { read_pattern }
 import ./review { knit_every_size }
-
-type Few = Int where 0 <= it <= 3
 
 // A number for each of the pattern's three sizes.
 data Passes { small: Few, medium: Few, large: Few }

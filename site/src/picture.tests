@@ -1,5 +1,6 @@
-import ./chart { chart_of, eyelet_rib, key_of }
-import ./knitting { knitted }
+import ./chart { chart_of, key_of }
+import ./helpers { knitted }
+import ./samples { eyelet_rib }
 import ./symbols { spare_loop, symbol_of }
 
 fn picture(lines: [Str]) -> Text {

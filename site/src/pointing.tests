@@ -1,5 +1,5 @@
 import ./chart { chart_of }
-import ./knitting { knitted }
+import ./helpers { knitted }
 
 test "offsets in the text and spans on a line agree" {
   text = "Title: Bébé\n\nRow 1: k2\nRow 2: p2"

@@ -1,45 +1,12 @@
 import ./chart
 import ./fabric
-import ./knitting { knitted, sides }
+import ./helpers {
+  Few, charted, counts, hints, knitted, lengths, names, numbers, problems, sides, symbols, ticks,
+}
 import ./pattern { read_pattern }
 import ./picture
 import ./words { Mistake }
 import ./yarn
-
-pub fn problems(lines: [Str]) -> List<Text> {
-  pattern = read_pattern(lines.join("\n"))
-  problems_in(pattern, knit_every_size(pattern)).map(problem => {
-    sizes = problem.sizes.map(size => copy pattern.sizes[size]).join(" ")
-    "{problem.place} [{sizes}] {problem.message}"
-  })
-}
-
-pub fn ticks(lines: [Str]) -> List<Bool> {
-  pattern = read_pattern(lines.join("\n"))
-  knittings = knit_every_size(pattern)
-  List.filled_by(knittings.size, size => adds_up(pattern, knittings[size], size))
-}
-
-fn numbers(lines: [Str]) -> List<Int> { knitted(lines).rows.map(row => row.planned.number) }
-
-pub fn counts(lines: [Str], size: Size = 0) -> List<Int> {
-  knitted(lines, size: size).rows.map(row => Int(row.after()))
-}
-
-fn names(lines: [Str], size: Size = 0) -> List<Text> {
-  knitted(lines, size: size).rows.map(row => row.planned.name())
-}
-
-// Each row's symbols, from left to right.
-fn charted(lines: [Str]) -> List<Text> {
-  knitted(lines).rows
-    .map(row => chart.strip_for(row).cells.map(cell => cell.square.symbol.short()).join(" "))
-}
-
-// The symbols that the chart uses, each once.
-fn symbols(lines: [Str]) -> List<Text> {
-  chart.key_of(knitted(lines)).map(entry => entry.symbol.short())
-}
 
 test "a repeat is reported with its remainder, in just the sizes where it has one" {
   lines = ["Sizes: S (M, L)", "CO 11 (13, 2)", "Row 1: k1, *k2, p2; rep from * to last 2 sts, k2"]
@@ -126,8 +93,6 @@ test "a total is checked in a size that knits neither its repeat nor the one bef
   expect problems(lines + ["Rep row 1 0 (1) more times. 99 (6) sts"])
     == ["Row 1 [S] The text says 99 sts, but the row leaves 4."]
 }
-
-type Few = Int where 0 <= it <= 2
 
 // A repeat of an increase row in two sizes, and how far out each size's total is.
 data Shaping { small: Few, large: Few, small_slip: Few, large_slip: Few }
@@ -855,8 +820,6 @@ const stockinette: List<Str> = [
   "Row 2 and all WS rows: purl.",
 ]
 
-fn lengths(lines: [Str]) -> List<Int> { [0, 1].map(size => Int(counts(lines, size: size).size)) }
-
 test "a larger size doesn't gain rows before “Row 7”" {
   lines = stockinette + ["Repeat rows 1-2 1 (2) more times.", "Row 7: k2tog, k to end."]
   expect problems(lines) is [problem]
@@ -926,11 +889,6 @@ test "a larger size isn't turned after a round by a line with no label" {
 test "“Next row” is ticked whether a size comes to it from a round or a row" {
   lines = ends_differently + ["Next row: knit."]
   expect ticks(lines) == [true, true] and lengths(lines) == [4, 5]
-}
-
-// The label that each problem offers.
-pub fn hints(lines: [Str]) -> List<Text> {
-  problems(lines).map(problem => "{(problem.cut_text("“").1 else "").cut_text("”").0}")
 }
 
 test "the hint for a line with no row has its own side, and a row that isn't written yet" {

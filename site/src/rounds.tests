@@ -1,8 +1,9 @@
 // Which lines are rounds. These go by the words that the designer typed, and not by what they were
 // read as.
+import ./helpers { hints, problems, ticks }
 import ./knitting { Knitting }
 import ./pattern { read_pattern }
-import ./review { adds_up, hints, knit_every_size, problems, ticks }
+import ./review { knit_every_size }
 
 // Each kind of line, with a ? for its noun.
 const shapes: List<Text> = [

@@ -1,4 +1,4 @@
-import ./knitting { knitted }
+import ./helpers { knitted }
 
 // The stitch's short name and its number, or "?" unless all the text is one stitch.
 fn read(text: Str) -> Text {

@@ -1,11 +1,12 @@
 import ./chart { chart_of }
 import ./counts as tallies { tallies_of }
 import ./examples { text_of }
-import ./following { between }
+import ./helpers { Few, between, counts, problems, ticks }
 import ./knitting { Knitting }
 import ./pattern { read_pattern }
 import ./picture
-import ./review { counts, knit_every_size, problems, ticks }
+import ./review { knit_every_size }
+import ./samples { raglan_with_until }
 
 // The two texts have the same counts, and the same chart in each size.
 fn expect_alike(text: Str, written_out: Str) {
@@ -80,11 +81,6 @@ test "rounds may add more each time" {
     "Repeat rnds 1-2 until there are 128 sts.",
   ]
   expect ticks(lines) == [true] and counts(lines) == [16, 16, 32, 32, 64, 64, 128, 128]
-}
-
-pub fn raglan_with_until() -> Text {
-  lines = text_of(:raglan).lines()
-  lines[..lines.size - 1].join("\n") + "\nRepeat rnds 1-2 until there are 96 (116, 128, 144) sts."
 }
 
 test "the raglan is the same with “until” as with its numbers of times" {
@@ -187,8 +183,6 @@ const labels: List<Text> = [
   "Next row: ", "Next rnd: ", "", "Next row (RS): ", "Next row (WS): ", "Set-up row: ",
   "Even rows: ", "# Part\nRow 1: ", "Row 9: ",
 ]
-
-type Few = Int where 0 <= it <= 3
 
 // Each size's goal is the count after this many passes, and `slip` more.
 data Aim { passes: Few, slip: Few }

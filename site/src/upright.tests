@@ -1,7 +1,7 @@
 // Checks which columns the rows are drawn in, against a knitter who ties a thread to each stitch
 // that's gained, so as to lose that very one.
 import ./chart { chart_of }
-import ./knitting { knitted }
+import ./helpers { knitted }
 
 // The left column of each row, from that of the first.
 fn offsets(lines: [Str]) -> List<Int> {
