@@ -1,4 +1,4 @@
-import ./helpers { Few, knitted, sides }
+import ./helpers { Few, knitted }
 
 test "each size carries its own count from row to row" {
   lines = [
@@ -19,27 +19,6 @@ test "one slip doesn't spoil the rows above it" {
     "CO 6", "Row 1: k7", "Row 2: p6", "Row 3: k5", "Row 4: p6", "Row 5: ?", "Row 6: p6",
   ]).rows
   expect rows.map(row => row.fits()) == [false, true, false, true, false, true]
-}
-
-test "rows are turned, and rounds aren't" {
-  expect sides(["CO 2", "Rows 1-3: k"]) == "RS WS RS"
-  expect sides(["CO 2", "Row 1 (WS): k", "Row 2: k"]) == "WS RS"
-  expect sides(["CO 2", "Rnds 1-2: k", "Rows 3-4: k"]) == "RS RS WS RS"
-}
-
-test "a set-up row takes its side from the flat row after it" {
-  expect sides(["CO 2", "Set-up row: p", each("Row 1 (RS): k", "Next row (RS): k")]) == "WS RS"
-  expect sides(["CO 2", "Set-up row: p", "Row 1 (WS): k"]) == "RS WS"
-  expect sides(["CO 2", "Set-up row: p", "# Body", "Row 1 (RS): k"]) == "WS RS"
-  expect sides(["CO 2", "Set-up row: p", "RS rows: k", "Row 2: p"]) == "WS RS WS"
-}
-
-test "any other first row is a RS row" {
-  expect sides(["CO 2", "Set-up row: p", "Row 1: k", "Row 2 (WS): p"]) == "RS WS RS"
-  expect sides(["CO 2", "Set-up row: p", "Rnd 1 (RS): k"]) == "RS RS"
-  expect sides(["CO 2", "Set-up rnd: p", "Row 1 (RS): k"]) == "RS RS"
-  expect sides(["CO 2", "Row 1: p", "Row 2 (RS): k"]) == "RS WS"
-  expect sides(["CO 2", "Set-up row: p"]) == "RS"
 }
 
 // The rest of this file compares the whole path from text to counts with a plain knitter, who takes

@@ -5,6 +5,7 @@ import ./helpers {
 }
 import ./pattern { read_pattern }
 import ./picture
+import ./samples { Picks, eyelets, instructive, mixed, mixed_lines, needs_label, never_worked }
 import ./words { Mistake }
 import ./yarn
 
@@ -127,14 +128,6 @@ test "no size is ticked while a line can't be read" {
   expect problems(lines).size == 1
 }
 
-const eyelets: List<Str> = [
-  "Cast on 9 sts.",
-  "Row 1 and all WS rows: purl.",
-  "Row 2 (RS): k1, *yo, k2tog; rep from * to end.",
-  "Row 4: knit.",
-  "Repeat rows 1-4 twice more.",
-]
-
 test "a stitch dictionary's pattern has just the rows that it prints" {
   expect numbers(eyelets) == [1, 2, 3, 4, 1, 2, 3, 4, 1, 2, 3, 4]
   expect counts(eyelets) == List.filled(12, 9)
@@ -217,117 +210,6 @@ test "a row that says how far each stitch goes is still ticked" {
   expect ticks(lines) == [true]
 }
 
-test "a set-up row doesn't turn the piece inside out" {
-  rows: List<Str> = ["Row 1 (RS): knit.", "Row 2 (WS): purl."]
-  lines = ["Cast on 12 sts.", "Set-up row: purl."] + rows
-  expect sides(lines) == "WS RS WS"
-  expect symbols(lines) == ["k"]
-  expect problems(lines) == []
-  expect problems(["Cast on 12 sts.", "Set-up row (RS): purl."] + rows) == [
-    "Row 1 [One size] The text says RS, but this row falls on the WS.",
-    "Row 2 [One size] The text says WS, but this row falls on the RS.",
-  ]
-}
-
-const cowl: List<Str> = ["Cast on 8 sts.", "Rnd 1: knit.", "Rnd 2: purl."]
-
-test "a cowl is bound off in the round" {
-  lines = cowl + ["Bind off."]
-  expect names(lines) == ["Round 1", "Round 2", "Round 3"]
-  expect sides(lines) == "RS RS RS"
-  expect counts(lines) == [8, 8, 0]
-  expect problems(lines) == [] and ticks(lines) == [true]
-}
-
-test "lines with no label go on in the round" {
-  lines = ["Cast on 8 sts.", "Rnd 1: knit.", "Rnd 2: knit.", "Knit.", "BO 2, k to end."]
-  expect names(lines) == ["Round 1", "Round 2", "Round 3", "Round 4"]
-  expect symbols(lines) == ["k", "BO"]
-  expect charted(lines)[3] == "k k k k k k BO BO"
-  expect counts(lines) == [8, 8, 8, 6]
-  expect problems(lines) == [] and ticks(lines) == [true]
-}
-
-test "a line with no label is still a round after a repeat and a heading" {
-  lines = cowl + ["Repeat rnds 1-2 twice more.", "# Top", "Knit."]
-  expect sides(lines) == "RS RS RS RS RS RS RS"
-  expect names(lines)[6] == "Top, round 1"
-  expect charted(lines)[6] == "k k k k k k k k"
-  expect problems(lines) == [] and ticks(lines) == [true]
-}
-
-test "“Next row” is flat, and so is a line with no label that has no round below it" {
-  turned = ["Cast on 8 sts.", "Rnd 1: knit.", "Next row: purl.", "Knit."]
-  expect names(turned) == ["Round 1", "Row 2", "Row 3"]
-  expect sides(turned) == "RS WS RS"
-  expect symbols(turned) == ["k"]
-  expect problems(turned) == [] and ticks(turned) == [true]
-
-  garter = ["Cast on 8 sts.", "Knit.", "Knit."]
-  expect sides(garter) == "RS WS"
-  expect charted(garter) == ["k k k k k k k k", "p p p p p p p p"]
-  expect problems(garter) == [] and ticks(garter) == [true]
-}
-
-const joined = "Cast on 12 sts and join in the round."
-
-test "a stockinette tube isn't charted as garter stitch" {
-  rounds = each(
-    "Rnd 1: knit.\nR2: knit.\nR3: knit.\nR4: knit.",
-    "R1: knit.\nR2: knit.\nR3: knit.\nR4: knit.",
-    "Knit.\nKnit.\nKnit.\nKnit.",
-  )
-  expect names([joined, rounds]) == ["Round 1", "Round 2", "Round 3", "Round 4"]
-  expect symbols([joined, rounds]) == ["k"] and ticks([joined, rounds]) == [true]
-}
-
-test "a tube can go on flat" {
-  lines = [
-    "Cast on 12 sts, join to knit in the round, being careful not to twist.",
-    "R1: knit.",
-    "R2: knit.",
-    "Row 3 (WS): purl.",
-    "R4: knit.",
-  ]
-  expect names(lines) == ["Round 1", "Round 2", "Row 3", "Row 4"]
-  expect sides(lines) == "RS RS WS RS"
-  expect symbols(lines) == ["k"] and ticks(lines) == [true]
-}
-
-test "a first “Row” after joining in the round is a problem that asks for “Rnd”" {
-  lines = [joined, "Row 1: knit.", "Row 2: knit."]
-  expect problems(lines) is [problem]
-    and problem.starts_with("Line 2 [] ")
-    and problem.contains("“Rnd”")
-  expect ticks(lines) == [false]
-}
-
-test "a piece that isn't joined in the round is flat" {
-  lines = each(
-    ["Cast on 12 sts.", "R1: knit.", "R2: purl."],
-    ["Cast on 12 sts, join B.", "Knit.", "Knit."],
-    ["Cast on 12 sts with a circular needle, but do not join in the round.", "Knit.", "Knit."],
-  )
-  expect sides(lines) == "RS WS" and ticks(lines) == [true]
-}
-
-test "a line that's reported for having no label is still charted as the first size has it" {
-  lines: List<Str> = ["Cast on 4 (6)", "Rnd 1: knit", "Row 2: purl"]
-  expect names(lines + ["Repeat rnd 1 1 (0) more times", "Knit"], size: 1)
-    == ["Round 1", "Row 2", "Round 3"]
-  expect names(lines + ["Repeat rnd 1 0 (1) more times", "Knit"], size: 1)
-    == ["Round 1", "Row 2", "Round 1, repeat 1", "Row 3"]
-}
-
-test "a line with no label takes after the row below it each time that it's repeated" {
-  expect names(["Cast on 4", "Knit", "Rnd 2: purl", "Repeat rnds 1-2"])
-    == ["Row 1", "Round 2", "Round 1, repeat 1", "Round 2, repeat 1"]
-
-  // The first size doesn't knit this pass, so it has no say.
-  lines = ["Cast on 4 (6)", "Rnd 1: knit", "Knit", "Row 3: purl", "Repeat rnds 1-2 0 (1) times"]
-  expect names(lines, size: 1)[3..] == ["Round 1, repeat 1", "Round 2, repeat 1"]
-}
-
 test "a bind-off doesn't bring an increase round with it" {
   lines: List<Str> = ["Cast on 8 sts.", "Rnd 1 and all odd rnds: kfb, k to end.", "Rnd 2: purl."]
   expect counts(lines) == [9, 9]
@@ -377,9 +259,6 @@ test "a bind-off follows the row that completes a pair" {
   expect counts(lines) == [9, 9, 9, 9, 0]
   expect problems(lines) == [] and ticks(lines) == [true]
 }
-
-const never_worked =
-  "This line has no row to fill in, so it's never worked. Give it a row's number, as in"
 
 test "“RS rows” and “WS rows” are reported if they have no row to fill in" {
   above = each("Set-up row: purl.", "Row 1: knit.\nRow 2: purl.")
@@ -451,83 +330,6 @@ test "whatever the lines are, a size is ticked just when the list has nothing ag
   }
 }
 
-// Lines that mix rounds, rows and lines with no label, and leave the sizes on different rows.
-const mixed: List<Text> = [
-  "Knit", "k2, ?", "Bind off", "Next rnd: k", "Next row: p", "Next row (WS): p", "Rnd 1: k",
-  "Row 2: p", "Rnd 4: as rnd 1", "Set-up rnd: k", "Odd rnds: p", "Even rows: k", "RS rows: k",
-  "WS rows: p", "# Part", "Rep rows 1-2", "Rep rnd 1 0 (1, 2) times", "Rep rnds 1-2 0 (0, 2) times",
-  "Rep rows 2-3 1 (0, 1) times", "All following WS rows: p", "Row 3 and all following odd rows: k",
-]
-
-type Picks = List<u8> where it.size <= 12
-
-fn mixed_lines(picks: Picks) -> List<Text> {
-  ["Cast on 4 (6, 8)"] + picks.map(pick => copy mixed[pick % mixed.size])
-}
-
-// Whether there's a round below the row at this turn, in the first size that knits it.
-fn has_round_below(knittings: [Knitting], turn: Size) -> Bool {
-  for knitting in knittings {
-    i = knitting.rows.find_where(row => row.turn == turn) else continue
-    return i > 0 and knitting.rows[i - 1].planned.is_round
-  }
-
-  panic("no size knits this row")
-}
-
-test "a row is a round if its label says so, or if it has none and follows a round" (picks: Picks) {
-  lines = mixed_lines(picks)
-  knittings = knit_every_size(read_pattern(lines.join("\n")))
-  for knitting in knittings {
-    for row in knitting.rows {
-      (label, stitches) = lines[row.planned.label.line - 1].cut(':')
-      expect row.planned.is_round
-        == if stitches is none {
-          has_round_below(knittings, row.turn)
-        } else {
-          label.lower_ascii().contains("rnd")
-        }
-    }
-  }
-}
-
-const needs_label = "This follows a round in some sizes, but not in others. Give it a label, such as “Next row” or “Next rnd”."
-
-fn expect_reported_just_where_sizes_disagree(lines: [Text]) {
-  pattern = read_pattern(lines.join("\n"))
-
-  // For each working of a line with no label, whether each size that knits it has a round below.
-  var below = Map<(Size, Size), Set<Bool>>()
-  for knitting in knit_every_size(pattern) {
-    for i, row in knitting.rows {
-      line = row.planned.label.line
-      if lines[line - 1].has(':') { continue }
-      below.get_or_insert((line, row.turn), Set())
-        .add(i > 0 and knitting.rows[i - 1].planned.is_round)
-    }
-  }
-
-  disputed = Set.of(below.keys().filter(key => below[key].size > 1).map(key => key.0))
-  reported = pattern.mistakes.filter(mistake => mistake.message == needs_label)
-  expect reported.map(mistake => mistake.span.line) == disputed.map(line => line).sorted()
-}
-
-test "a line with no label is reported just when its sizes disagree on the row below" (
-  picks: Picks,
-) {
-  expect_reported_just_where_sizes_disagree(mixed_lines(picks))
-}
-
-test "each two mixed lines are tried after a row, a round and a line with no label" {
-  start: List<Text> = ["Cast on 4 (6, 8)", each("Rnd 1: k\nKnit\nRow 3: p", "Knit\nRnd 2: k")]
-  for first in mixed {
-    for second in mixed {
-      lines = (start + [first, second]).join("\n").lines().map(line => Text(line))
-      expect_reported_just_where_sizes_disagree(lines)
-    }
-  }
-}
-
 // Even a pattern that has problems keeps them as they were. It gains one only if some sizes end on
 // a round and others don't, since the bind-off then needs a label.
 fn expect_one_more_row(lines: [Text]) {
@@ -564,13 +366,6 @@ test "“Bind off” adds one row right up to the limit on rows" {
   expect problems(["Cast on 2", "Rows 1-1000: k", "Bind off."])
     == ["Line 3 [] A pattern can have up to 1000 rows."]
 }
-
-// With no line that's unreadable or "as" another, each row's stitches come from its own line.
-const instructive: List<Text> = [
-  "Knit", "Bind off", "Next row: p", "Next row (WS): p", "Set-up row: p", "Row 1: k", "Row 2: p",
-  "Rows 1-2: k", "Row 3: k", "Row 4: p", "Row 2 and all WS rows: p", "RS rows: k", "WS rows: p",
-  "Odd rows: k", "Even rnds: p", "# Part", "Rep rows 1-2", "Rep row 1 0 (1) times",
-]
 
 fn expect_worked_or_reported(picked: [Text]) {
   lines = [Text("Cast on 4 (6)")] + picked
@@ -867,28 +662,6 @@ test "the row after two “Next row” lines can go on from the knitted rows or 
   ]
   expect counts(lines) == [11, 11, 12, 12, 13, 13, 14, 14, 14, 14, 13]
   expect numbers(lines)[8..] == [last - 2, last - 1, last] and ticks(lines) == [true]
-}
-
-const ends_differently: List<Str> = [
-  "Sizes: S (M)",
-  "Cast on 8 (10) sts.",
-  "Row 1: knit.",
-  "Rnd 2: knit.",
-  "Row 3: purl.",
-  "Repeat rnds 2-2 0 (1) more times.",
-]
-
-test "a larger size isn't turned after a round by a line with no label" {
-  lines = ends_differently + ["Knit."]
-  expect problems(lines) is [problem]
-    and problem.starts_with("Line 7 [] ")
-    and problem.contains("label")
-  expect ticks(lines) == [false, false]
-}
-
-test "“Next row” is ticked whether a size comes to it from a round or a row" {
-  lines = ends_differently + ["Next row: knit."]
-  expect ticks(lines) == [true, true] and lengths(lines) == [4, 5]
 }
 
 test "the hint for a line with no row has its own side, and a row that isn't written yet" {

@@ -159,6 +159,29 @@ test "“until” needs its rows and a cast-on, as a number of times does" {
   expect problems(["Row 1: kfb, k", until, "CO 4"]).size == 1
 }
 
+test "“until” meets a marker from the same end in every round, and from each end in turn in rows" {
+  rows: List<Str> = ["R1: k2, pm, k to end.", "R2: kfb to m, sm, k to end."]
+  tube = ["Cast on 8 sts and join in the round."] + rows + ["Repeat rnd 2 until there are 22 sts."]
+  expect ticks(tube) == [true] and counts(tube) == [8, 10, 14, 22]
+  expect between(tube).last() == "16 | 6"
+
+  flat = ["Cast on 8 sts."] + rows + ["Repeat row 2 until there are 28 sts."]
+  expect ticks(flat) == [true] and counts(flat) == [8, 14, 16, 28]
+  expect between(flat).last() == "4 | 24"
+}
+
+test "markers are counted from the side that a set-up row turns out to be on" {
+  lines: List<Str> = [
+    "CO 9",
+    "Set-up row: k2, pm, k",
+    "Rep row 0 until there are 9 sts",
+    "Row 1 (RS): k",
+    "Rnd 2: *kfb; rep from * to m, k",
+    "Rep rnd 2 until there are 30 sts",
+  ]
+  expect counts(lines) == [9, 9, 16, 30] and ticks(lines) == [true]
+}
+
 test "“until” can go right up to the limit on rows, and is reported past it" {
   set_time_limit(120s)
   lines: List<Str> = ["CO 1", "Row 1: kfb, k to end", "Row 2: p"]
@@ -253,16 +276,4 @@ test "whatever its number is, a size isn't ticked unless it has it" (stage: Stag
   for size, is_ticked in ticks(lines) {
     if is_ticked { expect counts(lines, size: size).last() == goals[size] }
   }
-}
-
-test "markers are counted from the side that a set-up row turns out to be on" {
-  lines: List<Str> = [
-    "CO 9",
-    "Set-up row: k2, pm, k",
-    "Rep row 0 until there are 9 sts",
-    "Row 1 (RS): k",
-    "Rnd 2: *kfb; rep from * to m, k",
-    "Rep rnd 2 until there are 30 sts",
-  ]
-  expect counts(lines) == [9, 9, 16, 30] and ticks(lines) == [true]
 }
