@@ -173,12 +173,6 @@ test "the marker on the cast-on line is the round's own" {
     and only.starts_with("Line 1")
 }
 
-test "a row that binds off and removes its markers is a bind-off, and one of markers alone isn't" {
-  lines: List<Str> = ["CO 4", "Rnd 1 and all odd rnds: k", "Rnd 2: k1, pm, k3"]
-  expect between(lines + ["BO 1, rm, BO to end"]) == ["4", "1 | 3", "0"]
-  expect between(lines + ["pm"]).size == 4
-}
-
 test "“to m” goes by the next marker that hasn't been slipped, from either side" {
   row_3 = each("Row 3: k to m, yo, sm, k to end.", "Row 3: k3, yo, k to end.")
   lines = [

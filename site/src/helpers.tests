@@ -1,7 +1,7 @@
 // What the tests read off a pattern, which they give as a list of lines.
 import ./chart
 import ./knitting { Knitting, knit }
-import ./pattern { read_pattern }
+import ./pattern { Pattern, read_pattern }
 import ./review { adds_up, knit_every_size, problems_in }
 
 // A small number for a generated pattern.
@@ -72,4 +72,22 @@ pub fn blamed(lines: [Str]) -> List<Text> {
 // The label that each problem offers.
 pub fn hints(lines: [Str]) -> List<Text> {
   problems(lines).map(problem => "{(problem.cut_text("“").1 else "").cut_text("”").0}")
+}
+
+pub fn with_cast_on(rows: [Str]) -> Pattern {
+  read_pattern("Cast on 4 (6) sts\n" + rows.join("\n"))
+}
+
+// Each row's number, and the line of `rows` that its stitches are on, as in "3@1". A line that's
+// reported as never worked comes last, as in "-@2".
+pub fn order_of(rows: [Str], size: Size = 0) -> Text {
+  pattern = with_cast_on(rows)
+  for mistake in pattern.mistakes {
+    if not mistake.message.contains("never worked") { return mistake.message }
+  }
+
+  worked = pattern.rows
+    .filter(planned => planned.is_in(size))
+    .map(planned => "{planned.number}@{(planned.row?.parts[0].span.line else 0) - 1}")
+  (worked + pattern.mistakes.map(mistake => "-@{mistake.span.line - 1}")).join(" ")
 }

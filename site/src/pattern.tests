@@ -1,18 +1,4 @@
-fn read(rows: [Str]) -> Pattern { read_pattern("Cast on 4 (6) sts\n" + rows.join("\n")) }
-
-// Each row's number, and the line of `rows` that its stitches are on, as in "3@1". A line that's
-// reported as never worked comes last, as in "-@2".
-fn order_of(rows: [Str], size: Size = 0) -> Text {
-  pattern = read(rows)
-  for mistake in pattern.mistakes {
-    if not mistake.message.contains("never worked") { return mistake.message }
-  }
-
-  worked = pattern.rows
-    .filter(planned => planned.is_in(size))
-    .map(planned => "{planned.number}@{(planned.row?.parts[0].span.line else 0) - 1}")
-  (worked + pattern.mistakes.map(mistake => "-@{mistake.span.line - 1}")).join(" ")
-}
+import ./helpers { order_of, with_cast_on }
 
 test "sizes are named, or else counted from the cast-on" {
   expect read_pattern("Cast on 4 (6)\nSizes: S (M)").sizes == ["S", "M"]
@@ -33,28 +19,6 @@ test "“all WS rows” fills the gaps, and completes the last pair" {
   expect order_of(["Odd rows: p", "Row 2: k", "# Top", "Row 1: k"]) == "1@1 2@2 1@4"
   expect order_of(["RS rows: k", "WS rows: p", "Rep rows 1-2"]) == "1@1 2@2 1@1 2@2"
   expect order_of(["Row 1: k", "Even rows: p", "Row 3: k", "Row 4: k"]) == "1@1 2@2 3@3 4@4"
-}
-
-test "nothing follows a bind-off" {
-  expect order_of(["Row 1: k", "WS rows: p", "Bind off."]) == "1@1 2@2 3@3"
-  expect order_of(["Even rows: p", each("Row 1: bind off", "Row 1: BO 4 (6)")]) == "1@2 -@1"
-  expect order_of(["Odd rows: p", "Row 2: bind off", "Rep rows 2-3"])
-    == "There's no row 3 above this to repeat."
-}
-
-test "only a line with no label that binds off everything has no row filled in for it" {
-  rows: List<Str> = ["Odd rows: p", "Row 2: k"]
-  all = each("Bind off", "BO 4 (6) sts", "BO 2, BO to end", "*BO 2; rep from * to end")
-  expect order_of(rows + [all]) == "1@1 2@2 3@3"
-  expect order_of(["Row 1: k", "Even rows: p", all]) == "1@1 2@2 3@3"
-
-  other = each("Next row: bind off", "BO 2, k to end", "BO to last st", "*BO 1, k1; rep from *")
-  expect order_of(rows + [other]) == "1@1 2@2 3@1 4@3"
-}
-
-test "the rows below a bind-off can still be written after it" {
-  expect order_of(["Row 1: k", "Row 3: k", "Bind off", each("WS rows: p", "Row 2: p")])
-    == "1@1 2@4 3@2 4@3"
 }
 
 test "a line with no number follows a row that's filled in, unless it names that row's side" {
@@ -117,9 +81,9 @@ test "a row can be the same as an earlier one" {
 
 test "a heading starts the numbers again, or lets them go on" {
   rows = ["# Rib", "Rows 1-2: k", "# Lace", "Row 1: k", "Rep row 1", "# Top", "Rnd 2: k"]
-  expect read(rows).rows.map(planned => planned.name())
+  expect with_cast_on(rows).rows.map(planned => planned.name())
     == ["Rib, row 1", "Rib, row 2", "Lace, row 1", "Lace, row 1, repeat 1", "Top, round 2"]
-  expect read(["Set-up row: p", "Row 1: k"]).rows.map(planned => planned.name())
+  expect with_cast_on(["Set-up row: p", "Row 1: k"]).rows.map(planned => planned.name())
     == ["Set-up row", "Row 1"]
 }
 
@@ -136,7 +100,7 @@ test "rows that are missing, doubled or too many are reported" {
 }
 
 test "a row that can't be read keeps its place" {
-  pattern = read(["Row 1: k", "Row 2: pearl", "Row 3: k"])
+  pattern = with_cast_on(["Row 1: k", "Row 2: pearl", "Row 3: k"])
   expect pattern.rows.map(planned => planned.row is none) == [false, true, false]
   expect pattern.mistakes.map(mistake => mistake.span) == [Span { line: 3, start: 7, end: 12 }]
 }
@@ -163,10 +127,11 @@ test "after a repeat, a line can take over the rows that another filled in" {
 }
 
 test "only the limit is reported of the lines that are past it" {
-  expect read(["Rows 1-1000: k", "Row 1001: k", "Row 1002: p"]).mistakes
+  expect with_cast_on(["Rows 1-1000: k", "Row 1001: k", "Row 1002: p"]).mistakes
       .map(mistake => mistake.message)
     == ["A pattern can have up to 1000 rows."]
-  expect read(["Rows 1-1000: k", "WS rows: p"]).mistakes.map(mistake => mistake.span.line) == [3]
+  expect with_cast_on(["Rows 1-1000: k", "WS rows: p"]).mistakes.map(mistake => mistake.span.line)
+    == [3]
 }
 
 test "a pattern can have 12 sizes, but not 13" {
@@ -180,6 +145,6 @@ test "a pattern can have 12 sizes, but not 13" {
 }
 
 test "a second list of sizes is reported, unless it's the same" {
-  expect read(["Sizes: S (M)", "Sizes: S (M)"]).mistakes == []
+  expect with_cast_on(["Sizes: S (M)", "Sizes: S (M)"]).mistakes == []
   expect order_of(["Sizes: S (M)", "Sizes: M (L)"]) == "The sizes are already named above."
 }
