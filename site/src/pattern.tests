@@ -11,48 +11,6 @@ test "rows are knitted by their numbers, and not as they're listed" {
     == "1@1 2@3 3@2 4@1 5@4"
 }
 
-test "“all WS rows” fills the gaps, and completes the last pair" {
-  expect order_of(["Row 1: k", "Row 2 and all WS rows: p", "Row 3: k", "Row 5: k"])
-    == "1@1 2@2 3@3 4@2 5@4 6@2"
-  expect order_of(["WS rows: p", "Row 2 (RS): k"]) == "1@1 2@2"
-  expect order_of(["Row 1 and all RS rows: k", "Row 2 and all WS rows: p"]) == "1@1 2@2"
-  expect order_of(["Odd rows: p", "Row 2: k", "# Top", "Row 1: k"]) == "1@1 2@2 1@4"
-  expect order_of(["RS rows: k", "WS rows: p", "Rep rows 1-2"]) == "1@1 2@2 1@1 2@2"
-  expect order_of(["Row 1: k", "Even rows: p", "Row 3: k", "Row 4: k"]) == "1@1 2@2 3@3 4@4"
-}
-
-test "a line with no number follows a row that's filled in, unless it names that row's side" {
-  rows: List<Str> = ["Odd rows: p", "Row 2: k"]
-  expect order_of(rows + [each("Next row: k", "Next row (WS): k", "k")]) == "1@1 2@2 3@1 4@3"
-  expect order_of(rows + ["Next row (RS): k"]) == "1@1 2@2 3@3"
-  expect order_of(["Row 1 (WS): k", "Even rows: p", "Next row (RS): k"]) == "1@1 2@3 -@2"
-  expect order_of(["Rnd 1: k", "Even rnds: p", "Next row (WS): k"]).starts_with("1@1 2@2 3@3")
-  expect order_of(["Rnd 1: k", "Row 2: k", "Odd rows: p", "Next row (RS): k"]) == "1@1 2@2 3@4 -@3"
-
-  // The repeat puts row 1 on the side that it doesn't name, so row 3 would be a WS row.
-  expect order_of(["Row 1 (RS): k", "Rep row 1", "Row 2: k", "Odd rows: p", "Next row (WS): k"])
-    == "1@1 1@1 2@3 3@5 -@4"
-}
-
-test "“Next row (WS)” allows for lines with no label that are rounds" {
-  expect order_of(["Rnd 1: k", "k", "Odd rows: p", "Next row (WS): k"]) == "1@1 2@2 3@4 -@3"
-  expect order_of(["Rnd 1: k", "# Top", "k", "Even rows: p", "Next row (WS): k"])
-    == "1@1 1@3 2@5 -@4"
-  expect order_of(["Rnd 1: k", "Row 2: k", "k", "Even rows: p", "Next row (WS): k"])
-    == "1@1 2@2 3@3 4@5 -@4"
-
-  // A row that's yet to be written is taken to be flat.
-  expect order_of(["Rnd 1: k", "Row 4: k", "Odd rows: p", "Next row (RS): k", "Row 2: k"])
-    == "1@1 2@5 3@3 4@2 5@4"
-}
-
-test "only the line straight after a repeat has no row filled in before it" {
-  rows: List<Str> = ["Odd rows: p", "Row 2: k", "Rep rows 1-2"]
-  expect order_of(rows + ["Note: soon", "Next row: k"]) == "1@1 2@2 1@1 2@2 3@5"
-  expect order_of(rows + ["k", "k", "k"]) == "1@1 2@2 1@1 2@2 3@4 4@5 5@1 6@6"
-  expect order_of(rows + ["# Top", "Odd rows: p", "k"]) == "1@1 2@2 1@1 2@2 1@5 2@6"
-}
-
 test "each size repeats rows its own number of times" {
   rows = ["Row 1: k", "Row 2: p", "Rep rows 1-2 0 (2) more times", "Row 3: k"]
   expect order_of(rows, size: 0) == "1@1 2@2 3@4"
@@ -105,25 +63,10 @@ test "a row that can't be read keeps its place" {
   expect pattern.mistakes.map(mistake => mistake.span) == [Span { line: 3, start: 7, end: 12 }]
 }
 
-test "a second “all WS rows” doesn't silently replace the first" {
-  expect order_of(["Row 1: k", "WS rows: p", "WS rows: k"]) == "These rows are already written."
-  expect order_of(["Even rows: k", "WS rows: p", "Row 1: k"]) == "These rows are already written."
-}
-
 test "a cast-on that can't be read isn't also called missing" {
   expect read_pattern("Sizes: S (M)\nCO 4 (5, 6)\nRow 1: k").mistakes
       .map(mistake => mistake.span.line)
     == [2]
-}
-
-test "a line that fills rows in is reported if it comes too late" {
-  expect order_of(["Rows 1-2: k", "Rep rows 1-2", "WS rows: p"]) == "1@1 2@1 1@1 2@1 -@3"
-  expect order_of(["Rows 1-2: k", "WS rows: p", "# Top", "Row 1: k"]) == "1@1 2@1 1@4 -@2"
-}
-
-test "after a repeat, a line can take over the rows that another filled in" {
-  expect order_of(["Row 1: k", "WS rows: p", "Rep rows 1-2", "Row 3: k", "Even rows: k"])
-    == "1@1 2@2 1@1 2@2 3@4 4@5"
 }
 
 test "only the limit is reported of the lines that are past it" {

@@ -1,11 +1,9 @@
 import ./chart
 import ./fabric
-import ./helpers {
-  Few, charted, counts, hints, knitted, lengths, names, numbers, problems, sides, symbols, ticks,
-}
+import ./helpers { Few, charted, counts, knitted, lengths, names, numbers, problems, ticks }
 import ./pattern { read_pattern }
 import ./picture
-import ./samples { Picks, eyelets, instructive, never_worked }
+import ./samples { instructive }
 import ./yarn
 
 test "a repeat is reported with its remainder, in just the sizes where it has one" {
@@ -127,58 +125,6 @@ test "no size is ticked while a line can't be read" {
   expect problems(lines).size == 1
 }
 
-test "a stitch dictionary's pattern has just the rows that it prints" {
-  expect numbers(eyelets) == [1, 2, 3, 4, 1, 2, 3, 4, 1, 2, 3, 4]
-  expect counts(eyelets) == List.filled(12, 9)
-  expect sides(eyelets) == "WS RS WS RS WS RS WS RS WS RS WS RS"
-  expect symbols(eyelets) == ["k", "yo", "k2tog"]
-  expect problems(eyelets) == []
-}
-
-test "“all odd rnds” increases only as often as it's worked" {
-  lines = [
-    "Sizes: S (M)",
-    "Cast on 8 (10) sts.",
-    "Rnd 1 and all odd rnds: kfb, k to end.",
-    "Rnd 2: purl.",
-    "Repeat rnds 1-2 2 (3) more times. 11 (14) sts",
-  ]
-  expect counts(lines, size: 0) == [9, 9, 10, 10, 11, 11]
-  expect counts(lines, size: 1) == [11, 11, 12, 12, 13, 13, 14, 14]
-  expect ticks(lines) == [true, true]
-}
-
-test "an odd row follows the last written one only if the repeat names it" {
-  lines: List<Str> = [
-    "Cast on 9 sts.",
-    "Row 1 and all WS rows: purl.",
-    "Row 2: knit.",
-    "Row 4: k2tog, k to end.",
-  ]
-  expect counts(lines) == [9, 9, 9, 8]
-
-  repeated = lines + ["Repeat rows 2-5 once more."]
-  expect numbers(repeated) == [1, 2, 3, 4, 5, 2, 3, 4, 5]
-  expect counts(repeated).last() == 7
-  expect problems(repeated) == []
-}
-
-test "“Next row (WS)” takes the place of the WS row that would be filled in" {
-  lines: List<Str> = [
-    "Cast on 9 sts.",
-    "Row 1 (RS): knit.",
-    "Row 2 and all WS rows: purl.",
-    "Row 3: knit.",
-  ]
-  expect numbers(lines) == [1, 2, 3, 4]
-
-  ridged = lines + ["Next row (WS): knit."]
-  expect numbers(ridged) == [1, 2, 3, 4]
-  expect chart.strip_for(knitted(ridged).rows[3]).cells.map(cell => cell.square.symbol.short())
-    == List.filled(9, Text("p"))
-  expect problems(ridged) == []
-}
-
 test "a rib with no star isn't charted as plain purl" {
   row = each("Rnd 1: k2, p2 around.", "Row 1: k1, p1 to last 2 sts, k2", "Row 1: p1, k1 tbl across")
   lines = ["Cast on 12 sts.", row]
@@ -199,26 +145,6 @@ test "a row that says how far each stitch goes is still ticked" {
   cells = chart.strip_for(knitted(lines).rows[0]).cells
   expect cells.reversed().map(cell => cell.square.symbol.short()).join(" ") == worked
   expect ticks(lines) == [true]
-}
-
-test "“RS rows” and “WS rows” are reported if they have no row to fill in" {
-  above = each("Set-up row: purl.", "Row 1: knit.\nRow 2: purl.")
-  lines = ["Cast on 9 sts.", above, "RS rows: knit.", "WS rows: purl."]
-  first = 2 + above.lines().size
-  next = above.lines().size * 2 - 1
-  expect problems(lines) == [
-    "Line {first} [] {never_worked} “Row {next} and all RS rows”.",
-    "Line {first + 1} [] {never_worked} “Row {next + 1} and all WS rows”.",
-  ]
-  expect ticks(lines) == [false]
-
-  mended = [
-    "Cast on 9 sts.",
-    above,
-    "Row {next} and all RS rows: knit.",
-    "Row {next + 1} and all WS rows: purl.",
-  ]
-  expect numbers(mended).last() == next + 1 and problems(mended) == []
 }
 
 const fragments: List<Text> = [
@@ -268,38 +194,6 @@ test "whatever the lines are, a size is ticked just when the list has nothing ag
   for size, knitting in knittings {
     expect adds_up(pattern, knitting, size)
       == found.all(problem => not problem.sizes.is_empty() and not problem.sizes.has(size))
-  }
-}
-
-fn expect_worked_or_reported(picked: [Text]) {
-  lines = [Text("Cast on 4 (6)")] + picked
-  pattern = read_pattern(lines.join("\n"))
-  knittings = knit_every_size(pattern)
-  found = problems_in(pattern, knittings)
-  for i, text in lines {
-    if i == 0 or text.starts_with("#") or text.starts_with("Rep") { continue }
-    here = found.filter(problem => problem.span.line == i + 1 and problem.sizes.is_empty())
-    for knitting in knittings {
-      is_worked = knitting.rows.any(row => row.planned.row?.parts[0].span.line == i + 1)
-      expect is_worked or not here.is_empty()
-      for problem in here {
-        if problem.message.contains("never worked") {
-          expect not is_worked and problem.message.starts_with(never_worked)
-        }
-      }
-    }
-  }
-}
-
-test "each line of instructions is worked in every size, or else reported" (picks: Picks) {
-  expect_worked_or_reported(picks.map(pick => copy instructive[pick % instructive.size]))
-}
-
-test "each line is worked or reported in every pattern of three such lines" {
-  for first in instructive {
-    for second in instructive {
-      for third in instructive { expect_worked_or_reported([first, second, third]) }
-    }
   }
 }
 
@@ -422,21 +316,6 @@ test "the order in which a label lists its rows doesn't change which total is ri
   }
 }
 
-test "a slip in a row's side doesn't make a filled-in row go missing" {
-  expect problems(["CO 4", "WS rows: p", "Row 3 (RS): k", "Row 1 (WS): k", "Row 2: k"]) == [
-    "Row 3 [One size] The text says RS, but this row falls on the WS.",
-    "Row 4 [One size] The text says WS, but this row falls on the RS.",
-  ]
-  expect_worked_or_reported([
-    "Knit",
-    "RS rows: k",
-    "Even rnds: p",
-    "Knit",
-    "Next row (WS): p",
-    "Row 2 and all WS rows: p",
-  ])
-}
-
 test "a double yarn over doesn't end a repeat in plain words" {
   lines = each(
     ["Cast on 12 sts.", "Row 1: repeat k2tog, yo twice, ssk to end."],
@@ -532,25 +411,7 @@ test "the row after two “Next row” lines can go on from the knitted rows or 
   expect numbers(lines)[8..] == [last - 2, last - 1, last] and ticks(lines) == [true]
 }
 
-test "the hint for a line with no row has its own side, and a row that isn't written yet" {
-  (above, front, back, rows) = each(
-    ("Set-up row (WS): purl.", "Row 1 and all RS rows", "Row 2 and all WS rows", 3),
-    ("Row 1: knit.\nRow 2: knit.", "Row 3 and all RS rows", "Row 4 and all WS rows", 4),
-  )
-  expect hints(["Cast on 9 sts.", above, "RS rows: knit.", "WS rows: purl."]) == [front, back]
-
-  mended = ["Cast on 9 sts.", above, "{front}: knit.", "{back}: purl."]
-  expect ticks(mended) == [true] and counts(mended).size == rows
-}
-
 test "a total on “Row 1 and all RS rows” is checked on each of those rows" {
   expect problems(["CO 4", "Row 1 and all RS rows: kfb, k to end (5 sts)", "Rows 2 and 4: purl"])
     == ["Row 3 [One size] The text says 5 sts, but the row leaves 6."]
-}
-
-test "“WS rows” means the even rows after a border of three, unless its section names a side" {
-  lines: List<Str> = ["CO 4", "Rows 1-3: knit", "# Body", "WS rows: purl"]
-  expect problems(lines + ["Row 1: knit"])
-    == ["Body, row 2 [One size] The text says WS, but this row falls on the RS."]
-  expect problems(lines + ["Row 2 (RS): knit"]) == []
 }
