@@ -7,6 +7,9 @@ import ./review { adds_up, knit_every_size, problems_in }
 // A small number for a generated pattern.
 pub type Few = Int where 0 <= it <= 3
 
+// A number for each of the pattern's three sizes.
+pub data BySize { small: Few, medium: Few, large: Few }
+
 pub fn knitted(lines: [Str], size: Size = 0) -> Knitting {
   pattern = read_pattern(lines.join("\n"))
   knit(pattern.rows, pattern.cast_on?.at(size) else 0, size)

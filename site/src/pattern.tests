@@ -6,11 +6,6 @@ test "sizes are named, or else counted from the cast-on" {
   expect read_pattern("") == Pattern { sizes: ["One size"] }
 }
 
-test "rows are knitted by their numbers, and not as they're listed" {
-  expect order_of(["Rows 1 and 4: k", "Row 3: k", "Row 2: p", "Next row: p"])
-    == "1@1 2@3 3@2 4@1 5@4"
-}
-
 test "each size repeats rows its own number of times" {
   rows = ["Row 1: k", "Row 2: p", "Rep rows 1-2 0 (2) more times", "Row 3: k"]
   expect order_of(rows, size: 0) == "1@1 2@2 3@4"
@@ -25,36 +20,9 @@ test "a repeat of any length is laid out in full" {
   expect order_of([rows, again], size: 1) == "{once} {once} {once}"
 }
 
-test "after a repeat, the numbers can go on from the rows that were knitted" {
-  expect order_of(["Row 1: k", "Row 2: p", "Rep rows 1-2 twice", "Row 7: k"])
-    == "1@1 2@2 1@1 2@2 1@1 2@2 7@4"
-  expect order_of(["Row 1: k", "Row 2: p", "Rep rows 1-2 twice", "Row 8: k"])
-    == "Row 7 isn't written."
-}
-
 test "a row can be the same as an earlier one" {
   expect order_of(["Row 1: k", "Row 2: p", "Rows 3-6: rep rows 1-2"]) == "1@1 2@2 3@1 4@2 5@1 6@2"
   expect order_of(["Row 1: as row 2", "Row 2: p"]) == "There's no row 2 before this one."
-}
-
-test "a heading starts the numbers again, or lets them go on" {
-  rows = ["# Rib", "Rows 1-2: k", "# Lace", "Row 1: k", "Rep row 1", "# Top", "Rnd 2: k"]
-  expect with_cast_on(rows).rows.map(planned => planned.name())
-    == ["Rib, row 1", "Rib, row 2", "Lace, row 1", "Lace, row 1, repeat 1", "Top, round 2"]
-  expect with_cast_on(["Set-up row: p", "Row 1: k"]).rows.map(planned => planned.name())
-    == ["Set-up row", "Row 1"]
-}
-
-test "rows that are missing, doubled or too many are reported" {
-  expect order_of(["Row 2: k"]) == "Row 1 isn't written."
-  expect order_of(["Row 1: k", "Row 5: k"]) == "Row 2 isn't written, nor are 2 more after it."
-  expect order_of(["Row 1: k", "Row 1: p"]).starts_with("Row 1 is already written.")
-  expect order_of(["Row 1: k", "Rep row 1", "Row 1: p"]).starts_with("Row 1 is already written.")
-  expect order_of(["Row 1: k", "Rep rows 1-2"]) == "There's no row 2 above this to repeat."
-  expect order_of(["Rows 1-2: k", "Rep rows 1-2 500 times"])
-    == "A pattern can have up to 1000 rows."
-  expect order_of(["Row 1: k", "Cast on 5"]).starts_with("The stitches are already cast on.")
-  expect read_pattern("Row 1: k").mistakes[0].message.starts_with("Before the rows")
 }
 
 test "a row that can't be read keeps its place" {

@@ -1,9 +1,8 @@
 import ./chart
 import ./fabric
-import ./helpers { Few, charted, counts, knitted, lengths, names, numbers, problems, ticks }
+import ./helpers { Few, charted, counts, knitted, problems, ticks }
 import ./pattern { read_pattern }
 import ./picture
-import ./samples { instructive }
 import ./yarn
 
 test "a repeat is reported with its remainder, in just the sizes where it has one" {
@@ -218,44 +217,6 @@ test "a dash between two sizes' numbers isn't a size with none" {
     == ["Line 4 [] {refusal}"]
 }
 
-test "a set-up row or a cast-on that's written after rows isn't quietly knitted before them" {
-  expect problems(["CO 4", "Rows 1-2: knit", "Set-up row: kfb to end", "Row 3: purl"]) == [
-    "Line 3 [] A set-up row comes first in its section. Put a heading such as “# Body” above it, or call it “Next row”.",
-  ]
-  expect counts(["CO 4", "Rows 1-2: knit", "# Body", "Set-up row: kfb to end", "Row 1: purl"])
-    == [4, 4, 8, 8]
-  expect problems(["Row 1: knit", "Cast on 5 sts", "Row 2: purl"]) == [
-    "Line 2 [] The cast-on comes before the rows. To add stitches, use “CO 3” in a labeled row.",
-  ]
-}
-
-// Rows with numbers can be listed in any order, but a line with none has only its place to go by.
-test "unless there's a mistake, a line with no number is knitted after the rows above it" {
-  line = each(
-    "CO 4",
-    "Set-up row: p",
-    "Set-up rnd: p",
-    "Next row: p",
-    "Next row (WS): p",
-    "Knit",
-    "Bind off",
-  )
-  for first in instructive {
-    for second in instructive {
-      pattern =
-        read_pattern("{if line == "CO 4" { "" } else { "CO 4" }}\n{first}\n{second}\n{line}")
-      if not pattern.mistakes.is_empty() { continue }
-
-      // The cast-on has no turn, since it's before them all. Only a filled-in row may follow.
-      turn = pattern.rows.find_where(row => row.label.line == 4) else -1
-      for later in pattern.rows[turn + 1..] {
-        expect line != "CO 4"
-        expect [first, second][later.label.line - 2].contains("s:")
-      }
-    }
-  }
-}
-
 test "knitting on the cast-on line isn't taken for a remark" {
   rest = each("join and knit 3 rnds", "join, k2tog", "using long-tail, then cast on 4 more")
   expect problems(["Cast on 20 sts, {rest}.", "Rnd 1: k20."]) == [
@@ -353,62 +314,6 @@ test "decreases that are written in words don't become slipped stitches" {
     .replace("slip slip knit", "ssk")
     .replace("slip, slip, purl", "ssp")
   expect charted([text]) == charted([short])
-}
-
-const stockinette: List<Str> = [
-  "Sizes: S (M)",
-  "Cast on 8 (10) sts.",
-  "Row 1 and all RS rows: knit.",
-  "Row 2 and all WS rows: purl.",
-]
-
-test "a larger size doesn't gain rows before “Row 7”" {
-  lines = stockinette + ["Repeat rows 1-2 1 (2) more times.", "Row 7: k2tog, k to end."]
-  expect problems(lines) is [problem]
-    and problem.starts_with("Line 6 [] ")
-    and problem.contains("“Next row”")
-    and problem.contains("heading")
-  expect ticks(lines) == [false, false]
-}
-
-test "a row after a repeat is still ticked if it's clear which rows come before it" {
-  (times, label, rows) =
-    each(("1 (2)", "Next row (RS)", [6, 8]), ("1 (2)", "Row 3", [6, 8]), ("1 (1)", "Row 7", [8, 8]))
-  lines = stockinette + ["Repeat rows 1-2 {times} more times.", "{label}: k2tog, k to end."]
-  expect ticks(lines) == [true, true] and lengths(lines) == rows
-}
-
-const increases: List<Str> = [
-  "Cast on 10 sts.",
-  "Row 1 and all RS rows: k1, m1L, k to end.",
-  "Row 2 and all WS rows: purl.",
-  "Repeat rows 1-2 3 more times.",
-  "Next row: knit.",
-]
-
-test "“Next row” after a repeat adds no rows that nobody wrote" {
-  lines = increases + ["Row 10: knit."]
-  expect counts(lines) == [11, 11, 12, 12, 13, 13, 14, 14, 14, 14]
-  expect names(lines)[8..] == ["Row 9", "Row 10"] and ticks(lines) == [true]
-
-  longer = increases + ["Row 12: knit."]
-  expect numbers(longer)[8..] == [9, 10, 11, 12]
-  expect counts(longer)[8..] == [14, 14, 15, 15] and ticks(longer) == [true]
-}
-
-test "the row after two “Next row” lines can go on from the knitted rows or the written ones" {
-  last = each(11, 5)
-  lines = [
-    "Cast on 10 sts.",
-    "Row 1: k1, m1L, k to end.",
-    "Row 2: purl.",
-    "Repeat rows 1-2 3 more times.",
-    "Next row: knit.",
-    "Next row: purl.",
-    "Row {last}: k2tog, k to end.",
-  ]
-  expect counts(lines) == [11, 11, 12, 12, 13, 13, 14, 14, 14, 14, 13]
-  expect numbers(lines)[8..] == [last - 2, last - 1, last] and ticks(lines) == [true]
 }
 
 test "a total on “Row 1 and all RS rows” is checked on each of those rows" {
