@@ -1,6 +1,7 @@
 // What the tests read off a pattern, which they give as a list of lines.
 import ./chart
 import ./knitting { Knitting, knit }
+import ./lines { Line, read_line }
 import ./pattern { Pattern, read_pattern }
 import ./review { adds_up, knit_every_size, problems_in }
 
@@ -93,4 +94,12 @@ pub fn order_of(rows: [Str], size: Size = 0) -> Text {
     .filter(planned => planned.is_in(size))
     .map(planned => "{planned.number}@{(planned.row?.parts[0].span.line else 0) - 1}")
   (worked + pattern.mistakes.map(mistake => "-@{mistake.span.line - 1}")).join(" ")
+}
+
+// One line, as it's read in a pattern of three sizes.
+pub fn as_line(text: Str) -> Line { read_line(text, 1, 3) }
+
+pub fn refusal_of(text: Str) -> Text {
+  line = as_line(text) catch mistake { return mistake.message }
+  if line is :rows(_, :unreadable(mistake)) { mistake.message } else { "none" }
 }

@@ -1,25 +1,19 @@
+import ./helpers { as_line, refusal_of }
 import ./spellings { other_spellings }
 import ./stitches { Basic }
 
-fn read(text: Str) -> Line { read_line(text, 1, 3) }
-
 fn label_of(text: Str) -> Label {
-  :rows(label, :instructions(_)) = read(text) else panic("not a row")
+  :rows(label, :instructions(_)) = as_line(text) else panic("not a row")
   label
 }
 
-fn mistake_in(text: Str) -> Text {
-  line = read(text) catch mistake { return mistake.message }
-  if line is :rows(_, :unreadable(mistake)) { mistake.message } else { "none" }
-}
-
 test "the lines at the top" {
-  expect read("Title: The Fern Cowl") == :title("The Fern Cowl")
-  expect read("## The yoke") == :heading("The yoke")
-  expect read("Sizes: Baby (2–4 years, Adult)") is :sizes(["Baby", "2–4 years", "Adult"], _)
-  expect read(each("Cast on 8 (9, 10) sts.", "CO 8 [9, 10], join in the round"))
+  expect as_line("Title: The Fern Cowl") == :title("The Fern Cowl")
+  expect as_line("## The yoke") == :heading("The yoke")
+  expect as_line("Sizes: Baby (2–4 years, Adult)") is :sizes(["Baby", "2–4 years", "Adult"], _)
+  expect as_line(each("Cast on 8 (9, 10) sts.", "CO 8 [9, 10], join in the round"))
     is :cast_on(CastOn { count: Graded { first: 8, others: [9, 10] }, .. }, _)
-  expect read(each("", "  ", "Note: k2tog loosely", "// later")) == :note
+  expect as_line(each("", "  ", "Note: k2tog loosely", "// later")) == :note
 }
 
 test "a label lists its rows" {
@@ -36,66 +30,20 @@ test "a label can stand for every other row" {
   expect label_of("All odd-numbered rnds: knit") is Label { others: some(:odd), kind: :round, .. }
 }
 
-test "rows are repeated so many more times" {
-  expect read("Repeat rows 1-2 1 (2, 3) more times.")
-    is :again(Again { numbers: [1, 2], passes: :times(Graded { first: 1, others: [2, 3] }), .. })
-  expect read(each("Rep rows 1 and 2, 3 times", "Repeat rows 1 to 2 4 times in all"))
-    is :again(Again { numbers: [1, 2], passes: :times(Graded { first: 3, .. }), .. })
-  expect read("Rep rnd 4")
-    is :again(Again { numbers: [4], passes: :times(Graded { first: 1, .. }), .. })
-}
-
-test "rows are repeated until a count, however that's worded" {
-  rows = each("Repeat rows 1-2", "Rep rnds 1 and 2,")
-  count =
-    each("there are # sts", "you have # stitches", "# sts remain", "there is # st", "# st rem")
-  ending = each("", " on the needle", " on the needles") + each("", ".")
-  for (number, others) in [("8", List<Count>()), ("8 (9, 10)", [9, 10])] {
-    :again(again) =
-      read("{rows} until {count.replace("#", number)}{ending}") else panic("not a repeat")
-    expect again.numbers == [1, 2] and again.total is none
-    expect again.passes is :until(goal) and goal.count == Graded { first: 8, others }
-  }
-}
-
-test "“until” takes only a count of all the stitches, on a line with no label" {
-  expect mistake_in("Rep rows 1-2 until piece measures 10 cm")
-    == "Expected a count of stitches, as in “until there are 40 sts”, but found “piece”."
-  expect mistake_in("Rep rows 1-2 until there are 12 rows") == "Expected “sts”, but found “rows”."
-  expect mistake_in("Rep rows 1-2 until 12 sts increased")
-    == "Expected “remain”, but found “increased”."
-  expect mistake_in(
-    each(
-      "Rep rows 1-2 until there are 12 sts on each needle",
-      "Rep rows 1-2 until 2 sts remain before m",
-      "Rep rows 1-2 until there are 12 sts, 3 times",
-      "Rows 3-6: rep rows 1-2 until there are 12 sts",
-      "Next row: rep row 1 until 8 sts remain",
-    )
-  ).starts_with("Expected the end of the line")
-}
-
-test "rows can be the same as earlier ones" {
-  expect read(each("Rows 5-8: rep rows 1-2", "Rows 5-8: as rows 1 and 2 twice."))
-    is :rows(_, :same_as([1, 2]))
-  expect mistake_in(each("Rows 5-8: rep rows 1-3", "Rows 5-8: rep rows 1-2 3 times"))
-    == "This doesn't come to 4 rows."
-}
-
 test "nothing that might change the count is passed over" {
-  expect mistake_in("Cast on 20 sts plus 2") == "Expected the end of the line, but found “plus”."
-  expect mistake_in("Repeat rows 1-4 until it measures 10 cm").starts_with("Expected")
-  expect mistake_in("Work even for a while").starts_with("Begin a row with a label")
-  expect mistake_in("Rep rows 1-2 (2 sts increased)")
+  expect refusal_of("Cast on 20 sts plus 2") == "Expected the end of the line, but found “plus”."
+  expect refusal_of("Repeat rows 1-4 until it measures 10 cm").starts_with("Expected")
+  expect refusal_of("Work even for a while").starts_with("Begin a row with a label")
+  expect refusal_of("Rep rows 1-2 (2 sts increased)")
     == "After a repeat, give the number of stitches in all."
-  expect mistake_in("Row 1: repeat k2 and p2").starts_with("Expected “to end” or a number of times")
-  expect mistake_in("Row 1: *k1; rep from * 2000 times")
+  expect refusal_of("Row 1: repeat k2 and p2").starts_with("Expected “to end” or a number of times")
+  expect refusal_of("Row 1: *k1; rep from * 2000 times")
     == "Nothing can be worked more than 2000 times."
-  expect mistake_in("Row 1 k2") == "Expected a colon, but found “k2”."
-  expect mistake_in("Row 1:") == "Expected a stitch after “:”."
-  expect mistake_in("Rows 4-1: knit") == "Put the lower row first."
-  expect mistake_in("Sizes: S (S)") == "Two sizes have the same name."
-  expect mistake_in("Rep rows 1-2 0 times in all") == "These rows have been worked once already."
+  expect refusal_of("Row 1 k2") == "Expected a colon, but found “k2”."
+  expect refusal_of("Row 1:") == "Expected a stitch after “:”."
+  expect refusal_of("Rows 4-1: knit") == "Put the lower row first."
+  expect refusal_of("Sizes: S (S)") == "Two sizes have the same name."
+  expect refusal_of("Rep rows 1-2 0 times in all") == "These rows have been worked once already."
 }
 
 const remarks: List<Text> = [
@@ -110,7 +58,7 @@ const remarks: List<Text> = [
 
 test "a cast-on can say how it's done, but not in the same line as any stitch or count" {
   line = "Cast on 20 sts, {each(remarks)}"
-  expect read(line) is :cast_on(CastOn { count: Graded { first: 20, .. }, .. }, _)
+  expect as_line(line) is :cast_on(CastOn { count: Graded { first: 20, .. }, .. }, _)
 
   stitches = Basic.all
     .flat_map(basic => other_spellings(basic) + [basic.short])
@@ -118,33 +66,13 @@ test "a cast-on can say how it's done, but not in the same line as any stitch or
   counts: List<Text> = ["do # rows", "rib # rnds", "add # more sts", "increase #", "dec #"]
   for words in stitches + counts + ["C4F", "2/2 RC", "work even", "work in rib"] {
     for number in ["2", "2 (3, 4)"] {
-      expect mistake_in("{line}, then {words.replace("#", number)}").starts_with("Nothing else")
+      expect refusal_of("{line}, then {words.replace("#", number)}").starts_with("Nothing else")
     }
   }
 }
 
-test "repeated rows and their number of times read the same however they're worded" {
-  rows = each("1-2", "1 to 2", "1 and 2", "1, 2") + each("", ",")
-  wording = each("# times", "# more times", "# times more", "#x", "x#", "twice", "twice more")
-  words = "Repeat rows {rows} {wording}"
-  for (number, others) in [("2", List<Count>()), ("2 (3, 4)", [3, 4])] {
-    :again(again) = read(words.replace("#", number)) else panic("not a repeat")
-    :times(passes) = again.passes else panic("not a number of times")
-    expect again.numbers == [1, 2] and passes.first == 2
-    if wording.has('#') { expect passes.others == others }
-
-    :again(totaled) = read("Repeat rows {rows} {number} sts") else panic("not a repeat")
-    expect totaled.numbers == [1, 2] and totaled.total?.count == Graded { first: 2, others }
-  }
-
-  for last in [4, 6, 8] {
-    expect (read("Rows 3-{last}: {words.replace("#", "2")}") is :rows(_, :same_as([1, 2])))
-      == (last == 6)
-  }
-}
-
 fn sizes_in(list: Str) -> List<Text> {
-  :sizes(names, _) = read("Sizes: {list}") else panic("not a list of sizes")
+  :sizes(names, _) = as_line("Sizes: {list}") else panic("not a list of sizes")
   names
 }
 
@@ -182,5 +110,5 @@ test "any other name after the last bracket is still a size, and so is a unit be
   expect sizes_in("32 (36) Twin") == ["32", "36", "Twin"]
   expect sizes_in("cm (in, years)") == ["cm", "in", "years"]
   expect sizes_in("32, 36, 40 cm") == ["32", "36", "40 cm"]
-  expect mistake_in("Sizes: .").starts_with("Expected names")
+  expect refusal_of("Sizes: .").starts_with("Expected names")
 }

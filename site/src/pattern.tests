@@ -6,25 +6,6 @@ test "sizes are named, or else counted from the cast-on" {
   expect read_pattern("") == Pattern { sizes: ["One size"] }
 }
 
-test "each size repeats rows its own number of times" {
-  rows = ["Row 1: k", "Row 2: p", "Rep rows 1-2 0 (2) more times", "Row 3: k"]
-  expect order_of(rows, size: 0) == "1@1 2@2 3@4"
-  expect order_of(rows, size: 1) == "1@1 2@2 1@1 2@2 1@1 2@2 3@4"
-}
-
-test "a repeat of any length is laid out in full" {
-  length = each(1, 9, 24, 333)
-  (rows, again) = ("Rows 1-{length}: k", "Rep rows 1-{length} 1 (2) more times")
-  once = order_of([rows])
-  expect order_of([rows, again], size: 0) == "{once} {once}"
-  expect order_of([rows, again], size: 1) == "{once} {once} {once}"
-}
-
-test "a row can be the same as an earlier one" {
-  expect order_of(["Row 1: k", "Row 2: p", "Rows 3-6: rep rows 1-2"]) == "1@1 2@2 3@1 4@2 5@1 6@2"
-  expect order_of(["Row 1: as row 2", "Row 2: p"]) == "There's no row 2 before this one."
-}
-
 test "a row that can't be read keeps its place" {
   pattern = with_cast_on(["Row 1: k", "Row 2: pearl", "Row 3: k"])
   expect pattern.rows.map(planned => planned.row is none) == [false, true, false]

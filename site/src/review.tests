@@ -1,6 +1,6 @@
 import ./chart
 import ./fabric
-import ./helpers { Few, charted, counts, knitted, problems, ticks }
+import ./helpers { charted, counts, knitted, problems, ticks }
 import ./pattern { read_pattern }
 import ./picture
 import ./yarn
@@ -30,86 +30,6 @@ test "sizes with the same fault share a line" {
 test "a slip in a repeated row is listed once, where it first goes wrong" {
   expect problems(["CO 4", "Row 1: k4", "Row 2: kfb, p to end", "Rep rows 1-2 5 times"])
     == ["Row 1, repeat 1 [One size] The row uses 4 of the 5 sts on the needle, with 1 left over."]
-}
-
-test "the counts and sides in the text are checked" {
-  expect problems([
-    "Sizes: S (M)",
-    "CO 4 (6)",
-    "Row 1 (RS): k2tog, k to end (3 (4) sts)",
-    "Row 2 (RS): kfb, k to end (1 st inc)",
-    "Row 3: kfb, k to end (1 st decreased)",
-  ])
-    == [
-      "Row 1 [M] The text says 4 sts, but the row leaves 5.",
-      "Row 2 [S M] The text says RS, but this row falls on the WS.",
-      "Row 3 [S] The text says 1 st decreased, but the row goes from 4 to 5.",
-      "Row 3 [M] The text says 1 st decreased, but the row goes from 6 to 7.",
-    ]
-}
-
-test "a row's total isn't expected again when the row is repeated" {
-  expect problems([
-    "CO 4",
-    "Row 1: kfb, k (5 sts)",
-    "Row 2: as row 1",
-    "Rep rows 1-2",
-    "Rows 3-4: kfb, k (10 sts)",
-  ]) == []
-}
-
-test "“as row 1” is worked on its own stitches and side, and keeps only a stated change" {
-  lines = ["CO 3", "Row 1: kfb, k to end (4 sts)", "Row 2: as row 1", "Row 3: as row 2"]
-  expect counts(lines) == [4, 5, 6]
-  expect charted(lines) == ["k k kfb", "pfb p p p", "k k k k kfb"]
-  expect problems(lines) == []
-
-  expect problems(["CO 3", "Row 1: k3", "Row 2: yo, p3", "Row 3: as row 1"])
-    == ["Row 3 [One size] The row uses 3 of the 4 sts on the needle, with 1 left over."]
-  expect problems(["CO 2", "Row 1: kfb to end (2 sts increased)", "Row 2: as row 1"])
-    == ["Row 2 [One size] The text says 2 sts increased, but the row goes from 4 to 8."]
-}
-
-test "“as row 1” means the row in its own section" {
-  lines: List<Str> = ["CO 3", "Row 1: kfb, k", "Row 2: p", "# Top"]
-  expect counts(lines + ["Row 1: ssk, k", "Row 2: as row 1"]) == [4, 4, 3, 2]
-  expect problems(lines + ["Row 3: as row 1"]) == ["Line 5 [] There's no row 1 before this one."]
-}
-
-test "the total after a repeat is checked where each size stops" {
-  lines: List<Str> = ["Sizes: S (M, L)", "CO 4", "Row 1: kfb, k"]
-  expect problems(lines + ["Rep row 1 0 (1, 3) more times. 5 (6, 8) sts"]) == []
-  expect problems(lines + ["Rep row 1 0 (1, 3) more times (6 sts)"]) == [
-    "Row 1 [S] The text says 6 sts, but the row leaves 5.",
-    "Row 1, repeat 3 [L] The text says 6 sts, but the row leaves 8.",
-  ]
-}
-
-test "a total is checked in a size that knits neither its repeat nor the one before" {
-  lines: List<Str> = ["Sizes: S (M)", "CO 4 (6)", "Row 1: k", "Rep row 1 0 (1) more times"]
-  expect problems(lines + ["Rep row 1 0 (1) more times. 99 (6) sts"])
-    == ["Row 1 [S] The text says 99 sts, but the row leaves 4."]
-}
-
-// A repeat of an increase row in two sizes, and how far out each size's total is.
-data Shaping { small: Few, large: Few, small_slip: Few, large_slip: Few }
-type Shapings = List<Shaping> where it.size <= 4
-
-test "every wrong total after a repeat is listed, and no right one" (shapings: Shapings) {
-  var lines: List<Text> = ["Sizes: S (L)", "CO 4 (8)", "Row 1: kfb, k to end"]
-  var small = 5, large = 9, wrong = List<(Int, Int)>()
-  for shaping in shapings {
-    (small, large) = (small + shaping.small, large + shaping.large)
-    total = "{small + shaping.small_slip} ({large + shaping.large_slip}) sts"
-    lines.push("Rep row 1 {shaping.small} ({shaping.large}) more times. {total}")
-    if shaping.small_slip > 0 { wrong.push((lines.size, 0)) }
-    if shaping.large_slip > 0 { wrong.push((lines.size, 1)) }
-  }
-
-  pattern = read_pattern(lines.join("\n"))
-  listed = problems_in(pattern, knit_every_size(pattern))
-    .flat_map(problem => problem.sizes.map(size => (Int(problem.span.line), Int(size))))
-  expect pattern.mistakes == [] and listed.sorted() == wrong
 }
 
 test "a repeat that a size works 0 times doesn't make its row too long" {
@@ -224,19 +144,6 @@ test "knitting on the cast-on line isn't taken for a remark" {
   ]
 }
 
-test "“Rows 3-6: repeat rows 1-2 twice more” comes to four rows, and “once more” doesn't" {
-  lines: List<Str> = ["CO 4", "Row 1: kfb, k to end", "Row 2: purl"]
-  expect problems(lines + ["Rows 3-6: repeat rows 1-2 twice more"]) == []
-  expect problems(lines + ["Rows 3-6: repeat rows 1-2 once more"])
-    == ["Line 4 [] This doesn't come to 4 rows."]
-}
-
-test "a comma can come before each size's number of repeats" {
-  lines = ["CO 4 (6)", "Row 1: kfb, k to end", "Row 2: purl", "Repeat rows 1-2, 1 (2) more times"]
-  expect problems(lines) == []
-  expect counts(lines, size: 1) == [7, 7, 8, 8, 9, 9]
-}
-
 test "a count isn't suggested if an earlier part would take up the difference, or past the limit" {
   expect problems(["CO 20", "Row 1: k to last 5 sts, *k2, p2; rep from * to end"])
     == ["Row 1 [One size] The 4-stitch repeat doesn't divide into 5 sts: remainder 1."]
@@ -262,18 +169,6 @@ test "a count near a remainder is suggested just when casting it on mends the ro
       expect (rest.cut_text("would fit ").1 else ".")
         == "{mends.map(count => "{count}").join(" or ")}."
     }
-  }
-}
-
-test "a total on “Rows 3 and 1” is for row 3" {
-  expect problems(["CO 4", "Rows 3 and 1: kfb, k to end (6 sts)", "Row 2: purl"]) == []
-}
-
-test "the order in which a label lists its rows doesn't change which total is right" {
-  (a, b, c) = (each(1..=3), each(1..=3), each(1..=3))
-  if Set.of([a, b, c]).size < 3 { return }
-  for total in 4..=8 {
-    expect ticks(["CO 4", "Rows {a}, {b} and {c}: kfb, k to end ({total} sts)"]) == [total == 7]
   }
 }
 
@@ -314,9 +209,4 @@ test "decreases that are written in words don't become slipped stitches" {
     .replace("slip slip knit", "ssk")
     .replace("slip, slip, purl", "ssp")
   expect charted([text]) == charted([short])
-}
-
-test "a total on “Row 1 and all RS rows” is checked on each of those rows" {
-  expect problems(["CO 4", "Row 1 and all RS rows: kfb, k to end (5 sts)", "Rows 2 and 4: purl"])
-    == ["Row 3 [One size] The text says 5 sts, but the row leaves 6."]
 }

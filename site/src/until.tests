@@ -63,6 +63,17 @@ test "a pattern can increase until one count, and then decrease until another" {
   expect ticks(lines) == [true] and counts(lines) == [4, 4, 5, 5, 6, 6, 5, 5, 4, 4, 3, 3]
 }
 
+test "a dash after “until” takes its size down to no stitches" {
+  lines = [
+    "Sizes: S (M)",
+    "Cast on 10 (12) sts.",
+    "Row 1: BO 2, k to end.",
+    "Repeat row 1 until 4 (-) sts remain.",
+  ]
+  expect ticks(lines) == [true, true]
+  expect counts(lines) == [8, 6, 4] and counts(lines, size: 1) == [10, 8, 6, 4, 2, 0]
+}
+
 test "the count is looked at only after the last of the rows" {
   lines = [
     "Cast on 10 sts.",
