@@ -260,6 +260,12 @@ test "the help lists each stitch's loops, and closes" {
   expect tab.count(css(".help")) == 0
 }
 
+test "the help lists “slip, slip, knit” among the ways to write ssk" {
+  tab = open_tab("/")
+  tab.click("Help")
+  expect tab.texts(css(".help li small")).has("skp · skpo · sl1, k1, psso · slip, slip, knit")
+}
+
 test "the help says that a remark isn't charted, and how to write a thousand" {
   tab = open_with(["Cast on 900 (1,000) sts, join and rib for 5 cm", "Rnd 1: knit"])
   expect tab.count(css(".sizes button")) == 3 and tab.count(css(".chart-row")) == 1

@@ -1,5 +1,4 @@
-import ./helpers { knitted, ticks }
-import ./samples { eyelet_rib }
+import ./helpers { knitted }
 
 fn letter_for(symbol: Stitch) -> Str {
   match symbol {
@@ -62,22 +61,6 @@ test "shaping shows on the edge where it's worked" {
 
 test "lace that leans doesn't drag the edges with it" {
   expect drawn(["CO 6", "Rnds 1-2: yo, k4, k2tog"]) == ["/vvvvo", "/vvvvo"]
-}
-
-test "a straight scarf isn't drawn on a slant" {
-  expect [0, 1, 2].map(size => chart_of(knitted(eyelet_rib, size: size)).width) == [17, 22, 27]
-  expect ticks(eyelet_rib) == [true, true, true]
-}
-
-test "a piece is upright if it loses stitches where it gained them, and leans if at the other edge" {
-  (cast_on, gain, loss, width) = each(
-    (21, "kfb across", "k2tog across", 42),
-    (10, "k5, yo, k5", "k4, k2tog, k5", 11),
-    (10, "k5, yo, k5", "k5, k2tog, k4", 11),
-    (10, "k1, m1L, k to end", "k to last 2 sts, k2tog", 20),
-  )
-  text = "CO {cast_on}\nRow 1: {gain}\nRow 2: p\nRow 3: {loss}\nRow 4: p\nRep rows 1-4 9 more times"
-  expect chart_of(knitted([text])).width == width and ticks([text]) == [true]
 }
 
 test "a wide stitch has a column for each loop" {

@@ -1,3 +1,6 @@
+import ./chart
+import ./helpers { counts, knitted, problems, ticks }
+
 fn read(text: Str) -> Row {
   var reader = Reader(text, 1, 3)
   read_row(edit reader)
@@ -145,6 +148,28 @@ test "inside a repeat, “to m” is refused where it would be outside" {
   expect mistake_in("[k2, p2 to end] twice").starts_with("p2 to end: Inside a repeat")
 }
 
+test "a rib with no star isn't charted as plain purl" {
+  row = each("Rnd 1: k2, p2 around.", "Row 1: k1, p1 to last 2 sts, k2", "Row 1: p1, k1 tbl across")
+  lines = ["Cast on 12 sts.", row]
+  expect knitted(lines).rows.map(only => only.outcome is :unreadable) == [true]
+  expect problems(lines).size == 1
+  expect ticks(lines) == [false]
+}
+
+test "a row that says how far each stitch goes is still ticked" {
+  (row, worked) = each(
+    ("k2, p to end", "k k p p p p p p p p p p"),
+    ("k1 tbl to end", "k tbl ".repeat(12).trim()),
+    ("k2, k2tog to end", "k k k2tog k2tog k2tog k2tog k2tog"),
+    ("(k2, p2) to end", "k k p p k k p p k k p p"),
+    ("repeat knit two and purl two to end", "k k p p k k p p k k p p"),
+  )
+  lines = ["Cast on 12 sts.", "Row 1: {row}"]
+  cells = chart.strip_for(knitted(lines).rows[0]).cells
+  expect cells.reversed().map(cell => cell.square.symbol.short()).join(" ") == worked
+  expect ticks(lines) == [true]
+}
+
 const openings: List<Text> = [
   "k2,",
   "yo",
@@ -201,6 +226,26 @@ test "“to end” covers just the stitch before it, unless that could be the en
       }
     }
   }
+}
+
+test "a double yarn over doesn't end a repeat in plain words" {
+  lines = each(
+    ["Cast on 12 sts.", "Row 1: repeat k2tog, yo twice, ssk to end."],
+    ["Cast on 14 sts.", "Row 1: k1, repeat k2tog, yarn over twice and ssk to the last stitch, k1."],
+  )
+  expect knitted(lines).rows.map(only => only.outcome is :unreadable) == [true]
+  expect problems(lines) is [problem] and problem.contains("brackets")
+  expect ticks(lines) == [false]
+}
+
+test "a repeat in plain words is still ticked if it's clear where it ends" {
+  row = each(
+    "repeat [k2tog, yo twice, ssk] to end",
+    "k2, repeat yo and k2tog 3 times, k to end",
+    "repeat k1, p1 twice, then repeat yo, k2tog to end",
+  )
+  lines = ["Cast on 12 sts.", "Row 1: {row}."]
+  expect ticks(lines) == [true] and counts(lines) == [12]
 }
 
 // A repeat in plain words that ends with a number of times, and the same with brackets.

@@ -1,4 +1,4 @@
-import ./helpers { knitted }
+import ./helpers { charted, counts, knitted, ticks }
 
 // The stitch's short name and its number, or "?" unless all the text is one stitch.
 fn read(text: Str) -> Text {
@@ -76,4 +76,32 @@ test "slips are only slips if they have numbers, or the stitch after them is mor
     ("slip, slip, p tbl, k1", "sl, sl, p tbl, k"),
   )
   expect worked_on(4, row) == worked
+}
+
+test "decreases that are written in words don't become slipped stitches" {
+  text = """
+    Cast on 14 sts.
+    Row 1: k2tog, k to last 2 sts, slip slip knit.
+    Row 2: p2tog, p to last 2 sts, slip, slip, purl.
+    Row 3: k to last 3 sts, slip, slip, slip, knit.
+    Row 4: p to last 3 sts, slip slip slip purl.
+    Row 5: sl1, sl1, k to end.
+    """
+  expect counts([text]) == [12, 10, 8, 6, 6] and ticks([text]) == [true]
+
+  short = text
+    .replace("slip, slip, slip, knit", "sssk")
+    .replace("slip slip slip purl", "sssp")
+    .replace("slip slip knit", "ssk")
+    .replace("slip, slip, purl", "ssp")
+  expect charted([text]) == charted([short])
+}
+
+test "with both its commas, “slip, slip, knit” is ssk whatever follows it" {
+  with_commas = ["Cast on 10 sts.", "Row 1: slip, slip, knit 2 together, k to end."]
+  expect knitted(with_commas).rows[0].outcome is :unreadable and ticks(with_commas) == [false]
+
+  without = ["Cast on 10 sts.", "Row 1: slip slip knit 2 together, k to end."]
+  expect charted(without) == ["k k k k k k k2tog sl sl"]
+  expect counts(without) == [9] and ticks(without) == [true]
 }

@@ -1,7 +1,36 @@
-// Checks which columns the rows are drawn in, against a knitter who ties a thread to each stitch
-// that's gained, so as to lose that very one.
 import ./chart { chart_of }
-import ./helpers { knitted }
+import ./helpers { knitted, ticks }
+import ./samples { eyelet_rib }
+
+test "a straight scarf isn't drawn on a slant" {
+  expect [0, 1, 2].map(size => chart_of(knitted(eyelet_rib, size: size)).width) == [17, 22, 27]
+  expect ticks(eyelet_rib) == [true, true, true]
+}
+
+test "a piece is upright if it loses stitches where it gained them, and leans if at the other edge" {
+  (cast_on, gain, loss, width) = each(
+    (21, "kfb across", "k2tog across", 42),
+    (10, "k5, yo, k5", "k4, k2tog, k5", 11),
+    (10, "k5, yo, k5", "k5, k2tog, k4", 11),
+    (10, "k1, m1L, k to end", "k to last 2 sts, k2tog", 20),
+  )
+  text = "CO {cast_on}\nRow 1: {gain}\nRow 2: p\nRow 3: {loss}\nRow 4: p\nRep rows 1-4 9 more times"
+  expect chart_of(knitted([text])).width == width and ticks([text]) == [true]
+}
+
+test "a sawtooth edging keeps its straight edge" {
+  lines = [
+    "Cast on 8 sts.",
+    "Row 1: k5, yo, k2tog, yo, k1.",
+    "Row 2: knit.",
+    "Row 3: k6, yo, k2tog, yo, k1.",
+    "Row 4: BO 2, k to end.",
+    "Repeat rows 1-4 9 more times.",
+  ]
+  drawn = chart_of(knitted(lines))
+  expect ticks(lines) == [true] and drawn.rows.size == 40 and drawn.width == 10
+  expect drawn.rows.all(row => row.offset + chart.strip_for(row.knitted).width == 10)
+}
 
 // The left column of each row, from that of the first.
 fn offsets(lines: [Str]) -> List<Int> {
@@ -11,7 +40,8 @@ fn offsets(lines: [Str]) -> List<Int> {
   rows.map(row => row.offset - rows[0].offset)
 }
 
-// Either loop of a kfb can be the one with the thread.
+// This knitter ties a thread to each stitch that's gained, so as to lose that very one. Either loop
+// of a kfb can be the one with the thread.
 type Increase = yarn_over | kfb_first | kfb_second
 data Gain { place: u8, increase: Increase }
 data Loss { which: u8, with_next: Bool }
