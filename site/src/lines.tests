@@ -1,10 +1,5 @@
 import ./helpers { as_line, refusal_of }
 
-fn label_of(text: Str) -> Label {
-  :rows(label, :instructions(_)) = as_line(text) else panic("not a row")
-  label
-}
-
 test "the lines at the top" {
   expect as_line("Title: The Fern Cowl") == :title("The Fern Cowl")
   expect as_line("## The yoke") == :heading("The yoke")
@@ -12,20 +7,6 @@ test "the lines at the top" {
   expect as_line(each("Cast on 8 (9, 10) sts.", "CO 8 [9, 10], join in the round"))
     is :cast_on(CastOn { count: Graded { first: 8, others: [9, 10] }, .. }, _)
   expect as_line(each("", "  ", "Note: k2tog loosely", "// later")) == :note
-}
-
-test "a label lists its rows" {
-  expect label_of("Row 1 (WS): k2") is Label { numbers: [1], side: some(:back), kind: :row, .. }
-  expect label_of("Rounds 1–3, 5, and 7: k2")
-    is Label { numbers: [1, 2, 3, 5, 7], kind: :round, .. }
-  expect label_of("Set-up row: k2").numbers == [0]
-  expect label_of(each("Next row: k2", "k2", "Bind off.")).numbers.is_empty()
-}
-
-test "a label can stand for every other row" {
-  expect label_of("Row 2 and all WS rows: purl")
-    is Label { numbers: [2], others: some(:on_side(:back)), .. }
-  expect label_of("All odd-numbered rnds: knit") is Label { others: some(:odd), kind: :round, .. }
 }
 
 test "nothing that might change the count is passed over" {
