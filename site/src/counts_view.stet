@@ -1,7 +1,7 @@
 // A table of the stitches on the needle after each row, in every size.
 import fields
 import extra/data_table { Column, column }
-import ./counts { Tally, tallies_of }
+import ./counts { RowCount, row_counts_of }
 import ./order { Planned }
 import ./selection
 import ./workbench
@@ -28,7 +28,7 @@ fn columns_for(sizes: [Text]) -> List<Column> {
 
 // `on.open` is called when a count has been picked, which selects its row in its size.
 pub view CountsView(on.open) {
-  live tallies = tallies_of(workbench.knittings, workbench.pattern.rows.size)
+  live row_counts = row_counts_of(workbench.knittings, workbench.pattern.rows.size)
   live lines = lines_for(workbench.pattern.rows)
   live columns = columns_for(workbench.pattern.sizes)
   live table = data_table.table(@lines, line => "{line.turn else -1}", @columns, is_paged: false)
@@ -47,8 +47,8 @@ pub view CountsView(on.open) {
           (none, some(size)) => <span class="after">
             "{workbench.knittings.get(size)?.cast_on else 0}"
           </span>
-          (some(turn), some(size)) => if @tallies.get(turn)?.get(size) is some(some(tally)) {
-            <Count tally={tally} on.open={open(turn, size)}/>
+          (some(turn), some(size)) => if @row_counts.get(turn)?.get(size) is some(some(count)) {
+            <Count count={count} on.open={open(turn, size)}/>
           } else {
             <span class="after muted" title="This size doesn't knit this row">"–"</span>
           }
@@ -58,18 +58,18 @@ pub view CountsView(on.open) {
   </div>
 }
 
-view Count(tally: Tally, on.open) {
-  <button class="plain" class.bad={tally.fault is not none} on.click={on.open()}>
-    if tally.fault is some(fault) {
+view Count(count: RowCount, on.open) {
+  <button class="plain" class.bad={count.fault is not none} on.click={on.open()}>
+    if count.fault is some(fault) {
       <span class="badge danger">{fault}</span>
-    } else if tally.change != 0 {
+    } else if count.change != 0 {
       <small class="change">
-        if tally.change > 0 { "+{tally.change}" } else { "−{-tally.change}" }
+        if count.change > 0 { "+{count.change}" } else { "−{-count.change}" }
       </small>
     }
-    <span class="after">{tally.after}</span>
+    <span class="after">{count.after}</span>
   </button>
-  if tally.sections is some(sections) {
+  if count.sections is some(sections) {
     <small class="sections" title="Stitches between markers, as a RS row meets them">
       {sections}
     </small>

@@ -16,7 +16,7 @@ pub type Fault =
   | lacking(Int)
   | miscounted(tally: Tally, stated: Int, actual: Int, span: Span)
   | never_reached(goal: Int, nearest: Int, span: Span)
-  | wrong_side(stated: Side)
+  | side_mismatch(stated: Side)
   | empty_needle
 
 pub fn faults_of(row: Knitted, size: Size) -> List<Fault> {
@@ -76,7 +76,10 @@ pub fn faults_of(row: Knitted, size: Size) -> List<Fault> {
     faults = row.planned.promises.filter_map(promise => miscount(row, promise, size))
   }
 
-  if row.planned.stated_side is some(side) and side != row.side { faults.push(:wrong_side(side)) }
+  if row.planned.stated_side is some(side) and side != row.side {
+    faults.push(:side_mismatch(side))
+  }
+
   if faults.is_empty() and row.before == 0 and row.after() == 0 { return [:empty_needle] }
   faults
 }
@@ -170,7 +173,7 @@ pub fn Fault.brief(self) -> Text {
     :lacking(count) => "{count} short"
     :miscounted(_, stated, _, _) => "text says {stated}"
     :never_reached(goal, _, _) => "never {goal}"
-    :wrong_side(stated) => "text says {stated.label()}"
+    :side_mismatch(stated) => "text says {stated.label()}"
     :empty_needle => "no stitches"
   }
 }
@@ -195,7 +198,7 @@ pub fn Fault.explain(self, row: Knitted, size: Size) -> Text {
     :miscounted(tally, stated, _, _) => "The text says {sts(stated)} {tally.name}, but the row goes from {row.before} to {row.after()}."
     :never_reached(goal, nearest, _) =>
       "Repeating the rows never leaves exactly {sts(goal)}. The nearest is {nearest}."
-    :wrong_side(stated) =>
+    :side_mismatch(stated) =>
       "The text says {stated.label()}, but this row falls on the {row.side.label()}."
     :empty_needle => "There are no stitches on the needle."
   }

@@ -5,7 +5,7 @@ import ./instructions {
 import ./needles { Needles }
 import ./working { Misfit, Stretch, Workings, work_part }
 
-spec fn unit_of(steps: [Step], size: Size) -> [Written] {
+spec fn all_in_full(steps: [Step], size: Size) -> [Written] {
   steps.flat_map(step => in_full(step, size))
 }
 
@@ -27,7 +27,7 @@ pub fn follow(edit needles: Needles, part: Part, size: Size) -> ignorable Workin
 
   // A repeat of one width is worked in full and in order, whatever markers it has inside it.
   claim if succeeds and part.extent is :times(times) and not vary_in_width(part.steps, size) {
-    needles.has_added(repeated(unit_of(part.steps, size), times.at(size)), old needles)
+    needles.has_added(repeated(all_in_full(part.steps, size), times.at(size)), old needles)
   }
 
   leaving = part.extent.leaving()?.at(size) else 0
@@ -76,13 +76,13 @@ fn follow_until(
   var remainder = room, edges: List<Size> = [needles.stitch_count]
   if room > 0 or at_least_once {
     loop {
-      (before, is_past_markers) = (needles.position(), needles.to_next_marker() is none)
+      (before, is_past_markers) = (needles.taken_off(), needles.to_next_marker() is none)
       remainder = end - needles.reached()
       follow_steps(edit needles, part.steps, size, part.span)
       edges.push(needles.stitch_count)
 
       // With no marker to go by, one more working would only add to the damage.
-      if needles.reached() >= end or needles.position() == before or is_past_markers { break }
+      if needles.reached() >= end or needles.taken_off() == before or is_past_markers { break }
     }
   }
 
@@ -112,19 +112,19 @@ fn follow_times(
   claim needles.goes_on_from(old needles)
   claim if succeeds { result.is_within(needles.stitch_count) }
   claim if succeeds and (times <= 0 or not vary_in_width(steps, size)) {
-    needles.has_added(repeated(unit_of(steps, size), times), old needles)
+    needles.has_added(repeated(all_in_full(steps, size), times), old needles)
   }
 
   var edges: List<Size> = [needles.stitch_count]
   for done in 0..times {
     invariant vary_in_width(steps, size)
-      or needles.has_added(repeated(unit_of(steps, size), done), old needles)
+      or needles.has_added(repeated(all_in_full(steps, size), done), old needles)
 
-    before = needles.progress()
+    before = needles.done()
     follow_steps(edit needles, steps, size, span)
 
     // Repeats can multiply to billions of workings, but once one does nothing, so do the rest.
-    if needles.progress() == before { break }
+    if needles.done() == before { break }
     edges.push(needles.stitch_count)
   }
 
@@ -135,19 +135,20 @@ fn follow_times(
 fn follow_steps(edit needles: Needles, steps: [Step], size: Size, span: Span) fails TooLong {
   claim needles.goes_on_from(old needles)
   claim if succeeds and not vary_in_width(steps, size) {
-    needles.has_added(unit_of(steps, size), old needles)
+    needles.has_added(all_in_full(steps, size), old needles)
   }
 
   var from = 0
   for i, step in steps {
     invariant needles.goes_on_from(old needles) and 0 <= from <= i
     invariant vary_in_width(steps, size)
-      or needles.has_added(unit_of(steps[..from], size), old needles)
+      or needles.has_added(all_in_full(steps[..from], size), old needles)
 
     if not step.speaks_of_markers() { continue }
     work_plain(edit needles, steps[from..i], size, span)
-    prove unit_of(steps[..i], size) == unit_of(steps[..from], size) + unit_of(steps[from..i], size)
-    prove unit_of(steps[..i + 1], size) == unit_of(steps[..i], size) + in_full(step, size)
+    prove all_in_full(steps[..i], size)
+      == all_in_full(steps[..from], size) + all_in_full(steps[from..i], size)
+    prove all_in_full(steps[..i + 1], size) == all_in_full(steps[..i], size) + in_full(step, size)
     from = i + 1
     match step {
       :marker(words) => needles.move_marker(words)
@@ -162,7 +163,7 @@ fn follow_steps(edit needles: Needles, steps: [Step], size: Size, span: Span) fa
 
 fn work_plain(edit needles: Needles, steps: [Step], size: Size, span: Span) fails TooLong {
   claim needles.goes_on_from(old needles)
-  claim if succeeds { needles.has_added(unit_of(steps, size), old needles) }
+  claim if succeeds { needles.has_added(all_in_full(steps, size), old needles) }
 
   if steps.is_empty() { return }
   needles.work(Stretch { unit: write_out(steps, size), times: 1, misfit: none, span })

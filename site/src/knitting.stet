@@ -160,7 +160,7 @@ pub proof fn only_a_label_turns_a_round(
     and goes_on_as_below(plan.filter(planned => planned.is_in(size)), is_joined)
   require 0 < i < knitting.rows.size
   claim if knitting.rows[i - 1].planned.is_round
-      and knitting.rows[i].planned.kind is not :row | :wrong_side {
+      and knitting.rows[i].planned.kind is not :row | :flat_by_side {
     knitting.rows[i].side == knitting.rows[i - 1].side
   }
 }

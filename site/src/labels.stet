@@ -9,7 +9,7 @@ pub type Others = odd | even | on_side(Side)
 
 // What a label says of how its rows are worked. One that names neither rows nor rounds, as "R2"
 // doesn't, is flat if it names the WS. Otherwise it goes as the row below it does.
-pub type Kind = row | round | wrong_side | as_below
+pub type Kind = row | round | flat_by_side | as_below
 
 // A label with no numbers and no others is the next row. A set-up row is number 0.
 pub data Label {
@@ -21,7 +21,7 @@ pub data Label {
   side: Side? = none,
   span: Span,
   // The line has no label of its own.
-  is_implied: Bool = false,
+  is_unlabeled: Bool = false,
 }
 
 // The label of a line that fills rows in, written out to begin with a row's number.
@@ -35,7 +35,7 @@ pub fn Label.with_number(self, number: Int) -> Text {
 
   (start, many) = match @kind {
     :round => ("Rnd ", "rnds")
-    :row | :wrong_side => ("Row ", "rows")
+    :row | :flat_by_side => ("Row ", "rows")
     :as_below => ("R", "r")
   }
 
@@ -74,7 +74,7 @@ pub fn read_label(edit reader: Reader) -> Label? fails Mistake {
 
   label.side = named.first()
   label.kind = nouns.first_where(noun => noun != :as_below)
-    else (if named.has(:back) { :wrong_side } else { :as_below })
+    else (if named.has(:back) { :flat_by_side } else { :as_below })
   label.span = reader.span_since(0)
   if not reader.eat_any([":", "."]) { fail reader.expected("a colon") }
   label

@@ -275,7 +275,7 @@ fn read_body(edit reader: Reader, label: Label) -> Body fails Mistake {
 
 // Instructions with no label are the next row, as "Bind off" is.
 fn read_unlabeled(edit reader: Reader) -> Line fails Mistake {
-  label = Label { span: reader.span_since(0), is_implied: true }
+  label = Label { span: reader.span_since(0), is_unlabeled: true }
   row = row_reader.read_row(edit reader) catch mistake {
     if reader.position > 0 { return :rows(label, :unreadable(mistake)) }
     fail Mistake {

@@ -118,13 +118,21 @@ pub fn Needles.new(before: Count, met: [Int], is_round: Bool) -> Needles {
 }
 
 // This changes whenever anything is done to a stitch or a marker.
-pub fn Needles.progress(self) -> (Int, Int, Int) { (@stitch_count, @behind.size, Int(@own)) }
+pub type Done { stitches: Size, markers: Size, own: OwnMarker }
+
+pub fn Needles.done(self) -> Done {
+  Done { stitches: @stitch_count, markers: @behind.size, own: @own }
+}
 
 // How far along the row below the work has got.
 pub fn Needles.reached(self) -> Int { @used + @set_aside }
 
-// This changes when a stitch or a marker comes off the left needle.
-pub fn Needles.position(self) -> (Int, Int, Int) { (@reached(), @next, Int(@own)) }
+// This changes only when a loop or a marker comes off the left needle, so not for a "yo" or a "pm".
+pub type TakenOff { loops: Int, markers: Size, own: OwnMarker }
+
+pub fn Needles.taken_off(self) -> TakenOff {
+  TakenOff { loops: @reached(), markers: @next, own: @own }
+}
 
 // The stitches before the next marker that hasn't been slipped.
 pub fn Needles.to_next_marker(self) -> Int? {

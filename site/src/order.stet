@@ -157,7 +157,7 @@ pub spec fn goes_on_as_below(rows: [Planned], is_joined: Bool) -> Bool {
     row.is_round == match row.kind {
       :as_below => if i == 0 { is_joined } else { rows[i - 1].is_round }
       :round => true
-      :row | :wrong_side => false
+      :row | :flat_by_side => false
     }
   }
 }
@@ -263,7 +263,7 @@ fn Order.add_rows(edit self, label: Label, body: Body) {
   }
 
   is_next = label.numbers.is_empty() and label.others is none
-  numbers = if label.is_implied and body is :instructions(row) and row.binds_off_all() {
+  numbers = if label.is_unlabeled and body is :instructions(row) and row.binds_off_all() {
     [@make_way_for_bind_off()]
   } else if is_next {
     [@next_number(label.side)]
@@ -285,7 +285,7 @@ fn Order.add_rows(edit self, label: Label, body: Body) {
     side = if (number - numbers[0]) % 2 == 0 { label.side } else { none }
     own_body = if body is :same_as(sources) { :same_as([sources[i % sources.size]]) } else { body }
     @written[number] = Entry {
-      label: Label { span: label.span, kind: label.kind, side, is_implied: label.is_implied },
+      label: Label { span: label.span, kind: label.kind, side, is_unlabeled: label.is_unlabeled },
       body: own_body,
       is_last: highest == number,
     }
@@ -584,13 +584,13 @@ fn Order.plan(edit self, number: Int, entry: Entry) -> Planned {
     :unreadable(_) => result.row is none
   }
 
-  Label { span, kind, side, is_implied, .. } = entry.label
+  Label { span, kind, side, is_unlabeled, .. } = entry.label
   var planned = Planned {
     section: @section,
     number,
     label: span,
     kind,
-    is_unlabeled: is_implied,
+    is_unlabeled,
     stated_side: side,
   }
 
@@ -614,7 +614,7 @@ fn Order.plan(edit self, number: Int, entry: Entry) -> Planned {
 // A missing row is reported at the next one that has a label, or else at a line that fills rows in.
 fn Order.gap(self, number: Int) -> Planned {
   later =
-    @written.keys().filter(other => other > number and not @written[other].label.is_implied).min()
+    @written.keys().filter(other => other > number and not @written[other].label.is_unlabeled).min()
   entry: read Entry? = if later is some(other) { @written.get(other) } else { @fillers.last() }
   label = entry?.label else panic("a gap is only looked for between lines")
   Planned { section: @section, number, label: label.span, kind: label.kind }

@@ -1,5 +1,5 @@
 import ./chart { chart_of }
-import ./counts as tallies { tallies_of }
+import ./counts as row_counts { row_counts_of }
 import ./examples { text_of }
 import ./helpers { Few, between, counts, problems, ticks }
 import ./knitting { Knitting }
@@ -13,7 +13,7 @@ fn expect_alike(text: Str, written_out: Str) {
   (ours, theirs) = (read_pattern(text), read_pattern(written_out))
   (knittings, others) = (knit_every_size(ours), knit_every_size(theirs))
   expect ours.rows.map(row => row.name()) == theirs.rows.map(row => row.name())
-  expect tallies_of(knittings, ours.rows.size) == tallies_of(others, theirs.rows.size)
+  expect row_counts_of(knittings, ours.rows.size) == row_counts_of(others, theirs.rows.size)
   for size, knitting in knittings { expect drawn(knitting, size) == drawn(others[size], size) }
 }
 

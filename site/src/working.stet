@@ -7,6 +7,17 @@ pub fn loops_used(stitches: [Written]) -> Int { stitches.sum(written => written.
 
 pub fn loops_made(stitches: [Written]) -> Int { stitches.sum(written => written.stitch.makes()) }
 
+// These two are the spec's twins of the two above. A claim needs them for a list that only a proof
+// has, such as `written_out`, which can't be passed to code. They check the code, so keep them
+// apart.
+pub spec fn loops_used_by(stitches: [Written]) -> Int {
+  stitches.sum(written => written.stitch.uses())
+}
+
+pub spec fn loops_made_by(stitches: [Written]) -> Int {
+  stitches.sum(written => written.stitch.makes())
+}
+
 // One part of a row as it's worked in one size, which is `unit`, `times` over. A part that has
 // markers inside it comes to several.
 pub data Stretch { unit: List<Written>, times: Count, misfit: Misfit?, span: Span }
@@ -168,14 +179,6 @@ spec fn workings(part: Part, size: Size, available: Int) -> Int {
       1
     }
   }
-}
-
-pub spec fn loops_used_by(stitches: [Written]) -> Int {
-  stitches.sum(written => written.stitch.uses())
-}
-
-pub spec fn loops_made_by(stitches: [Written]) -> Int {
-  stitches.sum(written => written.stitch.makes())
 }
 
 // The loops that a row would use and make if there were no limit.
