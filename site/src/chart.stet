@@ -1,6 +1,6 @@
 // Stacks a size's rows into a chart, and lists the symbols that it needs.
 import ./knitting { Knitted, Knitting }
-import ./order { Planned }
+import ./plan { Planned }
 import ./squares { Strip }
 import ./stitches { Basic, Side, Stitch }
 import ./upright { History, Piece }

@@ -2,7 +2,7 @@
 import fields
 import extra/data_table { Column, column }
 import ./counts { RowCount, row_counts_of }
-import ./order { Planned }
+import ./plan { Planned }
 import ./selection
 import ./workbench
 

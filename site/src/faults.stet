@@ -2,7 +2,7 @@
 import ./instructions { Count, Span, max_stitches }
 import ./knitting { Knitted }
 import ./needles { Snag, max_markers }
-import ./order { Promise }
+import ./plan { Promise }
 import ./row_reader { Stated, Tally }
 import ./stitches { Side }
 import ./working { Misfit, Worked, loops_used, work }

@@ -1,7 +1,8 @@
 // Knits a pattern in one size, from the cast-on to the last row, handing each row the stitches that
 // the one before it left.
 import ./instructions { Count }
-import ./order { Planned, goes_on_as_below, sides_of }
+import ./plan { Planned }
+import ./sides { goes_on_as_below, sides_of }
 import ./stitches { Side }
 import ./working { Worked, loops_made, loops_made_by, loops_used, loops_used_by, speak_of_markers }
 

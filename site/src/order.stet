@@ -3,113 +3,12 @@
 import ./instructions { Count, Graded, Span, repeated }
 import ./labels { Kind, Label }
 import ./lines { Again, Body }
+import ./plan { Pass, Planned, Promise, max_rows }
 import ./row_reader { Row, Stated }
+import ./sides { goes_on_as_below, sides_of }
 import ./stitches { Side }
 import ./until { Counter }
 import ./words { Mistake }
-
-pub const max_rows = 1000
-
-// One turn of "repeat rows 1-4", out of `of`. Some sizes may stop sooner than others.
-pub data Pass { number: Int, of: Graded }
-
-// A count that the text gives for the end of a row. If it follows a repeat, each size has its own,
-// since the sizes may stop at different rows. A goal is the count in "until there are 40 sts".
-pub data Promise { stated: Stated, only_in: Size? = none, is_goal: Bool = false }
-
-// A row in its turn. It has no `row` if its line is missing or can't be read. `kind` is what its
-// label says, and `is_round` is how it's worked this time.
-pub data Planned {
-  section: Text,
-  number: Int,
-  label: Span,
-  kind: Kind,
-  is_round: Bool = false,
-  is_unlabeled: Bool = false,
-  stated_side: Side? = none,
-  row: Frozen<Row>? = none,
-  pass: Pass? = none,
-  promises: List<Promise> = [],
-}
-
-pub fn Planned.is_in(self, size: Size) -> Bool {
-  // Only a repeat can leave a size out. `push_passes` says which of its passes each size knits.
-  claim result or @pass is not none
-
-  if @pass is some(pass) { pass.number <= pass.of.at(size) } else { true }
-}
-
-pub fn Planned.is_round_over(self, has_round_below: Bool) -> Bool {
-  @kind == :round or (@kind == :as_below and has_round_below)
-}
-
-// A pass through repeated rows may be one that only the later sizes knit.
-fn Planned.first_size(self) -> Size {
-  pass = @pass else return 0
-  if @is_in(0) { return 0 }
-  1 + (pass.of.others.find_where(passes => pass.number <= passes) else panic("no size knits this"))
-}
-
-pub fn Promise.is_for(self, size: Size) -> Bool {
-  // A count at the end of a row's own line is checked in every size.
-  claim if @only_in is none { result }
-
-  @only_in is none or @only_in == size
-}
-
-// As in "Row 3", or "Lace, row 3, repeat 2".
-pub fn Planned.name(self) -> Text {
-  noun = if @is_round { "round" } else { "row" }
-  own = if @number == 0 { "set-up {noun}" } else { "{noun} {@number}" }
-  first = if @section.is_empty() { own[..1].upper_ascii() + own[1..] } else { "{@section}, {own}" }
-  if @pass is some(pass) { "{first}, repeat {pass.number}" } else { first }
-}
-
-// The side that each of one size's rows is worked on.
-pub fn sides_of(rows: [Planned]) -> List<Side> {
-  claim result.size == rows.size
-  claim every i, row in rows {
-    if row.is_round { result[i] == :front }
-  }
-
-  claim every i in 1..rows.size {
-    rows[i].is_round or rows[i - 1].is_round or result[i] != result[i - 1]
-  }
-
-  claim if rows is [first, ..] and not first.is_round { result[0] == first_side(rows) }
-  claim every i in 1..rows.size {
-    if rows[i - 1].is_round and not rows[i].is_round {
-      result[i] == (rows[i].stated_side else :back)
-    }
-  }
-
-  var sides = List<Side>()
-  for i, row in rows {
-    sides.push(
-      if row.is_round {
-        :front
-      } else if i == 0 {
-        first_side(rows)
-      } else if rows[i - 1].is_round {
-        row.stated_side else :back
-      } else {
-        sides[i - 1].turned()
-      }
-    )
-  }
-
-  sides
-}
-
-// A set-up row that names no side takes the other side from the flat row after it.
-pub fn first_side(rows: [Planned]) -> Side {
-  match rows {
-    [Planned { stated_side: some(side), .. }, ..] => side
-    [Planned { number: 0, .. }, Planned { is_round: false, stated_side: some(side), .. }, ..] =>
-      side.turned()
-    else => :front
-  }
-}
 
 // The total in "Rows 1-4: … (30 sts)" is for the last of those rows. A line that fills rows in
 // leaves out any below `fills_from`.
@@ -149,18 +48,6 @@ pub type Order {
   claim if @is_over_limit { @rows.size >= max_rows and not @mistakes.is_empty() }
   // A repeat or an "as row 1" finds a row by the number that it was written with.
   claim every number, row in @placed { row.number == number }
-
-// Among one size's rows, a line that names neither rows, rounds nor the WS is a round just when the
-// row below it is one, or it's the first and the cast-on is joined. Any other is what it says.
-pub spec fn goes_on_as_below(rows: [Planned], is_joined: Bool) -> Bool {
-  every i, row in rows {
-    row.is_round == match row.kind {
-      :as_below => if i == 0 { is_joined } else { rows[i - 1].is_round }
-      :round => true
-      :row | :flat_by_side => false
-    }
-  }
-}
 
 // Nothing is missing or unreadable, in the rows so far or in the lines that later rows come from.
 pub spec fn Order.is_all_readable(self) -> Bool {
@@ -395,16 +282,11 @@ fn Order.push_pass(edit self, again: Again, pass: Pass) -> Bool {
     }
 
     source = @placed.get(number) else panic("the caller has looked for these")
-    row = Planned { ..source, pass: copy pass, promises: changes_promised_by(source) }
+    row = Planned { ..source, pass: copy pass, promises: source.promised_changes() }
     if not @push(row, again.span) { return false }
   }
 
   true
-}
-
-// "2 sts increased" holds whenever a row is worked, but "30 sts" only holds the first time.
-fn changes_promised_by(planned: Planned) -> List<Promise> {
-  planned.promises.filter(promise => promise.stated.tally != :in_all)
 }
 
 // `to_repeat` has the rows that the next line repeats, if it does.
@@ -602,7 +484,7 @@ fn Order.plan(edit self, number: Int, entry: Entry) -> Planned {
       }
     }
     :same_as(sources) => match @placed.get(sources[0]) {
-      some(source) => (planned.row, planned.promises) = (source.row, changes_promised_by(source))
+      some(source) => (planned.row, planned.promises) = (source.row, source.promised_changes())
       none => @complain(span, "There's no row {sources[0]} before this one.")
     }
     :unreadable(_) => {}

@@ -2,7 +2,9 @@
 // half typed.
 import ./instructions { Graded, Span }
 import ./lines { CastOn, read_line }
-import ./order { Listed, Order, Planned, goes_on_as_below, max_rows }
+import ./order { Listed, Order }
+import ./plan { Planned, max_rows }
+import ./sides { goes_on_as_below }
 import ./until { Counter }
 import ./words { Mistake }
 

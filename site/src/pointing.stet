@@ -1,7 +1,7 @@
 // Ties places in the text to squares of the chart, in both directions.
 import ./chart { Chart, ChartRow, strip_for }
 import ./instructions { Span }
-import ./order { Planned }
+import ./plan { Planned }
 import ./squares { Cell }
 
 // The part of a selection that's on its first line, from offsets in the whole text.

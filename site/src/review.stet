@@ -2,8 +2,8 @@
 import ./faults { Fault, faults_of }
 import ./instructions { Span }
 import ./knitting { Knitted, Knitting, knit }
-import ./order { goes_on_as_below }
 import ./pattern { Pattern, read_pattern }
+import ./sides { goes_on_as_below }
 
 // `sizes` is empty for a mistake in the text, which is wrong in all of them.
 pub data Problem {

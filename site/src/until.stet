@@ -2,7 +2,8 @@
 // A row's increases can depend on the count and on the markers, so the rows are really worked.
 import ./instructions { Count, Graded, in_every_size }
 import ./knitting { Knitted, knit, knit_row }
-import ./order { Planned, first_side, max_rows }
+import ./plan { Planned, max_rows }
+import ./sides { first_side }
 import ./stitches { Side }
 
 // All that one row hands on to the next. After a round, no side is due.
