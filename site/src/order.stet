@@ -5,7 +5,7 @@ import ./labels { Kind, Label }
 import ./lines { Again, Body }
 import ./plan { Pass, Planned, Promise, max_rows }
 import ./row_reader { Row, Stated }
-import ./sides { goes_on_as_below, sides_of }
+import ./sides { Cue, Due, goes_on_as_below, is_round_over }
 import ./stitches { Side }
 import ./until { Counter }
 import ./words { Mistake }
@@ -43,6 +43,8 @@ pub type Order {
   // The rows that repeats have added to each size, since the numbers last began again.
   added_by_repeats: Map<Size, Int> = Map(),
   is_after_repeat: Bool = false,
+  // What the first size is ready for.
+  due: Due,
 }
   claim goes_on_as_below(@rows.filter(row => row.is_in(0)), @is_joined)
   claim if @is_over_limit { @rows.size >= max_rows and not @mistakes.is_empty() }
@@ -60,7 +62,9 @@ pub spec fn Order.is_all_readable(self) -> Bool {
 // If anything is missing or unreadable, there's a mistake that says so.
 pub spec fn Order.hides_nothing(self) -> Bool { @is_all_readable() or not @mistakes.is_empty() }
 
-pub fn Order.new(is_joined: Bool) -> Order { Order { is_joined } }
+pub fn Order.new(is_joined: Bool) -> Order {
+  Order { is_joined, due: if is_joined { :first_round } else { :first_row } }
+}
 
 // Takes all the lines as far as the next repeat, since a later line can settle an earlier one's
 // number.
@@ -394,37 +398,11 @@ fn Order.next_number(self, side: Side?) -> Int {
   if side is some(named) and named == @side_of(last + 1) { last + 1 } else { last + 2 }
 }
 
-// The side that a waiting row would fall on in the first size. It's counted from the nearest
-// waiting row that's a round or names its side, or else from the rows that are already in place.
+// The side that a waiting row would fall on in the first size.
 fn Order.side_of(self, number: Int) -> Side {
   first = @first_waiting(@written.keys().min() else number)
-
-  // Lines that go as the row below don't turn the work if there's a round below them. So a side
-  // that one of them names only counts once it's known to be flat. A row that's yet to be written
-  // is taken to be of the same kind as the one above it.
-  var first_flat = number + 1, by_name: Side? = none, kind = Kind.row
-  for waiting in reverse first..=number {
-    if @entry_for(waiting)?.label is some(label) {
-      kind = label.kind
-      if by_name is none {
-        by_name = label.side.map(side => after_turns(side, number - waiting))
-      }
-    }
-
-    if kind == :round { return after_turns(:front, number + 1 - first_flat) }
-    if kind == :as_below { continue }
-    if by_name is some(side) { return side }
-    first_flat = waiting
-  }
-
-  if @ends_in_round(0) { return after_turns(:front, number + 1 - first_flat) }
-  if by_name is some(side) { return side }
-  below = sides_of(@rows.filter(row => row.is_in(0))).last()
-  after_turns(below?.turned() else :front, number - first)
-}
-
-fn after_turns(side: Side, turns: Int) -> Side {
-  if turns % 2 == 0 { side } else { side.turned() }
+  @due.foresee(number + 1 - first, i => @entry_for(first + i)
+    .map(entry => Cue { kind: entry.label.kind, side: entry.label.side }))
 }
 
 fn Order.entry_for(self, number: Int) -> Entry? {
@@ -510,8 +488,12 @@ fn Order.push(edit self, take planned: Planned, cause: Span) -> Bool {
     return false
   }
 
-  planned.is_round = planned.is_round_over(@ends_in_round(planned.first_size()))
-  if planned.is_in(0) { @next_knitted += 1 }
+  planned.is_round = is_round_over(planned.kind, @ends_in_round(planned.first_size()))
+  if planned.is_in(0) {
+    @next_knitted += 1
+    @due = @due.after(planned.is_round, planned.stated_side, is_set_up: planned.number == 0)
+  }
+
   @rows.push(planned)
   true
 }

@@ -4,7 +4,7 @@ import ./instructions { Graded, Span }
 import ./lines { CastOn, read_line }
 import ./order { Listed, Order }
 import ./plan { Planned, max_rows }
-import ./sides { goes_on_as_below }
+import ./sides { goes_on_as_below, is_round_over }
 import ./until { Counter }
 import ./words { Mistake }
 
@@ -153,7 +153,7 @@ fn Pattern.needing_labels(self) -> List<Mistake> {
       invariant labels.is_empty() == (had_none and goes_on_as_below(rows[..i], @is_joined))
 
       follows_round = if i == 0 { @is_joined } else { rows[i - 1].is_round }
-      if row.is_round != row.is_round_over(follows_round) { labels.add(row.label) }
+      if row.is_round != is_round_over(row.kind, follows_round) { labels.add(row.label) }
     }
   }
 

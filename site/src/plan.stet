@@ -42,10 +42,6 @@ pub fn Planned.is_in(self, size: Size) -> Bool {
   if @pass is some(pass) { pass.number <= pass.of.at(size) } else { true }
 }
 
-pub fn Planned.is_round_over(self, has_round_below: Bool) -> Bool {
-  @kind == :round or (@kind == :as_below and has_round_below)
-}
-
 // A pass through repeated rows may be one that only the later sizes knit.
 pub fn Planned.first_size(self) -> Size {
   pass = @pass else return 0

@@ -3,26 +3,25 @@
 import ./instructions { Count, Graded, in_every_size }
 import ./knitting { Knitted, knit, knit_row }
 import ./plan { Planned, max_rows }
-import ./sides { first_side }
-import ./stitches { Side }
+import ./sides { Due, first_side }
 
-// All that one row hands on to the next. After a round, no side is due.
-data Work { count: Count, markers: List<Int> = [], due_side: Side? }
+// All that one row hands on to the next.
+data Work { count: Count, markers: List<Int> = [], due: Due }
 
 fn Work.after(self, planned: Planned, size: Size) -> Work {
-  side: Side = if planned.is_round { :front } else { @due_side else planned.stated_side else :back }
+  side = @due.side_of(planned.is_round, planned.stated_side)
   row = knit_row(0, planned, size, side, @count, @markers)
   Work {
     count: row.after(),
     markers: row.markers_after(),
-    due_side: if planned.is_round { none } else { side.turned() },
+    due: @due.after(planned.is_round, planned.stated_side),
   }
 }
 
 spec fn Work.is_left_by(self, row: Knitted) -> Bool {
   @count == row.after()
     and @markers == row.markers_after()
-    and @due_side == if row.planned.is_round { none } else { some(row.side.turned()) }
+    and @due == if row.planned.is_round { :round } else { :side(row.side.turned()) }
 }
 
 // Trying a row out leaves just the stitches and markers that it has in the chart and the counts.
@@ -45,7 +44,7 @@ pub proof fn trying_a_row_is_knitting_it(
 fn Work.after_pass(take self, named: [Planned], size: Size) -> Work {
   var work = self
   for planned in named {
-    is_round = planned.is_round_over(work.due_side is none)
+    is_round = work.due.makes_round(planned.kind)
     work = work.after(Planned { ..copy planned, is_round }, size)
   }
 
@@ -122,7 +121,7 @@ fn Counter.catch_up(edit self, plan: [Planned], cast_on: Count, size: Size) -> W
   var progress = match @reached.get(size) {
     some(earlier) if earlier.turn > 1 => copy earlier
     else => Progress {
-      work: Work { count: cast_on, due_side: first_side(plan.filter(row => row.is_in(size))) },
+      work: Work { count: cast_on, due: :side(first_side(plan.filter(row => row.is_in(size)))) },
       turn: 0,
     }
   }
