@@ -2,6 +2,7 @@
 // "as row 1", lays out "repeat rows 1-4" and says which side each row falls on.
 import ./instructions { Count, Graded, Span, repeated }
 import ./labels { Kind, Label }
+import ./layout { Layout }
 import ./lines { Again, Body }
 import ./plan { Pass, Planned, Promise, max_rows }
 import ./row_reader { Row, Stated }
@@ -22,12 +23,11 @@ fn Listed.lowest_number(self) -> Count? {
 }
 
 pub type Order {
-  pub readonly rows: List<Planned> = [],
+  pub readonly layout: Layout,
   pub readonly mistakes: List<Mistake> = [],
   pub readonly is_over_limit: Bool = false,
   // For each line that fills rows in, a label that would give it a row of its own.
   pub readonly hints: Map<Span, Text> = Map(),
-  pub readonly is_joined: Bool,
   section: Text = "",
   // The lines of this section, by the rows that they name. Those not yet in `placed` are waiting.
   written: Map<Int, Entry> = Map(),
@@ -46,14 +46,13 @@ pub type Order {
   // What the first size is ready for.
   due: Due,
 }
-  claim goes_on_as_below(@rows.filter(row => row.is_in(0)), @is_joined)
-  claim if @is_over_limit { @rows.size >= max_rows and not @mistakes.is_empty() }
+  claim if @is_over_limit { @layout.rows.size >= max_rows and not @mistakes.is_empty() }
   // A repeat or an "as row 1" finds a row by the number that it was written with.
   claim every number, row in @placed { row.number == number }
 
 // Nothing is missing or unreadable, in the rows so far or in the lines that later rows come from.
 pub spec fn Order.is_all_readable(self) -> Bool {
-  (every row in @rows { row.row is not none })
+  (every row in @layout.rows { row.row is not none })
     and (every _, row in @placed { row.row is not none })
     and (every _, entry in @written { entry.body is not :unreadable(_) })
     and every entry in @fillers { entry.body is not :unreadable(_) }
@@ -63,7 +62,7 @@ pub spec fn Order.is_all_readable(self) -> Bool {
 pub spec fn Order.hides_nothing(self) -> Bool { @is_all_readable() or not @mistakes.is_empty() }
 
 pub fn Order.new(is_joined: Bool) -> Order {
-  Order { is_joined, due: if is_joined { :first_round } else { :first_row } }
+  Order { layout: Layout(is_joined), due: if is_joined { :first_round } else { :first_row } }
 }
 
 // Takes all the lines as far as the next repeat, since a later line can settle an earlier one's
@@ -196,101 +195,31 @@ pub fn Order.repeat(edit self, again: Again, size_count: Size, edit counter: Cou
   passes = match again.passes {
     :times(times) => copy times
     :until(_) if @is_over_limit => return
-    :until(goal) =>
-      counter.passes_until(goal.count, again.numbers.map(number => copy @placed[number]), @rows)
+    :until(goal) => counter.passes_until(
+      goal.count,
+      again.numbers.map(number => copy @placed[number]),
+      @layout.rows,
+    )
   }
 
   for size in 0..size_count {
     @added_by_repeats.get_or_insert(size, 0) += again.numbers.size * passes.at(size)
   }
 
-  if not @push_passes(again, passes) { return }
+  below = @layout.rows.size
+  fits = @layout.push_passes(again.numbers, @placed, passes)
+  @count_rows_from(below)
+  if not fits { return @report_limit(again.span) }
 
   // A row that can't be read may be the very one that would get to the goal.
   is_readable = again.numbers.all(number => @placed[number].row is not none)
   for size in 0..size_count {
-    if again.passes is :until(goal) and is_readable { @promise_at_end(goal, size, is_goal: true) }
-    if again.total is some(total) { @promise_at_end(total, size) }
-  }
-}
-
-fn Order.promise_at_end(edit self, total: Stated, size: Size, is_goal: Bool = false) {
-  claim if (old self).hides_nothing() { @hides_nothing() }
-
-  // The total is on the last row that the size knits, and applies to that size.
-  claim any i, row in @rows {
-    row.is_in(size)
-      and (every later in i + 1..@rows.size { not @rows[later].is_in(size) })
-      and any promise in row.promises { promise.stated == total and promise.is_for(size) }
-  }
-
-  last = @rows.find_last_where(row => row.is_in(size)) else panic("every size knits the first row")
-  @rows[last].promises.push(Promise { stated: copy total, only_in: size, is_goal })
-}
-
-// The number and the stitches of each row that a size knits.
-spec fn knitted_in(rows: [Planned], size: Size) -> [(Int, Frozen<Row>?)] {
-  rows.filter(row => row.is_in(size)).map(row => (row.number, row.row))
-}
-
-// The same for the rows that a repeat names.
-spec fn named_by(numbers: [Count], placed: Map<Int, Planned>) -> [(Int, Frozen<Row>?)] {
-  numbers.map(number => (Int(number), placed.get(number)?.row))
-}
-
-// Returns false if the pattern gets to its limit on rows.
-fn Order.push_passes(edit self, again: Again, passes: Graded) -> Bool {
-  // Each size knits the named rows, in order, just as many more times as its own number says.
-  claim if result {
-    every size: Size {
-      knitted_in(@rows, size)
-        == knitted_in(old @rows, size)
-          + repeated(named_by(again.numbers, old @placed), passes.at(size))
-    }
-  }
-
-  claim result or @rows.size >= max_rows
-  claim if (old self).hides_nothing() { @hides_nothing() }
-
-  for done in 0..max(passes.first, passes.others.max() else 0) {
-    invariant identical(@placed, old @placed)
-    invariant every size: Size {
-      knitted_in(@rows, size)
-        == knitted_in(old @rows, size)
-          + repeated(named_by(again.numbers, old @placed), min(done, passes.at(size)))
+    if again.passes is :until(goal) and is_readable {
+      @layout.promise_at_end(goal, size, is_goal: true)
     }
 
-    if not @push_pass(again, Pass { number: done + 1, of: copy passes }) { return false }
+    if again.total is some(total) { @layout.promise_at_end(total, size) }
   }
-
-  true
-}
-
-fn Order.push_pass(edit self, again: Again, pass: Pass) -> Bool {
-  claim identical(@placed, old @placed) and (result or @rows.size >= max_rows)
-  claim if (old self).hides_nothing() { @hides_nothing() }
-  claim if result {
-    every size: Size {
-      knitted_in(@rows, size)
-        == knitted_in(old @rows, size)
-          + if pass.number <= pass.of.at(size) { named_by(again.numbers, @placed) } else { [] }
-    }
-  }
-
-  for i, number in again.numbers {
-    invariant identical(@placed, old @placed)
-    invariant every size: Size {
-      knitted_in(@rows, size)
-        == knitted_in(old @rows, size)
-          + if pass.number <= pass.of.at(size) { named_by(again.numbers[..i], @placed) } else { [] }
-    }
-
-    source = @placed.get(number) else panic("the caller has looked for these")
-    row = Planned { ..source, pass: copy pass, promises: source.promised_changes() }
-    if not @push(row, again.span) { return false }
-  }
-
-  true
 }
 
 // `to_repeat` has the rows that the next line repeats, if it does.
@@ -312,7 +241,12 @@ fn Order.place_waiting_rows(edit self, to_repeat: [Count] = []) {
     planned = if entry is some(found) { @plan(number, found) } else { @gap(number) }
     if entry is none { missing.push(planned) }
     @placed[number] = planned
-    if not @push(planned, planned.label) { break }
+    if not @layout.push(planned) {
+      @report_limit(planned.label)
+      break
+    }
+
+    @count_rows_from(@layout.rows.size - 1)
   }
 
   if missing is [gap, ..] {
@@ -480,26 +414,19 @@ fn Order.gap(self, number: Int) -> Planned {
   Planned { section: @section, number, label: label.span, kind: label.kind }
 }
 
-// Whether a row is a round is settled each time that it's worked.
-fn Order.push(edit self, take planned: Planned, cause: Span) -> Bool {
-  if @rows.size >= max_rows {
-    @complain(cause, "A pattern can have up to {max_rows} rows.")
-    @is_over_limit = true
-    return false
-  }
-
-  planned.is_round = is_round_over(planned.kind, @ends_in_round(planned.first_size()))
-  if planned.is_in(0) {
+fn Order.count_rows_from(edit self, turn: Size) {
+  for planned in @layout.rows[turn..] {
+    if not planned.is_in(0) { continue }
     @next_knitted += 1
     @due = @due.after(planned.is_round, planned.stated_side, is_set_up: planned.number == 0)
   }
-
-  @rows.push(planned)
-  true
 }
 
-fn Order.ends_in_round(self, size: Size) -> Bool {
-  if @rows.last_where(row => row.is_in(size)) is some(last) { last.is_round } else { @is_joined }
+fn Order.report_limit(edit self, cause: Span) {
+  proved require @layout.rows.size >= max_rows
+
+  @complain(cause, "A pattern can have up to {max_rows} rows.")
+  @is_over_limit = true
 }
 
 fn Order.complain(edit self, span: Span, message: Str) {

@@ -116,18 +116,18 @@ pub fn read_pattern(text: Str) -> Pattern {
   order.end_section()
 
   // If a line couldn't be read, that may well be the cast-on.
-  if pattern.cast_on is none and pattern.mistakes.is_empty() and order.rows is [first, ..] {
+  if pattern.cast_on is none and pattern.mistakes.is_empty() and order.layout.rows is [first, ..] {
     pattern.complain(first.label, "Before the rows, add a line such as “Cast on 20 sts”.")
   }
 
-  if order.is_joined and order.rows is [first, ..] and first.kind == :row {
+  if order.layout.is_joined and order.layout.rows is [first, ..] and first.kind == :row {
     pattern.complain(
       first.label,
       "The cast-on is joined in the round, so this is a round. Write “Rnd” for “Row”.",
     )
   }
 
-  (pattern.rows, pattern.is_joined) = (order.rows, order.is_joined)
+  (pattern.rows, pattern.is_joined) = (order.layout.rows, order.layout.is_joined)
   pattern.mistakes.extend(order.mistakes)
   pattern.mistakes.append(pattern.needing_labels())
   if not order.is_over_limit {
