@@ -24,24 +24,6 @@ pub data Label {
   is_unlabeled: Bool = false,
 }
 
-// The label of a line that fills rows in, written out to begin with a row's number.
-pub fn Label.with_number(self, number: Int) -> Text {
-  which = match @others {
-    some(:odd) => "odd"
-    some(:even) => "even"
-    some(:on_side(side)) => side.label()
-    none => panic("this line fills no rows in")
-  }
-
-  (start, many) = match @kind {
-    :round => ("Rnd ", "rnds")
-    :row | :flat_by_side => ("Row ", "rows")
-    :as_below => ("R", "r")
-  }
-
-  "{start}{number} and {if @is_onward { "all following" } else { "all" }} {which} {many}"
-}
-
 // Returns none, having read nothing, if the line doesn't begin with a label.
 pub fn read_label(edit reader: Reader) -> Label? fails Mistake {
   var label = Label { span: reader.span_since(0) }, nouns = List<Kind>(), sides = List<Side?>()

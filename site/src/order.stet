@@ -1,19 +1,16 @@
 // Puts the written rows in the order that they're knitted. It fills in "all WS rows", follows
 // "as row 1", lays out "repeat rows 1-4" and says which side each row falls on.
-import ./instructions { Count, Graded, Span, repeated }
-import ./labels { Kind, Label }
+import ./hints { hint_for }
+import ./instructions { Count, Span }
+import ./labels { Label }
 import ./layout { Layout }
 import ./lines { Again, Body }
-import ./plan { Pass, Planned, Promise, max_rows }
-import ./row_reader { Row, Stated }
-import ./sides { Cue, Due, goes_on_as_below, is_round_over }
+import ./plan { Planned, Promise, max_rows }
+import ./section { Entry, Section, is_plain_bind_off }
+import ./sides { Cue, Due }
 import ./stitches { Side }
 import ./until { Counter }
 import ./words { Mistake }
-
-// The total in "Rows 1-4: … (30 sts)" is for the last of those rows. A line that fills rows in
-// leaves out any below `fills_from`.
-data Entry { label: Label, body: Body, is_last: Bool = true, fills_from: Int = 0 }
 
 // A line that stands between two repeats.
 pub type Listed = heading(Text) | rows(Label, Body)
@@ -28,11 +25,7 @@ pub type Order {
   pub readonly is_over_limit: Bool = false,
   // For each line that fills rows in, a label that would give it a row of its own.
   pub readonly hints: Map<Span, Text> = Map(),
-  section: Text = "",
-  // The lines of this section, by the rows that they name. Those not yet in `placed` are waiting.
-  written: Map<Int, Entry> = Map(),
-  fillers: List<Entry> = [],
-  fillers_before_repeat: Size = 0,
+  section: Section = Section(""),
   placed: Map<Int, Planned> = Map(),
   // After a repeat or a heading, a designer may number on from the last row that was written, or
   // from the last that was knitted.
@@ -54,8 +47,7 @@ pub type Order {
 pub spec fn Order.is_all_readable(self) -> Bool {
   (every row in @layout.rows { row.row is not none })
     and (every _, row in @placed { row.row is not none })
-    and (every _, entry in @written { entry.body is not :unreadable(_) })
-    and every entry in @fillers { entry.body is not :unreadable(_) }
+    and @section.is_all_readable()
 }
 
 // If anything is missing or unreadable, there's a mistake that says so.
@@ -105,35 +97,23 @@ fn Order.goes_on_from_knitted(self, lead: [Listed], rest: [Listed]) -> Bool {
 fn Order.last_number_after(self, lines: [Listed], from_knitted: Bool) -> Int {
   var trial = copy self
   trial.add_each(lines, from_knitted)
-  trial.written.keys().max() else (trial.next_written - 1)
+  trial.section.waiting.keys().max() else (trial.next_written - 1)
 }
 
 fn Order.begin_section(edit self, name: Str) {
   claim if (old self).hides_nothing() { @hides_nothing() }
 
   @end_section()
-  (@section, @written, @fillers, @placed) = (name, Map(), [], Map())
-  (@fillers_before_repeat, @counted_to) = (0, 0)
+  (@section, @placed, @counted_to) = (Section(name), Map(), 0)
 }
 
 pub fn Order.end_section(edit self) {
   claim if (old self).hides_nothing() { @hides_nothing() }
 
   @place_waiting_rows()
-  for filler in @fillers { @hints[filler.label.span] = @hint_for(filler.label) }
-}
-
-// As in "Row 4 and all WS rows", with the first of the line's rows that's past the section's.
-fn Order.hint_for(self, label: Label) -> Text {
-  // A plain "Bind off" that's written later would move up to make way.
-  var last = 0
-  for number, planned in @placed {
-    is_bind_off = planned.is_unlabeled and planned.row is some(row) and row.binds_off_all()
-    if not is_bind_off or planned.label.line < label.span.line { last = max(last, number) }
+  for filler in @section.fillers {
+    @hints[filler.label.span] = hint_for(filler.label, @section, @placed)
   }
-
-  first = if last % 2 == @parity_of(label) { last + 2 } else { last + 1 }
-  label.with_number(first)
 }
 
 fn Order.add_rows(edit self, label: Label, body: Body) {
@@ -142,7 +122,7 @@ fn Order.add_rows(edit self, label: Label, body: Body) {
   if body is :unreadable(mistake) { @mistakes.push(mistake) }
   if label.others is not none {
     fills_from = if label.is_onward { 1 + (label.numbers.max() else @last_written()) } else { 0 }
-    @fillers.push(Entry { label, body, fills_from })
+    @section.add_filler(Entry { label, body, fills_from })
   }
 
   if label.numbers == [0] and @last_written() > 0 {
@@ -153,8 +133,8 @@ fn Order.add_rows(edit self, label: Label, body: Body) {
   }
 
   is_next = label.numbers.is_empty() and label.others is none
-  numbers = if label.is_unlabeled and body is :instructions(row) and row.binds_off_all() {
-    [@make_way_for_bind_off()]
+  numbers = if is_plain_bind_off(label, body) {
+    [1 + (@section.last_to_place() else @last_written())]
   } else if is_next {
     [@next_number(label.side)]
   } else {
@@ -164,7 +144,7 @@ fn Order.add_rows(edit self, label: Label, body: Body) {
   @is_after_repeat = false
   highest = numbers.max()
   for i, number in numbers {
-    if @written.has(number) or (not @placed.is_empty() and number < @next_written) {
+    if @section.waiting.has(number) or (not @placed.is_empty() and number < @next_written) {
       return @complain(
         label.span,
         "Row {number} is already written. To number from 1 again, add a heading such as “# Body”.",
@@ -174,11 +154,11 @@ fn Order.add_rows(edit self, label: Label, body: Body) {
     // In "Rows 1-4 (RS)", the side can only be meant for the odd ones.
     side = if (number - numbers[0]) % 2 == 0 { label.side } else { none }
     own_body = if body is :same_as(sources) { :same_as([sources[i % sources.size]]) } else { body }
-    @written[number] = Entry {
+    @section.write(number, Entry {
       label: Label { span: label.span, kind: label.kind, side, is_unlabeled: label.is_unlabeled },
       body: own_body,
       is_last: highest == number,
-    }
+    })
   }
 }
 
@@ -226,13 +206,14 @@ pub fn Order.repeat(edit self, again: Again, size_count: Size, edit counter: Cou
 fn Order.place_waiting_rows(edit self, to_repeat: [Count] = []) {
   claim if (old self).hides_nothing() { @hides_nothing() }
 
-  @drop_doubled_fillers()
-  (first, last) = @waiting_range(to_repeat) else return
+  for mistake in @section.drop_doubled_fillers() { @complain(mistake.span, mistake.message) }
+  last = @section.last_to_place(to_repeat: to_repeat) else return
+  first = @first_waiting(@section.waiting.keys().min() else 1)
   @check_gap_after_repeat(first)
   if first <= 1 { (@next_knitted, @added_by_repeats) = (first, Map()) }
 
   // Each row's line is chosen first, since placing a row can change which ones "WS rows" means.
-  entries = List.filled_by(last + 1 - first, i => @entry_for(first + i))
+  entries = List.filled_by(last + 1 - first, i => copy @section.entry_for(first + i))
   var missing = List<Planned>()
   for i, entry in entries {
     invariant if (old self).hides_nothing() { @hides_nothing() or not missing.is_empty() }
@@ -241,6 +222,7 @@ fn Order.place_waiting_rows(edit self, to_repeat: [Count] = []) {
     planned = if entry is some(found) { @plan(number, found) } else { @gap(number) }
     if entry is none { missing.push(planned) }
     @placed[number] = planned
+    @section.note_placed(number, planned.stated_side)
     if not @layout.push(planned) {
       @report_limit(planned.label)
       break
@@ -254,23 +236,8 @@ fn Order.place_waiting_rows(edit self, to_repeat: [Count] = []) {
     @complain(gap.label, "Row {gap.number} isn't written{more}.")
   }
 
-  (@written, @next_written, @counted_to) = (Map(), last + 1, last)
-}
-
-// A line may only take over another's rows after a repeat. This waits until rows are placed, since
-// it can take a later line to tell whether the WS rows are the even ones.
-fn Order.drop_doubled_fillers(edit self) {
-  claim if (old self).hides_nothing() { @hides_nothing() }
-
-  var taken = Set<Int>(), doubled = Set<Span>()
-  for filler in @fillers[@fillers_before_repeat..] {
-    parity = @parity_of(filler.label)
-    if taken.has(parity) { doubled.add(filler.label.span) } else { taken.add(parity) }
-  }
-
-  for span in doubled { @complain(span, "These rows are already written.") }
-  @fillers.retain(filler => not doubled.has(filler.label.span))
-  @fillers_before_repeat = @fillers.size
+  @section.clear_waiting()
+  (@next_written, @counted_to) = (last + 1, last)
 }
 
 // Every size gets the same rows filled in from `first`, which is wrong for some if they're on
@@ -280,93 +247,37 @@ fn Order.check_gap_after_repeat(edit self, first: Int) {
 
   // A section's rows are first placed at a repeat.
   if @placed.is_empty() or Set.of(@added_by_repeats.values()).size <= 1 { return }
-  next = @written.keys().min() else return
-  filled =
-    List.filled_by(next - first, i => first + i).count(number => @filler_for(number) is not none)
+  next = @section.waiting.keys().min() else return
+  filled = List.filled_by(next - first, i => first + i).count(number => @section.fills(number))
   if filled > 1 {
     @complain(
-      @written[next].label.span,
+      @section.waiting[next].label.span,
       "The repeats leave the sizes on different rows, so it isn't clear which rows come before this one. Call it “Next row” or “Next rnd”, or put a heading above it and number from 1 again.",
     )
   }
 }
 
-fn Order.waiting_range(self, to_repeat: [Count]) -> (Int, Int)? {
-  lowest = @written.keys().min() else {
-    // "RS rows: knit" and "WS rows: purl" make a pair of rows by themselves.
-    return if @placed.is_empty() and not @fillers.is_empty() { (1, 2) } else { none }
-  }
-
-  highest = @written.keys().max() else lowest
-  is_bound_off = @written.get(highest)?.body is some(:instructions(row)) and row.binds_off_all()
-
-  // One more row is filled in if it completes a pair, or if the repeat names it.
-  extra = highest + 1
-  is_called_for = extra % 2 == 0 or to_repeat.any(number => number == extra)
-  is_filled = is_called_for and not is_bound_off and @filler_for(extra) is not none
-  (@first_waiting(lowest), if is_filled { extra } else { highest })
-}
-
 fn Order.first_waiting(self, lowest_written: Int) -> Int {
+  if @section.opens_with_pair { return min(1, lowest_written) }
   [1, @next_written, @next_knitted].filter(number => number <= lowest_written).max()
     else lowest_written
 }
 
-fn Order.last_written(self) -> Int { @written.keys().max() else @counted_to }
-
-// Returns the number for a plain "Bind off", which follows the rows that the text has without it.
-fn Order.make_way_for_bind_off(edit self) -> Int {
-  (first, last) = @waiting_range([]) else return @last_written() + 1
-
-  // If "RS rows" and "WS rows" are all that's above it, the bind-off is the first numbered row. Its
-  // 3 mustn't be taken to number on from a section of two rows, or the pair would be lost.
-  if first == 1 { (@next_written, @next_knitted) = (1, 1) }
-  last + 1
-}
+fn Order.last_written(self) -> Int { @section.waiting.keys().max() else @counted_to }
 
 // Any other line with no number goes after any row that's due to be filled in, unless it names that
 // row's side or comes straight after a repeat.
 fn Order.next_number(self, side: Side?) -> Int {
   last = @last_written()
-  if @is_after_repeat or @filler_for(last + 1) is none { return last + 1 }
+  if @is_after_repeat or not @section.fills(last + 1) { return last + 1 }
   if side is some(named) and named == @side_of(last + 1) { last + 1 } else { last + 2 }
 }
 
 // The side that a waiting row would fall on in the first size.
 fn Order.side_of(self, number: Int) -> Side {
-  first = @first_waiting(@written.keys().min() else number)
-  @due.foresee(number + 1 - first, i => @entry_for(first + i)
+  first = @first_waiting(@section.waiting.keys().min() else number)
+  @due.foresee(number + 1 - first, i => @section.entry_for(first + i)
     .map(entry => Cue { kind: entry.label.kind, side: entry.label.side }))
-}
-
-fn Order.entry_for(self, number: Int) -> Entry? {
-  if @written.has(number) { copy @written.get(number) } else { @filler_for(number) }
-}
-
-fn Order.filler_for(self, number: Int) -> Entry? {
-  @fillers.last_where(
-    filler => number >= filler.fills_from and number % 2 == @parity_of(filler.label)
-  )
-}
-
-// Whether the rows that a line fills in have even numbers (0) or odd ones (1).
-fn Order.parity_of(self, label: Label) -> Int {
-  match label.others {
-    some(:odd) => 1
-    some(:even) => 0
-    some(:on_side(side)) => @parity_on(side, label)
-    none => panic("this line fills no rows in")
-  }
-}
-
-fn Order.parity_on(self, side: Side, label: Label) -> Int {
-  if label.numbers.first() is some(number) { return number % 2 }
-
-  sides = @placed.map((number, row) => (number, row.stated_side))
-    + @written.map((number, entry) => (number, entry.label.side))
-  (number, known) =
-    sides.first_where(((_, stated)) => stated is not none) else (1, some(Side.front))
-  if known == side { number % 2 } else { (number + 1) % 2 }
 }
 
 fn Order.plan(edit self, number: Int, entry: Entry) -> Planned {
@@ -380,7 +291,7 @@ fn Order.plan(edit self, number: Int, entry: Entry) -> Planned {
 
   Label { span, kind, side, is_unlabeled, .. } = entry.label
   var planned = Planned {
-    section: @section,
+    section: @section.name,
     number,
     label: span,
     kind,
@@ -405,13 +316,9 @@ fn Order.plan(edit self, number: Int, entry: Entry) -> Planned {
   planned
 }
 
-// A missing row is reported at the next one that has a label, or else at a line that fills rows in.
 fn Order.gap(self, number: Int) -> Planned {
-  later =
-    @written.keys().filter(other => other > number and not @written[other].label.is_unlabeled).min()
-  entry: read Entry? = if later is some(other) { @written.get(other) } else { @fillers.last() }
-  label = entry?.label else panic("a gap is only looked for between lines")
-  Planned { section: @section, number, label: label.span, kind: label.kind }
+  label = @section.label_for_gap(number)
+  Planned { section: @section.name, number, label: label.span, kind: label.kind }
 }
 
 fn Order.count_rows_from(edit self, turn: Size) {

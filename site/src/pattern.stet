@@ -1,5 +1,6 @@
 // Reads a whole pattern. It never gives up, so that there's a chart to look at while a line is
 // half typed.
+import ./hints { has_no_row }
 import ./instructions { Graded, Span }
 import ./lines { CastOn, read_line }
 import ./order { Listed, Order }
@@ -172,13 +173,7 @@ fn Pattern.never_worked(self, labels: [Span], hints: Map<Span, Text>) -> List<Mi
   }
 
   seen = Set.of(@rows.map(row => row.label.line) + @mistakes.map(mistake => mistake.span.line))
-  labels.filter(label => not seen.has(label.line)).map(label => {
-    example = if hints.get(label) is some(hint) { ", as in “{hint}”" } else { "" }
-    Mistake {
-      span: label,
-      message: "This line has no row to fill in, so it's never worked. Give it a row's number{example}.",
-    }
-  })
+  labels.filter(label => not seen.has(label.line)).map(label => has_no_row(label, hints.get(label)))
 }
 
 pub fn title_of(text: Str) -> Text {
