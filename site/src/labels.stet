@@ -11,7 +11,7 @@ pub type Others = odd | even | on_side(Side)
 // doesn't, is flat if it names the WS. Otherwise it goes as the row below it does.
 pub type Kind = row | round | flat_by_side | as_below
 
-// A label with no numbers and no others is the next row. A set-up row is number 0.
+// A set-up row is number 0.
 pub data Label {
   numbers: List<Count> = [],
   others: Others? = none,
@@ -23,6 +23,9 @@ pub data Label {
   // The line has no label of its own.
   is_unlabeled: Bool = false,
 }
+
+// As in "Next row", or a line with no label.
+pub fn Label.is_next(self) -> Bool { @numbers.is_empty() and @others is none }
 
 // Returns none, having read nothing, if the line doesn't begin with a label.
 pub fn read_label(edit reader: Reader) -> Label? fails Mistake {

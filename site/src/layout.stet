@@ -9,6 +9,8 @@ pub type Layout { pub readonly rows: List<Planned> = [], pub readonly is_joined:
 
 pub fn Layout.new(is_joined: Bool) -> Layout { Layout { is_joined } }
 
+pub fn Layout.room(self) -> Int { max_rows - @rows.size }
+
 // Returns false if the pattern is at its limit on rows.
 pub fn Layout.push(edit self, take planned: Planned) -> Bool {
   if @rows.size >= max_rows { return false }

@@ -3,7 +3,8 @@
 import ./hints { has_no_row }
 import ./instructions { Graded, Span }
 import ./lines { CastOn, read_line }
-import ./order { Listed, Order }
+import ./numbering { Listed }
+import ./order { Order }
 import ./plan { Planned, max_rows }
 import ./sides { goes_on_as_below, is_round_over }
 import ./until { Counter }
