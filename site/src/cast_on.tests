@@ -1,7 +1,5 @@
 // The cast-on line. rounds.tests has which ones are joined in the round.
 import ./helpers { as_line, problems, refusal_of }
-import ./instructions { Graded }
-import ./lines { CastOn }
 import ./pattern { read_pattern }
 import ./spellings { other_spellings }
 import ./stitches { Basic }
@@ -18,7 +16,7 @@ const remarks: List<Text> = [
 
 test "a cast-on can say how it's done, but not in the same line as any stitch or count" {
   line = "Cast on 20 sts, {each(remarks)}"
-  expect as_line(line) is :cast_on(CastOn { count: Graded { first: 20, .. }, .. }, _)
+  expect as_line(line) is :cast_on(CastOn { count: Graded { first: 20, .. }, .. })
 
   stitches = Basic.all
     .flat_map(basic => other_spellings(basic) + [basic.short])

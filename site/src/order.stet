@@ -4,9 +4,9 @@ import ./hints { hint_for }
 import ./instructions { Count, Span }
 import ./labels { Label }
 import ./layout { Layout }
-import ./lines { Again }
 import ./numbering { Listed, Numbering }
 import ./plan { Planned, Promise, max_rows }
+import ./repeat_rows { Again }
 import ./section { Entry }
 import ./until { Counter }
 import ./words { Mistake }

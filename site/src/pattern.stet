@@ -1,8 +1,9 @@
 // Reads a whole pattern. It never gives up, so that there's a chart to look at while a line is
 // half typed.
+import ./cast_on { CastOn }
 import ./hints { has_no_row }
 import ./instructions { Graded, Span }
-import ./lines { CastOn, read_line }
+import ./lines { read_line }
 import ./numbering { Listed }
 import ./order { Order }
 import ./plan { Planned, max_rows }
@@ -62,7 +63,7 @@ pub fn read_pattern(text: Str) -> Pattern {
 
   // Unless there's a mistake, the knitting begins with the very stitches that the text casts on.
   claim every index, line_text in text.lines() {
-    if read_line(line_text, index + 1, result.sizes.size) returns :cast_on(cast_on, _) {
+    if read_line(line_text, index + 1, result.sizes.size) returns :cast_on(cast_on) {
       result.cast_on == cast_on.count or not result.mistakes.is_empty()
     }
   }
@@ -86,7 +87,7 @@ pub fn read_pattern(text: Str) -> Pattern {
     }
 
     invariant every done in 0..index {
-      if read_line(texts[done], done + 1, pattern.sizes.size) returns :cast_on(cast_on, _) {
+      if read_line(texts[done], done + 1, pattern.sizes.size) returns :cast_on(cast_on) {
         pattern.cast_on == cast_on.count or not pattern.mistakes.is_empty()
       }
     }
@@ -101,7 +102,7 @@ pub fn read_pattern(text: Str) -> Pattern {
       :sizes(names, span) => if names != pattern.sizes {
         pattern.complain(span, "The sizes are already named above.")
       }
-      :cast_on(cast_on, span) => pattern.set_cast_on(cast_on.count, span, not labels.is_empty())
+      :cast_on(cast_on) => pattern.set_cast_on(cast_on.count, cast_on.span, not labels.is_empty())
       :heading(name) => since_repeat.push(:heading(name))
       :rows(label, body) => {
         labels.push(label.span)
@@ -196,7 +197,7 @@ fn size_names(texts: [Str]) -> List<Text> {
   for text in texts {
     match read_line(text, 1, none) catch _ { continue } {
       :sizes(names, _) => return names
-      :cast_on(cast_on, _) if count is none => count = cast_on.count.others.size + 1
+      :cast_on(cast_on) if count is none => count = cast_on.count.others.size + 1
       else => {}
     }
   }
@@ -211,9 +212,7 @@ fn size_names(texts: [Str]) -> List<Text> {
 // The rows are knitted from this even if it's written after them.
 fn first_cast_on(texts: [Str], size_count: Size) -> CastOn? {
   for text in texts {
-    if (read_line(text, 1, size_count) catch _ { continue }) is :cast_on(cast_on, _) {
-      return cast_on
-    }
+    if (read_line(text, 1, size_count) catch _ { continue }) is :cast_on(cast_on) { return cast_on }
   }
 
   none

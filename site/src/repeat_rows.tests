@@ -1,7 +1,5 @@
 // "Repeat rows 1-4" and "as row 1". until.tests has how many times "until" takes.
 import ./helpers { as_line, charted, counts, order_of, problems, refusal_of, ticks }
-import ./instructions { Count, Graded }
-import ./lines { Again }
 
 test "rows are repeated so many more times" {
   expect as_line("Repeat rows 1-2 1 (2, 3) more times.")

@@ -153,6 +153,11 @@ pub fn Reader.expected(self, what: Str) -> Mistake {
   Mistake { span, message: "Expected {what}, but found “{word}”." }
 }
 
+pub fn Reader.expect_end(edit self) fails Mistake {
+  @eat(".")
+  if not @is_at_end() { fail @expected("the end of the line") }
+}
+
 pub fn Reader.count(edit self) -> Count fails Mistake {
   if not @is_at_number() { fail @expected("a number") }
   count = Count.of(@peek().to_int() else -1)
