@@ -9,6 +9,10 @@ pub type Layout { pub readonly rows: List<Planned> = [], pub readonly is_joined:
 
 pub fn Layout.new(is_joined: Bool) -> Layout { Layout { is_joined } }
 
+pub spec fn Layout.is_all_readable(self) -> Bool {
+  every row in @rows { row.row is not none }
+}
+
 pub fn Layout.room(self) -> Int { max_rows - @rows.size }
 
 // Returns false if the pattern is at its limit on rows.
@@ -53,6 +57,9 @@ pub fn Layout.push_passes(
   }
 
   claim result or @rows.size >= max_rows
+  claim if (old self).is_all_readable() and every _, row in placed { row.row is not none } {
+    @is_all_readable()
+  }
 
   for done in 0..max(passes.first, passes.others.max() else 0) {
     invariant every size: Size {
@@ -70,6 +77,10 @@ pub fn Layout.push_passes(
 fn Layout.push_pass(edit self, numbers: [Count], placed: Map<Int, Planned>, pass: Pass) -> Bool {
   proved require every number, row in placed { row.number == number }
   claim result or @rows.size >= max_rows
+  claim if (old self).is_all_readable() and every _, row in placed { row.row is not none } {
+    @is_all_readable()
+  }
+
   claim if result {
     every size: Size {
       knitted_in(@rows, size)
@@ -100,6 +111,8 @@ pub fn Layout.promise_at_end(edit self, total: Stated, size: Size, is_goal: Bool
       and (every later in i + 1..@rows.size { not @rows[later].is_in(size) })
       and any promise in row.promises { promise.stated == total and promise.is_for(size) }
   }
+
+  claim if (old self).is_all_readable() { @is_all_readable() }
 
   last = @rows.find_last_where(row => row.is_in(size)) else panic("every size knits the first row")
   @rows[last].promises.push(Promise { stated: copy total, only_in: size, is_goal })

@@ -1,11 +1,12 @@
 import ./helpers { as_line, refusal_of }
+import ./instructions { Graded }
 
 test "the lines at the top" {
   expect as_line("Title: The Fern Cowl") == :title("The Fern Cowl")
   expect as_line("## The yoke") == :heading("The yoke")
   expect as_line("Sizes: Baby (2–4 years, Adult)") is :sizes(["Baby", "2–4 years", "Adult"], _)
   expect as_line(each("Cast on 8 (9, 10) sts.", "CO 8 [9, 10], join in the round"))
-    is :cast_on(CastOn { count: instructions.Graded { first: 8, others: [9, 10] }, .. })
+    is :cast_on(CastOn { count: Graded { first: 8, others: [9, 10] }, .. })
   expect as_line(each("", "  ", "Note: k2tog loosely", "// later")) == :note
 }
 

@@ -27,7 +27,7 @@ pub type Order {
 
 // Nothing is missing or unreadable, in the rows so far or in the lines that later rows come from.
 pub spec fn Order.is_all_readable(self) -> Bool {
-  (every row in @layout.rows { row.row is not none })
+  @layout.is_all_readable()
     and (every _, row in @placed { row.row is not none })
     and @numbering.section.is_all_readable()
 }
