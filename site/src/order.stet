@@ -1,5 +1,6 @@
 // Puts the written rows in the order that they're knitted. Numbering says which rows come next, and
 // this gives each its stitches and hands it to the layout.
+import ./cast_on { CastOn }
 import ./hints { hint_for }
 import ./instructions { Count, Span }
 import ./labels { Label }
@@ -10,6 +11,10 @@ import ./repeat_rows { Again }
 import ./section { Entry }
 import ./until { Counter }
 import ./words { Mistake }
+
+// The lines as far as a repeat, or the end. They're taken together, since a later line can settle
+// an earlier one's number.
+pub data Passage { lines: List<Listed>, again: Again? }
 
 pub type Order {
   pub readonly layout: Layout,
@@ -35,13 +40,22 @@ pub spec fn Order.is_all_readable(self) -> Bool {
 // If anything is missing or unreadable, there's a mistake that says so.
 pub spec fn Order.hides_nothing(self) -> Bool { @is_all_readable() or not @mistakes.is_empty() }
 
-pub fn Order.new(is_joined: Bool) -> Order {
-  Order { layout: Layout(is_joined), numbering: Numbering(is_joined) }
+pub fn put_in_order(passages: [Passage], cast_on: CastOn?, size_count: Size) -> Order {
+  claim result.hides_nothing()
+
+  is_joined = cast_on?.is_joined else false
+  var order = Order { layout: Layout(is_joined), numbering: Numbering(is_joined) }
+  var counter = Counter(cast_on?.count, size_count)
+  for passage in passages {
+    order.add_lines(passage.lines)
+    if passage.again is some(again) { order.repeat(again, size_count, edit counter) }
+  }
+
+  order.end_section()
+  order
 }
 
-// Takes all the lines as far as the next repeat, since a later line can settle an earlier one's
-// number.
-pub fn Order.add_lines(edit self, lines: [Listed]) {
+fn Order.add_lines(edit self, lines: [Listed]) {
   claim if (old self).hides_nothing() { @hides_nothing() }
 
   @numbering.look_ahead(lines, @layout.room())
@@ -60,7 +74,7 @@ pub fn Order.add_lines(edit self, lines: [Listed]) {
   }
 }
 
-pub fn Order.end_section(edit self) {
+fn Order.end_section(edit self) {
   claim if (old self).hides_nothing() { @hides_nothing() }
 
   @place_waiting_rows()
@@ -69,7 +83,7 @@ pub fn Order.end_section(edit self) {
   }
 }
 
-pub fn Order.repeat(edit self, again: Again, size_count: Size, edit counter: Counter) {
+fn Order.repeat(edit self, again: Again, size_count: Size, edit counter: Counter) {
   claim if (old self).hides_nothing() { @hides_nothing() }
 
   @place_waiting_rows(to_repeat: again.numbers)

@@ -1,14 +1,12 @@
 // Reads a whole pattern. It never gives up, so that there's a chart to look at while a line is
 // half typed.
-import ./cast_on { CastOn }
+import ./contents { Contents, contents_of }
 import ./hints { has_no_row }
 import ./instructions { Graded, Span }
 import ./lines { read_line }
-import ./numbering { Listed }
-import ./order { Order }
+import ./order { Order, put_in_order }
 import ./plan { Planned, max_rows }
 import ./sides { goes_on_as_below, is_round_over }
-import ./until { Counter }
 import ./words { Mistake }
 
 pub data Pattern {
@@ -68,77 +66,47 @@ pub fn read_pattern(text: Str) -> Pattern {
     }
   }
 
-  texts = text.lines()
-  var pattern = Pattern { sizes: size_names(texts) }, labels = List<Span>()
-  start = first_cast_on(texts, pattern.sizes.size)
-  var order = Order(start?.is_joined else false), since_repeat = List<Listed>()
-  var counter = Counter(start?.count, pattern.sizes.size)
-  for index, line_text in texts {
-    invariant every done in 0..index {
-      if read_line(texts[done], done + 1, pattern.sizes.size) returns :rows(_, _) {
-        any label in labels { label.line == done + 1 }
-      }
-    }
-
-    invariant every done in 0..index {
-      if read_line(texts[done], done + 1, pattern.sizes.size) fails {
-        not pattern.mistakes.is_empty()
-      }
-    }
-
-    invariant every done in 0..index {
-      if read_line(texts[done], done + 1, pattern.sizes.size) returns :cast_on(cast_on) {
-        pattern.cast_on == cast_on.count or not pattern.mistakes.is_empty()
-      }
-    }
-
-    line = read_line(line_text, index + 1, pattern.sizes.size) catch mistake {
-      pattern.mistakes.push(mistake)
-      continue
-    }
-
-    match line {
-      :note | :title(_) => {}
-      :sizes(names, span) => if names != pattern.sizes {
-        pattern.complain(span, "The sizes are already named above.")
-      }
-      :cast_on(cast_on) => pattern.set_cast_on(cast_on.count, cast_on.span, not labels.is_empty())
-      :heading(name) => since_repeat.push(:heading(name))
-      :rows(label, body) => {
-        labels.push(label.span)
-        since_repeat.push(:rows(label, body))
-      }
-      :again(again) => {
-        order.add_lines(replace(edit since_repeat, []))
-        order.repeat(again, pattern.sizes.size, edit counter)
-      }
-    }
+  Contents { sizes, cast_on, passages, labels, mistakes } = take contents_of(text.lines())
+  order = put_in_order(passages, cast_on, sizes.size)
+  var pattern = Pattern {
+    sizes,
+    cast_on: cast_on?.count,
+    is_joined: order.layout.is_joined,
+    rows: order.layout.rows,
+    mistakes,
   }
 
-  order.add_lines(since_repeat)
-  order.end_section()
+  pattern.check(order, labels)
+  pattern
+}
+
+// Adds the mistakes that only show once the rows are in order. A line's mistakes are listed in the
+// order that they're found here, and the first and last checks go by those found before them.
+fn Pattern.check(edit self, order: Order, labels: [Span]) {
+  if @mistake_at_start() is some(mistake) { @mistakes.push(mistake) }
+  @mistakes.extend(order.mistakes)
+  @mistakes.append(@needing_labels())
+  if not order.is_over_limit { @mistakes.append(@never_worked(labels, order.hints)) }
+  @mistakes.sort_by(mistake => mistake.span.line)
+}
+
+// The first row needs a cast-on, and has to suit it.
+fn Pattern.mistake_at_start(self) -> Mistake? {
+  first = try @rows.first()
 
   // If a line couldn't be read, that may well be the cast-on.
-  if pattern.cast_on is none and pattern.mistakes.is_empty() and order.layout.rows is [first, ..] {
-    pattern.complain(first.label, "Before the rows, add a line such as “Cast on 20 sts”.")
+  if @cast_on is none and @mistakes.is_empty() {
+    return Mistake {
+      span: first.label,
+      message: "Before the rows, add a line such as “Cast on 20 sts”.",
+    }
   }
 
-  if order.layout.is_joined and order.layout.rows is [first, ..] and first.kind == :row {
-    pattern.complain(
-      first.label,
-      "The cast-on is joined in the round, so this is a round. Write “Rnd” for “Row”.",
-    )
+  if not @is_joined or first.kind != :row { return none }
+  Mistake {
+    span: first.label,
+    message: "The cast-on is joined in the round, so this is a round. Write “Rnd” for “Row”.",
   }
-
-  (pattern.rows, pattern.is_joined) = (order.layout.rows, order.layout.is_joined)
-  pattern.mistakes.extend(order.mistakes)
-  pattern.mistakes.append(pattern.needing_labels())
-  if not order.is_over_limit {
-    pattern.mistakes.append(pattern.never_worked(labels, order.hints))
-  }
-
-  pattern.mistakes.sort_by(mistake => mistake.span.line)
-  pattern
 }
 
 // A line such as "Knit" or "R2" takes after the row below it in the first size that knits it, and
@@ -187,51 +155,4 @@ pub fn title_of(text: Str) -> Text {
   }
 
   "Untitled"
-}
-
-// A pattern that doesn't name its sizes has one for each number that it casts on.
-fn size_names(texts: [Str]) -> List<Text> {
-  claim not result.is_empty()
-
-  var count: Size? = none
-  for text in texts {
-    match read_line(text, 1, none) catch _ { continue } {
-      :sizes(names, _) => return names
-      :cast_on(cast_on) if count is none => count = cast_on.count.others.size + 1
-      else => {}
-    }
-  }
-
-  if count is some(sizes) and sizes > 1 {
-    List.filled_by(sizes, i => "Size {i + 1}")
-  } else {
-    ["One size"]
-  }
-}
-
-// The rows are knitted from this even if it's written after them.
-fn first_cast_on(texts: [Str], size_count: Size) -> CastOn? {
-  for text in texts {
-    if (read_line(text, 1, size_count) catch _ { continue }) is :cast_on(cast_on) { return cast_on }
-  }
-
-  none
-}
-
-fn Pattern.set_cast_on(edit self, count: Graded, span: Span, is_after_rows: Bool) {
-  if @cast_on is none {
-    @cast_on = count
-    if is_after_rows {
-      @complain(
-        span,
-        "The cast-on comes before the rows. To add stitches, use “CO 3” in a labeled row.",
-      )
-    }
-  } else {
-    @complain(span, "The stitches are already cast on. To add more, use “CO 3” in a labeled row.")
-  }
-}
-
-fn Pattern.complain(edit self, span: Span, message: Str) {
-  @mistakes.push(Mistake { span, message })
 }
