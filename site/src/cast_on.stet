@@ -15,36 +15,57 @@ pub fn read_cast_on(edit reader: Reader) -> CastOn fails Mistake {
 
   // How to cast on, or to join, makes no difference to the count.
   reader.eat_any([".", ","])
-  is_joined = says_to_join_in_round(reader)
-  if eat_marker_and_join(edit reader) or reader.eat_any(["and join", "join", "using", "with"]) {
-    pass_remark(edit reader)
-  }
-
+  is_joined = read_remark(edit reader)
   reader.expect_end()
   CastOn { count, is_joined, span }
 }
 
-// The rest of the line has "join" and then "in the round". A "not" rules out the words after it as
-// far as the next punctuation, unless it's about twisting.
-fn says_to_join_in_round(take reader: Reader) -> Bool {
-  var has_join = false, is_denied = false
+// Returns whether there's a remark that says to join in the round. It can have any words, as long
+// as they don't ask for something to be knitted.
+fn read_remark(edit reader: Reader) -> Bool fails Mistake {
+  has_join = eat_marker_and_join(edit reader) or reader.eat_any(["and join", "join"])
+  if not has_join and not reader.eat_any(["using", "with"]) { return false }
+
+  var joining = Joining { has_join }
   while not reader.is_at_end() {
-    if reader.eat_any(["not to twist", "without twisting"]) { continue }
-    if reader.eat_any(["not", "' t", "’ t", "never", "without"]) {
-      is_denied = true
-    } else if reader.eat_any([",", ";", ".", ")"]) {
-      is_denied = false
-    } else if reader.eat_any(["join", "joining"]) {
-      has_join = has_join or not is_denied
-    } else if reader.eat("in rnd") {
-      // "Join B in round 5" is about the yarn.
-      if has_join and not is_denied and not reader.is_at_number() { return true }
-    } else {
-      reader.position += 1
+    if reader.eat_any(["k cast", "k - on", "sl knot"]) { continue }
+
+    from = reader.position
+    joining.note_word(reader)
+    if not reader.is_at("k in rnd")
+        and not reader.is_at("work in rnd")
+        and eat_knitting(edit reader) {
+      fail reader.mistake_since(
+        from,
+        "Nothing else is worked on the cast-on line. Give this a row of its own, or move it to a “Note:” line.",
+      )
     }
+
+    reader.position = from + 1
   }
 
-  false
+  joining.is_in_round
+}
+
+// Joining takes "join" and then "in the round". A "not" rules out the words after it as far as the
+// next punctuation, unless it's about twisting.
+data Joining { has_join: Bool, is_denied: Bool = false, is_in_round: Bool = false }
+
+fn Joining.note_word(edit self, reader: Reader) {
+  match reader.peek() {
+    "not" if not reader.is_at("not to twist") => @is_denied = true
+    "without" if not reader.is_at("without twisting") => @is_denied = true
+    "'" | "’" if reader.peek(ahead: 1) == "t" => @is_denied = true
+    "never" => @is_denied = true
+    "," | ";" | "." | ")" => @is_denied = false
+    "join" | "joining" if not @is_denied => @has_join = true
+    // "Join B in round 5" is about the yarn.
+    "in" if reader.is_at("in rnd") and not reader.is_at_number(ahead: 2) => if @has_join
+        and not @is_denied {
+      @is_in_round = true
+    }
+    else => {}
+  }
 }
 
 // The marker in "pm and join" is the round's own, which is there whether it's named or not.
@@ -58,23 +79,6 @@ fn eat_marker_and_join(edit reader: Reader) -> Bool {
 
   reader.position = from
   false
-}
-
-// A remark can have any words, as long as they don't ask for something to be knitted.
-fn pass_remark(edit reader: Reader) fails Mistake {
-  while not reader.is_at_end() {
-    if reader.eat_any(["k in rnd", "work in rnd", "k cast", "k - on", "sl knot"]) { continue }
-
-    from = reader.position
-    if eat_knitting(edit reader) {
-      fail reader.mistake_since(
-        from,
-        "Nothing else is worked on the cast-on line. Give this a row of its own, or move it to a “Note:” line.",
-      )
-    }
-
-    reader.position = from + 1
-  }
 }
 
 fn eat_knitting(edit reader: Reader) -> Bool fails Mistake {

@@ -45,7 +45,7 @@ pub fn put_in_order(passages: [Passage], cast_on: CastOn?, size_count: Size) -> 
 
   is_joined = cast_on?.is_joined else false
   var order = Order { layout: Layout(is_joined), numbering: Numbering(is_joined) }
-  var counter = Counter(cast_on?.count, size_count)
+  var counter = Counter(cast_on.map(line => copy line.count), size_count)
   for passage in passages {
     order.add_lines(passage.lines)
     if passage.again is some(again) { order.repeat(again, size_count, edit counter) }

@@ -89,14 +89,22 @@ pub fn Reader.is_at_number(self, ahead: Size = 0) -> Bool {
   @peek(ahead: ahead).get(0) is some('0'..='9')
 }
 
-// Reads all the words of a phrase such as "to last", or else none of them.
-pub fn Reader.eat(edit self, phrase: Str) -> ignorable Bool {
+// The number of words in a phrase, if they're the next ones.
+fn Reader.length_of(self, phrase: Str) -> Size? {
   var length = 0
   for word in phrase.split(' ') {
-    if @peek(ahead: length) != word { return false }
+    if @peek(ahead: length) != word { return none }
     length += 1
   }
 
+  length
+}
+
+pub fn Reader.is_at(self, phrase: Str) -> Bool { @length_of(phrase) is not none }
+
+// Reads all the words of a phrase such as "to last", or else none of them.
+pub fn Reader.eat(edit self, phrase: Str) -> ignorable Bool {
+  length = @length_of(phrase) else return false
   @position += length
   true
 }
