@@ -30,10 +30,14 @@ fn stitches_named(steps: [Step]) -> List<Stitch> {
 const max_nesting = 12
 const once = Extent.times(in_every_size(1))
 
+// A row has a counted repeat once one in plain words, at any depth, has ended with a number of
+// times, as in "repeat k2tog, yo twice".
+data RowSoFar { has_counted_repeat: Bool = false }
+
 pub fn read_row(edit reader: Reader) -> Row fails Mistake {
-  var parts = List<Part>()
+  var parts = List<Part>(), so_far = RowSoFar {}
   loop {
-    parts.push(read_part(edit reader, 0, previous: parts.last()))
+    parts.push(read_part(edit reader, edit so_far, 0, previous: parts.last()))
     skip_separators(edit reader)
     if reader.is_at_end() { return Row { parts } }
     if read_stated(edit reader) is some(stated) { return Row { parts, stated } }
@@ -72,18 +76,23 @@ fn read_tally(edit reader: Reader) -> Tally {
 }
 
 // `previous` is the part before this one, in the row or in the repeat that they're inside.
-fn read_part(edit reader: Reader, depth: Int, previous: read Part? = none) -> Part fails Mistake {
-  if reader.peek().starts_with("*") { return read_starred(edit reader, depth) }
-  if reader.peek() == "repeat" { return read_in_words(edit reader, depth) }
+fn read_part(
+  edit reader: Reader,
+  edit so_far: RowSoFar,
+  depth: Int,
+  previous: read Part? = none,
+) -> Part fails Mistake {
+  if reader.peek().starts_with("*") { return read_starred(edit reader, edit so_far, depth) }
+  if reader.peek() == "repeat" { return read_in_words(edit reader, edit so_far, depth) }
 
   from = reader.position
-  (part, form) = read_stitch_or_group(edit reader, depth)
+  (part, form) = read_stitch_or_group(edit reader, edit so_far, depth)
   extent_from = reader.position
   if read_extent(edit reader) is some(extent) {
     // "To end" inside a repeat is refused whatever comes before it.
     if extent is :to_marker(_, _) or (extent is :to_last(_, _) and depth == 0) {
       // In "repeat k2tog, yo twice, ssk to end", "twice" may be the yo's and "to end" the repeat's.
-      if reader.is_past_counted_repeat and form is not :group | :needs_number(:knit | :purl) {
+      if so_far.has_counted_repeat and form is not :group | :needs_number(:knit | :purl) {
         fail reader.mistake_since(
           from,
           "It isn't clear whether this is part of the repeat before it. Show that with brackets, as in “repeat [k2tog, yo twice, ssk] to end”, or with no “repeat”, “[k2tog, yo] twice, ssk to end”.",
@@ -152,7 +161,8 @@ fn form_of(written: Written, has_number: Bool) -> Form {
   }
 }
 
-fn read_stitch_or_group(edit reader: Reader, depth: Int) -> (Part, Form) fails Mistake {
+fn read_stitch_or_group(edit reader: Reader, edit so_far: RowSoFar, depth: Int) -> (Part, Form)
+    fails Mistake {
   from = reader.position
   if spellings.read_move(edit reader) is some(move) {
     span = reader.span_since(from)
@@ -175,20 +185,21 @@ fn read_stitch_or_group(edit reader: Reader, depth: Int) -> (Part, Form) fails M
   }
 
   reader.position += 1
-  steps = read_steps(edit reader, close, depth + 1)
+  steps = read_steps(edit reader, edit so_far, close, depth + 1)
   if not reader.eat(close) { fail reader.expected("“{close}”") }
   (Part { steps, extent: once, span: reader.span_since(from) }, :group)
 }
 
 // Reads the inside of a repeat, up to its closing mark or to "rep from".
-fn read_steps(edit reader: Reader, close: Str, depth: Int) -> List<Step> fails Mistake {
+fn read_steps(edit reader: Reader, edit so_far: RowSoFar, close: Str, depth: Int) -> List<Step>
+    fails Mistake {
   if depth > max_nesting {
     fail reader.mistake_since(reader.position - 1, "These repeats are nested too deeply.")
   }
 
   var steps = List<Step>(), previous: Part? = none
   loop {
-    part = read_part(edit reader, depth, previous: previous)
+    part = read_part(edit reader, edit so_far, depth, previous: previous)
     steps.append(as_steps(part))
     previous = part
     skip_separators(edit reader)
@@ -224,11 +235,11 @@ fn extended(part: Part, extent: Extent, span: Span) -> Part fails Mistake {
 }
 
 // Reads "*k1, p1; rep from * to end" or "*k1, p1* 3 times". A repeat inside it can use "**".
-fn read_starred(edit reader: Reader, depth: Int) -> Part fails Mistake {
+fn read_starred(edit reader: Reader, edit so_far: RowSoFar, depth: Int) -> Part fails Mistake {
   from = reader.position
   star = reader.peek()
   reader.position += 1
-  steps = read_steps(edit reader, star, depth + 1)
+  steps = read_steps(edit reader, edit so_far, star, depth + 1)
   is_closed = reader.eat(star)
   if is_closed { reader.eat_any([",", ";"]) }
 
@@ -241,7 +252,7 @@ fn read_starred(edit reader: Reader, depth: Int) -> Part fails Mistake {
 }
 
 // Reads "repeat yarn over and knit two together to the last stitch".
-fn read_in_words(edit reader: Reader, depth: Int) -> Part fails Mistake {
+fn read_in_words(edit reader: Reader, edit so_far: RowSoFar, depth: Int) -> Part fails Mistake {
   from = reader.position
   reader.position += 1
   if reader.eat("from") {
@@ -250,11 +261,11 @@ fn read_in_words(edit reader: Reader, depth: Int) -> Part fails Mistake {
 
   var steps = List<Step>()
   loop {
-    (part, _) = read_stitch_or_group(edit reader, depth)
+    (part, _) = read_stitch_or_group(edit reader, edit so_far, depth)
     steps.append(as_steps(part))
     skip_separators(edit reader)
     if read_extent(edit reader) is some(extent) {
-      if extent is :times(_) { reader.is_past_counted_repeat = true }
+      if extent is :times(_) { so_far.has_counted_repeat = true }
       return Part { steps, extent: at_least_once(extent), span: reader.span_since(from) }
     }
 

@@ -68,8 +68,12 @@ pub fn read_stitch(edit reader: Reader) -> Named? fails Mistake {
   none
 }
 
-// Reads "slip, slip, purl" and its like, with or without commas. These aren't among the spellings,
-// since it takes all of the last stitch to tell them from "slip, slip, p2tog" or "slip slip k3".
+// Reads "slip, slip, purl" and its like, with or without commas. A spelling can't do that, since it
+// takes all of the last stitch to tell them from "slip, slip, p2tog" or "slip slip k3".
+//
+// "Slip, slip, knit" is a spelling as well, which does two things. Help lists it under ssk. And
+// it's ssk even where this function says no, so "slip, slip, knit 2 together" is refused, and not
+// charted as two slips and a k2tog.
 fn read_slipped_decrease(edit reader: Reader) -> Basic? fails Mistake {
   var slips = 0
   while slips < 3 and reader.eat("sl") {

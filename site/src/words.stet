@@ -69,8 +69,6 @@ pub type Reader {
   // The number of garment sizes, or none before the pattern has said.
   size_count: Size?,
   pub position: Size = 0,
-  // A repeat in plain words has ended with a number of times, as in "repeat k2tog, yo twice".
-  pub is_past_counted_repeat: Bool = false,
 }
 
 pub fn Reader.new(text: Str, line: Size, size_count: Size?) -> Reader {
