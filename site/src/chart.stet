@@ -1,9 +1,9 @@
 // Stacks a size's rows into a chart, and lists the symbols that it needs.
+import ./alignment { Alignment }
 import ./knitting { Knitted, Knitting }
 import ./plan { Planned }
 import ./squares { Strip }
 import ./stitches { Basic, Side, Stitch }
-import ./upright { History, Piece }
 
 // A row's squares are only worked out when it's drawn, since most of a long chart is out of sight.
 pub data ChartRow { knitted: Knitted, offset: Int, caption: Text }
@@ -42,16 +42,10 @@ pub fn chart_of(knitting: Knitting) -> Chart {
   // The chart has each of the size's rows, in order.
   claim result.rows.map(row => row.knitted) == knitting.rows
 
-  var rows = List<ChartRow>(), loops = List.filled_by(knitting.cast_on, column => Int(column))
-  var left = 0, right = 0, history = History()
+  var rows = List<ChartRow>(), alignment = Alignment(knitting.cast_on), left = 0, right = 0
   for knitted in knitting.rows {
     strip = strip_for(knitted)
-    pieces = pieces_of(strip)
-    slid = offset_over(loops, pieces)
-    after = loops_left_by(pieces, slid)
-    drift = history.drift_after(loops, pieces, after)
-    offset = slid - drift
-    loops = if drift == 0 { after } else { loops_left_by(pieces, offset) }
+    offset = alignment.place(strip)
     (left, right) = (min(left, offset), max(right, offset + strip.width))
     caption = caption_for(knitted.planned, rows.last()?.knitted.planned)
     rows.push(ChartRow { knitted: copy knitted, offset, caption })
@@ -77,62 +71,6 @@ pub fn Chart.has_markers(self) -> Bool {
 // The columns are numbered from the right, which is where a front row starts.
 pub fn Chart.numbered_columns(self) -> List<Int> {
   List.filled_by(@width, i => i + 1).filter(number => number == 1 or number % 5 == 0)
-}
-
-fn pieces_of(strip: Strip) -> List<Piece> {
-  var pieces = List<Piece>()
-  for cell in strip.cells {
-    if cell.is_lacking { continue }
-    (first, symbol) = (cell.columns.first, cell.square.symbol)
-    pieces.push(Piece {
-      first,
-      last: first + cell.columns.count - 1,
-      uses: symbol.uses(),
-      makes: symbol.makes(),
-    })
-  }
-
-  spare = List.filled_by(strip.left_over.count, i => {
-    column = strip.left_over.first + i
-    Piece { first: column, last: column, uses: 1, makes: 1 }
-  })
-
-  if strip.left_over.first == 0 { spare + pieces } else { pieces + spare }
-}
-
-// The column of each loop that the next row will work into.
-fn loops_left_by(pieces: [Piece], offset: Int) -> List<Int> {
-  var loops = List<Int>()
-  for piece in pieces {
-    for i in 0..piece.makes { loops.push(offset + piece.first + i) }
-  }
-
-  loops
-}
-
-// Slides a row so that most of its stitches are over the loops that they're worked into, which
-// draws shaping on the edge where it happens. A row only slides as far as its width has changed,
-// so lace keeps straight edges.
-fn offset_over(loops: [Int], pieces: [Piece]) -> Int {
-  if loops.is_empty() or pieces.is_empty() { return loops.first() else 0 }
-
-  flush_left = loops[0] - pieces[0].first
-  flush_right = loops[loops.size - 1] - pieces[pieces.size - 1].last
-
-  // These are doubled, since the middle of two columns is between them.
-  var shifts = List<Int>(), next = 0
-  for piece in pieces {
-    if piece.uses > 0 and next + piece.uses <= loops.size {
-      shifts.push(loops[next] + loops[next + piece.uses - 1] - piece.first - piece.last)
-    }
-
-    next += piece.uses
-  }
-
-  if shifts.is_empty() { return flush_left }
-  shifts.sort()
-  median = (shifts[(shifts.size - 1) / 2] + shifts[shifts.size / 2]).floor_div(4)
-  median.clamp(min(flush_left, flush_right), max(flush_left, flush_right))
 }
 
 // `on_back` is what to work for this symbol on a back row, if the chart has it on one.
