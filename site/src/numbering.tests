@@ -330,3 +330,9 @@ test "lines with no number count on across a heading only if a later number says
   expect numbers_after(3, ["Row 9: k", "# Top", "Knit", "Row 12: k"])
     .starts_with("Row 2 isn't written")
 }
+
+test "rows that are missing below a line with no label are reported" {
+  // The last "Knit" is row 11, so nothing above row 10 has a label.
+  expect numbers_after(1, ["Knit", "Knit", "Knit", "# Top", "Knit", "Row 9: k"])
+    == "Row 1 isn't written, nor are 8 more after it."
+}

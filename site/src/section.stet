@@ -118,11 +118,18 @@ pub fn Section.drop_doubled_fillers(edit self) -> List<Mistake> {
   doubled.map(span => Mistake { span, message: "These rows are already written." })
 }
 
-// A missing row is reported at the next one that has a label, or else at a line that fills rows in.
+// A missing row is reported at the next one that has a label, or else at a line that fills rows in,
+// or else at the last row.
 pub fn Section.label_for_gap(self, number: Int) -> Label {
   later =
     @waiting.keys().filter(other => other > number and not @waiting[other].label.is_unlabeled).min()
-  entry: read Entry? = if later is some(other) { @waiting.get(other) } else { @fillers.last() }
-  label = entry?.label else panic("a gap is only looked for between lines")
+  label = if later is some(other) {
+    @waiting[other].label
+  } else if @fillers.last() is some(filler) {
+    filler.label
+  } else {
+    @waiting[@waiting.keys().max() else panic("a gap is only looked for between lines")].label
+  }
+
   Label { span: label.span, kind: label.kind }
 }
