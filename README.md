@@ -122,10 +122,8 @@ Each rule ends with the files that have its claims.
   (instructions, working, knitting, faults)
 - **Back rows are charted as they look from the front.** A front row's squares run from the right,
   and a back row's run from the left with each stitch's other face. So the same fabric gets the same
-  symbols from either side. Flat rows take turns, and rounds are all on the front. Flat knitting
-  begins on the side that its first row names. If that names none, it's a WS row after a round, and
-  a RS row at the start. But such a set-up row at the start is on the other side from the flat row
-  after it, if that one names its side. (stitches, squares, chart, sides, knitting)
+  symbols from either side. Each row's side follows the first rule under
+  [Rounds and sides](#rounds-and-sides). (stitches, squares, chart, sides, knitting)
 - **The strip that's drawn for a row shows just that row.** It has a square for each stitch, placed
   and faced as above, with no gap or overlap. The loops that are left over are exactly those that
   the stitches don't use, at the end that the knitter didn't reach. A square is marked as lacking
@@ -267,6 +265,10 @@ looks from the front, and the caret in "pm" or "sm" lights up its lines.
 
 The RS is the right side, or front, of the fabric, and the WS is the wrong side, or back.
 
+- Flat rows take turns, and rounds are all on the front. Flat knitting begins on the side that its
+  first row names. If that names none, it's a WS row after a round, and a RS row at the start. But
+  such a set-up row (or "Row 0") at the start is on the other side from the flat row after it, if
+  that one names its side.
 - A line labeled "Rnd" is a round, and one labeled "Row", "Next row" or "R2 (WS)" is flat. A label
   that names both sides, or both rows and rounds, can't be read.
 - A line with no label, or with one such as "R2" or "R2 (RS)", is a round just when the row below it
@@ -276,8 +278,6 @@ The RS is the right side, or front, of the fabric, and the WS is the wrong side,
 - After a cast-on that's joined in the round, such a line is a round if it comes first. If the first
   row to be knitted is labeled "Row", "Next row" or "Set-up row", that's a problem which asks for
   "Rnd". A first "R1 (WS)" is flat and isn't reported, and nor are later "Row" lines.
-- The first row is a RS row unless it says otherwise. But if it's a set-up row (or "Row 0") that
-  names no side, and the flat row after it names one, the set-up row is on the other side.
 - In "Rows 1-4 (RS)", the side is that of the first row listed and of every second row from it.
 
 ## Row numbers
@@ -362,7 +362,8 @@ times". Counts has each row's name in full, so the last "repeat" that a size kni
 - You can also write "until you have 40 sts", "until 8 sts remain" or "until there is 1 st", and each
   may end with "on the needle" or "on the needles". They work for rounds too, and for a single row.
 - This "until" stands only on a "Repeat rows" line with no label, in place of its number of times.
-  The number is all the stitches on the needle. Lengths, and counts between markers, can't be read.
+  A pattern can have several such lines, with other rows between and after them.
+- The number is all the stitches on the needle. Lengths, and counts between markers, can't be read.
 - The rows are always worked as a whole set, so the count is looked at only after the last of them.
   A size stops the first time that it has its number, even if its count has gone past it and back,
   and works no more if it has it already.
