@@ -80,12 +80,13 @@ Each rule ends with the files that have its claims.
   or a marker's, it gives the exact number of stitches that are left over or lacking. A row that
   fits has none, unless the text gives it the wrong count or side, or it has no stitches. (pattern,
   working, knitting, faults, review)
-- **In a ticked size, a marker keeps its place in the fabric until it's removed or dropped.** This is
-  proved within each row. No row loses or doubles a marker, even if it's faulty. In a row that fits,
-  each marker lies between two stitches, and the count on each side of it changes only by the loops
-  that are used and made on that side. A ticked size never has more than 200. That a marker's place
-  is carried rightly to the next row, and across a turn, is only tested. So are where "pm" puts one,
-  which are removed or dropped, and which side of one a "yo" falls on. (needles, working, knitting)
+- **In a ticked size, a marker keeps its place in the fabric until it's removed or dropped.** This
+  is proved within each row. No row loses or doubles a marker, even if it's faulty. In a row that
+  fits, each marker lies between two stitches, and the count on each side of it changes only by the
+  loops that are used and made on that side. A ticked size never has more than 200. That a marker's
+  place is carried rightly to the next row, and across a turn, is only tested. So are where "pm"
+  puts one, which are removed or dropped, and which side of one a "yo" falls on. (needles, working,
+  knitting)
 - **"To m" stops just where it says, and so does a repeat "to end" with "to m" inside it.**
   Otherwise the row doesn't fit. Measuring the distance to the next marker is only tested. A row
   never has two faults at markers. (following, faults)
@@ -100,11 +101,11 @@ Each rule ends with the files that have its claims.
 - **A repeat that doesn't divide evenly has a fault with its remainder,** even if the rest of the
   row makes up the difference. Nested repeats are written out in full and in order. In a row that
   speaks of markers, the remainders are only tested. (instructions, working, following, faults)
-- **Each size has its own numbers and its own rows.** It takes the number in its place in
-  "3 (4, 5)", and a list that's too short or too long is refused. Given the numbers of times for
-  "Repeat rows", each size gets the named rows, in order, that many more times, up to the limit on
-  rows. That every such line is laid out, with the numbers that it has, is only tested. "As row 1"
-  has the very stitches of row 1, but pairing off the rows in "Rows 5-8: as rows 1-4" is only tested.
+- **Each size has its own numbers and its own rows.** It takes the number in its place in "3 (4,
+  5)", and a list that's too short or too long is refused. Given the numbers of times for "Repeat
+  rows", each size gets the named rows, in order, that many more times, up to the limit on rows.
+  That every such line is laid out, with the numbers that it has, is only tested. "As row 1" has the
+  very stitches of row 1, but pairing off the rows in "Rows 5-8: as rows 1-4" is only tested.
   (instructions, words, order, layout)
 - **"Until" takes the fewest sets of rows that give a size its number,** or if none do, the fewest
   that come nearest. What's proved is the search, which works each row just as the chart does. It's
@@ -160,24 +161,24 @@ are reported as words that can't be read.
 ## Casting on
 
 - The cast-on comes before the rows, and is reported if it's written after one.
-- What follows "join", "using" or "with" on its line is a remark, which is never charted. It can't be
-  read if it names a stitch, counts stitches or rows, or says to increase, decrease or work in a
+- What follows "join", "using" or "with" on its line is a remark, which is never charted. It can't
+  be read if it names a stitch, counts stitches or rows, or says to increase, decrease or work in a
   pattern. Knitting in words that the page doesn't know, as in "join and rib for 5 cm", passes for a
   remark, and the pattern can be ticked without it. "Cast on 10 sts with A and 10 with B" has 10
   stitches.
-- The cast-on is joined in the round if its line has "join" or "joining", and later "in the round" or
-  "in rounds". "Not", "n't", "never" or "without" rules out the words after it, up to the next comma,
-  semicolon, period or closing parenthesis, except in "not to twist" and "without twisting". So "join
-  B" and "do not join in the round" make no rounds. Nor do a bare "pm and join", "join into a circle"
-  or a "Note:" line, so after those, label the first round "Rnd".
+- The cast-on is joined in the round if its line has "join" or "joining", and later "in the round"
+  or "in rounds". "Not", "n't", "never" or "without" rules out the words after it, up to the next
+  comma, semicolon, period or closing parenthesis, except in "not to twist" and "without twisting".
+  So "join B" and "do not join in the round" make no rounds. Nor do a bare "pm and join", "join into
+  a circle" or a "Note:" line, so after those, label the first round "Rnd".
 
 ## Stitches and repeats in a row
 
 - With or without commas, "slip, slip, knit" is ssk and "slip, slip, purl" is ssp. With three slips,
   they're sssk and sssp. That holds before "to end" too, and for "sl, sl, p", so just to slip two
   stitches, write "sl1, sl1" or "slip 2". The slips are also just slips before "and" or "then", or
-  before anything more than a plain knit or purl, such as "p3", "p2tog" or "p tbl". But with both its
-  commas, "slip, slip, knit" is always ssk, so "slip, slip, knit 2 together" can't be read.
+  before anything more than a plain knit or purl, such as "p3", "p2tog" or "p tbl". But with both
+  its commas, "slip, slip, knit" is always ssk, so "slip, slip, knit 2 together" can't be read.
 - "Rep from \* 3 times" means 3 more, as does "Repeat rows 1-4 3 times". Write "3 times in all" for
   the other reading. Brackets count every working.
 - A starred repeat is worked at least once, while "k to last 2 sts" may have nothing to do. Inside a
@@ -234,11 +235,11 @@ looks from the front, and the caret in "pm" or "sm" lights up its lines.
   There each working may cover a different number of stitches, and a repeat with no number of times
   has to land exactly on its own end. In a repeat in plain words, "to m" ends the repeat, so to have
   it inside, write "repeat [k to m, sm] to end".
-- A round ends at a marker of its own, which isn't drawn and can't be removed. "Pm" or "place marker"
-  before "join" on the cast-on line adds no other. "To m" can reach it at the end of a round, and at
-  the start goes by the next one. "Sm" can slip it once before the round's first stitch, and once
-  after its last. So "yo, sm" at the start finds no marker, and "sm, yo" at the end is a problem too,
-  since that loop would be beyond the marker.
+- A round ends at a marker of its own, which isn't drawn and can't be removed. "Pm" or "place
+  marker" before "join" on the cast-on line adds no other. "To m" can reach it at the end of a
+  round, and at the start goes by the next one. "Sm" can slip it once before the round's first
+  stitch, and once after its last. So "yo, sm" at the start finds no marker, and "sm, yo" at the end
+  is a problem too, since that loop would be beyond the marker.
 
 ### Problems at markers
 
@@ -299,16 +300,17 @@ A heading such as "# Lace" begins a section.
 ### Numbers after a repeat
 
 The numbers can go on from the last row that was written, or from all the rows that the first size
-has knitted. If the next numbered row goes on from the knitted rows, the lines with no number between
-the repeat and it do too, as if the first of them had its number. So once rows 1-2 have been worked
-four times, "Next row" and "Row 10" are rows 9 and 10, and "Next row" and "Row 4" are rows 3 and 4.
+has knitted. If the next numbered row goes on from the knitted rows, the lines with no number
+between the repeat and it do too, as if the first of them had its number. So once rows 1-2 have been
+worked four times, "Next row" and "Row 10" are rows 9 and 10, and "Next row" and "Row 4" are rows 3
+and 4.
 
 - The lowest number before the next repeat or heading decides, and it has to leave room for those
   lines. So there "Next row" and "Row 9" go on from the written rows, with a gap between them. A
   number that fits both ways goes on from the knitted rows.
 - Rows that are due to be filled in among those lines count too. A number that leaves no room for
-  them goes on from the written rows if that leaves a gap of one row at most. Otherwise it's taken as
-  it would be after "Row 9", which usually reports it as already written.
+  them goes on from the written rows if that leaves a gap of one row at most. Otherwise it's taken
+  as it would be after "Row 9", which usually reports it as already written.
 - With no numbered row before the next repeat or the end, the lines go on from the written numbers,
   or from 1 under a heading. That number decides whether a row is filled in to complete a pair. So
   after a repeat that adds an odd number of rows, "Next row" can be followed by a filled-in row, as
@@ -330,10 +332,10 @@ four times, "Next row" and "Row 10" are rows 9 and 10, and "Next row" and "Row 4
   fourth. Two lines for the same rows are reported, unless there's a "Repeat rows" between them.
 - A line that's left with no row is reported as never worked, and no size is ticked. That happens to
   "RS rows" and "WS rows" after a set-up row, or after rows 1 and 2, where they add no pair. Each is
-  offered a label in its own words, such as "Row 4 and all WS rows", with the first of its rows after
-  the section's last. A plain "Bind off" that's written later doesn't count, since it moves up. The
-  hint mends only its own line: a gap below that row still has to be written, and the line has to
-  move down if a repeat and more rows follow it.
+  offered a label in its own words, such as "Row 4 and all WS rows", with the first of its rows
+  after the section's last. A plain "Bind off" that's written later doesn't count, since it moves
+  up. The hint mends only its own line: a gap below that row still has to be written, and the line
+  has to move down if a repeat and more rows follow it.
 - After repeats that leave the sizes on different row numbers, at most one row may be filled in
   before the section's next written row. Otherwise that row's line is reported, and no size is
   ticked. A size's row number counts all that it has knitted since the numbers last began again. The
@@ -359,8 +361,9 @@ Each size works the named rows again, in order, as many times as it takes to hav
 The chart and the counts are the same as if that were written out, which here is "0 (2, 4) more
 times". Counts has each row's name in full, so the last "repeat" that a size knits says how many.
 
-- You can also write "until you have 40 sts", "until 8 sts remain" or "until there is 1 st", and each
-  may end with "on the needle" or "on the needles". They work for rounds too, and for a single row.
+- You can also write "until you have 40 sts", "until 8 sts remain" or "until there is 1 st", and
+  each may end with "on the needle" or "on the needles". They work for rounds too, and for a single
+  row.
 - This "until" stands only on a "Repeat rows" line with no label, in place of its number of times.
   A pattern can have several such lines, with other rows between and after them.
 - The number is all the stitches on the needle. Lengths, and counts between markers, can't be read.
@@ -390,32 +393,33 @@ times". Counts has each row's name in full, so the last "repeat" that a size kni
 
 ## The chart's columns
 
-Each row is slid so that most of its stitches are over the loops that they're worked into. So shaping
-at an edge shows on that edge, and a piece that gains at one edge and loses at the other leans. Rows
-that lose stitches just where they gained them come back to the same columns, in the chart, its SVG
-file and Fabric.
+Each row is slid so that most of its stitches are over the loops that they're worked into. So
+shaping at an edge shows on that edge, and a piece that gains at one edge and loses at the other
+leans. Rows that lose stitches just where they gained them come back to the same columns, in the
+chart, its SVG file and Fabric.
 
-- "Just where" means that the decrease takes in the new stitch, or either loop of a kfb, in any later
-  row and in any order. A yarn over that's made beside an earlier decrease comes back too.
+- "Just where" means that the decrease takes in the new stitch, or either loop of a kfb, in any
+  later row and in any order. A yarn over that's made beside an earlier decrease comes back too.
 - A row is compared with the last one that had its count. It goes back to those columns if its
   middle stitches, and most of the rest, are over the same stitches again. So a piece that's shaped
-  at an edge between the gain and the loss isn't straightened, and a narrow one whose lace undoes its
-  lean is.
+  at an edge between the gain and the loss isn't straightened, and a narrow one whose lace undoes
+  its lean is.
 - A row that keeps its count is drawn straight, and is taken to move nothing, even if it loses a
-  stitch in one place and gains one in another. In a row that doesn't, lace whose yarn overs are apart
-  from their decreases does move stitches. Either can leave a straight piece on a slant.
-- The one row makes up the whole difference, so its edges can jog. It's never moved by more than half
-  its count, rounded up, which keeps a piece that's knitted from corner to corner in shape.
+  stitch in one place and gains one in another. In a row that doesn't, lace whose yarn overs are
+  apart from their decreases does move stitches. Either can leave a straight piece on a slant.
+- The one row makes up the whole difference, so its edges can jog. It's never moved by more than
+  half its count, rounded up, which keeps a piece that's knitted from corner to corner in shape.
 
 ## Saving and exporting
 
 - Every keystroke is saved. The editor's Undo is emptied when the panes stack or unstack, as they do
-  when a phone is turned or a window is narrowed, so text that was typed over can't be got back then.
-- If the saved patterns can't be read, the page opens the example, and says so in a notice that stays
-  until it's closed. One save that's cut short takes every pattern with it. The browser keeps their
-  text under "patterns.unread", but the page has no way to get it back, so use Export for a second
-  copy. Damage that leaves them readable, such as a changed letter in a row, isn't noticed, and a
-  browser that's killed can lose its last minute of saves.
+  when a phone is turned or a window is narrowed, so text that was typed over can't be got back
+  then.
+- If the saved patterns can't be read, the page opens the example, and says so in a notice that
+  stays until it's closed. One save that's cut short takes every pattern with it. The browser keeps
+  their text under "patterns.unread", but the page has no way to get it back, so use Export for a
+  second copy. Damage that leaves them readable, such as a changed letter in a row, isn't noticed,
+  and a browser that's killed can lose its last minute of saves.
 - The SVG file marks the rows that don't fit, but doesn't show that a line was left out because it
   couldn't be read. Export gives no warning of that, so look at the list of problems first.
 
@@ -438,9 +442,9 @@ file and Fabric.
   on generated repeats, headings and gaps.
 - That a total after "Repeat rows", or the number after "until", gets checked in every size, on
   generated repeats.
-- That "until" gives the same chart, counts and problems as its number of times written out. Generated
-  patterns, with markers, rounds and several such lines, are compared with a designer who tries each
-  number of times by hand.
+- That "until" gives the same chart, counts and problems as its number of times written out.
+  Generated patterns, with markers, rounds and several such lines, are compared with a designer who
+  tries each number of times by hand.
 - The table of stitches, whose numbers the claims take as given. A test lists the loops that every
   stitch uses and makes, and its other face. The key's words for each are read as that stitch or
   not at all. It's proved that both faces use and make the same
