@@ -98,6 +98,7 @@ pub fn problems_in(pattern: Pattern, knittings: [Knitting]) -> List<Problem> {
 
   var found = List<Problem>()
   for size, knitting in knittings {
+    // Each problem so far is against a size that has been looked at.
     invariant every problem in found {
       any done in 0..size { problem.sizes.has(done) }
     }
