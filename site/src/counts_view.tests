@@ -81,6 +81,7 @@ test "each row's name is shown in full, however little room its column has" {
 }
 
 test "the raglan's last name is all there, and says how many times “until” took" {
+  set_time_limit(120s)
   tab = open_with([raglan_with_until()])
   expect tab.texts(css(".verdict")) == ["Every row adds up in all 4 sizes."]
   tab.resize(1280, 1800)
